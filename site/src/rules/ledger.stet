@@ -1,0 +1,72 @@
+// All that has been marked in a thread. Other files can't write `items`, so the claims on the type
+// hold whatever the page does.
+import ./item { Answer, Item, Kind, Terms }
+import ./passage { Passage }
+
+pub type Ledger { pub readonly items: Map<Int, Item> }
+  claim every id, item in @items { item.id == id }
+  // No word belongs to two items.
+  claim every i, a in @items {
+    every j, b in @items { i == j or not a.passage.overlaps(b.passage) }
+  }
+  // No answer precedes its question.
+  claim every _, item in @items {
+    every answer in item.answers { answer.passage.follows(item.passage) }
+  }
+
+pub type Refusal = already_marked | id_in_use | no_such_item | answer_too_early
+
+pub fn Ledger.new() -> Ledger { Ledger { items: Map() } }
+
+pub fn Ledger.item_at(self, passage: Passage) -> Item? {
+  @items.values().first_where(item => item.passage.overlaps(passage))
+}
+
+pub fn Ledger.mark(edit self, id: Int, kind: Kind, passage: Passage, terms: Terms) {
+  spec is_new = every _, item in old @items { not item.passage.overlaps(passage) }
+  claim succeeds == (is_new and not (old @items).has(id))
+  claim if fails { identical(self, old self) }
+  claim if succeeds { @items.get(id) == Item { id, kind, passage, terms } }
+  claim every other, item in old @items { @items.get(other) == item }
+
+  if @items.has(id) { fail Refusal.id_in_use }
+  if @items.any((_, item) => item.passage.overlaps(passage)) { fail Refusal.already_marked }
+  @items[id] = Item { id, kind, passage, terms }
+}
+
+pub fn Ledger.unmark(edit self, id: Int) { _ = @items.swap_remove(id) }
+
+pub fn Ledger.set_terms(edit self, id: Int, terms: Terms) {
+  edit item = @items.get(id) else fail Refusal.no_such_item
+  item.terms = terms
+}
+
+// Links an answer, in place of any earlier link from the same words to this item.
+pub fn Ledger.link(edit self, id: Int, answer: Answer) {
+  spec before = (old @items).get(id)
+  claim succeeds == (before is some(item) and answer.passage.follows(item.passage))
+  claim if fails { identical(self, old self) }
+  claim if succeeds and answer.extent == :fully { not @is_open(id) }
+  claim if answer.extent == :partly and old @is_open(id) { @is_open(id) }
+  claim every other, item in old @items { other == id or @items.get(other) == item }
+
+  edit item = @items.get(id) else fail Refusal.no_such_item
+  if not answer.passage.follows(item.passage) { fail Refusal.answer_too_early }
+
+  item.answers.retain(other => not other.passage.overlaps(answer.passage))
+  item.answers.push(answer)
+}
+
+pub fn Ledger.unlink(edit self, id: Int, passage: Passage) {
+  edit item = @items.get(id) else fail Refusal.no_such_item
+  item.answers.retain(answer => not answer.passage.overlaps(passage))
+}
+
+pub fn Ledger.is_open(self, id: Int) -> Bool { @items.get(id) is some(item) and item.is_open() }
+
+// The items in the order that they were written.
+pub fn Ledger.in_order(self) -> List<Item> {
+  claim is_permutation(result, @items.values())
+
+  @items.values().sorted_by(item => (item.passage.message, item.passage.start))
+}

@@ -1,0 +1,41 @@
+const terms = Terms { owed_by: "Tom", owed_to: "Maya" }
+
+fn words(message: Size, start: Size, end: Size) -> Passage { Passage { message, start, end } }
+
+fn with_question() -> Ledger {
+  var ledger = Ledger()
+  ledger.mark(1, :question, words(2, 10, 15), terms)
+  ledger
+}
+
+test "a word can't be marked twice, but its neighbor can be marked" {
+  var ledger = with_question()
+  expect ledger.mark(2, :promise, words(2, 14, 20), terms) fails :already_marked
+  ledger.mark(2, :promise, words(2, 15, 20), terms)
+  ledger.mark(3, :question, words(1, 10, 15), terms)
+  expect ledger.in_order().map(item => item.tag()) == ["Q3", "Q1", "P2"]
+}
+
+test "an answer can't precede its question, or be part of it" {
+  var ledger = with_question()
+  passage = each(words(1, 30, 40), words(2, 0, 10), words(2, 14, 20))
+  expect ledger.link(1, Answer { passage, extent: :fully }) fails :answer_too_early
+}
+
+test "only a full answer settles a question, and only while it's linked" {
+  var ledger = with_question()
+  ledger.link(1, Answer { passage: words(3, 0, 5), extent: :partly })
+  ledger.link(1, Answer { passage: words(4, 0, 5), extent: :partly })
+  expect ledger.is_open(1)
+  ledger.link(1, Answer { passage: words(5, 0, 5), extent: :fully })
+  expect not ledger.is_open(1)
+  ledger.unlink(1, words(5, 0, 5))
+  expect ledger.is_open(1)
+}
+
+test "linking the same words again replaces the link" {
+  var ledger = with_question()
+  ledger.link(1, Answer { passage: words(3, 0, 5), extent: :fully })
+  ledger.link(1, Answer { passage: words(3, 2, 5), extent: :partly })
+  expect ledger.is_open(1) and ledger.in_order()[0].answers.size == 1
+}

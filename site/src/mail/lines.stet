@@ -1,0 +1,24 @@
+// Lines of mail, with their quotation marks counted and taken off.
+import unicode
+
+// `depth` is the number of times that the line has been quoted.
+pub data Line { depth: Size, text: Text }
+
+pub fn read_lines(source: Str) -> List<Line> {
+  source.replace("\r\n", "\n").replace("\r", "\n").replace("\u{feff}", "").lines().map(read_line)
+}
+
+fn read_line(raw: Str) -> Line {
+  var depth = 0, rest = unicode.trim(raw)
+  while rest.strip_prefix(">") is some(after) {
+    depth += 1
+    rest = unicode.trim(after)
+  }
+
+  Line { depth, text: rest }
+}
+
+pub fn Line.is_blank(self) -> Bool { @text.is_empty() }
+
+expect read_line(" > >> Is 3 > 2?\u{a0}") == Line { depth: 3, text: "Is 3 > 2?" }
+expect read_lines("a\r\n>\rb").map(line => line.depth) == [0, 1, 0]

@@ -1,0 +1,78 @@
+// When a message was sent, in the many ways that mail programs write it.
+import time { Date }
+import unicode
+import zone
+
+// `clock` is the time as it was written, read as if it were UTC. Quoted headers seldom give a zone.
+pub data Stamp { clock: Moment, offset: Duration? = none }
+
+pub fn Stamp.date(self) -> Date { time.date(@clock) }
+
+pub fn Stamp.moment(self, usual_offset: Duration) -> Moment { @clock - (@offset else usual_offset) }
+
+// No two clocks in the world are further apart than this.
+const widest_zone_gap = 26h
+
+// Whether the two could be one instant, as seen from two zones. A minute may be lost in delivery.
+pub fn Stamp.could_be(self, other: Stamp) -> Bool {
+  if @offset is not none and other.offset is not none { return @is_same(other) }
+
+  gap = (@clock - other.clock).abs()
+  gap <= widest_zone_gap and (gap + 2m).seconds() % (15 * 60) <= 4 * 60
+}
+
+pub fn Stamp.is_same(self, other: Stamp) -> Bool { @since(other).abs() < 1m }
+
+// Whether this is later, whatever zones the two were written in.
+pub fn Stamp.is_surely_after(self, other: Stamp) -> Bool {
+  @since(other) > if @offset is none or other.offset is none { widest_zone_gap } else { 0s }
+}
+
+// A stamp with no zone is taken to be in the other's.
+fn Stamp.since(self, other: Stamp) -> Duration {
+  @moment(other.offset else 0s) - other.moment(@offset else 0s)
+}
+
+pub fn read_stamp(text: Str) -> Stamp? { split_stamp(text).map(((stamp, _)) => stamp) }
+
+// No date takes more words than this.
+const longest_date = 10
+
+// Reads the date that `text` begins with, and returns it with the rest.
+pub fn split_stamp(text: Str) -> (Stamp, Text)? {
+  words = unicode.words(text)
+  for count in reverse 1..=min(words.size, longest_date) {
+    if parse(words[..count]) is some(stamp) { return (stamp, words[count..].join(" ")) }
+  }
+
+  none
+}
+
+fn parse(words: [Str]) -> Stamp? {
+  is_american = words.any(word => word.trim_suffix(",").upper_ascii() is "AM" | "PM")
+  spelled = words.map(word => spell_out(word.trim_suffix(","), is_american) else word).join(" ")
+  parsed = try zone.parse_email_date(spelled.trim_suffix(","))
+
+  // Otherwise the first name of whoever wrote it would be taken for a zone.
+  if parsed.has_unknown_zone { return none }
+
+  local = parsed.local_time()
+  Stamp { clock: local.date.at(local.time), offset: parsed.offset.map(Duration.from_seconds) }
+}
+
+// Rewrites a date in digits with the month's name. 3/4/2027 could be either of two days, so it's
+// read month first only beside an AM or a PM.
+fn spell_out(word: Str, is_american: Bool) -> Text? {
+  parts = word.split_in(ascii_set("/.-"))
+  [a, b, c] = parts.filter_map(part => part.to_int()) else return none
+
+  (day, month, year) = if parts[0].size == 4 {
+    (c, b, a)
+  } else if b > 12 or (is_american and a <= 12) {
+    (b, a, c)
+  } else {
+    (a, b, c)
+  }
+
+  "{day} {try time.month_names.get(month - 1)} {year.zero_pad(2)}"
+}

@@ -1,0 +1,141 @@
+// Finds the lines that introduce a message: a block of headers, or "On Monday, Maya wrote:".
+// Headings get folded away, so each test here is strict enough to leave ordinary sentences alone.
+import ./dates { Stamp }
+import ./lines { Line }
+import ./people { Mailbox }
+
+pub type Style =
+  | plain        // From, Date and so on, as on a message that stands by itself.
+  | outlook      // From and Sent, which Outlook puts on quotations and on printouts alike.
+  | forwarded    // Headers under a line such as "Original Message".
+  | attribution  // "On Monday, Maya wrote:"
+
+pub data Envelope {
+  sender: Mailbox = Mailbox {},
+  to: List<Mailbox> = [],
+  sent: Stamp? = none,
+  subject: Text = "",
+}
+
+// It takes up the lines from `start` up to, but not including, `end`.
+pub data Heading { start: Size, end: Size, depth: Size, style: Style, envelope: Envelope }
+
+pub fn find_headings(lines: [Line]) -> List<Heading> {
+  var found = List<Heading>(), at = 0
+  while at < lines.size {
+    if (divided_headers(lines, at) else headers(lines, at) else attribution(lines, at))
+        is some(heading) {
+      at = heading.end
+      found.push(heading)
+    } else {
+      at += 1
+    }
+  }
+
+  found
+}
+
+const rule_marks = ascii_set("-_=* ")
+const forward_titles: [Str] = ["original message", "forwarded message", "begin forwarded message:"]
+const outlook_rule = "________________________________"
+
+fn divided_headers(lines: [Line], start: Size) -> Heading? {
+  text = lines[start].text
+  title = text.trim_chars(rule_marks).lower_ascii()
+  is_forward = forward_titles.has(title) or text == outlook_rule
+  is_rule = title.is_empty() and text.size >= 3
+  if not is_forward and not is_rule { return none }
+
+  blanks = try lines[start + 1..].find_where(line => not line.is_blank())
+  heading = try headers(lines, start + 1 + blanks)
+  Heading { ..heading, start, style: if is_forward { :forwarded } else { heading.style } }
+}
+
+const field_names: [Str] = [
+  "from", "to", "cc", "bcc", "date", "sent", "subject", "reply-to", "importance", "attachments",
+  "message-id", "in-reply-to", "references", "mime-version", "content-type",
+]
+
+// Gmail quotes Outlook's bold "From:" as "*From:*".
+fn field(text: Str) -> (Text, Str)? {
+  (label, value) = text.cut(':')
+  name = label.trim_prefix("*").lower_ascii()
+  if field_names.has(name) { (name, (try value).trim_prefix("*").trim()) } else { none }
+}
+
+// Gmail's printout begins each message with its sender and date on one line.
+fn byline_fields(text: Str) -> Map<Text, Text> {
+  var fields = Map<Text, Text>()
+  (sender, some(date)) = text.cut('>') else return fields
+  if sender.has('@') and date.has(':') and dates.split_stamp(date) is some((_, "")) {
+    fields["from"] = sender
+    fields["date"] = date
+  }
+
+  fields
+}
+
+// Returns the fields that begin at `start`, and where they end.
+fn read_fields(lines: [Line], start: Size) -> (Map<Text, Text>, Size) {
+  var fields = byline_fields(lines[start].text), latest = ""
+  var end = if fields.is_empty() { start } else { start + 1 }
+  while lines.get(end) is some(line) and line.depth == lines[start].depth {
+    if field(line.text) is some((name, value)) {
+      if fields.has(name) { break }
+      fields[name] = value
+      latest = name
+    } else if latest is "to" | "cc" and line.text.has('@') and line.text.has('>') {
+      fields.get_or_insert(latest, "").add(" {line.text}")
+    } else {
+      break
+    }
+
+    end += 1
+  }
+
+  (fields, end)
+}
+
+fn headers(lines: [Line], start: Size) -> Heading? {
+  (fields, end) = read_fields(lines, start)
+  date = fields.get("date") else fields.get("sent") else ""
+  envelope = Envelope {
+    sender: people.read_mailbox(try fields.get("from")),
+    to: people.read_mailboxes(fields.get("to") else ""),
+    sent: dates.read_stamp(date),
+    subject: fields.get("subject") else "",
+  }
+
+  // A message about a transfer may well say "From: one registrar" and "To: another".
+  has_address = not envelope.sender.address.is_empty()
+  if fields.size < 2 or not (has_address or date.has(':') or fields.has("subject")) { return none }
+
+  style = if fields.has("sent") { Style.outlook } else { :plain }
+  Heading { start, end, depth: lines[start].depth, style, envelope }
+}
+
+const most_attribution_lines = 3
+
+fn attribution(lines: [Line], start: Size) -> Heading? {
+  var text: Text = try lines[start].text.strip_prefix("On ")
+  var end = start + 1
+  while not text.ends_with("wrote:") {
+    line = try lines.get(end)
+    if end - start == most_attribution_lines or line.is_blank() or line.text.starts_with("On ") {
+      return none
+    }
+
+    text.add(" {line.text}")
+    end += 1
+  }
+
+  envelope = try attributed(text.trim_suffix("wrote:"))
+  Heading { start, end, depth: lines[start].depth, style: :attribution, envelope }
+}
+
+// A mail program always gives a time or an address, which "On 4 May 2027 ICANN wrote:" lacks.
+fn attributed(text: Str) -> Envelope? {
+  (sent, who) = try dates.split_stamp(text)
+  if not text.has(':') and not text.has('@') { return none }
+  Envelope { sender: people.read_mailbox(who), sent }
+}

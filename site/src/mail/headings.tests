@@ -1,0 +1,39 @@
+import ./lines { read_lines }
+
+fn summary(text: Str) -> List<Text> {
+  find_headings(read_lines(text)).map(heading => {
+    "{heading.start}..{heading.end} {heading.style.name} {heading.envelope.sender.name}"
+  })
+}
+
+test "finds each kind of heading, and takes no line of the text after it" {
+  (text, expected) = each(
+    ("From: Maya <m@a>\nTo: Tom <t@b>,\n Jo <j@c>\nYes.", "0..3 plain Maya"),
+    ("*From:* Maya\n*Sent:* 4 Feb 2027 15:12\nNote: it's off", "0..2 outlook Maya"),
+    ("Hi\n-----Original Message-----\nFrom: Maya\nSubject: Help\n", "1..4 forwarded Maya"),
+    ("Maya <m@a>\tThu, Feb 4, 2027 at 3:12 PM\nTo: t@b\nHi", "0..2 plain Maya"),
+    ("On it.\nOn Thu, Feb 4, 2027 at 3:12 PM Maya <\nm@a> wrote:\n> Hi", "1..3 attribution Maya"),
+    ("> On 4 Feb 2027, at 15:12, Maya <m@a> wrote:", "0..1 attribution Maya"),
+    ("On 2/4/27 3:12 PM, Maya wrote:", "0..1 attribution Maya"),
+  )
+
+  expect summary(text) == [expected]
+}
+
+test "ordinary text that resembles a heading isn't one" {
+  text = each(
+    "From: OldHost\nTo: NewHost\nDate: 4 Feb 2027",
+    "On Monday the registry wrote:",
+    "On 4 Feb 2027 the registry wrote:",
+    "From: noreply@a.example",
+    "-----\n\nThanks",
+  )
+
+  expect summary(text) == []
+}
+
+test "a To line may be wrapped" {
+  found = find_headings(read_lines("From: m@a\nTo: Tom <t@b>,\n Jo <j@c>\nSubject: Re: Help"))
+  expect found[0].envelope.to.map(mailbox => mailbox.name) == ["Tom", "Jo"]
+  expect found[0].envelope.subject == "Re: Help"
+}

@@ -1,0 +1,144 @@
+// One message may appear many times in a paste: by itself, and inside each reply that quotes it.
+// This finds every appearance, and tells whether two are of the same message.
+import ./headings { Envelope, Heading }
+import ./lines { Line }
+import ./words
+
+// Its own lines are those at `depth`, from the end of its heading up to `end`. `keys` has their
+// words.
+pub data Appearance { heading: Heading, depth: Size, end: Size, keys: List<Text> }
+
+pub fn find_appearances(lines: [Line]) -> List<Appearance> {
+  var all = headings.find_headings(lines)
+
+  // A message that was copied out of a mail window has no heading of its own.
+  first_start = all.first()?.start else lines.size
+  if lines[..first_start].any(line => not line.is_blank()) or opens_with_quotation(lines, all) {
+    all.insert(0, Heading { start: 0, end: 0, depth: 0, style: :plain, envelope: Envelope {} })
+  }
+
+  prose = without_headings(lines, all)
+  depths = List.filled_by(all.size, i => body_depth(lines, all[i], all[i + 1..]))
+  List.filled_by(all.size, i => {
+    nested_count = depths[i + 1..].find_where(depth => depth <= depths[i])
+    end = nested_count.map(count => all[i + 1 + count].start) else lines.size
+    appearance(prose, all[i], depths[i], end)
+  })
+}
+
+fn without_headings(lines: [Line], all: [Heading]) -> List<Line> {
+  var prose: List<Line> = lines
+  for heading in all {
+    for at in heading.start..heading.end { prose[at].text = "" }
+  }
+
+  prose
+}
+
+fn opens_with_quotation(lines: [Line], all: [Heading]) -> Bool {
+  all.first() is some(first) and body_depth(lines, first, all[1..]) > 0
+}
+
+fn appearance(lines: [Line], heading: Heading, depth: Size, end: Size) -> Appearance {
+  var keys = List<Text>()
+  for at in heading.end..end {
+    if lines[at].depth == depth or is_overflow(lines, at, depth) {
+      keys.append(words.keys(lines[at].text))
+    }
+  }
+
+  Appearance { heading, depth, end, keys }
+}
+
+// The text under "Maya wrote:" has one more ">", unless it was copied from formatted mail.
+fn body_depth(lines: [Line], heading: Heading, later: [Heading]) -> Size {
+  if heading.style != :attribution { return heading.depth }
+
+  body = lines[heading.end..later.first()?.start else lines.size]
+  is_marked = if heading.depth == 0 {
+    body.any(line => line.depth > 0)
+  } else {
+    body.first_where(line => not line.is_blank()) is some(line) and line.depth > heading.depth
+  }
+
+  if is_marked or body.all(line => line.is_blank()) { heading.depth + 1 } else { heading.depth }
+}
+
+const shortest_full_line = 55
+
+// Whether this is the tail of a long quoted line, which lost its ">" when the line was wrapped.
+fn is_overflow(lines: [Line], at: Size, depth: Size) -> Bool {
+  line = lines[at]
+  if line.depth >= depth or at == 0 or lines.get(at + 1)?.depth != depth { return false }
+
+  above = lines[at - 1]
+  is_cut_short = above.text.size >= shortest_full_line and not words.ends_sentence(above.text)
+  is_tail = line.text.get(0) is some('a'..='z') and line.text.count(" ") < 3
+  above.depth == depth and is_cut_short and is_tail
+}
+
+// Its text as its writer sent it, without the quoting and the replies that others have added.
+pub fn Appearance.body(self, lines: [Line]) -> List<Line> {
+  var body = List<Line>()
+  for at in @heading.end..@end {
+    line = lines[at]
+    is_part = line.depth >= @depth or is_overflow(lines, at, @depth)
+    body.push(Line {
+      depth: max(0, line.depth - @depth),
+      text: if is_part { line.text } else { "" },
+    })
+  }
+
+  body
+}
+
+pub fn Appearance.is_quotation(self) -> Bool {
+  @depth > 0 or @heading.style is :forwarded | :attribution
+}
+
+fn Appearance.may_be_quotation(self) -> Bool { @is_quotation() or @heading.style == :outlook }
+
+pub type Likeness = different | likely | certain
+
+// Two people may both write "Thanks", but not this many words alike.
+const distinctive_size = 8
+
+pub fn likeness(a: Appearance, b: Appearance) -> Likeness {
+  first = a.heading.envelope
+  second = b.heading.envelope
+  if not first.sender.is_known() or not second.sender.is_known() {
+    return if a.keys.size >= distinctive_size and a.keys == b.keys { :likely } else { :different }
+  }
+
+  if not first.sender.could_be(second.sender) { return :different }
+
+  is_copy = a.may_be_quotation() or b.may_be_quotation()
+  if first.sent is some(one) and second.sent is some(other) {
+    if not one.could_be(other) { return :different }
+    is_alike = if is_copy { percent_shared(a.keys, b.keys) >= 30 } else { a.keys == b.keys }
+    if one.is_same(other) and is_alike { return :certain }
+  }
+
+  // A quotation is dated by its quoter's clock, so the words have to settle it.
+  if is_copy and differ_by_cuts(a.keys, b.keys) { :likely } else { :different }
+}
+
+// Whether one is more or less the other with parts cut out. A shared greeting and signature don't
+// count, since all of a person's messages have those.
+fn differ_by_cuts(a: [Text], b: [Text]) -> Bool {
+  shorter = min(a.size, b.size)
+  var head = 0, tail = 0
+  while head < shorter and a[head] == b[head] { head += 1 }
+  while head + tail < shorter and a[a.size - 1 - tail] == b[b.size - 1 - tail] { tail += 1 }
+
+  percent_shared(a[head..a.size - tail], b[head..b.size - tail]) >= 90
+}
+
+// How much of the shorter text is made of the longer one's words.
+fn percent_shared(a: [Text], b: [Text]) -> Int {
+  if a.size > b.size { return percent_shared(b, a) }
+  if a.is_empty() { return 100 }
+
+  known = Set.of(b)
+  100 * a.count(key => known.has(key)) / a.size
+}

@@ -119,7 +119,7 @@ const most_attribution_lines = 3
 fn attribution(lines: [Line], start: Size) -> Heading? {
   var text: Text = try lines[start].text.strip_prefix("On ")
   var end = start + 1
-  while not text.ends_with("wrote:") {
+  while not lines[end - 1].text.ends_with("wrote:") {
     line = try lines.get(end)
     if end - start == most_attribution_lines or line.is_blank() or line.text.starts_with("On ") {
       return none

@@ -56,13 +56,16 @@ fn key_of(word: Str) -> Text {
 // Outlook quotes "a@b.example" as "a@b.example<mailto:a@b.example>", and does the same to links.
 // An address is dropped only if it repeats the text before it.
 fn without_added_links(line: Str) -> Text {
+  pieces = line.split_text("<")
   var kept = ""
-  for i, part in line.split_text("<") {
+  for i, part in pieces {
     (link, after) = part.cut('>')
     target = link.trim_prefix("mailto:").trim_prefix("https://").trim_prefix("http://")
     if i == 0 {
       kept.add(part)
-    } else if after is some(rest) and target != link and kept.trim_end().ends_with(target) {
+    } else if after is some(rest)
+        and target != link
+        and pieces[i - 1].trim_end().ends_with(target) {
       kept.add(rest)
     } else {
       kept.add("<{part}")

@@ -1,0 +1,166 @@
+// Reads a paste into a Thread, by finding where each quotation comes from.
+import ../rules/message { Message, Row, Word }
+import ../rules/passage { Spot }
+import ../rules/thread { Thread }
+import ./align { Quotation, Run, Source }
+import ./headings { Envelope, Heading }
+import ./letters { Letter }
+import ./words { ends_question, ends_sentence, tokens }
+
+pub fn read_thread(paste: Str) -> Thread {
+  all = letters.separate(paste)
+  var thread = Thread(), sources = List<Source>()
+  for at, letter in all {
+    found = headings.find_headings(letter.lines)
+    var message = untraced(letter, found)
+    for quotation in quotations(message.rows, found, all[..at]) {
+      trace_quotation(edit message, quotation, sources)
+      trace_leftover_questions(edit message.words, quotation, sources)
+    }
+
+    thread.add(message)
+    sources.push(Source(thread.messages[at].words))
+  }
+
+  thread
+}
+
+fn untraced(letter: Letter, found: [Heading]) -> Message {
+  var words = List<Word>(), rows = List<Row>()
+  for at, line in letter.lines {
+    start = words.size
+    if found.any(heading => heading.start <= at < heading.end) {
+      rows.push(Row { depth: line.depth, start, end: start, heading: line.text })
+      continue
+    }
+
+    for token in tokens(line.text) {
+      words.push(Word { text: token.text, key: token.key, follows_space: token.follows_space })
+    }
+
+    rows.push(Row { depth: line.depth, start, end: words.size })
+  }
+
+  Letter { sender, to, subject, is_recovered, .. } = letter
+  Message { sender, to, sent: letter.sent?.clock, subject, is_recovered, words, rows }
+}
+
+fn quotations(rows: [Row], found: [Heading], earlier: [Letter]) -> List<Quotation> {
+  var all = List<Quotation>(), cited = List<Size>(), is_inside = false
+  for at, row in rows {
+    if found.first_where(heading => heading.start == at) is some(heading) {
+      named = letters_named(heading.envelope, earlier)
+      cited = named + cited.filter(other => not named.has(other))
+    }
+
+    if row.depth == 0 or row.heading is not none {
+      is_inside = false
+    } else if row.has_words() {
+      is_nested = found.get(1) is some(second) and second.start < at
+      if not is_inside { all.push(Quotation { rows: [], cited, is_nested }) }
+      is_inside = true
+      edit quotation = all[all.size - 1]
+      quotation.rows.push(row)
+      if row.depth > 1 { quotation.is_nested = true }
+      quotation.row_below = rows.get(at + 1)
+    }
+  }
+
+  all
+}
+
+fn letters_named(envelope: Envelope, earlier: [Letter]) -> List<Size> {
+  var named = List<Size>()
+  cited = envelope.sent else return named
+  for at, letter in earlier {
+    sent = letter.sent else continue
+    if letter.mailbox.could_be(envelope.sender) and sent.could_be(cited) {
+      named.insert(if sent.is_same(cited) { 0 } else { named.size }, at)
+    }
+  }
+
+  named
+}
+
+data Match { message: Size, runs: List<Run> }
+
+fn Match.size(self) -> Int { @runs.sum(run => run.size) }
+
+fn Match.apply(self, edit words: List<Word>) {
+  for run in @runs {
+    for i in 0..run.size {
+      words[run.at + i].origin = Spot { message: @message, word: run.from + i }
+    }
+  }
+}
+
+fn trace_quotation(edit message: Message, quotation: Quotation, sources: [Source]) {
+  found = find_source(message.words, quotation, sources) else return
+  found.apply(edit message.words)
+  if quotation.row_below is some(row) {
+    trace_overflow(edit message.words, row, sources[found.message])
+  }
+}
+
+// Someone who's chasing answers may gather questions from several messages into one quotation, in
+// any order. Each that's left over is traced if it's found word for word.
+fn trace_leftover_questions(edit words: List<Word>, quotation: Quotation, sources: [Source]) {
+  var question = Quotation { rows: [], cited: quotation.cited, is_nested: false }
+  for row in quotation.rows {
+    is_left_over = words[row.start..row.end].all(word => word.origin is none)
+    last = copy words[row.end - 1].key
+    question.rows.push(row)
+    if is_left_over and ends_question(last) and question.size() >= align.convincing_size {
+      if find_source(words, question, sources) is some(found) and found.size() == question.size() {
+        found.apply(edit words)
+      }
+    }
+
+    if not is_left_over or ends_sentence(last) { question.rows.clear() }
+  }
+}
+
+// Looks first in the messages that are cited, and then in all of them, from the latest.
+fn find_source(words: [Word], quotation: Quotation, sources: [Source]) -> Match? {
+  cited = best_match(words, quotation, quotation.cited, sources)
+  if cited is some(found) and found.accounts_for(quotation) { return cited }
+
+  latest_first: List<Size> = List.filled_by(sources.size, i => sources.size - 1 - i)
+  best = try best_match(words, quotation, latest_first, sources)
+  if best.accounts_for(quotation) { best } else { cited }
+}
+
+// Replies may outnumber the quoted words, so it's enough to have the quotation's opening.
+fn Match.accounts_for(self, quotation: Quotation) -> Bool {
+  has_opening = @runs.any(run => run.at == quotation.rows[0].start and run.size > 2)
+  has_opening or 2 * @size() > quotation.size()
+}
+
+fn best_match(
+  words: [Word],
+  quotation: Quotation,
+  candidates: [Size],
+  sources: [Source],
+) -> Match? {
+  var best: Match? = none
+  for message in candidates {
+    found = Match { message, runs: align.align(words, quotation, sources[message]) }
+    if found.size() == quotation.size() { return found }
+    if found.size() > (best?.size() else 0) { best = found }
+  }
+
+  best
+}
+
+// Some programs wrap a quoted line without giving its tail a ">". Such a tail carries on the quoted
+// sentence word for word, which a reply doesn't.
+fn trace_overflow(edit words: List<Word>, row: Row, source: Source) {
+  last = words[row.start - 1]
+  origin = last.origin else return
+  if ends_sentence(last.key) or last.key.ends_with(":") { return }
+  if not source.has_at(origin.word + 1, words[row.start..row.end]) { return }
+
+  for i in 0..row.end - row.start {
+    words[row.start + i].origin = Spot { ..origin, word: origin.word + 1 + i }
+  }
+}

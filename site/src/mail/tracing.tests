@@ -1,0 +1,77 @@
+import ../rules/message { spell }
+import ./pastes { mail, original_message, wrote }
+
+// The words that the newest message is found to have added.
+fn added(paste: Str) -> Text {
+  messages = read_thread(paste).messages
+  spell(messages[messages.size - 1].words.filter(word => word.origin is none))
+}
+
+// The message that each word of the newest one comes from, or -1 for its own.
+fn origins(paste: Str) -> List<Int> {
+  messages = read_thread(paste).messages
+  messages[messages.size - 1].words.map(word => word.origin?.message else -1)
+}
+
+const asked =
+  mail("Maya", "Tom", 1, "Is the domain still locked?\nThe fee, was it paid?\nYes or no.")
+
+fn reply(body: Str) -> Text { asked + mail("Tom", "Maya", 3, body) }
+
+test "a rewrapped quotation is traced" {
+  quoted = each(
+    "> Is the domain\n> still locked? The fee,\n> was it paid?",
+    "> Is the domain still\nlocked?\n> The fee, was it\npaid?",
+    ">> Is the domain still\n> locked?\n>> The fee, was it paid?",
+    "> Is the domain > still locked?",
+  )
+
+  expect added(reply("Checking.\n\n{quoted}")) == "Checking."
+}
+
+test "replies typed into a quotation are the replier's, however they're typed" {
+  body = each(
+    "> Is the domain still locked?\nThe lock is off.\n> The fee, was it paid?\nYes",
+    "> Is the domain still locked?\n> The lock is off.\n> The fee, was it paid?\n> Yes\n> Yes or no.",
+    "> Is the domain still locked? The lock is off.\n> The fee, was it paid? Yes\n> Yes or no.",
+    original_message(
+      "Maya",
+      1,
+      "Is the domain still locked?\nThe lock is off.\nThe fee, was it paid?\nYes\nYes or no.",
+    ),
+  )
+
+  expect added(reply(body)) == "The lock is off. Yes"
+}
+
+test "a stock phrase that's typed again isn't taken for its earlier use" {
+  phrase = "We will look into this today."
+  paste = mail("Tom", "Maya", 1, "{phrase}\nTom")
+    + mail("Maya", "Tom", 3, "Was the fee paid?\n> {phrase}\n> Tom")
+    + mail("Tom", "Maya", 5, "{wrote("Maya", 3)}\n> Was the fee paid?\n> {phrase}")
+
+  expect added(paste) == phrase
+}
+
+test "a reply that was typed into a quotation is traced when it's quoted in turn" {
+  typed = original_message("Maya", 1, "Is the domain still locked?\nNo.")
+  quoted = "{wrote("Tom", 3)}\n> {wrote("Maya", 1)}\n>> Is the domain still locked?\n>> No."
+  expect origins(reply("Below.\n" + typed) + mail("Maya", "Tom", 5, quoted)) == [0, 0, 0, 0, 0, 1]
+}
+
+test "the same words in two messages are traced to the one that's cited" {
+  both = mail("Maya", "Tom", 1, "Any news?") + mail("Tom", "Jo", 3, "Any news?")
+  (cited, expected) = each((wrote("Maya", 1), 0), (wrote("Tom", 3), 1))
+  expect origins(both + mail("Jo", "Tom", 5, "{cited}\n> Any news?")) == [expected, expected]
+}
+
+test "a quotation from outside the thread isn't traced by a chance phrase" {
+  notice = "Our records show the domain still locked? is a common question."
+  expect added(reply("> {notice}")) == notice
+}
+
+test "questions gathered from two messages are each traced" {
+  both = asked + mail("Maya", "Tom", 3, "When will it be done?")
+  chase = mail("Maya", "Tom", 5, "> When will it\n> be done?\n> Is the domain\n> still locked?")
+  expect origins(both + chase) == [1, 1, 1, 1, 1, 0, 0, 0, 0, 0]
+}

@@ -1,0 +1,75 @@
+import ../mail/pastes { mail }
+import ../mail/tracing { read_thread }
+import ./item { Terms }
+import ./marking { link, mark }
+import ./passage { Passage }
+
+const emails = read_thread(
+  mail("Maya", "Tom", 1, "Is it locked? Is it paid?")
+    + mail("Tom", "Maya", 3, "Half is paid. Which card, please? I will check.")
+    + mail("Tom", "Maya", 6, "It is unlocked.")
+    + mail("Tom", "Maya", 8, "Yes, still unlocked.")
+)
+
+fn sentence(message: Size, number: Size) -> Passage {
+  Passage { message, start: 3 * number, end: 3 * number + 3 }
+}
+
+fn february(day: time.Day) -> Date { Date { year: 2027, month: 2, day } }
+
+test "the note says who owes what to whom, and for how long" {
+  var ledger = Ledger()
+  locked = mark(edit ledger, emails, :question, sentence(0, 0))
+  paid = mark(edit ledger, emails, :question, sentence(0, 1))
+  _ = mark(edit ledger, emails, :question, sentence(1, 1))
+  check = mark(edit ledger, emails, :promise, sentence(1, 2))
+  link(edit ledger, emails, locked, sentence(3, 0), :fully)
+  link(edit ledger, emails, locked, sentence(2, 0), :fully)
+  link(edit ledger, emails, paid, sentence(1, 0), :partly)
+  ledger.set_terms(check, Terms {
+    owed_by: "Tom",
+    owed_to: "Maya",
+    due: february(9),
+    remark: "Call",
+  })
+
+  expected = """
+    Handover: Transfer
+    As of 10 Feb 2027, after 4 messages: 3 still owed, 1 settled.
+
+    Tom owes Maya
+    - Q2 “Is it paid?”
+      Asked 1 Feb, message 1; open 9 days.
+      Partly answered by Tom (3 Feb, message 2): “Half is paid.”
+    - P4 “I will check.”
+      Promised 3 Feb, message 2; open 7 days.
+      Due 9 Feb, 1 day overdue.
+      Remark: Call
+
+    Maya owes Tom
+    - Q3 “Which card, please?”
+      Asked 3 Feb, message 2; open 7 days.
+
+    Settled
+    - Q1 “Is it locked?”
+      Asked 1 Feb, message 1; answered after 5 days.
+      Answered by Tom (6 Feb, message 3): “It is unlocked.”
+      Answered by Tom (8 Feb, message 4): “Yes, still unlocked.”
+
+    """
+
+  expect write_note(emails, ledger, february(10), true).as_text() == expected
+  expect not write_note(emails, ledger, february(9), true).as_text().contains("overdue")
+}
+
+test "a date in the future, or none at all, gives no false wait" {
+  (source, expected) = each(
+    (emails, "Asked 1 Feb, message 1; open less than a day."),
+    (read_thread("Is it locked?"), "Asked on an unknown date, message 1; open."),
+  )
+
+  var ledger = Ledger()
+  _ = mark(edit ledger, source, :question, sentence(0, 0))
+  note = write_note(source, ledger, Date { year: 2027, month: 1, day: 31 }, true)
+  expect note.parts[0].entries[0].details == [expected]
+}

@@ -1,0 +1,59 @@
+// The phrases that the page and the handover note share.
+import time { Date }
+import ./item { Answer, Item }
+import ./passage { Passage }
+import ./standing { date_of, days_overdue, days_waited }
+import ./thread { Thread }
+
+pub fn short_date(date: Date) -> Text { "{date.day} {time.month_names[date.month - 1][..3]}" }
+
+pub fn long_date(date: Date) -> Text { "{short_date(date)} {date.year}" }
+
+// Such as "4 Feb, message 3".
+pub fn citation(thread: Thread, passage: Passage) -> Text {
+  "{date_of(thread, passage).map(short_date) else "on an unknown date"}, message {passage.message + 1}"
+}
+
+// Such as "open 9 days" or "answered the same day".
+pub fn wait(thread: Thread, item: Item, today: Date) -> Text {
+  settled = item.kind.settled.lower_ascii()
+  match (item.is_open(), days_waited(thread, item, today)) {
+    (true, none) => "open"
+    (true, some(0)) => "open less than a day"
+    (true, some(days)) => "open {days.with_noun("day", "days")}"
+    (false, none) => settled
+    (false, some(0)) => "{settled} the same day"
+    (false, some(days)) => "{settled} after {days.with_noun("day", "days")}"
+  }
+}
+
+pub fn deadline(item: Item, today: Date) -> Text? {
+  due = short_date(try item.terms.due)
+  late = days_overdue(item, today) else return "Due {due}"
+  "Due {due}, {late.with_noun("day", "days")} overdue"
+}
+
+// Such as "Partly kept by Tom (4 Feb, message 3)".
+pub fn credit(thread: Thread, item: Item, answer: Answer) -> Text {
+  verb: Text = match answer.extent {
+    :fully => item.kind.settled
+    :partly => "Partly {item.kind.settled.lower_ascii()}"
+  }
+
+  "{verb} by {thread.messages[answer.passage.message].sender} ({citation(thread, answer.passage)})"
+}
+
+// The thread's subject, without its "Re:" and "Fwd:".
+pub fn title(thread: Thread) -> Text {
+  subjects = thread.messages.map(message => bare_subject(message.subject))
+  subjects.first_where(subject => not subject.is_empty()) else "Untitled thread"
+}
+
+fn bare_subject(subject: Str) -> Text {
+  var rest = subject
+  while rest.cut(':') is (prefix, some(after)) and prefix.lower_ascii() is "re" | "fw" | "fwd" {
+    rest = after.trim()
+  }
+
+  rest
+}

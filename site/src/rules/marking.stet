@@ -43,7 +43,7 @@ pub fn link(edit ledger: Ledger, thread: Thread, id: Int, selected: Passage, ext
 }
 
 // A question is owed to its writer, and a promise by its writer.
-fn usual_terms(thread: Thread, kind: Kind, message: Size) -> Terms {
+pub fn usual_terms(thread: Thread, kind: Kind, message: Size) -> Terms {
   writer = thread.messages[message].sender
   reader = likely_reader(thread, message)
   match kind {

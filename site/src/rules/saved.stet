@@ -1,0 +1,77 @@
+// What's saved of a thread. Everything else is worked out from this.
+import json { Json }
+import time { Date }
+import ./anchor { Anchor, anchor_at }
+import ./item { Answer, Extent, Item, Kind, Terms }
+import ./ledger { Ledger }
+import ./marking { usual_terms }
+import ./thread { Thread }
+
+pub data SavedAnswer { anchor: Anchor, extent: Extent }
+
+// A name is saved only if it was chosen by hand, so that the others follow the thread's spelling.
+pub data SavedItem {
+  id: Int,
+  kind: Kind,
+  anchor: Anchor,
+  owed_by: Text?,
+  owed_to: Text?,
+  due: Date?,
+  remark: Text,
+  answers: List<SavedAnswer>,
+}
+
+pub data SavedThread { title: Text, paste: Text, created: Moment, items: List<SavedItem> = [] }
+SavedThread is Json
+
+pub fn save_items(thread: Thread, ledger: Ledger) -> List<SavedItem> {
+  ledger.in_order().map(item => save_item(thread, item))
+}
+
+fn save_item(thread: Thread, item: Item) -> SavedItem {
+  usual = usual_terms(thread, item.kind, item.passage.message)
+  Terms { owed_by, owed_to, due, remark } = item.terms
+  SavedItem {
+    id: item.id,
+    kind: item.kind,
+    anchor: anchor_at(thread, item.passage),
+    owed_by: if owed_by == usual.owed_by { none } else { owed_by },
+    owed_to: if owed_to == usual.owed_to { none } else { owed_to },
+    due,
+    remark,
+    answers: item.answers.map(it => SavedAnswer {
+      anchor: anchor_at(thread, it.passage),
+      extent: it.extent,
+    }),
+  }
+}
+
+// Marks go back in through the ledger's own rules. One whose words have gone, or that would now
+// break a rule, is left out.
+pub fn restore(thread: Thread, items: [SavedItem]) -> Ledger {
+  var ledger = Ledger()
+  for item in items {
+    passage = item.anchor.find_in(thread) else continue
+    usual = usual_terms(thread, item.kind, passage.message)
+    terms = Terms {
+      owed_by: item.owed_by else usual.owed_by,
+      owed_to: item.owed_to else usual.owed_to,
+      due: item.due,
+      remark: item.remark,
+    }
+
+    ledger.mark(item.id, item.kind, passage, terms) catch _ { continue }
+    for answer in item.answers {
+      found = answer.anchor.find_in(thread) else continue
+      ledger.link(item.id, Answer { passage: found, extent: answer.extent }) catch _ { continue }
+    }
+  }
+
+  ledger
+}
+
+// How many marks and links wouldn't survive a move to this thread.
+pub fn count_lost(thread: Thread, items: [SavedItem]) -> Int {
+  kept = restore(thread, items).in_order()
+  items.sum(item => 1 + item.answers.size) - kept.sum(item => 1 + item.answers.size)
+}

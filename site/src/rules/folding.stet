@@ -2,7 +2,7 @@
 import ./message { Message, Row }
 
 // A line that says something here: it has words, and is either unquoted or not wholly a copy.
-fn is_new(message: Message, row: Row) -> Bool {
+pub fn is_new(message: Message, row: Row) -> Bool {
   row.has_words()
     and (row.depth == 0 or message.words[row.start..row.end].any(word => word.origin is none))
 }

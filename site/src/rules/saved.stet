@@ -75,3 +75,8 @@ pub fn count_lost(thread: Thread, items: [SavedItem]) -> Int {
   kept = restore(thread, items).in_order()
   items.sum(item => 1 + item.answers.size) - kept.sum(item => 1 + item.answers.size)
 }
+
+// For the list of threads, which shouldn't have to read each one's mail.
+pub fn SavedThread.count_open(self) -> Int {
+  @items.count(item => item.answers.all(answer => answer.extent == :partly))
+}

@@ -1,0 +1,38 @@
+// The threads that are saved in this browser. The address says which one is open.
+import page
+import router
+import storage
+import ../example/example { example_paste }
+import ../example/example_marks { example_ledger }
+import ../mail/tracing { read_thread }
+import ../rules/saved { SavedThread, save_items }
+import ../rules/wording
+import ./calendar
+
+live records = storage.records<SavedThread>("threads")
+
+pub live is_loading = @records.is_loading
+pub live open_id = router.query("thread") else ""
+pub live open: SavedThread? = @records.all.get(@open_id)
+
+pub live newest_first =
+  @records.all.map((id, thread) => (id, thread)).sorted_by(((_, thread)) => -thread.created.ms())
+
+pub fn start(paste: Str) {
+  add(SavedThread { title: wording.title(read_thread(paste)), paste, created: Clock.now() })
+}
+
+pub fn start_example() {
+  paste = example_paste(calendar.today)
+  thread = read_thread(paste)
+  items = save_items(thread, example_ledger(thread))
+  add(SavedThread { title: wording.title(thread), paste, created: Clock.now(), items })
+}
+
+fn add(thread: SavedThread) {
+  id = page.uuid()
+  @records.set(id, thread)
+  router.push("?thread={id}")
+}
+
+pub fn remove(id: Str) { @records.remove(id) }

@@ -1,0 +1,76 @@
+// The thread, as a column of messages.
+import avatar { Avatar }
+import icons { Icon }
+import time
+import ../rules/layout { Paragraph, Section }
+import ../rules/message { Message }
+import ../rules/wording
+import ../state/desk
+
+pub view Reading() {
+  <div class="reading">
+    for number, message in desk.thread.messages key number {
+      <Email number={number} message={message}/>
+    }
+  </div>
+}
+
+fn sent_text(sent: Moment) -> Text {
+  clock = time.time_of_day(sent)
+  day = wording.long_date(time.date(sent))
+
+  // A date that came with no time is read as midnight.
+  if clock.ms_since_midnight() == 0 { return day }
+  "{day}, {clock.hour.zero_pad(2)}:{clock.minute.zero_pad(2)}"
+}
+
+view Email(number: Size, message: Message) {
+  live sections = layout.sections(message, number)
+
+  <article id="message-{number}" aria-label="Message {number + 1}">
+    <header>
+      <Avatar name={message.sender}/>
+      <h2>
+        {message.sender}
+        if not message.to.is_empty() { <span class="muted">" to {message.to.join(", ")}"</span> }
+      </h2>
+      if message.is_recovered { <span class="badge">"Recovered from a quotation"</span> }
+      <small>"{message.sent.map(sent_text) else "No date"} · #{number + 1}"</small>
+    </header>
+    for i, section in @sections key i {
+      if section.is_folded and section.line_count > 0 {
+        <Fold section={section}/>
+      } else {
+        <Paragraphs section={section}/>
+      }
+    }
+  </article>
+}
+
+view Fold(section: Section) {
+  var is_open = false
+
+  <button class="plain fold" aria-expanded={@is_open} on.click={@is_open = not @is_open}>
+    <Icon name={if @is_open { icons.chevron_down } else { icons.chevron_right }}/>
+    {section.line_count.with_noun("quoted line", "quoted lines")}
+  </button>
+  if @is_open { <Paragraphs section={section}/> }
+}
+
+// Deeper quoting than this would leave no room for the text.
+const most_bars = 6
+
+view Paragraphs(section: Section) {
+  for i, paragraph in section.paragraphs key i {
+    <p
+      class.heading={paragraph.heading is not none}
+      style.--depth={min(paragraph.depth, most_bars)}
+    >
+      {paragraph.heading else ""}
+      for j, sentence in paragraph.sentences key j {
+        if sentence.starts_line { <br/> } else if j > 0 { " " }
+        {desk.thread.text(sentence.passage)}
+      }
+    </p>
+  }
+}

@@ -1,0 +1,43 @@
+// Helpers for page tests. The page's clock starts on 1 March 2027.
+import test_tabs { BrowserTab, open_tab, wait }
+import ./mail/pastes { mail, wrote }
+
+const asked = "Hi Tom,\n\nIs the domain still locked?\n\nWas the fee ever paid?"
+
+const answered = """
+  I will call the registrar.
+
+  {wrote("Maya", 1)}
+  > Hi Tom,
+  >
+  > Is the domain
+  > still locked?
+  No, it isn't.
+  >
+  > Was the fee
+  > ever paid?
+  """
+
+const chased = """
+  Half was paid in January. Who has the rest?
+
+  {wrote("Tom", 3)}
+  > > Was the
+  > > fee ever paid?
+  """
+
+pub const short_thread =
+  mail("Maya", "Tom", 1, asked) + mail("Tom", "Maya", 3, answered) + mail("Maya", "Tom", 22, chased)
+
+pub fn open_start() -> BrowserTab {
+  tab = open_tab("/")
+  wait(100ms)
+  tab
+}
+
+pub fn open_thread(paste: Str) -> BrowserTab {
+  tab = open_start()
+  tab.paste("Email thread", paste)
+  tab.click("Untangle it")
+  tab
+}

@@ -20,4 +20,17 @@
 .promise { --wash: var(--promise-wash); --ink: var(--promise-ink) }
 .answer { --wash: var(--answer-wash); --ink: var(--answer-ink) }
 
-body { background: var(--desk) }
+html, body { background: var(--desk) }
+h1, h2, h3, p, blockquote { margin: 0 }
+
+.tag {
+  padding: 0.1rem 0.35rem;
+  border: 1px solid var(--ink);
+  border-radius: 0.3rem;
+  background: var(--ink);
+  color: var(--card);
+  font: 700 0.7rem / 1.2 var(--font-sans);
+  white-space: nowrap;
+}
+
+.tag.partial { border-style: dashed; background: none; color: var(--ink) }

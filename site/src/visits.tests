@@ -1,5 +1,5 @@
 // Helpers for page tests. The page's clock starts on 1 March 2027.
-import test_tabs { BrowserTab, open_tab, wait }
+import test_tabs { BrowserTab, css, open_tab, wait }
 import ./mail/pastes { mail, wrote }
 
 const asked = "Hi Tom,\n\nIs the domain still locked?\n\nWas the fee ever paid?"
@@ -40,4 +40,12 @@ pub fn open_thread(paste: Str) -> BrowserTab {
   tab.paste("Email thread", paste)
   tab.click("Untangle it")
   tab
+}
+
+pub fn piece(message: Int, text: Str) -> Text { css("#message-{message} .piece", text: text) }
+
+// Selects a sentence, and presses one of the buttons that are offered for it.
+pub fn mark(tab: BrowserTab, message: Int, text: Str, button: Str) {
+  tab.click(piece(message, text))
+  tab.click(button)
 }

@@ -28,6 +28,10 @@ pub data Item {
 // The short name that the page and the note use, such as Q3.
 pub fn Item.tag(self) -> Text { "{@kind.letter}{@id}" }
 
+pub fn Item.answer_at(self, passage: Passage) -> Answer? {
+  @answers.first_where(answer => answer.passage.overlaps(passage))
+}
+
 pub fn Item.is_open(self) -> Bool {
   // No number of partial answers adds up to a full one.
   claim result == (every answer in @answers { answer.extent == :partly })

@@ -11,6 +11,10 @@ pub fn Passage.has(self, spot: Spot) -> Bool {
   spot.message == @message and @start <= spot.word < @end
 }
 
+pub fn Passage.covers(self, other: Passage) -> Bool {
+  @message == other.message and @start <= other.start and other.end <= @end
+}
+
 pub fn Passage.overlaps(self, other: Passage) -> Bool {
   claim result == (@has(other.first()) or other.has(@first()))
 

@@ -36,3 +36,5 @@ fn add(thread: SavedThread) {
 }
 
 pub fn remove(id: Str) { @records.remove(id) }
+
+pub fn save_open(thread: SavedThread) { @records.set(@open_id, thread) }

@@ -2,10 +2,13 @@
 import avatar { Avatar }
 import icons { Icon }
 import time
-import ../rules/layout { Paragraph, Section }
+import ../rules/layout { Section }
 import ../rules/message { Message }
 import ../rules/wording
+import ../state/attention
 import ../state/desk
+import ./picker { Picker }
+import ./sentence { SentenceText }
 
 pub view Reading() {
   <div class="reading">
@@ -13,6 +16,7 @@ pub view Reading() {
       <Email number={number} message={message}/>
     }
   </div>
+  if attention.selected is some(selected) { <Picker key={selected} selected={selected}/> }
 }
 
 fn sent_text(sent: Moment) -> Text {
@@ -69,7 +73,7 @@ view Paragraphs(section: Section) {
       {paragraph.heading else ""}
       for j, sentence in paragraph.sentences key j {
         if sentence.starts_line { <br/> } else if j > 0 { " " }
-        {desk.thread.text(sentence.passage)}
+        <SentenceText sentence={sentence.passage}/>
       }
     </p>
   }

@@ -1,0 +1,63 @@
+// Cuts a sentence into pieces that are each highlighted in one way. A quoted copy is highlighted as
+// its original is.
+import ./item { Extent, Kind }
+import ./ledger { Ledger }
+import ./passage { Passage }
+import ./thread { Thread }
+
+// `extent` is none for the question or the promise itself, and is given for an answer to it.
+pub data Highlight { id: Int, tag: Text, kind: Kind, extent: Extent?, passage: Passage }
+
+pub fn highlights(ledger: Ledger) -> List<Highlight> {
+  var all = List<Highlight>()
+  for item in ledger.in_order() {
+    own = Highlight {
+      id: item.id,
+      tag: item.tag(),
+      kind: item.kind,
+      extent: none,
+      passage: item.passage,
+    }
+
+    all.push(own)
+    for answer in item.answers {
+      all.push(Highlight { ..own, extent: answer.extent, passage: answer.passage })
+    }
+  }
+
+  all
+}
+
+// `ending` has those of its highlights that end here, which is where their tags are drawn.
+pub data Piece {
+  passage: Passage,
+  is_copy: Bool,
+  highlights: List<Highlight>,
+  ending: List<Highlight>,
+}
+
+pub fn pieces(thread: Thread, all: [Highlight], sentence: Passage) -> List<Piece> {
+  var found = List<Piece>()
+  for word in sentence.start..sentence.end {
+    spot = thread.first_written(sentence.message, word)
+    here = all.filter(highlight => highlight.passage.has(spot))
+    ending = here.filter(highlight => highlight.passage.end == spot.word + 1)
+    if found.last()?.highlights == here {
+      edit piece = found[found.size - 1]
+      piece.passage.end += 1
+      piece.ending = ending
+    } else {
+      passage = Passage { ..sentence, start: word, end: word + 1 }
+      found.push(Piece {
+        passage,
+        is_copy: spot.message != sentence.message,
+        highlights: here,
+        ending,
+      })
+    }
+  }
+
+  found
+}
+
+pub fn Piece.kind(self) -> Kind? { @highlights.first_where(it => it.extent is none)?.kind }

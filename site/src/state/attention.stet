@@ -1,0 +1,48 @@
+// What the person is looking at. None of this is saved.
+import ../rules/item { Kind }
+import ../rules/passage { Passage }
+import ./desk
+
+// A passage means nothing in another text, so each is kept with the text that it was chosen in.
+data Choice { paste: Text, passage: Passage }
+
+var selection: Choice? = none
+var visited: Choice? = none
+
+pub live selected = current(@selection, desk.paste)
+
+// The passage that was just jumped to, which is outlined for a moment.
+pub live spotlight = current(@visited, desk.paste)
+
+fn current(choice: Choice?, paste: Str) -> Passage? {
+  if choice?.paste == paste { choice?.passage } else { none }
+}
+
+pub fn piece_id(passage: Passage) -> HtmlName { "words-{passage.message}-{passage.start}" }
+
+pub fn select(passage: Passage) { @selection = Choice { paste: desk.paste, passage } }
+
+pub fn deselect() { @selection = none }
+
+// Deselects, and gives the keyboard back its place in the thread.
+pub fn finish() {
+  if @selected is some(passage) { Window.focus(piece_id(passage)) }
+  deselect()
+}
+
+pub fn mark_selection(kind: Kind) {
+  desk.mark(kind, @selected else return)
+  finish()
+}
+
+pub action go_to(passage: Passage) {
+  restart if running
+
+  deselect()
+  @visited = Choice { paste: desk.paste, passage }
+  await next_draw()
+  Window.scroll_to("message-{passage.message}")
+  Window.focus(piece_id(passage))
+  await sleep(2s)
+  @visited = none
+}

@@ -1,0 +1,27 @@
+.picker {
+  display: grid;
+  grid-template-columns: minmax(0, 1fr);
+  gap: 0.6rem;
+  width: min(28rem, 100vw - 2rem);
+  padding: 0.6rem;
+  outline: none;
+}
+
+blockquote, .words {
+  display: -webkit-box;
+  overflow: hidden;
+  -webkit-box-orient: vertical;
+  -webkit-line-clamp: 2;
+}
+
+blockquote { padding: 0; border: 0; color: inherit; font: italic 1rem / 1.35 var(--font-serif) }
+h3, p { color: var(--muted-foreground); font-size: 0.8rem }
+ul { max-height: 13rem; margin: 0; padding: 0; overflow-y: auto }
+li { display: flex; gap: 0.4rem; align-items: center; padding: 0.35rem 0.15rem }
+li + li { border-top: 1px solid var(--border) }
+
+.words { flex: 1; font-size: 0.82rem; line-height: 1.3 }
+.kinds { display: grid; grid-template-columns: 1fr 1fr; gap: 0.5rem }
+
+.kinds button, li button:hover { background: var(--wash); color: var(--ink) }
+.kinds button:hover, li button[aria-pressed="true"] { background: var(--ink); color: var(--card) }

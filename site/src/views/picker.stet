@@ -1,0 +1,110 @@
+// The box beside the selected words, which offers all that they could be marked as.
+import widgets/floating
+import ../rules/item { Extent, Item, Kind }
+import ../rules/passage { Passage }
+import ../rules/wording
+import ../state/attention
+import ../state/desk
+
+pub view Picker(selected: Passage) {
+  live original = desk.thread.original_of(selected)
+
+  task close_at_press_outside {
+    await Window.wait_for_press_outside("#picker")
+    attention.deselect()
+  }
+
+  <floating.Panel id="picker" anchor={:element(".selection-end")}>
+    <div class="picker" role="group" aria-label="Mark these words" tabindex="-1" autofocus>
+      <blockquote>{desk.thread.text(@original)}</blockquote>
+      if @original.message != selected.message {
+        sender = desk.thread.messages[@original.message].sender
+        <p class="origin">
+          "Quoted from {sender} ({wording.citation(desk.thread, @original)}). "
+          <button class="link" on.click={attention.go_to(@original)}>"Go to the original"</button>
+        </p>
+      }
+      <Kinds original={@original}/>
+      <Answers original={@original}/>
+    </div>
+  </floating.Panel>
+}
+
+view Kinds(original: Passage) {
+  if desk.marks.item_at(original) is some(item) {
+    <div class="row">
+      <span class="marked">
+        "Marked as " <span class="tag {item.kind.name}">{item.tag()}</span>
+      </span>
+      <button
+        class="small ghost end"
+        on.click={
+          desk.unmark(item.id)
+          attention.finish()
+        }
+      >
+        "Unmark"
+      </button>
+    </div>
+  } else {
+    <div class="kinds">
+      for kind in Kind.all {
+        <button class={kind.name} on.click={attention.mark_selection(kind)}>{kind.label}</button>
+      }
+    </div>
+  }
+}
+
+view Answers(original: Passage) {
+  live sender = desk.thread.messages[original.message].sender
+  live later_count = desk.items.count(item => item.is_open() and item.passage.follows(original))
+
+  // What this writer owes comes first, and then the most recent.
+  live offered = desk.items
+    .filter(item => original.follows(item.passage))
+    .filter(item => item.is_open() or item.answer_at(original) is not none)
+    .reversed()
+    .sorted_by(item => item.terms.owed_by != @sender)
+
+  if not @offered.is_empty() {
+    <h3>"Does it answer one of these?"</h3>
+    <ul>
+      for item in @offered { <Offer item={item} original={original}/> }
+    </ul>
+  }
+  if @later_count > 0 {
+    <p class="too-early">
+      "It can't answer the {@later_count.with_noun("open item", "open items")} written after it."
+    </p>
+  }
+}
+
+view Offer(item: Item, original: Passage) {
+  live linked = item.answer_at(original)
+
+  // Pressing the extent that's already chosen takes the link away.
+  fn toggle(extent: Extent) {
+    match copy @linked {
+      some(answer) if answer.extent == extent => desk.unlink(item.id, answer.passage)
+      some(answer) if answer.passage.covers(original) => desk.link(item.id, answer.passage, extent)
+      else => desk.link(item.id, original, extent)
+    }
+
+    attention.finish()
+  }
+
+  <li>
+    <span class="tag {item.kind.name}">{item.tag()}</span>
+    <span class="words">{desk.thread.text(item.passage)}</span>
+    for extent in Extent.all {
+      <button
+        class="small answer"
+        aria-label="{extent.label} answers {item.tag()}"
+        aria-pressed={@linked?.extent == extent}
+        on.click={toggle(extent)}
+      >
+        {extent.label}
+      </button>
+    }
+  </li>
+}

@@ -1,0 +1,52 @@
+// A sentence of a message, with its highlights. Each piece of it can be pressed, to mark it.
+import ../rules/highlights { Highlight, Piece }
+import ../rules/passage { Passage }
+import ../state/attention
+import ../state/desk
+
+pub view SentenceText(sentence: Passage) {
+  live pieces = highlights.pieces(desk.thread, desk.highlighted, sentence)
+
+  for i, piece in @pieces key piece.passage.start {
+    if i > 0 and desk.thread.words(piece.passage)[0].follows_space { " " }
+    <PieceText piece={piece}/>
+    for j, highlight in piece.ending key j { <HighlightTag highlight={highlight}/> }
+  }
+}
+
+view PieceText(piece: Piece) {
+  live selected = if attention.selected?.overlaps(piece.passage) == true {
+    attention.selected
+  } else {
+    none
+  }
+
+  <span
+    id={attention.piece_id(piece.passage)}
+    role="button"
+    tabindex="0"
+    class="piece"
+    class.question={piece.kind() == :question}
+    class.promise={piece.kind() == :promise}
+    class.answer={piece.kind() is none and not piece.highlights.is_empty()}
+    class.copy={piece.is_copy}
+    class.selected={@selected is some(it) and it.covers(piece.passage)}
+    class.selection-end={@selected is some(it) and it.end <= piece.passage.end}
+    class.spotlight={attention.spotlight?.overlaps(piece.passage) == true}
+    on.click={attention.select(piece.passage)}
+    on.keydown.enter.prevent={attention.select(piece.passage)}
+    on.keydown.space.prevent={attention.select(piece.passage)}
+  >
+    {desk.thread.text(piece.passage)}
+  </span>
+}
+
+view HighlightTag(highlight: Highlight) {
+  verb = if highlight.kind == :question { "answers" } else { "keeps" }
+
+  match highlight.extent {
+    none => <span class="tag {highlight.kind.name}">{highlight.tag}</span>
+    some(:fully) => <span class="tag answer">"{verb} {highlight.tag}"</span>
+    some(:partly) => <span class="tag answer partial">"partly {verb} {highlight.tag}"</span>
+  }
+}

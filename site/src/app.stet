@@ -1,5 +1,7 @@
 import site
 import widgets/dialog
+import widgets/toasts
+import widgets/tooltips
 import ./state/library
 import ./views/start { Start }
 import ./views/workspace { Workspace }
@@ -13,4 +15,6 @@ view Page() {
     <Start/>
   }
   <dialog.ConfirmDialog/>
+  <toasts.ToastList/>
+  <tooltips.Tooltips/>
 }

@@ -35,6 +35,12 @@ pub fn open_start() -> BrowserTab {
   tab
 }
 
+pub fn open_example() -> BrowserTab {
+  tab = open_start()
+  tab.click("Try it on an example")
+  tab
+}
+
 pub fn open_thread(paste: Str) -> BrowserTab {
   tab = open_start()
   tab.paste("Email thread", paste)

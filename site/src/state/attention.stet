@@ -3,6 +3,26 @@ import ../rules/item { Kind }
 import ../rules/passage { Passage }
 import ./desk
 
+pub table Tab | label: Str {
+  thread      | "Thread"
+  owed        | "Owed"
+  note        | "Handover"
+}
+
+pub var tab = Tab.thread
+pub var is_narrow = has_narrow_window()
+
+fn has_narrow_window() -> Bool { Window.size().0 < 820 }
+
+task follow_the_window {
+  loop {
+    await Window.wait_for(["resize"])
+    @is_narrow = has_narrow_window()
+  }
+}
+
+pub fn show(chosen: Tab) { @tab = chosen }
+
 // A passage means nothing in another text, so each is kept with the text that it was chosen in.
 data Choice { paste: Text, passage: Passage }
 
@@ -40,6 +60,7 @@ pub action go_to(passage: Passage) {
 
   deselect()
   @visited = Choice { paste: desk.paste, passage }
+  if @is_narrow { @tab = :thread }
   await next_draw()
   Window.scroll_to("message-{passage.message}")
   Window.focus(piece_id(passage))

@@ -29,3 +29,14 @@ h1 {
   text-overflow: ellipsis;
   white-space: nowrap;
 }
+
+.tabbed {
+  display: grid;
+  grid-template: auto minmax(0, 1fr) / minmax(0, 1fr);
+  height: 100%;
+  background: var(--sidebar);
+}
+
+.parts { margin: 0; padding: 0.25rem 1rem 0 }
+.panel { margin: 0; padding: 0 }
+.scroller { position: relative; height: 100%; padding: 1rem; overflow-y: auto }

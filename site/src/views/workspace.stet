@@ -1,8 +1,18 @@
-// The screen for an open thread.
+// The screen for an open thread. The mail has a pane of its own, or on a phone, a tab.
 import icons { Icon }
+import extra/panes { Pane, Panes }
+import widgets/tabs
 import ../rules/wording
+import ../state/attention { Tab }
 import ../state/desk
+import ./handover { Handover }
+import ./owed { Owed }
 import ./reading { Reading }
+
+const columns = [
+  Pane { label: "Thread", least: 380 },
+  Pane { label: "Ledger", size: 460, least: 340 },
+]
 
 pub view Workspace() {
   <div class="workspace">
@@ -12,6 +22,44 @@ pub view Workspace() {
       </a>
       <h1>{wording.title(desk.thread)}</h1>
     </header>
-    <main><Reading/></main>
+    <main>
+      if attention.is_narrow {
+        <Tabbed choices={Tab.all}/>
+      } else {
+        <Panes panes={columns}>
+          view pane(index) {
+            if index == 0 {
+              <Reading/>
+            } else {
+              <Tabbed choices={Tab.all.filter(tab => tab != :thread)}/>
+            }
+          }
+        </Panes>
+      }
+    </main>
+  </div>
+}
+
+view Tabbed(choices: [Tab]) {
+  live current = if choices.has(attention.tab) { attention.tab } else { Tab.owed }
+
+  <div class="tabbed">
+    <tabs.Tabs
+      id="parts"
+      class="parts"
+      aria-label="Parts"
+      items={choices}
+      selected={@current}
+      on.select={attention.show(value)}
+    >
+      view label(tab) { {tab.label} }
+    </tabs.Tabs>
+    <tabs.Panel id="parts" class="panel">
+      match @current {
+        :thread => <Reading/>
+        :owed => <div class="scroller"><Owed/></div>
+        :note => <div class="scroller"><Handover/></div>
+      }
+    </tabs.Panel>
   </div>
 }

@@ -1,0 +1,109 @@
+// The list of what's still owed, grouped by who owes it to whom.
+import avatar { Avatar }
+import icons { Icon }
+import ../rules/item { Answer, Item }
+import ../rules/standing
+import ../rules/wording
+import ../state/attention
+import ../state/calendar
+import ../state/desk
+
+pub view Owed() {
+  live debts = standing.debts(desk.marks)
+  live settled = standing.settled(desk.marks)
+
+  <div class="owed" tabindex="-1">
+    if desk.items.is_empty() {
+      <p class="empty">
+        <Icon name={icons.highlighter}/>
+        "Nothing is marked yet. Click a sentence in the thread to mark it as a question or a promise."
+      </p>
+    } else {
+      <Figures/>
+      if @debts.is_empty() {
+        <p class="alert success">"Everything that you've marked is settled."</p>
+      }
+    }
+    for debt in @debts key (debt.owed_by, debt.owed_to) {
+      <section class="debt">
+        <h2>
+          <Avatar name={debt.owed_by} aria-hidden="true"/>
+          <span class="parties">{debt.owed_by} <i>" owes "</i> {debt.owed_to}</span>
+        </h2>
+        <ul>
+          for item in debt.items { <ItemCard item={item}/> }
+        </ul>
+      </section>
+    }
+    if not @settled.is_empty() {
+      <section class="settled">
+        <h2><Icon name={icons.check_check}/>"Settled"</h2>
+        <ul>
+          for item in @settled { <ItemCard item={item}/> }
+        </ul>
+      </section>
+    }
+  </div>
+}
+
+view Figures() {
+  live open = desk.items.filter(item => item.is_open())
+  live longest =
+    @open.filter_map(item => standing.days_waited(desk.thread, item, calendar.today)).max()
+
+  <dl>
+    <div><dt>"Still owed"</dt><dd>{@open.size}</dd></div>
+    <div><dt>"Longest wait"</dt><dd>{@longest?.with_noun("day", "days") else "–"}</dd></div>
+    <div><dt>"Settled"</dt><dd>{desk.items.size - @open.size}</dd></div>
+  </dl>
+}
+
+view ItemCard(item: Item) {
+  live quoted = desk.thread.times_quoted(item.passage)
+
+  <li id="item-{item.id}" class="item {item.kind.name}">
+    <header>
+      <span class="tag">{item.tag()}</span>
+      <b class="wait">{wording.wait(desk.thread, item, calendar.today)}</b>
+      <button
+        class="ghost icon small"
+        aria-label="Unmark {item.tag()}"
+        data-tip="Unmark"
+        on.click={desk.unmark(item.id)}
+      >
+        <Icon name={icons.trash_2}/>
+      </button>
+    </header>
+    <button class="plain words" on.click={attention.go_to(item.passage)}>
+      {desk.thread.text(item.passage)}
+    </button>
+    <small class="source">
+      "{item.kind.made} {wording.citation(desk.thread, item.passage)}"
+      if @quoted > 0 {
+        " · quoted in {@quoted.with_noun("later message", "later messages")}"
+      }
+    </small>
+    for answer in standing.answers_in_order(item) key answer.passage {
+      <AnswerRow item={item} answer={answer}/>
+    }
+  </li>
+}
+
+view AnswerRow(item: Item, answer: Answer) {
+  words = desk.thread.text(answer.passage)
+
+  <div class="answer" class.partial={answer.extent == :partly}>
+    <button class="plain" on.click={attention.go_to(answer.passage)}>
+      <small>{wording.credit(desk.thread, item, answer)}</small>
+      <span class="words">{words}</span>
+    </button>
+    <button
+      class="ghost icon small"
+      aria-label="Unlink “{words}” from {item.tag()}"
+      data-tip="Unlink"
+      on.click={desk.unlink(item.id, answer.passage)}
+    >
+      <Icon name={icons.unlink}/>
+    </button>
+  </div>
+}

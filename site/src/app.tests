@@ -1,5 +1,5 @@
 import test_tabs { css, wait }
-import ./visits { open_start, open_thread, short_thread }
+import ./visits { open_example, open_start, open_thread, short_thread }
 
 with test_tabs
 
@@ -13,6 +13,12 @@ test "a paste is separated into messages, with its repeats folded and its replie
   expect tab.texts(css("#message-1 p")) == shown
   tab.click(css("#message-1 .fold", text: "2 quoted lines"))
   expect tab.texts(css("#message-1 p")) == shown + ["Was the fee ever paid?"]
+}
+
+test "a fold says which open items it repeats" {
+  tab = open_example()
+  expect tab.texts(css("#message-11 .repeats")) == ["· repeats Q2, still open"]
+  expect tab.texts(css("#message-17 .repeats")) == ["· repeats Q4, Q6, still open"]
 }
 
 test "nothing can be untangled until something is pasted" {

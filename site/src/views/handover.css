@@ -13,4 +13,4 @@ h3 { margin-top: 1.3rem; padding-bottom: 0.3rem; border-bottom: 1px solid var(--
 ul { margin: 0; padding: 0; list-style: none }
 li, .summary { margin-top: 0.6rem }
 .summary, .detail { color: var(--muted-foreground) }
-.detail { font-size: 0.93rem }
+.detail { margin: 0.15rem 0 0 1rem; font-size: 0.93rem }

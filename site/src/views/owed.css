@@ -22,7 +22,7 @@ header { display: flex; align-items: center; margin-right: -0.4rem }
 .settled .wait { color: var(--answer-ink) }
 .icon { color: var(--muted-foreground) }
 
-.plain { display: grid; text-align: start }
+.plain { display: grid; gap: 0.1rem; justify-content: start; text-align: start }
 .words { font: 1.05rem / 1.35 var(--font-serif) }
 .words:hover { text-decoration: underline }
 

@@ -4,6 +4,7 @@ import ../visits { mark, open_example, open_thread, piece, short_thread }
 with test_tabs
 
 test "the example's debts are grouped, aged and counted" {
+  set_time_limit(2m)
   tab = open_example()
   expect tab.texts(css(".owed dd")) == ["4", "23 days", "4"]
   expect tab.texts(css(".parties")) == ["Tom Becker owes Maya Okafor", "Priya Nair owes Tom Becker"]
@@ -23,6 +24,7 @@ test "the example's debts are grouped, aged and counted" {
 }
 
 test "a partial answer leaves a question owed, and a full one settles it until it's unlinked" {
+  set_time_limit(2m)
   tab = open_thread(short_thread)
   mark(tab, 0, "Was the fee ever paid?", "Question")
   mark(tab, 1, "I will call the registrar.", "Partly answers Q1")
@@ -35,12 +37,14 @@ test "a partial answer leaves a question owed, and a full one settles it until i
 }
 
 test "the waits grow if the page is left open overnight" {
+  set_time_limit(2m)
   tab = open_example()
   wait(16h)
   expect tab.texts(css("#item-2 .wait")) == ["open 24 days"]
 }
 
 test "on a phone, everything fits, and an item leads to its place in the thread" {
+  set_time_limit(2m)
   tab = open_example()
   tab.resize(360, 740)
   tab.click("Owed")

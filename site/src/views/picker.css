@@ -1,9 +1,16 @@
 .picker {
   display: grid;
   grid-template-columns: minmax(0, 1fr);
+  grid-auto-rows: max-content;
   gap: 0.6rem;
   width: min(28rem, 100vw - 2rem);
-  padding: 0.6rem;
+  max-height: var(--available-height);
+  padding: 0.85rem;
+  overflow-y: auto;
+  border: 1px solid var(--border);
+  border-radius: 0.7rem;
+  background: var(--popover);
+  box-shadow: 0 14px 40px -8px #0005;
   outline: none;
 }
 

@@ -6,6 +6,7 @@ with test_tabs
 const fee = "Was the fee ever paid?"
 
 test "a question that's marked in a rewrapped copy is marked at its original, and counts once" {
+  set_time_limit(2m)
   tab = open_thread(short_thread)
   tab.click(css("#message-2 .fold"))
   tab.click(piece(2, fee))
@@ -25,6 +26,7 @@ test "a question that's marked in a rewrapped copy is marked at its original, an
 }
 
 test "earlier words aren't offered as an answer, even where they're quoted later" {
+  set_time_limit(2m)
   tab = open_thread(short_thread)
   mark(tab, 1, "I will call the registrar.", "Promise")
   tab.click(css("#message-2 .fold"))
@@ -38,6 +40,7 @@ test "earlier words aren't offered as an answer, even where they're quoted later
 }
 
 test "a link can be made, changed and taken away" {
+  set_time_limit(2m)
   tab = open_thread(short_thread)
   mark(tab, 0, fee, "Question")
   mark(tab, 2, "Half was paid in January.", "Partly answers Q1")

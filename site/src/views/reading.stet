@@ -42,7 +42,8 @@ view Email(number: Size, message: Message) {
       <small>"{message.sent.map(sent_text) else "No date"} · #{number + 1}"</small>
     </header>
     for i, section in @sections key i {
-      if section.is_folded and section.line_count > 0 {
+      // A lone "Maya wrote:" takes no more room than its button would.
+      if section.is_folded and (section.line_count > 0 or section.paragraphs.size > 1) {
         <Fold section={section}/>
       } else {
         <Paragraphs section={section}/>
@@ -53,10 +54,15 @@ view Email(number: Size, message: Message) {
 
 view Fold(section: Section) {
   var is_open = false
+  live originals = section.sentences().map(sentence => desk.thread.original_of(sentence.passage))
+  live still_open = desk.items
+    .filter(item => item.is_open() and @originals.any(original => original.overlaps(item.passage)))
+    .map(item => item.tag())
 
   <button class="plain fold" aria-expanded={@is_open} on.click={@is_open = not @is_open}>
     <Icon name={if @is_open { icons.chevron_down } else { icons.chevron_right }}/>
-    {section.line_count.with_noun("quoted line", "quoted lines")}
+    if section.line_count == 0 { "Quoted headers" } else { {section.line_count.with_noun("quoted line", "quoted lines")} }
+    if not @still_open.is_empty() { <span class="repeats">"· repeats {@still_open.join(", ")}, still open"</span> }
   </button>
   if @is_open { <Paragraphs section={section}/> }
 }

@@ -1,6 +1,6 @@
 // Marks what a person has selected. A selection may be in any quoted copy, and stands for its
 // original.
-import ./item { Answer, Extent, Kind, Terms }
+import ./item { Answer, Extent, Item, Kind, Terms }
 import ./ledger { Ledger }
 import ./passage { Passage }
 import ./thread { Thread }
@@ -40,6 +40,17 @@ pub fn link(edit ledger: Ledger, thread: Thread, id: Int, selected: Passage, ext
   }
 
   ledger.link(id, Answer { passage: thread.original_of(selected), extent })
+}
+
+// Words that were typed out again may be an unmarked quotation, or the same question put to someone
+// else. Only a person can tell, so the page points out the match and leaves it to them.
+pub fn same_wording(ledger: Ledger, thread: Thread, passage: Passage) -> Item? {
+  text = comparable(thread, passage)
+  ledger.in_order().first_where(item => text.contains(comparable(thread, item.passage)))
+}
+
+fn comparable(thread: Thread, passage: Passage) -> Text {
+  thread.words(passage).map(word => word.key.lower_ascii()).join(" ")
 }
 
 // A question is owed to its writer, and a promise by its writer.

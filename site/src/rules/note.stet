@@ -47,6 +47,14 @@ fn entry(thread: Thread, item: Item, today: Date) -> Entry {
   Entry { tag: item.tag(), quotation: "“{thread.text(item.passage)}”", details }
 }
 
+// A note that's written before the review is over shouldn't pass for a complete one.
+pub fn Note.with_unreviewed(self, count: Int) -> Note {
+  if count == 0 { return self }
+
+  cues = count.with_noun("possible question or promise", "possible questions or promises")
+  Note { ..self, summary: "{@summary} Not yet reviewed: {cues}." }
+}
+
 // Plain text, to paste into a ticket.
 pub fn Note.as_text(self) -> Text {
   var text = "{@title}\n{@summary}\n"

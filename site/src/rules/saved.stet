@@ -21,7 +21,15 @@ pub data SavedItem {
   answers: List<SavedAnswer>,
 }
 
-pub data SavedThread { title: Text, paste: Text, created: Moment, items: List<SavedItem> = [] }
+// `dismissed` has the cues that turned out to be neither questions nor promises.
+pub data SavedThread {
+  title: Text,
+  paste: Text,
+  created: Moment,
+  items: List<SavedItem> = [],
+  dismissed: List<Anchor> = [],
+}
+
 SavedThread is Json
 
 pub fn save_items(thread: Thread, ledger: Ledger) -> List<SavedItem> {

@@ -28,6 +28,7 @@ data Choice { paste: Text, passage: Passage }
 
 var selection: Choice? = none
 var visited: Choice? = none
+var last_reviewed: Choice? = none
 
 pub live selected = current(@selection, desk.paste)
 
@@ -55,15 +56,30 @@ pub fn mark_selection(kind: Kind) {
   finish()
 }
 
+fn bring_into_view(passage: Passage) {
+  if @is_narrow { @tab = :thread }
+  await next_draw()
+  Window.scroll_to("message-{passage.message}")
+  Window.focus(piece_id(passage))
+}
+
+pub action review_next_cue() {
+  restart if running
+
+  last = current(@last_reviewed, desk.paste)
+  later = desk.unreviewed.first_where(cue => last is some(passage) and cue.passage.follows(passage))
+  next = copy (later else desk.unreviewed.first() else return).passage
+  @last_reviewed = Choice { paste: desk.paste, passage: next }
+  await bring_into_view(next)
+  select(next)
+}
+
 pub action go_to(passage: Passage) {
   restart if running
 
   deselect()
   @visited = Choice { paste: desk.paste, passage }
-  if @is_narrow { @tab = :thread }
-  await next_draw()
-  Window.scroll_to("message-{passage.message}")
-  Window.focus(piece_id(passage))
+  await bring_into_view(passage)
   await sleep(2s)
   @visited = none
 }

@@ -1,5 +1,7 @@
 // The open thread and its marks, which are worked out from what's saved.
 import ../mail/tracing { read_thread }
+import ../rules/anchor { anchor_at }
+import ../rules/cues { Cue, find_cues }
 import ../rules/highlights
 import ../rules/item { Extent, Kind }
 import ../rules/ledger { Ledger }
@@ -13,6 +15,17 @@ pub live thread = read_thread(@paste)
 pub live marks = saved.restore(@thread, library.open?.items else [])
 pub live items = @marks.in_order()
 pub live highlighted = highlights.highlights(@marks)
+
+live all_cues = find_cues(@thread)
+live dismissed = (library.open?.dismissed else []).filter_map(it => it.find_in(@thread))
+
+pub live unreviewed = @all_cues.filter(cue => {
+  not @items.any(item => item.passage.overlaps(cue.passage)) and not @dismissed.has(cue.passage)
+})
+
+pub fn cue_at(passage: Passage) -> Cue? {
+  @unreviewed.first_where(cue => cue.passage.overlaps(passage))
+}
 
 fn change(make_change: fn(edit SavedThread)) {
   var changed = copy (library.open else return)
@@ -29,6 +42,10 @@ fn change_marks(make_change: fn(edit Ledger) fails ledger.Refusal) {
 
 pub fn mark(kind: Kind, selected: Passage) {
   change_marks(it => _ = marking.mark(edit it, @thread, kind, selected))
+}
+
+pub fn dismiss(cue: Cue) {
+  change(it => it.dismissed.push(anchor_at(@thread, cue.passage)))
 }
 
 pub fn unmark(id: Int) { change_marks(it => it.unmark(id)) }

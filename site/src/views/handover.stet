@@ -10,6 +10,7 @@ var lists_settled = true
 
 pub view Handover() {
   live written = write_note(desk.thread, desk.marks, calendar.today, @lists_settled)
+    .with_unreviewed(desk.unreviewed.size)
 
   action copy_note() {
     skip if running

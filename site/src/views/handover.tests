@@ -12,9 +12,10 @@ test "the note that's copied or downloaded is the one that's shown" {
   tab.click("Copy")
   tab.click("Download")
 
+  // The story has eight cues that were never marked, and three more have just been unmarked.
   expected = """
     Handover: Transfer of ternbakery.example
-    As of 1 Mar 2027, after 20 messages: 1 still owed, 4 settled.
+    As of 1 Mar 2027, after 20 messages: 1 still owed, 4 settled. Not yet reviewed: 11 possible questions or promises.
 
     Tom Becker owes Maya Okafor
     - Q6 “Can you refund the second charge?”
@@ -31,6 +32,7 @@ test "the note that's copied or downloaded is the one that's shown" {
 test "a thread that nobody has marked isn't called settled" {
   tab = open_thread(short_thread)
   tab.click("Handover")
+  unreviewed = "Not yet reviewed: 4 possible questions or promises."
   expect tab.texts(css(".summary"))
-    == ["As of 1 Mar 2027, after 3 messages: nothing has been marked yet."]
+    == ["As of 1 Mar 2027, after 3 messages: nothing has been marked yet. {unreviewed}"]
 }

@@ -6,6 +6,17 @@ dl { display: flex; justify-content: space-between; gap: 1rem; margin: 0 0.25rem
 dt, small { color: var(--muted-foreground); font-size: 0.78rem; font-weight: 400 }
 dd { margin: 0; font: 600 1.7rem / 1.2 var(--font-serif) }
 
+.cues {
+  display: grid;
+  grid-template-columns: 1fr auto;
+  gap: 0.75rem;
+  align-items: center;
+  padding: 0.6rem 0.8rem;
+  border-radius: 0.6rem;
+  background: var(--selected);
+  font-size: 0.82rem;
+}
+
 h2 { display: flex; gap: 0.5rem; align-items: center; font-size: 0.92rem }
 h2 i { color: var(--muted-foreground); font-style: normal; font-weight: 400 }
 

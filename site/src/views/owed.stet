@@ -24,6 +24,15 @@ pub view Owed() {
         <p class="alert success">"Everything that you've marked is settled."</p>
       }
     }
+    if not desk.unreviewed.is_empty() {
+      <div class="cues">
+        <p>
+          <b>{desk.unreviewed.size.with_noun("sentence", "sentences")}</b>
+          " may ask or promise something."
+        </p>
+        <button class="primary small" on.click={attention.review_next_cue()}>"Review next"</button>
+      </div>
+    }
     for debt in @debts key (debt.owed_by, debt.owed_to) {
       <section class="debt">
         <h2>

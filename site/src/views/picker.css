@@ -28,7 +28,8 @@ li { display: flex; gap: 0.4rem; align-items: center; padding: 0.35rem 0.15rem }
 li + li { border-top: 1px solid var(--border) }
 
 .words { flex: 1; font-size: 0.82rem; line-height: 1.3 }
-.kinds { display: grid; grid-template-columns: 1fr 1fr; gap: 0.5rem }
+.kinds { display: grid; grid-auto-columns: 1fr; grid-auto-flow: column; gap: 0.5rem }
 
-.kinds button, li button:hover { background: var(--wash); color: var(--ink) }
-.kinds button:hover, li button[aria-pressed="true"] { background: var(--ink); color: var(--card) }
+.kinds :is(.question, .promise), li button:hover { background: var(--wash); color: var(--ink) }
+.kinds :is(.question, .promise):hover,
+li button[aria-pressed="true"] { background: var(--ink); color: var(--card) }

@@ -1,6 +1,7 @@
 // The box beside the selected words, which offers all that they could be marked as.
 import widgets/floating
 import ../rules/item { Extent, Item, Kind }
+import ../rules/marking
 import ../rules/passage { Passage }
 import ../rules/wording
 import ../state/attention
@@ -51,7 +52,22 @@ view Kinds(original: Passage) {
       for kind in Kind.all {
         <button class={kind.name} on.click={attention.mark_selection(kind)}>{kind.label}</button>
       }
+      if desk.cue_at(original) is some(cue) {
+        <button
+          on.click={
+            desk.dismiss(cue)
+            attention.finish()
+          }
+        >
+          "Neither"
+        </button>
+      }
     </div>
+    if marking.same_wording(desk.marks, desk.thread, original) is some(twin) {
+      <p class="repeat">
+        "{twin.tag()} has these same words. Mark them again only if they're owed separately."
+      </p>
+    }
   }
 }
 

@@ -1,4 +1,5 @@
 import test_tabs { css }
+import ../mail/pastes { mail }
 import ../visits { mark, open_thread, piece, short_thread }
 
 with test_tabs
@@ -49,4 +50,33 @@ test "a link can be made, changed and taken away" {
   expect tab.texts(css("article .tag.answer")) == ["answers Q1"]
   mark(tab, 2, "Half was paid in January.", "Fully answers Q1")
   expect tab.count(css("article .answer")) == 0
+}
+
+test "the cues can be reviewed in turn, and the note admits to those that haven't been" {
+  set_time_limit(2m)
+  tab = open_thread(short_thread)
+  expect tab.texts(css(".cues b")) == ["4 sentences"] and tab.count(css(".piece.cue")) == 4
+
+  for (text, button) in [("Is the domain still locked?", "Question"), (fee, "Neither")] {
+    tab.click("Review next")
+    expect tab.texts(css(".picker blockquote")) == [text]
+    tab.click(button)
+  }
+
+  // One that's passed over comes round again.
+  for text in ["I will call the registrar.", "Who has the rest?", "I will call the registrar."] {
+    tab.click("Review next")
+    expect tab.texts(css(".picker blockquote")) == [text]
+  }
+
+  tab.click("Handover")
+  expect tab.has_text(css(".summary"), "Not yet reviewed: 2 possible questions or promises.")
+}
+
+test "a question that's typed out again is pointed out as a repeat" {
+  set_time_limit(2m)
+  tab = open_thread(short_thread + mail("Tom", "Maya", 24, "{fee}\n\nYes."))
+  mark(tab, 0, fee, "Question")
+  tab.click(piece(3, fee))
+  expect tab.has_text(css(".repeat"), "Q1 has these same words.")
 }

@@ -61,8 +61,14 @@ view Fold(section: Section) {
 
   <button class="plain fold" aria-expanded={@is_open} on.click={@is_open = not @is_open}>
     <Icon name={if @is_open { icons.chevron_down } else { icons.chevron_right }}/>
-    if section.line_count == 0 { "Quoted headers" } else { {section.line_count.with_noun("quoted line", "quoted lines")} }
-    if not @still_open.is_empty() { <span class="repeats">"· repeats {@still_open.join(", ")}, still open"</span> }
+    if section.line_count == 0 {
+      "Quoted headers"
+    } else {
+      {section.line_count.with_noun("quoted line", "quoted lines")}
+    }
+    if not @still_open.is_empty() {
+      <span class="repeats">"· repeats {@still_open.join(", ")}, still open"</span>
+    }
   </button>
   if @is_open { <Paragraphs section={section}/> }
 }

@@ -10,6 +10,8 @@
 
 .piece:hover { background: var(--wash, var(--secondary)) }
 
+.cue { text-decoration: underline dotted var(--warning-mark) 2px; text-underline-offset: 0.25em }
+
 .copy {
   background: color-mix(in srgb, var(--wash, transparent) 45%, transparent);
   color: var(--muted-foreground);

@@ -30,6 +30,7 @@ view PieceText(piece: Piece) {
     class.promise={piece.kind() == :promise}
     class.answer={piece.kind() is none and not piece.highlights.is_empty()}
     class.copy={piece.is_copy}
+    class.cue={desk.cue_at(piece.passage) is not none}
     class.selected={@selected is some(it) and it.covers(piece.passage)}
     class.selection-end={@selected is some(it) and it.end <= piece.passage.end}
     class.spotlight={attention.spotlight?.overlaps(piece.passage) == true}

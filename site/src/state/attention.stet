@@ -23,6 +23,17 @@ task follow_the_window {
 
 pub fn show(chosen: Tab) { @tab = chosen }
 
+pub type Dialog = | help
+
+pub var dialog: Dialog? = none
+
+pub fn open(chosen: Dialog) {
+  deselect()
+  @dialog = chosen
+}
+
+pub fn close_dialog() { @dialog = none }
+
 // A passage means nothing in another text, so each is kept with the text that it was chosen in.
 data Choice { paste: Text, passage: Passage }
 
@@ -52,7 +63,10 @@ pub fn finish() {
 }
 
 pub fn mark_selection(kind: Kind) {
-  desk.mark(kind, @selected else return)
+  passage = copy (@selected else return)
+  if desk.marks.item_at(desk.thread.original_of(passage)) is not none { return }
+
+  desk.mark(kind, passage)
   finish()
 }
 

@@ -7,7 +7,7 @@ import ../rules/item { Extent, Kind }
 import ../rules/ledger { Ledger }
 import ../rules/marking
 import ../rules/passage { Passage }
-import ../rules/saved { SavedThread }
+import ../rules/saved
 import ./library
 
 pub live paste: Text = library.open?.paste else ""
@@ -27,17 +27,12 @@ pub fn cue_at(passage: Passage) -> Cue? {
   @unreviewed.first_where(cue => cue.passage.overlaps(passage))
 }
 
-fn change(make_change: fn(edit SavedThread)) {
-  var changed = copy (library.open else return)
-  make_change(edit changed)
-  library.save_open(changed)
-}
-
 // The page offers only what the rules allow, so a refusal here is a bug, and is reported as one.
 fn change_marks(make_change: fn(edit Ledger) fails ledger.Refusal) {
   var changed = copy @marks
   make_change(edit changed)
-  change(it => it.items = saved.save_items(@thread, changed))
+  saved_items = saved.save_items(@thread, changed)
+  library.change(it => it.items = saved_items)
 }
 
 pub fn mark(kind: Kind, selected: Passage) {
@@ -45,7 +40,8 @@ pub fn mark(kind: Kind, selected: Passage) {
 }
 
 pub fn dismiss(cue: Cue) {
-  change(it => it.dismissed.push(anchor_at(@thread, cue.passage)))
+  anchor = anchor_at(@thread, cue.passage)
+  library.change(it => it.dismissed.push(anchor))
 }
 
 pub fn unmark(id: Int) { change_marks(it => it.unmark(id)) }

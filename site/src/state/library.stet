@@ -1,4 +1,5 @@
 // The threads that are saved in this browser. The address says which one is open.
+import extra/undo
 import page
 import router
 import storage
@@ -9,7 +10,10 @@ import ../rules/saved { SavedThread, save_items }
 import ../rules/wording
 import ./calendar
 
-live records = storage.records<SavedThread>("threads")
+var history = undo.History<SavedThread>.new(max_steps: 200)
+
+// Undo brings back a whole thread, so it mustn't reach back past another tab's work.
+live records = storage.records<SavedThread>("threads", on.outside_change: @history.clear())
 
 pub live is_loading = @records.is_loading
 pub live open_id = router.query("thread") else ""
@@ -37,4 +41,20 @@ fn add(thread: SavedThread) {
 
 pub fn remove(id: Str) { @records.remove(id) }
 
-pub fn save_open(thread: SavedThread) { @records.set(@open_id, thread) }
+task forget_history_of_other_threads {
+  restart on @open_id
+
+  @history.clear()
+}
+
+pub live can_undo = @history.can_undo()
+pub live can_redo = @history.can_redo()
+
+// Changes the open thread, as one step that can be undone.
+pub fn change(make_change: fn(edit SavedThread)) {
+  @records.change(@open_id, thread => @history.change(edit thread, make_change))
+}
+
+pub fn undo_change() { @records.change(@open_id, thread => @history.undo(edit thread)) }
+
+pub fn redo_change() { @records.change(@open_id, thread => @history.redo(edit thread)) }

@@ -1,11 +1,15 @@
 // The screen for an open thread. The mail has a pane of its own, or on a phone, a tab.
 import icons { Icon }
 import extra/panes { Pane, Panes }
+import widgets/shortcuts
 import widgets/tabs
 import ../rules/wording
 import ../state/attention { Tab }
+import ../state/commands
 import ../state/desk
+import ../state/library
 import ./handover { Handover }
+import ./help { Help }
 import ./owed { Owed }
 import ./reading { Reading }
 
@@ -15,13 +19,13 @@ const columns = [
 ]
 
 pub view Workspace() {
-  <div class="workspace">
-    <header>
-      <a class="home" href="?" aria-label="All threads">
-        <Icon name={icons.highlighter}/><span class="wide-only">"Still Owed"</span>
-      </a>
-      <h1>{wording.title(desk.thread)}</h1>
-    </header>
+  var listener = shortcuts.Listener()
+
+  <div
+    class="workspace"
+    on.keydown={if @listener.press(event, commands.all) is some(id) { commands.run(id) }}
+  >
+    <TopBar/>
     <main>
       if attention.is_narrow {
         <Tabbed choices={Tab.all}/>
@@ -37,7 +41,41 @@ pub view Workspace() {
         </Panes>
       }
     </main>
+    match attention.dialog {
+      some(:help) => <Help on.close={attention.close_dialog()}/>
+      none => {}
+    }
   </div>
+}
+
+view TopBar() {
+  <header>
+    <a class="home" href="?" aria-label="All threads">
+      <Icon name={icons.highlighter}/><span class="wide-only">"Still Owed"</span>
+    </a>
+    <h1>{wording.title(desk.thread)}</h1>
+    <button
+      class="ghost icon"
+      aria-label="Undo"
+      data-tip="Undo"
+      disabled={not library.can_undo}
+      on.click={library.undo_change()}
+    >
+      <Icon name={icons.undo_2}/>
+    </button>
+    <button
+      class="ghost icon"
+      aria-label="Redo"
+      data-tip="Redo"
+      disabled={not library.can_redo}
+      on.click={library.redo_change()}
+    >
+      <Icon name={icons.redo_2}/>
+    </button>
+    <button class="ghost icon" aria-label="Help" data-tip="Help" on.click={attention.open(:help)}>
+      <Icon name={icons.circle_question_mark}/>
+    </button>
+  </header>
 }
 
 view Tabbed(choices: [Tab]) {

@@ -31,6 +31,17 @@ fn Thread.confirmed_origin(self, word: Word) -> Spot? {
   if source.key == word.key { source.origin else proposed } else { none }
 }
 
+pub fn Thread.people(self) -> List<Text> {
+  var names = List<Text>()
+  for message in @messages {
+    for name in [message.sender] + message.to {
+      if not names.has(name) { names.push(name) }
+    }
+  }
+
+  names
+}
+
 pub fn Thread.holds(self, passage: Passage) -> Bool {
   passage.message < @messages.size and passage.end <= @messages[passage.message].words.size
 }

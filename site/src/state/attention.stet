@@ -23,7 +23,7 @@ task follow_the_window {
 
 pub fn show(chosen: Tab) { @tab = chosen }
 
-pub type Dialog = | help
+pub type Dialog = help | terms(id: Int)
 
 pub var dialog: Dialog? = none
 

@@ -3,7 +3,7 @@ import ../mail/tracing { read_thread }
 import ../rules/anchor { anchor_at }
 import ../rules/cues { Cue, find_cues }
 import ../rules/highlights
-import ../rules/item { Extent, Kind }
+import ../rules/item { Extent, Kind, Terms }
 import ../rules/ledger { Ledger }
 import ../rules/marking
 import ../rules/passage { Passage }
@@ -45,6 +45,8 @@ pub fn dismiss(cue: Cue) {
 }
 
 pub fn unmark(id: Int) { change_marks(it => it.unmark(id)) }
+
+pub fn set_terms(id: Int, terms: Terms) { change_marks(it => it.set_terms(id, terms)) }
 
 pub fn link(id: Int, selected: Passage, extent: Extent) {
   change_marks(it => marking.link(edit it, @thread, id, selected, extent))

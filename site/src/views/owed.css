@@ -31,6 +31,8 @@ h2 i { color: var(--muted-foreground); font-style: normal; font-weight: 400 }
 header { display: flex; align-items: center; margin-right: -0.4rem }
 .wait { flex: 1; margin-left: 0.5rem; color: var(--ink); font-size: 0.82rem }
 .settled .wait { color: var(--answer-ink) }
+.badge { justify-self: start }
+.remark { font-size: 0.85rem; font-style: italic }
 .icon { color: var(--muted-foreground) }
 
 .plain { display: grid; gap: 0.1rem; justify-content: start; text-align: start }

@@ -12,6 +12,7 @@ import ./handover { Handover }
 import ./help { Help }
 import ./owed { Owed }
 import ./reading { Reading }
+import ./terms { TermsDialog }
 
 const columns = [
   Pane { label: "Thread", least: 380 },
@@ -43,6 +44,9 @@ pub view Workspace() {
     </main>
     match attention.dialog {
       some(:help) => <Help on.close={attention.close_dialog()}/>
+      some(:terms(id)) => if desk.marks.items.get(id) is some(item) {
+        <TermsDialog key={id} item={item} on.close={attention.close_dialog()}/>
+      }
       none => {}
     }
   </div>

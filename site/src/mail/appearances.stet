@@ -1,7 +1,7 @@
 // One message may appear many times in a paste: by itself, and inside each reply that quotes it.
 // This finds every appearance, and tells whether two are of the same message.
 import ./headings { Envelope, Heading }
-import ./lines { Line }
+import ./lines { Line, read_lines }
 import ./words
 
 // Its own lines are those at `depth`, from the end of its heading up to `end`. `keys` has their
@@ -141,4 +141,9 @@ fn percent_shared(a: [Text], b: [Text]) -> Int {
 
   known = Set.of(b)
   100 * a.count(key => known.has(key)) / a.size
+}
+
+// Whether the first message lacks a heading. Only the top of the paste can matter.
+pub fn is_headless(paste: Str) -> Bool {
+  find_appearances(read_lines(paste.trim_start().first_bytes(4000))).first()?.heading.end == 0
 }

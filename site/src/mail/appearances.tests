@@ -1,5 +1,3 @@
-import ./lines { read_lines }
-
 fn found(text: Str) -> List<Text> {
   find_appearances(read_lines(text)).map(it => {
     "{it.heading.envelope.sender.name}/{it.depth}: {it.keys.join(" ")}"

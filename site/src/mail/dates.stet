@@ -8,6 +8,9 @@ pub data Stamp { clock: Moment, offset: Duration? = none }
 
 pub fn Stamp.date(self) -> Date { time.date(@clock) }
 
+// A date that came with no time is read as midnight.
+pub fn Stamp.has_time(self) -> Bool { @clock != @date().start_of_day() or @offset is not none }
+
 pub fn Stamp.moment(self, usual_offset: Duration) -> Moment { @clock - (@offset else usual_offset) }
 
 // No two clocks in the world are further apart than this.
@@ -15,6 +18,7 @@ const widest_zone_gap = 26h
 
 // Whether the two could be one instant, as seen from two zones. A minute may be lost in delivery.
 pub fn Stamp.could_be(self, other: Stamp) -> Bool {
+  if not @has_time() or not other.has_time() { return @date() == other.date() }
   if @offset is not none and other.offset is not none { return @is_same(other) }
 
   gap = (@clock - other.clock).abs()

@@ -57,3 +57,10 @@ test "a top message with no headers is the newest" {
   source = "Thanks.\n\nFrom: Tom\nSent: 3 Feb 2027 09:00\n\nIt isn't."
   expect summary(source) == ["Tom: It isn't.", "Unknown sender: Thanks."]
 }
+
+test "messages that have a day but no time keep the paste's direction" {
+  days = [("Maya", 1, "Is it locked?"), ("Tom", 1, "It isn't."), ("Maya", 2, "Thanks.")]
+  mails =
+    days.map(((name, day, text)) => "From: {name}\nDate: {day} Feb 2027\nSubject:\n\n{text}\n")
+  expect summary(mails.join("")) == expected and summary(mails.reversed().join("")) == expected
+}

@@ -14,6 +14,7 @@ pub fn oldest_first(all: [Appearance], originals: [Size]) -> List<Size> {
   }
 
   var waiting = List.filled_by(all.size, at => at).filter(at => originals[at] == at)
+  if runs_newest_first(all) and all[0].heading.envelope.sent is not none { waiting.reverse() }
   waiting.sort_by(at => moments[at])
 
   var placed = List<Size>()
@@ -56,10 +57,16 @@ fn estimate_moments(all: [Appearance], quoters: [Size?]) -> List<Moment> {
 
   var moments = List<Moment>()
   for at, appearance in all {
-    written = appearance.heading.envelope.sent?.moment(usual_offset)
-    estimate = written else quoters[at].map(i => moments[i]) else moments.max() else Moment.epoch()
-    moments.push(estimate)
+    moments.push(match appearance.heading.envelope.sent {
+      some(sent) if sent.has_time() => sent.moment(usual_offset)
+      some(sent) => last_on_day(sent.moment(usual_offset), moments)
+      none => quoters[at].map(i => moments[i]) else moments.max() else Moment.epoch()
+    })
   }
 
   moments
+}
+
+fn last_on_day(midnight: Moment, moments: [Moment]) -> Moment {
+  moments.filter(moment => midnight <= moment < midnight + 24h).max() else midnight
 }

@@ -23,7 +23,7 @@ task follow_the_window {
 
 pub fn show(chosen: Tab) { @tab = chosen }
 
-pub type Dialog = help | terms(id: Int)
+pub type Dialog = help | add_mail | edit_mail | terms(id: Int)
 
 pub var dialog: Dialog? = none
 

@@ -1,8 +1,8 @@
 // The threads that are saved in this browser. The address says which one is open.
-import extra/undo
 import page
 import router
 import storage
+import extra/undo
 import ../example/example { example_paste }
 import ../example/example_marks { example_ledger }
 import ../mail/tracing { read_thread }
@@ -55,6 +55,10 @@ pub fn change(make_change: fn(edit SavedThread)) {
   @records.change(@open_id, thread => @history.change(edit thread, make_change))
 }
 
-pub fn undo_change() { @records.change(@open_id, thread => @history.undo(edit thread)) }
+pub fn undo_change() {
+  @records.change(@open_id, thread => @history.undo(edit thread))
+}
 
-pub fn redo_change() { @records.change(@open_id, thread => @history.redo(edit thread)) }
+pub fn redo_change() {
+  @records.change(@open_id, thread => @history.redo(edit thread))
+}

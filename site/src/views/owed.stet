@@ -74,7 +74,12 @@ view ItemCard(item: Item) {
     <header>
       <span class="tag">{item.tag()}</span>
       <b class="wait">{wording.wait(desk.thread, item, calendar.today)}</b>
-      <button class="ghost icon small" aria-label="Edit {item.tag()}" data-tip="Who owes it, and by when" on.click={attention.open(:terms(item.id))}>
+      <button
+        class="ghost icon small"
+        aria-label="Edit {item.tag()}"
+        data-tip="Who owes it, and by when"
+        on.click={attention.open(:terms(item.id))}
+      >
         <Icon name={icons.pencil}/>
       </button>
       <button
@@ -96,7 +101,9 @@ view ItemCard(item: Item) {
       }
     </small>
     if item.is_open() and wording.deadline(item, calendar.today) is some(deadline) {
-      <span class="badge" class.danger={standing.days_overdue(item, calendar.today) is not none}>{deadline}</span>
+      <span class="badge" class.danger={standing.days_overdue(item, calendar.today) is not none}>
+        {deadline}
+      </span>
     }
     if not item.terms.remark.is_empty() { <p class="remark">{item.terms.remark}</p> }
     for answer in standing.answers_in_order(item) key answer.passage {

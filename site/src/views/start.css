@@ -25,6 +25,7 @@ ol { display: grid; gap: 0.7rem; margin: 0; padding-left: 1.3rem; font-size: 1.0
 .name, .private { display: flex; gap: 0.5rem; align-items: center }
 .name { color: var(--primary-text); font-size: 1.1rem; font-weight: 700 }
 .private { justify-content: center }
+.example { border: 1px solid var(--primary-text); background: var(--card); color: var(--primary-text) }
 .card { box-shadow: 0 12px 32px -16px #0004 }
 
 @media (width < 56rem) {

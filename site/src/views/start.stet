@@ -4,10 +4,9 @@ import locale
 import widgets/dialog
 import ../rules/saved { SavedThread }
 import ../state/library
+import ./paste_form { PasteForm }
 
 pub view Start() {
-  var paste = ""
-
   <main>
     <header>
       <p class="name"><Icon name={icons.highlighter}/>"Still Owed"</p>
@@ -24,7 +23,7 @@ pub view Start() {
         </li>
         <li><b>"Hand it over"</b> " with a note of who owes what to whom, and for how long."</li>
       </ol>
-      <button on.click={library.start_example()}>
+      <button class="example" on.click={library.start_example()}>
         "Try it on an example" <Icon name={icons.arrow_right}/>
       </button>
     </header>
@@ -32,10 +31,9 @@ pub view Start() {
       if not library.open_id.is_empty() {
         <p class="alert warning">"That thread isn't saved in this browser."</p>
       }
-      <form class="card" on.submit={library.start(@paste)}>
-        <label>"Email thread" <textarea value={edit @paste}></textarea></label>
-        <button class="primary" disabled={@paste.is_blank()}>"Untangle it"</button>
-      </form>
+      <div class="card">
+        <PasteForm label="Email thread" submit_label="Untangle it" on.done={library.start(value)}/>
+      </div>
       <p class="muted private">
         <Icon name={icons.lock}/>"Your mail stays in this browser. Nothing is uploaded."
       </p>

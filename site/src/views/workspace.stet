@@ -10,6 +10,7 @@ import ../state/desk
 import ../state/library
 import ./handover { Handover }
 import ./help { Help }
+import ./more_mail { AddMail, EditMail }
 import ./owed { Owed }
 import ./reading { Reading }
 import ./terms { TermsDialog }
@@ -44,6 +45,8 @@ pub view Workspace() {
     </main>
     match attention.dialog {
       some(:help) => <Help on.close={attention.close_dialog()}/>
+      some(:add_mail) => <AddMail/>
+      some(:edit_mail) => <EditMail/>
       some(:terms(id)) => if desk.marks.items.get(id) is some(item) {
         <TermsDialog key={id} item={item} on.close={attention.close_dialog()}/>
       }
@@ -58,6 +61,17 @@ view TopBar() {
       <Icon name={icons.highlighter}/><span class="wide-only">"Still Owed"</span>
     </a>
     <h1>{wording.title(desk.thread)}</h1>
+    <button class="ghost" aria-label="Add mail" on.click={attention.open(:add_mail)}>
+      <Icon name={icons.mail_plus}/><span class="wide-only">"Add mail"</span>
+    </button>
+    <button
+      class="ghost icon"
+      aria-label="Edit the pasted text"
+      data-tip="Edit the pasted text"
+      on.click={attention.open(:edit_mail)}
+    >
+      <Icon name={icons.file_pen}/>
+    </button>
     <button
       class="ghost icon"
       aria-label="Undo"

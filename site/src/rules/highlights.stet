@@ -2,7 +2,7 @@
 // its original is.
 import ./item { Extent, Kind }
 import ./ledger { Ledger }
-import ./passage { Passage }
+import ./passage { Passage, Spot }
 import ./thread { Thread }
 
 // `extent` is none for the question or the promise itself, and is given for an answer to it.
@@ -61,3 +61,20 @@ pub fn pieces(thread: Thread, all: [Highlight], sentence: Passage) -> List<Piece
 }
 
 pub fn Piece.kind(self) -> Kind? { @highlights.first_where(it => it.extent is none)?.kind }
+
+// The words that the bytes from `from` up to `to` touch, in the text that begins at `first`.
+pub fn words_touched(thread: Thread, first: Spot, from: Int, to: Int) -> Passage? {
+  var touched: Passage? = none, offset = 0
+  for i, word in thread.messages[first.message].words[first.word..] {
+    if i > 0 and word.follows_space { offset += 1 }
+    if offset >= to { break }
+
+    offset += word.text.size
+    at = first.word + i
+    if offset > from {
+      touched = Passage { message: first.message, start: touched?.start else at, end: at + 1 }
+    }
+  }
+
+  touched
+}

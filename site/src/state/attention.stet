@@ -1,4 +1,5 @@
 // What the person is looking at. None of this is saved.
+import browser
 import ../rules/item { Kind }
 import ../rules/passage { Passage }
 import ./desk
@@ -58,6 +59,7 @@ pub fn deselect() { @selection = none }
 
 // Deselects, and gives the keyboard back its place in the thread.
 pub fn finish() {
+  document.get_selection()?.remove_all_ranges()
   if @selected is some(passage) { Window.focus(piece_id(passage)) }
   deselect()
 }

@@ -7,7 +7,7 @@ pub view Help(on.close) {
     <div class="stack">
       <h2>"How it works"</h2>
       <p>
-        "Click a sentence to mark it as a question or a promise. Then click whatever answered it, and say whether that was fully or partly. Only a full answer settles it."
+        "Click a sentence, or drag over any words, to mark it as a question or a promise. Then click whatever answered it, and say whether that was fully or partly. Only a full answer settles it."
       </p>
       <p>
         "Gray text is a quoted copy. Marking a copy marks its original, so a question counts once, and its wait runs from when it was first asked."

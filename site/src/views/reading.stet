@@ -1,5 +1,6 @@
 // The thread, as a column of messages.
 import avatar { Avatar }
+import browser
 import icons { Icon }
 import time
 import ../rules/layout { Section }
@@ -7,11 +8,12 @@ import ../rules/message { Message }
 import ../rules/wording
 import ../state/attention
 import ../state/desk
+import ../state/dragging
 import ./picker { Picker }
 import ./sentence { SentenceText }
 
 pub view Reading() {
-  <div class="reading">
+  <div class="reading" on.mount={dragging.follow_selection(element)}>
     for number, message in desk.thread.messages key number {
       <Email number={number} message={message}/>
     }

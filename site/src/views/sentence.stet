@@ -3,6 +3,7 @@ import ../rules/highlights { Highlight, Piece }
 import ../rules/passage { Passage }
 import ../state/attention
 import ../state/desk
+import ../state/dragging
 
 pub view SentenceText(sentence: Passage) {
   live pieces = highlights.pieces(desk.thread, desk.highlighted, sentence)
@@ -23,6 +24,8 @@ view PieceText(piece: Piece) {
 
   <span
     id={attention.piece_id(piece.passage)}
+    data-message={piece.passage.message}
+    data-word={piece.passage.start}
     role="button"
     tabindex="0"
     class="piece"
@@ -34,7 +37,7 @@ view PieceText(piece: Piece) {
     class.selected={@selected is some(it) and it.covers(piece.passage)}
     class.selection-end={@selected is some(it) and it.end <= piece.passage.end}
     class.spotlight={attention.spotlight?.overlaps(piece.passage) == true}
-    on.click={attention.select(piece.passage)}
+    on.click={dragging.click(piece.passage)}
     on.keydown.enter.prevent={attention.select(piece.passage)}
     on.keydown.space.prevent={attention.select(piece.passage)}
   >

@@ -1,4 +1,7 @@
-.reading { position: relative; height: 100%; overflow-y: auto; padding: 1rem 1rem 30vh }
+.column { display: grid; grid-template: auto minmax(0, 1fr) / minmax(0, 1fr); height: 100% }
+.reading { position: relative; overflow-y: auto; padding: 1rem 1rem 30vh }
+
+.hint { margin: -0.3rem 0 0.7rem; color: var(--muted-foreground); font-size: 0.82rem; text-align: center }
 
 article {
   display: grid;
@@ -10,7 +13,7 @@ article {
   border: 1px solid var(--border);
   border-radius: 0.7rem;
   background: var(--card);
-  scroll-margin-top: 1rem;
+  scroll-margin-top: 0.8rem;
 }
 
 header { display: flex; flex-wrap: wrap; gap: 0.2rem 0.6rem; align-items: center }

@@ -9,14 +9,19 @@ import ../rules/wording
 import ../state/attention
 import ../state/desk
 import ../state/dragging
+import ./overview { Overview }
 import ./picker { Picker }
 import ./sentence { SentenceText }
 
 pub view Reading() {
-  <div class="reading" on.mount={dragging.follow_selection(element)}>
-    for number, message in desk.thread.messages key number {
-      <Email number={number} message={message}/>
-    }
+  <div class="column">
+    <Overview/>
+    <div class="reading" on.mount={dragging.follow_selection(element)}>
+      <div class="hint">"Click a sentence, or drag over any words, to mark a question, a promise or an answer."</div>
+      for number, message in desk.thread.messages key number {
+        <Email number={number} message={message}/>
+      }
+    </div>
   </div>
   if attention.selected is some(selected) { <Picker key={selected} selected={selected}/> }
 }

@@ -98,7 +98,7 @@ pub fn Appearance.is_quotation(self) -> Bool {
 
 fn Appearance.may_be_quotation(self) -> Bool { @is_quotation() or @heading.style == :outlook }
 
-pub type Likeness = different | likely | certain
+pub type Likeness = different | possible | likely | certain
 
 // Two people may both write "Thanks", but not this many words alike.
 const distinctive_size = 8
@@ -110,18 +110,34 @@ pub fn likeness(a: Appearance, b: Appearance) -> Likeness {
     return if a.keys.size >= distinctive_size and a.keys == b.keys { :likely } else { :different }
   }
 
-  if not first.sender.could_be(second.sender) { return :different }
-
   is_copy = a.may_be_quotation() or b.may_be_quotation()
+  is_one_sender = first.sender.could_be(second.sender)
+  var times_agree = true
   if first.sent is some(one) and second.sent is some(other) {
-    if not one.could_be(other) { return :different }
-    is_alike = if is_copy { percent_shared(a.keys, b.keys) >= 30 } else { a.keys == b.keys }
-    if one.is_same(other) and is_alike { return :certain }
+    if not one.is_near(other) { return :different }
+    if is_one_sender and one.is_same(other) and are_alike(a, b, is_copy) { return :certain }
+    times_agree = one.could_be(other)
   }
 
-  // A quotation is dated by its quoter's clock, so the words have to settle it.
-  if is_copy and differ_by_cuts(a.keys, b.keys) { :likely } else { :different }
+  // A quotation has its quoter's idea of the name and the time, so the words have to settle it.
+  if not is_copy or not differ_by_cuts(a.keys, b.keys) { return :different }
+  if is_one_sender {
+    return if times_agree { :likely } else { :possible }
+  }
+
+  is_distinctive = min(a.keys.size, b.keys.size) >= distinctive_size
+  if times_agree and is_distinctive and max(a.depth, b.depth) > 0 { :possible } else { :different }
 }
+
+// Two quotations of different parts of a lost message are each recovered, so they need more in
+// common than a quotation does with its original.
+fn are_alike(a: Appearance, b: Appearance, is_copy: Bool) -> Bool {
+  if not is_copy { return a.keys == b.keys }
+  percent_shared(a.keys, b.keys) >= if min(a.depth, b.depth) > 0 { 70 } else { 30 }
+}
+
+// A "Hi Tom, yes." can be cut out of many a longer message.
+const least_telling_size = 5
 
 // Whether one is more or less the other with parts cut out. A shared greeting and signature don't
 // count, since all of a person's messages have those.
@@ -131,6 +147,7 @@ fn differ_by_cuts(a: [Text], b: [Text]) -> Bool {
   while head < shorter and a[head] == b[head] { head += 1 }
   while head + tail < shorter and a[a.size - 1 - tail] == b[b.size - 1 - tail] { tail += 1 }
 
+  if tail > 0 and shorter - tail < least_telling_size and tail < shorter { return false }
   percent_shared(a[head..a.size - tail], b[head..b.size - tail]) >= 90
 }
 

@@ -30,7 +30,8 @@ test "a quotation is recognized across time zones, but a shared signature isn't 
     ("09:00", "Is it locked?", Likeness.certain),
     ("04:00", "Is it locked?", Likeness.likely),
     ("04:00", "Any news?", Likeness.different),
-    ("04:07", "Is it locked?", Likeness.different),
+    ("04:07", "Is it locked?", Likeness.possible),
+    ("04:00", "Is it", Likeness.different),
   )
 
   source = """

@@ -25,6 +25,8 @@ pub fn Stamp.could_be(self, other: Stamp) -> Bool {
   gap <= widest_zone_gap and (gap + 2m).seconds() % (15 * 60) <= 4 * 60
 }
 
+pub fn Stamp.is_near(self, other: Stamp) -> Bool { @since(other).abs() <= widest_zone_gap }
+
 pub fn Stamp.is_same(self, other: Stamp) -> Bool { @since(other).abs() < 1m }
 
 // Whether this is later, whatever zones the two were written in.

@@ -21,10 +21,13 @@ pub data Envelope {
 pub data Heading { start: Size, end: Size, depth: Size, style: Style, envelope: Envelope }
 
 pub fn find_headings(lines: [Line]) -> List<Heading> {
-  var found = List<Heading>(), at = 0
+  // If the paste opens with bare headers, as one that was typed up by hand may, so can the rest.
+  top = lines.find_where(line => not line.is_blank()) else return []
+  allows_bare = headers(lines, top, true) is not none and headers(lines, top, false) is none
+
+  var found = List<Heading>(), at = top
   while at < lines.size {
-    if (divided_headers(lines, at) else headers(lines, at) else attribution(lines, at))
-        is some(heading) {
+    if heading_at(lines, at, allows_bare) is some(heading) {
       at = heading.end
       found.push(heading)
     } else {
@@ -35,11 +38,18 @@ pub fn find_headings(lines: [Line]) -> List<Heading> {
   found
 }
 
+fn heading_at(lines: [Line], start: Size, allows_bare: Bool) -> Heading? {
+  divided_headers(lines, start, allows_bare)
+    else headers(lines, start, allows_bare)
+    else attribution(lines, start)
+    else short_attribution(lines, start)
+}
+
 const rule_marks = ascii_set("-_=* ")
 const forward_titles: [Str] = ["original message", "forwarded message", "begin forwarded message:"]
 const outlook_rule = "________________________________"
 
-fn divided_headers(lines: [Line], start: Size) -> Heading? {
+fn divided_headers(lines: [Line], start: Size, allows_bare: Bool) -> Heading? {
   text = lines[start].text
   title = text.trim_chars(rule_marks).lower_ascii()
   is_forward = forward_titles.has(title) or text == outlook_rule
@@ -47,12 +57,12 @@ fn divided_headers(lines: [Line], start: Size) -> Heading? {
   if not is_forward and not is_rule { return none }
 
   blanks = try lines[start + 1..].find_where(line => not line.is_blank())
-  heading = try headers(lines, start + 1 + blanks)
+  heading = try headers(lines, start + 1 + blanks, allows_bare)
   Heading { ..heading, start, style: if is_forward { :forwarded } else { heading.style } }
 }
 
 const field_names: [Str] = [
-  "from", "to", "cc", "bcc", "date", "sent", "subject", "reply-to", "importance", "attachments",
+  "from", "to", "cc", "bcc", "date", "sent", "subject", "reply-to", "importance",
   "message-id", "in-reply-to", "references", "mime-version", "content-type",
 ]
 
@@ -81,10 +91,11 @@ fn read_fields(lines: [Line], start: Size) -> (Map<Text, Text>, Size) {
   var end = if fields.is_empty() { start } else { start + 1 }
   while lines.get(end) is some(line) and line.depth == lines[start].depth {
     if field(line.text) is some((name, value)) {
-      if fields.has(name) { break }
+      is_second_date = name is "date" | "sent" and (fields.has("date") or fields.has("sent"))
+      if fields.has(name) or is_second_date { break }
       fields[name] = value
       latest = name
-    } else if latest is "to" | "cc" and line.text.has('@') and line.text.has('>') {
+    } else if latest is "to" | "cc" and ends_with_address(line.text) {
       fields.get_or_insert(latest, "").add(" {line.text}")
     } else {
       break
@@ -96,7 +107,11 @@ fn read_fields(lines: [Line], start: Size) -> (Map<Text, Text>, Size) {
   (fields, end)
 }
 
-fn headers(lines: [Line], start: Size) -> Heading? {
+fn ends_with_address(text: Str) -> Bool {
+  text.has('@') and text.trim_end_chars(ascii_set(",;")).ends_with(">")
+}
+
+fn headers(lines: [Line], start: Size, allows_bare: Bool) -> Heading? {
   (fields, end) = read_fields(lines, start)
   date = fields.get("date") else fields.get("sent") else ""
   envelope = Envelope {
@@ -108,7 +123,8 @@ fn headers(lines: [Line], start: Size) -> Heading? {
 
   // A message about a transfer may well say "From: one registrar" and "To: another".
   has_address = not envelope.sender.address.is_empty()
-  if fields.size < 2 or not (has_address or date.has(':') or fields.has("subject")) { return none }
+  is_bare = not (has_address or date.has(':') or fields.has("subject"))
+  if fields.size < 2 or (is_bare and not allows_bare) { return none }
 
   style = if fields.has("sent") { Style.outlook } else { :plain }
   Heading { start, end, depth: lines[start].depth, style, envelope }
@@ -139,3 +155,24 @@ fn attributed(text: Str) -> Envelope? {
   if not text.has(':') and not text.has('@') { return none }
   Envelope { sender: people.read_mailbox(who), sent }
 }
+
+// "Maya wrote:" and "On Monday, Maya wrote:" count only with a proper name, right above a
+// quotation.
+fn short_attribution(lines: [Line], start: Size) -> Heading? {
+  line = lines[start]
+  text = try line.text.strip_suffix(" wrote:")
+  below = try lines[start + 1..].first_where(other => not other.is_blank())
+  if below.depth <= line.depth { return none }
+
+  (when, after) = text.trim_suffix(",").cut_last(',')
+  if after is not none and not when.starts_with("On ") { return none }
+
+  sender = people.read_mailbox(after else when)
+  is_name = sender.name.words().all(word => word[0] is not 'a'..='z' and not not_names.has(word))
+  if not is_name or sender.name.contains(". ") or not sender.is_known() { return none }
+
+  envelope = Envelope { sender, sent: dates.read_stamp(when.trim_prefix("On ")) }
+  Heading { start, end: start + 1, depth: line.depth, style: :attribution, envelope }
+}
+
+const not_names: [Str] = ["I", "You", "He", "She", "We", "They", "As", "On"]

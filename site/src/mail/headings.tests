@@ -22,9 +22,12 @@ test "finds each kind of heading, and takes no line of the text after it" {
 
 test "ordinary text that resembles a heading isn't one" {
   text = each(
-    "From: OldHost\nTo: NewHost\nDate: 4 Feb 2027",
+    "The transfer is:\n\nFrom: OldHost\nTo: NewHost\nDate: 4 Feb 2027",
     "On Monday the registry wrote:",
     "On 4 Feb 2027 the registry wrote:",
+    "No, it isn't. As you wrote:\n> Hi",
+    "Yes, Maya wrote:\n> Hi",
+    "No. Maya wrote:\n> Hi",
     "From: noreply@a.example",
     "-----\n\nThanks",
   )

@@ -1,6 +1,6 @@
 // Separates a paste into its letters, each just once and the oldest first. A letter is a message
 // whose quotations haven't been traced yet.
-import ./appearances { Appearance, Likeness }
+import ./appearances { Appearance }
 import ./dates { Stamp }
 import ./lines { Line, read_lines }
 import ./order
@@ -51,7 +51,8 @@ fn find_originals(all: [Appearance]) -> List<Size> {
   var originals: List<Size> = List.filled(all.size, 0), chosen = List<Size>()
   for at in best_first {
     likenesses = chosen.map(other => appearances.likeness(all[other], all[at]))
-    if (likenesses.find(Likeness.certain) else likenesses.find(Likeness.likely)) is some(same) {
+    best = likenesses.find(:certain) else likenesses.find(:likely) else likenesses.find(:possible)
+    if best is some(same) {
       originals[at] = chosen[same]
     } else {
       originals[at] = at

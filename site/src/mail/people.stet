@@ -51,8 +51,12 @@ fn Mailbox.shares_name(self, other: Mailbox) -> Bool {
   not @name.is_empty() and unicode.equals_no_case(@name, other.name)
 }
 
+fn Mailbox.is_short_for(self, other: Mailbox) -> Bool {
+  @address.is_empty() and other.name.starts_with("{@name} ")
+}
+
 pub fn Mailbox.could_be(self, other: Mailbox) -> Bool {
-  @shares_address(other) or @shares_name(other)
+  @shares_address(other) or @shares_name(other) or @is_short_for(other) or other.is_short_for(self)
 }
 
 // The one name that this person is given everywhere: the fullest that `everyone` has for them.
@@ -60,7 +64,9 @@ pub fn Mailbox.could_be(self, other: Mailbox) -> Bool {
 pub fn Mailbox.usual_name(self, everyone: [Mailbox]) -> Text {
   short = unicode.lower(@name)
   spellings = everyone.filter(other => {
-    @shares_name(other) or (@shares_address(other) and unicode.lower(other.name).contains(short))
+    @shares_name(other)
+      or @is_short_for(other)
+      or (@shares_address(other) and unicode.lower(other.name).contains(short))
   })
 
   fullest = spellings.max_by(other => other.name.size)?.name else @name

@@ -1,0 +1,85 @@
+// Whole pastes, in the shapes that mail programs and people really give them.
+import time { Date }
+import ../example/example { example_paste }
+import ../rules/message { spell }
+import ./pastes { mail, original_message }
+import ./tracing { read_thread }
+
+fn said(paste: Str) -> List<Text> {
+  read_thread(paste).messages
+    .map(it => "{it.sender}: {spell(it.words.filter(word => word.origin is none))}")
+}
+
+const question = "Is the domain still locked at the old registrar?"
+const expected: List<Text> = ["Maya Okafor: {question}", "Tom: No."]
+
+test "a loose or inexact attribution doesn't make a second message" {
+  attribution = each(
+    "Maya wrote:",
+    "On Monday, Maya wrote:",
+    "On Mon, 1 Feb 2027, Maya Okafor wrote:",
+    "On Feb 1, at 9:00 AM, Maya <m@a> wrote:",
+    "On 1 Feb 2027 09:07, Maya Okafor wrote:",
+    "On 1 Feb 2027 09:00, Tern Bakery via Helpdesk <desk@b> wrote:",
+  )
+
+  first = "From: Maya Okafor <m@a>\nDate: 1 Feb 2027 09:00\n\n{question}\n"
+  expect said(first + mail("Tom", "Jo", 3, "{attribution}\n> {question}\nNo.")) == expected
+}
+
+test "a thread that was typed up by hand" {
+  paste = "From: Maya Okafor\nDate: 2027-02-01\n{question}\n---\nFrom: Tom\nDate: 2027-02-03\nNo."
+  expect said(paste) == expected
+}
+
+test "Gmail's printout" {
+  paste = """
+    Maya Okafor <m@a.example>\tMon, Feb 1, 2027 at 9:00 AM
+    To: t@b.example
+    {question}
+    Tom <t@b.example>\tWed, Feb 3, 2027 at 2:10 PM
+    To: Maya Okafor <m@a.example>
+    No.
+    """
+
+  expect said(paste) == expected
+}
+
+test "Apple Mail, and formatted mail that has lost its marks" {
+  heading = "On 1 Feb 2027, at 09:00, Maya Okafor <m@a> wrote:"
+  quoted = each("> {heading}\n>\n> {question}", "{heading}\n\n{question}")
+  expect said(mail("Tom", "Jo", 3, "No.\n\n{quoted}")) == expected
+}
+
+test "a reply right under a quoted header isn't taken for part of it" {
+  reply = each(
+    "Date: it moves on Friday.",
+    "Attachments: none came through.",
+    "Ask Jo <jo@c.example> instead.",
+  )
+  copied = "-----Original Message-----\nFrom: Maya\nSent: 1 Feb 2027 09:00\nTo: Tom\n"
+  paste = mail("Maya", "Tom", 1, question) + mail("Tom", "Maya", 3, "{copied}{reply}\n{question}")
+  expect said(paste) == ["Maya: {question}", "Tom: {reply}"]
+}
+
+test "a short message in Outlook's trail isn't taken for part of a longer one" {
+  later = "-----Original Message-----\nFrom: Tom\nSent: 3 Feb 2027 11:00\n\nYes.\nTom Becker\n"
+  paste = mail(
+    "Maya",
+    "Tom",
+    5,
+    "Good.\n{later}{original_message("Tom", 3, "Yes. I think so.\nTom Becker")}",
+  )
+  expect said(paste) == ["Tom: Yes. I think so. Tom Becker", "Tom: Yes. Tom Becker", "Maya: Good."]
+}
+
+test "the example's last email alone gives back all that it descends from" {
+  whole = example_paste(Date { year: 2027, month: 3, day: 1 })
+  last = "From: Maya" + (whole.cut_last_text("\nFrom: Maya").1 else "")
+  all = said(whole)
+  recovered = said(last)
+  expect recovered.size == 7 and recovered[2..] == [4, 5, 17, 18, 19].map(at => all[at])
+
+  // With no original to compare it to, Priya's reply stays where she typed it, in Tom's message.
+  expect recovered[0].contains("held? The registry rejected")
+}

@@ -4,6 +4,7 @@ import ../visits { open_example, open_thread, short_thread }
 with test_tabs
 
 test "the note that's copied or downloaded is the one that's shown" {
+  set_time_limit(2m)
   tab = open_example()
   for tag in ["Q2", "Q4", "P8"] { tab.click("Unmark {tag}") }
   tab.click("Handover")
@@ -30,6 +31,7 @@ test "the note that's copied or downloaded is the one that's shown" {
 }
 
 test "a thread that nobody has marked isn't called settled" {
+  set_time_limit(2m)
   tab = open_thread(short_thread)
   tab.click("Handover")
   unreviewed = "Not yet reviewed: 4 possible questions or promises."

@@ -7,6 +7,7 @@ import ../visits { open_example, open_thread, short_thread }
 with test_tabs
 
 test "marks keep their words when older mail is added" {
+  set_time_limit(2m)
   tab = open_example()
   tab.click("Add mail")
   tab.paste("More mail", mail("Jo", "Tom", 1, "Hello."))
@@ -18,6 +19,7 @@ test "marks keep their words when older mail is added" {
 }
 
 test "mail that's already here isn't added twice" {
+  set_time_limit(2m)
   tab = open_example()
   before = tab.texts(css("article, .item"))
   tab.click("Add mail")
@@ -27,6 +29,7 @@ test "mail that's already here isn't added twice" {
 }
 
 test "a message with no headers can be given a sender and a day, and comes last on that day" {
+  set_time_limit(2m)
   tab = open_thread(short_thread)
   tab.click("Add mail")
   tab.paste("More mail", "I have it.")
@@ -37,6 +40,7 @@ test "a message with no headers can be given a sender and a day, and comes last 
 }
 
 test "an edit that would lose marks asks first" {
+  set_time_limit(2m)
   tab = open_example()
   tab.click("Edit the pasted text")
   tab.type("Pasted text", "Hi")

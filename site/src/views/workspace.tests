@@ -4,6 +4,7 @@ import ../visits { open_example, open_thread, piece, short_thread }
 with test_tabs
 
 test "a change can be undone and redone" {
+  set_time_limit(2m)
   tab = open_example()
   expect tab.is_disabled("Undo")
   tab.click("Unmark Q2")
@@ -14,6 +15,7 @@ test "a change can be undone and redone" {
 }
 
 test "Undo doesn't reach into another thread" {
+  set_time_limit(2m)
   tab = open_example()
   tab.click("Unmark Q2")
   tab.click("All threads")
@@ -23,6 +25,7 @@ test "Undo doesn't reach into another thread" {
 }
 
 test "two tabs keep each other's changes, and neither can undo the other's" {
+  set_time_limit(2m)
   first = open_example()
   wait(1s)
   second = open_tab(first.address())

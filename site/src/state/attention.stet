@@ -3,6 +3,7 @@ import browser
 import ../rules/item { Kind }
 import ../rules/passage { Passage }
 import ./desk
+import ./library
 
 pub table Tab | label: Str {
   thread      | "Thread"
@@ -49,6 +50,15 @@ pub live spotlight = current(@visited, desk.paste)
 
 fn current(choice: Choice?, paste: Str) -> Passage? {
   if choice?.paste == paste { choice?.passage } else { none }
+}
+
+task start_afresh_in_each_thread {
+  restart on library.open_id
+
+  @tab = :thread
+  @dialog = none
+  @selection = none
+  @last_reviewed = none
 }
 
 pub fn piece_id(passage: Passage) -> HtmlName { "words-{passage.message}-{passage.start}" }

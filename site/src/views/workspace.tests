@@ -24,6 +24,16 @@ test "Undo doesn't reach into another thread" {
   expect tab.is_disabled("Undo")
 }
 
+test "a dialog that's left by the Back button doesn't follow to the next thread" {
+  set_time_limit(2m)
+  tab = open_example()
+  tab.click("Edit Q2")
+  expect tab.count(css("dialog")) == 1
+  tab.back()
+  tab.click("Try it on an example")
+  expect tab.count(css("dialog")) == 0
+}
+
 test "two tabs keep each other's changes, and neither can undo the other's" {
   set_time_limit(2m)
   first = open_example()

@@ -23,6 +23,12 @@ pub fn mark(edit ledger: Ledger, thread: Thread, kind: Kind, selected: Passage) 
 
   claim if fails { identical(ledger, old ledger) }
 
+  // Nothing else is refused.
+  spec original = thread.original_of(selected)
+  claim if fails {
+    any _, item in old ledger.items { item.passage.overlaps(original) }
+  }
+
   passage = thread.original_of(selected)
   id = (ledger.items.keys().max() else 0) + 1
   ledger.mark(id, kind, passage, usual_terms(thread, kind, passage.message))

@@ -61,6 +61,7 @@ pub fn Thread.first_written(self, message: Size, word: Size) -> Spot {
 // longest stretch that comes from one.
 pub fn Thread.original_of(self, selected: Passage) -> Passage {
   require @holds(selected)
+  claim @messages[result.message].words[result.start].origin is none
   claim any word in selected.start..selected.end {
     @first_written(selected.message, word) == result.first()
   }

@@ -17,7 +17,9 @@ pub view Reading() {
   <div class="column">
     <Overview/>
     <div class="reading" on.mount={dragging.follow_selection(element)}>
-      <div class="hint">"Click a sentence, or drag over any words, to mark a question, a promise or an answer."</div>
+      <div class="hint">
+        "Click a sentence, or drag over any words, to mark a question, a promise or an answer."
+      </div>
       for number, message in desk.thread.messages key number {
         <Email number={number} message={message}/>
       }

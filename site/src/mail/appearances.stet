@@ -119,13 +119,18 @@ pub fn likeness(a: Appearance, b: Appearance) -> Likeness {
     times_agree = one.could_be(other)
   }
 
+  is_distinctive = min(a.keys.size, b.keys.size) >= distinctive_size
+  lacks_time = first.sent?.has_time() != true or second.sent?.has_time() != true
+  if is_one_sender and times_agree and lacks_time and is_distinctive and a.keys == b.keys {
+    return :likely
+  }
+
   // A quotation has its quoter's idea of the name and the time, so the words have to settle it.
   if not is_copy or not differ_by_cuts(a.keys, b.keys) { return :different }
   if is_one_sender {
     return if times_agree { :likely } else { :possible }
   }
 
-  is_distinctive = min(a.keys.size, b.keys.size) >= distinctive_size
   if times_agree and is_distinctive and max(a.depth, b.depth) > 0 { :possible } else { :different }
 }
 

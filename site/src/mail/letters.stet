@@ -92,23 +92,30 @@ fn trail_steps(all: [Appearance]) -> List<Int> {
 // it, so that any replies typed into it are found there.
 fn gather_bodies(lines: [Line], all: [Appearance], originals: [Size]) -> List<List<Line>> {
   steps = trail_steps(all)
-  var bodies = List.filled(all.size, List<Line>()), seen = Set<List<Line>>()
-  var host = 0, is_pasted_again = false
+  var bodies = List.filled(all.size, List<Line>()), seen = Set<(Size, List<Text>)>()
   for at, appearance in all {
-    if originals[at] == at { bodies[at] = appearance.body(lines) }
+    if originals[at] != at { continue }
+    bodies[at] = appearance.body(lines)
+    seen.add((at, copy appearance.keys))
+  }
+
+  var host = originals.first() else 0, is_pasted_again = false
+  for at, appearance in all {
     if appearance.depth > 0 { continue }
-
-    whole = lines[appearance.heading.start..appearance.end]
-    content = whole.filter(line => not line.is_blank())
-    stands_alone = steps[at] == 0 or appearance.heading.style == :plain
-    is_pasted_again = seen.has(content) and (is_pasted_again or stands_alone)
-    seen.add(content)
-
     if originals[at] == at {
       host = at
-    } else if not is_pasted_again {
-      bodies[host].append(whole.map(line => Line { ..line, depth: line.depth + 1 }))
+      is_pasted_again = false
+      continue
     }
+
+    version = (originals[at], copy appearance.keys)
+    stands_alone = steps[at] == 0 or appearance.heading.style == :plain
+    is_pasted_again = seen.has(version) and (is_pasted_again or stands_alone)
+    seen.add(version)
+    if is_pasted_again { continue }
+
+    whole = lines[appearance.heading.start..appearance.end]
+    bodies[host].append(whole.map(line => Line { ..line, depth: line.depth + 1 }))
   }
 
   bodies

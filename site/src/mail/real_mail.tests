@@ -83,3 +83,10 @@ test "the example's last email alone gives back all that it descends from" {
   // With no original to compare it to, Priya's reply stays where she typed it, in Tom's message.
   expect recovered[0].contains("held? The registry rejected")
 }
+
+test "a message that's pasted again with other headers and line breaks is still one message" {
+  date = each("Mon, 1 Feb 2027 09:00", "1 Feb 2027", "")
+  again = "From: Maya\nDate: {date}\nSubject:\n\n{question.replace(" at ", "\nat ")}\n"
+  first = mail("Maya", "Tom", 1, question)
+  expect said(each(first + again, again + first)) == ["Maya: {question}"]
+}

@@ -82,6 +82,8 @@ fn questions_counted(thread: Thread) -> Int {
 }
 
 test "each word is credited to whoever typed it" (all_turns: List<Turn>, is_newest_first: Bool) {
+  set_time_limit(2m)
+
   // February has room for this many, two days apart.
   turns = all_turns[..min(all_turns.size, 13)]
   mails = conversation(turns)

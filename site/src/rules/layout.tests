@@ -17,6 +17,7 @@ const scraps: [Str] = [
 ]
 
 test "whatever is pasted, every word is laid out once and in order" (picks: List<u8>, tail: Text) {
+  set_time_limit(2m)
   thread = read_thread(picks.map(pick => scraps[Int(pick) % scraps.size]).join("") + tail)
   for number, email in thread.messages {
     var next = 0

@@ -16,6 +16,15 @@ test "a paste is separated into messages, with its repeats folded and its replie
   expect tab.texts(css("#message-1 p")) == shown + ["Was the fee ever paid?"]
 }
 
+test "a message that's only quoted is recovered, and its copy is drawn as one" {
+  set_time_limit(2m)
+  tab = open_thread("On 1 Feb 2027 09:00, Maya wrote:\n> Is it locked?\nNo.")
+  expect tab.texts(css("article h2")) == ["Maya", "Unknown sender"]
+  expect tab.texts(css("article:has(.badge) h2")) == ["Maya"]
+  expect tab.texts(css(".piece.copy")) == ["Is it locked?"]
+  expect tab.texts(css("#message-1 .piece:not(.copy)")) == ["No."]
+}
+
 test "a fold says which open items it repeats" {
   set_time_limit(2m)
   tab = open_example()

@@ -1,6 +1,6 @@
 import test_tabs { css }
 import ../mail/pastes { mail }
-import ../visits { mark, open_thread, piece, short_thread }
+import ../visits { mark, open_example, open_thread, piece, short_thread }
 
 with test_tabs
 
@@ -38,6 +38,13 @@ test "earlier words aren't offered as an answer, even where they're quoted later
   tab.click(css("h1"))
   tab.click(piece(2, "Half was paid in January."))
   expect tab.is_visible("Fully answers P1")
+}
+
+test "open items are offered, with the writer's own debts first" {
+  set_time_limit(2m)
+  tab = open_example()
+  tab.click(piece(12, "Please see below."))
+  expect tab.texts(css(".picker li .tag")) == ["P8", "Q4", "Q6", "Q2"]
 }
 
 test "a link can be made, changed and taken away" {

@@ -1,8 +1,10 @@
 // Whole pastes, in the shapes that mail programs and people really give them.
 import time { Date }
 import ../example/example { example_paste }
+import ../rules/cues { find_cues }
 import ../rules/message { spell }
 import ./pastes { mail, original_message }
+import ./samples { mayas_chaser, mayas_question, toms_promise, two_zones }
 import ./tracing { read_thread }
 
 fn said(paste: Str) -> List<Text> {
@@ -89,4 +91,36 @@ test "a message that's pasted again with other headers and line breaks is still 
   again = "From: Maya\nDate: {date}\nSubject:\n\n{question.replace(" at ", "\nat ")}\n"
   first = mail("Maya", "Tom", 1, question)
   expect said(each(first + again, again + first)) == ["Maya: {question}"]
+}
+
+const refund: List<Text> = [
+  "Maya Okafor: Can you refund the second charge?",
+  "Tom Becker: My answer is below. I will ask billing today.",
+  "Maya Okafor: What did billing say?",
+]
+
+test "an email keeps its own text and time when its reply is pasted above it" {
+  paste = toms_promise + mayas_question
+  thread = read_thread(paste)
+  expect said(paste) == refund[..2] and find_cues(thread).size == 2
+  expect thread.messages[0].sent == time.parse("2027-02-01T09:12:00Z")
+}
+
+test "three emails say the same in each of their six orders" {
+  var rest: List<Text> = [mayas_question, toms_promise, mayas_chaser]
+  first = rest.remove(each(0..3))
+  second = rest.remove(each(0..2))
+  paste = first + second + rest[0]
+  expect said(paste) == refund and find_cues(read_thread(paste)).size == 3
+}
+
+test "Outlook's trail is followed through two zones" {
+  expect said(two_zones) == [
+    "Tom Becker: Why is the transfer being held?",
+    "Priya Nair: See my answer below. The code had expired.",
+    "Tom Becker: I will get a new code.",
+    "Priya Nair: Do you have the new code yet?",
+  ]
+
+  expect find_cues(read_thread(two_zones)).size == 3
 }

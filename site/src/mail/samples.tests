@@ -1,0 +1,116 @@
+// Whole emails that several tests share.
+
+// The first of three emails about a refund.
+pub const mayas_question = """
+  From: Maya Okafor <maya@tern.example>
+  Date: Mon, 1 Feb 2027 09:12:00 +0000
+  To: Tom Becker <tom@hostwell.example>
+  Subject: Transfer
+
+  Can you refund the second charge?
+
+
+  """
+
+// Tom is an hour ahead, and types his promise into Outlook's copy of Maya's email.
+pub const toms_promise = """
+  From: Tom Becker <tom@hostwell.example>
+  Date: Wed, 3 Feb 2027 11:40:00 +0100
+  To: Maya Okafor <maya@tern.example>
+  Subject: RE: Transfer
+
+  My answer is below.
+
+  From: Maya Okafor <maya@tern.example>
+  Sent: Monday, February 1, 2027 10:12 AM
+  To: Tom Becker <tom@hostwell.example>
+  Subject: Transfer
+
+  Can you refund the second charge?
+  I will ask billing today.
+
+
+  """
+
+// Maya's reply quotes all of Tom's.
+pub const mayas_chaser = """
+  From: Maya Okafor <maya@tern.example>
+  Date: Fri, 5 Feb 2027 08:30:00 +0000
+  To: Tom Becker <tom@hostwell.example>
+  Subject: RE: Transfer
+
+  What did billing say?
+
+  From: Tom Becker <tom@hostwell.example>
+  Sent: Wednesday, February 3, 2027 10:40 AM
+  To: Maya Okafor <maya@tern.example>
+  Subject: RE: Transfer
+
+  My answer is below.
+
+  From: Maya Okafor <maya@tern.example>
+  Sent: Monday, February 1, 2027 10:12 AM
+  To: Tom Becker <tom@hostwell.example>
+  Subject: Transfer
+
+  Can you refund the second charge?
+  I will ask billing today.
+
+
+  """
+
+// Oldest first, from two zones, so that the clocks go back and forth.
+pub const two_zones = """
+  From: Tom Becker <tom@hostwell.example>
+  Date: Tue, 2 Feb 2027 15:30:00 +0100
+  To: Priya Nair <support@northgate.example>
+  Subject: Transfer
+
+  Why is the transfer being held?
+
+  From: Priya Nair <support@northgate.example>
+  Date: Tue, 2 Feb 2027 11:24:00 -0500
+  To: Tom Becker <tom@hostwell.example>
+  Subject: RE: Transfer
+
+  See my answer below.
+
+  From: Tom Becker <tom@hostwell.example>
+  Sent: Tuesday, February 2, 2027 9:30 AM
+  To: Priya Nair <support@northgate.example>
+  Subject: Transfer
+
+  Why is the transfer being held?
+  The code had expired.
+
+  From: Priya Nair <support@northgate.example>
+  Date: Wed, 3 Feb 2027 10:05:00 -0500
+  To: Tom Becker <tom@hostwell.example>
+  Subject: RE: Transfer
+
+  Do you have the new code yet?
+
+  From: Tom Becker <tom@hostwell.example>
+  Sent: Tuesday, February 2, 2027 12:10 PM
+  To: Priya Nair <support@northgate.example>
+  Subject: RE: Transfer
+
+  I will get a new code.
+
+  From: Priya Nair <support@northgate.example>
+  Sent: Tuesday, February 2, 2027 5:24 PM
+  To: Tom Becker <tom@hostwell.example>
+  Subject: RE: Transfer
+
+  See my answer below.
+
+  From: Tom Becker <tom@hostwell.example>
+  Sent: Tuesday, February 2, 2027 9:30 AM
+  To: Priya Nair <support@northgate.example>
+  Subject: Transfer
+
+  Why is the transfer being held?
+  The code had expired.
+
+
+  """

@@ -1,0 +1,146 @@
+// Makes up inboxes, whose writers use several mail programs in several zones. Some of the emails
+// are pasted, in any order, and it's known who wrote what, when, and in reply to which.
+import time { Date }
+import ../rules/message { Message, spell }
+import ../rules/wording { long_date }
+import ./tracing { read_thread }
+
+table Person | called: Str {
+  maya       | "Maya Okafor"
+  tom        | "Tom Becker"
+  priya      | "Priya Nair"
+}
+
+table Zone | label: Str | minutes: Int {
+  london   | "+0000"    | 0
+  berlin   | "+0100"    | 60
+  boston   | "-0500"    | -300
+  delhi    | "+0530"    | 330
+}
+
+type Program = outlook | old_outlook | gmail | apple
+type Minutes = Int where 1 <= it <= 900
+
+data Turn {
+  // How many emails back the one that it answers is.
+  back: u8,
+  writer: Person,
+  program: Program,
+  wait: Minutes,
+  types_into_copy: Bool,
+  // Whether it leaves out all that its parent had quoted.
+  trims: Bool,
+  is_left_out: Bool,
+  place: u8,
+}
+
+data Inbox { zones: [Zone; 3], first: Turn, replies: List<Turn> } where replies.size <= 7
+
+data Email {
+  turn: Turn,
+  sent: Moment,
+  subject: Text,
+  text: Text,
+  typed: Text = "",
+  quotation: Text = "",
+  // The emails that it has copies of, from its parent back.
+  quoted: List<Size> = [],
+}
+
+fn Inbox.zone(self, person: Person) -> Zone { @zones[Int(person)] }
+
+fn Zone.clock(self, moment: Moment) -> Moment { moment + 1m * @minutes }
+
+fn written(clock: Moment) -> Text {
+  of_day = time.time_of_day(clock)
+  "{long_date(time.date(clock))} {of_day.hour.zero_pad(2)}:{of_day.minute.zero_pad(2)}"
+}
+
+fn Email.sender(self) -> Text { "{@turn.writer.called} <{@turn.writer.name}@a.example>" }
+
+// A mail program writes the quoted email's time in the quoter's zone.
+fn quote(parent: Email, turn: Turn, zone: Zone, typed: Str) -> Text {
+  when = written(zone.clock(parent.sent))
+  body = "{parent.text}\n{typed}\n\n{if turn.trims { "" } else { parent.quotation }}"
+  headers = "From: {parent.sender()}\nSent: {when}\nSubject: {parent.subject}"
+  attribution = "On {when}, {parent.sender()} wrote:"
+  match turn.program {
+    :outlook => "{headers}\n\n{body}"
+    :old_outlook => "-----Original Message-----\n{headers}\n\n{body}"
+    :gmail => "{attribution}\n{marked(body)}"
+    :apple => marked("{attribution}\n\n{body}")
+  }
+}
+
+fn marked(text: Str) -> Text { "> {text.replace("\n", "\n> ")}" }
+
+fn Inbox.emails(self) -> List<Email> {
+  var sent = Date { year: 2027, month: 2, day: 1 }.start_of_day() + 9h
+  var all: List<Email> = [Email { turn: @first, sent, subject: "Transfer", text: question(0) }]
+  for turn in @replies {
+    number = all.size
+    at = number - 1 - Int(turn.back) % number
+    parent = copy all[at]
+    sent = sent + 1m * turn.wait
+
+    // README.md's limit: with no original, a reply that's typed into a copy can't be told apart.
+    is_typed = turn.types_into_copy and not parent.turn.is_left_out
+    typed: Text = if is_typed { "I will send form {number} today." } else { "" }
+    all.push(Email {
+      turn,
+      sent,
+      subject: "RE: Transfer",
+      text: question(number),
+      typed,
+      quotation: quote(parent, turn, @zone(turn.writer), typed),
+      quoted: if turn.trims { [at] } else { [at] + parent.quoted },
+    })
+  }
+
+  all
+}
+
+fn question(number: Int) -> Text { "What became of order {number} at the registry?" }
+
+fn Inbox.paste(self, emails: [Email]) -> Text {
+  var paste = ""
+  for email in emails.filter(it => not it.turn.is_left_out).sorted_by(it => it.turn.place) {
+    zone = @zone(email.turn.writer)
+    paste.add("From: {email.sender()}\nDate: {written(zone.clock(email.sent))} {zone.label}\n")
+    paste.add("Subject: {email.subject}\n\n{email.text}\n\n{email.quotation}\n\n")
+  }
+
+  paste
+}
+
+fn said(message: Message) -> Text {
+  "{message.sender}: {spell(message.words.filter(word => word.origin is none))}"
+}
+
+// A typed reply may have been trimmed from all that was pasted.
+fn Email.said_in(self, paste: Str) -> Text {
+  "{@turn.writer.called}: {@text} {if paste.contains(@typed) { @typed } else { "" }}".trim()
+}
+
+test "each email is one message, with its writer's words, after those it quotes" (inbox: Inbox) {
+  set_time_limit(2m)
+
+  emails = inbox.emails()
+  paste = inbox.paste(emails)
+  messages = read_thread(paste).messages
+  found = messages.map(said)
+
+  var shown = Set<Size>()
+  for at, email in emails {
+    if email.turn.is_left_out { continue }
+    for number in [at] + email.quoted { shown.add(number) }
+  }
+
+  expect found.sorted() == shown.keys().map(at => emails[at].said_in(paste)).sorted()
+  for email in emails.filter(it => not it.turn.is_left_out) {
+    trail = [email] + email.quoted.map(at => emails[at])
+    places = trail.filter_map(it => found.find(it.said_in(paste)))
+    expect places == places.sorted().reversed()
+    expect messages[places[0]].sent == inbox.zone(email.turn.writer).clock(email.sent)
+  }
+}

@@ -1,12 +1,30 @@
 // One message may appear many times in a paste: by itself, and inside each reply that quotes it.
 // This finds every appearance, and tells whether two are of the same message.
+import ./dates { Stamp }
 import ./headings { Envelope, Heading }
 import ./lines { Line, read_lines }
 import ./words
 
 // Its own lines are those at `depth`, from the end of its heading up to `end`. `keys` has their
 // words.
-pub data Appearance { heading: Heading, depth: Size, end: Size, keys: List<Text> }
+pub data Appearance {
+  heading: Heading,
+  depth: Size,
+  end: Size,
+  keys: List<Text>,
+  // The most ">" marks that its quoter's lines can have.
+  quoter_depth: Size,
+  // The position of the appearance that quotes it, or none if it was pasted in its own right.
+  quoter: Size? = none,
+  // The zone of whoever wrote its heading, if the paste gives that.
+  zone: Duration? = none,
+}
+
+// Its time, with the zone filled in.
+pub fn Appearance.sent(self) -> Stamp? {
+  written = try @heading.envelope.sent
+  if written.has_time() { Stamp { ..written, offset: written.offset else @zone } } else { written }
+}
 
 pub fn find_appearances(lines: [Line]) -> List<Appearance> {
   var all = headings.find_headings(lines)
@@ -47,7 +65,14 @@ fn appearance(lines: [Line], heading: Heading, depth: Size, end: Size) -> Appear
     }
   }
 
-  Appearance { heading, depth, end, keys }
+  Appearance { heading, depth, end, keys, quoter_depth: quoter_depth(lines, heading, depth) }
+}
+
+// Apple Mail puts "Maya wrote:" inside the quotation that it opens.
+fn quoter_depth(lines: [Line], heading: Heading, depth: Size) -> Size {
+  above = lines[..heading.start].last_where(line => not line.is_blank())?.depth else 0
+  is_inside = heading.style == :attribution and heading.depth == depth and above < depth
+  if is_inside { depth - 1 } else { heading.depth }
 }
 
 // The text under "Maya wrote:" has one more ">", unless it was copied from formatted mail.
@@ -115,7 +140,7 @@ pub fn likeness(a: Appearance, b: Appearance) -> Likeness {
   var times_agree = true
   if first.sent is some(one) and second.sent is some(other) {
     if not one.is_near(other) { return :different }
-    if is_one_sender and one.is_same(other) and are_alike(a, b, is_copy) { return :certain }
+    if is_one_sender and a.has_time_of(b) and are_alike(a, b, is_copy) { return :certain }
     times_agree = one.could_be(other)
   }
 
@@ -132,6 +157,15 @@ pub fn likeness(a: Appearance, b: Appearance) -> Likeness {
   }
 
   if times_agree and is_distinctive and max(a.depth, b.depth) > 0 { :possible } else { :different }
+}
+
+fn Appearance.has_time_of(self, other: Appearance) -> Bool {
+  @sent() is some(one) and other.sent() is some(another) and one.is_same(another)
+}
+
+// Whether the sender, the minute and the words all agree.
+pub fn Appearance.is_repeat_of(self, other: Appearance) -> Bool {
+  @has_time_of(other) and likeness(self, other) == :certain and differ_by_cuts(@keys, other.keys)
 }
 
 // Two quotations of different parts of a lost message are each recovered, so they need more in

@@ -16,6 +16,9 @@ pub fn Stamp.moment(self, usual_offset: Duration) -> Moment { @clock - (@offset 
 // No two clocks in the world are further apart than this.
 const widest_zone_gap = 26h
 
+// How far out a clock may be.
+pub const few_minutes = 10m
+
 // Whether the two could be one instant, as seen from two zones. A minute may be lost in delivery.
 pub fn Stamp.could_be(self, other: Stamp) -> Bool {
   if not @has_time() or not other.has_time() { return @date() == other.date() }

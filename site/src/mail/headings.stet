@@ -1,5 +1,6 @@
 // Finds the lines that introduce a message: a block of headers, or "On Monday, Maya wrote:".
 // Headings get folded away, so each test here is strict enough to leave ordinary sentences alone.
+import ../rules/wording { bare_subject }
 import ./dates { Stamp }
 import ./lines { Line }
 import ./people { Mailbox }
@@ -15,6 +16,12 @@ pub data Envelope {
   to: List<Mailbox> = [],
   sent: Stamp? = none,
   subject: Text = "",
+}
+
+// "Transfer", if the subject is "RE: Transfer".
+pub fn Envelope.subject_replied_to(self) -> Text? {
+  bare = bare_subject(@subject)
+  if bare.is_empty() or bare == @subject { none } else { bare }
 }
 
 // It takes up the lines from `start` up to, but not including, `end`.

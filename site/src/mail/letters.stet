@@ -4,7 +4,9 @@ import ./appearances { Appearance }
 import ./dates { Stamp }
 import ./lines { Line, read_lines }
 import ./order
+import ./originals { best_first, find_originals }
 import ./people { Mailbox }
+import ./quoting
 
 pub data Letter {
   sender: Text,
@@ -19,14 +21,16 @@ pub data Letter {
 
 pub fn separate(source: Str) -> List<Letter> {
   lines = read_lines(source)
-  all = appearances.find_appearances(lines).filter(it => it.depth == 0 or not it.keys.is_empty())
+  found = appearances.find_appearances(lines).filter(it => it.depth == 0 or not it.keys.is_empty())
+  all = quoting.with_quoters(found)
   originals = find_originals(all)
   bodies = gather_bodies(lines, all, originals)
-  everyone = all.flat_map(it => [it.heading.envelope.sender] + it.heading.envelope.to)
+  ranked = best_first(all)
+  everyone = ranked.flat_map(at => [all[at].heading.envelope.sender] + all[at].heading.envelope.to)
 
   order.oldest_first(all, originals).map(at => {
     // A copy's heading may say what the original's leaves out.
-    copies = List.filled_by(all.size, i => i).filter(i => originals[i] == at)
+    copies = ranked.filter(i => originals[i] == at)
     envelopes = [all[at].heading.envelope] + copies.map(i => all[i].heading.envelope)
     mailbox = envelopes.map(it => it.sender).first_where(it => it.is_known()) else Mailbox {}
     to = envelopes.map(it => it.to).first_where(it => not it.is_empty()) else []
@@ -43,80 +47,48 @@ pub fn separate(source: Str) -> List<Letter> {
   })
 }
 
-// For each appearance, the position of the one that best stands for its message.
-fn find_originals(all: [Appearance]) -> List<Size> {
-  steps = trail_steps(all)
-  best_first = List.filled_by(all.size, i => i).sorted_by(i => rank(all[i], steps[i]))
-
-  var originals: List<Size> = List.filled(all.size, 0), chosen = List<Size>()
-  for at in best_first {
-    likenesses = chosen.map(other => appearances.likeness(all[other], all[at]))
-    best = likenesses.find(:certain) else likenesses.find(:likely) else likenesses.find(:possible)
-    if best is some(same) {
-      originals[at] = chosen[same]
-    } else {
-      originals[at] = at
-      chosen.push(at)
-    }
-  }
-
-  originals
-}
-
-// The lowest is best: a message by itself, then the copy that has passed through the fewest hands,
-// and among those with ">" marks, which are often trimmed, the fullest.
-fn rank(appearance: Appearance, step: Int) -> (Int, Int) {
-  if appearance.depth > 0 { return (2, -appearance.keys.size) }
-  (if appearance.is_quotation() and step > 0 { 1 } else { 0 }, step)
-}
-
-// Outlook quotes without any ">", as a trail of ever older messages below the new one. This says
-// how far down such a trail each appearance is, where 0 is the top.
-fn trail_steps(all: [Appearance]) -> List<Int> {
-  var steps = List<Int>(), step = -1, above: Stamp? = none
-  for appearance in all {
-    if appearance.depth == 0 {
-      sent = appearance.heading.envelope.sent
-      is_older = sent is some(this) and above is some(that) and this.clock < that.clock
-      step = if is_older or appearance.is_quotation() { step + 1 } else { 0 }
-      above = sent
-    }
-
-    steps.push(step)
-  }
-
-  steps
-}
-
-// The lines of each original. A copy that has no ">" marks becomes a quotation in the letter above
-// it, so that any replies typed into it are found there.
+// The lines of each original. A copy that has no ">" marks of its own becomes a quotation in the
+// letter above it, so that any replies typed into it are found there.
 fn gather_bodies(lines: [Line], all: [Appearance], originals: [Size]) -> List<List<Line>> {
-  steps = trail_steps(all)
+  routes = quoting.routes(all)
   var bodies = List.filled(all.size, List<Line>()), seen = Set<(Size, List<Text>)>()
   for at, appearance in all {
-    if originals[at] != at { continue }
-    bodies[at] = appearance.body(lines)
-    seen.add((at, copy appearance.keys))
+    top = routes[at].top
+    if originals[at] == at { bodies[at] = appearance.body(lines) }
+    if originals[at] == at or (originals[top] == top and appearance.depth == 0) {
+      seen.add((originals[at], copy appearance.keys))
+    }
   }
 
-  var host = originals.first() else 0, is_pasted_again = false
+  // For each appearance, the letter that takes the copies below it.
+  var hosts = List<Size?>()
   for at, appearance in all {
-    if appearance.depth > 0 { continue }
+    top = routes[at].top
     if originals[at] == at {
-      host = at
-      is_pasted_again = false
-      continue
+      hosts.push(at)
+    } else if originals[top] != top and not seen.add((originals[at], copy appearance.keys)) {
+      // An email that's pasted again adds only what's new in it.
+      hosts.push(originals[at])
+    } else {
+      host = if above_in_trail(all, at) is some(above) { hosts[above] } else { none }
+      if host is some(letter) { bodies[letter].append(as_quotation(lines, appearance)) }
+      hosts.push(host)
     }
-
-    version = (originals[at], copy appearance.keys)
-    stands_alone = steps[at] == 0 or appearance.heading.style == :plain
-    is_pasted_again = seen.has(version) and (is_pasted_again or stands_alone)
-    seen.add(version)
-    if is_pasted_again { continue }
-
-    whole = lines[appearance.heading.start..appearance.end]
-    bodies[host].append(whole.map(line => Line { ..line, depth: line.depth + 1 }))
   }
 
   bodies
+}
+
+fn above_in_trail(all: [Appearance], at: Size) -> Size? {
+  above = try all[..at].find_last_where(other => other.depth <= all[at].depth)
+  is_in_trail =
+    all[at].depth == 0 or (all[above].depth == all[at].depth and all[at].quoter == above)
+  if is_in_trail { above } else { none }
+}
+
+// Lines with fewer marks than it has were typed by a later quoter.
+fn as_quotation(lines: [Line], appearance: Appearance) -> List<Line> {
+  lines[appearance.heading.start..appearance.end]
+    .filter(line => line.depth >= appearance.depth)
+    .map(line => Line { ..line, depth: line.depth - appearance.depth + 1 })
 }

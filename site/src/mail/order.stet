@@ -4,12 +4,11 @@ import ./appearances { Appearance }
 
 // Returns the positions of the originals. `originals` has one for each appearance.
 pub fn oldest_first(all: [Appearance], originals: [Size]) -> List<Size> {
-  quoters = find_quoters(all, originals)
-  moments = estimate_moments(all, quoters)
+  moments = estimate_moments(all)
 
   var quoted = List.filled(all.size, List<Size>())
-  for at, quoter in quoters {
-    host = originals[quoter else continue]
+  for at, appearance in all {
+    host = originals[appearance.quoter else continue]
     if host != originals[at] { quoted[host].push(originals[at]) }
   }
 
@@ -27,24 +26,6 @@ pub fn oldest_first(all: [Appearance], originals: [Size]) -> List<Size> {
   placed
 }
 
-// For each appearance, the one that it's quoted in.
-fn find_quoters(all: [Appearance], originals: [Size]) -> List<Size?> {
-  is_trail = runs_newest_first(all)
-  List.filled_by(all.size, at => {
-    heading = all[at].heading
-    is_in_trail = is_trail and heading.style == :outlook and not originals[..at].has(originals[at])
-    if not all[at].is_quotation() and not is_in_trail { return none }
-
-    above = try all[..at].find_last_where(other => other.depth <= heading.depth)
-    if all[at].depth == 0 and is_surely_after(all[at], all[above]) { none } else { above }
-  })
-}
-
-fn is_surely_after(a: Appearance, b: Appearance) -> Bool {
-  (some(first), some(second)) = (a.heading.envelope.sent, b.heading.envelope.sent) else return false
-  first.is_surely_after(second)
-}
-
 fn runs_newest_first(all: [Appearance]) -> Bool {
   clocks = all.filter(it => it.depth == 0).map(it => it.heading.envelope.sent?.clock)
   [top, .., some(bottom)] = clocks else return false
@@ -52,15 +33,16 @@ fn runs_newest_first(all: [Appearance]) -> Bool {
 }
 
 // A message with no date goes beside the one that quotes it, or else after all that are above it.
-fn estimate_moments(all: [Appearance], quoters: [Size?]) -> List<Moment> {
-  usual_offset = all.filter_map(it => it.heading.envelope.sent?.offset).first() else 0s
+fn estimate_moments(all: [Appearance]) -> List<Moment> {
+  zoned = all.filter_map(it => it.sent()).filter(stamp => stamp.offset is not none)
+  usual_offset = zoned.min_by(stamp => (stamp.moment(0s), stamp.clock))?.offset else 0s
 
   var moments = List<Moment>()
   for at, appearance in all {
-    moments.push(match appearance.heading.envelope.sent {
+    moments.push(match appearance.sent() {
       some(sent) if sent.has_time() => sent.moment(usual_offset)
       some(sent) => last_on_day(sent.moment(usual_offset), moments)
-      none => quoters[at].map(i => moments[i]) else moments.max() else Moment.epoch()
+      none => appearance.quoter.map(i => moments[i]) else moments.max() else Moment.epoch()
     })
   }
 

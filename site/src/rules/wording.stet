@@ -49,7 +49,7 @@ pub fn title(thread: Thread) -> Text {
   subjects.first_where(subject => not subject.is_empty()) else "Untitled thread"
 }
 
-fn bare_subject(subject: Str) -> Text {
+pub fn bare_subject(subject: Str) -> Text {
   var rest = subject
   while rest.cut(':') is (prefix, some(after)) and prefix.lower_ascii() is "re" | "fw" | "fwd" {
     rest = after.trim()

@@ -75,3 +75,23 @@ test "questions gathered from two messages are each traced" {
   chase = mail("Maya", "Tom", 5, "> When will it\n> be done?\n> Is the domain\n> still locked?")
   expect origins(both + chase) == [1, 1, 1, 1, 1, 0, 0, 0, 0, 0]
 }
+
+test "a typed reply isn't pieced together from an earlier one that's much like it" {
+  first = original_message("Maya", 1, "Is the domain still locked?\nI will send form 1 today.")
+  second = original_message("Tom", 3, "Which form is that?\nI will send form 2 today.")
+  paste = reply("Which form is that?\n{first}") + mail("Maya", "Tom", 5, second)
+  expect added(paste) == "I will send form 2 today."
+}
+
+test "words that are typed into a copy belong to the earliest message whose copy has them" {
+  lines: List<Text> = ["Is the domain still locked?", "The fee, was it paid?", "Yes or no."]
+  typed = "I will ask billing today. Sorry."
+  copies = List.filled_by(4, at => {
+    original_message("Maya", 1, (lines[..at] + [typed] + lines[at..]).join("\n"))
+  })
+
+  // In another place, they're another reply.
+  (toms, jos) = (each(0..4), each(0..4))
+  paste = reply(copies[toms]) + mail("Jo", "Tom", 5, copies[jos])
+  expect added(paste) == if toms == jos { "" } else { typed }
+}

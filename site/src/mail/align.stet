@@ -1,7 +1,7 @@
 // Lines up a quotation with the message that it quotes, as a diff would. Whatever is left over was
 // typed by the quoter. The matches have to keep their order, so a "Yes" that's typed into a
 // quotation isn't mistaken for a "Yes" somewhere else in the thread.
-import ../rules/message { Row, Word }
+import ../rules/message { Message, Row, Word }
 import ./words { ends_sentence }
 
 // Quoted lines with no heading or unquoted line among them.
@@ -16,14 +16,33 @@ pub data Quotation {
 
 pub fn Quotation.size(self) -> Int { @rows[@rows.size - 1].end - @rows[0].start }
 
-// An earlier message's words, with the positions at which each key appears.
-pub type Source { words: List<Word>, positions: Map<Text, List<Size>> }
+// An earlier message's words, with the positions at which each key appears. `is_typed` says which
+// of them its writer typed into a quotation.
+pub type Source { words: List<Word>, positions: Map<Text, List<Size>>, is_typed: List<Bool> }
 
-pub fn Source.new(words: [Word]) -> Source {
-  var positions = Map<Text, List<Size>>()
-  for at, word in words { positions.get_or_insert(word.key, []).push(at) }
+pub fn Source.new(message: Message) -> Source {
+  var positions = Map<Text, List<Size>>(), is_typed = List<Bool>()
+  for row in message.rows {
+    for at in row.start..row.end {
+      positions.get_or_insert(message.words[at].key, []).push(at)
+      is_typed.push(row.depth > 0 and message.words[at].origin is none)
+    }
+  }
 
-  Source { words, positions }
+  Source { words: message.words, positions, is_typed }
+}
+
+// Whether the run is all from a typed reply, and begins or ends in the middle of a sentence.
+fn Source.is_scrap_of_reply(self, run: Run) -> Bool {
+  end = run.from + run.size
+  not @is_typed[run.from..end].has(false) and (@is_mid_reply(run.from) or @is_mid_reply(end))
+}
+
+fn Source.is_mid_reply(self, at: Size) -> Bool {
+  0 < at < @words.size
+    and @is_typed[at - 1]
+    and @is_typed[at]
+    and not ends_sentence(@words[at - 1].key)
 }
 
 pub fn Source.has_at(self, from: Size, words: [Word]) -> Bool {
@@ -36,6 +55,8 @@ pub fn Source.has_at(self, from: Size, words: [Word]) -> Bool {
 
 // `size` words at `at` in the quotation are the same as those at `from` in the source.
 pub data Run { at: Size, from: Size, size: Size }
+
+fn Run.covers(self, row: Row) -> Bool { @at <= row.start and row.end <= @at + @size }
 
 // The words of the quotation and of the source that lie between two runs.
 data Gap { start: Size, end: Size, source_start: Size, source_end: Size }
@@ -69,7 +90,7 @@ fn longest_run(words: [Word], quotation: Quotation, source: Source, gap: Gap) ->
 
       size = shared_size(words[at..gap.end], source.words[from..gap.source_end], quotation)
       run = Run { at, from, size }
-      if size > (longest?.size else 0) and is_convincing(run, quotation, gap) { longest = run }
+      if size > (longest?.size else 0) and is_convincing(run, quotation, source, gap) { longest = run }
     }
   }
 
@@ -90,7 +111,12 @@ fn shared_size(quoted: [Word], source: [Word], quotation: Quotation) -> Size {
   room
 }
 
-fn is_convincing(run: Run, quotation: Quotation, gap: Gap) -> Bool {
+fn is_convincing(run: Run, quotation: Quotation, source: Source, gap: Gap) -> Bool {
+  // One reply may be worded much like another, so a part of it has to fill a line.
+  if source.is_scrap_of_reply(run) and not quotation.rows.any(row => run.covers(row)) {
+    return false
+  }
+
   resumes = run.from == gap.source_start or run.from + run.size == gap.source_end
   run.size >= convincing_size or run.size == quotation.size() or resumes
 }
@@ -99,7 +125,7 @@ fn is_convincing(run: Run, quotation: Quotation, gap: Gap) -> Bool {
 // or else of sentences, leaves that word to the reply. What's cut off can still be matched later.
 fn trimmed(run: Run, words: [Word], rows: [Row]) -> Run {
   end = run.at + run.size
-  covered = rows.filter(row => run.at <= row.start and row.end <= end)
+  covered = rows.filter(row => run.covers(row))
   if covered.first() is some(first) and covered.last() is some(last) {
     return Run {
       at: first.start,

@@ -5,21 +5,25 @@ import ../rules/thread { Thread }
 import ./align { Quotation, Run, Source }
 import ./headings { Envelope, Heading }
 import ./letters { Letter }
+import ./replies { Reply, find_replies }
 import ./words { ends_question, ends_sentence, tokens }
 
 pub fn read_thread(paste: Str) -> Thread {
   all = letters.separate(paste)
-  var thread = Thread(), sources = List<Source>()
+  var thread = Thread(), sources = List<Source>(), replies = List<Reply>()
   for at, letter in all {
     found = headings.find_headings(letter.lines)
-    var message = untraced(letter, found)
+    var message = untraced(letter, found), typed = List<Reply>()
     for quotation in quotations(message.rows, found, all[..at]) {
       trace_quotation(edit message, quotation, sources)
       trace_leftover_questions(edit message.words, quotation, sources)
+      typed.append(find_replies(message.words, quotation, thread))
     }
 
+    for reply in typed { reply.trace(edit message.words, replies, thread) }
+    replies.append(typed)
     thread.add(message)
-    sources.push(Source(thread.messages[at].words))
+    sources.push(Source(thread.messages[at]))
   }
 
   thread

@@ -1,0 +1,57 @@
+// A copy that has a reply typed into it may be passed on without the email that it was typed in.
+// The reply then belongs to the earliest message whose copy has those words in that place.
+import ../rules/message { Word }
+import ../rules/passage { Passage, Spot }
+import ../rules/thread { Thread }
+import ./align { Quotation, convincing_size }
+import ./words { ends_sentence }
+
+// `beside` is the original of the quoted word before it, or after it if it opens the quotation.
+pub type Reply { passage: Passage, beside: Spot, opens_quotation: Bool }
+
+// What's left untraced in a quotation, in the message that's about to be added to `thread`. A short
+// reply doesn't count, since two people may both type "Yes, it is."
+pub fn find_replies(words: [Word], quotation: Quotation, thread: Thread) -> List<Reply> {
+  first = quotation.rows[0].start
+  last = first + quotation.size()
+
+  var found = List<Reply>()
+  for start in first..last {
+    opens_quotation = start == first
+    if not opens_quotation and words[start - 1].origin is none { continue }
+
+    size = words[start..last].find_where(word => word.origin is not none) else (last - start)
+    if size < convincing_size or size == quotation.size() { continue }
+
+    origin = words[if opens_quotation { start + size } else { start - 1 }].origin else continue
+    passage = Passage { message: thread.messages.size, start, end: start + size }
+    beside = thread.first_written(origin.message, origin.word)
+    found.push(Reply { passage, beside, opens_quotation })
+  }
+
+  found
+}
+
+pub fn Reply.trace(self, edit words: List<Word>, earlier: [Reply], thread: Thread) {
+  for other in earlier {
+    if other.beside != @beside or other.opens_quotation != @opens_quotation { continue }
+    typed = thread.words(other.passage)
+    if not begins_with(words[@passage.start..@passage.end], typed) { continue }
+
+    for i in 0..typed.size {
+      words[@passage.start + i].origin =
+        Spot { message: other.passage.message, word: other.passage.start + i }
+    }
+
+    return
+  }
+}
+
+// Someone else may have typed more sentences after the first reply.
+fn begins_with(words: [Word], typed: [Word]) -> Bool {
+  for i, word in typed {
+    if words.get(i)?.key != word.key { return false }
+  }
+
+  words.size == typed.size or ends_sentence(typed[typed.size - 1].key)
+}

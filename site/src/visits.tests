@@ -55,3 +55,9 @@ pub fn mark(tab: BrowserTab, message: Int, text: Str, button: Str) {
   tab.click(piece(message, text))
   tab.click(button)
 }
+
+// The handover note, below its title.
+pub fn note_lines(tab: BrowserTab) -> List<Text> {
+  tab.click("Handover")
+  tab.texts(css(".note h3, .note p"))
+}

@@ -114,3 +114,37 @@ pub const two_zones = """
 
 
   """
+
+pub const footer = "Priya Nair, Northgate Registrar Support. "
+  + "This message is confidential and is meant only for the person to whom it is addressed. "
+  + "If you have received it in error, please tell the sender and delete it."
+
+// Tom's latest email, which quotes two that Priya wrote that day, and his answer to the first.
+pub fn twice_in_a_day(first: Str, answer: Str, second: Str) -> Text {
+  """
+    From: Tom Becker <tom@hostwell.example>
+    Date: Wed, 3 Feb 2027 16:00:00 +0000
+    To: Priya Nair <support@northgate.example>
+    Subject: Re: Transfer
+
+    I will send it tomorrow.
+
+    On Wed, 3 Feb 2027 at 14:37, Priya Nair <support@northgate.example> wrote:
+    > {second.replace("\n", "\n> ")}
+    >
+    > On Wed, 3 Feb 2027 at 11:20, Tom Becker <tom@hostwell.example> wrote:
+    >> {answer}
+    >>
+    >> On Wed, 3 Feb 2027 at 09:12, Priya Nair <support@northgate.example> wrote:
+    >>> {first.replace("\n", "\n>>> ")}
+
+    """
+}
+
+pub const two_footers = twice_in_a_day(
+  "What is the code?\n{footer}\nRef 1234",
+  "It is X7-44.",
+  "Can you send the owner's ID?\n{footer}\nRef 1299",
+)
+
+pub const two_chasers = twice_in_a_day("Any news?", "Not yet.", "Any news?")

@@ -95,3 +95,10 @@ test "words that are typed into a copy belong to the earliest message whose copy
   paste = reply(copies[toms]) + mail("Jo", "Tom", 5, copies[jos])
   expect added(paste) == if toms == jos { "" } else { typed }
 }
+
+test "a quotation is traced to the message that it was found to be a copy of" {
+  both = mail("Maya", "Tom", 1, "What became of order 1?")
+    + mail("Maya", "Tom", 3, "What became of order 1?")
+  quoted = "On 1 Feb 2027 {each("09:05", "00:00")}, Maya wrote:\n> What became of order 1?"
+  expect origins(both + mail("Tom", "Maya", 5, quoted)) == [0, 0, 0, 0, 0]
+}

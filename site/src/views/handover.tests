@@ -1,5 +1,6 @@
 import test_tabs { css }
-import ../visits { open_example, open_thread, short_thread }
+import ../mail/samples { two_chasers, two_footers }
+import ../visits { mark, note_lines, open_example, open_thread, piece, short_thread }
 
 with test_tabs
 
@@ -37,4 +38,40 @@ test "a thread that nobody has marked isn't called settled" {
   unreviewed = "Not yet reviewed: 4 possible questions or promises."
   expect tab.texts(css(".summary"))
     == ["As of 1 Mar 2027, after 3 messages: nothing has been marked yet. {unreviewed}"]
+}
+
+const four_messages: List<Text> = [
+  "Priya Nair", "3 Feb 2027, 09:12 · #1",
+  "Tom Becker", "3 Feb 2027, 11:20 · #2",
+  "Priya Nair", "3 Feb 2027, 14:37 · #3",
+  "Tom Becker to Priya Nair", "3 Feb 2027, 16:00 · #4",
+]
+
+test "two emails with one footer each keep their question" {
+  set_time_limit(2m)
+  tab = open_thread(two_footers)
+  expect tab.texts(css("article :is(h2, small)")) == four_messages
+  mark(tab, 0, "What is the code?", "Question")
+  mark(tab, 2, "Can you send the owner's ID?", "Question")
+  mark(tab, 1, "It is X7-44.", "Fully answers Q1")
+  expect note_lines(tab)[1..] == [
+    "Tom Becker owes Priya Nair",
+    "Q2 “Can you send the owner's ID?”",
+    "Asked 3 Feb, message 3; open 26 days.",
+    "Settled",
+    "Q1 “What is the code?”",
+    "Asked 3 Feb, message 1; answered the same day.",
+    "Answered by Tom Becker (3 Feb, message 2): “It is X7-44.”",
+  ]
+}
+
+test "a question that's sent twice is two, and a reply between them can answer only the first" {
+  set_time_limit(2m)
+  tab = open_thread(two_chasers)
+  expect tab.texts(css("article :is(h2, small)")) == four_messages
+  for message in [0, 2] { mark(tab, message, "Any news?", "Question") }
+  expect tab.texts(css(".debt .parties")) == ["Tom Becker owes Priya Nair"]
+  expect tab.count(css(".item")) == 2
+  tab.click(piece(1, "Not yet."))
+  expect tab.is_visible("Fully answers Q1") and not tab.is_visible("Fully answers Q2")
 }

@@ -3,6 +3,7 @@
 import time { Date }
 import ../rules/message { Message, spell }
 import ../rules/wording { long_date }
+import ./samples { footer }
 import ./tracing { read_thread }
 
 table Person | called: Str {
@@ -19,14 +20,17 @@ table Zone | label: Str | minutes: Int {
 }
 
 type Program = outlook | old_outlook | gmail | apple
-type Minutes = Int where 1 <= it <= 900
+type Quarters = Int where 0 <= it <= 60
+type Drift = Int where -4 <= it <= 4
 
 data Turn {
   // How many emails back the one that it answers is.
   back: u8,
   writer: Person,
   program: Program,
-  wait: Minutes,
+  wait: Quarters,
+  // How many minutes out it is about when its parent was sent.
+  drift: Drift,
   types_into_copy: Bool,
   // Whether it leaves out all that its parent had quoted.
   trims: Bool,
@@ -34,7 +38,8 @@ data Turn {
   place: u8,
 }
 
-data Inbox { zones: [Zone; 3], first: Turn, replies: List<Turn> } where replies.size <= 7
+data Inbox { zones: [Zone; 3], has_footers: Bool, first: Turn, replies: List<Turn> }
+  where replies.size <= 7
 
 data Email {
   turn: Turn,
@@ -60,7 +65,8 @@ fn Email.sender(self) -> Text { "{@turn.writer.called} <{@turn.writer.name}@a.ex
 
 // A mail program writes the quoted email's time in the quoter's zone.
 fn quote(parent: Email, turn: Turn, zone: Zone, typed: Str) -> Text {
-  when = written(zone.clock(parent.sent))
+  when =
+    written(zone.clock(parent.sent) + if parent.turn.is_left_out { 0m } else { 1m * turn.drift })
   body = "{parent.text}\n{typed}\n\n{if turn.trims { "" } else { parent.quotation }}"
   headers = "From: {parent.sender()}\nSent: {when}\nSubject: {parent.subject}"
   attribution = "On {when}, {parent.sender()} wrote:"
@@ -74,14 +80,20 @@ fn quote(parent: Email, turn: Turn, zone: Zone, typed: Str) -> Text {
 
 fn marked(text: Str) -> Text { "> {text.replace("\n", "\n> ")}" }
 
-fn Inbox.emails(self) -> List<Email> {
+fn Inbox.emails(self, wording: fn(Int) -> Text) -> List<Email> {
+  texts = List.filled_by(@replies.size + 1, number => {
+    if @has_footers { "{wording(number)}\n{footer}\nRef 12{number}" } else { wording(number) }
+  })
+
   var sent = Date { year: 2027, month: 2, day: 1 }.start_of_day() + 9h
-  var all: List<Email> = [Email { turn: @first, sent, subject: "Transfer", text: question(0) }]
+  var all: List<Email> = [Email { turn: @first, sent, subject: "Transfer", text: texts[0] }]
   for turn in @replies {
     number = all.size
     at = number - 1 - Int(turn.back) % number
     parent = copy all[at]
-    sent = sent + 1m * turn.wait
+
+    // No two show the same minute in any zone, since a paste can't always tell those apart.
+    sent = sent + 15m * turn.wait + 1m
 
     // README.md's limit: with no original, a reply that's typed into a copy can't be told apart.
     is_typed = turn.types_into_copy and not parent.turn.is_left_out
@@ -90,7 +102,7 @@ fn Inbox.emails(self) -> List<Email> {
       turn,
       sent,
       subject: "RE: Transfer",
-      text: question(number),
+      text: texts[number],
       typed,
       quotation: quote(parent, turn, @zone(turn.writer), typed),
       quoted: if turn.trims { [at] } else { [at] + parent.quoted },
@@ -119,13 +131,14 @@ fn said(message: Message) -> Text {
 
 // A typed reply may have been trimmed from all that was pasted.
 fn Email.said_in(self, paste: Str) -> Text {
-  "{@turn.writer.called}: {@text} {if paste.contains(@typed) { @typed } else { "" }}".trim()
+  typed = if paste.contains(@typed) { @typed } else { "" }
+  "{@turn.writer.called}: {@text.replace("\n", " ")} {typed}".trim()
 }
 
 test "each email is one message, with its writer's words, after those it quotes" (inbox: Inbox) {
   set_time_limit(2m)
 
-  emails = inbox.emails()
+  emails = inbox.emails(question)
   paste = inbox.paste(emails)
   messages = read_thread(paste).messages
   found = messages.map(said)
@@ -143,4 +156,18 @@ test "each email is one message, with its writer's words, after those it quotes"
     expect places == places.sorted().reversed()
     expect messages[places[0]].sent == inbox.zone(email.turn.writer).clock(email.sent)
   }
+}
+
+test "emails that quote one another stay apart, even if they all say the same" (drawn: Inbox) {
+  set_time_limit(2m)
+
+  // Each quotes all those before it, and at least the last is pasted.
+  replies = drawn.replies.map(turn => Turn { ..turn, back: 0, trims: false })
+  var inbox = Inbox { ..drawn, replies }
+  if replies.is_empty() { return }
+  inbox.replies[replies.size - 1].is_left_out = false
+
+  emails = inbox.emails(_ => "Any news?")
+  paste = inbox.paste(emails)
+  expect read_thread(paste).messages.map(said) == emails.map(email => email.said_in(paste))
 }

@@ -1,5 +1,6 @@
 // One message may appear many times in a paste: by itself, and inside each reply that quotes it.
 // This finds every appearance, and tells whether two are of the same message.
+import diff
 import ./dates { Stamp }
 import ./headings { Envelope, Heading }
 import ./lines { Line, read_lines }
@@ -16,8 +17,12 @@ pub data Appearance {
   quoter_depth: Size,
   // The position of the appearance that quotes it, or none if it was pasted in its own right.
   quoter: Size? = none,
+  // Whether it quotes any other.
+  has_trail: Bool = false,
   // The zone of whoever wrote its heading, if the paste gives that.
   zone: Duration? = none,
+  // Whether it's one of Outlook's printouts, or is below one and headed in the same way.
+  may_be_printout: Bool = false,
 }
 
 // Its time, with the zone filled in.
@@ -109,6 +114,7 @@ pub fn Appearance.body(self, lines: [Line]) -> List<Line> {
     line = lines[at]
     is_part = line.depth >= @depth or is_overflow(lines, at, @depth)
     body.push(Line {
+      ..line,
       depth: max(0, line.depth - @depth),
       text: if is_part { line.text } else { "" },
     })
@@ -151,11 +157,10 @@ pub fn likeness(a: Appearance, b: Appearance) -> Likeness {
   }
 
   // A quotation has its quoter's idea of the name and the time, so the words have to settle it.
-  if not is_copy or not differ_by_cuts(a.keys, b.keys) { return :different }
-  if is_one_sender {
-    return if times_agree { :likely } else { :possible }
-  }
-
+  are_printouts = a.may_be_printout and b.may_be_printout and a.quoter is none and b.quoter is none
+  if not is_copy or are_printouts or not has_wording_of(a, b) { return :different }
+  if is_one_sender and times_agree { return :likely }
+  if is_one_sender and clocks_explain(a, b) { return :possible }
   if times_agree and is_distinctive and max(a.depth, b.depth) > 0 { :possible } else { :different }
 }
 
@@ -163,9 +168,34 @@ fn Appearance.has_time_of(self, other: Appearance) -> Bool {
   @sent() is some(one) and other.sent() is some(another) and one.is_same(another)
 }
 
-// Whether the sender, the minute and the words all agree.
+// Whether zones and a clock that's a little out could account for the two times. Even a known zone
+// may be hours out, since many servers give every Date in UTC.
+fn clocks_explain(a: Appearance, b: Appearance) -> Bool {
+  (some(one), some(other)) = (a.sent(), b.sent()) else return true
+  lacks_zone = one.offset is none or other.offset is none
+  one.is_hours_from(other) or (lacks_zone and not (a.may_be_printout and b.may_be_printout))
+}
+
+// Whether the sender, the minute, the subject and the words all agree.
 pub fn Appearance.is_repeat_of(self, other: Appearance) -> Bool {
-  @has_time_of(other) and likeness(self, other) == :certain and differ_by_cuts(@keys, other.keys)
+  if not @has_time_of(other) { return false }
+
+  (ours, theirs) = (@heading.envelope.subject[..], other.heading.envelope.subject[..])
+  if ours != theirs and not ours.is_empty() and not theirs.is_empty() { return false }
+  likeness(self, other) == :certain and has_wording_of(self, other)
+}
+
+// Of several pairs that might each be one message, the likeliest has the lowest of these. `a` is
+// the more faithful, and a copy seldom quotes more than its original does.
+pub fn doubt(a: Appearance, b: Appearance) -> (Bool, Bool, Bool, (Duration, Duration)) {
+  is_one_sender = a.heading.envelope.sender.could_be(b.heading.envelope.sender)
+  misfit = if a.sent() is some(one) and b.sent() is some(other) {
+    one.misfit(other)
+  } else {
+    (0s, 0s)
+  }
+
+  (not has_wording_of(a, b), not is_one_sender, b.has_trail and not a.has_trail, misfit)
 }
 
 // Two quotations of different parts of a lost message are each recovered, so they need more in
@@ -175,18 +205,50 @@ fn are_alike(a: Appearance, b: Appearance, is_copy: Bool) -> Bool {
   percent_shared(a.keys, b.keys) >= if min(a.depth, b.depth) > 0 { 70 } else { 30 }
 }
 
+fn has_wording_of(a: Appearance, b: Appearance) -> Bool {
+  times_fit = a.sent() is some(one)
+    and b.sent() is some(other)
+    and (one.could_be(other) or one.is_close(other))
+  a.keys == b.keys
+    or (differ_by_cuts(a.keys, b.keys, times_fit) and not is_reworded(a.keys, b.keys))
+}
+
+// Whether each has words of its own in the same place. That makes two emails, however long a footer
+// they share. A "[snip]" that stands for a cut doesn't count.
+fn is_reworded(a: [Text], b: [Text]) -> Bool {
+  var has_removed = false, has_added = false
+  for change in diff.items(a, b) {
+    match change {
+      :same(_, _) => (has_removed, has_added) = (false, false)
+      :removed(at) => if not is_cut_mark(a[at]) { has_removed = true }
+      :added(at) => if not is_cut_mark(b[at]) { has_added = true }
+    }
+
+    if has_removed and has_added { return true }
+  }
+
+  false
+}
+
+fn is_cut_mark(key: Str) -> Bool {
+  key.trim_chars(ascii_set("[]()<>.-")).lower_ascii() is "" | "snip"
+}
+
 // A "Hi Tom, yes." can be cut out of many a longer message.
 const least_telling_size = 5
 
 // Whether one is more or less the other with parts cut out. A shared greeting and signature don't
 // count, since all of a person's messages have those.
-fn differ_by_cuts(a: [Text], b: [Text]) -> Bool {
+fn differ_by_cuts(a: [Text], b: [Text], times_fit: Bool) -> Bool {
   shorter = min(a.size, b.size)
   var head = 0, tail = 0
-  while head < shorter and a[head] == b[head] { head += 1 }
-  while head + tail < shorter and a[a.size - 1 - tail] == b[b.size - 1 - tail] { tail += 1 }
+  while tail < shorter and a[a.size - 1 - tail] == b[b.size - 1 - tail] { tail += 1 }
+  while head + tail < shorter and a[head] == b[head] { head += 1 }
 
-  if tail > 0 and shorter - tail < least_telling_size and tail < shorter { return false }
+  // However short a question is, a reply may be typed after it.
+  may_be_answered = times_fit and head > 0 and words.ends_question(a[head - 1])
+  is_too_short = tail > 0 and shorter - tail < least_telling_size and tail < shorter
+  if is_too_short and not may_be_answered { return false }
   percent_shared(a[head..a.size - tail], b[head..b.size - tail]) >= 90
 }
 

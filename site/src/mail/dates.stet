@@ -32,6 +32,25 @@ pub fn Stamp.is_near(self, other: Stamp) -> Bool { @since(other).abs() <= widest
 
 pub fn Stamp.is_same(self, other: Stamp) -> Bool { @since(other).abs() < 1m }
 
+pub fn Stamp.is_close(self, other: Stamp) -> Bool { @since(other).abs() <= few_minutes }
+
+// Whether the two would be close, if one's zone were some hours out.
+pub fn Stamp.is_hours_from(self, other: Stamp) -> Bool {
+  off_multiple(@since(other).abs(), 1h) <= few_minutes
+}
+
+// How far out a clock would have to be for the two to be one instant, and then how far apart they
+// look. An unknown zone can account for any number of half hours.
+pub fn Stamp.misfit(self, other: Stamp) -> (Duration, Duration) {
+  gap = @since(other).abs()
+  (if @offset is none or other.offset is none { off_multiple(gap, 30m) } else { gap }, gap)
+}
+
+fn off_multiple(gap: Duration, step: Duration) -> Duration {
+  over = Duration.from_seconds(gap.seconds() % step.seconds())
+  min(over, step - over)
+}
+
 // Whether this is later, whatever zones the two were written in.
 pub fn Stamp.is_surely_after(self, other: Stamp) -> Bool {
   @since(other) > if @offset is none or other.offset is none { widest_zone_gap } else { 0s }

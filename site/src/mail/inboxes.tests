@@ -162,10 +162,13 @@ test "emails that quote one another stay apart, even if they all say the same" (
   set_time_limit(2m)
 
   // Each quotes all those before it, and at least the last is pasted.
-  replies = drawn.replies.map(turn => Turn { ..turn, back: 0, trims: false })
+  replies = drawn.replies.map(turn => Turn { ..turn, back: 0, trims: false, drift: 0 })
   var inbox = Inbox { ..drawn, replies }
   if replies.is_empty() { return }
   inbox.replies[replies.size - 1].is_left_out = false
+
+  // Any other drift could give a copy the sender, the minute and the words of another email.
+  inbox.replies[0].drift = -drawn.replies[0].drift.abs()
 
   emails = inbox.emails(_ => "Any news?")
   paste = inbox.paste(emails)

@@ -20,15 +20,20 @@ pub data Letter {
 }
 
 pub fn separate(source: Str) -> List<Letter> {
-  lines = read_lines(source)
+  var lines = read_lines(source)
   found = appearances.find_appearances(lines).filter(it => it.depth == 0 or not it.keys.is_empty())
   all = quoting.with_quoters(found)
   originals = find_originals(all)
+  in_order = order.oldest_first(all, originals)
+  for at, it in all {
+    lines[it.heading.start].letter = in_order.find(originals[at])
+  }
+
   bodies = gather_bodies(lines, all, originals)
   ranked = best_first(all)
   everyone = ranked.flat_map(at => [all[at].heading.envelope.sender] + all[at].heading.envelope.to)
 
-  order.oldest_first(all, originals).map(at => {
+  in_order.map(at => {
     // A copy's heading may say what the original's leaves out.
     copies = ranked.filter(i => originals[i] == at)
     envelopes = [all[at].heading.envelope] + copies.map(i => all[i].heading.envelope)

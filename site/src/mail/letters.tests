@@ -1,4 +1,5 @@
 import ./pastes { mail, original_message, wrote }
+import ./samples { footer }
 
 fn summary(source: Str) -> List<Text> {
   separate(source).map(letter => {
@@ -63,4 +64,63 @@ test "messages that have a day but no time keep the paste's direction" {
   mails =
     days.map(((name, day, text)) => "From: {name}\nDate: {day} Feb 2027\nSubject:\n\n{text}\n")
   expect summary(mails.join("")) == expected and summary(mails.reversed().join("")) == expected
+}
+
+fn at(sender: Str, clock: Str, body: Str) -> Text {
+  "From: {sender} <{sender}@a>\nDate: 3 Feb 2027 {clock}\n\n{body}\n\n"
+}
+
+fn cite(sender: Str, clock: Str, body: Str) -> Text {
+  "Noted.\nOn 3 Feb 2027 {clock}, {sender} wrote:\n> {body}"
+}
+
+test "a quotation is a copy of an email if zones and a few minutes can explain its time" {
+  (zone, clock, count) = each(
+    ("+0000", "09:19", 2),
+    ("+0530", "14:37", 2),
+    ("+0000", "14:15", 2),
+    ("", "14:37", 2),
+    ("+0000", "14:37", 3),
+  )
+
+  reply = at("Tom", "16:00 {zone}", cite("Priya", clock, "Any news?"))
+  expect separate(at("Priya", "09:12 +0000", "Any news?") + reply).size == count
+}
+
+test "a quotation may have words cut or added, but not swapped for others" {
+  (quoted, count) = each(
+    ("Is order 1 paid? Yes. {footer}", 2),
+    ("[snip] Is order 1 paid? {footer} [...]", 2),
+    ("Is order 2 paid? {footer} Ref 99", 3),
+  )
+
+  email = at("Priya", "09:12", "Is order 1 paid? {footer} Ref 34")
+  expect separate(email + at("Tom", "16:00", cite("Priya", "14:12", quoted))).size == count
+}
+
+test "the same words, a whole number of hours apart, are two emails where the paste shows that" {
+  (early, late) = (cite("Priya", "09:00", "Any news?"), cite("Priya", "14:00", "Any news?"))
+  source = each(
+    // One quotes the other, through an email that's pasted elsewhere.
+    at("Tom", "11:20", early) + at("Priya", "14:00", "Any news?\n{cite("Tom", "11:20", "Noted.")}"),
+    // One person quotes both.
+    at("Tom", "11:20", early) + at("Tom", "16:00", late),
+    // One was sent after the other had been quoted.
+    at("Tom", "11:20 +0000", early) + at("Priya", "14:00 +0000", "Any news?"),
+  )
+
+  expect separate(source).count(letter => letter.sender == "Priya") == 2
+}
+
+test "emails that are quoted side by side don't count as quoting each other" {
+  question = at("Maya", "09:00", "Is it locked? Is it paid?")
+  answer = at("Tom", "11:00", cite("Maya", "09:00", "Is it locked?"))
+  heading = "> On 3 Feb 2027 10:00, Maya wrote:"
+  body = each(
+    "---- Forwarded message ----\n{question}---- Forwarded message ----\n{answer}",
+    "{heading}\n> Is it locked?\nNo.\n{heading}\n> Is it paid?\nYes.",
+  )
+
+  source = question + answer + at("Jo", "12:00", "See below.\n{body}")
+  expect separate(source).map(letter => letter.sender) == ["Maya", "Tom", "Jo"]
 }

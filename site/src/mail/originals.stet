@@ -1,22 +1,113 @@
 // Decides which appearances are of one message, and which of them stands for it.
 import ./appearances { Appearance }
+import ./dates { Stamp, few_minutes }
 import ./quoting { Route }
 
-// For each appearance, the position of the one that best stands for its message.
+// For each appearance, the position of the one that best stands for its message. The surest matches
+// are made first, since each one may rule out others.
 pub fn find_originals(all: [Appearance]) -> List<Size> {
-  var originals: List<Size> = List.filled(all.size, 0), chosen = List<Size>()
+  var groups = Groups(all), chosen = List<Size>()
   for at in best_first(all) {
-    likenesses = chosen.map(other => appearances.likeness(all[other], all[at]))
-    best = likenesses.find(:certain) else likenesses.find(:likely) else likenesses.find(:possible)
-    if best is some(same) {
-      originals[at] = chosen[same]
-    } else {
-      originals[at] = at
-      chosen.push(at)
+    // With no ">" marks, emails that were forwarded together may only seem to quote each other.
+    same = chosen.first_where(other => {
+      all[other].is_repeat_of(all[at]) and not groups.either_quotes(other, at, needs_marks: true)
+    })
+
+    if same is some(original) { groups.join(original, at) } else { chosen.push(at) }
+  }
+
+  routes = quoting.routes(all)
+  for (original, other) in likeliest_pairs(all, chosen) {
+    if groups.either_quotes(original, other) { continue }
+
+    ours = groups.members[original].map(at => all[at])
+    is_ruled_out = groups.members[other].any(at => {
+      is_too_late(all[original], all[routes[at].top]) or ours.any(it => clash(all, it, all[at]))
+    })
+
+    if not ours.is_empty() and not is_ruled_out { groups.join(original, other) }
+  }
+
+  groups.originals
+}
+
+data Quoter { at: Size, uses_marks: Bool }
+
+// The appearances that have been found to be one message. `members` and `quoters` are kept at the
+// position of each group's original.
+type Groups { originals: List<Size>, members: List<List<Size>>, quoters: List<Set<Quoter>> }
+
+fn Groups.new(all: [Appearance]) -> Groups {
+  var groups = Groups { originals: [], members: [], quoters: List.filled(all.size, Set<Quoter>()) }
+  for at, appearance in all {
+    groups.originals.push(at)
+    groups.members.push([at])
+    quoter = appearance.quoter else continue
+    groups.quoters[at].add(Quoter { at: quoter, uses_marks: appearance.depth > all[quoter].depth })
+  }
+
+  groups
+}
+
+fn Groups.join(edit self, original: Size, other: Size) {
+  for at in replace(edit @members[other], []) {
+    @originals[at] = original
+    @members[original].push(at)
+  }
+
+  for quoter in replace(edit @quoters[other], Set()) {
+    @quoters[original].add(Quoter { ..quoter, at: @originals[quoter.at] })
+  }
+}
+
+fn Groups.either_quotes(self, a: Size, b: Size, needs_marks: Bool = false) -> Bool {
+  @quotes(a, b, needs_marks) or @quotes(b, a, needs_marks)
+}
+
+// Whether one message quotes the other, directly or through others.
+fn Groups.quotes(self, later: Size, earlier: Size, needs_marks: Bool) -> Bool {
+  var reached = Set<Size>(), waiting: List<Size> = [earlier]
+  while waiting.pop() is some(message) {
+    for quoter in @quoters[message] {
+      next = @originals[quoter.at]
+      if (quoter.uses_marks or not needs_marks) and reached.add(next) { waiting.push(next) }
     }
   }
 
-  originals
+  reached.has(later)
+}
+
+// The pairs that might be one message, each with its better appearance first.
+fn likeliest_pairs(all: [Appearance], chosen: [Size]) -> List<(Size, Size)> {
+  var pairs = List<(Size, Size)>()
+  for i, other in chosen {
+    for original in chosen[..i] {
+      if appearances.likeness(all[original], all[other]) != :different {
+        pairs.push((original, other))
+      }
+    }
+  }
+
+  doubts = pairs.map(((a, b)) => (appearances.doubt(all[a], all[b]), (a, b)))
+  doubts.sorted_by(it => it.0).map(it => it.1)
+}
+
+// Whether an email was sent too late to be quoted anywhere in another.
+fn is_too_late(email: Appearance, other: Appearance) -> Bool {
+  sent = email.heading.envelope.sent else return false
+  limit = other.heading.envelope.sent else return false
+  email.quoter is none and sent.is_surely_after(Stamp { ..limit, clock: limit.clock + few_minutes })
+}
+
+// Whether one person quoted both, at different times. No zone can explain that.
+fn clash(all: [Appearance], a: Appearance, b: Appearance) -> Bool {
+  (some(i), some(j)) = (a.quoter, b.quoter) else return false
+  (some(one), some(other)) = (a.sent(), b.sent()) else return false
+  quoter = all[i].heading.envelope.sender
+  if a.may_be_printout or b.may_be_printout or not quoter.is_known() { return false }
+
+  are_apart = not one.is_close(other) and (one.clock - other.clock).abs() > few_minutes
+  one.has_time() and other.has_time() and are_apart and quoter == all[j].heading.envelope.sender
 }
 
 // The positions of all the appearances, from the most faithful. Ties go by the emails that they
@@ -26,7 +117,7 @@ pub fn best_first(all: [Appearance]) -> List<Size> {
   ranks = List.filled_by(all.size, at => {
     top = all[routes[at].top]
     sent = top.sent()?.moment(0s) else Moment.epoch()
-    (rank(all, at, routes[at]), sent, top.heading.envelope.sender.name[..], top.keys[..])
+    (rank(all[at], routes[at]), sent, top.heading.envelope.sender.name[..], top.keys[..])
   })
 
   List.filled_by(all.size, at => Size(at)).sorted_by(at => ranks[at])
@@ -34,14 +125,13 @@ pub fn best_first(all: [Appearance]) -> List<Size> {
 
 // The lowest is best. An email that was pasted in its own right comes first. Of its copies, the
 // best still has what it quoted, has passed through the fewest hands, and is the least trimmed.
-fn rank(all: [Appearance], at: Size, route: Route) -> List<Int> {
-  this = all[at]
+fn rank(this: Appearance, route: Route) -> List<Int> {
   size = this.keys.size
-  lacks_trail = if all.get(at + 1)?.quoter == at { 0 } else { 1 }
+  lacks_trail = if this.has_trail { 0 } else { 1 }
   if this.quoter is none { return [0, if this.heading.style == :plain { 0 } else { 1 }, lacks_trail] }
   if this.depth > 0 { return [1, lacks_trail, 2, -size, route.hands] }
 
-  // Below a printout, this may be the original after all, and then it has nothing typed into it.
-  may_be_printout = this.heading.style == :outlook and all[route.top].heading.style == :outlook
-  if may_be_printout { [1, lacks_trail, 0, size, route.hands] } else { [1, lacks_trail, 1, route.hands, -size] }
+  // If this is the original after all, it's the one that has nothing typed into it.
+  if this.may_be_printout { return [1, lacks_trail, 0, size, route.hands] }
+  [1, lacks_trail, 1, route.hands, -size]
 }

@@ -4,7 +4,7 @@
 import ./appearances { Appearance }
 import ./dates { few_minutes }
 
-// Fills in each appearance's `quoter` and `zone`.
+// Fills in each appearance's `quoter`, `has_trail`, `zone` and `may_be_printout`.
 pub fn with_quoters(take all: List<Appearance>) -> List<Appearance> {
   replied_to = Set.of(all.filter_map(it => it.heading.envelope.subject_replied_to()))
   for at in 0..all.size { all[at].quoter = possible_quoter(all, at, replied_to) }
@@ -16,6 +16,12 @@ pub fn with_quoters(take all: List<Appearance>) -> List<Appearance> {
   }
 
   set_zones(edit all)
+  for at, route in routes(all) {
+    if all[at].quoter is some(quoter) { all[quoter].has_trail = true }
+    is_bare = all[at].depth == 0 and all[at].heading.style == :outlook
+    all[at].may_be_printout = is_bare and all[route.top].heading.style == :outlook
+  }
+
   all
 }
 

@@ -5,6 +5,7 @@ import ../rules/thread { Thread }
 import ./align { Quotation, Run, Source }
 import ./headings { Envelope, Heading }
 import ./letters { Letter }
+import ./lines { Line }
 import ./replies { Reply, find_replies }
 import ./words { ends_question, ends_sentence, tokens }
 
@@ -14,7 +15,7 @@ pub fn read_thread(paste: Str) -> Thread {
   for at, letter in all {
     found = headings.find_headings(letter.lines)
     var message = untraced(letter, found), typed = List<Reply>()
-    for quotation in quotations(message.rows, found, all[..at]) {
+    for quotation in quotations(message.rows, found, letter.lines, all[..at]) {
       trace_quotation(edit message, quotation, sources)
       trace_leftover_questions(edit message.words, quotation, sources)
       typed.append(find_replies(message.words, quotation, thread))
@@ -49,11 +50,15 @@ fn untraced(letter: Letter, found: [Heading]) -> Message {
   Message { sender, to, sent: letter.sent?.clock, subject, is_recovered, words, rows }
 }
 
-fn quotations(rows: [Row], found: [Heading], earlier: [Letter]) -> List<Quotation> {
+fn quotations(rows: [Row], found: [Heading], lines: [Line], earlier: [Letter]) -> List<Quotation> {
   var all = List<Quotation>(), cited = List<Size>(), is_inside = false
   for at, row in rows {
     if found.first_where(heading => heading.start == at) is some(heading) {
-      named = letters_named(heading.envelope, earlier)
+      named: List<Size> = match lines[at].letter {
+        some(letter) if letter < earlier.size => [letter]
+        else => letters_named(heading.envelope, earlier)
+      }
+
       cited = named + cited.filter(other => not named.has(other))
     }
 
@@ -73,6 +78,7 @@ fn quotations(rows: [Row], found: [Heading], earlier: [Letter]) -> List<Quotatio
   all
 }
 
+// A heading that has no words of its own below it can be matched only by its sender and time.
 fn letters_named(envelope: Envelope, earlier: [Letter]) -> List<Size> {
   var named = List<Size>()
   cited = envelope.sent else return named

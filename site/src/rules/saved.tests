@@ -1,5 +1,7 @@
 import ../mail/pastes { mail }
+import ../mail/samples { footer, mayas_question, toms_promise, two_zones }
 import ../mail/tracing { read_thread }
+import ../mail/words { keys }
 import ./passage { Passage }
 
 const earlier = mail("Tom", "Maya", 1, "Yes.")
@@ -30,4 +32,56 @@ test "a name that wasn't chosen by hand follows the thread" {
   fuller = "From: Tom Becker <tom@a.example>\nDate: 9 Feb 2027 09:00\n\nHello."
   found = restore(read_thread(asked + answered + fuller), marks()).in_order()[0]
   expect found.terms.owed_by == "Tom Becker" and not found.is_open()
+}
+
+// The anchors below are those that the first version saved, when it misread these pastes.
+fn anchored(text: Str, sender: Str, sent: Str, message: Size, start: Size) -> Anchor {
+  Anchor { keys: keys(text), sender, sent: time.parse("2027-02-{sent}:00Z"), message, start }
+}
+
+fn saved_question(id: Int, anchor: Anchor, answers: [Anchor]) -> SavedItem {
+  SavedItem {
+    id,
+    kind: :question,
+    anchor,
+    owed_by: none,
+    owed_to: none,
+    due: none,
+    remark: "",
+    answers: answers.map(answer => SavedAnswer { anchor: answer, extent: :fully }),
+  }
+}
+
+test "a question that was saved twice becomes one, with the links and remarks of both" {
+  question = "Can you refund the second charge?"
+  answer = anchored("I will ask billing today.", "Maya Okafor", "01T10:12", 0, 6)
+  var items: List<SavedItem> = [
+    saved_question(1, anchored(question, "Maya Okafor", "01T10:12", 0, 0), []),
+    saved_question(3, anchored(question, "Maya Okafor", "01T10:12", 0, 11), [answer]),
+  ]
+
+  items[1].remark = "Urgent"
+  found = restore(read_thread(toms_promise + mayas_question), items).in_order()
+  expect found.map(it => "{it.tag()} {it.terms.remark}") == ["Q1 Urgent"]
+  expect found[0].answers.map(it => it.passage) == [Passage { message: 1, start: 10, end: 15 }]
+}
+
+test "a link that was saved under the wrong name follows its words" {
+  question = anchored("Why is the transfer being held?", "Tom Becker", "02T15:30", 1, 0)
+  answer = anchored("The code had expired.", "Tom Becker", "02T15:30", 1, 12)
+  found = restore(read_thread(two_zones), [saved_question(1, question, [answer])]).in_order()
+  expect found[0].answers.map(it => it.passage) == [Passage { message: 1, start: 10, end: 14 }]
+}
+
+test "a saved mark follows its words into a message that has been told apart since" {
+  trail = [
+    ("Priya", "14:37", "Can you send the ID?\n{footer} Ref 2"),
+    ("Tom", "11:20", "It is X7."),
+    ("Priya", "09:12", "What is the code?\n{footer} Ref 1"),
+  ].map(((name, clock, text)) => "From: {name}\nSent: 3 Feb 2027 {clock}\n\n{text}\n")
+
+  emails = read_thread(mail("Tom", "Priya", 4, "Ok.\n{trail.join("")}"))
+  item = saved_question(1, anchored("What is the code?", "Tom", "03T11:20", 0, 3), [])
+  found = restore(emails, [item]).in_order()
+  expect found.map(it => it.passage) == [Passage { message: 0, start: 0, end: 4 }]
 }

@@ -2,7 +2,8 @@ import test_tabs { css }
 import time { Date }
 import ../example/example { example_paste }
 import ../mail/pastes { mail }
-import ../visits { open_example, open_thread, short_thread }
+import ../mail/samples { mayas_question, toms_promise }
+import ../visits { mark, note_lines, open_example, open_thread, short_thread }
 
 with test_tabs
 
@@ -53,4 +54,35 @@ test "an edit that would lose marks asks first" {
   expect tab.texts(css("article h2")) == ["Unknown sender"] and tab.count(css(".item")) == 0
   tab.click("Undo")
   expect tab.count(css(".item")) == 8
+}
+
+const refund_note: List<Text> = [
+  "As of 1 Mar 2027, after 2 messages: 2 still owed, 0 settled.",
+  "Tom Becker owes Maya Okafor",
+  "Q1 “Can you refund the second charge?”",
+  "Asked 1 Feb, message 1; open 28 days.",
+  "P2 “I will ask billing today.”",
+  "Promised 3 Feb, message 2; open 26 days.",
+]
+
+test "a promise that's typed into a copy is its writer's, though the original is pasted last" {
+  set_time_limit(2m)
+  tab = open_thread(toms_promise + mayas_question)
+  expect tab.texts(css("article small")) == ["1 Feb 2027, 09:12 · #1", "3 Feb 2027, 11:40 · #2"]
+  expect tab.texts(css(".cues b")) == ["2 sentences"]
+  mark(tab, 0, "Can you refund the second charge?", "Question")
+  mark(tab, 1, "I will ask billing today.", "Promise")
+  expect note_lines(tab) == refund_note
+}
+
+test "a mark follows its words when the original shows that they're someone else's" {
+  set_time_limit(2m)
+  tab = open_thread(toms_promise)
+  mark(tab, 0, "Can you refund the second charge?", "Question")
+  mark(tab, 0, "I will ask billing today.", "Promise")
+  tab.click("Add mail")
+  tab.paste("More mail", mayas_question)
+  tab.click("Add")
+  expect tab.is_visible("No new messages.")
+  expect note_lines(tab) == refund_note
 }

@@ -1,6 +1,8 @@
 // Makes up inboxes, whose writers use several mail programs in several zones. Some of the emails
 // are pasted, in any order, and it's known who wrote what, when, and in reply to which.
 import time { Date }
+import ../rules/anchor { anchor_at }
+import ../rules/cues { find_cues }
 import ../rules/message { Message, spell }
 import ../rules/wording { long_date }
 import ./samples { footer }
@@ -173,4 +175,25 @@ test "emails that quote one another stay apart, even if they all say the same" (
   emails = inbox.emails(_ => "Any news?")
   paste = inbox.paste(emails)
   expect read_thread(paste).messages.map(said) == emails.map(email => email.said_in(paste))
+}
+
+test "a mark ends up with its words' writer when mail is added" (inbox: Inbox, late: List<Bool>) {
+  set_time_limit(2m)
+
+  emails = inbox.emails(question)
+  var pasted = List<Email>(), added = List<Email>()
+  for at, email in emails {
+    if late.get(at) == true { added.push(email) } else { pasted.push(email) }
+  }
+
+  paste = inbox.paste(pasted) + inbox.paste(added)
+  before = read_thread(inbox.paste(pasted))
+  after = read_thread(paste)
+  for cue in find_cues(before) {
+    text = before.text(cue.passage)
+    found = anchor_at(before, cue.passage).find_in(after)
+    expect found.map(it => after.text(it)) == text
+    expect found.map(it => said(after.messages[it.message]))
+      == emails.map(it => it.said_in(paste)).first_where(it => it.contains(text))
+  }
 }

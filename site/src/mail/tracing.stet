@@ -1,5 +1,5 @@
 // Reads a paste into a Thread, by finding where each quotation comes from.
-import ../rules/message { Message, Row, Word }
+import ../rules/message { Excerpt, Message, Row, Word }
 import ../rules/passage { Spot }
 import ../rules/thread { Thread }
 import ./align { Quotation, Run, Source }
@@ -15,6 +15,7 @@ pub fn read_thread(paste: Str) -> Thread {
   for at, letter in all {
     found = headings.find_headings(letter.lines)
     var message = untraced(letter, found), typed = List<Reply>()
+    message.excerpts = excerpts(message, found, letter.lines).filter(it => it.message < at)
     for quotation in quotations(message.rows, found, letter.lines, all[..at]) {
       trace_quotation(edit message, quotation, sources)
       trace_leftover_questions(edit message.words, quotation, sources)
@@ -48,6 +49,24 @@ fn untraced(letter: Letter, found: [Heading]) -> Message {
 
   Letter { sender, to, subject, is_recovered, .. } = letter
   Message { sender, to, sent: letter.sent?.clock, subject, is_recovered, words, rows }
+}
+
+fn excerpts(message: Message, found: [Heading], lines: [Line]) -> List<Excerpt> {
+  var all = List<Excerpt>()
+  for i, heading in found {
+    all.push(Excerpt {
+      message: lines[heading.start].letter else continue,
+      sent: heading.envelope.sent?.clock,
+      start: message.rows[heading.start].start,
+      end: if i + 1 < found.size {
+        message.rows[found[i + 1].start].start
+      } else {
+        message.words.size
+      },
+    })
+  }
+
+  all
 }
 
 fn quotations(rows: [Row], found: [Heading], lines: [Line], earlier: [Letter]) -> List<Quotation> {

@@ -1,6 +1,6 @@
 // A passage's numbers change when mail is added to the thread or corrected. So a mark is saved by
 // what it says, who said it and when, and is found again each time that the thread is read.
-import ./message { Message }
+import ./message { Excerpt, Message }
 import ./passage { Passage }
 import ./thread { Thread }
 
@@ -18,45 +18,66 @@ pub fn anchor_at(thread: Thread, passage: Passage) -> Anchor {
   }
 }
 
-pub fn Anchor.find_in(self, thread: Thread) -> Passage? {
+// The words are looked for in their message and in its copies, since they may turn out to have been
+// typed into one of those. If no text has been taken out of the paste since the anchor was made,
+// they're sure to be somewhere, and `is_intact` has them looked for everywhere else too.
+pub fn Anchor.find_in(self, thread: Thread, is_intact: Bool = false) -> Passage? {
   if @keys.is_empty() { return none }
 
-  var places = List<Passage>()
+  var places = List<Place>()
   for at, message in thread.messages {
-    if @could_be_in(message) {
-      for start in @starts_in(message) {
-        places.push(Passage { message: at, start, end: start + @keys.size })
-      }
+    for part in [whole(message, at)] + message.excerpts {
+      if @could_be_in(part, thread) { places.append(@places_in(message, at, part)) }
+    }
+  }
+
+  if places.is_empty() and is_intact {
+    for at, message in thread.messages {
+      places.append(@places_in(message, at, whole(message, at)))
     }
   }
 
   nearest = try places.min_by(place => {
-    message = thread.messages[place.message]
-    drift = ((place.start - @start).abs(), (place.message - @message).abs())
-    (@time_from(message), message.sender != @sender, drift)
+    Place { passage, part } = place
+    is_copy = passage.message != part.message
+    drift = ((passage.start - part.start - @start).abs(), (part.message - @message).abs())
+    (@time_from(part, thread), thread.messages[part.message].sender != @sender, drift, is_copy)
   })
 
-  thread.original_of(nearest)
+  thread.original_of(nearest.passage)
+}
+
+// A passage that has an anchor's words, and the part of its message that it's in.
+data Place { passage: Passage, part: Excerpt }
+
+fn whole(message: Message, at: Size) -> Excerpt {
+  Excerpt { message: at, sent: message.sent, start: 0, end: message.words.size }
 }
 
 // A message's time may shift by a zone when its original is added, or a missing sender or date may
 // be filled in. But the same "Yes" from another day or another person isn't this one.
-fn Anchor.could_be_in(self, message: Message) -> Bool {
+fn Anchor.could_be_in(self, part: Excerpt, thread: Thread) -> Bool {
   if @sent is none { return true }
-  @time_from(message) <= if message.sender == @sender { 26h } else { 1m }
+  @time_from(part, thread) <= if thread.messages[part.message].sender == @sender { 26h } else { 1m }
 }
 
-fn Anchor.time_from(self, message: Message) -> Duration {
-  ((message.sent else Moment.epoch()) - (@sent else Moment.epoch())).abs()
+fn Anchor.time_from(self, part: Excerpt, thread: Thread) -> Duration {
+  min(@time_since(part.sent).abs(), @time_since(thread.messages[part.message].sent).abs())
 }
 
-fn Anchor.starts_in(self, message: Message) -> List<Size> {
-  var starts = List<Size>()
-  for start in 0..message.words.size - @keys.size + 1 {
+fn Anchor.time_since(self, sent: Moment?) -> Duration {
+  (@sent else Moment.epoch()) - (sent else Moment.epoch())
+}
+
+fn Anchor.places_in(self, message: Message, at: Size, part: Excerpt) -> List<Place> {
+  var places = List<Place>()
+  for start in part.start..part.end - @keys.size + 1 {
     var size = 0
     while size < @keys.size and message.words[start + size].key == @keys[size] { size += 1 }
-    if size == @keys.size { starts.push(start) }
+    if size == @keys.size {
+      places.push(Place { passage: Passage { message: at, start, end: start + size }, part })
+    }
   }
 
-  starts
+  places
 }

@@ -10,6 +10,10 @@ pub data Word { text: Text, key: Text, follows_space: Bool, origin: Spot? = none
 // keeps its text in `heading`.
 pub data Row { depth: Size, start: Size, end: Size, heading: Text? = none } where start <= end
 
+// The words from `start` up to `end` stand under a heading for an earlier message. `sent` is the
+// time that the heading gives.
+pub data Excerpt { message: Size, sent: Moment?, start: Size, end: Size }
+
 pub data Message {
   sender: Text,
   to: List<Text> = [],
@@ -20,6 +24,7 @@ pub data Message {
   is_recovered: Bool = false,
   words: List<Word>,
   rows: List<Row>,
+  excerpts: List<Excerpt> = [],
 }
 
 pub fn Message.date(self) -> Date? { @sent.map(time.date) }

@@ -1,8 +1,7 @@
-import ../mail/pastes { mail }
+import ../mail/pastes { mail, original_message }
 import ../mail/samples { footer, mayas_question, toms_promise, two_zones }
 import ../mail/tracing { read_thread }
 import ../mail/words { keys }
-import ./passage { Passage }
 
 const earlier = mail("Tom", "Maya", 1, "Yes.")
 const asked = mail("Maya", "Tom", 3, "Hi. Is it locked?")
@@ -82,6 +81,14 @@ test "a saved mark follows its words into a message that has been told apart sin
 
   emails = read_thread(mail("Tom", "Priya", 4, "Ok.\n{trail.join("")}"))
   item = saved_question(1, anchored("What is the code?", "Tom", "03T11:20", 0, 3), [])
-  found = restore(emails, [item]).in_order()
+  found = restore(emails, [item], is_intact: true).in_order()
   expect found.map(it => it.passage) == [Passage { message: 0, start: 0, end: 4 }]
+}
+
+test "a mark on a typed reply doesn't settle for the same word in the original" {
+  reply = mail("Tom", "Maya", 3, original_message("Maya", 1, "Yes. Is it paid?\nYes."))
+  (start, message) = each((0, 0), (4, 1))
+  marked = anchor_at(read_thread(reply), Passage { message: 0, start, end: start + 1 })
+  emails = read_thread(reply + mail("Maya", "Tom", 1, "Yes. Is it paid?"))
+  expect marked.find_in(emails) == Passage { message, start, end: start + 1 }
 }

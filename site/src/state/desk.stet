@@ -12,7 +12,7 @@ import ./library
 
 pub live paste: Text = library.open?.paste else ""
 pub live thread = read_thread(@paste)
-pub live marks = saved.restore(@thread, library.open?.items else [])
+pub live marks = saved.restore(@thread, library.open?.items else [], is_intact: true)
 pub live items = @marks.in_order()
 pub live highlighted = highlights.highlights(@marks)
 

@@ -2,7 +2,7 @@
 import widgets/dialog
 import widgets/toasts
 import ../mail/tracing { read_thread }
-import ../rules/saved { count_lost }
+import ../rules/saved { count_lost, refresh }
 import ../rules/wording
 import ../state/attention
 import ../state/desk
@@ -13,7 +13,9 @@ action replace_paste(paste: Text) {
   skip if running
 
   thread = read_thread(paste)
-  lost = count_lost(thread, library.open?.items else [])
+  before = copy desk.thread
+  is_intact = paste.starts_with(desk.paste)
+  lost = count_lost(thread, refresh(before, library.open?.items else []), is_intact)
   if lost > 0 and not await confirm_loss(lost) { return }
 
   added = thread.messages.size - desk.thread.messages.size
@@ -21,7 +23,7 @@ action replace_paste(paste: Text) {
   library.change(it => {
     it.paste = paste
     it.title = title
-    it.items = saved.save_items(thread, saved.restore(thread, it.items))
+    it.items = saved.save_items(thread, saved.restore(thread, refresh(before, it.items), is_intact))
   })
 
   attention.close_dialog()

@@ -40,7 +40,10 @@ data Turn {
   place: u8,
 }
 
-data Inbox { zones: [Zone; 3], has_footers: Bool, first: Turn, replies: List<Turn> }
+// How the pasted emails give their times. Outlook's printouts say "Sent", as its quotations do.
+type Dating = with_zone | without_zone | printout
+
+data Inbox { zones: [Zone; 3], dating: Dating, has_footers: Bool, first: Turn, replies: List<Turn> }
   where replies.size <= 7
 
 data Email {
@@ -120,7 +123,14 @@ fn Inbox.paste(self, emails: [Email]) -> Text {
   var paste = ""
   for email in emails.filter(it => not it.turn.is_left_out).sorted_by(it => it.turn.place) {
     zone = @zone(email.turn.writer)
-    paste.add("From: {email.sender()}\nDate: {written(zone.clock(email.sent))} {zone.label}\n")
+    when = written(zone.clock(email.sent))
+    date = match @dating {
+      :with_zone => "Date: {when} {zone.label}"
+      :without_zone => "Date: {when}"
+      :printout => "Sent: {when}"
+    }
+
+    paste.add("From: {email.sender()}\n{date}\n")
     paste.add("Subject: {email.subject}\n\n{email.text}\n\n{email.quotation}\n\n")
   }
 

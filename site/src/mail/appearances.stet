@@ -1,7 +1,7 @@
 // One message may appear many times in a paste: by itself, and inside each reply that quotes it.
 // This finds every appearance, and tells whether two are of the same message.
 import diff
-import ./dates { Stamp }
+import ./dates { Stamp, few_minutes }
 import ./headings { Envelope, Heading }
 import ./lines { Line, read_lines }
 import ./words
@@ -157,11 +157,20 @@ pub fn likeness(a: Appearance, b: Appearance) -> Likeness {
   }
 
   // A quotation has its quoter's idea of the name and the time, so the words have to settle it.
-  are_printouts = a.may_be_printout and b.may_be_printout and a.quoter is none and b.quoter is none
-  if not is_copy or are_printouts or not has_wording_of(a, b) { return :different }
+  if not is_copy or are_two_printouts(a, b) or not has_wording_of(a, b) { return :different }
   if is_one_sender and times_agree { return :likely }
   if is_one_sender and clocks_explain(a, b) { return :possible }
   if times_agree and is_distinctive and max(a.depth, b.depth) > 0 { :possible } else { :different }
+}
+
+// A copy whose clock is a little fast may pass for a printout, so those have to be further apart.
+fn are_two_printouts(a: Appearance, b: Appearance) -> Bool {
+  are_close = a.sent() is some(one) and b.sent() is some(other) and one.is_close(other)
+  a.may_be_printout
+    and b.may_be_printout
+    and a.quoter is none
+    and b.quoter is none
+    and not are_close
 }
 
 fn Appearance.has_time_of(self, other: Appearance) -> Bool {
@@ -172,8 +181,10 @@ fn Appearance.has_time_of(self, other: Appearance) -> Bool {
 // may be hours out, since many servers give every Date in UTC.
 fn clocks_explain(a: Appearance, b: Appearance) -> Bool {
   (some(one), some(other)) = (a.sent(), b.sent()) else return true
-  lacks_zone = one.offset is none or other.offset is none
-  one.is_hours_from(other) or (lacks_zone and not (a.may_be_printout and b.may_be_printout))
+  if not one.has_time() or not other.has_time() { return true }
+
+  // Few zones are on the half hour, so those get less leeway.
+  one.is_hours_from(other) or one.misfit(other).0 < few_minutes / 2
 }
 
 // Whether the sender, the minute, the subject and the words all agree.
@@ -195,7 +206,8 @@ pub fn doubt(a: Appearance, b: Appearance) -> (Bool, Bool, Bool, (Duration, Dura
     (0s, 0s)
   }
 
-  (not has_wording_of(a, b), not is_one_sender, b.has_trail and not a.has_trail, misfit)
+  is_unlike_copy = b.quoter is none or (b.has_trail and not a.has_trail)
+  (not has_wording_of(a, b), not is_one_sender, is_unlike_copy, misfit)
 }
 
 // Two quotations of different parts of a lost message are each recovered, so they need more in

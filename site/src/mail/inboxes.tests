@@ -57,7 +57,16 @@ data Email {
   quoted: List<Size> = [],
 }
 
-fn Inbox.zone(self, person: Person) -> Zone { @zones[Int(person)] }
+// README.md's limit: printouts can't always be told from quotations if they come from several
+// zones, have been trimmed, or quote a time that's later than their own.
+fn Inbox.zone(self, person: Person) -> Zone {
+  @zones[if @dating == :printout { 0 } else { Int(person) }]
+}
+
+fn Inbox.allowed(self, turn: Turn) -> Turn {
+  if @dating != :printout { return turn }
+  Turn { ..turn, trims: false, drift: if turn.wait == 0 { min(turn.drift, 0) } else { turn.drift } }
+}
 
 fn Zone.clock(self, moment: Moment) -> Moment { moment + 1m * @minutes }
 
@@ -92,7 +101,8 @@ fn Inbox.emails(self, wording: fn(Int) -> Text) -> List<Email> {
 
   var sent = Date { year: 2027, month: 2, day: 1 }.start_of_day() + 9h
   var all: List<Email> = [Email { turn: @first, sent, subject: "Transfer", text: texts[0] }]
-  for turn in @replies {
+  for drawn in @replies {
+    turn = @allowed(drawn)
     number = all.size
     at = number - 1 - Int(turn.back) % number
     parent = copy all[at]
@@ -201,7 +211,7 @@ test "a mark ends up with its words' writer when mail is added" (inbox: Inbox, l
   after = read_thread(paste)
   for cue in find_cues(before) {
     text = before.text(cue.passage)
-    found = anchor_at(before, cue.passage).find_in(after)
+    found = anchor_at(before, cue.passage).find_in(after, is_intact: true)
     expect found.map(it => after.text(it)) == text
     expect found.map(it => said(after.messages[it.message]))
       == emails.map(it => it.said_in(paste)).first_where(it => it.contains(text))

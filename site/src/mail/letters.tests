@@ -79,7 +79,9 @@ test "a quotation is a copy of an email if zones and a few minutes can explain i
     ("+0000", "09:19", 2),
     ("+0530", "14:37", 2),
     ("+0000", "14:15", 2),
-    ("", "14:37", 2),
+    ("", "14:39", 2),
+    ("", "14:37", 3),
+    ("+0000", "14:39", 3),
     ("+0000", "14:37", 3),
   )
 
@@ -123,4 +125,28 @@ test "emails that are quoted side by side don't count as quoting each other" {
 
   source = question + answer + at("Jo", "12:00", "See below.\n{body}")
   expect separate(source).map(letter => letter.sender) == ["Maya", "Tom", "Jo"]
+}
+
+fn printout(sender: Str, clock: Str, body: Str) -> Text {
+  at(sender, clock, body).replace("Date:", "Sent:")
+}
+
+test "printouts that each quote just one email are split where the clock goes forward" {
+  clock = each("08:57", "09:03")
+  source = printout("Maya", "09:00", "Is it locked?")
+    + printout("Tom", "09:02", "It isn't.\n{printout("Maya", clock, "Is it locked?")}")
+  expect summary(source) == expected[..2]
+}
+
+test "printouts that say the same stay apart, in any order" {
+  var rest: List<Text> = [
+    printout("Priya", "09:12", "Any news?"),
+    printout("Tom", "11:20", "Not yet."),
+    printout("Priya", "14:37", "Any news?"),
+  ]
+
+  top = rest.remove(each(0..3))
+  middle = rest.remove(each(0..2))
+  expect summary(top + middle + rest[0]).sorted()
+    == ["Priya: Any news?", "Priya: Any news?", "Tom: Not yet."]
 }

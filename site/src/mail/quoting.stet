@@ -69,19 +69,30 @@ fn find_tops(trail: [Appearance]) -> List<Size> {
 // Each time in a trail is on its quoter's clock, so the times in the middle may go either way.
 fn is_one_trail(trail: [Appearance]) -> Bool {
   [top, next, ..] = trail else return true
-  for i, appearance in trail {
-    if trail[..i].any(other => other.is_repeat_of(appearance)) { return false }
+  bottom = trail[trail.size - 1]
+
+  // Printouts that don't lead back to the first email are suspect if any two of them look alike.
+  is_suspect = top.heading.style == :outlook and not is_reply_to(top, bottom)
+  for i, this in trail {
+    for other in trail[..i] {
+      if other.is_repeat_of(this) { return false }
+      if is_suspect and appearances.likeness(other, this) != :different { return false }
+    }
   }
 
-  goes_back(top, trail[trail.size - 1]) or (top.heading.style == :plain and goes_back(top, next))
+  goes_back(top, bottom) or (not is_suspect and goes_back(top, next))
+}
+
+fn is_reply_to(reply: Appearance, first: Appearance) -> Bool {
+  reply.heading.envelope.subject_replied_to() == first.heading.envelope.subject
 }
 
 fn goes_back(above: Appearance, below: Appearance) -> Bool {
   to = below.heading.envelope.sent else return false
   from = above.heading.envelope.sent else return true
-  if above.heading.style != :plain { return to.clock < from.clock }
 
-  // Below an email that has a Date line, one with a Sent line gets the benefit of the doubt.
+  // Below a Date line, or below a reply to its subject, it gets the benefit of the doubt.
+  if above.heading.style != :plain and not is_reply_to(above, below) { return to.clock < from.clock }
   to.clock < from.clock + if from.has_time() { few_minutes } else { 24h }
 }
 

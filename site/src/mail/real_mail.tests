@@ -124,3 +124,15 @@ test "Outlook's trail is followed through two zones" {
 
   expect find_cues(read_thread(two_zones)).size == 3
 }
+
+test "Outlook's printouts are told from its quotations by where the thread began" {
+  printed = [mayas_question, toms_promise, mayas_chaser].map(email => {
+    email.replace("Date:", "Sent:").replace(" +0000", "").replace(" +0100", "")
+  })
+
+  var rest: List<Text> = copy printed
+  first = rest.remove(each(0..3))
+  second = rest.remove(each(0..2))
+  expect said(first + second + rest[0]) == refund
+  expect said(toms_promise + printed[0]) == refund[..2]
+}

@@ -136,3 +136,11 @@ test "Outlook's printouts are told from its quotations by where the thread began
   expect said(first + second + rest[0]) == refund
   expect said(toms_promise + printed[0]) == refund[..2]
 }
+
+test "where dates tie, a reply comes after what it quotes, even if it doesn't say whose that is" {
+  dates: List<Text> = ["3 Feb 2027", "3 Feb 2027 09:00"]
+  asked = "From: Maya Okafor <m@a>\nDate: {dates[each(0..2)]}\n\n{question}\n\n"
+  quoted = each(question, question.replace(" at ", "\n> at "))
+  answered = "From: Tom <t@b>\nDate: {dates[each(0..2)]}\n\n> {quoted}\nNo.\n\n"
+  expect said(each(asked + answered, answered + asked)) == expected
+}

@@ -24,7 +24,7 @@ pub fn separate(source: Str) -> List<Letter> {
   found = appearances.find_appearances(lines).filter(it => it.depth == 0 or not it.keys.is_empty())
   all = quoting.with_quoters(found)
   originals = find_originals(all)
-  in_order = order.oldest_first(all, originals)
+  in_order = order.oldest_first(lines, all, originals)
   for at, it in all {
     lines[it.heading.start].letter = in_order.find(originals[at])
   }

@@ -1,9 +1,11 @@
 // Puts messages in the order that they were sent. Dates can mislead, since many have no zone, so a
 // message always comes after those that it quotes, and dates only decide the rest.
 import ./appearances { Appearance }
+import ./lines { Line }
+import ./words
 
 // Returns the positions of the originals. `originals` has one for each appearance.
-pub fn oldest_first(all: [Appearance], originals: [Size]) -> List<Size> {
+pub fn oldest_first(lines: [Line], all: [Appearance], originals: [Size]) -> List<Size> {
   moments = estimate_moments(all)
 
   var quoted = List.filled(all.size, List<Size>())
@@ -12,7 +14,11 @@ pub fn oldest_first(all: [Appearance], originals: [Size]) -> List<Size> {
     if host != originals[at] { quoted[host].push(originals[at]) }
   }
 
-  var waiting = List.filled_by(all.size, at => at).filter(at => originals[at] == at)
+  var waiting = List.filled_by(all.size, at => Size(at)).filter(at => originals[at] == at)
+  for at in waiting {
+    if unnamed_sources(lines, all, at, waiting) is [source] { quoted[at].push(source) }
+  }
+
   if runs_newest_first(all) and all[0].heading.envelope.sent is not none { waiting.reverse() }
   waiting.sort_by(at => moments[at])
 
@@ -24,6 +30,22 @@ pub fn oldest_first(all: [Appearance], originals: [Size]) -> List<Size> {
   }
 
   placed
+}
+
+// If a message opens a quotation with no heading, these are the others that have its first line and
+// whose dates tie with its own.
+fn unnamed_sources(lines: [Line], all: [Appearance], at: Size, others: [Size]) -> List<Size> {
+  own = lines[all[at].heading.end..all.get(at + 1)?.heading.start else lines.size]
+  line = own.first_where(it => it.depth > all[at].depth and not it.is_blank()) else return []
+  quoted = " {words.keys(line.text).join(" ")} "
+  others.filter(other => {
+    other != at and are_tied(all[at], all[other]) and " {all[other].keys.join(" ")} ".contains(quoted)
+  })
+}
+
+fn are_tied(a: Appearance, b: Appearance) -> Bool {
+  (some(one), some(other)) = (a.sent(), b.sent()) else return false
+  if one.has_time() and other.has_time() { one.is_same(other) } else { one.date() == other.date() }
 }
 
 fn runs_newest_first(all: [Appearance]) -> Bool {

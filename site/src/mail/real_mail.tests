@@ -3,7 +3,7 @@ import time { Date }
 import ../example/example { example_paste }
 import ../rules/cues { find_cues }
 import ../rules/message { spell }
-import ./pastes { mail, original_message }
+import ./pastes { mail, original_message, wrote }
 import ./samples { mayas_chaser, mayas_question, toms_promise, two_zones }
 import ./tracing { read_thread }
 
@@ -143,4 +143,16 @@ test "where dates tie, a reply comes after what it quotes, even if it doesn't sa
   quoted = each(question, question.replace(" at ", "\n> at "))
   answered = "From: Tom <t@b>\nDate: {dates[each(0..2)]}\n\n> {quoted}\nNo.\n\n"
   expect said(each(asked + answered, answered + asked)) == expected
+}
+
+test "an email that has no words above its copy of another is still a message" {
+  inner = each(
+    "From: Maya\nSent: 1 Feb 2027 09:00\n\n{question}\nNo.",
+    "{wrote("Maya", 1)}\n> {question}\n> No.",
+  )
+  quoted = "On 3 Feb 2027 14:00, Tom wrote:\n> {inner.replace("\n", "\n> ")}"
+  paste = mail("Maya", "Tom", 1, question)
+    + mail("Tom", "Maya", 3, "Soon.")
+    + mail("Maya", "Tom", 5, "Good.\n{quoted}")
+  expect said(paste) == ["Maya: {question}", "Tom: Soon.", "Tom: No.", "Maya: Good."]
 }

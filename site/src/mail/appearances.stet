@@ -218,9 +218,11 @@ fn are_alike(a: Appearance, b: Appearance, is_copy: Bool) -> Bool {
 }
 
 fn has_wording_of(a: Appearance, b: Appearance) -> Bool {
-  times_fit = a.sent() is some(one)
-    and b.sent() is some(other)
-    and (one.could_be(other) or one.is_close(other))
+  times_fit = match (a.sent(), b.sent()) {
+    (some(one), some(other)) => one.could_be(other) or one.is_close(other)
+    else => true
+  }
+
   a.keys == b.keys
     or (differ_by_cuts(a.keys, b.keys, times_fit) and not is_reworded(a.keys, b.keys))
 }
@@ -253,6 +255,8 @@ const least_telling_size = 5
 // count, since all of a person's messages have those.
 fn differ_by_cuts(a: [Text], b: [Text], times_fit: Bool) -> Bool {
   shorter = min(a.size, b.size)
+  if shorter == 0 { return times_fit }
+
   var head = 0, tail = 0
   while tail < shorter and a[a.size - 1 - tail] == b[b.size - 1 - tail] { tail += 1 }
   while head + tail < shorter and a[head] == b[head] { head += 1 }

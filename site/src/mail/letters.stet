@@ -21,8 +21,7 @@ pub data Letter {
 
 pub fn separate(source: Str) -> List<Letter> {
   var lines = read_lines(source)
-  found = appearances.find_appearances(lines).filter(it => it.depth == 0 or not it.keys.is_empty())
-  all = quoting.with_quoters(found)
+  all = quoting.with_quoters(without_empty(appearances.find_appearances(lines)))
   originals = find_originals(all)
   in_order = order.oldest_first(lines, all, originals)
   for at, it in all {
@@ -50,6 +49,17 @@ pub fn separate(source: Str) -> List<Letter> {
       lines: bodies[at],
     }
   })
+}
+
+// A quotation with no words counts only if it holds another, which a reply may be typed into.
+fn without_empty(found: [Appearance]) -> List<Appearance> {
+  var kept = List<Appearance>()
+  for at, it in found {
+    holds_another = at + 1 < found.size and found[at + 1].quoter_depth >= it.depth
+    if it.depth == 0 or not it.keys.is_empty() or holds_another { kept.push(it) }
+  }
+
+  kept
 }
 
 // The lines of each original. A copy that has no ">" marks of its own becomes a quotation in the

@@ -28,7 +28,14 @@ pub fn find_originals(all: [Appearance]) -> List<Size> {
     if not ours.is_empty() and not is_ruled_out { groups.join(original, other) }
   }
 
-  groups.originals
+  best = List.filled_by(all.size, at => with_trail(all, at, groups.members[at]))
+  groups.originals.map(at => best[at])
+}
+
+// Of a lost email's equal copies, one that still has its trail also has the replies typed there.
+fn with_trail(all: [Appearance], original: Size, copies: [Size]) -> Size {
+  if all[original].quoter is none { return original }
+  copies.first_where(at => all[at].has_trail and all[at].keys == all[original].keys) else original
 }
 
 data Quoter { at: Size, uses_marks: Bool }
@@ -123,15 +130,15 @@ pub fn best_first(all: [Appearance]) -> List<Size> {
   List.filled_by(all.size, at => Size(at)).sorted_by(at => ranks[at])
 }
 
-// The lowest is best. An email that was pasted in its own right comes first. Of its copies, the
-// best still has what it quoted, has passed through the fewest hands, and is the least trimmed.
-fn rank(this: Appearance, route: Route) -> List<Int> {
+// The lowest is best. An email that was pasted in its own right comes first, then the copy that has
+// passed through the fewest hands, and among those with ">" marks, which are often trimmed, the fullest.
+fn rank(this: Appearance, route: Route) -> (Int, Int, Int) {
   size = this.keys.size
-  lacks_trail = if this.has_trail { 0 } else { 1 }
-  if this.quoter is none { return [0, if this.heading.style == :plain { 0 } else { 1 }, lacks_trail] }
-  if this.depth > 0 { return [1, lacks_trail, 2, -size, route.hands] }
+  if this.quoter is none {
+    return (0, if this.heading.style == :plain { 0 } else { 1 }, if this.has_trail { 0 } else { 1 })
+  }
 
   // If this is the original after all, it's the one that has nothing typed into it.
-  if this.may_be_printout { return [1, lacks_trail, 0, size, route.hands] }
-  [1, lacks_trail, 1, route.hands, -size]
+  if this.may_be_printout { return (1, size, route.hands) }
+  if this.depth == 0 { (2, route.hands, -size) } else { (3, -size, route.hands) }
 }

@@ -156,3 +156,11 @@ test "an email that has no words above its copy of another is still a message" {
     + mail("Maya", "Tom", 5, "Good.\n{quoted}")
   expect said(paste) == ["Maya: {question}", "Tom: Soon.", "Tom: No.", "Maya: Good."]
 }
+
+test "a lost email is recovered from its fullest copy, though another has more of its trail" {
+  heading = each(wrote("Tom", 3), "Tom wrote:")
+  trimmed = mail("Jo", "Tom", 5, "Hm.\n{heading}\n> {wrote("Maya", 1)}\n>> {question}")
+  whole = mail("Maya", "Tom", 7, "Good.\n{wrote("Tom", 3)}\n> No.")
+  expect said(each(trimmed + whole, whole + trimmed))
+    == ["Maya: {question}", "Tom: No.", "Jo: Hm.", "Maya: Good."]
+}

@@ -11,7 +11,9 @@ experimental, and has been tried only in Chromium.
 3. **Click whatever answered it,** and say whether that was fully or partly.
 4. **Copy the handover note,** which says who owes what to whom, and for how long.
 
-"Add mail" takes later replies, and keeps your marks.
+"Add mail" takes more emails, older or newer, and keeps your marks. If marked words turn out to be
+someone else's, the mark and its links follow them, in threads that are already saved too. Two marks
+that turn out to be on one question become one.
 
     stet run --watch    # serves the page, and needs Node 22.15 or later
     stet prove
@@ -23,7 +25,8 @@ experimental, and has been tried only in Chromium.
 The proofs start from a thread that has already been read. **Reading it is only tested:** finding
 the headers, separating and ordering the messages, and deciding which words are copies. That's tried
 on hand-written imitations of Gmail, Outlook and Apple Mail, and on generated conversations in which
-it's known who typed each word.
+it's known who typed each word. Those mix mail programs, zones, footers and clocks that are a little
+out, and are pasted in any order.
 
 | Rule | Proved | Only tested |
 |-|-|-|
@@ -31,8 +34,24 @@ it's known who typed each word.
 | Replies typed between quoted lines are never folded away | A line of text is chosen for folding only if it's quoted and all its words are traced to earlier messages | That a reply isn't taken for a copy or a header, and that repeats do get folded |
 | An answer can't precede its question | Every answer begins after its question ends, in the thread's order. Earlier words can't become an answer by being quoted later | That the thread's order is right |
 | A partial answer leaves it open | An item is open exactly when it has no full answer. The debts include every open item and no settled one, each under its own two names | Whose names those are, the counts of days, and the note's wording |
+| The order in which dated emails are pasted or added never changes who wrote what | Nothing | All of it, within the limits below |
+| An email and one that it quotes are two messages, and the quoted one comes first | Nothing | All of it, within the limits below |
 
-All that the page draws and saves is only tested.
+All that the page draws and saves is only tested, and so is finding a mark's words again.
+
+## One message or two
+
+An email that's pasted in its own right keeps that text and that time. Words that were typed into a
+copy of it belong to the earliest message whose copy has them in that place. But if two emails
+each quote it directly, and add the same three words or fewer, each writer keeps their own.
+
+Two emails are different if one quotes the other, directly or through others, if one person quotes
+them with different times, or if one was sent after the other had been quoted. **Where the paste
+can't settle it, a quotation is a copy of an email if the sender, the time and the words all fit:**
+
+- The times fit if they're within 26 hours, and a zone and a few minutes could explain the gap.
+- The words fit if some were cut or added, but none swapped for others. A shared footer isn't enough.
+  If the two show the very same minute, some may be swapped too.
 
 ## What the brief left open
 
@@ -44,6 +63,7 @@ All that the page draws and saves is only tested.
 - An answer may come later in its question's own message. One sentence may answer several items, and
   be a promise too.
 - A message comes after those that it quotes by name, since clocks differ. Dates decide the rest.
+  Where they tie, a reply comes after the message that has the words that it quotes.
 - A question that's typed out again with no quoting may be a new debt. The page points out that its
   words match, and you decide.
 - 3/4/2027 is 3 April, unless its time has AM or PM.
@@ -56,6 +76,15 @@ All that the page draws and saves is only tested.
   the original. If the original wasn't pasted, the reply shows in the recovered message, under the
   wrong name, and can be linked there. If the reply only repeats the original's words, it may be
   taken for a quotation.
+- Outlook heads a printout just as it does a quotation, with a Sent line. One that's pasted right
+  below a later email is taken to be quoted by it, unless it repeats part of that email's trail to
+  the minute, or the trail has already reached the thread's first email. So printouts may be misread
+  if their trails were trimmed or their clocks disagree. Changing "Sent:" to "Date:" on each email's
+  own heading settles it.
+- Headers that have a Date line, and neither ">" marks nor a line such as "Original Message", begin
+  an email in its own right. If a mail program quotes that way, change that "Date:" to "Sent:".
+- The list of threads counts the marks as they were last saved. So it counts a question that was
+  once marked twice as two, until that thread's marks or mail next change.
 
 ## The code
 

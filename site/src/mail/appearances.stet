@@ -141,11 +141,14 @@ pub fn likeness(a: Appearance, b: Appearance) -> Likeness {
     return if a.keys.size >= distinctive_size and a.keys == b.keys { :likely } else { :different }
   }
 
+  if first.sent is some(one) and second.sent is some(other) and not one.is_near(other) {
+    return :different
+  }
+
   is_copy = a.may_be_quotation() or b.may_be_quotation()
   is_one_sender = first.sender.could_be(second.sender)
   var times_agree = true
   if first.sent is some(one) and second.sent is some(other) {
-    if not one.is_near(other) { return :different }
     if is_one_sender and a.has_time_of(b) and are_alike(a, b, is_copy) { return :certain }
     times_agree = one.could_be(other)
   }

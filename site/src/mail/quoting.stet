@@ -103,7 +103,13 @@ fn set_zones(edit all: List<Appearance>) {
     .filter_map(it => (it.heading.envelope.sender, try it.heading.envelope.sent))
 
   for at in 0..all.size {
-    writer = all[all[at].quoter else at].heading.envelope
+    host = all[at].quoter else at
+    writer = all[host].heading.envelope
+    if all[host].quoter is none and writer.sent?.offset is some(offset) {
+      all[at].zone = offset
+      continue
+    }
+
     when = writer.sent?.clock else Moment.epoch()
     stamps = zoned.filter(it => it.0.could_be(writer.sender)).map(it => it.1)
     all[at].zone = stamps.min_by(stamp => ((stamp.clock - when).abs(), stamp.moment(0s)))?.offset

@@ -90,7 +90,9 @@ fn longest_run(words: [Word], quotation: Quotation, source: Source, gap: Gap) ->
 
       size = shared_size(words[at..gap.end], source.words[from..gap.source_end], quotation)
       run = Run { at, from, size }
-      if size > (longest?.size else 0) and is_convincing(run, quotation, source, gap) { longest = run }
+      if size > (longest?.size else 0) and is_convincing(run, quotation, source, gap) {
+        longest = run
+      }
     }
   }
 

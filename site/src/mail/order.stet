@@ -39,7 +39,9 @@ fn unnamed_sources(lines: [Line], all: [Appearance], at: Size, others: [Size]) -
   line = own.first_where(it => it.depth > all[at].depth and not it.is_blank()) else return []
   quoted = " {words.keys(line.text).join(" ")} "
   others.filter(other => {
-    other != at and are_tied(all[at], all[other]) and " {all[other].keys.join(" ")} ".contains(quoted)
+    other != at
+      and are_tied(all[at], all[other])
+      and " {all[other].keys.join(" ")} ".contains(quoted)
   })
 }
 
@@ -60,7 +62,7 @@ fn estimate_moments(all: [Appearance]) -> List<Moment> {
   usual_offset = zoned.min_by(stamp => (stamp.moment(0s), stamp.clock))?.offset else 0s
 
   var moments = List<Moment>()
-  for at, appearance in all {
+  for appearance in all {
     moments.push(match appearance.sent() {
       some(sent) if sent.has_time() => sent.moment(usual_offset)
       some(sent) => last_on_day(sent.moment(usual_offset), moments)

@@ -131,7 +131,8 @@ pub fn best_first(all: [Appearance]) -> List<Size> {
 }
 
 // The lowest is best. An email that was pasted in its own right comes first, then the copy that has
-// passed through the fewest hands, and among those with ">" marks, which are often trimmed, the fullest.
+// passed through the fewest hands, and among those with ">" marks, which are often trimmed, the
+// fullest.
 fn rank(this: Appearance, route: Route) -> (Int, Int, Int) {
   size = this.keys.size
   if this.quoter is none {

@@ -92,7 +92,10 @@ fn goes_back(above: Appearance, below: Appearance) -> Bool {
   from = above.heading.envelope.sent else return true
 
   // Below a Date line, or below a reply to its subject, it gets the benefit of the doubt.
-  if above.heading.style != :plain and not is_reply_to(above, below) { return to.clock < from.clock }
+  if above.heading.style != :plain and not is_reply_to(above, below) {
+    return to.clock < from.clock
+  }
+
   to.clock < from.clock + if from.has_time() { few_minutes } else { 24h }
 }
 

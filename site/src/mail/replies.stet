@@ -39,8 +39,10 @@ pub fn Reply.trace(self, edit words: List<Word>, earlier: [Reply], thread: Threa
     if not begins_with(words[@passage.start..@passage.end], typed) { continue }
 
     for i in 0..typed.size {
-      words[@passage.start + i].origin =
-        Spot { message: other.passage.message, word: other.passage.start + i }
+      words[@passage.start + i].origin = Spot {
+        message: other.passage.message,
+        word: other.passage.start + i,
+      }
     }
 
     return

@@ -61,3 +61,13 @@ pub fn note_lines(tab: BrowserTab) -> List<Text> {
   tab.click("Handover")
   tab.texts(css(".note h3, .note p"))
 }
+
+// What it says once Maya's question about a refund and Tom's promise are marked.
+pub const refund_note: List<Text> = [
+  "As of 1 Mar 2027, after 2 messages: 2 still owed, 0 settled.",
+  "Tom Becker owes Maya Okafor",
+  "Q1 “Can you refund the second charge?”",
+  "Asked 1 Feb, message 1; open 28 days.",
+  "P2 “I will ask billing today.”",
+  "Promised 3 Feb, message 2; open 26 days.",
+]

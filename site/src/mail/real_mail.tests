@@ -4,7 +4,7 @@ import ../example/example { example_paste }
 import ../rules/cues { find_cues }
 import ../rules/message { spell }
 import ./pastes { mail, original_message, wrote }
-import ./samples { mayas_chaser, mayas_question, toms_promise, two_zones }
+import ./samples { above_copy, from_maya, mayas_chaser, mayas_question, toms_promise, two_zones }
 import ./tracing { read_thread }
 
 fn said(paste: Str) -> List<Text> {
@@ -163,4 +163,18 @@ test "a lost email is recovered from its fullest copy, though another has more o
   whole = mail("Maya", "Tom", 7, "Good.\n{wrote("Tom", 3)}\n> No.")
   expect said(each(trimmed + whole, whole + trimmed))
     == ["Maya: {question}", "Tom: No.", "Jo: Hm.", "Maya: Good."]
+}
+
+test "a question counts once, though a link in it is spelled out in the copy" {
+  (asked, quoted) = each(
+    ("Is a.example down?", "Is a.example<http://a.example/> down?"),
+    ("Have you seen the invoice?", "Have you seen the invoice<https://a.example/bill-7?to=me>?"),
+    ("Have you seen the invoice?", "Have you seen the invoice <https://a.example/7>?"),
+    ("Have you seen the invoice?", "Have you seen the invoice\n<https://a.example/7>?"),
+    ("Have you seen the invoice?", "Have you seen the invoice<https://a.example/\nbill-\n7>?"),
+    ("Can you call me?", "Can you call me<tel:+441947000000>?"),
+  )
+
+  paste = from_maya(asked) + above_copy("No.", each("9:12", "10:12"), quoted)
+  expect said(paste) == ["Maya Okafor: {asked}", "Tom Becker: No."]
 }

@@ -148,3 +148,59 @@ pub const two_footers = twice_in_a_day(
 )
 
 pub const two_chasers = twice_in_a_day("Any news?", "Not yet.", "Any news?")
+
+pub const mayas_signature = "Maya Okafor\nTern Outdoor Ltd, 4 Quay Street, Whitby\nwww.tern.example"
+
+// As Outlook quotes it.
+pub const linked_signature = "{mayas_signature}<http://www.tern.example/>"
+
+pub const billed_twice =
+  "Hi Tom,\n\nWe were billed twice for the transfer.\nCan you refund the second charge?"
+
+// This and Tom's reply have no zones, as in a mail window.
+pub fn from_maya(body: Str) -> Text {
+  """
+    From: Maya Okafor <maya@tern.example>
+    Date: Mon, Feb 1, 2027 at 9:12 AM
+    To: Tom Becker <tom@hostwell.example>
+    Subject: Transfer
+
+    {body}
+
+
+    """
+}
+
+pub const signed_question = from_maya("{billed_twice}\n\n{mayas_signature}")
+
+pub fn from_tom(body: Str) -> Text {
+  """
+    From: Tom Becker <tom@hostwell.example>
+    Date: Wed, Feb 3, 2027 at 10:40 AM
+    To: Maya Okafor <maya@tern.example>
+    Subject: RE: Transfer
+
+    {body}
+
+
+    """
+}
+
+// Tom's words, above Outlook's copy of an email that Maya sent at `clock` by his time.
+pub fn above_copy(own: Str, clock: Str, copied: Str) -> Text {
+  from_tom("""
+    {own}
+
+    From: Maya Okafor <maya@tern.example>
+    Sent: Monday, February 1, 2027 {clock} AM
+    To: Tom Becker <tom@hostwell.example>
+    Subject: Transfer
+
+    {copied}
+    """)
+}
+
+pub fn typed_promise(clock: Str, signature: Str) -> Text {
+  copied = "{billed_twice}\nI will ask billing today.\n\n{signature}"
+  above_copy("My answer is below.", clock, copied)
+}

@@ -3,7 +3,7 @@ import time { Date }
 import ../example/example { example_paste }
 import ../mail/pastes { mail }
 import ../mail/samples { mayas_question, toms_promise }
-import ../visits { mark, note_lines, open_example, open_thread, short_thread }
+import ../visits { mark, note_lines, open_example, open_thread, refund_note, short_thread }
 
 with test_tabs
 
@@ -55,15 +55,6 @@ test "an edit that would lose marks asks first" {
   tab.click("Undo")
   expect tab.count(css(".item")) == 8
 }
-
-const refund_note: List<Text> = [
-  "As of 1 Mar 2027, after 2 messages: 2 still owed, 0 settled.",
-  "Tom Becker owes Maya Okafor",
-  "Q1 “Can you refund the second charge?”",
-  "Asked 1 Feb, message 1; open 28 days.",
-  "P2 “I will ask billing today.”",
-  "Promised 3 Feb, message 2; open 26 days.",
-]
 
 test "a promise that's typed into a copy is its writer's, though the original is pasted last" {
   set_time_limit(2m)

@@ -1,0 +1,58 @@
+// What the page shows when Tom's copy of Maya's email isn't quite what she sent.
+import json
+import test_tabs { BrowserTab, css, wait }
+import time
+import ./mail/samples { linked_signature, signed_question, typed_promise }
+import ./mail/words { keys }
+import ./rules/anchor { Anchor }
+import ./rules/item { Kind }
+import ./rules/saved { SavedItem, SavedThread }
+import ./visits { mark, note_lines, open_start, open_thread, refund_note }
+
+with test_tabs
+
+const question = "Can you refund the second charge?"
+const promise = "I will ask billing today."
+
+fn in_either_order(reply: Str) -> Text { each(signed_question + reply, reply + signed_question) }
+
+fn expect_two_debts(tab: BrowserTab) {
+  expect tab.texts(css("article small")) == ["1 Feb 2027, 09:12 · #1", "3 Feb 2027, 10:40 · #2"]
+  expect tab.texts(css(".cues b")) == ["2 sentences"]
+  mark(tab, 0, question, "Question")
+  mark(tab, 1, promise, "Promise")
+  expect note_lines(tab) == refund_note
+}
+
+test "a copy in which a link is spelled out isn't another email" {
+  set_time_limit(2m)
+  reply = typed_promise(each("10:12", "9:13"), linked_signature)
+  expect_two_debts(open_thread(in_either_order(reply)))
+}
+
+fn saved_as_mayas(id: Int, kind: Kind, text: Str, clock: Str, place: (Size, Size)) -> SavedItem {
+  sent = time.parse("2027-02-01T{clock}:00Z")
+  (message, start) = place
+  anchor = Anchor { keys: keys(text), sender: "Maya Okafor", sent, message, start }
+  SavedItem { id, kind, anchor, owed_by: none, owed_to: none, due: none, remark: "", answers: [] }
+}
+
+test "a thread that was saved with the copy as another email opens with two debts" {
+  set_time_limit(2m)
+  thread = SavedThread {
+    title: "Transfer",
+    paste: in_either_order(typed_promise("10:12", linked_signature)),
+    created: Moment.epoch(),
+    items: [
+      saved_as_mayas(1, :question, question, "09:12", (0, 9)),
+      saved_as_mayas(2, :question, question, "10:12", (1, 9)),
+      saved_as_mayas(3, :promise, promise, "10:12", (1, 15)),
+    ],
+  }
+
+  tab = open_start()
+  tab.store_file("threads/old", json.encode(thread).bytes)
+  tab.visit("/?thread=old")
+  wait(100ms)
+  expect note_lines(tab) == refund_note.map(line => line.replace("P2", "P3"))
+}

@@ -34,6 +34,8 @@ data Turn {
   // How many minutes out it is about when its parent was sent.
   drift: Drift,
   types_into_copy: Bool,
+  // Which of its parent's words is a link, whose address it spells out.
+  link: u8?,
   // Whether it leaves out all that its parent had quoted.
   trims: Bool,
   is_left_out: Bool,
@@ -77,11 +79,22 @@ fn written(clock: Moment) -> Text {
 
 fn Email.sender(self) -> Text { "{@turn.writer.called} <{@turn.writer.name}@a.example>" }
 
+const address = "<https://a.example/help-desk/?order=7>"
+
+fn with_address(text: Str, link: u8?) -> Text {
+  var all: List<Text> = text.split_text(" ").map(word => "{word}")
+  at = Int(link else return text) % all.size
+  linked = all[at].trim_end_chars(ascii_set(".,?"))
+  all[at] = "{linked}{address}{all[at][linked.size..]}"
+  all.join(" ")
+}
+
 // A mail program writes the quoted email's time in the quoter's zone.
 fn quote(parent: Email, turn: Turn, zone: Zone, typed: Str) -> Text {
   when =
     written(zone.clock(parent.sent) + if parent.turn.is_left_out { 0m } else { 1m * turn.drift })
-  body = "{parent.text}\n{typed}\n\n{if turn.trims { "" } else { parent.quotation }}"
+  copied = with_address(parent.text, turn.link)
+  body = "{copied}\n{typed}\n\n{if turn.trims { "" } else { parent.quotation }}"
   headers = "From: {parent.sender()}\nSent: {when}\nSubject: {parent.subject}"
   attribution = "On {when}, {parent.sender()} wrote:"
   match turn.program {
@@ -147,8 +160,10 @@ fn Inbox.paste(self, emails: [Email]) -> Text {
   paste
 }
 
+// A recovered email shows the addresses that its copy had.
 fn said(message: Message) -> Text {
-  "{message.sender}: {spell(message.words.filter(word => word.origin is none))}"
+  own = spell(message.words.filter(word => word.origin is none))
+  "{message.sender}: {own.replace(address, "")}"
 }
 
 // A typed reply may have been trimmed from all that was pasted.
@@ -210,9 +225,9 @@ test "a mark ends up with its words' writer when mail is added" (inbox: Inbox, l
   before = read_thread(inbox.paste(pasted))
   after = read_thread(paste)
   for cue in find_cues(before) {
-    text = before.text(cue.passage)
+    text = before.text(cue.passage).replace(address, "")
     found = anchor_at(before, cue.passage).find_in(after, is_intact: true)
-    expect found.map(it => after.text(it)) == text
+    expect found.map(it => after.text(it).replace(address, "")) == text
     expect found.map(it => said(after.messages[it.message]))
       == emails.map(it => it.said_in(paste)).first_where(it => it.contains(text))
   }

@@ -1,12 +1,14 @@
 // Lines of mail, with their quotation marks counted and taken off.
 import unicode
+import ./links
 
 // `depth` is the number of times that the line has been quoted. If it begins a heading, `letter`
 // comes to hold the position in the thread of the letter that it introduces.
 pub data Line { depth: Size, text: Text, letter: Size? = none }
 
 pub fn read_lines(source: Str) -> List<Line> {
-  source.replace("\r\n", "\n").replace("\r", "\n").replace("\u{feff}", "").lines().map(read_line)
+  text = source.replace("\r\n", "\n").replace("\r", "\n").replace("\u{feff}", "")
+  links.unwrap_addresses(text.lines().map(read_line))
 }
 
 fn read_line(raw: Str) -> Line {

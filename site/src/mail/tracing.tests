@@ -44,6 +44,13 @@ test "replies typed into a quotation are the replier's, however they're typed" {
   expect added(reply(body)) == "The lock is off. Yes"
 }
 
+test "an address that's typed as a reply is the replier's" {
+  quoted = each("Where is the form?", "Please send the form", "Form:")
+  typed = "{quoted}{each(" ", "\n> ")}<https://a.example/form>"
+  paste = mail("Maya", "Tom", 1, quoted) + mail("Tom", "Maya", 3, "{wrote("Maya", 1)}\n> {typed}")
+  expect added(paste) == "<https://a.example/form>"
+}
+
 test "a stock phrase that's typed again isn't taken for its earlier use" {
   phrase = "We will look into this today."
   paste = mail("Tom", "Maya", 1, "{phrase}\nTom")

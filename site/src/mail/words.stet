@@ -2,20 +2,49 @@
 // A word ends wherever a mail program might wrap a line: at a space, after a hyphen or a slash,
 // and around each character of a script that's written without spaces.
 import unicode
+import ./links { Address }
 
 // `key` is the word without what a mail program may have changed in quoting it.
 pub data Token { text: Text, key: Text, follows_space: Bool }
 
 pub fn tokens(line: Str) -> List<Token> {
+  if not line.has('<') { return with_stray_marks_absorbed(split(line)) }
+
+  (plain, addresses) = links.take_addresses(line)
+  var found = split(plain)
+  put_back(edit found, plain, addresses)
+  with_stray_marks_absorbed(found)
+}
+
+fn split(line: Str) -> List<Token> {
   var found = List<Token>()
-  for chunk in unicode.words(without_added_links(line)) {
+  for chunk in unicode.words(line) {
     for i, part in parts(chunk) {
       found.push(Token { text: part, key: key_of(part), follows_space: i == 0 })
     }
   }
 
-  with_stray_marks_absorbed(found)
+  found
 }
+
+// A link's address is still shown, in the word that it was attached to.
+fn put_back(edit found: List<Token>, plain: Str, addresses: [Address]) {
+  var count = 0, end = 0
+  for address in addresses {
+    while end < address.at and count < found.size {
+      word = found[count].text
+      end += word.size + (plain[end..].find_bytes(word) else panic("the words are from this line"))
+      count += 1
+    }
+
+    edit text = found[count - 1].text
+    at = text.size - (end - address.at)
+    text = "{text[..at]}{address.text}{text[at..]}"
+  }
+}
+
+// What a word's key would be if its link's address were compared too.
+pub fn key_with_address(word: Str) -> Text { split(word).map(token => token.key).join("") }
 
 pub fn keys(line: Str) -> List<Text> { tokens(line).map(token => token.key) }
 
@@ -51,28 +80,6 @@ fn key_of(word: Str) -> Text {
   }
 
   key
-}
-
-// Outlook quotes "a@b.example" as "a@b.example<mailto:a@b.example>", and does the same to links.
-// An address is dropped only if it repeats the text before it.
-fn without_added_links(line: Str) -> Text {
-  pieces = line.split_text("<")
-  var kept = ""
-  for i, part in pieces {
-    (link, after) = part.cut('>')
-    target = link.trim_prefix("mailto:").trim_prefix("https://").trim_prefix("http://")
-    if i == 0 {
-      kept.add(part)
-    } else if after is some(rest)
-        and target != link
-        and pieces[i - 1].trim_end().ends_with(target) {
-      kept.add(rest)
-    } else {
-      kept.add("<{part}")
-    }
-  }
-
-  kept
 }
 
 // A careless rewrap leaves the old ">" marks in the middle of a line. They're still shown, as part

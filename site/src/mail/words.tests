@@ -13,7 +13,17 @@ test "what mail programs change in quoting doesn't matter" {
 test "what changes the meaning does" {
   expect keys("$1.00") != keys("$100")
   expect keys("Locked?") != keys("Locked.")
-  expect keys("here<https://a.example>") != keys("here")
+  expect keys("Is <domain:name> set?") != keys("Is <domain:status> set?")
+}
+
+test "a link's address is shown, but isn't compared" {
+  (before, after) =
+    each(("here", ""), ("(*here*", ")?"), ("a.example/", "?"), ("移管", "は"), ("re", "-lock"))
+  address = each("<https://b.example/a-b/>", "<mailto:jo@b.example>")
+  line = "See {before}{address}{after} or\u{a0}{address} {before}{address}{after}"
+  expect keys(line) == keys("See {before}{after} or {before}{after}")
+  expect tokens(line).map(it => if it.follows_space { " {it.text}" } else { it.text }).join("")
+    == " {line}".replace("\u{a0}", " ")
 }
 
 expect tokens("3 > 2").map(token => token.text).join(" ") == "3 > 2"

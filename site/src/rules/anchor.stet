@@ -1,6 +1,7 @@
 // A passage's numbers change when mail is added to the thread or corrected. So a mark is saved by
 // what it says, who said it and when, and is found again each time that the thread is read.
-import ./message { Excerpt, Message }
+import ../mail/words { key_with_address }
+import ./message { Excerpt, Message, Word }
 import ./passage { Passage }
 import ./thread { Thread }
 
@@ -71,13 +72,39 @@ fn Anchor.time_since(self, sent: Moment?) -> Duration {
 
 fn Anchor.places_in(self, message: Message, at: Size, part: Excerpt) -> List<Place> {
   var places = List<Place>()
-  for start in part.start..part.end - @keys.size + 1 {
-    var size = 0
-    while size < @keys.size and message.words[start + size].key == @keys[size] { size += 1 }
-    if size == @keys.size {
-      places.push(Place { passage: Passage { message: at, start, end: start + size }, part })
-    }
+  for start in part.start..part.end {
+    size = @size_in(message.words[start..part.end]) else continue
+    places.push(Place { passage: Passage { message: at, start, end: start + size }, part })
   }
 
   places
+}
+
+// If `words` begins with the anchor's, this is how many of them it covers.
+fn Anchor.size_in(self, words: [Word]) -> Size? {
+  var matched = 0
+  for i, word in words {
+    matched += try count_keys(word, @keys[matched..])
+    if matched == @keys.size { return i + 1 }
+  }
+
+  none
+}
+
+// How many of `keys` make up this word. That's one, unless an older version of the page saved them,
+// which read a link and its address as several words.
+fn count_keys(word: Word, keys: [Text]) -> Size? {
+  if keys[0].is_empty() and not word.key.is_empty() { return none }
+  if count_parts(word.key, keys) is some(count) { return count }
+  if word.text.has('<') { count_parts(key_with_address(word.text), keys) } else { none }
+}
+
+fn count_parts(whole: Str, parts: [Text]) -> Size? {
+  var rest = whole
+  for i, part in parts {
+    rest = try rest.strip_prefix(part)
+    if rest.is_empty() { return i + 1 }
+  }
+
+  none
 }

@@ -92,3 +92,13 @@ test "a mark on a typed reply doesn't settle for the same word in the original" 
   emails = read_thread(reply + mail("Maya", "Tom", 1, "Yes. Is it paid?"))
   expect marked.find_in(emails) == Passage { message, start, end: start + 1 }
 }
+
+test "a mark that was saved with a link's address among its words is still found" {
+  text = "Is this<https://a.example/7> the bill <https://a.example/8>?"
+  old_keys: List<Text> = [
+    "Is", "this<https://", "a.example/", "7>", "the", "bill", "<https://", "a.example/", "8>?",
+  ]
+  marked = Anchor { ..anchored("", "Maya", "01T09:00", 0, 1), keys: old_keys }
+  emails = read_thread(mail("Maya", "Tom", 1, "Hi. {text} Bye."))
+  expect marked.find_in(emails).map(it => emails.text(it)) == text
+}

@@ -2,7 +2,9 @@
 import json
 import test_tabs { BrowserTab, css, wait }
 import time
-import ./mail/samples { linked_signature, signed_question, typed_promise }
+import ./mail/samples {
+  above_copy, billed_twice, from_tom, linked_signature, signed_question, typed_promise, warning,
+}
 import ./mail/words { keys }
 import ./rules/anchor { Anchor }
 import ./rules/item { Kind }
@@ -28,6 +30,45 @@ test "a copy in which a link is spelled out isn't another email" {
   set_time_limit(2m)
   reply = typed_promise(each("10:12", "9:13"), linked_signature)
   expect_two_debts(open_thread(in_either_order(reply)))
+}
+
+test "a copy that has a promise where the signature was isn't another email" {
+  set_time_limit(2m)
+  expect_two_debts(open_thread(in_either_order(typed_promise(each("10:12", "9:13"), ""))))
+}
+
+test "a copy that has gained a warning and lost its signature isn't another email" {
+  set_time_limit(2m)
+  reply = above_copy(promise, each("10:12", "9:13"), "{warning}\n\n{billed_twice}")
+  tab = open_thread(in_either_order(reply))
+  expect tab.has_text(css("#message-1"), "CAUTION")
+    and not tab.has_text(css("#message-0"), "CAUTION")
+  expect_two_debts(tab)
+}
+
+test "a copy that has a mark for what was cut isn't another email" {
+  set_time_limit(2m)
+  heading = "On Mon, 1 Feb 2027 at {each("10:12", "9:13")}, Maya Okafor <maya@tern.example> wrote:"
+  reply = from_tom("{heading}\n> {each("[...]", "[snip]")}\n> {question}\n\n{promise}")
+  expect_two_debts(open_thread(in_either_order(reply)))
+}
+
+test "another question between the same greeting and signature is another email" {
+  set_time_limit(2m)
+  other = "Is the domain still locked?"
+  reply = above_copy(promise, "10:12", "{warning}\n\nHi Tom,\n\n{other}\n{linked_signature}")
+  tab = open_thread(in_either_order(reply))
+  expect tab.texts(css("article small"))
+    == ["1 Feb 2027, 09:12 · #1", "1 Feb 2027, 10:12 · #2", "3 Feb 2027, 10:40 · #3"]
+  mark(tab, 0, question, "Question")
+  mark(tab, 1, other, "Question")
+  expect note_lines(tab)[1..] == [
+    "Tom Becker owes Maya Okafor",
+    "Q1 “{question}”",
+    "Asked 1 Feb, message 1; open 28 days.",
+    "Q2 “{other}”",
+    "Asked 1 Feb, message 2; open 28 days.",
+  ]
 }
 
 fn saved_as_mayas(id: Int, kind: Kind, text: Str, clock: Str, place: (Size, Size)) -> SavedItem {

@@ -204,3 +204,5 @@ pub fn typed_promise(clock: Str, signature: Str) -> Text {
   copied = "{billed_twice}\nI will ask billing today.\n\n{signature}"
   above_copy("My answer is below.", clock, copied)
 }
+
+pub const warning = "CAUTION: This email came from outside Hostwell."

@@ -51,6 +51,12 @@ test "an address that's typed as a reply is the replier's" {
   expect added(paste) == "<https://a.example/form>"
 }
 
+test "a short question is traced when all that was around it has been cut" {
+  email = mail("Maya", "Tom", 1, "Hi Tom,\nWe paid last week.\nAny news?\nMaya")
+  expect added(email + mail("Tom", "Maya", 3, "{wrote("Maya", 1)}\n> [...]\n> Any news?\nNo."))
+    == "[...] No."
+}
+
 test "a stock phrase that's typed again isn't taken for its earlier use" {
   phrase = "We will look into this today."
   paste = mail("Tom", "Maya", 1, "{phrase}\nTom")

@@ -5,7 +5,7 @@ import ../rules/anchor { anchor_at }
 import ../rules/cues { find_cues }
 import ../rules/message { Message, spell }
 import ../rules/wording { long_date }
-import ./samples { footer }
+import ./samples { footer, warning }
 import ./tracing { read_thread }
 
 table Person | called: Str {
@@ -24,6 +24,7 @@ table Zone | label: Str | minutes: Int {
 type Program = outlook | old_outlook | gmail | apple
 type Quarters = Int where 0 <= it <= 60
 type Drift = Int where -4 <= it <= 4
+type FooterFate = kept | cut | snipped
 
 data Turn {
   // How many emails back the one that it answers is.
@@ -36,6 +37,8 @@ data Turn {
   types_into_copy: Bool,
   // Which of its parent's words is a link, whose address it spells out.
   link: u8?,
+  adds_warning: Bool,
+  footer_fate: FooterFate,
   // Whether it leaves out all that its parent had quoted.
   trims: Bool,
   is_left_out: Bool,
@@ -67,7 +70,8 @@ fn Inbox.zone(self, person: Person) -> Zone {
 
 fn Inbox.allowed(self, turn: Turn) -> Turn {
   if @dating != :printout { return turn }
-  Turn { ..turn, trims: false, drift: if turn.wait == 0 { min(turn.drift, 0) } else { turn.drift } }
+  drift = if turn.wait == 0 { min(turn.drift, 0) } else { turn.drift }
+  Turn { ..turn, trims: false, footer_fate: :kept, drift }
 }
 
 fn Zone.clock(self, moment: Moment) -> Moment { moment + 1m * @minutes }
@@ -89,11 +93,24 @@ fn with_address(text: Str, link: u8?) -> Text {
   all.join(" ")
 }
 
+fn altered(text: Str, turn: Turn) -> Text {
+  rest: Text = match turn.footer_fate {
+    :kept => text
+    :cut => text.cut('\n').0
+    :snipped => "{text.cut('\n').0}\n[snip]"
+  }
+
+  if turn.adds_warning { "{warning}\n\n{rest}" } else { rest }
+}
+
 // A mail program writes the quoted email's time in the quoter's zone.
 fn quote(parent: Email, turn: Turn, zone: Zone, typed: Str) -> Text {
   when =
     written(zone.clock(parent.sent) + if parent.turn.is_left_out { 0m } else { 1m * turn.drift })
-  copied = with_address(parent.text, turn.link)
+
+  // With no original, there'd be no telling what was cut or added.
+  text = if parent.turn.is_left_out { parent.text } else { altered(parent.text, turn) }
+  copied = with_address(text, turn.link)
   body = "{copied}\n{typed}\n\n{if turn.trims { "" } else { parent.quotation }}"
   headers = "From: {parent.sender()}\nSent: {when}\nSubject: {parent.subject}"
   attribution = "On {when}, {parent.sender()} wrote:"
@@ -160,10 +177,10 @@ fn Inbox.paste(self, emails: [Email]) -> Text {
   paste
 }
 
-// A recovered email shows the addresses that its copy had.
+// A recovered email shows its copy's addresses, and a quoter's may show a warning or a cut mark.
 fn said(message: Message) -> Text {
   own = spell(message.words.filter(word => word.origin is none))
-  "{message.sender}: {own.replace(address, "")}"
+  "{message.sender}: {own.replace(address, "").replace(" {warning}", "").replace(" [snip]", "")}"
 }
 
 // A typed reply may have been trimmed from all that was pasted.

@@ -2,7 +2,7 @@
 // typed by the quoter. The matches have to keep their order, so a "Yes" that's typed into a
 // quotation isn't mistaken for a "Yes" somewhere else in the thread.
 import ../rules/message { Message, Row, Word }
-import ./words { ends_sentence }
+import ./words { ends_question, ends_sentence }
 
 // Quoted lines with no heading or unquoted line among them.
 pub data Quotation {
@@ -11,25 +11,37 @@ pub data Quotation {
   cited: List<Size>,
   // Whether it has a quotation within it, or is within one.
   is_nested: Bool,
+  // The message that it was found to be a copy of, if it's the first under its heading.
+  original: Size? = none,
   row_below: Row? = none,
 }
 
 pub fn Quotation.size(self) -> Int { @rows[@rows.size - 1].end - @rows[0].start }
 
 // An earlier message's words, with the positions at which each key appears. `is_typed` says which
-// of them its writer typed into a quotation.
-pub type Source { words: List<Word>, positions: Map<Text, List<Size>>, is_typed: List<Bool> }
+// of them its writer typed into a quotation, and `opens_line` which are first on their lines. Its
+// first quotation comes after `top_size` of them.
+pub type Source {
+  words: List<Word>,
+  positions: Map<Text, List<Size>>,
+  is_typed: List<Bool>,
+  opens_line: List<Bool>,
+  top_size: Size,
+}
 
 pub fn Source.new(message: Message) -> Source {
-  var positions = Map<Text, List<Size>>(), is_typed = List<Bool>()
+  var positions = Map<Text, List<Size>>(), is_typed = List<Bool>(), opens_line = List<Bool>()
   for row in message.rows {
     for at in row.start..row.end {
       positions.get_or_insert(message.words[at].key, []).push(at)
       is_typed.push(row.depth > 0 and message.words[at].origin is none)
+      opens_line.push(at == row.start)
     }
   }
 
-  Source { words: message.words, positions, is_typed }
+  top_size = message.rows.first_where(row => row.depth > 0 or row.heading is not none)?.start
+    else message.words.size
+  Source { words: message.words, positions, is_typed, opens_line, top_size }
 }
 
 // Whether the run is all from a typed reply, and begins or ends in the middle of a sentence.
@@ -45,6 +57,25 @@ fn Source.is_mid_reply(self, at: Size) -> Bool {
     and not ends_sentence(@words[at - 1].key)
 }
 
+// Whether the run is too long to be chance, or begins with a whole sentence of the message's own.
+// Below the top that has to be a question, since anyone may type a reply such as "Yes, it is."
+// again.
+pub fn Source.is_telling(self, run: Run) -> Bool {
+  if run.size >= convincing_size { return true }
+  if @words[run.from].origin is not none { return false }
+  if not @opens_line[run.from] and not ends_sentence(@words[run.from - 1].key) { return false }
+
+  shared = @words[run.from..run.from + run.size]
+  shared.any(word => ends_question(word.key))
+    or (run.from < @top_size and shared[1..].any(word => ends_sentence(word.key)))
+}
+
+// Whether the run is just a few words from a longer line.
+fn Source.is_scrap(self, run: Run) -> Bool {
+  is_line = @opens_line[run.from] and @opens_line.get(run.from + run.size) != false
+  not is_line and not @is_telling(run)
+}
+
 pub fn Source.has_at(self, from: Size, words: [Word]) -> Bool {
   for i, word in words {
     if @words.get(from + i)?.key != word.key { return false }
@@ -56,7 +87,9 @@ pub fn Source.has_at(self, from: Size, words: [Word]) -> Bool {
 // `size` words at `at` in the quotation are the same as those at `from` in the source.
 pub data Run { at: Size, from: Size, size: Size }
 
-fn Run.covers(self, row: Row) -> Bool { @at <= row.start and row.end <= @at + @size }
+fn Run.end(self) -> Size { @at + @size }
+
+fn Run.covers(self, row: Row) -> Bool { @at <= row.start and row.end <= @end() }
 
 // The words of the quotation and of the source that lie between two runs.
 data Gap { start: Size, end: Size, source_start: Size, source_end: Size }
@@ -64,20 +97,49 @@ data Gap { start: Size, end: Size, source_start: Size, source_end: Size }
 // Fewer words than this could be the same by chance.
 pub const convincing_size = 4
 
-// `words` are those of the whole message that the quotation is in.
-pub fn align(words: [Word], quotation: Quotation, source: Source) -> List<Run> {
+// `words` are those of the whole message that the quotation is in. If the source is its original,
+// the top is matched first, since the trail below may have the same warning or reply as was added
+// here.
+pub fn align(words: [Word], quotation: Quotation, source: Source, is_original: Bool) -> List<Run> {
   start = quotation.rows[0].start
   end = start + quotation.size()
   var gaps: List<Gap> = [Gap { start, end, source_start: 0, source_end: source.words.size }]
   var runs = List<Run>()
   while gaps.pop() is some(gap) {
-    run = trimmed(longest_run(words, quotation, source, gap) else continue, words, quotation.rows)
+    at_top = if is_original and runs.is_empty() {
+      run_at_top(words, quotation, source, gap)
+    } else {
+      none
+    }
+
+    longest = at_top else longest_run(words, quotation, source, gap) else continue
+    run = trimmed(longest, words, quotation.rows)
     gaps.push(Gap { ..gap, end: run.at, source_end: run.from })
     gaps.push(Gap { ..gap, start: run.at + run.size, source_start: run.from + run.size })
     runs.push(run)
   }
 
-  runs
+  runs.filter(run => not (source.is_scrap(run) and is_in_reply(run, runs, words, quotation)))
+}
+
+// A reply may begin or end with the same few words as a sentence that was cut beside it. Then at
+// least half of its sentence is left over.
+fn is_in_reply(run: Run, runs: [Run], words: [Word], quotation: Quotation) -> Bool {
+  if quotation.rows.any(row => run.covers(row)) { return false }
+
+  first = quotation.rows[0].start
+  var start = run.at, end = run.end()
+  while start > first and not ends_sentence(words[start - 1].key) { start -= 1 }
+  while end < first + quotation.size() and not ends_sentence(words[end - 1].key) { end += 1 }
+
+  inside = runs.filter(it => it.at < end and start < it.end())
+  if inside.any(it => it.at == run.end() or it.end() == run.at) { return false }
+  2 * inside.sum(it => min(end, it.end()) - max(start, it.at)) <= end - start
+}
+
+fn run_at_top(words: [Word], quotation: Quotation, source: Source, whole: Gap) -> Run? {
+  run = try longest_run(words, quotation, source, Gap { ..whole, source_end: source.top_size })
+  if source.is_telling(run) { run } else { none }
 }
 
 fn longest_run(words: [Word], quotation: Quotation, source: Source, gap: Gap) -> Run? {
@@ -120,22 +182,27 @@ fn is_convincing(run: Run, quotation: Quotation, source: Source, gap: Gap) -> Bo
   }
 
   resumes = run.from == gap.source_start or run.from + run.size == gap.source_end
-  run.size >= convincing_size or run.size == quotation.size() or resumes
+  run.size == quotation.size() or resumes or source.is_telling(run)
 }
 
 // A reply may begin with the same word as the quoted text after it. Stopping at the ends of lines,
 // or else of sentences, leaves that word to the reply. What's cut off can still be matched later.
 fn trimmed(run: Run, words: [Word], rows: [Row]) -> Run {
-  end = run.at + run.size
   covered = rows.filter(row => run.covers(row))
   if covered.first() is some(first) and covered.last() is some(last) {
-    return Run {
-      at: first.start,
-      from: run.from + first.start - run.at,
-      size: last.end - first.start,
-    }
+    at = sentence_start(words, run, first.start) else first.start
+    return Run { at, from: run.from + at - run.at, size: last.end - at }
   }
 
-  last_stop = words[run.at..end].find_last_where(word => ends_sentence(word.key)) else return run
-  if 2 * last_stop < run.size { run } else { Run { ..run, size: last_stop + 1 } }
+  last_stop =
+    words[run.at..run.end()].find_last_where(word => ends_sentence(word.key)) else return run
+  is_early = 2 * last_stop < run.size and last_stop + convincing_size < run.size
+  if is_early { run } else { Run { ..run, size: last_stop + 1 } }
+}
+
+// Where a word's sentence begins, if that's within the run.
+fn sentence_start(words: [Word], run: Run, word: Size) -> Size? {
+  from = max(run.at - 1, 0)
+  stop = try words[from..word].find_last_where(it => ends_sentence(it.key))
+  from + stop + 1
 }

@@ -1,18 +1,20 @@
 // One message may appear many times in a paste: by itself, and inside each reply that quotes it.
 // This finds every appearance, and tells whether two are of the same message.
-import diff
+import ./copies
 import ./dates { Stamp, few_minutes }
 import ./headings { Envelope, Heading }
 import ./lines { Line, read_lines }
+import ./prose { Prose, read_prose }
 import ./words
 
 // Its own lines are those at `depth`, from the end of its heading up to `end`. `keys` has their
-// words.
+// words, and `prose` has those that tell a copy from another email.
 pub data Appearance {
   heading: Heading,
   depth: Size,
   end: Size,
   keys: List<Text>,
+  prose: Frozen<Prose>,
   // The most ">" marks that its quoter's lines can have.
   quoter_depth: Size,
   // The position of the appearance that quotes it, or none if it was pasted in its own right.
@@ -63,14 +65,21 @@ fn opens_with_quotation(lines: [Line], all: [Heading]) -> Bool {
 }
 
 fn appearance(lines: [Line], heading: Heading, depth: Size, end: Size) -> Appearance {
-  var keys = List<Text>()
+  var rows = List<List<Text>>()
   for at in heading.end..end {
     if lines[at].depth == depth or is_overflow(lines, at, depth) {
-      keys.append(words.keys(lines[at].text))
+      rows.push(words.keys(lines[at].text))
     }
   }
 
-  Appearance { heading, depth, end, keys, quoter_depth: quoter_depth(lines, heading, depth) }
+  Appearance {
+    heading,
+    depth,
+    end,
+    keys: rows.flat_map(row => row),
+    prose: Frozen.of(read_prose(rows, heading.envelope.sender.name)),
+    quoter_depth: quoter_depth(lines, heading, depth),
+  }
 }
 
 // Apple Mail puts "Maya wrote:" inside the quotation that it opens.
@@ -160,10 +169,15 @@ pub fn likeness(a: Appearance, b: Appearance) -> Likeness {
   }
 
   // A quotation has its quoter's idea of the name and the time, so the words have to settle it.
-  if not is_copy or are_two_printouts(a, b) or not has_wording_of(a, b) { return :different }
-  if is_one_sender and times_agree { return :likely }
-  if is_one_sender and clocks_explain(a, b) { return :possible }
-  if times_agree and is_distinctive and max(a.depth, b.depth) > 0 { :possible } else { :different }
+  if not is_copy or are_two_printouts(a, b) { return :different }
+  could_fit = if is_one_sender {
+    times_agree or clocks_explain(a, b)
+  } else {
+    times_agree and is_distinctive and max(a.depth, b.depth) > 0
+  }
+
+  if not could_fit or not has_wording_of(a, b) { return :different }
+  if is_one_sender and times_agree { :likely } else { :possible }
 }
 
 // A copy whose clock is a little fast may pass for a printout, so those have to be further apart.
@@ -221,54 +235,17 @@ fn are_alike(a: Appearance, b: Appearance, is_copy: Bool) -> Bool {
 }
 
 fn has_wording_of(a: Appearance, b: Appearance) -> Bool {
-  times_fit = match (a.sent(), b.sent()) {
-    (some(one), some(other)) => one.could_be(other) or one.is_close(other)
-    else => true
+  if a.keys == b.keys { return true }
+  if a.keys.is_empty() or b.keys.is_empty() {
+    (some(one), some(other)) = (a.sent(), b.sent()) else return true
+    return one.could_be(other) or one.is_close(other)
   }
 
-  a.keys == b.keys
-    or (differ_by_cuts(a.keys, b.keys, times_fit) and not is_reworded(a.keys, b.keys))
-}
-
-// Whether each has words of its own in the same place. That makes two emails, however long a footer
-// they share. A "[snip]" that stands for a cut doesn't count.
-fn is_reworded(a: [Text], b: [Text]) -> Bool {
-  var has_removed = false, has_added = false
-  for change in diff.items(a, b) {
-    match change {
-      :same(_, _) => (has_removed, has_added) = (false, false)
-      :removed(at) => if not is_cut_mark(a[at]) { has_removed = true }
-      :added(at) => if not is_cut_mark(b[at]) { has_added = true }
-    }
-
-    if has_removed and has_added { return true }
+  if b.may_be_quotation() {
+    return copies.is_copy(a.prose, b.prose, a.may_be_quotation())
   }
 
-  false
-}
-
-fn is_cut_mark(key: Str) -> Bool {
-  key.trim_chars(ascii_set("[]()<>.-")).lower_ascii() is "" | "snip"
-}
-
-// A "Hi Tom, yes." can be cut out of many a longer message.
-const least_telling_size = 5
-
-// Whether one is more or less the other with parts cut out. A shared greeting and signature don't
-// count, since all of a person's messages have those.
-fn differ_by_cuts(a: [Text], b: [Text], times_fit: Bool) -> Bool {
-  shorter = min(a.size, b.size)
-  if shorter == 0 { return times_fit }
-
-  var head = 0, tail = 0
-  while tail < shorter and a[a.size - 1 - tail] == b[b.size - 1 - tail] { tail += 1 }
-  while head + tail < shorter and a[head] == b[head] { head += 1 }
-
-  // However short a question is, a reply may be typed after it.
-  may_be_answered = times_fit and head > 0 and words.ends_question(a[head - 1])
-  is_too_short = tail > 0 and shorter - tail < least_telling_size and tail < shorter
-  if is_too_short and not may_be_answered { return false }
-  percent_shared(a[head..a.size - tail], b[head..b.size - tail]) >= 90
+  a.may_be_quotation() and copies.is_copy(b.prose, a.prose, false)
 }
 
 // How much of the shorter text is made of the longer one's words.

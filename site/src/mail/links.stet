@@ -10,22 +10,32 @@ pub data Address { at: Size, text: Text }
 pub fn take_addresses(line: Str) -> (Text, List<Address>) {
   spaced = unicode.words(line).join(" ")
   pieces = spaced.split_text("<")
-  var kept: Text = pieces[0], taken = List<Address>()
+  var kept = "", before: Text = pieces[0], taken = List<Address>()
   for piece in pieces[1..] {
     (link, after) = piece.cut('>')
-    at = kept.trim_end().size
+    text = before.trim_end()
     target = link.trim_prefix("mailto:").trim_prefix("https://").trim_prefix("http://")
-    is_repeat = target != link and kept[..at].ends_with(target)
-    if after is some(rest) and (is_repeat or (is_address(link) and is_attached(kept, rest))) {
-      if not is_repeat { taken.push(Address { at, text: "{kept[at..]}<{link}>" }) }
-      kept.truncate(at)
-      kept.add(rest)
+    is_repeat = target != link and text.ends_with(target)
+    is_attached = if text == "" {
+      before == "" and kept != ""
     } else {
-      kept.add("<{piece}")
+      is_link_text(before, after else "")
+    }
+
+    if after is some(rest) and (is_repeat or (is_address(link) and is_attached)) {
+      kept.add(text)
+      if not is_repeat {
+        taken.push(Address { at: kept.size, text: "{before[text.size..]}<{link}>" })
+      }
+
+      before = rest
+    } else {
+      kept.add(before)
+      before = "<{piece}"
     }
   }
 
-  (kept, taken)
+  (kept + before, taken)
 }
 
 const schemes: [Str] = ["https://", "http://", "www.", "mailto:", "tel:", "ftp://", "file://"]
@@ -36,9 +46,8 @@ fn is_address(text: Str) -> Bool {
 
 // Gmail leaves a space before the address. But one that follows a sentence, or ends a line, may
 // have been typed there as a reply.
-fn is_attached(before: Str, after: Str) -> Bool {
-  text = before.trim_end()
-  if text == before { text != "" } else { is_mid_sentence(text) and after != "" }
+fn is_link_text(before: Str, after: Str) -> Bool {
+  not before.ends_with(" ") or (is_mid_sentence(before.trim_end()) and after != "")
 }
 
 fn is_mid_sentence(text: Str) -> Bool {

@@ -71,6 +71,7 @@ fn excerpts(message: Message, found: [Heading], lines: [Line]) -> List<Excerpt> 
 
 fn quotations(rows: [Row], found: [Heading], lines: [Line], earlier: [Letter]) -> List<Quotation> {
   var all = List<Quotation>(), cited = List<Size>(), is_inside = false
+  var original: Size? = none
   for at, row in rows {
     if found.first_where(heading => heading.start == at) is some(heading) {
       named: List<Size> = match lines[at].letter {
@@ -79,13 +80,17 @@ fn quotations(rows: [Row], found: [Heading], lines: [Line], earlier: [Letter]) -
       }
 
       cited = named + cited.filter(other => not named.has(other))
+      original = lines[at].letter
     }
 
     if row.depth == 0 or row.heading is not none {
       is_inside = false
     } else if row.has_words() {
       is_nested = found.get(1) is some(second) and second.start < at
-      if not is_inside { all.push(Quotation { rows: [], cited, is_nested }) }
+      if not is_inside {
+        all.push(Quotation { rows: [], cited, is_nested, original: original.take() })
+      }
+
       is_inside = true
       edit quotation = all[all.size - 1]
       quotation.rows.push(row)
@@ -152,7 +157,12 @@ fn trace_leftover_questions(edit words: List<Word>, quotation: Quotation, source
 // Looks first in the messages that are cited, and then in all of them, from the latest.
 fn find_source(words: [Word], quotation: Quotation, sources: [Source]) -> Match? {
   cited = best_match(words, quotation, quotation.cited, sources)
-  if cited is some(found) and found.accounts_for(quotation) { return cited }
+  if cited is some(found) {
+    // A copy may have more in common with another that had the same words added.
+    is_original = found.message == quotation.original
+      and found.runs.any(run => sources[found.message].is_telling(run))
+    if is_original or found.accounts_for(quotation) { return cited }
+  }
 
   latest_first: List<Size> = List.filled_by(sources.size, i => sources.size - 1 - i)
   best = try best_match(words, quotation, latest_first, sources)
@@ -173,7 +183,8 @@ fn best_match(
 ) -> Match? {
   var best: Match? = none
   for message in candidates {
-    found = Match { message, runs: align.align(words, quotation, sources[message]) }
+    runs = align.align(words, quotation, sources[message], message == quotation.original)
+    found = Match { message, runs }
     if found.size() == quotation.size() { return found }
     if found.size() > (best?.size() else 0) { best = found }
   }

@@ -1,5 +1,6 @@
 import ../rules/message { spell }
 import ./pastes { mail, original_message, wrote }
+import ./samples { warning }
 
 // The words that the newest message is found to have added.
 fn added(paste: Str) -> Text {
@@ -55,6 +56,27 @@ test "a short question is traced when all that was around it has been cut" {
   email = mail("Maya", "Tom", 1, "Hi Tom,\nWe paid last week.\nAny news?\nMaya")
   expect added(email + mail("Tom", "Maya", 3, "{wrote("Maya", 1)}\n> [...]\n> Any news?\nNo."))
     == "[...] No."
+}
+
+test "what's added to a copy doesn't make it a copy of the last email that added the same" {
+  (above, below) = each(("{warning}\n\n", ""), ("", "\nI will ask billing today."))
+  paste = mail("Maya", "Tom", 1, "Is it paid?")
+    + mail("Tom", "Maya", 3, original_message("Maya", 1, "{above}Is it paid?{below}"))
+    + mail("Maya", "Tom", 5, "Any news?")
+    + mail("Tom", "Maya", 7, original_message("Maya", 5, "{above}Any news?{below}"))
+  expect added(paste) == (above + below).trim()
+}
+
+test "a reply keeps the words that it shares with a sentence beside it" {
+  email = mail("Maya", "Tom", 1, "Any news?\nI have to tell the bank today.\nThe shop opens soon.")
+  copied = each(
+    "Any news?\nI will ask billing today.\nThe shop opens soon.",
+    "Any news? I will ask billing today.",
+    "Any news?\nI will ask billing today. I\nhave to tell the bank today.",
+  )
+
+  expect added(email + mail("Tom", "Maya", 3, original_message("Maya", 1, copied)))
+    == "I will ask billing today."
 }
 
 test "a stock phrase that's typed again isn't taken for its earlier use" {

@@ -28,3 +28,4 @@ test "a link's address is shown, but isn't compared" {
 
 expect tokens("3 > 2").map(token => token.text).join(" ") == "3 > 2"
 expect ends_sentence("done.)") and ends_sentence("why?\"") and not ends_sentence("e.g.")
+expect keys("here<https://a.example><https://b.example>?") == keys("here?")

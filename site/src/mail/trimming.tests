@@ -174,3 +174,15 @@ test "an email that says something else stays apart, however it's trimmed" (it: 
     == ["Maya Okafor", "Maya Okafor", "Tom Becker"]
   expect spell(thread.messages[2].words.filter(word => word.origin is none)) == "Noted."
 }
+
+test "of two emails that a quotation could be made from, it's a copy of the one that has its words" {
+  (first, second) = (questions[0], "Is the domain still locked?")
+  texts = ["{statements[0]}\n{first}", "{first}\n{second}"].map(it => "{it}\n\n{mayas_signature}")
+  emails = from_maya(texts[0]) + from_maya(texts[1]).replace("9:12", "11:12")
+  clock = each("8:12", "9:12", "10:12", "10:15", "11:12")
+  reply = above_copy("Noted.", clock, "{texts[each(0..2)]}\n{answers[0]}")
+  thread = read_thread(each(emails + reply, reply + emails))
+  expect thread.messages.size == 3
+  expect spell(thread.messages[2].words.filter(word => word.origin is none))
+    == "Noted. {answers[0]}"
+}

@@ -227,6 +227,11 @@ pub fn doubt(a: Appearance, b: Appearance) -> (Bool, Bool, Bool, (Duration, Dura
   (not has_wording_of(a, b), not is_one_sender, is_unlike_copy, misfit)
 }
 
+// How many of its words the other lacks.
+pub fn Appearance.count_added_to(self, other: Appearance) -> Int {
+  if @keys == other.keys { 0 } else { copies.count_added(other.prose, @prose) }
+}
+
 // Two quotations of different parts of a lost message are each recovered, so they need more in
 // common than a quotation does with its original.
 fn are_alike(a: Appearance, b: Appearance, is_copy: Bool) -> Bool {

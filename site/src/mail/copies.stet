@@ -16,6 +16,10 @@ pub fn is_copy(email: Prose, quoted: Prose, may_be_reversed: Bool) -> Bool {
     and is_made_from(quoted, email, kept.map(it => Kept { email: it.quoted, quoted: it.email }))
 }
 
+pub fn count_added(email: Prose, quoted: Prose) -> Int {
+  quoted.terms.size - kept_words(email, quoted).size
+}
+
 fn is_made_from(email: Prose, quoted: Prose, kept: [Kept]) -> Bool {
   gaps = gaps_around(kept, ends(email, quoted))
   said = kept.map(it => it.email).filter(at => email.terms[at].part == :body)

@@ -13,7 +13,11 @@ pub fn find_originals(all: [Appearance]) -> List<Size> {
       all[other].is_repeat_of(all[at]) and not groups.either_quotes(other, at, needs_marks: true)
     })
 
-    if same is some(original) { groups.join(original, at) } else { chosen.push(at) }
+    if same is some(original) and not has_rival(all, chosen, original, at) {
+      groups.join(original, at)
+    } else {
+      chosen.push(at)
+    }
   }
 
   routes = quoting.routes(all)
@@ -30,6 +34,17 @@ pub fn find_originals(all: [Appearance]) -> List<Size> {
 
   best = List.filled_by(all.size, at => with_trail(all, at, groups.members[at]))
   groups.originals.map(at => best[at])
+}
+
+// Whether an email that's pasted in its own right fits too, and has more of the copy's words. A
+// zone can give a copy of one email the very minute of another.
+fn has_rival(all: [Appearance], chosen: [Size], original: Size, at: Size) -> Bool {
+  added = all[at].count_added_to(all[original])
+  added > 0 and chosen.any(rival => {
+    all[rival].quoter is none
+      and appearances.likeness(all[rival], all[at]) != :different
+      and all[at].count_added_to(all[rival]) < added
+  })
 }
 
 // Of a lost email's equal copies, one that still has its trail also has the replies typed there.
@@ -95,7 +110,19 @@ fn likeliest_pairs(all: [Appearance], chosen: [Size]) -> List<(Size, Size)> {
     }
   }
 
-  doubts = pairs.map(((a, b)) => (appearances.doubt(all[a], all[b]), (a, b)))
+  // A quotation that could be made from several pasted emails goes with the one that has most of
+  // it.
+  added = pairs.map(((a, b)) => all[b].count_added_to(all[a]))
+  var fewest = List.filled(all.size, Int.max_value())
+  for i, (a, b) in pairs {
+    if all[a].quoter is none { fewest[b] = min(fewest[b], added[i]) }
+  }
+
+  doubts = List.filled_by(pairs.size, i => {
+    (a, b) = pairs[i]
+    ((added[i] > fewest[b], appearances.doubt(all[a], all[b])), (a, b))
+  })
+
   doubts.sorted_by(it => it.0).map(it => it.1)
 }
 

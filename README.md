@@ -25,12 +25,12 @@ that turn out to be on one question become one.
 The proofs start from a thread that has already been read. **Reading it is only tested:** finding
 the headers, separating and ordering the messages, and deciding which words are copies. That's tried
 on hand-written imitations of Gmail, Outlook and Apple Mail, and on generated conversations in which
-it's known who typed each word. Those mix mail programs, zones, footers and clocks that are a little
-out, and are pasted in any order.
+it's known who typed each word. Those mix mail programs, zones, footers, links, warnings, trimmed
+quotations and clocks that are a little out, and are pasted in any order.
 
 | Rule | Proved | Only tested |
 |-|-|-|
-| A question that's quoted many times counts once, even if it was rewrapped | No word belongs to two items. Marking a traced copy of a marked question is refused. A copy always leads to the same word, first written in an earlier message | That each copy is traced, wherever its lines break |
+| A question that's quoted many times counts once, even if it was rewrapped | No word belongs to two items. Marking a traced copy of a marked question is refused. A copy always leads to the same word, first written in an earlier message | That each copy is traced, wherever its lines break, and though it was trimmed or added to |
 | Replies typed between quoted lines are never folded away | A line of text is chosen for folding only if it's quoted and all its words are traced to earlier messages | That a reply isn't taken for a copy or a header, and that repeats do get folded |
 | An answer can't precede its question | Every answer begins after its question ends, in the thread's order. Earlier words can't become an answer by being quoted later | That the thread's order is right |
 | A partial answer leaves it open | An item is open exactly when it has no full answer. The debts include every open item and no settled one, each under its own two names | Whose names those are, the counts of days, and the note's wording |
@@ -50,8 +50,22 @@ them with different times, or if one was sent after the other had been quoted. *
 can't settle it, a quotation is a copy of an email if the sender, the time and the words all fit:**
 
 - The times fit if they're within 26 hours, and a zone and a few minutes could explain the gap.
-- The words fit if some were cut or added, but none swapped for others. A shared footer isn't enough.
-  If the two show the very same minute, some may be swapped too.
+- The words fit if some were cut, added or both, but none swapped for others. A shared greeting,
+  signature or footer isn't enough. If the two show the very same minute, some may be swapped too.
+- If several pasted emails fit, it's a copy of the one that has the most of its words.
+
+A cut mark such as "[...]" or "[snip]" is no swap. Nor is a server's warning about outside mail, or an
+address in angle brackets that's attached to a link's text. Added words may show in the quoter's
+message.
+
+Words that stand just where others were cut are a swap, unless they leave every sentence as it was
+worded, don't greet or sign for the sender, and either:
+
+- Only a greeting, signature or footer was cut there.
+- Or they're statements, the quotation keeps one of the email's questions, and the layout shows the
+  cut. A cut mark after them does. Below the question, so does a mark before them, a cut that runs on
+  through the signature, or their being in the paragraph above the cut. At the top, so does their
+  being a paragraph above an email that has lost its greeting and begins in mid-paragraph.
 
 ## What the brief left open
 
@@ -76,6 +90,10 @@ can't settle it, a quotation is a copy of an email if the sender, the time and t
   the original. If the original wasn't pasted, the reply shows in the recovered message, under the
   wrong name, and can be linked there. If the reply only repeats the original's words, it may be
   taken for a quotation.
+- An answer that's typed in place of one of the email's sentences, with no sign of the cut, is a
+  swap, and makes a second email. Greetings, signatures, footers and warnings are known by the sender's
+  name and their usual English wording, so an unusual one counts as part of what the email says. Giving
+  the quotation its original's time settles both.
 - Outlook heads a printout just as it does a quotation, with a Sent line. One that's pasted right
   below a later email is taken to be quoted by it, unless it repeats part of that email's trail to
   the minute, or the trail has already reached the thread's first email. So printouts may be misread

@@ -58,8 +58,9 @@ A cut mark such as "[...]" or "[snip]" is no swap. Nor is a server's warning abo
 address in angle brackets that's attached to a link's text. Added words may show in the quoter's
 message.
 
-Words that stand just where others were cut are a swap, unless they leave every sentence as it was
-worded, don't greet or sign for the sender, and either:
+A sentence that has both lost and gained words is a swap. So is another greeting or signature in place
+of the sender's, and a new question above a trimmed text that keeps none of the email's own. Other words
+that stand just where some were cut are a swap too, unless:
 
 - Only a greeting, signature or footer was cut there.
 - Or they're statements, the quotation keeps one of the email's questions, and the layout shows the

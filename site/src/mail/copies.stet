@@ -25,11 +25,17 @@ fn is_made_from(email: Prose, quoted: Prose, kept: [Kept]) -> Bool {
   said = kept.map(it => it.email).filter(at => email.terms[at].part == :body)
   question = said.first_where(at => ends_question(email.terms[at].key))
   if gaps.any(gap => gap.is_swap(email, quoted, question)) { return false }
-  if question is not none or said.size >= least_telling_size { return true }
+  if has_reworded_sentence(gaps, email, quoted) { return false }
+  if question is not none { return true }
+
+  // A quoter asks about what they've kept, below it. A question above it stands for what's missing.
+  says_less = gaps.any(gap => has_body(email.at(gap.cut)))
+  top = kept.first_where(it => email.terms[it.email].part == :body)?.quoted else 0
+  if says_less and quoted.terms[..top].any(it => ends_question(it.key)) { return false }
+  if said.size >= least_telling_size { return true }
   if said is [_, last] and ends_sentence(email.terms[last].key) { return true }
 
   // They share little more than a greeting and a closing, which all of a person's emails have.
-  says_less = gaps.any(gap => has_body(email.at(gap.cut)))
   is_closed = kept.any(it => email.terms[it.email].part is :signature | :footer)
   if kept.size == quoted.terms.size {
     // Nothing was added. It's another email only if it reads as a whole one.
@@ -44,6 +50,18 @@ fn is_made_from(email: Prose, quoted: Prose, kept: [Kept]) -> Bool {
 
   // Any email may close with all that a "Thanks, Maya" says, so a reply counts only below that.
   is_closed and not has_body(quoted.terms[..kept[kept.size - 1].quoted])
+}
+
+// Whether one sentence has both lost and gained words in its middle.
+fn has_reworded_sentence(gaps: [Gap], email: Prose, quoted: Prose) -> Bool {
+  var shortened = Set<Size>(), lengthened = Set<Size>()
+  for gap in gaps {
+    sentence = email.sentence_around(gap.cut) else continue
+    if quoted.sentence_around(gap.added) is none { continue }
+    if gap.added.is_empty() { shortened.add(sentence) } else { lengthened.add(sentence) }
+  }
+
+  shortened.keys().any(sentence => lengthened.has(sentence))
 }
 
 fn has_body(terms: [Term]) -> Bool { terms.any(term => term.part == :body) }

@@ -45,6 +45,8 @@ test "other words in any part make another email" {
     ("twice", "late"),
     ("We were billed twice for the transfer.", "The renewal was doubled too."),
     (asked, "Please send a new invoice."),
+    (asked, "Can you also refund the charge?"),
+    (billed_twice, "Hi Tom,\n\nIs it locked?\nWe were billed twice for the transfer."),
     ("4 Quay", "5 Quay"),
     (mayas_signature, "Sent from my phone"),
   )
@@ -74,3 +76,8 @@ test "a very short email may be added to" {
 expect not copies("{billed_twice}\nI will call you.", signed)
 expect copies("{asked}\nTern Outdoor Ltd\nWhitby", "{asked}\nI will ask billing today.")
 expect not copies("{signed}\nP.S. I will call.", "{signed}\nP.S. The code failed.")
+
+test "a sentence that begins with the sender's name isn't a signature" {
+  opening = "We have your form.\nMaya Okafor is the owner."
+  expect not copies("{opening}\n{asked}", "{opening}\nI will send the code.")
+}

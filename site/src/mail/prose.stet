@@ -34,6 +34,12 @@ pub fn Prose.is_mid_sentence(self, at: Size) -> Bool {
   0 < at < @terms.size and @terms[at - 1].sentence == @terms[at].sentence
 }
 
+// The sentence that has words on both sides of the span.
+pub fn Prose.sentence_around(self, span: Span) -> Size? {
+  sentence = (try @terms.get(span.start - 1)).sentence
+  if @terms.get(span.end)?.sentence == sentence { sentence } else { none }
+}
+
 // `lines` has the keys of each line's words, and `sender` is the name of their writer.
 pub fn read_prose(lines: [List<Text>], sender: Str) -> Prose {
   all = without_warning(find_sentences(lines))
@@ -207,7 +213,8 @@ fn Sentence.signs(self, name: [Text]) -> Bool {
   if not name.has(first) or @is_question() { return false }
 
   next = @keys[1..min(3, @keys.size)]
-  next.any(key => name.has(plain(key))) or next.all(key => key[0] is not 'a'..='z')
+  is_full_name = not @is_finished() and next.any(key => name.has(plain(key)))
+  is_full_name or next.all(key => key[0] is not 'a'..='z')
 }
 
 const courtesies: [Str] = [

@@ -13,12 +13,41 @@ pub type Ledger { pub readonly items: Map<Int, Item> }
   claim every _, item in @items {
     every answer in item.answers { answer.passage.follows(item.passage) }
   }
+  // No word answers one item twice, so none can be both a full and a partial answer to it.
+  claim every _, item in @items { are_apart(item.answers) }
+
+pub spec fn are_apart(answers: [Answer]) -> Bool {
+  every i, a in answers {
+    every j, b in answers { i == j or not a.passage.overlaps(b.passage) }
+  }
+}
+
+// Whether the two have the same items, leaving aside the one with this id.
+pub spec fn Ledger.differs_only_at(self, other: Ledger, id: Int) -> Bool {
+  every rest: Int { rest == id or @items.get(rest) == other.items.get(rest) }
+}
+
+// Whether `after` is `before` with this answer last, and with just the others that it doesn't
+// touch.
+pub spec fn is_linked(before: Item, after: Item, answer: Answer) -> Bool {
+  after == Item { ..before, answers: after.answers }
+    and after.answers == clear_of(before.answers, answer.passage) + [answer]
+}
+
+pub spec fn clear_of(answers: [Answer], passage: Passage) -> [Answer] {
+  answers.filter(answer => not answer.passage.overlaps(passage))
+}
 
 pub type Refusal = already_marked | id_in_use | no_such_item | answer_too_early
 
 pub fn Ledger.new() -> Ledger { Ledger { items: Map() } }
 
 pub fn Ledger.item_at(self, passage: Passage) -> Item? {
+  claim (result is none) == every _, item in @items { not item.passage.overlaps(passage) }
+  claim if result is some(item) {
+    @items.get(item.id) == item and item.passage.overlaps(passage)
+  }
+
   @items.values().first_where(item => item.passage.overlaps(passage))
 }
 
@@ -28,15 +57,25 @@ pub fn Ledger.mark(edit self, id: Int, kind: Kind, passage: Passage, terms: Term
   claim if fails { identical(self, old self) }
   claim if succeeds { @items.get(id) == Item { id, kind, passage, terms } }
   claim every other, item in old @items { @items.get(other) == item }
+  claim @differs_only_at(old self, id)
 
   if @items.has(id) { fail Refusal.id_in_use }
   if @items.any((_, item) => item.passage.overlaps(passage)) { fail Refusal.already_marked }
   @items[id] = Item { id, kind, passage, terms }
 }
 
-pub fn Ledger.unmark(edit self, id: Int) { _ = @items.swap_remove(id) }
+pub fn Ledger.unmark(edit self, id: Int) {
+  claim not @items.has(id) and @differs_only_at(old self, id)
+
+  _ = @items.swap_remove(id)
+}
 
 pub fn Ledger.set_terms(edit self, id: Int, terms: Terms) {
+  claim succeeds == (old @items).has(id)
+  claim if fails { identical(self, old self) }
+  claim if (old @items).get(id) is some(before) { @items.get(id) == Item { ..before, terms } }
+  claim @differs_only_at(old self, id)
+
   edit item = @items.get(id) else fail Refusal.no_such_item
   item.terms = terms
 }
@@ -48,7 +87,8 @@ pub fn Ledger.link(edit self, id: Int, answer: Answer) {
   claim if fails { identical(self, old self) }
   claim if succeeds and answer.extent == :fully { not @is_open(id) }
   claim if answer.extent == :partly and old @is_open(id) { @is_open(id) }
-  claim every other, item in old @items { other == id or @items.get(other) == item }
+  claim if succeeds and before is some(item) { is_linked(item, @items[id], answer) }
+  claim @differs_only_at(old self, id)
 
   edit item = @items.get(id) else fail Refusal.no_such_item
   if not answer.passage.follows(item.passage) { fail Refusal.answer_too_early }
@@ -58,6 +98,19 @@ pub fn Ledger.link(edit self, id: Int, answer: Answer) {
 }
 
 pub fn Ledger.unlink(edit self, id: Int, passage: Passage) {
+  claim succeeds == (old @items).has(id)
+  claim if fails { identical(self, old self) }
+  claim if (old @items).get(id) is some(before) {
+    @items.get(id) is some(after)
+      and after == Item { ..before, answers: after.answers }
+      and after.answers == clear_of(before.answers, passage)
+  }
+
+  claim @differs_only_at(old self, id)
+
+  // Taking an answer away never settles anything.
+  claim if old @is_open(id) { @is_open(id) }
+
   edit item = @items.get(id) else fail Refusal.no_such_item
   item.answers.retain(answer => not answer.passage.overlaps(passage))
 }
@@ -67,6 +120,9 @@ pub fn Ledger.is_open(self, id: Int) -> Bool { @items.get(id) is some(item) and 
 // The items in the order that they were written.
 pub fn Ledger.in_order(self) -> List<Item> {
   claim is_permutation(result, @items.values())
+  claim every later, item in result {
+    every earlier in 0..later { item.passage.follows(result[earlier].passage) }
+  }
 
   @items.values().sorted_by(item => (item.passage.message, item.passage.start))
 }

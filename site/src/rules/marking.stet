@@ -1,16 +1,9 @@
 // Marks what a person has selected. A selection may be in any quoted copy, and stands for its
 // original.
 import ./item { Answer, Extent, Item, Kind, Terms }
-import ./ledger { Ledger }
+import ./ledger { Ledger, is_linked }
 import ./passage { Passage }
 import ./thread { Thread }
-
-// Whether every selected word is one of `original`'s, or a copy of one.
-spec fn is_from(thread: Thread, selected: Passage, original: Passage) -> Bool {
-  every word in selected.start..selected.end {
-    original.has(thread.first_written(selected.message, word))
-  }
-}
 
 // Returns the new item's id.
 pub fn mark(edit ledger: Ledger, thread: Thread, kind: Kind, selected: Passage) -> Int {
@@ -18,7 +11,7 @@ pub fn mark(edit ledger: Ledger, thread: Thread, kind: Kind, selected: Passage) 
 
   // A question counts once, whichever of its copies is selected.
   claim every _, item in old ledger.items {
-    if is_from(thread, selected, item.passage) { fails }
+    if thread.is_from(selected, item.passage) { fails }
   }
 
   claim if fails { identical(ledger, old ledger) }
@@ -27,6 +20,17 @@ pub fn mark(edit ledger: Ledger, thread: Thread, kind: Kind, selected: Passage) 
   spec original = thread.original_of(selected)
   claim if fails {
     any _, item in old ledger.items { item.passage.overlaps(original) }
+  }
+
+  // It adds one open item, on the words where they were first written, and changes no other.
+  claim if succeeds {
+    not (old ledger.items).has(result)
+      and ledger.differs_only_at(old ledger, result)
+      and ledger.items.get(result) is some(item)
+      and item.kind == kind
+      and item.passage == original
+      and item.answers.is_empty()
+      and item.terms == usual_terms(thread, kind, original.message)
   }
 
   passage = thread.original_of(selected)
@@ -39,11 +43,27 @@ pub fn link(edit ledger: Ledger, thread: Thread, id: Int, selected: Passage, ext
   require thread.holds(selected)
 
   // Words from before the question don't become an answer by being quoted after it.
-  claim if succeeds and (old ledger.items).get(id) is some(item) {
+  spec before = (old ledger.items).get(id)
+  claim if succeeds and before is some(item) {
     any word in selected.start..selected.end {
-      thread.first_written(selected.message, word).message >= item.passage.message
+      spot = thread.first_written(selected.message, word)
+      (spot.message, spot.word) >= (item.passage.message, item.passage.end)
     }
   }
+
+  // Nothing else is refused.
+  spec original = thread.original_of(selected)
+  claim succeeds == (before is some(item) and original.follows(item.passage))
+  claim if fails { identical(ledger, old ledger) }
+
+  // The answer is kept as it was given, so only a full one settles the item.
+  claim if succeeds and before is some(item) {
+    is_linked(item, ledger.items[id], Answer { passage: original, extent })
+  }
+
+  claim if succeeds and extent == :fully { not ledger.is_open(id) }
+  claim if extent == :partly and (old ledger).is_open(id) { ledger.is_open(id) }
+  claim ledger.differs_only_at(old ledger, id)
 
   ledger.link(id, Answer { passage: thread.original_of(selected), extent })
 }
@@ -61,6 +81,15 @@ fn comparable(thread: Thread, passage: Passage) -> Text {
 
 // A question is owed to its writer, and a promise by its writer.
 pub fn usual_terms(thread: Thread, kind: Kind, message: Size) -> Terms {
+  spec sender = thread.messages[message].sender
+  claim sender == if kind == :question { result.owed_to } else { result.owed_by }
+  claim result.due is none and result.remark == ""
+
+  // The other party is the first on the To line, unless that's the writer.
+  claim if thread.messages[message].to.first() is some(first) and first != sender {
+    first == if kind == :question { result.owed_by } else { result.owed_to }
+  }
+
   writer = thread.messages[message].sender
   reader = likely_reader(thread, message)
   match kind {

@@ -7,6 +7,8 @@ pub data Passage { message: Size, start: Size, end: Size } where start < end
 
 pub fn Passage.first(self) -> Spot { Spot { message: @message, word: @start } }
 
+pub fn Passage.size(self) -> Size { @end - @start }
+
 pub fn Passage.has(self, spot: Spot) -> Bool {
   spot.message == @message and @start <= spot.word < @end
 }

@@ -57,22 +57,74 @@ pub fn Thread.first_written(self, message: Size, word: Size) -> Spot {
   @messages[message].words[word].origin else Spot { message, word }
 }
 
+// Whether the passage is in the thread, and none of it is a copy.
+pub spec fn Thread.is_original(self, passage: Passage) -> Bool {
+  @holds(passage) and every word in passage.start..passage.end {
+    @messages[passage.message].words[word].origin is none
+  }
+}
+
+// Whether every selected word is one of `original`'s, or a copy of one.
+pub spec fn Thread.is_from(self, selected: Passage, original: Passage) -> Bool {
+  every word in selected.start..selected.end {
+    original.has(@first_written(selected.message, word))
+  }
+}
+
+// Whether the words from `start` on are `original`'s, or copies of them, all there and in order.
+pub spec fn Thread.repeats(self, selected: Passage, start: Int, original: Passage) -> Bool {
+  end = start + original.size()
+  selected.start <= start and end <= selected.end and every word in start..end {
+    spot = @first_written(selected.message, word)
+    spot.message == original.message and spot.word == original.start + word - start
+  }
+}
+
 // Where the selected words were first written. If they come from several places, this is the
 // longest stretch that comes from one.
 pub fn Thread.original_of(self, selected: Passage) -> Passage {
   require @holds(selected)
-  claim @messages[result.message].words[result.start].origin is none
+  claim @is_original(result)
+  claim if @is_original(selected) { result == selected }
+
+  // It has no word that wasn't selected, and a whole copy gives the whole of its original.
+  claim any start in selected.start..selected.end { @repeats(selected, start, result) }
+  claim every whole: Passage {
+    if whole.size() == selected.size() and @repeats(selected, selected.start, whole) {
+      result == whole
+    }
+  }
+
   claim any word in selected.start..selected.end {
     @first_written(selected.message, word) == result.first()
   }
 
   var longest = one_word(@first_written(selected.message, selected.start))
   var current = longest
+  spec var longest_at = selected.start
   for word in selected.start + 1..selected.end {
+    invariant @is_original(current) and @is_original(longest)
+    invariant @repeats(selected, word - current.size(), current)
+    invariant @repeats(selected, longest_at, longest)
+    invariant if @is_original(selected) {
+      current == Passage { ..selected, end: word } and longest == current
+    }
+
+    invariant every whole: Passage {
+      if whole.size() == selected.size() and @repeats(selected, selected.start, whole) {
+        current.first() == whole.first()
+          and current.size() == word - selected.start
+          and longest == current
+      }
+    }
+
     spot = @first_written(selected.message, word)
     continues = spot.message == current.message and spot.word == current.end
     current = if continues { Passage { ..current, end: current.end + 1 } } else { one_word(spot) }
-    if current.end - current.start > longest.end - longest.start { longest = current }
+    if current.size() > longest.size() {
+      longest = current
+      spec longest_at = word + 1 - current.size()
+    }
   }
 
   longest

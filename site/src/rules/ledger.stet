@@ -117,12 +117,18 @@ pub fn Ledger.unlink(edit self, id: Int, passage: Passage) {
 
 pub fn Ledger.is_open(self, id: Int) -> Bool { @items.get(id) is some(item) and item.is_open() }
 
+pub fn Ledger.count_open(self) -> Size { @items.values().count(item => item.is_open()) }
+
+pub spec fn are_in_order(items: [Item]) -> Bool {
+  every later, item in items {
+    every earlier in 0..later { item.passage.follows(items[earlier].passage) }
+  }
+}
+
 // The items in the order that they were written.
 pub fn Ledger.in_order(self) -> List<Item> {
   claim is_permutation(result, @items.values())
-  claim every later, item in result {
-    every earlier in 0..later { item.passage.follows(result[earlier].passage) }
-  }
+  claim are_in_order(result)
 
   @items.values().sorted_by(item => (item.passage.message, item.passage.start))
 }

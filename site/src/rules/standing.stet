@@ -1,7 +1,7 @@
 // Where each item stands today, and who owes what to whom.
 import time { Date, days_between }
 import ./item { Answer, Item }
-import ./ledger { Ledger }
+import ./ledger { Ledger, are_in_order }
 import ./passage { Passage }
 import ./thread { Thread }
 
@@ -10,17 +10,39 @@ pub fn date_of(thread: Thread, passage: Passage) -> Date? {
 }
 
 pub fn answers_in_order(item: Item) -> List<Answer> {
+  claim is_permutation(result, item.answers)
+  claim every later, answer in result {
+    every earlier in 0..later { not result[earlier].passage.follows(answer.passage) }
+  }
+
   item.answers.sorted_by(answer => (answer.passage.message, answer.passage.start))
 }
 
 // The wait ends at the first full answer.
 pub fn settling_answer(item: Item) -> Answer? {
+  claim (result is none) == item.is_open()
+  claim if result is some(first) {
+    first.extent == :fully and item.answers.has(first) and every other in item.answers {
+      other.extent == :partly or not first.passage.follows(other.passage)
+    }
+  }
+
   answers_in_order(item).first_where(answer => answer.extent == :fully)
 }
 
 // Calendar days from the asking until it was settled, or until today. It's none if a date is
 // missing.
 pub fn days_waited(thread: Thread, item: Item, today: Date) -> Int? {
+  spec asked = date_of(thread, item.passage)
+  spec until = if settling_answer(item) is some(it) { date_of(thread, it.passage) } else { today }
+  claim (result is none) == (asked is none or until is none)
+  claim if asked is some(from) and until is some(to) { result == max(0, days_between(from, to)) }
+
+  // A partial answer doesn't stop the clock.
+  claim if item.is_open() and asked is some(from) and from < today {
+    result is some(days) and days > 0 and from.plus_days(days) == today
+  }
+
   end = if settling_answer(item) is some(answer) {
     try date_of(thread, answer.passage)
   } else {
@@ -32,6 +54,9 @@ pub fn days_waited(thread: Thread, item: Item, today: Date) -> Int? {
 }
 
 pub fn days_overdue(item: Item, today: Date) -> Int? {
+  claim (result is not none) == (item.is_open() and item.terms.due is some(due) and due < today)
+  claim if result is some(days) { item.terms.due?.plus_days(days) == today }
+
   late = days_between(try item.terms.due, today)
   if item.is_open() and late > 0 { late } else { none }
 }
@@ -40,6 +65,16 @@ pub fn days_overdue(item: Item, today: Date) -> Int? {
 pub data Debt { owed_by: Text, owed_to: Text, items: List<Item> }
 
 fn parties(item: Item) -> (Text, Text) { (item.terms.owed_by, item.terms.owed_to) }
+
+pub spec fn owed(ledger: Ledger, by: Text, to: Text) -> [Item] {
+  ledger.in_order().filter(item => item.is_open()).filter(item => parties(item) == (by, to))
+}
+
+spec fn have_their_own_names(all: [Debt]) -> Bool {
+  every i, a in all {
+    every j, b in all { i == j or a.owed_by != b.owed_by or a.owed_to != b.owed_to }
+  }
+}
 
 // The oldest debt comes first.
 pub fn debts(ledger: Ledger) -> List<Debt> {
@@ -57,9 +92,38 @@ pub fn debts(ledger: Ledger) -> List<Debt> {
     }
   }
 
+  // No item is listed twice, in one debt or in two.
+  claim every i, one in result {
+    every j, other in result {
+      every m, a in one.items {
+        every n, b in other.items { a.id != b.id or (i == j and m == n) }
+      }
+    }
+  }
+
+  // A debt has all that's open between its two names, in the order that it was written.
+  claim every debt in result {
+    not debt.items.is_empty() and debt.items == owed(ledger, debt.owed_by, debt.owed_to)
+  }
+
+  claim have_their_own_names(result)
+
   open = ledger.in_order().filter(item => item.is_open())
+  prove are_in_order(open)
   var all = List<Debt>()
   for at, item in open {
+    invariant have_their_own_names(all)
+    invariant every debt in all { are_in_order(debt.items) }
+    invariant every debt in all {
+      every other in open {
+        if parties(other) == (debt.owed_by, debt.owed_to) { debt.items.has(other) }
+      }
+    }
+
+    invariant every debt in all {
+      every other in debt.items { ledger.items.get(other.id) == other }
+    }
+
     invariant every done in open[..at] {
       any debt in all { debt.items.has(done) }
     }
@@ -78,5 +142,11 @@ pub fn debts(ledger: Ledger) -> List<Debt> {
 }
 
 pub fn settled(ledger: Ledger) -> List<Item> {
+  claim every item in result { not item.is_open() and ledger.items.get(item.id) == item }
+  claim every _, item in ledger.items { item.is_open() or result.has(item) }
+  claim result.size == ledger.items.size - ledger.count_open()
+
+  proof permutation_partition(ledger.in_order(), item => item.is_open(), item => not item.is_open())
+  proof permutation_filter(ledger.in_order(), ledger.items.values(), item => item.is_open())
   ledger.in_order().filter(item => not item.is_open())
 }

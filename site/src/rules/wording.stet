@@ -16,6 +16,11 @@ pub fn citation(thread: Thread, passage: Passage) -> Text {
 
 // Such as "open 9 days" or "answered the same day".
 pub fn wait(thread: Thread, item: Item, today: Date) -> Text {
+  claim result.starts_with("open") == item.is_open()
+  claim if days_waited(thread, item, today) is some(days) and days > 0 {
+    result.ends_with(" {days.with_noun("day", "days")}")
+  }
+
   settled = item.kind.settled.lower_ascii()
   match (item.is_open(), days_waited(thread, item, today)) {
     (true, none) => "open"
@@ -35,6 +40,8 @@ pub fn deadline(item: Item, today: Date) -> Text? {
 
 // Such as "Partly kept by Tom (4 Feb, message 3)".
 pub fn credit(thread: Thread, item: Item, answer: Answer) -> Text {
+  claim result.starts_with("Partly") == (answer.extent == :partly)
+
   verb: Text = match answer.extent {
     :fully => item.kind.settled
     :partly => "Partly {item.kind.settled.lower_ascii()}"

@@ -7,7 +7,18 @@ import ./thread { Thread }
 
 pub data Anchor { keys: List<Text>, sender: Text, sent: Moment?, message: Size, start: Size }
 
+// Whether the anchor has this passage's place, words, writer and time.
+pub spec fn Anchor.is_at(self, thread: Thread, passage: Passage) -> Bool {
+  thread.holds(passage)
+    and (@message, @start, @keys.size) == (passage.message, passage.start, passage.size())
+    and @sender == thread.messages[@message].sender
+    and @sent == thread.messages[@message].sent
+    and every i, key in @keys { thread.messages[@message].words[@start + i].key == key }
+}
+
 pub fn anchor_at(thread: Thread, passage: Passage) -> Anchor {
+  claim result.is_at(thread, passage)
+
   message = thread.messages[passage.message]
   keys = thread.words(passage).map(word => word.key)
   Anchor {
@@ -23,8 +34,29 @@ pub fn anchor_at(thread: Thread, passage: Passage) -> Anchor {
 // typed into one of those. If no text has been taken out of the paste since the anchor was made,
 // they're sure to be somewhere, and `is_intact` has them looked for everywhere else too.
 pub fn Anchor.find_in(self, thread: Thread, is_intact: Bool = false) -> Passage? {
-  if @keys.is_empty() { return none }
+  claim if result is some(found) { thread.is_original(found) }
 
+  // Words that haven't moved are found where they are, however often the thread repeats them.
+  claim every passage: Passage {
+    if @is_at(thread, passage) and thread.is_original(passage) { result == passage }
+  }
+
+  if @keys.is_empty() { return none }
+  thread.original_of(try (@unmoved(thread) else @nearest(thread, is_intact)))
+}
+
+fn Anchor.unmoved(self, thread: Thread) -> Passage? {
+  message = try thread.messages.get(@message)
+  if message.sender != @sender or message.sent != @sent { return none }
+
+  for i, key in @keys {
+    if message.words.get(@start + i)?.key != key { return none }
+  }
+
+  Passage { message: @message, start: @start, end: @start + @keys.size }
+}
+
+fn Anchor.nearest(self, thread: Thread, is_intact: Bool) -> Passage? {
   var places = List<Place>()
   for at, message in thread.messages {
     for part in [whole(message, at)] + message.excerpts {
@@ -45,7 +77,7 @@ pub fn Anchor.find_in(self, thread: Thread, is_intact: Bool = false) -> Passage?
     (@time_from(part, thread), thread.messages[part.message].sender != @sender, drift, is_copy)
   })
 
-  thread.original_of(nearest.passage)
+  nearest.passage
 }
 
 // A passage that has an anchor's words, and the part of its message that it's in.

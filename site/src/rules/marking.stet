@@ -5,6 +5,14 @@ import ./ledger { Ledger, is_linked }
 import ./passage { Passage }
 import ./thread { Thread }
 
+// Whether every mark and link is on words where they were first written.
+pub spec fn is_on_originals(ledger: Ledger, thread: Thread) -> Bool {
+  every _, item in ledger.items {
+    thread.is_original(item.passage)
+      and every answer in item.answers { thread.is_original(answer.passage) }
+  }
+}
+
 // Returns the new item's id.
 pub fn mark(edit ledger: Ledger, thread: Thread, kind: Kind, selected: Passage) -> Int {
   require thread.holds(selected)
@@ -32,6 +40,8 @@ pub fn mark(edit ledger: Ledger, thread: Thread, kind: Kind, selected: Passage) 
       and item.answers.is_empty()
       and item.terms == usual_terms(thread, kind, original.message)
   }
+
+  claim if is_on_originals(old ledger, thread) { is_on_originals(ledger, thread) }
 
   passage = thread.original_of(selected)
   id = (ledger.items.keys().max() else 0) + 1
@@ -64,6 +74,7 @@ pub fn link(edit ledger: Ledger, thread: Thread, id: Int, selected: Passage, ext
   claim if succeeds and extent == :fully { not ledger.is_open(id) }
   claim if extent == :partly and (old ledger).is_open(id) { ledger.is_open(id) }
   claim ledger.differs_only_at(old ledger, id)
+  claim if is_on_originals(old ledger, thread) { is_on_originals(ledger, thread) }
 
   ledger.link(id, Answer { passage: thread.original_of(selected), extent })
 }

@@ -3,8 +3,8 @@ import json { Json }
 import time { Date }
 import ./anchor { Anchor, anchor_at }
 import ./item { Answer, Extent, Item, Kind, Terms }
-import ./ledger { Ledger }
-import ./marking { usual_terms }
+import ./ledger { Ledger, are_apart }
+import ./marking { is_on_originals, usual_terms }
 import ./passage { Passage }
 import ./thread { Thread }
 
@@ -33,11 +33,37 @@ pub data SavedThread {
 
 SavedThread is Json
 
+// Whether this has all that there is to know of the item.
+spec fn SavedItem.records(self, item: Item, thread: Thread) -> Bool {
+  (@id, @kind) == (item.id, item.kind)
+    and @anchor.is_at(thread, item.passage)
+    and @terms(usual_terms(thread, item.kind, item.passage.message)) == item.terms
+    and records_answers(@answers, item.answers, thread)
+}
+
+spec fn records_answers(saved: [SavedAnswer], answers: [Answer], thread: Thread) -> Bool {
+  saved.size == answers.size and every i, answer in answers {
+    saved[i].extent == answer.extent and saved[i].anchor.is_at(thread, answer.passage)
+  }
+}
+
+spec fn records_all(saved: [SavedItem], items: [Item], thread: Thread) -> Bool {
+  saved.size == items.size and every i, item in items { saved[i].records(item, thread) }
+}
+
 pub fn save_items(thread: Thread, ledger: Ledger) -> List<SavedItem> {
+  proved require is_on_originals(ledger, thread)
+  claim records_all(result, ledger.in_order(), thread)
+
+  // The page shows only what it reads back, so this carries each claim on a change to the screen.
+  claim if restore(thread, result, is_intact: true) returns shown { shown == ledger }
+
   ledger.in_order().map(item => save_item(thread, item))
 }
 
 fn save_item(thread: Thread, item: Item) -> SavedItem {
+  claim result.records(item, thread)
+
   usual = usual_terms(thread, item.kind, item.passage.message)
   Terms { owed_by, owed_to, due, remark } = item.terms
   SavedItem {
@@ -59,30 +85,99 @@ fn save_item(thread: Thread, item: Item) -> SavedItem {
 // break a rule, is left out. `is_intact` says that the paste has all the text that they were made
 // in.
 pub fn restore(thread: Thread, items: [SavedItem], is_intact: Bool = false) -> Ledger {
+  claim is_on_originals(result, thread)
+  claim every saved: Ledger {
+    if is_saved_as(saved, items, thread) { result == saved }
+  }
+
   var ledger = Ledger()
-  for (passage, item) in locate(thread, items, is_intact) {
-    usual = usual_terms(thread, item.kind, passage.message)
-    terms = Terms {
-      owed_by: item.owed_by else usual.owed_by,
-      owed_to: item.owed_to else usual.owed_to,
-      due: item.due,
-      remark: item.remark,
+  for at, (passage, item) in locate(thread, items, is_intact) {
+    invariant is_on_originals(ledger, thread)
+    invariant every saved: Ledger {
+      if is_saved_as(saved, items, thread) { has_just(ledger, saved.in_order()[..at]) }
     }
 
+    terms = item.terms(usual_terms(thread, item.kind, passage.message))
     ledger.mark(item.id, item.kind, passage, terms) catch _ { continue }
-    for answer in item.answers {
-      found = answer.anchor.find_in(thread, is_intact) else continue
-      ledger.link(item.id, Answer { passage: found, extent: answer.extent }) catch _ { continue }
-    }
+    restore_links(edit ledger, thread, item, is_intact)
   }
 
   ledger
 }
 
+spec fn is_saved_as(ledger: Ledger, items: [SavedItem], thread: Thread) -> Bool {
+  is_on_originals(ledger, thread) and records_all(items, ledger.in_order(), thread)
+}
+
+spec fn has_just(ledger: Ledger, items: [Item]) -> Bool {
+  (every item in items { ledger.items.get(item.id) == item }) and every id, _ in ledger.items {
+    any item in items { item.id == id }
+  }
+}
+
+fn SavedItem.terms(self, usual: Terms) -> Terms {
+  Terms {
+    owed_by: @owed_by else usual.owed_by,
+    owed_to: @owed_to else usual.owed_to,
+    due: @due,
+    remark: @remark,
+  }
+}
+
+// Whether these could all be linked to the item, each as it is.
+spec fn can_answer(answers: [Answer], item: Item, thread: Thread) -> Bool {
+  item.answers.is_empty() and are_apart(answers) and every answer in answers {
+    thread.is_original(answer.passage) and answer.passage.follows(item.passage)
+  }
+}
+
+fn restore_links(edit ledger: Ledger, thread: Thread, item: SavedItem, is_intact: Bool) {
+  proved require is_on_originals(ledger, thread) and ledger.items.has(item.id)
+  spec before = (old ledger).items[item.id]
+  claim is_on_originals(ledger, thread) and ledger.differs_only_at(old ledger, item.id)
+  claim every answers: List<Answer> {
+    if records_answers(item.answers, answers, thread) and can_answer(answers, before, thread) {
+      ledger.items.get(item.id) == Item { ..before, answers }
+    }
+  }
+
+  for at, answer in item.answers {
+    invariant is_on_originals(ledger, thread) and ledger.differs_only_at(old ledger, item.id)
+    invariant ledger.items.get(item.id) is some(now)
+      and now == Item { ..before, answers: now.answers }
+    invariant every answers: List<Answer> {
+      if records_answers(item.answers, answers, thread) and can_answer(answers, before, thread) {
+        ledger.items[item.id].answers == answers[..at]
+      }
+    }
+
+    found = answer.anchor.find_in(thread, is_intact) else continue
+    ledger.link(item.id, Answer { passage: found, extent: answer.extent }) catch _ { continue }
+  }
+}
+
+spec fn are_located(found: [(Passage, SavedItem)], saved: [SavedItem], items: [Item]) -> Bool {
+  found.size <= min(saved.size, items.size)
+    and every i, it in found { it == (items[i].passage, saved[i]) }
+}
+
 // Two marks that turn out to be on copies of the same words become one.
 fn locate(thread: Thread, items: [SavedItem], is_intact: Bool) -> List<(Passage, SavedItem)> {
+  claim every it in result { thread.is_original(it.0) }
+  claim every saved: Ledger {
+    if is_saved_as(saved, items, thread) {
+      result.size == items.size and are_located(result, items, saved.in_order())
+    }
+  }
+
   var found = List<(Passage, SavedItem)>()
-  for item in items {
+  for at, item in items {
+    invariant every saved: Ledger {
+      if is_saved_as(saved, items, thread) {
+        found.size == at and are_located(found, items, saved.in_order())
+      }
+    }
+
     passage = item.anchor.find_in(thread, is_intact) else continue
     if found.find_where(it => it.0.overlaps(passage) and it.1.kind == item.kind) is some(twin) {
       found[twin].1.absorb(item)

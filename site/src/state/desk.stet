@@ -7,12 +7,14 @@ import ../rules/item { Extent, Kind, Terms }
 import ../rules/ledger { Ledger }
 import ../rules/marking
 import ../rules/passage { Passage }
-import ../rules/saved
+import ../rules/saved { SavedItem }
+import ../rules/thread { Thread }
 import ./library
 
 pub live paste: Text = library.open?.paste else ""
 pub live thread = read_thread(@paste)
-pub live marks = saved.restore(@thread, library.open?.items else [], is_intact: true)
+live saved_items: List<SavedItem> = library.open?.items else []
+pub live marks = saved.restore(@thread, @saved_items, is_intact: true)
 pub live items = @marks.in_order()
 pub live highlighted = highlights.highlights(@marks)
 
@@ -28,15 +30,17 @@ pub fn cue_at(passage: Passage) -> Cue? {
 }
 
 // The page offers only what the rules allow, so a refusal here is a bug, and is reported as one.
-fn change_marks(make_change: fn(edit Ledger) fails ledger.Refusal) {
-  var changed = copy @marks
-  make_change(edit changed)
-  saved_items = saved.save_items(@thread, changed)
-  library.change(it => it.items = saved_items)
+// The thread and its marks are read just once, so that a proof can follow them to `save_items`.
+fn change_marks(make_change: fn(edit Ledger, Thread) fails ledger.Refusal) {
+  mail = @thread
+  var changed = saved.restore(mail, @saved_items, is_intact: true)
+  make_change(edit changed, mail)
+  to_save = saved.save_items(mail, changed)
+  library.change(it => it.items = to_save)
 }
 
 pub fn mark(kind: Kind, selected: Passage) {
-  change_marks(it => _ = marking.mark(edit it, @thread, kind, selected))
+  change_marks((it, mail) => _ = marking.mark(edit it, mail, kind, selected))
 }
 
 pub fn dismiss(cue: Cue) {
@@ -44,12 +48,12 @@ pub fn dismiss(cue: Cue) {
   library.change(it => it.dismissed.push(anchor))
 }
 
-pub fn unmark(id: Int) { change_marks(it => it.unmark(id)) }
+pub fn unmark(id: Int) { change_marks((it, _) => it.unmark(id)) }
 
-pub fn set_terms(id: Int, terms: Terms) { change_marks(it => it.set_terms(id, terms)) }
+pub fn set_terms(id: Int, terms: Terms) { change_marks((it, _) => it.set_terms(id, terms)) }
 
 pub fn link(id: Int, selected: Passage, extent: Extent) {
-  change_marks(it => marking.link(edit it, @thread, id, selected, extent))
+  change_marks((it, mail) => marking.link(edit it, mail, id, selected, extent))
 }
 
-pub fn unlink(id: Int, answer: Passage) { change_marks(it => it.unlink(id, answer)) }
+pub fn unlink(id: Int, answer: Passage) { change_marks((it, _) => it.unlink(id, answer)) }

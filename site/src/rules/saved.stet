@@ -211,6 +211,22 @@ pub fn refresh(thread: Thread, items: [SavedItem]) -> List<SavedItem> {
 }
 
 // For the list of threads, which shouldn't have to read each one's mail.
-pub fn SavedThread.count_open(self) -> Int {
-  @items.count(item => item.answers.all(answer => answer.extent == :partly))
+pub fn SavedThread.count_open(self) -> Int { @items.count(item => item.is_open()) }
+
+fn SavedItem.is_open(self) -> Bool { @answers.all(answer => answer.extent == :partly) }
+
+// The list gives the count that the thread's own page and its note do.
+pub proof fn list_agrees_with_ledger(saved: SavedThread, thread: Thread, ledger: Ledger) {
+  require records_all(saved.items, ledger.in_order(), thread)
+  claim saved.count_open() == ledger.count_open()
+
+  items = ledger.in_order()
+  prove every i, item in items { saved.items[i].is_open() == item.is_open() }
+  prove every n in 0..=items.size {
+    saved.items[..n].count(it => it.is_open()) == items[..n].count(it => it.is_open())
+  }
+
+  prove saved.items[..items.size].count(it => it.is_open()) == saved.count_open()
+  prove items[..items.size].count(it => it.is_open()) == items.count(it => it.is_open())
+  prove items.count(it => it.is_open()) == ledger.count_open()
 }

@@ -1,11 +1,27 @@
 // A passage's numbers change when mail is added to the thread or corrected. So a mark is saved by
 // what it says, who said it and when, and is found again each time that the thread is read.
+import crc
 import ../mail/words { key_with_address }
 import ./message { Excerpt, Message, Word }
 import ./passage { Passage }
 import ./thread { Thread }
 
-pub data Anchor { keys: List<Text>, sender: Text, sent: Moment?, message: Size, start: Size }
+// `checksum` is of its whole message, and tells apart two that have the same sender and day. An
+// older version of the page saved none.
+pub data Anchor {
+  keys: List<Text>,
+  sender: Text,
+  sent: Moment?,
+  message: Size,
+  start: Size,
+  checksum: u32? = none,
+}
+
+fn checksum_of(message: Message) -> u32 {
+  var sum: u32 = 0
+  for word in message.words { sum = crc.crc32(sum, word.key) }
+  sum
+}
 
 // Whether the anchor has this passage's place, words, writer and time.
 pub spec fn Anchor.is_at(self, thread: Thread, passage: Passage) -> Bool {
@@ -13,6 +29,7 @@ pub spec fn Anchor.is_at(self, thread: Thread, passage: Passage) -> Bool {
     and (@message, @start, @keys.size) == (passage.message, passage.start, passage.size())
     and @sender == thread.messages[@message].sender
     and @sent == thread.messages[@message].sent
+    and @checksum == checksum_of(thread.messages[@message])
     and every i, key in @keys { thread.messages[@message].words[@start + i].key == key }
 }
 
@@ -27,6 +44,7 @@ pub fn anchor_at(thread: Thread, passage: Passage) -> Anchor {
     sent: message.sent,
     message: passage.message,
     start: passage.start,
+    checksum: checksum_of(message),
   }
 }
 
@@ -48,6 +66,7 @@ pub fn Anchor.find_in(self, thread: Thread, is_intact: Bool = false) -> Passage?
 fn Anchor.unmoved(self, thread: Thread) -> Passage? {
   message = try thread.messages.get(@message)
   if message.sender != @sender or message.sent != @sent { return none }
+  if @checksum != checksum_of(message) { return none }
 
   for i, key in @keys {
     if message.words.get(@start + i)?.key != key { return none }
@@ -70,11 +89,20 @@ fn Anchor.nearest(self, thread: Thread, is_intact: Bool) -> Passage? {
     }
   }
 
+  var checksums = Map<Size, u32>()
+  for Place { part, .. } in places {
+    if not checksums.has(part.message) {
+      checksums[part.message] = checksum_of(thread.messages[part.message])
+    }
+  }
+
   nearest = try places.min_by(place => {
     Place { passage, part } = place
     is_copy = passage.message != part.message
     drift = ((passage.start - part.start - @start).abs(), (part.message - @message).abs())
-    (@time_from(part, thread), thread.messages[part.message].sender != @sender, drift, is_copy)
+    differs =
+      (thread.messages[part.message].sender != @sender, checksums[part.message] != @checksum)
+    (@time_from(part, thread), differs, drift, is_copy)
   })
 
   nearest.passage

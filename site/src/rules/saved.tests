@@ -33,6 +33,17 @@ test "a name that wasn't chosen by hand follows the thread" {
   expect found.terms.owed_by == "Tom Becker" and not found.is_open()
 }
 
+test "a mark stays in its own message, though its writer said the same earlier that day" {
+  date = each("3 Feb 2027", "3 Feb 2027 09:00")
+  paste = ["It is paid.", "It is unlocked."]
+    .map(text => "From: Tom\nDate: {date}\nSubject: Help\n\nYes. {text}\n\n")
+    .join("")
+  marked = anchor_at(read_thread(paste), Passage { message: 1, start: 0, end: 1 })
+  emails = read_thread(paste + mail("Maya", "Tom", 1, "Is it paid? Is it locked?"))
+  expect marked.find_in(emails).map(it => emails.text(Passage { ..it, end: 4 }))
+    == "Yes. It is unlocked."
+}
+
 // The anchors below are those that the first version saved, when it misread these pastes.
 fn anchored(text: Str, sender: Str, sent: Str, message: Size, start: Size) -> Anchor {
   Anchor { keys: keys(text), sender, sent: time.parse("2027-02-{sent}:00Z"), message, start }

@@ -1,0 +1,127 @@
+// Makes up a thread whose emails repeat a few words, and changes its marks as the page does: each
+// change is saved, and what's shown is read back from that.
+import json
+import ../mail/tracing { read_thread }
+import ./saved { SavedItem, SavedThread, count_lost, restore, save_items }
+
+// Some have an empty key, or make up the same text as two others, or have a link.
+const scraps: [Str] = [
+  "Yes.", "Any news?", "*", "re-", "re-lock", "here<https://a.example/7>", "\n",
+]
+
+type Scrap = Int where 0 <= it < 7
+type Writer = maya | tom
+type Dating = timed | day_only | undated
+
+data Email { writer: Writer, said: List<Scrap>, quotes_last: Bool } where said.size <= 4
+
+type Word = Int where 0 <= it <= 8
+data Selection { message: u8, start: Word, size: Word }
+
+type Step =
+  | marks(Kind, Selection)
+  | links(u8, Selection, Extent)
+  | unlinks(u8, Selection)
+  | unmarks(u8)
+  | edits(u8, Terms)
+
+data Session { dating: Dating, emails: [Email; 4], steps: List<Step> }
+
+fn Session.paste(self) -> Text {
+  var paste = "", last = ""
+  for at, email in @emails {
+    date: Text = match @dating {
+      :timed => "3 Feb 2027 1{at}:00"
+      :day_only => "3 Feb 2027"
+      :undated => ""
+    }
+
+    said = "{email.said.map(scrap => scraps[scrap]).join(" ")} Ref {at}."
+    body = if email.quotes_last { "{said}\n> {last.replace("\n", "\n> ")}" } else { said }
+    paste.add("From: {email.writer.name}\nDate: {date}\nSubject: Help\n\n{body}\n\n")
+    last = body
+  }
+
+  paste
+}
+
+fn Selection.within(self, thread: Thread) -> Passage {
+  message = Int(@message) % thread.messages.size
+  size = thread.messages[message].words.size
+  start = @start % size
+  Passage { message, start, end: min(start + 1 + @size % 3, size) }
+}
+
+fn take_step(edit ledger: Ledger, thread: Thread, step: Step) {
+  ids = ledger.items.keys().sorted() + [0]
+  match step {
+    :marks(kind, words) => _ = mark(edit ledger, thread, kind, words.within(thread))
+    :links(item, words, extent) =>
+      link(edit ledger, thread, ids[Int(item) % ids.size], words.within(thread), extent)
+    :unlinks(item, words) => ledger.unlink(ids[Int(item) % ids.size], words.within(thread))
+    :unmarks(item) => ledger.unmark(ids[Int(item) % ids.size])
+    :edits(item, terms) => ledger.set_terms(ids[Int(item) % ids.size], terms)
+  }
+}
+
+fn Session.marks(self, thread: Thread) -> Ledger {
+  var ledger = Ledger()
+  for step in @steps {
+    take_step(edit ledger, thread, step) catch _ { continue }
+  }
+
+  ledger
+}
+
+test "the marks come back from the browser's storage as they were made" (session: Session) {
+  paste = session.paste()
+  thread = read_thread(paste)
+  ledger = session.marks(thread)
+  stored = SavedThread {
+    title: "Help",
+    paste,
+    created: Moment.epoch(),
+    items: save_items(thread, ledger),
+  }
+
+  loaded = json.decode<SavedThread>(json.encode(stored))
+  expect restore(read_thread(loaded.paste), loaded.items, is_intact: true) == ledger
+  expect loaded.count_open() == ledger.count_open()
+}
+
+fn without_checksums(take item: SavedItem) -> SavedItem {
+  item.anchor.checksum = none
+  for edit answer in item.answers { answer.anchor.checksum = none }
+  item
+}
+
+test "marks that an older version saved come back too" (session: Session) {
+  thread = read_thread(session.paste())
+  ledger = session.marks(thread)
+  items = save_items(thread, ledger).map(item => without_checksums(item))
+  expect restore(thread, items, is_intact: true) == ledger
+}
+
+fn moved(passage: Passage, count: Size) -> Passage {
+  Passage { ..passage, message: passage.message + count }
+}
+
+test "every mark and link stays on its own words when older mail is put in" (session: Session) {
+  before = read_thread(session.paste())
+  ledger = session.marks(before)
+  items = save_items(before, ledger)
+
+  count = each(1, 2)
+  older = List.filled_by(count, i => "From: Jo\nDate: {i + 1} Jan 2027 09:00\n\nYes. Hello.\n\n")
+  after = read_thread(older.join("") + session.paste())
+
+  expected = ledger.in_order().map(item => {
+    answers = item.answers.map(it => Answer { ..it, passage: moved(it.passage, count) })
+    (item.tag(), moved(item.passage, count), answers)
+  })
+
+  is_intact = each(true, false)
+  found = restore(after, items, is_intact).in_order()
+  expect found.map(item => (item.tag(), item.passage, item.answers)) == expected
+  expect count_lost(after, items, is_intact) == 0
+}

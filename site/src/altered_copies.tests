@@ -8,7 +8,7 @@ import ./mail/samples {
 import ./mail/words { keys }
 import ./rules/anchor { Anchor }
 import ./rules/item { Kind }
-import ./rules/saved { SavedItem, SavedThread }
+import ./rules/saved { SavedAnswer, SavedItem, SavedThread }
 import ./visits { mark, note_lines, open_start, open_thread, refund_note }
 
 with test_tabs
@@ -78,22 +78,39 @@ fn saved_as_mayas(id: Int, kind: Kind, text: Str, clock: Str, place: (Size, Size
   SavedItem { id, kind, anchor, owed_by: none, owed_to: none, due: none, remark: "", answers: [] }
 }
 
-test "a thread that was saved with the copy as another email opens with two debts" {
-  set_time_limit(2m)
-  thread = SavedThread {
-    title: "Transfer",
-    paste: in_either_order(typed_promise("10:12", linked_signature)),
-    created: Moment.epoch(),
-    items: [
-      saved_as_mayas(1, :question, question, "09:12", (0, 9)),
-      saved_as_mayas(2, :question, question, "10:12", (1, 9)),
-      saved_as_mayas(3, :promise, promise, "10:12", (1, 15)),
-    ],
-  }
-
+fn open_saved(paste: Text, items: List<SavedItem>) -> BrowserTab {
+  thread = SavedThread { title: "Transfer", paste, created: Moment.epoch(), items }
   tab = open_start()
   tab.store_file("threads/old", json.encode(thread).bytes)
   tab.visit("/?thread=old")
   wait(100ms)
+  tab
+}
+
+test "a thread that was saved with the copy as another email opens with two debts" {
+  set_time_limit(2m)
+  tab = open_saved(in_either_order(typed_promise("10:12", linked_signature)), [
+    saved_as_mayas(1, :question, question, "09:12", (0, 9)),
+    saved_as_mayas(2, :question, question, "10:12", (1, 9)),
+    saved_as_mayas(3, :promise, promise, "10:12", (1, 15)),
+  ])
+
+  expect tab.count(css(".owed .warning")) == 0
   expect note_lines(tab) == refund_note.map(line => line.replace("P2", "P3"))
+}
+
+test "saved marks and links that can't be placed any more aren't dropped without a word" {
+  set_time_limit(2m)
+
+  // The answer came after the question only while the copy was read as another email.
+  var asked = saved_as_mayas(1, :question, question, "09:12", (0, 9))
+  answer = saved_as_mayas(0, :question, "We were billed twice", "10:12", (1, 2)).anchor
+  asked.answers.push(SavedAnswer { anchor: answer, extent: :fully })
+  same_words = saved_as_mayas(2, :promise, question, "10:12", (1, 9))
+
+  tab = open_saved(signed_question + typed_promise("10:12", linked_signature), [asked, same_words])
+  expect tab.has_text(css(".owed .warning"), "2 saved marks or links couldn't be placed")
+  expect tab.texts(css(".debt .tag")) == ["Q1"]
+  mark(tab, 1, promise, "Promise")
+  expect tab.count(css(".owed .warning")) == 0
 }

@@ -2,7 +2,7 @@
 // change is saved, and what's shown is read back from that.
 import json
 import ../mail/tracing { read_thread }
-import ./saved { SavedItem, SavedThread, count_lost, restore, save_items }
+import ./saved { SavedItem, SavedThread, count_left_out, count_lost, restore, save_items }
 
 // Some have an empty key, or make up the same text as two others, or have a link.
 const scraps: [Str] = [
@@ -86,6 +86,7 @@ test "the marks come back from the browser's storage as they were made" (session
 
   loaded = json.decode<SavedThread>(json.encode(stored))
   expect restore(read_thread(loaded.paste), loaded.items, is_intact: true) == ledger
+  expect count_left_out(thread, loaded.items, ledger) == 0
   expect loaded.count_open() == ledger.count_open()
 }
 

@@ -97,12 +97,47 @@ pub fn restore(thread: Thread, items: [SavedItem], is_intact: Bool = false) -> L
       if is_saved_as(saved, items, thread) { has_just(ledger, saved.in_order()[..at]) }
     }
 
-    terms = item.terms(usual_terms(thread, item.kind, passage.message))
-    ledger.mark(item.id, item.kind, passage, terms) catch _ { continue }
-    restore_links(edit ledger, thread, item, is_intact)
+    prove every saved: Ledger {
+      if is_saved_as(saved, items, thread) {
+        wanted = saved.in_order()[at]
+        item.records(wanted, thread)
+          and passage == wanted.passage
+          and has_room_for(ledger, wanted, thread)
+      }
+    }
+
+    restore_item(edit ledger, thread, passage, item, is_intact)
   }
 
   ledger
+}
+
+spec fn has_room_for(ledger: Ledger, item: Item, thread: Thread) -> Bool {
+  not ledger.items.has(item.id)
+    and can_answer(item.answers, item.passage, thread)
+    and every _, other in ledger.items { not other.passage.overlaps(item.passage) }
+}
+
+fn restore_item(
+  edit ledger: Ledger,
+  thread: Thread,
+  passage: Passage,
+  item: SavedItem,
+  is_intact: Bool,
+) {
+  proved require is_on_originals(ledger, thread) and thread.is_original(passage)
+  claim is_on_originals(ledger, thread) and ledger.differs_only_at(old ledger, item.id)
+  claim every wanted: Item {
+    if item.records(wanted, thread)
+        and passage == wanted.passage
+        and has_room_for(old ledger, wanted, thread) {
+      ledger.items.get(item.id) == wanted
+    }
+  }
+
+  terms = item.terms(usual_terms(thread, item.kind, passage.message))
+  ledger.mark(item.id, item.kind, passage, terms) catch _ { return }
+  restore_links(edit ledger, thread, item, is_intact)
 }
 
 spec fn is_saved_as(ledger: Ledger, items: [SavedItem], thread: Thread) -> Bool {
@@ -124,19 +159,21 @@ fn SavedItem.terms(self, usual: Terms) -> Terms {
   }
 }
 
-// Whether these could all be linked to the item, each as it is.
-spec fn can_answer(answers: [Answer], item: Item, thread: Thread) -> Bool {
-  item.answers.is_empty() and are_apart(answers) and every answer in answers {
-    thread.is_original(answer.passage) and answer.passage.follows(item.passage)
+// Whether these could all be linked to an item on these words, each as it is.
+spec fn can_answer(answers: [Answer], asked: Passage, thread: Thread) -> Bool {
+  are_apart(answers) and every answer in answers {
+    thread.is_original(answer.passage) and answer.passage.follows(asked)
   }
 }
 
 fn restore_links(edit ledger: Ledger, thread: Thread, item: SavedItem, is_intact: Bool) {
-  proved require is_on_originals(ledger, thread) and ledger.items.has(item.id)
+  proved require is_on_originals(ledger, thread)
+  proved require ledger.items.get(item.id) is some(marked) and marked.answers.is_empty()
   spec before = (old ledger).items[item.id]
   claim is_on_originals(ledger, thread) and ledger.differs_only_at(old ledger, item.id)
   claim every answers: List<Answer> {
-    if records_answers(item.answers, answers, thread) and can_answer(answers, before, thread) {
+    if records_answers(item.answers, answers, thread)
+        and can_answer(answers, before.passage, thread) {
       ledger.items.get(item.id) == Item { ..before, answers }
     }
   }
@@ -146,7 +183,8 @@ fn restore_links(edit ledger: Ledger, thread: Thread, item: SavedItem, is_intact
     invariant ledger.items.get(item.id) is some(now)
       and now == Item { ..before, answers: now.answers }
     invariant every answers: List<Answer> {
-      if records_answers(item.answers, answers, thread) and can_answer(answers, before, thread) {
+      if records_answers(item.answers, answers, thread)
+          and can_answer(answers, before.passage, thread) {
         ledger.items[item.id].answers == answers[..at]
       }
     }
@@ -191,6 +229,9 @@ fn locate(thread: Thread, items: [SavedItem], is_intact: Bool) -> List<(Passage,
 
 // Where the two disagree, this one wins. Its answers go last, since a link replaces an earlier one.
 fn SavedItem.absorb(edit self, twin: SavedItem) {
+  claim (@id, @kind, @anchor) == old (@id, @kind, @anchor)
+  claim @answers == twin.answers + old @answers
+
   if @owed_by is none { @owed_by = twin.owed_by }
   if @owed_to is none { @owed_to = twin.owed_to }
   if @due is none { @due = twin.due }
@@ -202,6 +243,24 @@ fn SavedItem.absorb(edit self, twin: SavedItem) {
 pub fn count_lost(thread: Thread, items: [SavedItem], is_intact: Bool = false) -> Int {
   kept = restore(thread, items, is_intact).in_order()
   items.sum(item => 1 + item.answers.size) - kept.sum(item => 1 + item.answers.size)
+}
+
+// How many saved marks and links aren't among those that are shown. An older version of the page
+// may have read their paste in a way that allowed them. Two that have become one are both still
+// there.
+pub fn count_left_out(thread: Thread, items: [SavedItem], shown: Ledger) -> Int {
+  items.sum(saved => {
+    item = saved.shown_as(thread, shown) else return 1 + saved.answers.size
+    saved.answers.count(answer => {
+      found = answer.anchor.find_in(thread, is_intact: true) else return true
+      item.answer_at(found) is none
+    })
+  })
+}
+
+fn SavedItem.shown_as(self, thread: Thread, shown: Ledger) -> Item? {
+  found = try @anchor.find_in(thread, is_intact: true)
+  shown.items.values().first_where(item => item.kind == @kind and item.passage.overlaps(found))
 }
 
 // The marks as they'd be saved today. An older version of the page may have read their paste

@@ -15,6 +15,7 @@ pub live paste: Text = library.open?.paste else ""
 pub live thread = read_thread(@paste)
 live saved_items: List<SavedItem> = library.open?.items else []
 pub live marks = saved.restore(@thread, @saved_items, is_intact: true)
+pub live left_out_count = saved.count_left_out(@thread, @saved_items, @marks)
 pub live items = @marks.in_order()
 pub live highlighted = highlights.highlights(@marks)
 

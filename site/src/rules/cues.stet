@@ -11,8 +11,8 @@ pub data Cue { passage: Passage, kind: Kind }
 
 pub fn find_cues(thread: Thread) -> List<Cue> {
   var cues = List<Cue>()
-  for number, message in thread.messages {
-    for section in layout.sections(message, number) {
+  for number in 0..thread.messages.size {
+    for section in layout.sections(thread, number) {
       for sentence in section.sentences() {
         words = thread.words(sentence.passage)
         if words[0].origin is none and likely_kind(words) is some(kind) {

@@ -1,8 +1,9 @@
 // Arranges a message for reading: lines are joined into paragraphs, and cut into sentences.
 import ../mail/words { ends_sentence }
 import ./folding { folds, is_new }
-import ./message { Message, Row }
+import ./message { Message, Row, has_a_row }
 import ./passage { Passage }
+import ./thread { Thread }
 
 pub data Sentence { passage: Passage, starts_line: Bool }
 
@@ -11,15 +12,70 @@ pub data Paragraph { depth: Size, is_new: Bool, heading: Text?, sentences: List<
 
 pub data Section { is_folded: Bool, line_count: Int = 0, paragraphs: List<Paragraph> = [] }
 
-// `number` is the message's position in its thread.
-pub fn sections(message: Message, number: Size) -> List<Section> {
+spec fn Section.has(self, word: Int) -> Bool {
+  any paragraph in @paragraphs { has_word(paragraph.sentences, word) }
+}
+
+spec fn has_word(sentences: [Sentence], word: Int) -> Bool {
+  any sentence in sentences { sentence.passage.start <= word < sentence.passage.end }
+}
+
+spec fn Section.has_heading(self, text: Text) -> Bool {
+  any paragraph in @paragraphs { paragraph.heading == text }
+}
+
+// Whether the row's words and heading are in a section that's folded, or in one that isn't.
+spec fn is_placed(row: Row, all: [Section], is_folded: Bool) -> Bool {
+  any section in all {
+    section.is_folded == is_folded
+      and (if row.heading is some(text) { section.has_heading(text) })
+      and every word in row.start..row.end { section.has(word) }
+  }
+}
+
+// Whether the section's last sentence, if it has one, ends here.
+spec fn Section.stops_at(self, end: Int) -> Bool {
+  paragraph = @paragraphs.last() else return true
+  sentence = paragraph.sentences.last() else return true
+  sentence.passage.end == end
+}
+
+pub fn sections(thread: Thread, number: Size) -> List<Section> {
+  require number < thread.messages.size
+
+  // Each line that isn't blank is laid out, and is folded or not as `folds` chose.
+  spec email = thread.messages[number]
+  spec chosen = folds(email)
+  claim every at, row in email.rows { row.is_blank() or is_placed(row, result, chosen[at]) }
+
+  // So every word that was first written here can be read without opening a fold.
+  claim every at, word in email.words {
+    if word.origin is none {
+      any section in result { not section.is_folded and section.has(at) }
+    }
+  }
+
+  message = thread.messages[number]
   var all = List<Section>()
   for at, is_folded in folds(message) {
-    row = message.rows[at]
-    if not row.has_words() and row.heading is none { continue }
+    invariant every done, row in message.rows[..at] {
+      row.is_blank() or is_placed(row, all, chosen[done])
+    }
+
+    invariant if all.last() is some(last) { at > 0 and last.stops_at(message.rows[at - 1].end) }
+
+    if message.rows[at].is_blank() { continue }
 
     if all.last()?.is_folded != is_folded { all.push(Section { is_folded }) }
     all[all.size - 1].add_row(message, number, at)
+  }
+
+  prove every at, word in message.words {
+    if word.origin is none {
+      any i, row in message.rows { row.start <= at < row.end and not chosen[i] }
+    }
+  } by {
+    has_a_row(message.rows, message.words.size, at)
   }
 
   all
@@ -28,6 +84,17 @@ pub fn sections(message: Message, number: Size) -> List<Section> {
 pub fn Section.sentences(self) -> List<Sentence> { @paragraphs.flat_map(it => it.sentences) }
 
 fn Section.add_row(edit self, message: Message, number: Size, at: Size) {
+  proved require at < message.rows.size and @stops_at(message.rows[at].start)
+  spec added = message.rows[at]
+  claim @is_folded == old @is_folded and @stops_at(added.end)
+  claim every word: Size {
+    @has(word) == ((old self).has(word) or added.start <= word < added.end)
+  }
+
+  claim every text: Text {
+    @has_heading(text) == ((old self).has_heading(text) or added.heading == text)
+  }
+
   row = message.rows[at]
   continues = not @paragraphs.is_empty() and are_one_paragraph(message, message.rows[at - 1], row)
   if not continues {
@@ -40,8 +107,28 @@ fn Section.add_row(edit self, message: Message, number: Size, at: Size) {
 
   if row.has_words() { @line_count += 1 }
   starts_line = continues and not was_wrapped(message, message.rows[at - 1], row)
-  edit sentences = @paragraphs[@paragraphs.size - 1].sentences
+  add_words(edit @paragraphs[@paragraphs.size - 1].sentences, message, number, row, starts_line)
+}
+
+fn add_words(
+  edit sentences: List<Sentence>,
+  message: Message,
+  number: Size,
+  row: Row,
+  starts_line: Bool,
+) {
+  proved require if sentences.last() is some(last) { last.passage.end == row.start }
+  claim if sentences.last() is some(last) { last.passage.end == row.end }
+  claim every word: Size {
+    has_word(sentences, word) == (has_word(old sentences, word) or row.start <= word < row.end)
+  }
+
   for word in row.start..row.end {
+    invariant if sentences.last() is some(last) { last.passage.end == word }
+    invariant every it: Size {
+      has_word(sentences, it) == (has_word(old sentences, it) or row.start <= it < word)
+    }
+
     is_break = word == row.start and starts_line
     if sentences.is_empty() or is_break or starts_sentence(message, word) {
       passage = Passage { message: number, start: word, end: word + 1 }

@@ -2,7 +2,7 @@ import ../mail/tracing { read_thread }
 
 fn sentences_of(text: Str) -> List<Text> {
   thread = read_thread(text)
-  sections(thread.messages[0], 0).flat_map(it => it.sentences()).map(it => thread.text(it.passage))
+  sections(thread, 0).flat_map(it => it.sentences()).map(it => thread.text(it.passage))
 }
 
 expect sentences_of("Hi Tom,\nIs it still\nlocked? Tell me.")
@@ -21,7 +21,7 @@ test "whatever is pasted, every word is laid out once and in order" (picks: List
   thread = read_thread(picks.map(pick => scraps[Int(pick) % scraps.size]).join("") + tail)
   for number, email in thread.messages {
     var next = 0
-    for sentence in sections(email, number).flat_map(it => it.sentences()) {
+    for sentence in sections(thread, number).flat_map(it => it.sentences()) {
       expect sentence.passage.start == next
       next = sentence.passage.end
     }

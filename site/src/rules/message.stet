@@ -8,7 +8,8 @@ pub data Word { text: Text, key: Text, follows_space: Bool, origin: Spot? = none
 
 // A line, which has the words from `start` up to `end`. A line such as "Maya wrote:" has none, and
 // keeps its text in `heading`.
-pub data Row { depth: Size, start: Size, end: Size, heading: Text? = none } where start <= end
+pub data Row { depth: Size, start: Size, end: Size, heading: Text? = none }
+  where start <= end and (heading is none or start == end)
 
 // The words from `start` up to `end` stand under a heading for an earlier message. `sent` is the
 // time that the heading gives.
@@ -27,9 +28,25 @@ pub data Message {
   excerpts: List<Excerpt> = [],
 }
 
+// Whether each of so many words is in just one row, and in order.
+pub spec fn share_out(rows: [Row], word_count: Int) -> Bool {
+  (rows.last()?.end else 0) == word_count and every at, row in rows {
+    row.end <= word_count and row.start == if at == 0 { 0 } else { rows[at - 1].end }
+  }
+}
+
+pub proof fn has_a_row(rows: [Row], word_count: Int, word: Int) {
+  require share_out(rows, word_count) and 0 <= word < word_count
+  claim any row in rows { row.start <= word < row.end }
+
+  if rows.find_where(row => word < row.end) is some(at) { prove rows[at].start <= word }
+}
+
 pub fn Message.date(self) -> Date? { @sent.map(time.date) }
 
 pub fn Row.has_words(self) -> Bool { @start < @end }
+
+pub fn Row.is_blank(self) -> Bool { not @has_words() and @heading is none }
 
 pub fn spell(words: [Word]) -> Text {
   var text = ""

@@ -1,11 +1,12 @@
 // The messages of a thread, oldest first, with each quoted word traced to its original.
-import ./message { Message, Word, spell }
+import ./message { Message, Word, share_out, spell }
 import ./passage { Passage, Spot }
 
 pub type Thread { pub readonly messages: List<Message> }
   claim every at, message in @messages {
     every word in message.words { is_well_traced(@messages, at, word) }
   }
+  claim every message in @messages { share_out(message.rows, message.words.size) }
 
 // A copy points to the same word in an earlier message, and never to another copy.
 spec fn is_well_traced(messages: [Message], at: Int, word: Word) -> Bool {
@@ -21,6 +22,8 @@ pub fn Thread.new() -> Thread { Thread { messages: [] } }
 // Adds the newest message. Its words' origins are only proposals: one that names a copy is followed
 // to the original, and one that names some other word is dropped.
 pub fn Thread.add(edit self, take message: Message) {
+  proved require share_out(message.rows, message.words.size)
+
   words = message.words.map(word => Word { ..word, origin: @confirmed_origin(word) })
   @messages.push(Message { ..message, words })
 }

@@ -1,9 +1,11 @@
+import ./message { Row }
+
 // Each word is given with the place that it's said to be copied from.
 fn message_of(words: [(Str, Spot?)]) -> Message {
   Message {
     sender: "Maya",
     words: words.map(((text, origin)) => Word { text, key: text, follows_space: true, origin }),
-    rows: [],
+    rows: [Row { depth: 0, start: 0, end: words.size }],
   }
 }
 

@@ -38,7 +38,7 @@ fn sent_text(sent: Moment) -> Text {
 }
 
 view Email(number: Size, message: Message) {
-  live sections = layout.sections(message, number)
+  live sections = layout.sections(desk.thread, number)
 
   <article id="message-{number}" aria-label="Message {number + 1}">
     <header>

@@ -4,6 +4,7 @@ import ../rules/wording { bare_subject }
 import ./dates { Stamp }
 import ./lines { Line }
 import ./people { Mailbox }
+import ./words { ends_sentence }
 
 pub type Style =
   | plain        // From, Date and so on, as on a message that stands by itself.
@@ -27,14 +28,20 @@ pub fn Envelope.subject_replied_to(self) -> Text? {
 // It takes up the lines from `start` up to, but not including, `end`.
 pub data Heading { start: Size, end: Size, depth: Size, style: Style, envelope: Envelope }
 
-pub fn find_headings(lines: [Line]) -> List<Heading> {
+pub fn find_headings(paste: [Line]) -> List<Heading> {
   // If the paste opens with bare headers, as one that was typed up by hand may, so can the rest.
-  top = lines.find_where(line => not line.is_blank()) else return []
-  allows_bare = headers(lines, top, true) is not none and headers(lines, top, false) is none
+  top = paste.find_where(line => not line.is_blank()) else return []
+  scan(paste, headers(paste, top, true) is not none and headers(paste, top, false) is none)
+}
 
-  var found = List<Heading>(), at = top
+// A letter's opening lines are its writer's own, so bare headers count only where the paste had
+// them.
+pub fn find_in_letter(lines: [Line]) -> List<Heading> { scan(lines, false) }
+
+fn scan(lines: [Line], allows_bare: Bool) -> List<Heading> {
+  var found = List<Heading>(), at = 0
   while at < lines.size {
-    if heading_at(lines, at, allows_bare) is some(heading) {
+    if heading_at(lines, at, allows_bare or lines[at].letter is not none) is some(heading) {
       at = heading.end
       found.push(heading)
     } else {
@@ -133,8 +140,18 @@ fn headers(lines: [Line], start: Size, allows_bare: Bool) -> Heading? {
   is_bare = not (has_address or date.has(':') or fields.has("subject"))
   if fields.size < 2 or (is_bare and not allows_bare) { return none }
 
+  // So may a reply between quoted lines, with addresses, or it may give one person and a time.
+  is_slight = end == start + 1 or not ["date", "sent", "subject"].any(name => fields.has(name))
+  if is_slight and not allows_bare and is_inside_quotation(lines, start, end) { return none }
+
   style = if fields.has("sent") { Style.outlook } else { :plain }
   Heading { start, end, depth: lines[start].depth, style, envelope }
+}
+
+fn is_inside_quotation(lines: [Line], start: Size, end: Size) -> Bool {
+  above = lines[..start].last_where(line => not line.is_blank()) else return false
+  below = lines[end..].first_where(line => not line.is_blank()) else return false
+  min(above.depth, below.depth) > lines[start].depth
 }
 
 const most_attribution_lines = 3
@@ -160,7 +177,24 @@ fn attribution(lines: [Line], start: Size) -> Heading? {
 fn attributed(text: Str) -> Envelope? {
   (sent, who) = try dates.split_stamp(text)
   if not text.has(':') and not text.has('@') { return none }
-  Envelope { sender: people.read_mailbox(who), sent }
+
+  sender = people.read_mailbox(who)
+  if reads_as_prose(sender) { none } else { Envelope { sender, sent } }
+}
+
+const sentence_openers: [Str] = ["the", "our", "your", "their", "my", "we", "they", "it"]
+const sentence_words: [Str] = ["we", "they", "it", "is", "was", "were", "has", "have"]
+
+// Someone may type a sentence that begins with a date too. Then what follows the date is no name.
+fn reads_as_prose(sender: Mailbox) -> Bool {
+  all = sender.name.words().list()
+  if all.size < 2 { return false }
+  if sender.address.is_empty() and sentence_openers.has(all[0]) { return true }
+  if all[1..].any(word => sentence_words.has(word)) { return true }
+
+  // A name may have a full stop, as in "M. Okafor" or "Hostwell Inc. Support".
+  stop = all[..all.size - 1].find_last_where(word => word.size > 2 and ends_sentence(word)) else 0
+  all[..stop].any(word => word[0] is 'a'..='z')
 }
 
 // "Maya wrote:" and "On Monday, Maya wrote:" count only with a proper name, right above a

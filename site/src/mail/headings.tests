@@ -20,6 +20,31 @@ test "finds each kind of heading, and takes no line of the text after it" {
   expect summary(text) == [expected]
 }
 
+test "an unusual name isn't taken for a sentence" {
+  name = each(
+    "M. Okafor",
+    "maya j. okafor",
+    "Maya van der Berg",
+    "Hostwell Inc. Support",
+    "hostwell support",
+    "you",
+    "it support <it@a.example>",
+    "the Hostwell team <help@a.example>",
+  )
+
+  expect summary("On 4 Feb 2027, at 15:12, {name} wrote:\n> Hi")
+    == ["0..1 attribution {name.cut_text(" <").0}"]
+}
+
+test "an email that opens with a quotation is found below one that ends with one" {
+  heading = each(
+    "From: Tom <t@b>\nDate: 4 Feb 2027",
+    "From: Tom\nSubject:",
+    "Tom <t@b> 4 Feb 2027 15:12\nTo: m@a",
+  )
+  expect summary("Hello\n> Hi\n\n{heading}\n\n> Is it paid?\nYes.") == ["3..5 plain Tom"]
+}
+
 test "ordinary text that resembles a heading isn't one" {
   text = each(
     "The transfer is:\n\nFrom: OldHost\nTo: NewHost\nDate: 4 Feb 2027",

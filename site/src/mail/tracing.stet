@@ -13,7 +13,7 @@ pub fn read_thread(paste: Str) -> Thread {
   all = letters.separate(paste)
   var thread = Thread(), sources = List<Source>(), replies = List<Reply>()
   for at, letter in all {
-    found = headings.find_headings(letter.lines)
+    found = headings.find_in_letter(letter.lines)
     var message = untraced(letter, found), typed = List<Reply>()
     message.excerpts = excerpts(message, found, letter.lines).filter(it => it.message < at)
     for quotation in quotations(message.rows, found, letter.lines, all[..at]) {

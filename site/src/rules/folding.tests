@@ -36,3 +36,29 @@ test "a reply among quoted lines is shown, with the line that it answers" {
 test "a quotation that has been altered is shown" {
   expect shown(quoted(body.replace("ever", "never"))).has("Was the fee never paid?")
 }
+
+test "a reply that looks like a heading is shown, and starts no message" {
+  typed = each(
+    "On 2 Feb 2027 at 10:00 the registry wrote:\nIt is unlocked.",
+    "On 2 Feb 2027 at 10:00 we unlocked it. Billing wrote:\nIt is paid.",
+    "From: maya@old.example\nTo: maya@new.example",
+    "Jo Smith <jo@a.example> 2 Feb 2027 10:00",
+  )
+
+  gap = each("\n", "\n\n")
+  reply = quoted(body).replace("locked?\n", "locked?{gap}{typed}{gap}")
+  expect shown(reply) == ["Is the domain still locked?"] + typed.lines().map(line => "{line}")
+  expect read_thread(mail("Maya", "Tom", 1, body) + mail("Tom", "Maya", 3, reply)).messages.size
+    == 2
+}
+
+test "a reply that begins with a date isn't taken for the start of the heading below it" {
+  typed = "On 2 Feb 2027 at 10:00 {each("we unlocked it.", "Jo unlocked it", "support told Jo.")}"
+  expect shown(
+    "{typed}\nMaya{each("", " <Maya@a.example>")} wrote:\n> {body.replace("\n", "\n> ")}"
+  ) == [typed]
+}
+
+test "a reply that opens with a From and a To isn't folded as a header" {
+  expect shown("From: OldHost\nTo: NewHost\n\n{quoted(body)}") == ["From: OldHost", "To: NewHost"]
+}

@@ -28,7 +28,33 @@ pub fn Envelope.subject_replied_to(self) -> Text? {
 // It takes up the lines from `start` up to, but not including, `end`.
 pub data Heading { start: Size, end: Size, depth: Size, style: Style, envelope: Envelope }
 
+// Whether the heading is a few lines from "On" to "wrote:", or one that ends so, or else has
+// nothing but headers below any rule. So it doesn't run on into the text beside it.
+pub spec fn Heading.has_form(self, lines: [Line]) -> Bool {
+  if not (@start < @end <= lines.size) { return false }
+
+  own = lines[@start..@end]
+  if @style != :attribution {
+    return every line in own { is_header_line(line.text) }
+  }
+
+  own[own.size - 1].text.ends_with("wrote:")
+    and (own.size == 1 or (own.size <= 3 and own[0].text.starts_with("On ")))
+}
+
+spec fn is_header_line(text: Text) -> Bool {
+  title = text.trim_chars(rule_marks).lower_ascii()
+  field(text) is not none
+    or not byline_fields(text).is_empty()
+    or ends_with_address(text)
+    or title == ""
+    or forward_titles.has(title)
+    or text == outlook_rule
+}
+
 pub fn find_headings(paste: [Line]) -> List<Heading> {
+  claim every heading in result { heading.has_form(paste) }
+
   // If the paste opens with bare headers, as one that was typed up by hand may, so can the rest.
   top = paste.find_where(line => not line.is_blank()) else return []
   scan(paste, headers(paste, top, true) is not none and headers(paste, top, false) is none)
@@ -36,7 +62,11 @@ pub fn find_headings(paste: [Line]) -> List<Heading> {
 
 // A letter's opening lines are its writer's own, so bare headers count only where the paste had
 // them.
-pub fn find_in_letter(lines: [Line]) -> List<Heading> { scan(lines, false) }
+pub fn find_in_letter(lines: [Line]) -> List<Heading> {
+  claim every heading in result { heading.has_form(lines) }
+
+  scan(lines, false)
+}
 
 fn scan(lines: [Line], allows_bare: Bool) -> List<Heading> {
   var found = List<Heading>(), at = 0
@@ -53,6 +83,8 @@ fn scan(lines: [Line], allows_bare: Bool) -> List<Heading> {
 }
 
 fn heading_at(lines: [Line], start: Size, allows_bare: Bool) -> Heading? {
+  claim if result is some(heading) { heading.has_form(lines) }
+
   divided_headers(lines, start, allows_bare)
     else headers(lines, start, allows_bare)
     else attribution(lines, start)
@@ -101,6 +133,9 @@ fn byline_fields(text: Str) -> Map<Text, Text> {
 
 // Returns the fields that begin at `start`, and where they end.
 fn read_fields(lines: [Line], start: Size) -> (Map<Text, Text>, Size) {
+  claim start <= result.1 <= lines.size and (result.0.is_empty() or start < result.1)
+  claim every at in start..result.1 { is_header_line(lines[at].text) }
+
   var fields = byline_fields(lines[start].text), latest = ""
   var end = if fields.is_empty() { start } else { start + 1 }
   while lines.get(end) is some(line) and line.depth == lines[start].depth {

@@ -32,6 +32,18 @@ pub fn read_thread(paste: Str) -> Thread {
 }
 
 fn untraced(letter: Letter, found: [Heading]) -> Message {
+  // No line is lost: each has all its words, or is part of a heading and keeps its text.
+  claim result.rows.size == letter.lines.size
+  claim every at, line in letter.lines {
+    row = result.rows[at]
+    row.depth == line.depth
+      and if any heading in found { heading.start <= at < heading.end } {
+        row.heading == line.text
+      } else {
+        row.heading is none and row.end - row.start == tokens(line.text).size
+      }
+  }
+
   var words = List<Word>(), rows = List<Row>()
   for at, line in letter.lines {
     start = words.size

@@ -62,3 +62,11 @@ test "a reply that begins with a date isn't taken for the start of the heading b
 test "a reply that opens with a From and a To isn't folded as a header" {
   expect shown("From: OldHost\nTo: NewHost\n\n{quoted(body)}") == ["From: OldHost", "To: NewHost"]
 }
+
+test "an unquoted line that's taken for a heading is shown, unless a quotation follows it" {
+  (below, is_folded) = each(("\n> Hi Tom,", true), ("\nIt is paid.\n> Hi Tom,", false), ("", false))
+  reply = "> Was the fee ever paid?\n{wrote("Maya", 1)}{below}"
+  message = read_thread(mail("Maya", "Tom", 1, body) + mail("Tom", "Maya", 3, reply)).messages[1]
+  expect message.rows.find_where(row => row.heading is not none).map(at => folds(message)[at])
+    == is_folded
+}

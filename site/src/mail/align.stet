@@ -2,6 +2,7 @@
 // typed by the quoter. The matches have to keep their order, so a "Yes" that's typed into a
 // quotation isn't mistaken for a "Yes" somewhere else in the thread.
 import ../rules/message { Message, Row, Word }
+import ./prose { Span, is_cut_mark }
 import ./words { ends_question, ends_sentence }
 
 // Quoted lines with no heading or unquoted line among them.
@@ -14,18 +15,22 @@ pub data Quotation {
   // The message that it was found to be a copy of, if it's the first under its heading.
   original: Size? = none,
   row_below: Row? = none,
+  // The words that follow a blank line.
+  paragraph_starts: List<Size> = [],
 }
 
 pub fn Quotation.size(self) -> Int { @rows[@rows.size - 1].end - @rows[0].start }
 
 // An earlier message's words, with the positions at which each key appears. `is_typed` says which
-// of them its writer typed into a quotation, and `opens_line` which are first on their lines. Its
-// first quotation comes after `top_size` of them.
+// of them its writer typed into a quotation, `opens_line` which are first on their lines, and
+// `follows_break` which of those weren't just wrapped there. Its first quotation comes after
+// `top_size` of them.
 pub type Source {
   words: List<Word>,
   positions: Map<Text, List<Size>>,
   is_typed: List<Bool>,
   opens_line: List<Bool>,
+  follows_break: List<Bool>,
   top_size: Size,
 }
 
@@ -41,7 +46,42 @@ pub fn Source.new(message: Message) -> Source {
 
   top_size = message.rows.first_where(row => row.depth > 0 or row.heading is not none)?.start
     else message.words.size
-  Source { words: message.words, positions, is_typed, opens_line, top_size }
+  follows_break = typed_breaks(message)
+  Source { words: message.words, positions, is_typed, opens_line, follows_break, top_size }
+}
+
+// Says for each word whether it opens a paragraph, or a line such as the one below a greeting.
+fn typed_breaks(message: Message) -> List<Bool> {
+  var breaks = List.filled(message.words.size, false)
+  for paragraph in message.rows.chunks_by(row => (row.depth, row.has_words())) {
+    if not paragraph[0].has_words() { continue }
+
+    breaks[paragraph[0].start] = true
+    widths = paragraph.map(row => message.words[row.start..row.end].sum(it => it.text.size + 1))
+    widest = widths.max() else 0
+    for above, row in paragraph[1..] {
+      before = message.words[row.start - 1].text
+      next = message.words[row.start].text
+      had_room = widths[above] + next.size < widest and not before.bytes.all(it => it is 'a'..='z')
+      breaks[row.start] = next[0] is not 'a'..='z' and (had_room or before.ends_with(","))
+    }
+  }
+
+  breaks
+}
+
+fn Source.starts_sentence(self, at: Size) -> Bool {
+  at == @words.size
+    or @follows_break[at]
+    or @is_typed[at] != @is_typed[at - 1]
+    or ends_sentence(@words[at - 1].key)
+}
+
+fn Source.sentence_at(self, word: Size) -> Span {
+  var start = word, end = word + 1
+  while not @starts_sentence(start) { start -= 1 }
+  while not @starts_sentence(end) { end += 1 }
+  Span { start, end }
 }
 
 // Whether the run is all from a typed reply, and begins or ends in the middle of a sentence.
@@ -68,6 +108,18 @@ pub fn Source.is_telling(self, run: Run) -> Bool {
   shared = @words[run.from..run.from + run.size]
   shared.any(word => ends_question(word.key))
     or (run.from < @top_size and shared[1..].any(word => ends_sentence(word.key)))
+}
+
+// Whether the run has the whole of a question that's too long to be chance.
+pub fn Source.has_question(self, run: Run) -> Bool {
+  for at in run.from..run.from + run.size {
+    if not ends_question(@words[at].key) { continue }
+
+    question = @sentence_at(at)
+    if question.start >= run.from and question.size() >= convincing_size { return true }
+  }
+
+  false
 }
 
 // Whether the run is just a few words from a longer line.
@@ -113,13 +165,45 @@ pub fn align(words: [Word], quotation: Quotation, source: Source, is_original: B
     }
 
     longest = at_top else longest_run(words, quotation, source, gap) else continue
-    run = trimmed(longest, words, quotation.rows)
+    run = trimmed(longest, words, quotation.rows, source)
     gaps.push(Gap { ..gap, end: run.at, source_end: run.from })
     gaps.push(Gap { ..gap, start: run.at + run.size, source_start: run.from + run.size })
     runs.push(run)
   }
 
-  runs.filter(run => not (source.is_scrap(run) and is_in_reply(run, runs, words, quotation)))
+  runs.filter(run => {
+    not (source.is_scrap(run) and is_in_reply(run, runs, words, quotation))
+      and not (source.is_remnant(run, runs) and is_among_new_words(run, runs, words, quotation))
+  })
+}
+
+// Whether the run is from a sentence that has lost words. A question doesn't count if it has kept
+// most of them and one of its ends, since it mustn't be asked twice for a word that was put right.
+fn Source.is_remnant(self, run: Run, runs: [Run]) -> Bool {
+  sentence = @sentence_at(run.from)
+  kept = runs.filter(it => it.from < sentence.end and sentence.start < it.from + it.size)
+  size = kept.sum(it => it.size)
+  if size >= sentence.size() { return false }
+
+  has_an_end = kept.any(it => it.from == sentence.start or it.from + it.size == sentence.end)
+  not (ends_question(@words[sentence.end - 1].key) and has_an_end and 2 * size > sentence.size())
+}
+
+// Whether the run's sentence in the quotation has words that aren't the source's. A remnant there
+// is part of a reply that's worded like what was cut, however its lines break.
+fn is_among_new_words(run: Run, runs: [Run], words: [Word], quotation: Quotation) -> Bool {
+  first = quotation.rows[0].start
+  var start = run.at, end = run.end()
+  while start > first and not quotation.breaks_at(start, words) { start -= 1 }
+  while end < first + quotation.size() and not quotation.breaks_at(end, words) { end += 1 }
+  runs.sum(it => max(0, min(end, it.end()) - max(start, it.at))) < end - start
+}
+
+// Whether a sentence or a paragraph ends before this word, or a mark such as "[...]" stands there.
+fn Quotation.breaks_at(self, at: Size, words: [Word]) -> Bool {
+  ends_sentence(words[at - 1].key)
+    or @paragraph_starts.has(at)
+    or words[at - 1..at + 1].any(word => is_cut_mark(word.key) or word.key.contains("..."))
 }
 
 // A reply may begin or end with the same few words as a sentence that was cut beside it. Then at
@@ -142,10 +226,11 @@ fn run_at_top(words: [Word], quotation: Quotation, source: Source, whole: Gap) -
   if source.is_telling(run) { run } else { none }
 }
 
+// Whole sentences come first, since a longer part of one may be from a reply that's much like it.
 fn longest_run(words: [Word], quotation: Quotation, source: Source, gap: Gap) -> Run? {
-  var longest: Run? = none
+  var longest: Run? = none, whole: Run? = none
   for at in gap.start..gap.end {
-    if gap.end - at <= (longest?.size else 0) { break }
+    if gap.end - at <= (whole?.size else 0) or longest?.size == gap.end - gap.start { break }
 
     for from in source.positions.get(words[at].key) else continue {
       if not (gap.source_start <= from < gap.source_end) { continue }
@@ -155,10 +240,24 @@ fn longest_run(words: [Word], quotation: Quotation, source: Source, gap: Gap) ->
       if size > (longest?.size else 0) and is_convincing(run, quotation, source, gap) {
         longest = run
       }
+
+      if size > (whole?.size else 0) and source.whole_sentences(run) is some(it) {
+        if it.size > (whole?.size else 0) and source.is_telling(it) { whole = it }
+      }
     }
   }
 
-  longest
+  whole else longest
+}
+
+// If the run begins a sentence, this is as much of it as ends one.
+fn Source.whole_sentences(self, run: Run) -> Run? {
+  if not @starts_sentence(run.from) { return none }
+  for size in reverse 1..=run.size {
+    if @starts_sentence(run.from + size) { return Run { ..run, size } }
+  }
+
+  none
 }
 
 // How many words the two begin with in common.
@@ -185,19 +284,35 @@ fn is_convincing(run: Run, quotation: Quotation, source: Source, gap: Gap) -> Bo
   run.size == quotation.size() or resumes or source.is_telling(run)
 }
 
-// A reply may begin with the same word as the quoted text after it. Stopping at the ends of lines,
-// or else of sentences, leaves that word to the reply. What's cut off can still be matched later.
-fn trimmed(run: Run, words: [Word], rows: [Row]) -> Run {
-  covered = rows.filter(row => run.covers(row))
-  if covered.first() is some(first) and covered.last() is some(last) {
-    at = sentence_start(words, run, first.start) else first.start
-    return Run { at, from: run.from + at - run.at, size: last.end - at }
+// A reply may begin or end with the same words as the quoted text beside it. Stopping at the ends
+// of sentences, or else of lines, leaves those to the reply. What's cut off can still be matched
+// later.
+fn trimmed(run: Run, words: [Word], rows: [Row], source: Source) -> Run {
+  end = run.from + run.size
+  first = source.sentence_at(run.from)
+  last = source.sentence_at(end - 1)
+  whole_start = if first.start == run.from { run.from } else { first.end }
+  whole_end = if last.end == end { end } else { last.start }
+  if whole_start < whole_end { return run.part(whole_start, whole_end) }
+
+  is_head_longer = first.end - run.from >= end - first.end
+  within = if first == last {
+    run
+  } else if is_head_longer {
+    run.part(run.from, first.end)
+  } else {
+    run.part(first.end, end)
   }
 
-  last_stop =
-    words[run.at..run.end()].find_last_where(word => ends_sentence(word.key)) else return run
-  is_early = 2 * last_stop < run.size and last_stop + convincing_size < run.size
-  if is_early { run } else { Run { ..run, size: last_stop + 1 } }
+  covered = rows.filter(row => within.covers(row))
+  (some(top), some(bottom)) = (covered.first(), covered.last()) else return within
+  at = sentence_start(words, within, top.start) else top.start
+  Run { at, from: run.from + at - run.at, size: bottom.end - at }
+}
+
+// The part of a run that's from these words of the source.
+fn Run.part(self, from: Size, to: Size) -> Run {
+  Run { at: @at + from - @from, from, size: to - from }
 }
 
 // Where a word's sentence begins, if that's within the run.

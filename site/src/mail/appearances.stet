@@ -43,7 +43,7 @@ pub fn find_appearances(lines: [Line]) -> List<Appearance> {
   }
 
   prose = without_headings(lines, all)
-  depths = List.filled_by(all.size, i => body_depth(lines, all[i], all[i + 1..]))
+  depths = List.filled_by(all.size, i => body_depth(lines, all, i))
   List.filled_by(all.size, i => {
     nested_count = depths[i + 1..].find_where(depth => depth <= depths[i])
     end = nested_count.map(count => all[i + 1 + count].start) else lines.size
@@ -61,7 +61,7 @@ fn without_headings(lines: [Line], all: [Heading]) -> List<Line> {
 }
 
 fn opens_with_quotation(lines: [Line], all: [Heading]) -> Bool {
-  all.first() is some(first) and body_depth(lines, first, all[1..]) > 0
+  not all.is_empty() and body_depth(lines, all, 0) > 0
 }
 
 fn appearance(lines: [Line], heading: Heading, depth: Size, end: Size) -> Appearance {
@@ -90,12 +90,16 @@ fn quoter_depth(lines: [Line], heading: Heading, depth: Size) -> Size {
 }
 
 // The text under "Maya wrote:" has one more ">", unless it was copied from formatted mail.
-fn body_depth(lines: [Line], heading: Heading, later: [Heading]) -> Size {
+fn body_depth(lines: [Line], all: [Heading], at: Size) -> Size {
+  heading = all[at]
   if heading.style != :attribution { return heading.depth }
 
-  body = lines[heading.end..later.first()?.start else lines.size]
-  is_marked = if heading.depth == 0 {
-    body.any(line => line.depth > 0)
+  // A reply may be typed above that text. But Apple Mail's heading is the first line at its depth.
+  above = lines[all.get(at - 1)?.end else 0..heading.start]
+  body = lines[heading.end..all.get(at + 1)?.start else lines.size]
+  is_among_its_own = above.any(line => line.depth == heading.depth and not line.is_blank())
+  is_marked = if heading.depth == 0 or is_among_its_own {
+    body.any(line => line.depth > heading.depth)
   } else {
     body.first_where(line => not line.is_blank()) is some(line) and line.depth > heading.depth
   }

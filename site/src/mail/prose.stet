@@ -110,7 +110,7 @@ fn with_marks_apart(line: [Text]) -> List<Str> {
 
 const cut_words: [Str] = ["cut", "snipped", "trimmed", "deleted", "removed", "omitted", "hidden"]
 
-fn is_cut_mark(key: Str) -> Bool {
+pub fn is_cut_mark(key: Str) -> Bool {
   bare = key.trim_chars(ornaments)
   if bare.is_empty() { return key.contains("..") }
 

@@ -16,8 +16,17 @@ pub fn read_thread(paste: Str) -> Thread {
     found = headings.find_in_letter(letter.lines)
     var message = untraced(letter, found), typed = List<Reply>()
     message.excerpts = excerpts(message, found, letter.lines).filter(it => it.message < at)
-    for quotation in quotations(message.rows, found, letter.lines, all[..at]) {
-      trace_quotation(edit message, quotation, sources)
+
+    // The sources of its quotations that have no heading, which those within them may come through.
+    var unnamed = List<Size>()
+    var quoted = quotations(message.rows, found, letter.lines, all[..at])
+    for edit quotation in quoted {
+      is_unnamed = quotation.cited.is_empty()
+      if quotation.is_nested and not is_unnamed { quotation.cited.extend(unnamed) }
+
+      source = trace_quotation(edit message, quotation, sources)
+      if is_unnamed and source is some(from) and not unnamed.has(from) { unnamed.push(from) }
+
       trace_leftover_questions(edit message.words, quotation, sources)
       typed.append(find_replies(message.words, quotation, thread))
     }
@@ -84,6 +93,10 @@ fn excerpts(message: Message, found: [Heading], lines: [Line]) -> List<Excerpt> 
 fn quotations(rows: [Row], found: [Heading], lines: [Line], earlier: [Letter]) -> List<Quotation> {
   var all = List<Quotation>(), cited = List<Size>(), is_inside = false
   var original: Size? = none
+
+  // Below this, each quotation is within another: it's the second heading, or one among quoted
+  // words.
+  var outer_end = found.get(1)?.start else rows.size
   for at, row in rows {
     if found.first_where(heading => heading.start == at) is some(heading) {
       named: List<Size> = match lines[at].letter {
@@ -93,12 +106,13 @@ fn quotations(rows: [Row], found: [Heading], lines: [Line], earlier: [Letter]) -
 
       cited = named + cited.filter(other => not named.has(other))
       original = lines[at].letter
+      if heading.depth > 0 and not all.is_empty() { outer_end = min(outer_end, at) }
     }
 
     if row.depth == 0 or row.heading is not none {
       is_inside = false
     } else if row.has_words() {
-      is_nested = found.get(1) is some(second) and second.start < at
+      is_nested = outer_end < at
       if not is_inside {
         all.push(Quotation { rows: [], cited, is_nested, original: original.take() })
       }
@@ -106,6 +120,7 @@ fn quotations(rows: [Row], found: [Heading], lines: [Line], earlier: [Letter]) -
       is_inside = true
       edit quotation = all[all.size - 1]
       quotation.rows.push(row)
+      if at > 0 and rows[at - 1].is_blank() { quotation.paragraph_starts.push(row.start) }
       if row.depth > 1 { quotation.is_nested = true }
       quotation.row_below = rows.get(at + 1)
     }
@@ -140,12 +155,15 @@ fn Match.apply(self, edit words: List<Word>) {
   }
 }
 
-fn trace_quotation(edit message: Message, quotation: Quotation, sources: [Source]) {
-  found = find_source(message.words, quotation, sources) else return
+// Returns the message that it was traced to.
+fn trace_quotation(edit message: Message, quotation: Quotation, sources: [Source]) -> Size? {
+  found = try find_source(message.words, quotation, sources)
   found.apply(edit message.words)
   if quotation.row_below is some(row) {
     trace_overflow(edit message.words, row, sources[found.message])
   }
+
+  found.message
 }
 
 // Someone who's chasing answers may gather questions from several messages into one quotation, in
@@ -178,7 +196,8 @@ fn find_source(words: [Word], quotation: Quotation, sources: [Source]) -> Match?
 
   latest_first: List<Size> = List.filled_by(sources.size, i => sources.size - 1 - i)
   best = try best_match(words, quotation, latest_first, sources)
-  if best.accounts_for(quotation) { best } else { cited }
+  has_question = cited is none and best.runs.any(run => sources[best.message].has_question(run))
+  if has_question or best.accounts_for(quotation) { best } else { cited }
 }
 
 // Replies may outnumber the quoted words, so it's enough to have the quotation's opening.

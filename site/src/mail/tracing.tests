@@ -137,3 +137,62 @@ test "a quotation is traced to the message that it was found to be a copy of" {
   quoted = "On 1 Feb 2027 {each("09:05", "00:00")}, Maya wrote:\n> What became of order 1?"
   expect origins(both + mail("Tom", "Maya", 5, quoted)) == [0, 0, 0, 0, 0]
 }
+
+const promised = "I will send the signed form 7 to the registry today, and tell you on Friday."
+const told = mail("Maya", "Tom", 1, "Is it paid?\nThe shop is shut.\nIs it locked?\n{promised}")
+
+fn typed_into(body: Str) -> Text { mail("Tom", "Maya", 3, original_message("Maya", 1, body)) }
+
+test "a reply keeps a line that it shares with a sentence that was cut" {
+  typed = each(
+    "We will refund it on\nFriday.",
+    "I will send the signed form\nback to you.",
+    "I will send the signed form\n8 to the registry today,\nand tell you on Friday.",
+  )
+
+  expect added(told + typed_into("Is it locked?\n{typed}")) == typed.replace("\n", " ")
+}
+
+test "a reply that's much like a cut sentence doesn't hide the copies around it" {
+  typed = promised.replace("I will", "We can")
+  expect added(told + typed_into("Is it paid?\n{typed}\nThe shop is shut.\nIs it locked?")) == typed
+}
+
+test "a long reply keeps the lines that it shares with an earlier one" {
+  first = "I will send form 1 to the\nregistry today, and let you\nknow what they say."
+  toms = "{wrote("Maya", 1)}\n> Is it paid?\n> {first.replace("\n", "\n> ")}"
+  copied = "{wrote("Tom", 3)}\n> {toms.replace("\n", "\n> ").replace("form 1", "form 2")}"
+  paste = told + mail("Tom", "Maya", 3, toms) + mail("Jo", "Tom", 5, copied)
+  expect added(paste) == first.replace("\n", " ").replace("form 1", "form 2")
+}
+
+test "a question that has had a word put right is still a copy" {
+  body = "Is the domain stil locked?\nThe fee, was it paid?"
+  expect added(asked + typed_into(body)) == "stil"
+}
+
+test "what's left of a sentence beside a cut mark or a paragraph's end is still a copy" {
+  (body, typed) = each(
+    ("Is it locked?\nI will send the signed form [...]", "[...]"),
+    ("Is it locked?\n[...] to the registry today, and tell you on Friday.", "[...]"),
+    ("Is it locked?\nI will send the signed form\n\nThanks for that.", "Thanks for that."),
+  )
+
+  expect added(told + typed_into(body)) == typed
+}
+
+test "a question is traced in a quotation that has no heading and is mostly replies" {
+  typed = "We have looked at it once more, and so has the registry."
+  expect added(reply("> {typed} The fee, was it paid? {typed}")) == "{typed} {typed}"
+}
+
+test "a short reply is traced when it's passed on in a quotation that has no heading" {
+  toms = "What else do you need?\n{original_message("Maya", 1, "Yes or no.\nIt is.")}"
+  expect added(reply(toms) + mail("Jo", "Tom", 5, "> {toms.replace("\n", "\n> ")}")) == ""
+}
+
+test "a reply that's typed right under an attribution stays its writer's when it's quoted" {
+  toms = "Below.\n{wrote("Maya", 1)}\nI have checked.\n> Is the domain still locked?"
+  paste = reply(toms) + mail("Jo", "Tom", 5, "{wrote("Tom", 3)}\n> {toms.replace("\n", "\n> ")}")
+  expect origins(paste) == [1, 1, 1, 1, 0, 0, 0, 0, 0]
+}

@@ -1,5 +1,6 @@
 // Decides which lines of a message are folded away.
-import ./message { Message, Row }
+import ../mail/words { ends_sentence }
+import ./message { Message, Row, Word }
 
 // A line that says something here: it has words, and is either unquoted or not wholly a copy.
 pub fn is_new(message: Message, row: Row) -> Bool {
@@ -19,6 +20,28 @@ fn is_context(message: Message, at: Size) -> Bool {
   }
 
   false
+}
+
+fn opens_paragraph(message: Message, at: Size) -> Bool {
+  at == 0
+    or not message.rows[at - 1].has_words()
+    or message.rows[at - 1].depth != message.rows[at].depth
+}
+
+// Whether a sentence that has a new word is unfinished after these words, given whether one was
+// before.
+fn ends_mid_reply(words: [Word], starts_mid_reply: Bool) -> Bool {
+  claim result == ((starts_mid_reply and has_no_stop(words)) or has_unfinished_reply(words))
+
+  var is_mid_reply = starts_mid_reply
+  for at, word in words {
+    invariant is_mid_reply
+      == ((starts_mid_reply and has_no_stop(words[..at])) or has_unfinished_reply(words[..at]))
+
+    is_mid_reply = (is_mid_reply or word.origin is none) and not ends_sentence(word.key)
+  }
+
+  is_mid_reply
 }
 
 // Something that was typed here could pass for a heading, so one that leads to no quotation is
@@ -52,17 +75,63 @@ pub fn folds(message: Message) -> List<Bool> {
     }
   }
 
-  // A quoted copy is hidden, unless there's something new in the few lines from it on.
+  // Even if some of a reply's words are taken for copies, its sentence isn't cut short.
   claim every at, _ in message.rows {
-    near = message.rows[at..min(at + 6, message.rows.size)]
-    if every row in near { is_quoted_copy(message, row) } { result[at] }
+    if ends_a_reply(message, at) { not result[at] }
   }
 
-  List.filled_by(message.rows.size, at => {
-    not (is_new(message, message.rows[at])
-      or is_context(message, at)
-      or is_stray_heading(message, at))
-  })
+  // A quoted copy is hidden, unless it ends such a sentence or something new comes soon after it.
+  claim every at, _ in message.rows {
+    near = message.rows[at..min(at + 6, message.rows.size)]
+    if not ends_a_reply(message, at) and every row in near { is_quoted_copy(message, row) } {
+      result[at]
+    }
+  }
+
+  var all = List<Bool>(), is_mid_reply = false
+  for at, row in message.rows {
+    invariant is_mid_reply == is_unfinished(message, at - 1)
+    invariant all.size == at and every done, it in message.rows[..at] {
+      if all[done] and it.has_words() { is_quoted_copy(message, it) }
+    }
+
+    is_rest = is_mid_reply and not opens_paragraph(message, at)
+    all.push(
+      not (is_new(message, row)
+        or is_rest
+        or is_context(message, at)
+        or is_stray_heading(message, at))
+    )
+    is_mid_reply = ends_mid_reply(message.words[row.start..row.end], is_rest)
+  }
+
+  all
+}
+
+spec fn ends_a_reply(message: Message, at: Size) -> Bool {
+  at < message.rows.size and is_unfinished(message, at - 1) and not opens_paragraph(message, at)
+}
+
+// Whether the row ends partway through a sentence that has a new word, on it or on the rows above.
+spec fn is_unfinished(message: Message, at: Int) -> Bool {
+  decreases at + 1
+
+  row = message.rows.get(at) else return false
+  if row.end > message.words.size { return false }
+
+  words = message.words[row.start..row.end]
+  is_rest = at > 0 and not opens_paragraph(message, at) and is_unfinished(message, at - 1)
+  (is_rest and has_no_stop(words)) or has_unfinished_reply(words)
+}
+
+spec fn has_unfinished_reply(words: [Word]) -> Bool {
+  any i, word in words {
+    word.origin is none and every later in i..words.size { not ends_sentence(words[later].key) }
+  }
+}
+
+spec fn has_no_stop(words: [Word]) -> Bool {
+  every word in words { not ends_sentence(word.key) }
 }
 
 spec fn is_quoted_copy(message: Message, row: Row) -> Bool {

@@ -70,3 +70,10 @@ test "an unquoted line that's taken for a heading is shown, unless a quotation f
   expect message.rows.find_where(row => row.heading is not none).map(at => folds(message)[at])
     == is_folded
 }
+
+test "a reply is shown to the end of its sentence, though that's taken for a copy" {
+  (typed, rest) =
+    each(("Was the rest\nof the fee\never paid?", "Maya"), ("So, Was the\nfee ever\npaid?", "Maya"))
+
+  expect shown(quoted("{typed}\n{rest}")) == typed.lines().map(line => "{line}")
+}

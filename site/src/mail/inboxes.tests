@@ -1,6 +1,7 @@
 // Makes up inboxes, whose writers use several mail programs in several zones. Some of the emails
 // are pasted, in any order, and it's known who wrote what, when, and in reply to which.
 import time { Date }
+import unicode/wrapping
 import ../rules/anchor { anchor_at }
 import ../rules/cues { find_cues }
 import ../rules/message { Message, spell }
@@ -25,6 +26,15 @@ type Program = outlook | old_outlook | gmail | apple
 type Quarters = Int where 0 <= it <= 60
 type Drift = Int where -4 <= it <= 4
 type FooterFate = kept | cut | snipped
+type Width = Int where 16 <= it <= 72
+type Spot = top | below_question | beside_question | end
+
+// Every email's reply is the same but for a number. One ends as the footer does, which may be cut.
+table Wording | ending: Str {
+  short       | "today."
+  long        | "to the registry today, and will let you know what they say as soon as I hear from them."
+  like_footer | "to the registry, which will read it and delete it."
+}
 
 data Turn {
   // How many emails back the one that it answers is.
@@ -34,7 +44,9 @@ data Turn {
   wait: Quarters,
   // How many minutes out it is about when its parent was sent.
   drift: Drift,
-  types_into_copy: Bool,
+  types_into_copy: (Spot, Wording)?,
+  // The width at which it wraps all that it quotes.
+  width: Width?,
   // Which of its parent's words is a link, whose address it spells out.
   link: u8?,
   adds_warning: Bool,
@@ -93,14 +105,38 @@ fn with_address(text: Str, link: u8?) -> Text {
   all.join(" ")
 }
 
-fn altered(text: Str, turn: Turn) -> Text {
-  rest: Text = match turn.footer_fate {
+fn trimmed(text: Str, turn: Turn) -> Text {
+  match turn.footer_fate {
     :kept => text
     :cut => text.cut('\n').0
     :snipped => "{text.cut('\n').0}\n[snip]"
   }
+}
 
-  if turn.adds_warning { "{warning}\n\n{rest}" } else { rest }
+fn with_reply(text: Str, typed: Str, turn: Turn) -> Text {
+  (question, rest) = text.cut('\n')
+  match turn.types_into_copy?.0 else Spot.end {
+    :top => "{typed}\n{text}"
+    :below_question => "{question}\n{typed}\n{rest else ""}"
+    :beside_question => "{question} {typed}\n{rest else ""}"
+    :end => "{text}\n{typed}"
+  }
+}
+
+const heading_starts: [Str] = ["From: ", "Sent: ", "Subject: ", "On ", "-----"]
+
+// Each part of a line keeps the line's ">" marks.
+fn rewrapped(text: Str, width: Width?) -> Text {
+  room = F64(width else return text)
+  text.lines()
+    .flat_map(line => {
+      words = line.trim_start_chars(ascii_set("> "))
+      marks = line[..line.size - words.size]
+      is_heading = heading_starts.any(start => words.starts_with(start))
+      rows = wrapping.at_spaces(words, if is_heading { 99.0 } else { room }, word => F64(word.size))
+      if words == "" { ["{line}"] } else { rows.map(row => "{marks}{row}") }
+    })
+    .join("\n")
 }
 
 // A mail program writes the quoted email's time in the quoter's zone.
@@ -109,9 +145,13 @@ fn quote(parent: Email, turn: Turn, zone: Zone, typed: Str) -> Text {
     written(zone.clock(parent.sent) + if parent.turn.is_left_out { 0m } else { 1m * turn.drift })
 
   // With no original, there'd be no telling what was cut or added.
-  text = if parent.turn.is_left_out { parent.text } else { altered(parent.text, turn) }
-  copied = with_address(text, turn.link)
-  body = "{copied}\n{typed}\n\n{if turn.trims { "" } else { parent.quotation }}"
+  is_lost = parent.turn.is_left_out
+  text = if is_lost { parent.text } else { trimmed(parent.text, turn) }
+  notice: Text = if turn.adds_warning and not is_lost { "{warning}\n\n" } else { "" }
+  linked = with_address("{notice}{text}", turn.link)
+  start = if notice == "" { 0 } else { (linked.find_bytes("\n\n") else 0) + 2 }
+  copied = "{linked[..start]}{with_reply(linked[start..], typed, turn)}"
+  body = rewrapped("{copied}\n\n{if turn.trims { "" } else { parent.quotation }}", turn.width)
   headers = "From: {parent.sender()}\nSent: {when}\nSubject: {parent.subject}"
   attribution = "On {when}, {parent.sender()} wrote:"
   match turn.program {
@@ -141,8 +181,11 @@ fn Inbox.emails(self, wording: fn(Int) -> Text) -> List<Email> {
     sent = sent + 15m * turn.wait + 1m
 
     // README.md's limit: with no original, a reply that's typed into a copy can't be told apart.
-    is_typed = turn.types_into_copy and not parent.turn.is_left_out
-    typed: Text = if is_typed { "I will send form {number} today." } else { "" }
+    typed: Text = match turn.types_into_copy {
+      some((_, it)) if not parent.turn.is_left_out => "I will send form x{number} {it.ending}"
+      else => ""
+    }
+
     all.push(Email {
       turn,
       sent,
@@ -185,7 +228,8 @@ fn said(message: Message) -> Text {
 
 // A typed reply may have been trimmed from all that was pasted.
 fn Email.said_in(self, paste: Str) -> Text {
-  typed = if paste.contains(@typed) { @typed } else { "" }
+  number = @typed.words().list().first_where(word => word.starts_with("x"))
+  typed = if number is some(it) and paste.contains(it) { @typed } else { "" }
   "{@turn.writer.called}: {@text.replace("\n", " ")} {typed}".trim()
 }
 

@@ -36,9 +36,29 @@ pub data Piece {
   ending: List<Highlight>,
 }
 
+spec fn are_end_to_end(all: [Piece], message: Int, start: Int, end: Int) -> Bool {
+  (all.last()?.passage.end else start) == end and every at, piece in all {
+    piece.passage.message == message
+      and piece.passage.start == if at == 0 { start } else { all[at - 1].passage.end }
+  }
+}
+
 pub fn pieces(thread: Thread, all: [Highlight], sentence: Passage) -> List<Piece> {
+  // Every word is drawn, once and in order.
+  claim are_end_to_end(result, sentence.message, sentence.start, sentence.end)
+
+  // Each has the highlights that are on its original, and no others.
+  claim every piece in result {
+    every word in piece.passage.start..piece.passage.end {
+      piece.highlights
+        == all.filter(it => it.passage.has(thread.first_written(sentence.message, word)))
+    }
+  }
+
   var found = List<Piece>()
   for word in sentence.start..sentence.end {
+    invariant are_end_to_end(found, sentence.message, sentence.start, word)
+
     spot = thread.first_written(sentence.message, word)
     here = all.filter(highlight => highlight.passage.has(spot))
     ending = here.filter(highlight => highlight.passage.end == spot.word + 1)

@@ -48,9 +48,22 @@ pub fn Row.has_words(self) -> Bool { @start < @end }
 
 pub fn Row.is_blank(self) -> Bool { not @has_words() and @heading is none }
 
+pub spec fn Word.spaced(self) -> [u8] {
+  if @follows_space { " ".bytes + @text.bytes } else { @text.bytes }
+}
+
+spec fn spelled(words: [Word]) -> [u8] {
+  first = words.first() else return []
+  first.text.bytes + words[1..].flat_map(word => word.spaced())
+}
+
 pub fn spell(words: [Word]) -> Text {
+  claim result == spelled(words)
+
   var text = ""
   for i, word in words {
+    invariant text == spelled(words[..i])
+
     if i > 0 and word.follows_space { text.push(' ') }
     text.add(word.text)
   }

@@ -24,6 +24,17 @@ pub fn Thread.new() -> Thread { Thread { messages: [] } }
 pub fn Thread.add(edit self, take message: Message) {
   proved require share_out(message.rows, message.words.size)
 
+  // It keeps every line and word, and never makes a copy of one that wasn't said to be.
+  spec count = old @messages.size
+  claim @messages.size == count + 1 and @messages[..count] == old @messages
+  claim @messages[count] == Message { ..old message, words: @messages[count].words }
+  claim @messages[count].words.size == (old message).words.size
+  claim every at, word in (old message).words {
+    kept = @messages[count].words[at]
+    kept == Word { ..word, origin: kept.origin }
+      and (word.origin is not none or kept.origin is none)
+  }
+
   words = message.words.map(word => Word { ..word, origin: @confirmed_origin(word) })
   @messages.push(Message { ..message, words })
 }
@@ -53,7 +64,14 @@ pub fn Thread.words(self, passage: Passage) -> [Word] {
   @messages[passage.message].words[passage.start..passage.end]
 }
 
-pub fn Thread.text(self, passage: Passage) -> Text { spell(@words(passage)) }
+pub fn Thread.text(self, passage: Passage) -> Text {
+  spec own = @messages[passage.message].words
+  claim result
+    == own[passage.start].text.bytes
+      + own[passage.start + 1..passage.end].flat_map(word => word.spaced())
+
+  spell(@words(passage))
+}
 
 // Where this word was first written, which may be where it stands.
 pub fn Thread.first_written(self, message: Size, word: Size) -> Spot {

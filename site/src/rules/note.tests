@@ -73,3 +73,13 @@ test "a date in the future, or none at all, gives no false wait" {
   note = write_note(source, ledger, Date { year: 2027, month: 1, day: 31 }, true)
   expect note.parts[0].entries[0].details == [expected]
 }
+
+test "an answer that has no date settles its question, with no wait" {
+  undated = read_thread("Is it locked? No, it isn't.")
+  var ledger = Ledger()
+  id = mark(edit ledger, undated, :question, sentence(0, 0))
+  link(edit ledger, undated, id, sentence(0, 1), :fully)
+  note = write_note(undated, ledger, february(1), true)
+  expect note.parts.map(part => part.heading) == ["Settled"]
+  expect note.parts[0].entries[0].details[0] == "Asked on an unknown date, message 1; answered."
+}

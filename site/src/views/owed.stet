@@ -15,8 +15,9 @@ pub view Owed() {
   <div class="owed" tabindex="-1">
     if desk.left_out_count > 0 {
       <p class="alert warning">
-        "{desk.left_out_count.with_noun("saved mark or link", "saved marks or links")} couldn't be placed in this thread as it's now read. "
-        "Check that nothing is missing. Your next change is saved without what was left out."
+        {desk.left_out_count.with_noun("saved mark or link", "saved marks or links")}
+        " couldn't be placed in this thread as it's now read. Check that nothing is missing: "
+        "your next change is saved without what was left out."
       </p>
     }
     if desk.items.is_empty() {

@@ -1,5 +1,5 @@
 import test_tabs { css, wait }
-import ../visits { mark, open_example, open_thread, piece, short_thread }
+import ../visits { mark, note_lines, open_example, open_thread, piece, short_thread }
 
 with test_tabs
 
@@ -53,4 +53,38 @@ test "on a phone, everything fits, and an item leads to its place in the thread"
   wait(1s)
   expect tab.is_focused(piece(5, "Can you refund the second charge?"))
   expect not tab.overflows_horizontally(css("html, .reading"))
+}
+
+test "marks, links and terms are the same after a reload, and the list of threads counts them" {
+  set_time_limit(2m)
+  tab = open_thread(short_thread)
+  mark(tab, 0, "Is the domain still locked?", "Question")
+  mark(tab, 0, "Was the fee ever paid?", "Question")
+  mark(tab, 1, "I will call the registrar.", "Promise")
+  mark(tab, 1, "No, it isn't.", "Fully answers Q1")
+  mark(tab, 2, "Half was paid in January.", "Partly answers Q2")
+  tab.click("Edit P3")
+  tab.type("Remark for the note", "By phone")
+  tab.click("Save")
+
+  wait(1s)
+  tab.reload()
+  wait(100ms)
+  expect tab.count(css(".owed .warning")) == 0
+  expect note_lines(tab)[1..] == [
+    "Tom owes Maya",
+    "Q2 “Was the fee ever paid?”",
+    "Asked 1 Feb, message 1; open 28 days.",
+    "Partly answered by Maya (22 Feb, message 3): “Half was paid in January.”",
+    "P3 “I will call the registrar.”",
+    "Promised 3 Feb, message 2; open 26 days.",
+    "Remark: By phone",
+    "Settled",
+    "Q1 “Is the domain still locked?”",
+    "Asked 1 Feb, message 1; answered after 2 days.",
+    "Answered by Tom (3 Feb, message 2): “No, it isn't.”",
+  ]
+
+  tab.click("All threads")
+  expect tab.has_text(css("li small"), "2 still owed")
 }

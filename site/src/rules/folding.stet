@@ -34,10 +34,7 @@ fn ends_mid_reply(words: [Word], starts_mid_reply: Bool) -> Bool {
   claim result == ((starts_mid_reply and has_no_stop(words)) or has_unfinished_reply(words))
 
   var is_mid_reply = starts_mid_reply
-  for at, word in words {
-    invariant is_mid_reply
-      == ((starts_mid_reply and has_no_stop(words[..at])) or has_unfinished_reply(words[..at]))
-
+  for word in words {
     is_mid_reply = (is_mid_reply or word.origin is none) and not ends_sentence(word.key)
   }
 

@@ -124,11 +124,6 @@ fn add_words(
   }
 
   for word in row.start..row.end {
-    invariant if sentences.last() is some(last) { last.passage.end == word }
-    invariant every it: Size {
-      has_word(sentences, it) == (has_word(old sentences, it) or row.start <= it < word)
-    }
-
     is_break = word == row.start and starts_line
     if sentences.is_empty() or is_break or starts_sentence(message, word) {
       passage = Passage { message: number, start: word, end: word + 1 }

@@ -38,8 +38,6 @@ pub spec fn share_out(rows: [Row], word_count: Int) -> Bool {
 pub proof fn has_a_row(rows: [Row], word_count: Int, word: Int) {
   require share_out(rows, word_count) and 0 <= word < word_count
   claim any row in rows { row.start <= word < row.end }
-
-  if rows.find_where(row => word < row.end) is some(at) { prove rows[at].start <= word }
 }
 
 pub fn Message.date(self) -> Date? { @sent.map(time.date) }
@@ -62,8 +60,6 @@ pub fn spell(words: [Word]) -> Text {
 
   var text = ""
   for i, word in words {
-    invariant text == spelled(words[..i])
-
     if i > 0 and word.follows_space { text.push(' ') }
     text.add(word.text)
   }

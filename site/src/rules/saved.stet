@@ -286,6 +286,4 @@ pub proof fn list_agrees_with_ledger(saved: SavedThread, thread: Thread, ledger:
   }
 
   prove saved.items[..items.size].count(it => it.is_open()) == saved.count_open()
-  prove items[..items.size].count(it => it.is_open()) == items.count(it => it.is_open())
-  prove items.count(it => it.is_open()) == ledger.count_open()
 }

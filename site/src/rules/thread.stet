@@ -127,9 +127,6 @@ pub fn Thread.original_of(self, selected: Passage) -> Passage {
     invariant @is_original(current) and @is_original(longest)
     invariant @repeats(selected, word - current.size(), current)
     invariant @repeats(selected, longest_at, longest)
-    invariant if @is_original(selected) {
-      current == Passage { ..selected, end: word } and longest == current
-    }
 
     invariant every whole: Passage {
       if whole.size() == selected.size() and @repeats(selected, selected.start, whole) {

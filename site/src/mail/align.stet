@@ -184,9 +184,14 @@ fn Source.is_remnant(self, run: Run, runs: [Run]) -> Bool {
   kept = runs.filter(it => it.from < sentence.end and sentence.start < it.from + it.size)
   size = kept.sum(it => it.size)
   if size >= sentence.size() { return false }
+  if not ends_question(@words[sentence.end - 1].key) { return true }
+
+  // What seems to be its start may be a line of its own, such as "Good morning".
+  opens_question = @opens_line[run.from] and @words[run.from].key.get(0) is some('A'..='Z')
+  if opens_question and run.size > 1 and run.from + run.size == sentence.end { return false }
 
   has_an_end = kept.any(it => it.from == sentence.start or it.from + it.size == sentence.end)
-  not (ends_question(@words[sentence.end - 1].key) and has_an_end and 2 * size > sentence.size())
+  not (has_an_end and 2 * size > sentence.size())
 }
 
 // Whether the run's sentence in the quotation has words that aren't the source's. A remnant there

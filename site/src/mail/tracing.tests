@@ -196,3 +196,9 @@ test "a reply that's typed right under an attribution stays its writer's when it
   paste = reply(toms) + mail("Jo", "Tom", 5, "{wrote("Tom", 3)}\n> {toms.replace("\n", "\n> ")}")
   expect origins(paste) == [1, 1, 1, 1, 0, 0, 0, 0, 0]
 }
+
+test "a question is still a copy when a line above it has given way to one with no full stop" {
+  email = mail("Maya", "Tom", 1, "Good morning to you all\nAny news?")
+  typed = each("[EXTERNAL]", "See below")
+  expect added(email + typed_into("{typed}\nAny news?")) == typed
+}

@@ -22,22 +22,31 @@ that turn out to be on one question become one.
 
 ## The rules
 
-The proofs start from a thread that has already been read. **Reading it is only tested:** finding
-the headers, separating and ordering the messages, and deciding which words are copies. That's tried
-on hand-written imitations of Gmail, Outlook and Apple Mail, and on generated conversations in which
-it's known who typed each word. Those mix mail programs, zones, footers, links, warnings, trimmed
-quotations and clocks that are a little out, and are pasted in any order.
+The proofs start from a thread that has already been read. **Reading it is only tested,** apart from
+the form of a heading: finding the headers, separating and ordering the messages, and deciding which
+words are copies. That's tried on hand-written imitations of Gmail, Outlook and Apple Mail, and on
+generated conversations in which it's known who typed each word. Those mix mail programs, zones,
+footers, links, warnings, trimmed and rewrapped quotations and clocks that are a little out, and are
+pasted in any order. Their replies are typed anywhere in a copy, and some begin or end as a cut
+sentence or an earlier reply does.
 
 | Rule | Proved | Only tested |
 |-|-|-|
-| A question that's quoted many times counts once, even if it was rewrapped | No word belongs to two items. Marking a traced copy of a marked question is refused. A copy always leads to the same word, first written in an earlier message | That each copy is traced, wherever its lines break, and though it was trimmed or added to |
-| Replies typed between quoted lines are never folded away | A line of text is chosen for folding only if it's quoted and all its words are traced to earlier messages | That a reply isn't taken for a copy or a header, and that repeats do get folded |
-| An answer can't precede its question | Every answer begins after its question ends, in the thread's order. Earlier words can't become an answer by being quoted later | That the thread's order is right |
-| A partial answer leaves it open | An item is open exactly when it has no full answer. The debts include every open item and no settled one, each under its own two names | Whose names those are, the counts of days, and the note's wording |
+| A question that's quoted many times counts once, even if it was rewrapped | No word belongs to two items. Marking a traced copy of a marked question is refused, and only words that are already marked are. A copy always leads to the same word, first written in an earlier message | That each copy is traced, wherever its lines break, and though it was trimmed or added to |
+| Replies typed between quoted lines are never folded away | A line of text is folded only if it's quoted and all its words are traced to earlier messages. A sentence with a new word isn't folded from there to its end. The layout has every line, folded or not as was chosen | That a reply's words aren't taken for copies |
+| Nor is a reply folded away as a heading | A heading has only header lines, or is at most three lines that end in "wrote:". An unquoted one is folded only if the next words are quoted. A message's other lines keep their words | What counts as a header line, and that a reply of that form isn't taken for a heading |
+| Repeated quotations are folded | A traced, quoted line is folded if the next five are such lines too, unless it ends a reply's sentence | That the lines nearer to a reply fold as they should |
+| An answer can't precede its question | Every answer begins after its question ends, in the thread's order, and no other link to an item is refused. Earlier words can't become an answer by being quoted later | That the thread's order is right |
+| A partial answer leaves it open | A link is kept as full or partial, as it was given. An item is open exactly when it has no full answer. Its wait runs to today, or to the first full answer | That the messages' dates are right |
+| A change does just what was asked | Marking adds one open item, on the selected words' original. Linking, unlinking, unmarking and editing change only that part of that item. A refused change changes nothing | That each button and key makes the right change |
+| The page shows the marks that were made | Whatever marks are saved read back the same from the same thread, with their links and terms. The list of threads counts their open items as the note does | The browser's storage, Undo, and finding the words again when the mail has changed or an older version saved them |
+| The note says who owes what to whom, and for how long | It has every open item once, under its own two names, with its words, wait, answers, due date and remark. Nothing settled is listed as owed, its counts are right, and the copied text has all of it | Who is taken to owe an item when there's no To line, how dates and deadlines are worded, and that the oldest debt comes first |
 | The order in which dated emails are pasted or added never changes who wrote what | Nothing | All of it, within the limits below |
 | An email and one that it quotes are two messages, and the quoted one comes first | Nothing | All of it, within the limits below |
 
-All that the page draws and saves is only tested, and so is finding a mark's words again.
+The proofs stop at the values that the views are given. What the page draws from those is only tested.
+They say nothing of a call that panics. That a selection lies within its message is checked at run
+time.
 
 ## One message or two
 
@@ -57,6 +66,10 @@ can't settle it, a quotation is a copy of an email if the sender, the time and t
 A cut mark such as "[...]" or "[snip]" is no swap. Nor is a server's warning about outside mail, or an
 address in angle brackets that's attached to a link's text. Added words may show in the quoter's
 message.
+
+Within a copy, a statement that has both lost and gained words is all the quoter's, since it may be a
+reply that's worded like what was cut. A question stays a copy if it keeps most of its words, and its
+first or its last.
 
 A sentence that has both lost and gained words is a swap. So is another greeting or signature in place
 of the sender's, and a new question above a trimmed text that keeps none of the email's own. Other words
@@ -90,7 +103,11 @@ that stand just where some were cut are a swap too, unless:
 - A reply that's typed into a quotation with nothing to set it apart is found by comparing that with
   the original. If the original wasn't pasted, the reply shows in the recovered message, under the
   wrong name, and can be linked there. If the reply only repeats the original's words, it may be
-  taken for a quotation.
+  taken for a quotation. If it only adds to a sentence that was cut, or changes a few words of a cut
+  question, it's shown, but the words that it shares count as copies.
+- A reply that has the very form of a heading may be read as one, such as "From:" and "To:" lines with
+  addresses that are typed into an Outlook copy, or "On 2 Feb 2027 at 10:00 Jo wrote:". Rewording it
+  in "Edit the pasted text" settles it.
 - An answer that's typed in place of one of the email's sentences, with no sign of the cut, is a
   swap, and makes a second email. Greetings, signatures, footers and warnings are known by the sender's
   name and their usual English wording, so an unusual one counts as part of what the email says. Giving
@@ -104,6 +121,8 @@ that stand just where some were cut are a swap too, unless:
   an email in its own right. If a mail program quotes that way, change that "Date:" to "Sent:".
 - The list of threads counts the marks as they were last saved. So it counts a question that was
   once marked twice as two, until that thread's marks or mail next change.
+- A mark or link that an older version saved may break a rule as the thread is now read. It's left
+  out, and the list of debts says how many were, until the marks or mail next change.
 
 ## The code
 

@@ -1,6 +1,5 @@
 // What the page shows when Tom's copy of Maya's email isn't quite what she sent.
-import json
-import test_tabs { BrowserTab, css, wait }
+import test_tabs { BrowserTab, css }
 import time
 import ./mail/samples {
   above_copy, billed_twice, from_tom, linked_signature, signed_question, typed_promise, warning,
@@ -8,8 +7,8 @@ import ./mail/samples {
 import ./mail/words { keys }
 import ./rules/anchor { Anchor }
 import ./rules/item { Kind }
-import ./rules/saved { SavedAnswer, SavedItem, SavedThread }
-import ./visits { mark, note_lines, open_start, open_thread, refund_note }
+import ./rules/saved { SavedAnswer, SavedItem }
+import ./visits { mark, note_lines, open_saved, open_thread, refund_note }
 
 with test_tabs
 
@@ -76,15 +75,6 @@ fn saved_as_mayas(id: Int, kind: Kind, text: Str, clock: Str, place: (Size, Size
   (message, start) = place
   anchor = Anchor { keys: keys(text), sender: "Maya Okafor", sent, message, start }
   SavedItem { id, kind, anchor, owed_by: none, owed_to: none, due: none, remark: "", answers: [] }
-}
-
-fn open_saved(paste: Text, items: List<SavedItem>) -> BrowserTab {
-  thread = SavedThread { title: "Transfer", paste, created: Moment.epoch(), items }
-  tab = open_start()
-  tab.store_file("threads/old", json.encode(thread).bytes)
-  tab.visit("/?thread=old")
-  wait(100ms)
-  tab
 }
 
 test "a thread that was saved with the copy as another email opens with two debts" {

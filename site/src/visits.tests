@@ -1,6 +1,8 @@
 // Helpers for page tests. The page's clock starts on 1 March 2027.
+import json
 import test_tabs { BrowserTab, css, open_tab, wait }
 import ./mail/pastes { mail, wrote }
+import ./rules/saved { SavedItem, SavedThread }
 
 const asked = "Hi Tom,\n\nIs the domain still locked?\n\nWas the fee ever paid?"
 
@@ -45,6 +47,15 @@ pub fn open_thread(paste: Str) -> BrowserTab {
   tab = open_start()
   tab.paste("Email thread", paste)
   tab.click("Untangle it")
+  tab
+}
+
+pub fn open_saved(paste: Text, items: List<SavedItem>) -> BrowserTab {
+  thread = SavedThread { title: "Transfer", paste, created: Moment.epoch(), items }
+  tab = open_start()
+  tab.store_file("threads/old", json.encode(thread).bytes)
+  tab.visit("/?thread=old")
+  wait(100ms)
   tab
 }
 

@@ -206,3 +206,49 @@ pub fn typed_promise(clock: Str, signature: Str) -> Text {
 }
 
 pub const warning = "CAUTION: This email came from outside Hostwell."
+
+pub type Form = gmail | outlook
+
+// Tom's email, and Maya's reply, whose quotation has `copied` where he wrote `original`.
+pub fn toms_list(original: Str, copied: Str, form: Form = :gmail, own: Str = "Thanks Tom.") -> Text {
+  body = "Hi Maya,\n\n{copied}\n\nRegards,\nTom"
+  quotation = match form {
+    :gmail => """
+      On Mon, 1 Feb 2027 at 09:00, Tom Becker <tom@hostwell.example> wrote:
+      > {body.replace("\n", "\n> ")}
+      """
+    :outlook => """
+      From: Tom Becker <tom@hostwell.example>
+      Sent: Monday, February 1, 2027 9:00 AM
+      To: Maya Okafor <maya@tern.example>
+      Subject: Transfer
+
+      {body}
+      """
+  }
+
+  """
+    From: Tom Becker <tom@hostwell.example>
+    Date: Mon, 1 Feb 2027 09:00
+    To: Maya Okafor <maya@tern.example>
+    Subject: Transfer
+
+    Hi Maya,
+
+    {original}
+
+    Regards,
+    Tom
+
+    From: Maya Okafor <maya@tern.example>
+    Date: Wed, 3 Feb 2027 11:00
+    To: Tom Becker <tom@hostwell.example>
+    Subject: RE: Transfer
+
+    {own}
+
+    {quotation}
+
+
+    """
+}

@@ -18,14 +18,15 @@ pub fn find_replies(words: [Word], quotation: Quotation, thread: Thread) -> List
   var found = List<Reply>()
   for start in first..last {
     opens_quotation = start == first
-    if not opens_quotation and words[start - 1].origin is none { continue }
+    if not opens_quotation and words[start - 1].is_own() { continue }
 
-    size = words[start..last].find_where(word => word.origin is not none) else (last - start)
+    size = words[start..last].find_where(word => not word.is_own()) else (last - start)
     if size < convincing_size or size == quotation.size() { continue }
 
-    origin = words[if opens_quotation { start + size } else { start - 1 }].origin else continue
+    copied = words[if opens_quotation { start + size } else { start - 1 }].copied() else continue
     passage = Passage { message: thread.messages.size, start, end: start + size }
-    beside = thread.first_written(origin.message, origin.word)
+    original = thread.original_of(copied)
+    beside = if opens_quotation { original.first() } else { original.last() }
     found.push(Reply { passage, beside, opens_quotation })
   }
 

@@ -210,7 +210,12 @@ pub const warning = "CAUTION: This email came from outside Hostwell."
 pub type Form = gmail | outlook
 
 // Tom's email, and Maya's reply, whose quotation has `copied` where he wrote `original`.
-pub fn toms_list(original: Str, copied: Str, form: Form = :gmail, own: Str = "Thanks Tom.") -> Text {
+pub fn toms_list(
+  original: Str,
+  copied: Str,
+  form: Form = :gmail,
+  own: Str = "Thanks Tom.",
+) -> Text {
   body = "Hi Maya,\n\n{copied}\n\nRegards,\nTom"
   quotation = match form {
     :gmail => """

@@ -15,7 +15,7 @@ pub fn find_cues(thread: Thread) -> List<Cue> {
     for section in layout.sections(thread, number) {
       for sentence in section.sentences() {
         words = thread.words(sentence.passage)
-        if words[0].origin is none and likely_kind(words) is some(kind) {
+        if words[0].is_own() and likely_kind(words) is some(kind) {
           cues.push(Cue { passage: sentence.passage, kind })
         }
       }

@@ -51,7 +51,7 @@ pub fn pieces(thread: Thread, all: [Highlight], sentence: Passage) -> List<Piece
   claim every piece in result {
     every word in piece.passage.start..piece.passage.end {
       piece.highlights
-        == all.filter(it => it.passage.has(thread.first_written(sentence.message, word)))
+        == all.filter(it => it.passage.overlaps(thread.first_written(sentence.message, word)))
     }
   }
 
@@ -59,9 +59,9 @@ pub fn pieces(thread: Thread, all: [Highlight], sentence: Passage) -> List<Piece
   for word in sentence.start..sentence.end {
     invariant are_end_to_end(found, sentence.message, sentence.start, word)
 
-    spot = thread.first_written(sentence.message, word)
-    here = all.filter(highlight => highlight.passage.has(spot))
-    ending = here.filter(highlight => highlight.passage.end == spot.word + 1)
+    original = thread.first_written(sentence.message, word)
+    here = all.filter(highlight => highlight.passage.overlaps(original))
+    ending = here.filter(highlight => highlight.passage.end <= original.end)
     if found.last()?.highlights == here {
       edit piece = found[found.size - 1]
       piece.passage.end += 1
@@ -70,7 +70,7 @@ pub fn pieces(thread: Thread, all: [Highlight], sentence: Passage) -> List<Piece
       passage = Passage { ..sentence, start: word, end: word + 1 }
       found.push(Piece {
         passage,
-        is_copy: spot.message != sentence.message,
+        is_copy: original.message != sentence.message,
         highlights: here,
         ending,
       })

@@ -1,6 +1,6 @@
 // Arranges a message for reading: lines are joined into paragraphs, and cut into sentences.
 import ../mail/words { ends_sentence }
-import ./folding { folds, is_new }
+import ./folding { folds }
 import ./message { Message, Row, has_a_row }
 import ./passage { Passage }
 import ./thread { Thread }
@@ -67,7 +67,7 @@ pub fn sections(thread: Thread, number: Size) -> List<Section> {
     if message.rows[at].is_blank() { continue }
 
     if all.last()?.is_folded != is_folded { all.push(Section { is_folded }) }
-    all[all.size - 1].add_row(message, number, at)
+    all[all.size - 1].add_row(thread, number, at)
   }
 
   prove every at, word in message.words {
@@ -83,9 +83,10 @@ pub fn sections(thread: Thread, number: Size) -> List<Section> {
 
 pub fn Section.sentences(self) -> List<Sentence> { @paragraphs.flat_map(it => it.sentences) }
 
-fn Section.add_row(edit self, message: Message, number: Size, at: Size) {
-  proved require at < message.rows.size and @stops_at(message.rows[at].start)
-  spec added = message.rows[at]
+fn Section.add_row(edit self, thread: Thread, number: Size, at: Size) {
+  proved require number < thread.messages.size and at < thread.messages[number].rows.size
+  spec added = thread.messages[number].rows[at]
+  proved require @stops_at(added.start)
   claim @is_folded == old @is_folded and @stops_at(added.end)
   claim every word: Size {
     @has(word) == ((old self).has(word) or added.start <= word < added.end)
@@ -95,24 +96,25 @@ fn Section.add_row(edit self, message: Message, number: Size, at: Size) {
     @has_heading(text) == ((old self).has_heading(text) or added.heading == text)
   }
 
+  message = thread.messages[number]
   row = message.rows[at]
   continues = not @paragraphs.is_empty() and are_one_paragraph(message, message.rows[at - 1], row)
   if not continues {
     @paragraphs.push(Paragraph {
       depth: row.depth,
-      is_new: is_new(message, row),
+      is_new: has_own_words(message, row),
       heading: row.heading,
     })
   }
 
   if row.has_words() { @line_count += 1 }
   starts_line = continues and not was_wrapped(message, message.rows[at - 1], row)
-  add_words(edit @paragraphs[@paragraphs.size - 1].sentences, message, number, row, starts_line)
+  add_words(edit @paragraphs[@paragraphs.size - 1].sentences, thread, number, row, starts_line)
 }
 
 fn add_words(
   edit sentences: List<Sentence>,
-  message: Message,
+  thread: Thread,
   number: Size,
   row: Row,
   starts_line: Bool,
@@ -125,7 +127,7 @@ fn add_words(
 
   for word in row.start..row.end {
     is_break = word == row.start and starts_line
-    if sentences.is_empty() or is_break or starts_sentence(message, word) {
+    if sentences.is_empty() or is_break or starts_sentence(thread, number, word) {
       passage = Passage { message: number, start: word, end: word + 1 }
       sentences.push(Sentence { passage, starts_line: is_break })
     } else {
@@ -138,13 +140,23 @@ fn are_one_paragraph(message: Message, above: Row, row: Row) -> Bool {
   above.has_words()
     and row.has_words()
     and above.depth == row.depth
-    and is_new(message, above) == is_new(message, row)
+    and has_own_words(message, above) == has_own_words(message, row)
+}
+
+fn has_own_words(message: Message, row: Row) -> Bool {
+  row.has_words()
+    and (row.depth == 0 or message.words[row.start..row.end].any(word => word.is_own()))
 }
 
 // A reply that's typed onto the end of a quoted line is a sentence of its own.
-fn starts_sentence(message: Message, at: Size) -> Bool {
-  before = message.words[at - 1]
-  ends_sentence(before.key) or (before.origin is none) != (message.words[at].origin is none)
+fn starts_sentence(thread: Thread, number: Size, at: Size) -> Bool {
+  before = thread.messages[number].words[at - 1]
+  word = thread.messages[number].words[at]
+  if before.is_own() != word.is_own() { return true }
+
+  // A reformatted copy stops where its original does, and not at a "Jos?" that stands for "José".
+  original = before.stands_for else return ends_sentence(before.key)
+  word.stands_for != original and ends_sentence(thread.words(original)[original.size() - 1].key)
 }
 
 const narrowest_wrap = 56

@@ -56,7 +56,7 @@ pub fn link(edit ledger: Ledger, thread: Thread, id: Int, selected: Passage, ext
   spec before = (old ledger.items).get(id)
   claim if succeeds and before is some(item) {
     any word in selected.start..selected.end {
-      spot = thread.first_written(selected.message, word)
+      spot = thread.first_written(selected.message, word).first()
       (spot.message, spot.word) >= (item.passage.message, item.passage.end)
     }
   }

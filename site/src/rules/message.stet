@@ -1,10 +1,23 @@
 // One email, as a list of words that each know where they were first written.
 import time { Date }
-import ./passage { Spot }
+import ./passage { Passage, Spot }
 
-// `key` is what's compared to recognize a copy. `origin` is none if the word was first written
-// here.
-pub data Word { text: Text, key: Text, follows_space: Bool, origin: Spot? = none }
+// `key` is what's compared to recognize a copy. `origin` is none if this very word is first seen
+// here, and then it's never folded away. If it's a part of a copy that was reformatted, such as a
+// changed bullet or link, `stands_for` has the original's words for that part.
+pub data Word {
+  text: Text,
+  key: Text,
+  follows_space: Bool,
+  origin: Spot? = none,
+  stands_for: Passage? = none,
+}
+
+// Whether it's something that its message's writer said.
+pub fn Word.is_own(self) -> Bool { @origin is none and @stands_for is none }
+
+// The earlier words that it's a copy of, or stands for.
+pub fn Word.copied(self) -> Passage? { @stands_for else (try @origin).passage() }
 
 // A line, which has the words from `start` up to `end`. A line such as "Maya wrote:" has none, and
 // keeps its text in `heading`.

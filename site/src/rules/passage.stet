@@ -5,7 +5,11 @@ pub data Spot { message: Size, word: Size }
 // The words of one message from `start` up to, but not including, `end`.
 pub data Passage { message: Size, start: Size, end: Size } where start < end
 
+pub fn Spot.passage(self) -> Passage { Passage { message: @message, start: @word, end: @word + 1 } }
+
 pub fn Passage.first(self) -> Spot { Spot { message: @message, word: @start } }
+
+pub fn Passage.last(self) -> Spot { Spot { message: @message, word: @end - 1 } }
 
 pub fn Passage.size(self) -> Size { @end - @start }
 

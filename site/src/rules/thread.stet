@@ -6,6 +6,11 @@ pub type Thread { pub readonly messages: List<Message> }
   claim every at, message in @messages {
     every word in message.words { is_well_traced(@messages, at, word) }
   }
+  claim every at, message in @messages {
+    every word in message.words {
+      if word.stands_for is some(passage) { passage.message < at and are_own(@messages, passage) }
+    }
+  }
   claim every message in @messages { share_out(message.rows, message.words.size) }
 
 // A copy points to the same word in an earlier message, and never to another copy.
@@ -14,13 +19,22 @@ spec fn is_well_traced(messages: [Message], at: Int, word: Word) -> Bool {
   if origin.message >= at or origin.message >= messages.size { return false }
 
   original = messages[origin.message].words.get(origin.word) else return false
-  original.key == word.key and original.origin is none
+  original.key == word.key
+    and original.origin is none
+    and (original.is_own() or word.stands_for is not none)
+}
+
+spec fn are_own(messages: [Message], passage: Passage) -> Bool {
+  message = messages.get(passage.message) else return false
+  passage.end <= message.words.size
+    and every word in passage.start..passage.end { message.words[word].is_own() }
 }
 
 pub fn Thread.new() -> Thread { Thread { messages: [] } }
 
 // Adds the newest message. Its words' origins are only proposals: one that names a copy is followed
-// to the original, and one that names some other word is dropped.
+// to the original, and one that names some other word is dropped. What they stand for is followed
+// to the original too.
 pub fn Thread.add(edit self, take message: Message) {
   proved require share_out(message.rows, message.words.size)
 
@@ -31,18 +45,31 @@ pub fn Thread.add(edit self, take message: Message) {
   claim @messages[count].words.size == (old message).words.size
   claim every at, word in (old message).words {
     kept = @messages[count].words[at]
-    kept == Word { ..word, origin: kept.origin }
+    kept == Word { ..word, origin: kept.origin, stands_for: kept.stands_for }
       and (word.origin is not none or kept.origin is none)
+      and (kept.is_own() or not word.is_own())
   }
 
-  words = message.words.map(word => Word { ..word, origin: @confirmed_origin(word) })
+  words = message.words.map(word => @confirmed(word))
   @messages.push(Message { ..message, words })
 }
 
-fn Thread.confirmed_origin(self, word: Word) -> Spot? {
-  proposed = try word.origin
-  source = try (try @messages.get(proposed.message)).words.get(proposed.word)
-  if source.key == word.key { source.origin else proposed } else { none }
+fn Thread.confirmed(self, word: Word) -> Word {
+  var kept = Word { ..word, origin: none, stands_for: none }
+  if word.origin is some(spot) and @word_at(spot) is some(source) and source.key == word.key {
+    kept.origin = source.origin else spot
+    kept.stands_for = source.stands_for
+  }
+
+  if word.stands_for is some(passage) and @holds(passage) {
+    kept.stands_for = @original_of(passage)
+  }
+
+  kept
+}
+
+fn Thread.word_at(self, spot: Spot) -> read Word? {
+  (try @messages.get(spot.message)).words.get(spot.word)
 }
 
 pub fn Thread.people(self) -> List<Text> {
@@ -73,32 +100,45 @@ pub fn Thread.text(self, passage: Passage) -> Text {
   spell(@words(passage))
 }
 
-// Where this word was first written, which may be where it stands.
-pub fn Thread.first_written(self, message: Size, word: Size) -> Spot {
-  @messages[message].words[word].origin else Spot { message, word }
+// Where this word was first written, which may be where it stands. That's one word, unless it was
+// reformatted.
+pub fn Thread.first_written(self, message: Size, word: Size) -> Passage {
+  @messages[message].words[word].copied() else Spot { message, word }.passage()
 }
 
 // Whether the passage is in the thread, and none of it is a copy.
-pub spec fn Thread.is_original(self, passage: Passage) -> Bool {
-  @holds(passage) and every word in passage.start..passage.end {
-    @messages[passage.message].words[word].origin is none
-  }
-}
+pub spec fn Thread.is_original(self, passage: Passage) -> Bool { are_own(@messages, passage) }
 
-// Whether every selected word is one of `original`'s, or a copy of one.
+// Whether every selected word is one of `original`'s, or a copy of some.
 pub spec fn Thread.is_from(self, selected: Passage, original: Passage) -> Bool {
   every word in selected.start..selected.end {
-    original.has(@first_written(selected.message, word))
+    original.overlaps(@first_written(selected.message, word))
   }
 }
 
-// Whether the words from `start` on are `original`'s, or copies of them, all there and in order.
-pub spec fn Thread.repeats(self, selected: Passage, start: Int, original: Passage) -> Bool {
-  end = start + original.size()
-  selected.start <= start and end <= selected.end and every word in start..end {
-    spot = @first_written(selected.message, word)
-    spot.message == original.message and spot.word == original.start + word - start
-  }
+// Whether the words from `start` up to `end` are `original`'s, or copies of them, all there and in
+// order.
+pub spec fn Thread.repeats(
+  self,
+  selected: Passage,
+  start: Int,
+  end: Int,
+  original: Passage,
+) -> Bool {
+  selected.start <= start < end <= selected.end
+    and @first_written(selected.message, start).start == original.start
+    and @first_written(selected.message, end - 1).end == original.end
+    and every word in start..end {
+      it = @first_written(selected.message, word)
+      original.covers(it)
+        and (word == start or carries_on(@first_written(selected.message, word - 1), it))
+    }
+}
+
+// Whether `next` leaves nothing out after `last`, and doesn't go back. They may overlap, since
+// several words can stand for one.
+fn carries_on(last: Passage, next: Passage) -> Bool {
+  last.message == next.message and last.start <= next.start <= last.end <= next.end
 }
 
 // Where the selected words were first written. If they come from several places, this is the
@@ -109,52 +149,57 @@ pub fn Thread.original_of(self, selected: Passage) -> Passage {
   claim if @is_original(selected) { result == selected }
 
   // It has no word that wasn't selected, and a whole copy gives the whole of its original.
-  claim any start in selected.start..selected.end { @repeats(selected, start, result) }
+  claim any start in selected.start..selected.end {
+    any end in start..=selected.end { @repeats(selected, start, end, result) }
+  }
+
   claim every whole: Passage {
-    if whole.size() == selected.size() and @repeats(selected, selected.start, whole) {
-      result == whole
-    }
+    if @repeats(selected, selected.start, selected.end, whole) { result == whole }
   }
 
   claim any word in selected.start..selected.end {
-    @first_written(selected.message, word) == result.first()
+    @first_written(selected.message, word).first() == result.first()
   }
 
-  var longest = one_word(@first_written(selected.message, selected.start))
-  var current = longest
+  var last = @first_written(selected.message, selected.start)
+  var longest = last, current = last
+  spec var current_at = selected.start
   spec var longest_at = selected.start
+  spec var longest_end = selected.start + 1
   for word in selected.start + 1..selected.end {
+    invariant last == @first_written(selected.message, word - 1)
     invariant @is_original(current) and @is_original(longest)
-    invariant @repeats(selected, word - current.size(), current)
-    invariant @repeats(selected, longest_at, longest)
+    invariant @repeats(selected, current_at, word, current)
+    invariant @repeats(selected, longest_at, longest_end, longest)
 
     invariant every whole: Passage {
-      if whole.size() == selected.size() and @repeats(selected, selected.start, whole) {
-        current.first() == whole.first()
-          and current.size() == word - selected.start
-          and longest == current
+      if @repeats(selected, selected.start, selected.end, whole) {
+        current_at == selected.start and longest == current
       }
     }
 
-    spot = @first_written(selected.message, word)
-    continues = spot.message == current.message and spot.word == current.end
-    current = if continues { Passage { ..current, end: current.end + 1 } } else { one_word(spot) }
+    next = @first_written(selected.message, word)
+    if carries_on(last, next) {
+      current = Passage { ..current, end: next.end }
+    } else {
+      current = next
+      spec current_at = word
+    }
+
+    last = next
     if current.size() > longest.size() {
       longest = current
-      spec longest_at = word + 1 - current.size()
+      spec longest_at = current_at
+      spec longest_end = word + 1
     }
   }
 
   longest
 }
 
-fn one_word(spot: Spot) -> Passage {
-  Passage { message: spot.message, start: spot.word, end: spot.word + 1 }
-}
-
 // How many later messages quote any of this passage.
 pub fn Thread.times_quoted(self, passage: Passage) -> Int {
   @messages.count(message => {
-    message.words.any(word => word.origin is some(origin) and passage.has(origin))
+    message.words.any(word => word.copied() is some(copied) and passage.overlaps(copied))
   })
 }

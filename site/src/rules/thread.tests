@@ -31,3 +31,20 @@ test "a word that differs from its supposed source is the writer's own" {
   reply = Passage { message: 1, start: 2, end: 3 }
   expect quoted_twice().original_of(reply) == reply
 }
+
+// Each of its words stands for those that are given with it.
+fn reformatted(words: [(Str, Passage)]) -> Message {
+  var message = message_of(words.map(((text, _)) => (text, at(9, 9))))
+  for i, (_, passage) in words { message.words[i].stands_for = passage }
+  message
+}
+
+test "words that stand for others lead to all of those, however often they're quoted" {
+  var thread = quoted_twice()
+  first = Passage { message: 1, start: 0, end: 1 }
+  second = Passage { ..first, end: 2 }
+  thread.add(reformatted([("-", first), ("***", second), ("***?", second)]))
+  thread.add(message_of([("-", at(3, 0)), ("***", at(3, 1)), ("***?", at(3, 2))]))
+  expect thread.original_of(Passage { message: each(3, 4), start: each(0..3), end: 3 }) == question
+  expect thread.times_quoted(question) == 4
+}

@@ -1,8 +1,9 @@
 // Lines up a quotation with the message that it quotes, as a diff would. Whatever is left over was
 // typed by the quoter. The matches have to keep their order, so a "Yes" that's typed into a
 // quotation isn't mistaken for a "Yes" somewhere else in the thread.
-import ../rules/message { Message, Row, Word }
+import ../rules/message { Message, Row, Word, spell }
 import ./prose { Span, is_cut_mark }
+import ./spelling { Spelling, has_only_signs, is_blanked, is_bullet, is_plain }
 import ./words { ends_question, ends_sentence }
 
 // Quoted lines with no heading or unquoted line among them.
@@ -14,19 +15,23 @@ pub data Quotation {
   is_nested: Bool,
   // The message that it was found to be a copy of, if it's the first under its heading.
   original: Size? = none,
-  row_below: Row? = none,
+  // The lines that follow it with no blank between, as far as one that ends a sentence. They may be
+  // the rest of its last line.
+  rows_below: List<Row> = [],
   // The words that follow a blank line.
   paragraph_starts: List<Size> = [],
 }
 
-pub fn Quotation.size(self) -> Int { @rows[@rows.size - 1].end - @rows[0].start }
+pub fn Quotation.end(self) -> Size { @rows[@rows.size - 1].end }
+
+pub fn Quotation.size(self) -> Int { @end() - @rows[0].start }
 
 // An earlier message's words, with the positions at which each key appears. `is_typed` says which
 // of them its writer typed into a quotation, `opens_line` which are first on their lines, and
 // `follows_break` which of those weren't just wrapped there. Its first quotation comes after
 // `top_size` of them.
 pub type Source {
-  words: List<Word>,
+  pub readonly words: List<Word>,
   positions: Map<Text, List<Size>>,
   is_typed: List<Bool>,
   opens_line: List<Bool>,
@@ -39,7 +44,7 @@ pub fn Source.new(message: Message) -> Source {
   for row in message.rows {
     for at in row.start..row.end {
       positions.get_or_insert(message.words[at].key, []).push(at)
-      is_typed.push(row.depth > 0 and message.words[at].origin is none)
+      is_typed.push(row.depth > 0 and message.words[at].is_own())
       opens_line.push(at == row.start)
     }
   }
@@ -57,13 +62,23 @@ fn typed_breaks(message: Message) -> List<Bool> {
     if not paragraph[0].has_words() { continue }
 
     breaks[paragraph[0].start] = true
-    widths = paragraph.map(row => message.words[row.start..row.end].sum(it => it.text.size + 1))
-    widest = widths.max() else 0
+    texts = paragraph.map(row => spell(message.words[row.start..row.end]))
+
+    // An address on a line of its own may be wider than the paragraph was wrapped.
+    widest =
+      texts.filter(it => it.has(' ') or not it.has('/')).map(it => it.char_count()).max() else 0
+    var bullet: Str = message.words[paragraph[0].start].text
     for above, row in paragraph[1..] {
       before = message.words[row.start - 1].text
       next = message.words[row.start].text
-      had_room = widths[above] + next.size < widest and not before.bytes.all(it => it is 'a'..='z')
+      had_room = texts[above].char_count() + next.char_count() < widest
+        and not before.bytes.all(it => it is 'a'..='z')
       breaks[row.start] = next[0] is not 'a'..='z' and (had_room or before.ends_with(","))
+      if not is_bullet(next) { continue }
+
+      // A list's items need no full stops, but a dash may also have been wrapped here by chance.
+      if next == bullet or (next.ends_with(")") and is_bullet(bullet)) { breaks[row.start] = true }
+      if breaks[row.start] or before.ends_with(":") or ends_sentence(before) { bullet = next }
     }
   }
 
@@ -84,6 +99,38 @@ fn Source.sentence_at(self, word: Size) -> Span {
   Span { start, end }
 }
 
+pub fn Source.is_whole(self, run: Run) -> Bool {
+  @starts_sentence(run.from) and @starts_sentence(run.from + run.size)
+}
+
+pub fn Source.sentences_in(self, span: Span) -> List<Span> {
+  var all = List<Span>(), start = span.start
+  for end in span.start + 1..=span.end {
+    if @starts_sentence(end) {
+      all.push(Span { start, end })
+      start = end
+    }
+  }
+
+  all
+}
+
+pub fn Source.spelling(self, span: Span) -> Spelling {
+  Spelling(@words[span.start..span.end], @opens_line[span.start..span.end])
+}
+
+// Whether these are all among `present`, leaving aside any that could have been reformatted. One
+// that opens a line may be a bullet, or the tail of an address.
+pub fn Source.has_words_among(self, span: Span, present: Set<Text>) -> Bool {
+  for at in span.start..span.end {
+    word = @words[at]
+    is_ordinary = word.key.size > 1 and word.follows_space and not @opens_line[at]
+    if is_ordinary and not present.has(word.key) and word.key.chars.all(is_plain) { return false }
+  }
+
+  true
+}
+
 // Whether the run is all from a typed reply, and begins or ends in the middle of a sentence.
 fn Source.is_scrap_of_reply(self, run: Run) -> Bool {
   end = run.from + run.size
@@ -102,7 +149,7 @@ fn Source.is_mid_reply(self, at: Size) -> Bool {
 // again.
 pub fn Source.is_telling(self, run: Run) -> Bool {
   if run.size >= convincing_size { return true }
-  if @words[run.from].origin is not none { return false }
+  if not @words[run.from].is_own() { return false }
   if not @opens_line[run.from] and not ends_sentence(@words[run.from - 1].key) { return false }
 
   shared = @words[run.from..run.from + run.size]
@@ -139,7 +186,11 @@ pub fn Source.has_at(self, from: Size, words: [Word]) -> Bool {
 // `size` words at `at` in the quotation are the same as those at `from` in the source.
 pub data Run { at: Size, from: Size, size: Size }
 
-fn Run.end(self) -> Size { @at + @size }
+pub fn Run.end(self) -> Size { @at + @size }
+
+fn Run.is_only_signs(self, words: [Word]) -> Bool {
+  words[@at..@end()].all(word => has_only_signs(word.key))
+}
 
 fn Run.covers(self, row: Row) -> Bool { @at <= row.start and row.end <= @end() }
 
@@ -173,25 +224,51 @@ pub fn align(words: [Word], quotation: Quotation, source: Source, is_original: B
 
   runs.filter(run => {
     not (source.is_scrap(run) and is_in_reply(run, runs, words, quotation))
-      and not (source.is_remnant(run, runs) and is_among_new_words(run, runs, words, quotation))
+      and not is_reworded(run, runs, words, quotation, source)
   })
+}
+
+// Whether the run's sentence has both lost and gained words, given all the `runs` that are traced.
+pub fn is_reworded(
+  run: Run,
+  runs: [Run],
+  words: [Word],
+  quotation: Quotation,
+  source: Source,
+) -> Bool {
+  source.is_remnant(run, runs, words) and is_among_new_words(run, runs, words, quotation)
 }
 
 // Whether the run is from a sentence that has lost words. A question doesn't count if it has kept
 // most of them and one of its ends, since it mustn't be asked twice for a word that was put right.
-fn Source.is_remnant(self, run: Run, runs: [Run]) -> Bool {
+fn Source.is_remnant(self, run: Run, runs: [Run], words: [Word]) -> Bool {
   sentence = @sentence_at(run.from)
   kept = runs.filter(it => it.from < sentence.end and sentence.start < it.from + it.size)
   size = kept.sum(it => it.size)
-  if size >= sentence.size() { return false }
+  if size >= sentence.size() and not @is_pieced_together(sentence, kept, words) { return false }
   if not ends_question(@words[sentence.end - 1].key) { return true }
 
   // What seems to be its start may be a line of its own, such as "Good morning".
   opens_question = @opens_line[run.from] and @words[run.from].key.get(0) is some('A'..='Z')
   if opens_question and run.size > 1 and run.from + run.size == sentence.end { return false }
 
-  has_an_end = kept.any(it => it.from == sentence.start or it.from + it.size == sentence.end)
+  has_an_end = kept
+    .filter(it => not it.is_only_signs(words))
+    .any(it => it.from == sentence.start or it.from + it.size == sentence.end)
   not (has_an_end and 2 * size > sentence.size())
+}
+
+// Two replies that are both worded like a sentence may have all of its words between them.
+fn Source.is_pieced_together(self, sentence: Span, kept: [Run], words: [Word]) -> Bool {
+  kept.any(run => {
+    next = kept.first_where(it => it.from == run.from + run.size)?.at else run.end()
+    between = words[run.end()..next]
+    shared =
+      @words[sentence.start..sentence.end].count(word => between.any(it => it.key == word.key))
+    between.any(word => ends_sentence(word.key))
+      and not ends_sentence(words[next - 1].key)
+      and shared >= min(convincing_size, sentence.size() / 2)
+  })
 }
 
 // Whether the run's sentence in the quotation has words that aren't the source's. A remnant there
@@ -199,20 +276,33 @@ fn Source.is_remnant(self, run: Run, runs: [Run]) -> Bool {
 fn is_among_new_words(run: Run, runs: [Run], words: [Word], quotation: Quotation) -> Bool {
   first = quotation.rows[0].start
   var start = run.at, end = run.end()
-  while start > first and not quotation.breaks_at(start, words) { start -= 1 }
-  while end < first + quotation.size() and not quotation.breaks_at(end, words) { end += 1 }
-  runs.sum(it => max(0, min(end, it.end()) - max(start, it.at))) < end - start
+  while start > first and not quotation.breaks_at(start, runs, words) { start -= 1 }
+  while end < quotation.end() and not quotation.breaks_at(end, runs, words) { end += 1 }
+
+  marks = words[start..end].count(word => is_cut_mark(word.key))
+  runs.sum(it => max(0, min(end, it.end()) - max(start, it.at))) + marks < end - start
 }
 
 // Whether a sentence or a paragraph ends before this word, or a mark such as "[...]" stands there.
-fn Quotation.breaks_at(self, at: Size, words: [Word]) -> Bool {
-  ends_sentence(words[at - 1].key)
+fn Quotation.breaks_at(self, at: Size, runs: [Run], words: [Word]) -> Bool {
+  (ends_sentence(words[at - 1].key) and not is_stand_in(at - 1, runs, words))
     or @paragraph_starts.has(at)
-    or words[at - 1..at + 1].any(word => is_cut_mark(word.key) or word.key.contains("..."))
+    or [at - 1, at].any(it => {
+      key = words[it].key
+      (is_cut_mark(key) and not is_stand_in(it, runs, words)) or key.contains("...")
+    })
+}
+
+// Whether this is a blank, or a garbled word such as "Jos?", after which its sentence goes on.
+fn is_stand_in(at: Size, runs: [Run], words: [Word]) -> Bool {
+  (words[at].key.ends_with("?") or is_blanked(words[at]))
+    and words.get(at + 1) is some(next)
+    and next.text[0] is 'a'..='z'
+    and not runs.any(run => run.at <= at < run.end())
 }
 
 // A reply may begin or end with the same few words as a sentence that was cut beside it. Then at
-// least half of its sentence is left over.
+// least half of its sentence is left over, or all that they share is a sign.
 fn is_in_reply(run: Run, runs: [Run], words: [Word], quotation: Quotation) -> Bool {
   if quotation.rows.any(row => run.covers(row)) { return false }
 
@@ -223,6 +313,7 @@ fn is_in_reply(run: Run, runs: [Run], words: [Word], quotation: Quotation) -> Bo
 
   inside = runs.filter(it => it.at < end and start < it.end())
   if inside.any(it => it.at == run.end() or it.end() == run.at) { return false }
+  if run.is_only_signs(words) { return true }
   2 * inside.sum(it => min(end, it.end()) - max(start, it.at)) <= end - start
 }
 
@@ -273,7 +364,7 @@ fn shared_size(quoted: [Word], source: [Word], quotation: Quotation) -> Size {
 
     // What the source had itself quoted would be two levels deep by now. At one level, it's a stock
     // phrase that has been typed again.
-    if source[i].origin is not none and not quotation.is_nested { return i }
+    if not source[i].is_own() and not quotation.is_nested { return i }
   }
 
   room

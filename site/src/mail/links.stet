@@ -40,7 +40,7 @@ pub fn take_addresses(line: Str) -> (Text, List<Address>) {
 
 const schemes: [Str] = ["https://", "http://", "www.", "mailto:", "tel:", "ftp://", "file://"]
 
-fn is_address(text: Str) -> Bool {
+pub fn is_address(text: Str) -> Bool {
   schemes.any(scheme => text.lower_ascii().starts_with(scheme)) and not text.has(' ')
 }
 

@@ -23,6 +23,8 @@ pub fn Span.size(self) -> Int { @end - @start }
 
 pub fn Span.is_empty(self) -> Bool { @start == @end }
 
+pub fn Span.overlaps(self, other: Span) -> Bool { @start < other.end and other.start < @end }
+
 pub fn Prose.at(self, span: Span) -> [Term] { @terms[span.start..span.end] }
 
 pub fn Prose.keys(self, span: Span) -> List<Text> { @at(span).map(term => term.key) }

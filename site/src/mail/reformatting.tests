@@ -4,6 +4,7 @@ import unicode
 import unicode/wrapping
 import ../rules/cues { find_cues }
 import ../rules/layout { sections }
+import ../rules/message { spell }
 import ../rules/passage { Passage }
 import ../rules/thread { Thread }
 import ./pastes { mail, wrote }
@@ -177,4 +178,103 @@ test "marking a reformatted sentence marks the whole of its original" (item: Ite
   sentences = sections(thread, 1).flat_map(it => it.sentences()).map(it => it.passage)
   expect sentences.map(it => thread.text(thread.original_of(it)))
     == ["Thanks Tom.", "Hi Maya,", original, "Regards,", "Tom"]
+}
+
+// What the newest message says in its own right.
+fn said(paste: Str) -> Text {
+  messages = read_thread(paste).messages
+  spell(messages[messages.size - 1].words.filter(word => word.is_own()))
+}
+
+fn typed_into(original: Str, copied: Str) -> Text {
+  said(toms_list(original, copied, form: each(:gmail, :outlook), own: ""))
+}
+
+test "a list with no full stops is traced, whether it's trimmed, run together or answered" {
+  list = "Next steps:\n• I will unlock the domain\n• Please send the code\n• Call José"
+  (copied, typed) = each(
+    ("Next steps:\n- I will unlock the domain\n- Please send the code\n- Call Jos?", ""),
+    ("Next steps: - I will unlock the\ndomain - Please send the code - Call José", ""),
+    ("- Please send the code", ""),
+    ("- I will unlock the domain\ngood\n- Please send the code Sent.", "good Sent."),
+    ("- I will unlock the domain 👍\n- Please send the code\n- Call JosÃ©", "👍"),
+  )
+
+  expect typed_into(list, copied) == typed
+}
+
+test "a sign or an address that's typed beside a reformatted sentence is the quoter's" {
+  list = "• Did you ask José?\n• Where is https://a.example/form?\n• I will pay."
+  typed = each("👍", "?", "https://b.example/form", "Yes.")
+  copied =
+    "- Did you ask JosÃ©?\n{typed}\n- Where is https://c.example/7?\n{typed}\n- I will pay. {typed}"
+  expect typed_into(list, copied) == "{typed} {typed} {typed}"
+}
+
+test "a sentence is traced though a blank or a sign hides where it stops" {
+  (original, copied) = each(
+    ("I will write to J. Smith today.", "I will write to [redacted] today."),
+    (
+      "I will reset the code XK29.\nPlease send it.",
+      "I will reset the code [removed]\nPlease send it.",
+    ),
+    ("• I will pay today.\n• Please send it.", "I will pay today\nPlease send it!"),
+    ("Please send jo@a.example the form.", "Please send\n[removed]@a.example the form."),
+    ("Did you ask Иван Петров?", "Did you ask ???? ???????"),
+    ("I will chase them 🙂.", "I will chase them\n:-D."),
+    ("I will chase them. 🙂", "I will chase them. ??"),
+    ("• I will unlock the domain today.", "- I will unlock the\n\ndomain today."),
+  )
+
+  expect typed_into(original, copied) == ""
+}
+
+test "a reformatted sentence is traced with no heading, or a tail that has lost its mark" {
+  toms =
+    "Hi Maya,\n\n• Please confirm it at https://a.example/approve/8f3a by Friday.\n• Is it paid?"
+  quoted = each(
+    "> - Please confirm it at https://b.example/a/b/c/d/e/f/g/h/i/j/k by Friday.",
+    "> • Please confirm it at https://a.example/appr\nove/8f3a by Friday.\n> • Is it paid?",
+    "> - Please confirm it\nat\n> https://b.example/7 by\nFriday.\n> - Is it paid?",
+  )
+
+  heading = each("", wrote("Tom", 1))
+  expect said(mail("Tom", "Maya", 1, toms) + mail("Maya", "Tom", 3, "{heading}\n{quoted}\nYes."))
+    == "Yes."
+}
+
+test "of sentences that differ only in their links, each copy leads to its own" {
+  (first, second) =
+    ("• Please approve http://a.example/7.", "• Please approve https://a.example/8.")
+  (copied, originals) = each(
+    ("- Please approve https://a.example/8.", "{second}"),
+    (
+      "- Please approve https://b.example/x.\n- Please approve https://b.example/y.",
+      "{first} {second}",
+    ),
+  )
+
+  thread = read_thread(toms_list("{first}\n{second}", copied))
+  sentences =
+    sections(thread, 1).flat_map(it => it.sentences()).map(it => thread.original_of(it.passage))
+  expect sentences.map(it => thread.text(it)).filter(it => it.starts_with("•")).join(" ")
+    == originals
+}
+
+test "a reply that's like a cut sentence keeps its words, whatever else is reformatted in it" {
+  toms = "Is it paid?\n• I will send José form 7 by Friday.\nDid you send José form 9 by Friday?"
+  typed = each(
+    "- I will send José form 8 by Friday.",
+    "- I will send José by Friday.",
+    "Maybe I will send José form 7 by Friday.",
+    "- I will send José form 7 by Friday evening.",
+    "I will post Jos? form 7 by Friday.",
+    "I will send [removed] form 8 by Friday.",
+    "I will post\n**** by Friday.",
+    "I will send ***\n**** form 8 by Friday.",
+    "• I will send José form 8 by Friday.\n• I will post José form 7 by Friday.",
+  )
+
+  expect typed_into(toms, "Is it paid?\n{typed}\nDid you send José form 9 by Friday?")
+    == typed.replace("\n", " ")
 }

@@ -5,6 +5,7 @@ import codec
 import text_search
 import unicode
 import ../rules/message { Word }
+import ./links
 
 // Words run together, with a line feed where a line broke. `offsets` says where each begins, and
 // `addresses` has the web addresses by where they begin.
@@ -41,7 +42,7 @@ const blanks: [Str] = ["[redacted]", "[removed]"]
 
 // Every blank becomes asterisks, and those around a word for emphasis are left out.
 fn compared(word: Word) -> Text {
-  var text: Text = if word.text.has('>') { word.key } else { word.text }
+  var text: Text = word.text
   bare = text.trim_end_chars(ascii_set(".,:;?!)"))
   if bare.starts_with("*") and bare.ends_with("*") and has_plain(bare) {
     return text.replace("*", "")
@@ -177,7 +178,11 @@ fn Spelling.after_sign(self, at: Size, start: Size) -> List<Size> {
   c = @chars.get(at) else return ends
   if is_sign(c) { ends.push(at + 1) }
   if at == start and is_bullet(@text(at, @chunk_end(at))) { ends.push(@chunk_end(at)) }
-  if c == '<' and @addresses.get(at + 1) is some(address) { ends.push(address.end) }
+  if c == '<' {
+    end = @skip(at, it => it != '>' and not it.is_space())
+    if links.is_address(@text(at + 1, end)) { ends.push(end) }
+  }
+
   if c is ':' | ';' and @at(at - 1).is_space() {
     ends.push(@skip(at + 1, it => it is 'a'..='z' | 'A'..='Z' | '-' | '_'))
   }
@@ -202,9 +207,7 @@ pub fn Spelling.copy_ends(self, quoted: Spelling, first: Size) -> List<Size> {
 
     for at in @after_sign(place.original, 0) { waiting.push(Place { ..place, original: at }) }
     for at in quoted.after_sign(place.quoted, start) { waiting.push(Place { ..place, quoted: at }) }
-    if place.original < @chars.size and place.quoted < quoted.chars.size {
-      waiting.append(@steps(quoted, place))
-    }
+    if place.original < @chars.size { waiting.append(@steps(quoted, place)) }
   }
 
   ends.sorted()
@@ -219,15 +222,18 @@ fn Spelling.word_after(self, at: Size) -> Size? {
 // The places that can be reached by taking something in the copy for something in the original.
 fn Spelling.steps(self, quoted: Spelling, place: Place) -> List<Place> {
   (i, j) = (place.original, place.quoted)
-  (ours, theirs) = (@chars[i], quoted.chars[j])
+  ours = @chars[i]
   var next = @past_addresses(quoted, place)
-  if theirs == '*' or (ours == theirs and @is_joined_alike(quoted, place)) {
-    next.push(Place { original: i + 1, quoted: j + 1 })
+
+  // A blank that has just been passed may hide any amount, and garbling any of another script.
+  passed = quoted.at(j - 1)
+  if (passed == '*' and quoted.at(j - 2) == '*') or (is_other_script(ours) and is_garbled(passed)) {
+    next.push(Place { ..place, original: i + 1 })
   }
 
-  is_blank = theirs == '*' and quoted.at(j + 1) == '*'
-  if is_blank or (is_other_script(ours) and is_garbled(theirs)) {
-    next.push(Place { ..place, original: i + 1 })
+  theirs = quoted.chars.get(j) else return next
+  if theirs == '*' or (ours == theirs and @is_joined_alike(quoted, place)) {
+    next.push(Place { original: i + 1, quoted: j + 1 })
   }
 
   if is_ascii(ours) { return next }

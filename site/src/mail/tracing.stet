@@ -6,6 +6,7 @@ import ./align { Quotation, Run, Source }
 import ./headings { Envelope, Heading }
 import ./letters { Letter }
 import ./lines { Line }
+import ./reformatting { Reformatted, find_reformatted }
 import ./replies { Reply, find_replies }
 import ./words { ends_question, ends_sentence, tokens }
 
@@ -19,7 +20,7 @@ pub fn read_thread(paste: Str) -> Thread {
 
     // The sources of its quotations that have no heading, which those within them may come through.
     var unnamed = List<Size>()
-    var quoted = quotations(message.rows, found, letter.lines, all[..at])
+    var quoted = quotations(message, found, letter.lines, all[..at])
     for edit quotation in quoted {
       is_unnamed = quotation.cited.is_empty()
       if quotation.is_nested and not is_unnamed { quotation.cited.extend(unnamed) }
@@ -90,7 +91,13 @@ fn excerpts(message: Message, found: [Heading], lines: [Line]) -> List<Excerpt> 
   all
 }
 
-fn quotations(rows: [Row], found: [Heading], lines: [Line], earlier: [Letter]) -> List<Quotation> {
+fn quotations(
+  message: Message,
+  found: [Heading],
+  lines: [Line],
+  earlier: [Letter],
+) -> List<Quotation> {
+  rows = message.rows
   var all = List<Quotation>(), cited = List<Size>(), is_inside = false
   var original: Size? = none
 
@@ -122,11 +129,23 @@ fn quotations(rows: [Row], found: [Heading], lines: [Line], earlier: [Letter]) -
       quotation.rows.push(row)
       if at > 0 and rows[at - 1].is_blank() { quotation.paragraph_starts.push(row.start) }
       if row.depth > 1 { quotation.is_nested = true }
-      quotation.row_below = rows.get(at + 1)
+      if rows.get(at + 1)?.depth == 0 { quotation.rows_below = rest_of_sentence(message, at + 1) }
     }
   }
 
   all
+}
+
+fn rest_of_sentence(message: Message, from: Size) -> List<Row> {
+  var rest = List<Row>()
+  for row in message.rows[from..] {
+    if not row.has_words() { break }
+
+    rest.push(row)
+    if message.words[row.start..row.end].any(word => ends_sentence(word.key)) { break }
+  }
+
+  rest
 }
 
 // A heading that has no words of its own below it can be matched only by its sender and time.
@@ -143,9 +162,26 @@ fn letters_named(envelope: Envelope, earlier: [Letter]) -> List<Size> {
   named
 }
 
-data Match { message: Size, runs: List<Run> }
+data Match { message: Size, runs: List<Run>, reformatted: List<Reformatted> }
 
-fn Match.size(self) -> Int { @runs.sum(run => run.size) }
+// How many words are the very same. A copy goes with the message that it has changed least.
+fn Match.size(self) -> Int {
+  @runs.sum(run => run.size) + @reformatted.sum(it => it.kept.size)
+}
+
+// How many words are traced, changed or not.
+fn Match.count_traced(self) -> Int {
+  @runs.sum(run => run.size) + @reformatted.sum(it => it.quoted.size())
+}
+
+// Its runs, with one for the original of each reformatted sentence.
+fn Match.stretches(self) -> List<Run> {
+  @runs + @reformatted.map(it => Run {
+    at: it.quoted.start,
+    from: it.original.start,
+    size: it.original.size(),
+  })
+}
 
 fn Match.apply(self, edit words: List<Word>) {
   for run in @runs {
@@ -153,13 +189,15 @@ fn Match.apply(self, edit words: List<Word>) {
       words[run.at + i].origin = Spot { message: @message, word: run.from + i }
     }
   }
+
+  for it in @reformatted { it.apply(edit words, @message) }
 }
 
 // Returns the message that it was traced to.
 fn trace_quotation(edit message: Message, quotation: Quotation, sources: [Source]) -> Size? {
   found = try find_source(message.words, quotation, sources)
   found.apply(edit message.words)
-  if quotation.row_below is some(row) {
+  if quotation.rows_below.first() is some(row) {
     trace_overflow(edit message.words, row, sources[found.message])
   }
 
@@ -171,11 +209,12 @@ fn trace_quotation(edit message: Message, quotation: Quotation, sources: [Source
 fn trace_leftover_questions(edit words: List<Word>, quotation: Quotation, sources: [Source]) {
   var question = Quotation { rows: [], cited: quotation.cited, is_nested: false }
   for row in quotation.rows {
-    is_left_over = words[row.start..row.end].all(word => word.origin is none)
+    is_left_over = words[row.start..row.end].all(word => word.is_own())
     last = copy words[row.end - 1].key
     question.rows.push(row)
     if is_left_over and ends_question(last) and question.size() >= align.convincing_size {
-      if find_source(words, question, sources) is some(found) and found.size() == question.size() {
+      if find_source(words, question, sources) is some(found)
+          and found.count_traced() == question.size() {
         found.apply(edit words)
       }
     }
@@ -190,20 +229,21 @@ fn find_source(words: [Word], quotation: Quotation, sources: [Source]) -> Match?
   if cited is some(found) {
     // A copy may have more in common with another that had the same words added.
     is_original = found.message == quotation.original
-      and found.runs.any(run => sources[found.message].is_telling(run))
+      and found.stretches().any(run => sources[found.message].is_telling(run))
     if is_original or found.accounts_for(quotation) { return cited }
   }
 
   latest_first: List<Size> = List.filled_by(sources.size, i => sources.size - 1 - i)
   best = try best_match(words, quotation, latest_first, sources)
-  has_question = cited is none and best.runs.any(run => sources[best.message].has_question(run))
+  has_question =
+    cited is none and best.stretches().any(run => sources[best.message].has_question(run))
   if has_question or best.accounts_for(quotation) { best } else { cited }
 }
 
 // Replies may outnumber the quoted words, so it's enough to have the quotation's opening.
 fn Match.accounts_for(self, quotation: Quotation) -> Bool {
-  has_opening = @runs.any(run => run.at == quotation.rows[0].start and run.size > 2)
-  has_opening or 2 * @size() > quotation.size()
+  has_opening = @stretches().any(run => run.at == quotation.rows[0].start and run.size > 2)
+  has_opening or 2 * @count_traced() > quotation.size()
 }
 
 fn best_match(
@@ -214,13 +254,25 @@ fn best_match(
 ) -> Match? {
   var best: Match? = none
   for message in candidates {
-    runs = align.align(words, quotation, sources[message], message == quotation.original)
-    found = Match { message, runs }
-    if found.size() == quotation.size() { return found }
+    found = match_with(words, quotation, message, sources[message])
+    if found.size() >= quotation.size() { return found }
     if found.size() > (best?.size() else 0) { best = found }
   }
 
   best
+}
+
+fn match_with(words: [Word], quotation: Quotation, message: Size, source: Source) -> Match {
+  var runs = align.align(words, quotation, source, message == quotation.original)
+  reformatted = find_reformatted(words, quotation, source, runs)
+  if not reformatted.is_empty() {
+    // What's left of a sentence may have passed for a copy only with words that these have taken.
+    runs.retain(run => not reformatted.any(it => it.overlaps(run)))
+    traced = runs + reformatted.flat_map(it => it.kept)
+    runs.retain(run => not align.is_reworded(run, traced, words, quotation, source))
+  }
+
+  Match { message, runs, reformatted }
 }
 
 // Some programs wrap a quoted line without giving its tail a ">". Such a tail carries on the quoted

@@ -163,6 +163,12 @@ const narrowest_wrap = 56
 
 // Whether a mail program broke the line here. A break that the writer typed, as in a list, is kept.
 fn was_wrapped(message: Message, above: Row, row: Row) -> Bool {
+  // An address that was broken across lines is still in one piece.
+  stands_for = message.words[row.start].stands_for
+  if stands_for is not none and stands_for == message.words[row.start - 1].stands_for {
+    return true
+  }
+
   next = message.words[row.start].text
   is_numbered = next.size <= 3 and next[0].is_digit() and next[next.size - 1] is '.' | ')'
   if is_numbered or next is "-" | "*" | "•" { return false }

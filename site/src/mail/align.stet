@@ -37,6 +37,8 @@ pub type Source {
   opens_line: List<Bool>,
   follows_break: List<Bool>,
   top_size: Size,
+  // Then it's a quotation too, and may be the one that was reformatted.
+  pub readonly is_recovered: Bool,
 }
 
 pub fn Source.new(message: Message) -> Source {
@@ -52,7 +54,7 @@ pub fn Source.new(message: Message) -> Source {
   top_size = message.rows.first_where(row => row.depth > 0 or row.heading is not none)?.start
     else message.words.size
   follows_break = typed_breaks(message)
-  Source { words: message.words, positions, is_typed, opens_line, follows_break, top_size }
+  Source { words: message.words, positions, is_typed, opens_line, follows_break, top_size, is_recovered: message.is_recovered }
 }
 
 // Says for each word whether it opens a paragraph, or a line such as the one below a greeting.

@@ -36,7 +36,20 @@ pub fn find_reformatted(
   found
 }
 
-// What the quotation and the source each have between two whole sentences that they share.
+// The copy of all of `original` that `quoted` begins with.
+pub fn find_at_start(
+  words: [Word],
+  quotation: Quotation,
+  source: Source,
+  quoted: Span,
+  original: Span,
+) -> Reformatted? {
+  search = Search { words, quotation, source, quoted, original }
+  whole = Sentence { span: original, spelling: source.spelling(original) }
+  search.copy_at(search.paragraph(quoted), quoted.start, whole, original.start)
+}
+
+// A part of the quotation, and the part of the source that it may be from.
 type Search {
   words: [Word],
   quotation: read Quotation,
@@ -85,8 +98,8 @@ fn Search.find_all(self) -> List<Reformatted> {
   found
 }
 
-// The source's sentences that are worth spelling out. Unless something is blanked, their ordinary
-// words all have to be in the quotation.
+// The source's sentences that are worth spelling out. Their ordinary words all have to be in the
+// quotation, unless that has a blank or the source may have been reformatted itself.
 fn Search.candidates(self) -> List<Sentence> {
   quoted = @words[@quoted.start..@quoted.end]
   has_blank = quoted.any(word => is_blanked(word))
@@ -98,7 +111,7 @@ fn Search.candidates(self) -> List<Sentence> {
   // What the source had itself quoted would be two levels deep by now.
   spans = @source.sentences_in(@original).filter(span => {
     (@quotation.is_nested or @source.words[span.start].is_own())
-      and (has_blank or @source.has_words_among(span, present))
+      and (has_blank or @source.is_recovered or @source.has_words_among(span, present))
   })
 
   // A blank may hide what looked like the end of a sentence, as in "J. Smith".
@@ -114,20 +127,29 @@ fn Search.candidates(self) -> List<Sentence> {
 
 // A blank line in the middle of a sentence doesn't end one.
 fn Search.paragraphs(self) -> List<Paragraph> {
-  line_starts = Set.of((@quotation.rows + @quotation.rows_below).map(row => row.start))
   ends = @quotation.paragraph_starts.filter(
     at => @quoted.start < at < @quoted.end and not seems_to_go_on(@words[at])
   )
 
   var all = List<Paragraph>(), start = @quoted.start
   for end in ends + [@quoted.end] {
-    opens_line = List.filled_by(end - start, i => line_starts.has(start + i))
-    spelling = Spelling(@words[start..end], opens_line)
-    all.push(Paragraph { span: Span { start, end }, opens_line, spelling })
+    all.push(@paragraph(Span { start, end }))
     start = end
   }
 
   all
+}
+
+fn Search.paragraph(self, span: Span) -> Paragraph {
+  var opens_line = List.filled(span.size(), false)
+  for rows in [@quotation.rows[..], @quotation.rows_below[..]] {
+    for row in rows[rows.partition_point(it => it.start < span.start)..] {
+      if row.start >= span.end { break }
+      opens_line[row.start - span.start] = true
+    }
+  }
+
+  Paragraph { span, opens_line, spelling: Spelling(@words[span.start..span.end], opens_line) }
 }
 
 fn seems_to_go_on(word: Word) -> Bool {
@@ -159,7 +181,7 @@ fn Search.copy_at(
 ) -> Reformatted? {
   top = paragraph.span.start
   original = @source.words[sentence.span.start..sentence.span.end]
-  ends = sentence.spelling.copy_ends(paragraph.spelling, at - top)
+  ends = sentence.spelling.copy_ends(paragraph.spelling, at - top, @source.is_recovered)
     .map(end => top + end)
     .filter(end => @may_end(paragraph, end, sentence.span))
   end = try (ends.first_where(

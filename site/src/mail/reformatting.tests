@@ -7,7 +7,7 @@ import ../rules/layout { sections }
 import ../rules/message { spell }
 import ../rules/passage { Passage }
 import ../rules/thread { Thread }
-import ./pastes { mail, wrote }
+import ./pastes { mail, original_message, wrote }
 import ./samples { Form, toms_list }
 import ./tracing { read_thread }
 
@@ -277,4 +277,47 @@ test "a reply that's like a cut sentence keeps its words, whatever else is refor
 
   expect typed_into(toms, "Is it paid?\n{typed}\nDid you send José form 9 by Friday?")
     == typed.replace("\n", " ")
+}
+
+fn offered(paste: Str) -> List<Text> {
+  thread = read_thread(paste)
+  find_cues(thread).map(cue => thread.messages[cue.passage.message].sender)
+}
+
+test "a lost email's promise counts once, whichever of its quotations was reformatted" {
+  promise = "• I will send José the code XK29 at https://a.example/7 today."
+  changed = each(
+    promise.replace("•", "-"),
+    promise.replace("José", each("Jose", "Jos?")),
+    promise.replace("XK29", "[redacted]"),
+    promise.replace("a.example/7", "b.example/a/b/c"),
+  )
+
+  (first, second) = each((promise[..], changed[..]), (changed[..], promise[..]))
+  paste = mail("Maya", "Tom", 3, "Good.\n{wrote("Tom", 1)}\n> Hi Maya,\n> {first}")
+    + mail("Jo", "Tom", 5, "Fine.\n{wrote("Tom", 1)}\n> Hi Maya,\n> {second}")
+  expect offered(paste) == ["Tom"]
+}
+
+test "a typed promise counts once when it's reformatted and passed on without its email" {
+  copied = "Is it paid?\n• I will ask José today.\nIs it locked?"
+  paste = mail("Maya", "Tom", 1, "Is it paid?\nIs it locked?")
+    + mail("Tom", "Maya", 3, original_message("Maya", 1, copied))
+    + mail("Jo", "Tom", 5, original_message("Maya", 1, copied.replace(each("•", "é"), "?")))
+  expect offered(paste) == ["Maya", "Maya", "Tom"]
+}
+
+test "reformatted questions that are gathered from two messages each count once" {
+  paste = mail("Maya", "Tom", 1, "• Has José paid the fee?")
+    + mail("Maya", "Tom", 3, "• When will it be done?")
+    + mail("Jo", "Tom", 5, "> - When will it be done?\n> - Has JosÃ© paid the fee?")
+  expect offered(paste) == ["Maya", "Maya"]
+}
+
+test "two people who answer in the same place with different links each keep their own" {
+  (asked, link) = ("Where is your form?", "https://a.example/shared/forms/signed/2027/feb/7")
+  paste = mail("Maya", "Tom", 1, asked)
+    + mail("Tom", "Maya", 3, original_message("Maya", 1, "{asked}\n{link}"))
+    + mail("Jo", "Maya", 5, original_message("Maya", 1, "{asked}\n{link.replace("/7", "/8")}"))
+  expect said(paste) == link.replace("/7", "/8")
 }

@@ -3,7 +3,9 @@
 import ../rules/message { Word }
 import ../rules/passage { Passage, Spot }
 import ../rules/thread { Thread }
-import ./align { Quotation, convincing_size }
+import ./align { Quotation, Source, convincing_size }
+import ./prose { Span }
+import ./reformatting
 import ./words { ends_sentence }
 
 // `beside` is the original of the quoted word before it, or after it if it opens the quotation.
@@ -33,10 +35,10 @@ pub fn find_replies(words: [Word], quotation: Quotation, thread: Thread) -> List
   found
 }
 
-pub fn Reply.trace(self, edit words: List<Word>, earlier: [Reply], thread: Thread) {
-  for other in earlier {
-    if other.beside != @beside or other.opens_quotation != @opens_quotation { continue }
-    typed = thread.words(other.passage)
+pub fn Reply.trace(self, edit words: List<Word>, quotation: Quotation, earlier: [Reply], sources: [Source]) {
+  in_place = earlier.filter(it => it.beside == @beside and it.opens_quotation == @opens_quotation)
+  for other in in_place {
+    typed = sources[other.passage.message].words[other.passage.start..other.passage.end]
     if not begins_with(words[@passage.start..@passage.end], typed) { continue }
 
     for i in 0..typed.size {
@@ -48,7 +50,20 @@ pub fn Reply.trace(self, edit words: List<Word>, earlier: [Reply], thread: Threa
 
     return
   }
+
+  for other in in_place {
+    message = other.passage.message
+    found = reformatting.find_at_start(words, quotation, sources[message], @span(), other.span()) else continue
+
+    // Two people may each answer with little more than a link of their own.
+    if found.kept.count(run => words[run.at].follows_space) < convincing_size { continue }
+
+    found.apply(edit words, message)
+    return
+  }
 }
+
+fn Reply.span(self) -> Span { Span { start: @passage.start, end: @passage.end } }
 
 // Someone else may have typed more sentences after the first reply.
 fn begins_with(words: [Word], typed: [Word]) -> Bool {

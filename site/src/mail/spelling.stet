@@ -193,8 +193,16 @@ fn Spelling.after_sign(self, at: Size, start: Size) -> List<Size> {
 // A position in the original, and one in the copy.
 data Place { original: Size, quoted: Size }
 
-// Each word of `quoted` before which a copy of this may end, if it begins at the word `first`.
-pub fn Spelling.copy_ends(self, quoted: Spelling, first: Size) -> List<Size> {
+fn Place.reversed(self) -> Place { Place { original: @quoted, quoted: @original } }
+
+// Each word of `quoted` before which a copy of this may end, if it begins at the word `first`. If
+// both are quotations, either may be the one that was reformatted.
+pub fn Spelling.copy_ends(
+  self,
+  quoted: Spelling,
+  first: Size,
+  may_be_reversed: Bool = false,
+) -> List<Size> {
   start = quoted.offsets[first]
   var reached = Set<Place>(), waiting: List<Place> = [Place { original: 0, quoted: start }]
   var ends = List<Size>()
@@ -207,7 +215,10 @@ pub fn Spelling.copy_ends(self, quoted: Spelling, first: Size) -> List<Size> {
 
     for at in @after_sign(place.original, 0) { waiting.push(Place { ..place, original: at }) }
     for at in quoted.after_sign(place.quoted, start) { waiting.push(Place { ..place, quoted: at }) }
-    if place.original < @chars.size { waiting.append(@steps(quoted, place)) }
+    waiting.append(@steps(quoted, place))
+    if may_be_reversed {
+      waiting.append(quoted.steps(self, place.reversed()).map(it => it.reversed()))
+    }
   }
 
   ends.sorted()
@@ -222,7 +233,7 @@ fn Spelling.word_after(self, at: Size) -> Size? {
 // The places that can be reached by taking something in the copy for something in the original.
 fn Spelling.steps(self, quoted: Spelling, place: Place) -> List<Place> {
   (i, j) = (place.original, place.quoted)
-  ours = @chars[i]
+  ours = @chars.get(i) else return []
   var next = @past_addresses(quoted, place)
 
   // A blank that has just been passed may hide any amount, and garbling any of another script.

@@ -29,10 +29,12 @@ pub fn read_thread(paste: Str) -> Thread {
       if is_unnamed and source is some(from) and not unnamed.has(from) { unnamed.push(from) }
 
       trace_leftover_questions(edit message.words, quotation, sources)
-      typed.append(find_replies(message.words, quotation, thread))
+      for reply in find_replies(message.words, quotation, thread) {
+        reply.trace(edit message.words, quotation, replies, sources)
+        typed.push(reply)
+      }
     }
 
-    for reply in typed { reply.trace(edit message.words, replies, thread) }
     replies.append(typed)
     thread.add(message)
     sources.push(Source(thread.messages[at]))

@@ -1,9 +1,9 @@
 // Lines up a quotation with the message that it quotes, as a diff would. Whatever is left over was
 // typed by the quoter. The matches have to keep their order, so a "Yes" that's typed into a
 // quotation isn't mistaken for a "Yes" somewhere else in the thread.
-import ../rules/message { Message, Row, Word, spell }
+import ../rules/message { Excerpt, Message, Row, Word, spell }
 import ./prose { Span, is_cut_mark }
-import ./spelling { Spelling, has_only_signs, is_blanked, is_bullet, is_plain }
+import ./spelling { Spelling, has_only_signs, is_blanked, is_bullet }
 import ./words { ends_question, ends_sentence }
 
 // Quoted lines with no heading or unquoted line among them.
@@ -28,15 +28,17 @@ pub fn Quotation.size(self) -> Int { @end() - @rows[0].start }
 
 // An earlier message's words, with the positions at which each key appears. `is_typed` says which
 // of them its writer typed into a quotation, `opens_line` which are first on their lines, and
-// `follows_break` which of those weren't just wrapped there. Its first quotation comes after
+// `opens_sentence` which are first in their sentences. Its first quotation comes after
 // `top_size` of them.
 pub type Source {
   pub readonly words: List<Word>,
   positions: Map<Text, List<Size>>,
   is_typed: List<Bool>,
   opens_line: List<Bool>,
-  follows_break: List<Bool>,
+  opens_sentence: List<Bool>,
+  sentences: List<Span>,
   top_size: Size,
+  excerpts: List<Excerpt>,
   // Then it's a quotation too, and may be the one that was reformatted.
   pub readonly is_recovered: Bool,
 }
@@ -53,8 +55,30 @@ pub fn Source.new(message: Message) -> Source {
 
   top_size = message.rows.first_where(row => row.depth > 0 or row.heading is not none)?.start
     else message.words.size
-  follows_break = typed_breaks(message)
-  Source { words: message.words, positions, is_typed, opens_line, follows_break, top_size, is_recovered: message.is_recovered }
+  var opens_sentence = typed_breaks(message), sentences = List<Span>()
+  for at in 0..message.words.size {
+    if opens_sentence[at]
+        or is_typed[at] != is_typed[at - 1]
+        or ends_sentence(message.words[at - 1].key) {
+      opens_sentence[at] = true
+      sentences.push(Span { start: at, end: at })
+    }
+
+    sentences[sentences.size - 1].end += 1
+  }
+
+  Message { words, excerpts, is_recovered, .. } = message
+  Source {
+    words,
+    positions,
+    is_typed,
+    opens_line,
+    opens_sentence,
+    sentences,
+    top_size,
+    excerpts,
+    is_recovered,
+  }
 }
 
 // Says for each word whether it opens a paragraph, or a line such as the one below a greeting.
@@ -87,12 +111,7 @@ fn typed_breaks(message: Message) -> List<Bool> {
   breaks
 }
 
-fn Source.starts_sentence(self, at: Size) -> Bool {
-  at == @words.size
-    or @follows_break[at]
-    or @is_typed[at] != @is_typed[at - 1]
-    or ends_sentence(@words[at - 1].key)
-}
+fn Source.starts_sentence(self, at: Size) -> Bool { at == @words.size or @opens_sentence[at] }
 
 fn Source.sentence_at(self, word: Size) -> Span {
   var start = word, end = word + 1
@@ -105,32 +124,20 @@ pub fn Source.is_whole(self, run: Run) -> Bool {
   @starts_sentence(run.from) and @starts_sentence(run.from + run.size)
 }
 
-pub fn Source.sentences_in(self, span: Span) -> List<Span> {
-  var all = List<Span>(), start = span.start
-  for end in span.start + 1..=span.end {
-    if @starts_sentence(end) {
-      all.push(Span { start, end })
-      start = end
-    }
-  }
+// The span has to begin and end as sentences do.
+pub fn Source.sentences_in(self, span: Span) -> [Span] {
+  from = @sentences.partition_point(it => it.start < span.start)
+  @sentences[from..@sentences.partition_point(it => it.start < span.end)]
+}
 
-  all
+// The words under its own heading for the quotation's original, or else all of them.
+pub fn Source.part_for(self, quotation: Quotation) -> Span {
+  same = @excerpts.filter(it => it.message == quotation.original)
+  Span { start: same.first()?.start else 0, end: same.last()?.end else @words.size }
 }
 
 pub fn Source.spelling(self, span: Span) -> Spelling {
   Spelling(@words[span.start..span.end], @opens_line[span.start..span.end])
-}
-
-// Whether these are all among `present`, leaving aside any that could have been reformatted. One
-// that opens a line may be a bullet, or the tail of an address.
-pub fn Source.has_words_among(self, span: Span, present: Set<Text>) -> Bool {
-  for at in span.start..span.end {
-    word = @words[at]
-    is_ordinary = word.key.size > 1 and word.follows_space and not @opens_line[at]
-    if is_ordinary and not present.has(word.key) and word.key.chars.all(is_plain) { return false }
-  }
-
-  true
 }
 
 // Whether the run is all from a typed reply, and begins or ends in the middle of a sentence.
@@ -190,7 +197,7 @@ pub data Run { at: Size, from: Size, size: Size }
 
 pub fn Run.end(self) -> Size { @at + @size }
 
-fn Run.is_only_signs(self, words: [Word]) -> Bool {
+pub fn Run.is_only_signs(self, words: [Word]) -> Bool {
   words[@at..@end()].all(word => has_only_signs(word.key))
 }
 

@@ -1,12 +1,11 @@
 // Finds the sentences that a quotation has only reformatted. Lining up the words leaves those to
 // the quoter, since they've both lost and gained some.
 import diff
-import unicode
 import ../rules/message { Word }
 import ../rules/passage { Passage, Spot }
 import ./align { Quotation, Run, Source }
 import ./prose { Span }
-import ./spelling { Spelling, has_only_signs, has_plain, is_blanked, is_bullet, is_plain }
+import ./spelling { Spelling, has_only_signs, has_plain, is_blanked, is_bullet }
 import ./words { ends_sentence }
 
 // The `quoted` words stand for the source's `original` ones. `kept` has each that's still the same.
@@ -21,12 +20,15 @@ pub fn find_reformatted(
   runs: [Run],
 ) -> List<Reformatted> {
   end = quotation.rows_below.last()?.end else quotation.end()
-  whole = runs.filter(run => source.is_whole(run)).sorted_by(run => run.at)
+  part = source.part_for(quotation)
+  whole = runs
+    .filter(run => source.is_whole(run) and not run.is_only_signs(words))
+    .sorted_by(run => run.at)
   var found = List<Reformatted>(), last = Run { at: quotation.rows[0].start, from: 0, size: 0 }
   for next in whole + [Run { at: end, from: source.words.size, size: 0 }] {
     quoted = Span { start: last.end(), end: next.at }
-    original = Span { start: last.from + last.size, end: next.from }
-    if quoted.start < min(quoted.end, quotation.end()) and not original.is_empty() {
+    original = Span { start: max(last.from + last.size, part.start), end: min(next.from, part.end) }
+    if quoted.start < min(quoted.end, quotation.end()) and original.size() > 0 {
       found.append(Search { words, quotation, source, quoted, original }.find_all())
     }
 
@@ -45,8 +47,7 @@ pub fn find_at_start(
   original: Span,
 ) -> Reformatted? {
   search = Search { words, quotation, source, quoted, original }
-  whole = Sentence { span: original, spelling: source.spelling(original) }
-  search.copy_at(search.paragraph(quoted), quoted.start, whole, original.start)
+  search.copy_at(search.paragraph(quoted), quoted.start, original, original.start)
 }
 
 // A part of the quotation, and the part of the source that it may be from.
@@ -58,14 +59,12 @@ type Search {
   original: Span,
 }
 
-data Sentence { span: Span, spelling: Spelling }
-
 // A paragraph of the quotation, or as much of it as is being searched.
-data Paragraph { span: Span, opens_line: List<Bool>, spelling: Spelling }
+data Paragraph { span: Span, opens_line: List<Bool>, keys: Set<Text>, spelling: Spelling }
 
 fn Search.find_all(self) -> List<Reformatted> {
   var found = List<Reformatted>(), unused = @candidates()
-  if unused.is_empty() { return found }
+  if not unused.any(sentence => @may_have(sentence)) { return found }
 
   for paragraph in @paragraphs() {
     for at in paragraph.span.start..min(paragraph.span.end, @quotation.end()) {
@@ -85,12 +84,11 @@ fn Search.find_all(self) -> List<Reformatted> {
         it => (@source.sentences_in(it.original).size, -it.count_telling(@words))
       ) else continue
 
-      // One that hasn't changed at all was turned down as too short, and needs a copy above it.
-      if best.is_unchanged() and (found.is_empty() or resumes_at != best.original.start) {
-        continue
-      }
+      // Words that haven't changed at all were turned down as too few, and need a copy above them.
+      follows_copy = not found.is_empty() and resumes_at == best.original.start
+      if best.is_unchanged_text(@words) and not follows_copy { continue }
 
-      unused.retain(it => not it.span.overlaps(best.original))
+      unused.retain(it => not it.overlaps(best.original))
       found.push(best)
     }
   }
@@ -98,31 +96,30 @@ fn Search.find_all(self) -> List<Reformatted> {
   found
 }
 
-// The source's sentences that are worth spelling out. Their ordinary words all have to be in the
-// quotation, unless that has a blank or the source may have been reformatted itself.
-fn Search.candidates(self) -> List<Sentence> {
-  quoted = @words[@quoted.start..@quoted.end]
-  has_blank = quoted.any(word => is_blanked(word))
-  var present = Set<Text>()
-  for word in quoted {
-    for part in unicode.split_where(word.key, c => not is_plain(c)) { present.add(part) }
-  }
-
+// The source's sentences that the quotation's might be copies of.
+fn Search.candidates(self) -> List<Span> {
   // What the source had itself quoted would be two levels deep by now.
-  spans = @source.sentences_in(@original).filter(span => {
-    (@quotation.is_nested or @source.words[span.start].is_own())
-      and (has_blank or @source.is_recovered or @source.has_words_among(span, present))
-  })
+  var all = @source.sentences_in(@original)
+    .filter(it => @quotation.is_nested or @source.words[it.start].is_own())
 
   // A blank may hide what looked like the end of a sentence, as in "J. Smith".
-  var joined = List<Span>()
-  for i in 1..spans.size {
-    if has_blank and spans[i - 1].end == spans[i].start {
-      joined.push(Span { ..spans[i - 1], end: spans[i].end })
+  if @words[@quoted.start..@quoted.end].any(word => is_blanked(word)) {
+    for i in 1..all.size {
+      if all[i - 1].end == all[i].start { all.push(Span { ..all[i - 1], end: all[i].end }) }
     }
   }
 
-  (spans + joined).map(span => Sentence { span, spelling: @source.spelling(span) })
+  all
+}
+
+// Most gaps have only a reply, and aren't worth spelling out.
+fn Search.may_have(self, sentence: Span) -> Bool {
+  original = @source.words[sentence.start..sentence.end]
+  for at in @quoted.start..@quoted.end {
+    if not spelling.plainly_differ(original, @words[at..@quoted.end]) { return true }
+  }
+
+  false
 }
 
 // A blank line in the middle of a sentence doesn't end one.
@@ -149,7 +146,13 @@ fn Search.paragraph(self, span: Span) -> Paragraph {
     }
   }
 
-  Paragraph { span, opens_line, spelling: Spelling(@words[span.start..span.end], opens_line) }
+  words = @words[span.start..span.end]
+  Paragraph {
+    span,
+    opens_line,
+    keys: Set.of(words.map(word => word.key)),
+    spelling: Spelling(words, opens_line),
+  }
 }
 
 fn seems_to_go_on(word: Word) -> Bool {
@@ -176,14 +179,21 @@ fn Search.copy_at(
   self,
   paragraph: Paragraph,
   at: Size,
-  sentence: Sentence,
+  sentence: Span,
   resumes_at: Size?,
 ) -> Reformatted? {
   top = paragraph.span.start
-  original = @source.words[sentence.span.start..sentence.span.end]
-  ends = sentence.spelling.copy_ends(paragraph.spelling, at - top, @source.is_recovered)
+  original = @source.words[sentence.start..sentence.end]
+  if spelling.plainly_differ(original, @words[at..paragraph.span.end]) { return none }
+
+  is_last = sentence.end == @original.end
+  shares_word = original.any(word => paragraph.keys.has(word.key))
+  if resumes_at != sentence.start and not is_last and not shares_word { return none }
+
+  ends = @source.spelling(sentence)
+    .copy_ends(paragraph.spelling, at - top, @source.is_recovered)
     .map(end => top + end)
-    .filter(end => @may_end(paragraph, end, sentence.span))
+    .filter(end => @may_end(paragraph, end, sentence))
   end = try (ends.first_where(
     end => not @is_cut_short(paragraph, Span { start: at, end }, original)
   ) else ends.first())
@@ -194,16 +204,15 @@ fn Search.copy_at(
   var kept = List<Run>()
   for change in diff.items(@words[at..end].map(it => it.text), original.map(it => it.text)) {
     if change is :same(i, j) {
-      kept.push(Run { at: at + i, from: sentence.span.start + j, size: 1 })
+      kept.push(Run { at: at + i, from: sentence.start + j, size: 1 })
     }
   }
 
   // A short sentence, or one that has kept no word, has to be in its place.
-  is_in_place =
-    resumes_at == sentence.span.start or (end, sentence.span.end) == (@quoted.end, @original.end)
-  is_telling = @source.is_telling(Run { at, from: sentence.span.start, size: sentence.span.size() })
+  is_in_place = resumes_at == sentence.start or (is_last and end == @quoted.end)
+  is_telling = @source.is_telling(Run { at, from: sentence.start, size: sentence.size() })
   if not is_in_place and (kept.is_empty() or not is_telling) { return none }
-  Reformatted { quoted: Span { start: at, end }, original: sentence.span, kept }
+  Reformatted { quoted: Span { start: at, end }, original: sentence, kept }
 }
 
 // Whether it begins with more signs than the original has for them to stand for.
@@ -250,7 +259,10 @@ fn Search.is_cut_short(self, paragraph: Paragraph, quoted: Span, original: [Word
     and not opens_with_added_sign(@words[quoted.start..end + 1].reversed(), original.reversed())
 }
 
-fn Reformatted.is_unchanged(self) -> Bool { @kept.size == @quoted.size() == @original.size() }
+fn Reformatted.is_unchanged_text(self, words: [Word]) -> Bool {
+  @kept.size == @quoted.size() == @original.size()
+    and not @kept.all(run => run.is_only_signs(words))
+}
 
 // Any two addresses may begin with "https://".
 fn Reformatted.count_telling(self, words: [Word]) -> Int {
@@ -265,25 +277,30 @@ pub fn Reformatted.overlaps(self, run: Run) -> Bool {
 // The changed words stand for those that they replaced. Where some were only dropped or only added,
 // the kept word beside them is taken in too, so that the whole stands for the whole.
 pub fn Reformatted.apply(self, edit words: List<Word>, message: Size) {
-  var at = @quoted.start, from = @original.start
-  for next in @kept + [Run { at: @quoted.end, from: @original.end, size: 0 }] {
-    if next.size > 0 { words[next.at].origin = Spot { message, word: next.from } }
+  for run in @kept { words[run.at].origin = Spot { message, word: run.from } }
 
-    var (changed, replaced) =
-      (Span { start: at, end: next.at }, Span { start: from, end: next.from })
-    if changed.is_empty() != replaced.is_empty() {
-      if at == @quoted.start {
-        (changed.end, replaced.end) = (changed.end + 1, replaced.end + 1)
-      } else {
-        changed.start -= 1
-        replaced.start = words[changed.start].stands_for?.start else (replaced.start - 1)
-      }
+  var changes = List<(Span, Span)>(), at = @quoted.start, from = @original.start
+  for next in @kept + [Run { at: @quoted.end, from: @original.end, size: 0 }] {
+    var changed = Span { start: at, end: next.at }, replaced = Span { start: from, end: next.from }
+    is_lopsided = changed.is_empty() != replaced.is_empty()
+    if is_lopsided and at == @quoted.start {
+      (changed.end, replaced.end) = (changed.end + 1, replaced.end + 1)
+    } else if is_lopsided {
+      (changed.start, replaced.start) = (at - 1, from - 1)
     }
 
+    // The first kept word may be beside two changes.
+    if changes.last() is some((last, _)) and changed.start < last.end {
+      (changed.start, replaced.start) = (@quoted.start, @original.start)
+    }
+
+    if not changed.is_empty() { changes.push((changed, replaced)) }
+    (at, from) = (next.at + 1, next.from + 1)
+  }
+
+  for (changed, replaced) in changes {
     for word in changed.start..changed.end {
       words[word].stands_for = Passage { message, start: replaced.start, end: replaced.end }
     }
-
-    (at, from) = (next.at + 1, next.from + 1)
   }
 }

@@ -321,3 +321,42 @@ test "two people who answer in the same place with different links each keep the
     + mail("Jo", "Maya", 5, original_message("Maya", 1, "{asked}\n{link.replace("/7", "/8")}"))
   expect said(paste) == link.replace("/7", "/8")
 }
+
+test "a table is traced though its rules were redrawn" {
+  table_of = "• Fees\n{"─".repeat(70)}\n│ Transfer │ £12 │\n{"─".repeat(70)}"
+  expect typed_into(table_of, table_of.replace("─", "=").replace("│", "|").replace("£", "GBP "))
+    == ""
+}
+
+const scraps: [Str] = [
+  " ", " ", "\n", "\n\n", "I will", "pay.", "7", "•", "-", "*", "**", "?", "é", "田", "Иван", "🙂",
+  ":", "<", ">", "&", "=", "o", "https://", "a.example/", "[removed]", "1)",
+]
+
+test "whatever a quotation changes, every word is laid out" (
+  picks: List<(u8, u8?)>,
+  has_tails: Bool,
+) {
+  set_time_limit(2m)
+
+  original = picks.map(((pick, _)) => scraps[Int(pick) % scraps.size]).join("")
+  copied = picks.map(((pick, other)) => scraps[Int(other else pick) % scraps.size]).join("")
+  quoted = copied.replace("\n", if has_tails { "\nand\n> " } else { "\n> " })
+  thread = read_thread(mail("Tom", "Maya", 1, original) + mail("Maya", "Tom", 3, "> {quoted}"))
+  for number, email in thread.messages {
+    sentences = sections(thread, number).flat_map(it => it.sentences())
+    expect sentences.sum(it => it.passage.size()) == email.words.size
+  }
+}
+
+test "a reformatted copy is traced when it's quoted again, with an address on a line of its own" {
+  sentence = "Please send https://a.example/8f3a with order 1 to the form by Friday."
+  reply = sentence.replace("order 1", "order 11")
+  copied =
+    "?? {sentence}\n\n{each("", "?? {reply}")}".replace("https", "<https").replace("3a", "3a>")
+  again = copied.replace(" <", "\n<").replace("> ", ">\n").replace("\n", "\n>> ")
+  paste = mail("Tom", "Maya", 1, "✅ {sentence}")
+    + mail("Maya", "Tom", 3, "Good.\n{wrote("Tom", 1)}\n> {copied.replace("\n", "\n> ")}")
+    + mail("Jo", "Tom", 5, "{wrote("Maya", 3)}\n> Good.\n> {wrote("Tom", 1)}\n>> {again}")
+  expect said(paste) == ""
+}

@@ -35,7 +35,13 @@ pub fn find_replies(words: [Word], quotation: Quotation, thread: Thread) -> List
   found
 }
 
-pub fn Reply.trace(self, edit words: List<Word>, quotation: Quotation, earlier: [Reply], sources: [Source]) {
+pub fn Reply.trace(
+  self,
+  edit words: List<Word>,
+  quotation: Quotation,
+  earlier: [Reply],
+  sources: [Source],
+) {
   in_place = earlier.filter(it => it.beside == @beside and it.opens_quotation == @opens_quotation)
   for other in in_place {
     typed = sources[other.passage.message].words[other.passage.start..other.passage.end]
@@ -53,7 +59,8 @@ pub fn Reply.trace(self, edit words: List<Word>, quotation: Quotation, earlier: 
 
   for other in in_place {
     message = other.passage.message
-    found = reformatting.find_at_start(words, quotation, sources[message], @span(), other.span()) else continue
+    found = reformatting.find_at_start(words, quotation, sources[message], @span(), other.span())
+      else continue
 
     // Two people may each answer with little more than a link of their own.
     if found.kept.count(run => words[run.at].follows_space) < convincing_size { continue }

@@ -7,9 +7,14 @@ import unicode
 import ../rules/message { Word }
 import ./links
 
-// Words run together, with a line feed where a line broke. `offsets` says where each begins, and
-// `addresses` has the web addresses by where they begin.
-pub type Spelling { chars: List<Char>, offsets: List<Size>, addresses: Map<Size, Address> }
+// Words run together, with a line feed where a line broke. `offsets` says where each begins,
+// `letters` where there's something other than a sign, and `addresses` where each web address does.
+pub type Spelling {
+  chars: List<Char>,
+  offsets: List<Size>,
+  letters: List<Size>,
+  addresses: Map<Size, Address>,
+}
 
 // A bare name such as "tern.example" isn't sure, since it may be a file's.
 data Address { end: Size, is_sure: Bool }
@@ -25,7 +30,12 @@ pub fn Spelling.new(words: [Word], opens_line: [Bool]) -> Spelling {
     for c in compared(word).chars { chars.push(c) }
   }
 
-  var spelling = Spelling { chars, offsets, addresses: Map() }, at = 0
+  var letters = List<Size>()
+  for at, c in chars {
+    if not is_sign(c) { letters.push(at) }
+  }
+
+  var spelling = Spelling { chars, offsets, letters, addresses: Map() }, at = 0
   while at < chars.size {
     end = spelling.chunk_end(at)
     if find_address(spelling.text(at, end)) is some((start, is_sure)) {
@@ -190,6 +200,33 @@ fn Spelling.after_sign(self, at: Size, start: Size) -> List<Size> {
   ends
 }
 
+// A quick test that spares spelling most sentences out: the first words that aren't the same are
+// both ordinary ones, and begin differently.
+pub fn plainly_differ(original: [Word], quoted: [Word]) -> Bool {
+  (ours, theirs) = (without_bullet(original), without_bullet(quoted))
+  for i in 0..min(ours.size, theirs.size) {
+    (one, other) = (ours[i].key[..], theirs[i].key[..])
+    if one != other {
+      return first_letter(ours[i]) is some(a) and first_letter(theirs[i]) is some(b) and a != b
+    }
+
+    if one.has('/') or one.has('.') { break }
+  }
+
+  false
+}
+
+fn without_bullet(words: [Word]) -> [Word] {
+  if words[0].text is "•" | "-" | "*" | "o" { words[1..] } else { words }
+}
+
+// This is none if the word may be an address or a bullet, or begins with a sign or a blank.
+fn first_letter(word: Word) -> Char? {
+  first = try word.text.chars.next()
+  has_marks = word.text.trim_end_chars(ascii_set(".")).find_in(ascii_set("./:)")) is not none
+  if has_marks or is_sign(first) { none } else { first }
+}
+
 // A position in the original, and one in the copy.
 data Place { original: Size, quoted: Size }
 
@@ -209,12 +246,17 @@ pub fn Spelling.copy_ends(
   while waiting.pop() is some(place) {
     if not reached.add(place) { continue }
 
-    if place.original == @chars.size and quoted.word_after(place.quoted) is some(end) {
-      if end > first { ends.push(end) }
-    }
+    is_done = place.original == @chars.size
+    if is_done and quoted.word_after(place.quoted) is some(end) and end > first { ends.push(end) }
 
     for at in @after_sign(place.original, 0) { waiting.push(Place { ..place, original: at }) }
-    for at in quoted.after_sign(place.quoted, start) { waiting.push(Place { ..place, quoted: at }) }
+    for at in quoted.after_sign(place.quoted, start) {
+      waiting.push(Place {
+        ..place,
+        quoted: if is_done { at } else { quoted.past_middle(at, start) },
+      })
+    }
+
     waiting.append(@steps(quoted, place))
     if may_be_reversed {
       waiting.append(quoted.steps(self, place.reversed()).map(it => it.reversed()))
@@ -222,6 +264,17 @@ pub fn Spelling.copy_ends(
   }
 
   ends.sorted()
+}
+
+// A long run of signs is looked at only this near its ends. Otherwise each sign in one row of a
+// table would be tried against each in the other's.
+const run_margin = 8
+
+fn Spelling.past_middle(self, at: Size, start: Size) -> Size {
+  next = @letters.partition_point(letter => letter < at)
+  run_start = max(start, @letters.get(next - 1) else 0)
+  run_end = @letters.get(next) else @chars.size
+  if at - run_start > run_margin { max(at, run_end - run_margin) } else { at }
 }
 
 // The word that begins here, or the count of them at the end.
@@ -243,29 +296,33 @@ fn Spelling.steps(self, quoted: Spelling, place: Place) -> List<Place> {
   }
 
   theirs = quoted.chars.get(j) else return next
-  if theirs == '*' or (ours == theirs and @is_joined_alike(quoted, place)) {
+  if not is_sign(ours) and (theirs == '*' or (ours == theirs and @is_joined_alike(quoted, place))) {
     next.push(Place { original: i + 1, quoted: j + 1 })
   }
 
   if is_ascii(ours) { return next }
-  for spelling in spellings(ours) {
-    end = min(j + spelling.char_count(), quoted.chars.size)
-    if end > j and quoted.text(j, end).lower_ascii() == spelling {
-      next.push(Place { original: i + 1, quoted: end })
-    }
-  }
+  for end in quoted.after_spelling(j, ours) { next.push(Place { original: i + 1, quoted: end }) }
 
-  // As in "Jos&eacute;" and "JosГ©".
-  name_end = quoted.skip(j + 1, c => is_plain(c) or c == '#')
-  if theirs == '&' and quoted.at(name_end) == ';' {
-    next.push(Place { original: i + 1, quoted: name_end })
-  }
-
+  // As in "JosГ©".
   if is_sign(ours) and is_other_script(theirs) and (is_plain(@at(i - 1)) or is_plain(@at(i + 1))) {
     next.push(Place { ..place, quoted: j + 1 })
   }
 
   next
+}
+
+// Where the text goes on, if it spells out here a character that's outside ASCII.
+fn Spelling.after_spelling(self, at: Size, c: Char) -> List<Size> {
+  if @at(at) == '&' {
+    end = @skip(at + 1, it => is_plain(it) or it == '#')
+    return if @at(end) == ';' { [end] } else { [] }
+  }
+
+  if not is_plain(@at(at)) and not (@at(at) == '=' and is_plain(@at(at + 1))) { return [] }
+  spellings(c).filter_map(spelling => {
+    end = min(at + spelling.size, @chars.size)
+    if end > at and @text(at, end).lower_ascii() == spelling { end } else { none }
+  })
 }
 
 // Any address may be rewritten as any other. The original's tail has to look like one, or a word

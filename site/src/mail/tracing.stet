@@ -256,25 +256,28 @@ fn best_match(
 ) -> Match? {
   var best: Match? = none
   for message in candidates {
-    found = match_with(words, quotation, message, sources[message])
+    // Once all is traced, another message is wanted only for having the changes already.
+    is_traced = (best?.count_traced() else 0) >= quotation.size()
+    runs = align.align(words, quotation, sources[message], message == quotation.original)
+    var found = Match { message, runs, reformatted: [] }
+    if not is_traced { found.add_reformatted(words, quotation, sources[message]) }
     if found.size() >= quotation.size() { return found }
+    if is_traced and found.count_traced() < quotation.size() { continue }
     if found.size() > (best?.size() else 0) { best = found }
   }
 
   best
 }
 
-fn match_with(words: [Word], quotation: Quotation, message: Size, source: Source) -> Match {
-  var runs = align.align(words, quotation, source, message == quotation.original)
-  reformatted = find_reformatted(words, quotation, source, runs)
-  if not reformatted.is_empty() {
-    // What's left of a sentence may have passed for a copy only with words that these have taken.
-    runs.retain(run => not reformatted.any(it => it.overlaps(run)))
-    traced = runs + reformatted.flat_map(it => it.kept)
-    runs.retain(run => not align.is_reworded(run, traced, words, quotation, source))
-  }
+fn Match.add_reformatted(edit self, words: [Word], quotation: Quotation, source: Source) {
+  reformatted = find_reformatted(words, quotation, source, @runs)
+  if reformatted.is_empty() { return }
 
-  Match { message, runs, reformatted }
+  // What's left of a sentence may have passed for a copy only with words that these have taken.
+  @runs.retain(run => not reformatted.any(it => it.overlaps(run)))
+  traced = @runs + reformatted.flat_map(it => it.kept)
+  @runs.retain(run => not align.is_reworded(run, traced, words, quotation, source))
+  @reformatted = reformatted
 }
 
 // Some programs wrap a quoted line without giving its tail a ">". Such a tail carries on the quoted

@@ -28,6 +28,17 @@ pub fn highlights(ledger: Ledger) -> List<Highlight> {
   all
 }
 
+fn Highlight.is_on(self, thread: Thread, message: Size, word: Size) -> Bool {
+  spec it = thread.messages[message].words[word]
+  claim if it.stands_for is some(replaced) {
+    result == @passage.overlaps(replaced)
+  } else {
+    result == @passage.has(it.origin else Spot { message, word })
+  }
+
+  @passage.overlaps(thread.first_written(message, word))
+}
+
 // `ending` has those of its highlights that end here, which is where their tags are drawn.
 pub data Piece {
   passage: Passage,
@@ -50,8 +61,7 @@ pub fn pieces(thread: Thread, all: [Highlight], sentence: Passage) -> List<Piece
   // Each has the highlights that are on its original, and no others.
   claim every piece in result {
     every word in piece.passage.start..piece.passage.end {
-      piece.highlights
-        == all.filter(it => it.passage.overlaps(thread.first_written(sentence.message, word)))
+      piece.highlights == all.filter(it => it.is_on(thread, sentence.message, word))
     }
   }
 
@@ -60,7 +70,7 @@ pub fn pieces(thread: Thread, all: [Highlight], sentence: Passage) -> List<Piece
     invariant are_end_to_end(found, sentence.message, sentence.start, word)
 
     original = thread.first_written(sentence.message, word)
-    here = all.filter(highlight => highlight.passage.overlaps(original))
+    here = all.filter(highlight => highlight.is_on(thread, sentence.message, word))
     ending = here.filter(highlight => highlight.passage.end <= original.end)
     if found.last()?.highlights == here {
       edit piece = found[found.size - 1]

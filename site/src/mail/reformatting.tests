@@ -360,3 +360,13 @@ test "a reformatted copy is traced when it's quoted again, with an address on a 
     + mail("Jo", "Tom", 5, "{wrote("Maya", 3)}\n> Good.\n> {wrote("Tom", 1)}\n>> {again}")
   expect said(paste) == ""
 }
+
+test "a copy with no heading goes with the email that has its link" {
+  promise = "• I will upload it to https://a.example/forms/7 today."
+  paste = mail("Tom", "Jo", 1, promise)
+    + mail("Maya", "Jo", 3, promise.replace("7", "8"))
+    + mail("Jo", "Tom", 5, "> {promise.replace("•", "-")}")
+  thread = read_thread(paste)
+  whole = Passage { message: 2, start: 0, end: thread.messages[2].words.size }
+  expect thread.text(thread.original_of(whole)) == promise
+}

@@ -256,8 +256,8 @@ fn best_match(
 ) -> Match? {
   var best: Match? = none
   for message in candidates {
-    // Once all is traced, another message is wanted only for having the changes already.
-    is_traced = (best?.count_traced() else 0) >= quotation.size()
+    // Once all is traced to its original, another is wanted only for having the changes already.
+    is_traced = best is some(it) and it.message == quotation.original and it.count_traced() >= quotation.size()
     runs = align.align(words, quotation, sources[message], message == quotation.original)
     var found = Match { message, runs, reformatted: [] }
     if not is_traced { found.add_reformatted(words, quotation, sources[message]) }

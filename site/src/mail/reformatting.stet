@@ -246,8 +246,10 @@ fn Search.is_cut_short(self, paragraph: Paragraph, quoted: Span, original: [Word
 
   next = paragraph.spelling.chunk(end - paragraph.span.start)
   if not @words[end].follows_space { return true }
-  if not ends_sentence(last) and (has_only_signs(next) or has_only_signs(original_last)) {
-    return true
+  if not ends_sentence(last) {
+    if is_blanked(@words[end - 1]) or has_only_signs(next) or has_only_signs(original_last) {
+      return true
+    }
   }
 
   if not has_only_signs(next) {

@@ -220,6 +220,7 @@ test "a sentence is traced though a blank or a sign hides where it stops" {
     ),
     ("• I will pay today.\n• Please send it.", "I will pay today\nPlease send it!"),
     ("Please send jo@a.example the form.", "Please send\n[removed]@a.example the form."),
+    ("Password: hunter2\nI will reset it.", "Password: *******\nI will reset it."),
     ("Did you ask Иван Петров?", "Did you ask ???? ???????"),
     ("I will chase them 🙂.", "I will chase them\n:-D."),
     ("I will chase them. 🙂", "I will chase them. ??"),

@@ -112,11 +112,15 @@ fn is_garbled(c: Char) -> Bool {
   c is '?' | '\u{fffd}' or (not is_ascii(c) and unicode.script(c) == :latin)
 }
 
-// Some bullets have a letter or a number, as in "o" and "2)".
+// A word processor's bullets are letters of another font.
+const usual_bullets: [Str] = ["•", "-", "*", "o", "l", "v"]
+
+// Some have a letter or a number, as in "2)".
 pub fn is_bullet(chunk: Str) -> Bool {
   label = chunk.trim_chars(ascii_set("()"))
   has_only_signs(chunk)
-    or chunk is "o" | "[x]"
+    or usual_bullets.has(chunk)
+    or chunk == "[x]"
     or (chunk.ends_with(")") and (label.size == 1 or label.to_int() is not none))
 }
 
@@ -132,8 +136,6 @@ table usual_spelling(c: Char) -> Str {
   'ö' or 'Ö' or 'ø' or 'Ø' => "oe"
   'ü' or 'Ü'               => "ue"
   'å' or 'Å'               => "aa"
-  // Outlook draws a smile as this letter of another font.
-  '🙂' or '😊' or '☺'      => "j"
   else                     => ""
 }
 
@@ -217,7 +219,7 @@ pub fn plainly_differ(original: [Word], quoted: [Word]) -> Bool {
 }
 
 fn without_bullet(words: [Word]) -> [Word] {
-  if words[0].text is "•" | "-" | "*" | "o" { words[1..] } else { words }
+  if usual_bullets.has(words[0].text) { words[1..] } else { words }
 }
 
 // This is none if the word may be an address or a bullet, or begins with a sign or a blank.
@@ -300,23 +302,33 @@ fn Spelling.steps(self, quoted: Spelling, place: Place) -> List<Place> {
     next.push(Place { original: i + 1, quoted: j + 1 })
   }
 
-  if is_ascii(ours) { return next }
+  if is_plain(ours) or ours.is_space() { return next }
   for end in quoted.after_spelling(j, ours) { next.push(Place { original: i + 1, quoted: end }) }
 
   // As in "JosГ©".
-  if is_sign(ours) and is_other_script(theirs) and (is_plain(@at(i - 1)) or is_plain(@at(i + 1))) {
+  if not is_ascii(ours)
+      and is_sign(ours)
+      and is_other_script(theirs)
+      and (is_plain(@at(i - 1)) or is_plain(@at(i + 1))) {
     next.push(Place { ..place, quoted: j + 1 })
   }
 
   next
 }
 
-// Where the text goes on, if it spells out here a character that's outside ASCII.
+// Where the text goes on, if it spells out here a sign or a character that's outside ASCII.
 fn Spelling.after_spelling(self, at: Size, c: Char) -> List<Size> {
   if @at(at) == '&' {
     end = @skip(at + 1, it => is_plain(it) or it == '#')
     return if @at(end) == ';' { [end] } else { [] }
   }
+
+  if is_ascii(c) { return [] }
+
+  // An emoji may become "(y)" or "[smile]", and Outlook draws a smile as a J of another font.
+  is_emoji = c is '\u{2600}'..='\u{27bf}' | '\u{1f000}'..='\u{1faff}'
+  if is_emoji and @at(at) is '(' | '[' | '<' | '=' { return [@chunk_end(at)] }
+  if is_emoji and @at(at) == 'J' { return [at + 1] }
 
   if not is_plain(@at(at)) and not (@at(at) == '=' and is_plain(@at(at + 1))) { return [] }
   spellings(c).filter_map(spelling => {

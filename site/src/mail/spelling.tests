@@ -25,6 +25,8 @@ test "a sign may be changed or dropped" {
     ("Pay it :D", "Pay it 😀"),
     ("Pay it 🙂 now", "Pay it :smile: now"),
     ("• Pay the bill", "- Pay the bill <https://a.example/7>"),
+    ("Pay it 👍 ❤️ 😀 😊 now", "Pay it (y) <3 =D J now"),
+    ("• Pay & file it", "l Pay &amp; file it"),
     ("• Pay **the** bill", "Pay the bill"),
   )
 

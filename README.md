@@ -28,14 +28,15 @@ words are copies. That's tried on hand-written imitations of Gmail, Outlook and 
 generated conversations in which it's known who typed each word. Those mix mail programs, zones,
 footers, links, warnings, trimmed and rewrapped quotations and clocks that are a little out, and are
 pasted in any order. Their replies are typed anywhere in a copy, and some begin or end as a cut
-sentence or an earlier reply does.
+sentence or an earlier reply does. Generated lists are also quoted with their signs, links and accents
+changed and words blanked, beside replies that differ from them by a word or a number.
 
 | Rule | Proved | Only tested |
 |-|-|-|
-| A question that's quoted many times counts once, even if it was rewrapped | No word belongs to two items. Marking a traced copy of a marked question is refused, and only words that are already marked are. A copy always leads to the same word, first written in an earlier message | That each copy is traced, wherever its lines break, and though it was trimmed or added to |
-| Replies typed between quoted lines are never folded away | A line of text is folded only if it's quoted and all its words are traced to earlier messages. A sentence with a new word isn't folded from there to its end. The layout has every line, folded or not as was chosen | That a reply's words aren't taken for copies |
+| A question that's quoted many times counts once, even if it was rewrapped | No word belongs to two items. Marking a traced copy of a marked question is refused, and only words that are already marked are. A copy always leads to words that were first written in an earlier message: the same word, unless it was found to be reformatted | That each copy is traced, wherever its lines break, and though it was trimmed, added to or reformatted. Which words a reformatted part stands for |
+| Replies typed between quoted lines are never folded away | A line of text is folded only if it's quoted and all its words are the same as earlier ones that they're traced to, so a changed word always shows. A sentence with a new word isn't folded from there to its end. The layout has every line, folded or not as was chosen | That a reply's words aren't taken for copies |
 | Nor is a reply folded away as a heading | A heading has only header lines, or is at most three lines that end in "wrote:". An unquoted one is folded only if the next words are quoted. A message's other lines keep their words | What counts as a header line, and that a reply of that form isn't taken for a heading |
-| Repeated quotations are folded | A traced, quoted line is folded if the next five are such lines too, unless it ends a reply's sentence | That the lines nearer to a reply fold as they should |
+| Repeated quotations are folded | A quoted line whose words are all traced and unchanged is folded if the next five are such lines too, unless it ends a reply's sentence | That the lines nearer to a reply fold as they should |
 | An answer can't precede its question | Every answer begins after its question ends, in the thread's order, and no other link to an item is refused. Earlier words can't become an answer by being quoted later | That the thread's order is right |
 | A partial answer leaves it open | A link is kept as full or partial, as it was given. An item is open exactly when it has no full answer. Its wait runs to today, or to the first full answer | That the messages' dates are right |
 | A change does just what was asked | Marking adds one open item, on the selected words' original. Linking, unlinking, unmarking and editing change only that part of that item. A refused change changes nothing | That each button and key makes the right change |
@@ -67,10 +68,6 @@ A cut mark such as "[...]" or "[snip]" is no swap. Nor is a server's warning abo
 address in angle brackets that's attached to a link's text. Added words may show in the quoter's
 message.
 
-Within a copy, a statement that has both lost and gained words is all the quoter's, since it may be a
-reply that's worded like what was cut. A question stays a copy if it keeps most of its words, and its
-first or its last.
-
 A sentence that has both lost and gained words is a swap. So is another greeting or signature in place
 of the sender's, and a new question above a trimmed text that keeps none of the email's own. Other words
 that stand just where some were cut are a swap too, unless:
@@ -80,6 +77,26 @@ that stand just where some were cut are a swap too, unless:
   cut. A cut mark after them does. Below the question, so does a mark before them, a cut that runs on
   through the signature, or their being in the paragraph above the cut. At the top, so does their
   being a paragraph above an email that has lost its greeting and begins in mid-paragraph.
+
+## Whose sentence it is
+
+Within a copy of an email, a sentence stays its writer's if it was only reformatted:
+
+- A bullet, an emoji or another sign is changed or dropped. That includes punctuation.
+- A web address is rewritten, or broken across lines. One bare name for another, such as "b.example"
+  for "a.example", is a swap.
+- A character outside ASCII is garbled or replaced, as in "JosÃ©", "Jos?" or "Jose".
+- Words are blanked by "[redacted]", "[removed]" or asterisks.
+
+It isn't offered for review again, marking any of it marks the original, and it can't answer a later
+question. Its changed lines show in the quoter's message. This rule has two limits:
+
+- **Where an ordinary word or number is swapped for another, even to mend a typo, the statement is all
+  the quoter's.** So is any other that has both lost and gained words, since it may be a reply that's
+  worded like what was cut. Words in scripts such as Russian and Japanese are ordinary too. A question
+  stays a copy if it keeps most of its words, and its first or its last.
+- **A reply that differs from a cut sentence only in the four ways above may count as a copy.** Its new
+  parts still show.
 
 ## What the brief left open
 
@@ -105,6 +122,10 @@ that stand just where some were cut are a swap too, unless:
   wrong name, and can be linked there. If the reply only repeats the original's words, it may be
   taken for a quotation. If it only adds to a sentence that was cut, or changes a few words of a cut
   question, it's shown, but the words that it shares count as copies.
+- A statement that was reformatted and also trimmed, or added to in its middle, may be taken for the
+  quoter's. And reformatting is still a swap when deciding whether a quotation and an email are one
+  message, so one that shows another time may make a second email. Giving it its original's time
+  settles that.
 - A reply that has the very form of a heading may be read as one, such as "From:" and "To:" lines with
   addresses that are typed into an Outlook copy, or "On 2 Feb 2027 at 10:00 Jo wrote:". Rewording it
   in "Edit the pasted text" settles it.

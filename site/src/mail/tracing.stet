@@ -257,7 +257,9 @@ fn best_match(
   var best: Match? = none
   for message in candidates {
     // Once all is traced to its original, another is wanted only for having the changes already.
-    is_traced = best is some(it) and it.message == quotation.original and it.count_traced() >= quotation.size()
+    is_traced = best is some(it)
+      and it.message == quotation.original
+      and it.count_traced() >= quotation.size()
     runs = align.align(words, quotation, sources[message], message == quotation.original)
     var found = Match { message, runs, reformatted: [] }
     if not is_traced { found.add_reformatted(words, quotation, sources[message]) }

@@ -3,7 +3,7 @@ import ../mail/words { ends_sentence }
 import ./message { Message, Row, Word }
 
 // A line that says something here: it has words, and is either unquoted or not wholly a copy.
-pub fn is_new(message: Message, row: Row) -> Bool {
+fn is_new(message: Message, row: Row) -> Bool {
   row.has_words()
     and (row.depth == 0 or message.words[row.start..row.end].any(word => word.origin is none))
 }

@@ -163,6 +163,8 @@ pub fn Thread.original_of(self, selected: Passage) -> Passage {
 
   var last = @first_written(selected.message, selected.start)
   var longest = last, current = last
+
+  // Where the two stretches stand in the selection, which shows that the result was selected.
   spec var current_at = selected.start
   spec var longest_at = selected.start
   spec var longest_end = selected.start + 1

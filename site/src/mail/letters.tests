@@ -150,3 +150,17 @@ test "printouts that say the same stay apart, in any order" {
   expect summary(top + middle + rest[0]).sorted()
     == ["Priya: Any news?", "Priya: Any news?", "Tom: Not yet."]
 }
+
+test "two printouts from one minute both stay, though they share a signature" {
+  (one, other) = ("I will refund the fee.", "Why is the transfer held?")
+  signed = [one, other].map(text => printout("Tom", "09:12", "{text}\n{footer}"))
+  source = each(signed[0] + signed[1], signed[1] + signed[0])
+  expect summary(source).sorted() == ["Tom: {one}", "Tom: {other}"]
+}
+
+test "a printout isn't taken for a copy of an email that only forwards another" {
+  forward = at("Tom", "09:00", "---- Forwarded message ----\n{first}")
+  promise = printout("Tom", "11:00", "I will refund the fee.")
+  expect summary(each(forward + promise, promise + forward))
+    == ["Maya: Is it locked?", "Tom: ", "Tom: I will refund the fee."]
+}

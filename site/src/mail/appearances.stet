@@ -186,12 +186,15 @@ pub fn likeness(a: Appearance, b: Appearance) -> Likeness {
 
 // A copy whose clock is a little fast may pass for a printout, so those have to be further apart.
 fn are_two_printouts(a: Appearance, b: Appearance) -> Bool {
-  are_close = a.sent() is some(one) and b.sent() is some(other) and one.is_close(other)
   a.may_be_printout
     and b.may_be_printout
     and a.quoter is none
     and b.quoter is none
-    and not are_close
+    and not are_close(a, b)
+}
+
+fn are_close(a: Appearance, b: Appearance) -> Bool {
+  a.sent() is some(one) and b.sent() is some(other) and one.is_close(other)
 }
 
 fn Appearance.has_time_of(self, other: Appearance) -> Bool {
@@ -241,6 +244,13 @@ pub fn Appearance.count_added_to(self, other: Appearance) -> Int {
 fn are_alike(a: Appearance, b: Appearance, is_copy: Bool) -> Bool {
   if not is_copy { return a.keys == b.keys }
   percent_shared(a.keys, b.keys) >= if min(a.depth, b.depth) > 0 { 70 } else { 30 }
+}
+
+// Whether it has the other's words, but for any that were cut or added. Any number of emails may
+// have none of their own, so then the times have to be close.
+pub fn Appearance.echoes(self, other: Appearance) -> Bool {
+  if not @keys.is_empty() and not other.keys.is_empty() { return has_wording_of(other, self) }
+  @keys == other.keys and are_close(self, other)
 }
 
 fn has_wording_of(a: Appearance, b: Appearance) -> Bool {

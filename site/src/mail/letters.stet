@@ -66,27 +66,35 @@ fn without_empty(found: [Appearance]) -> List<Appearance> {
 // letter above it, so that any replies typed into it are found there.
 fn gather_bodies(lines: [Line], all: [Appearance], originals: [Size]) -> List<List<Line>> {
   routes = quoting.routes(all)
-  var bodies = List.filled(all.size, List<Line>()), seen = Set<(Size, List<Text>)>()
+
+  // A copy adds nothing to another that has the same original, marks and words.
+  versions = List.filled_by(all.size, at => (originals[at], all[at].depth > 0, all[at].keys[..]))
+  var bodies = List.filled(all.size, List<Line>()), seen = Set<(Size, Bool, [Text])>()
   for at, appearance in all {
     top = routes[at].top
     if originals[at] == at { bodies[at] = appearance.body(lines) }
-    if originals[at] == at or (originals[top] == top and appearance.depth == 0) {
-      seen.add((originals[at], copy appearance.keys))
-    }
+    if originals[at] == at or originals[top] == top { seen.add(versions[at]) }
   }
 
-  // For each appearance, the letter that takes the copies below it.
-  var hosts = List<Size?>()
+  // For each appearance, the letter that takes the copies below it. Some letter already has the
+  // lines above `gathered_end`.
+  var hosts = List<Size?>(), gathered_end = 0
   for at, appearance in all {
     top = routes[at].top
     if originals[at] == at {
       hosts.push(at)
-    } else if originals[top] != top and not seen.add((originals[at], copy appearance.keys)) {
+      gathered_end = max(gathered_end, appearance.end)
+    } else if originals[top] != top and not seen.add(versions[at]) {
       // An email that's pasted again adds only what's new in it.
       hosts.push(originals[at])
     } else {
-      host = if above_in_trail(all, at) is some(above) { hosts[above] } else { none }
-      if host is some(letter) { bodies[letter].append(as_quotation(lines, appearance)) }
+      var host = if above_in_trail(all, at) is some(above) { hosts[above] } else { none }
+      if host is none and appearance.heading.start >= gathered_end { host = originals[top] }
+      if host is some(letter) {
+        bodies[letter].append(as_quotation(lines, appearance))
+        gathered_end = max(gathered_end, appearance.end)
+      }
+
       hosts.push(host)
     }
   }

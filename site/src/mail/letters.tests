@@ -164,3 +164,11 @@ test "a printout isn't taken for a copy of an email that only forwards another" 
   expect summary(each(forward + promise, promise + forward))
     == ["Maya: Is it locked?", "Tom: ", "Tom: I will refund the fee."]
 }
+
+test "two emails that have only replies typed into their quotations both keep them" {
+  replies = ["No.", "It is now."].map(it => "{wrote("Maya", 1)}\n> Is it locked?\n> {it}")
+  later = printout("Tom", each("09:00", "14:00"), replies[1])
+  letters = separate(first + at("Tom", "09:00", replies[0]) + later)
+  lines = letters.filter(it => it.sender == "Tom").flat_map(it => it.lines).map(it => it.text)
+  expect lines.has("No.") and lines.has("It is now.")
+}

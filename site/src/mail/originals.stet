@@ -10,7 +10,9 @@ pub fn find_originals(all: [Appearance]) -> List<Size> {
   for at in best_first(all) {
     // With no ">" marks, emails that were forwarded together may only seem to quote each other.
     same = chosen.first_where(other => {
-      all[other].is_repeat_of(all[at]) and not groups.either_quotes(other, at, needs_marks: true)
+      all[other].is_repeat_of(all[at])
+        and not stands_apart(all, at, other)
+        and not groups.either_quotes(other, at, needs_marks: true)
     })
 
     if same is some(original) and not has_rival(all, chosen, original, at) {
@@ -22,7 +24,7 @@ pub fn find_originals(all: [Appearance]) -> List<Size> {
 
   routes = quoting.routes(all)
   for (original, other) in likeliest_pairs(all, chosen) {
-    if groups.either_quotes(original, other) { continue }
+    if stands_apart(all, other, original) or groups.either_quotes(original, other) { continue }
 
     ours = groups.members[original].map(at => all[at])
     is_ruled_out = groups.members[other].any(at => {
@@ -34,6 +36,14 @@ pub fn find_originals(all: [Appearance]) -> List<Size> {
 
   best = List.filled_by(all.size, at => with_trail(all, at, groups.members[at]))
   groups.originals.map(at => best[at])
+}
+
+// Whether an email that seems to be pasted in its own right can't be the same as another. If their
+// words differ, it would have to be a quotation after all, in the email above it.
+fn stands_apart(all: [Appearance], at: Size, original: Size) -> Bool {
+  this = all[at]
+  if this.quoter is not none { return false }
+  not this.echoes(all[original]) or (at == 0 and this.keys != all[original].keys)
 }
 
 // Whether an email that's pasted in its own right fits too, and has more of the copy's words. A

@@ -77,3 +77,15 @@ test "a mark follows its words when the original shows that they're someone else
   expect tab.is_visible("No new messages.")
   expect note_lines(tab) == refund_note
 }
+
+test "mail that was typed up by hand doesn't run on into the last message" {
+  set_time_limit(2m)
+  tab = open_thread(mayas_question)
+  tab.click("Add mail")
+  tab.paste("More mail", "From: Tom Becker\nDate: 3 Feb 2027\n\nI will ask billing today.")
+  tab.click("Add")
+  expect tab.texts(css("article small")) == ["1 Feb 2027, 09:12 · #1", "3 Feb 2027 · #2"]
+  mark(tab, 0, "Can you refund the second charge?", "Question")
+  mark(tab, 1, "I will ask billing today.", "Promise")
+  expect note_lines(tab) == refund_note
+}

@@ -19,6 +19,8 @@ pub data Letter {
   lines: List<Line>,
 }
 
+pub fn with_added(source: Str, more: Str) -> Text { "{source}\n\n{more}" }
+
 pub fn separate(source: Str) -> List<Letter> {
   var lines = read_lines(source)
   all = quoting.with_quoters(without_empty(appearances.find_appearances(lines)))

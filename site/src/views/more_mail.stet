@@ -1,6 +1,7 @@
 // The dialogs for adding mail to the open thread, and for correcting what was pasted.
 import widgets/dialog
 import widgets/toasts
+import ../mail/letters { with_added }
 import ../mail/tracing { read_thread }
 import ../rules/saved { count_lost, refresh }
 import ../rules/wording
@@ -55,7 +56,7 @@ pub view AddMail() {
     <PasteForm
       label="More mail"
       submit_label="Add"
-      on.done={replace_paste("{desk.paste}\n\n{value}")}
+      on.done={replace_paste(with_added(desk.paste, value))}
     >
       <button type="button" on.click={attention.close_dialog()}>"Cancel"</button>
     </PasteForm>

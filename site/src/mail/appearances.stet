@@ -17,6 +17,8 @@ pub data Appearance {
   prose: Frozen<Prose>,
   // The most ">" marks that its quoter's lines can have.
   quoter_depth: Size,
+  // Whether it's the first in what was pasted at one time. Then nothing above can be quoting it.
+  opens_paste: Bool = false,
   // The position of the appearance that quotes it, or none if it was pasted in its own right.
   quoter: Size? = none,
   // Whether it quotes any other.
@@ -47,8 +49,14 @@ pub fn find_appearances(lines: [Line]) -> List<Appearance> {
   List.filled_by(all.size, i => {
     nested_count = depths[i + 1..].find_where(depth => depth <= depths[i])
     end = nested_count.map(count => all[i + 1 + count].start) else lines.size
-    appearance(prose, all[i], depths[i], end)
+    Appearance { ..appearance(prose, all[i], depths[i], end), opens_paste: i == 0 }
   })
+}
+
+// As it stands when there are so many more lines above it.
+pub fn Appearance.moved_down(self, count: Size) -> Appearance {
+  heading = Heading { ..@heading, start: @heading.start + count, end: @heading.end + count }
+  Appearance { ..self, heading, end: @end + count }
 }
 
 fn without_headings(lines: [Line], all: [Heading]) -> List<Line> {

@@ -19,11 +19,21 @@ pub data Letter {
   lines: List<Line>,
 }
 
-pub fn with_added(source: Str, more: Str) -> Text { "{source}\n\n{more}" }
+// What's added is kept below this line, so that it can't run on into the email above, or be taken
+// for a quotation in it.
+const divider = "\n===== Added mail =====\n"
+
+pub fn with_added(source: Str, more: Str) -> Text { "{source}\n{divider}\n{more}" }
 
 pub fn separate(source: Str) -> List<Letter> {
-  var lines = read_lines(source)
-  all = quoting.with_quoters(without_empty(appearances.find_appearances(lines)))
+  var lines = List<Line>(), found = List<Appearance>()
+  for paste in source.split_text(divider) {
+    own = read_lines(paste)
+    found.append(appearances.find_appearances(own).map(it => it.moved_down(lines.size)))
+    lines.append(own)
+  }
+
+  all = quoting.with_quoters(without_empty(found))
   originals = find_originals(all)
   in_order = order.oldest_first(lines, all, originals)
   for at, it in all {
@@ -86,7 +96,7 @@ fn gather_bodies(lines: [Line], all: [Appearance], originals: [Size]) -> List<Li
     if originals[at] == at {
       hosts.push(at)
       gathered_end = max(gathered_end, appearance.end)
-    } else if originals[top] != top and not seen.add(versions[at]) {
+    } else if originals[top] != top and (not seen.add(versions[at]) or appearance.opens_paste) {
       // An email that's pasted again adds only what's new in it.
       hosts.push(originals[at])
     } else {

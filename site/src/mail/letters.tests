@@ -1,5 +1,5 @@
 import ./pastes { mail, original_message, wrote }
-import ./samples { footer }
+import ./samples { footer, warning }
 
 fn summary(source: Str) -> List<Text> {
   separate(source).map(letter => {
@@ -171,4 +171,10 @@ test "two emails that have only replies typed into their quotations both keep th
   letters = separate(first + at("Tom", "09:00", replies[0]) + later)
   lines = letters.filter(it => it.sender == "Tom").flat_map(it => it.lines).map(it => it.text)
   expect lines.has("No.") and lines.has("It is now.")
+}
+
+test "a printout that has only gained a warning adds nothing to the email that's already there" {
+  (sent, received) = (at("Maya", "09:00", "Is it locked?"), "{warning}\n\nIs it locked?")
+  source = with_added(sent + at("Tom", "11:00", "It isn't."), printout("Maya", "09:00", received))
+  expect separate(source).map(it => it.lines.count(line => not line.is_blank())) == [1, 1]
 }

@@ -11,7 +11,7 @@ pub fn find_originals(all: [Appearance]) -> List<Size> {
     // With no ">" marks, emails that were forwarded together may only seem to quote each other.
     same = chosen.first_where(other => {
       all[other].is_repeat_of(all[at])
-        and not stands_apart(all, at, other)
+        and not stands_apart(all[at], all[other])
         and not groups.either_quotes(other, at, needs_marks: true)
     })
 
@@ -24,7 +24,8 @@ pub fn find_originals(all: [Appearance]) -> List<Size> {
 
   routes = quoting.routes(all)
   for (original, other) in likeliest_pairs(all, chosen) {
-    if stands_apart(all, other, original) or groups.either_quotes(original, other) { continue }
+    if stands_apart(all[other], all[original]) { continue }
+    if groups.either_quotes(original, other) { continue }
 
     ours = groups.members[original].map(at => all[at])
     is_ruled_out = groups.members[other].any(at => {
@@ -38,12 +39,11 @@ pub fn find_originals(all: [Appearance]) -> List<Size> {
   groups.originals.map(at => best[at])
 }
 
-// Whether an email that seems to be pasted in its own right can't be the same as another. If their
-// words differ, it would have to be a quotation after all, in the email above it.
-fn stands_apart(all: [Appearance], at: Size, original: Size) -> Bool {
-  this = all[at]
+// Whether an email that seems to be pasted in its own right can't be the same as another. If it
+// says more, it would have to be a quotation after all, in the email above it.
+fn stands_apart(this: Appearance, original: Appearance) -> Bool {
   if this.quoter is not none { return false }
-  not this.echoes(all[original]) or (at == 0 and this.keys != all[original].keys)
+  not this.echoes(original) or (this.opens_paste and this.count_added_to(original) > 0)
 }
 
 // Whether an email that's pasted in its own right fits too, and has more of the copy's words. A

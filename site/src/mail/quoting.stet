@@ -27,6 +27,8 @@ pub fn with_quoters(take all: List<Appearance>) -> List<Appearance> {
 
 fn possible_quoter(all: [Appearance], at: Size, replied_to: Set<Text>) -> Size? {
   this = all[at]
+  if this.opens_paste { return none }
+
   above = try all[..at].find_last_where(other => other.depth <= this.quoter_depth)
   if this.depth > 0 { return above }
   if this.heading.style == :plain or is_surely_after(this, all[above]) { return none }

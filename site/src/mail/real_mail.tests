@@ -2,6 +2,7 @@
 import time { Date }
 import ../example/example { example_paste }
 import ../rules/cues { find_cues }
+import ../rules/marking { usual_terms }
 import ../rules/message { spell }
 import ./pastes { mail, original_message, wrote }
 import ./samples { above_copy, from_maya, mayas_chaser, mayas_question, toms_promise, two_zones }
@@ -177,4 +178,39 @@ test "a question counts once, though a link in it is spelled out in the copy" {
 
   paste = from_maya(asked) + above_copy("No.", each("9:12", "10:12"), quoted)
   expect said(paste) == ["Maya Okafor: {asked}", "Tom Becker: No."]
+}
+
+fn from_to(sender: Str, to: Str, day: Int, body: Str) -> Text {
+  "From: {sender}\nTo: {to}\nDate: {day} Feb 2027 09:00\n\n{body}\n\n"
+}
+
+fn debts(paste: Str) -> List<Text> {
+  thread = read_thread(paste)
+  find_cues(thread).map(cue => {
+    terms = usual_terms(thread, cue.kind, cue.passage.message)
+    "{terms.owed_by} owes {terms.owed_to}"
+  })
+}
+
+const customer = "Maya Okafor <maya@tern.example>"
+
+test "the reseller's and the registrar's desks stay two, though both are called Support" {
+  (reseller, registrar) = ("Support <help@hostwell.example>", "Support <help@northgate.example>")
+  paste = from_to(customer, reseller, 1, "Is it locked?")
+    + from_to(reseller, registrar, 3, "Why is it held?")
+  expect debts(paste) == [
+    "Support (hostwell.example) owes Maya Okafor",
+    "Support (northgate.example) owes Support (hostwell.example)",
+  ]
+}
+
+test "one agent isn't given the debts of another whose name has theirs in it, or of their desk" {
+  paste = from_to(customer, "help@northgate.example", 1, "Is it locked?")
+    + from_to("Dan <help@northgate.example>", customer, 3, "I will refund the fee.")
+    + from_to("Jordan <help@northgate.example>", customer, 5, "I will send the code.")
+  expect debts(paste) == [
+    "help@northgate.example owes Maya Okafor",
+    "Dan owes Maya Okafor",
+    "Jordan owes Maya Okafor",
+  ]
 }

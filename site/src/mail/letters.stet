@@ -42,7 +42,8 @@ pub fn separate(source: Str) -> List<Letter> {
 
   bodies = gather_bodies(lines, all, originals)
   ranked = best_first(all)
-  everyone = ranked.flat_map(at => [all[at].heading.envelope.sender] + all[at].heading.envelope.to)
+  mentioned = ranked.flat_map(at => [all[at].heading.envelope.sender] + all[at].heading.envelope.to)
+  everyone = Set.of(mentioned).keys()
 
   in_order.map(at => {
     // A copy's heading may say what the original's leaves out.

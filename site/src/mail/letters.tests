@@ -67,7 +67,7 @@ test "messages that have a day but no time keep the paste's direction" {
 }
 
 fn at(sender: Str, clock: Str, body: Str) -> Text {
-  "From: {sender} <{sender}@a>\nDate: 3 Feb 2027 {clock}\n\n{body}\n\n"
+  "From: {sender} <{sender}@a.example>\nDate: 3 Feb 2027 {clock}\n\n{body}\n\n"
 }
 
 fn cite(sender: Str, clock: Str, body: Str) -> Text {

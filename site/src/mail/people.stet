@@ -60,16 +60,46 @@ pub fn Mailbox.could_be(self, other: Mailbox) -> Bool {
 }
 
 // The one name that this person is given everywhere: the fullest that `everyone` has for them.
-// Two agents who write from one desk's address stay two people.
+// A name or an address that fits several people, such as a desk's agents, stays as it's written.
 pub fn Mailbox.usual_name(self, everyone: [Mailbox]) -> Text {
-  short = unicode.lower(@name)
   spellings = everyone.filter(other => {
     @shares_name(other)
       or @is_short_for(other)
-      or (@shares_address(other) and unicode.lower(other.name).contains(short))
+      or (@shares_address(other) and other.has_words_of(self))
   })
 
-  fullest = spellings.max_by(other => other.name.size)?.name else @name
-  if not fullest.is_empty() { return fullest }
-  if @address.is_empty() { unknown_sender } else { @address }
+  fullest = spellings.max_by(other => other.name.size) else self
+  name = if spellings.all(other => fullest.has_words_of(other)) { fullest.name } else { @name }
+  if name.is_empty() {
+    return if @address.is_empty() { unknown_sender } else { @address }
+  }
+
+  named = Mailbox { ..self, name }
+  if everyone.any(other => named.is_namesake_of(other)) { "{name} ({@domain()})" } else { name }
+}
+
+fn Mailbox.name_words(self) -> List<Text> {
+  unicode.words(@name).map(word => unicode.lower(word.trim_chars(ascii_set(",.()"))))
+}
+
+fn Mailbox.has_words_of(self, other: Mailbox) -> Bool {
+  ours = @name_words()
+  other.name_words().all(word => ours.has(word))
+}
+
+fn Mailbox.domain(self) -> Str { @address.cut('@').1 else "" }
+
+const desk_words: [Str] = [
+  "support", "help", "helpdesk", "desk", "team", "service", "services", "care", "billing",
+  "accounts", "sales", "domains", "transfers", "department",
+]
+
+// Someone may write from two firms' addresses under their full name. But any firm may have a "Tom"
+// or a "Customer Support".
+fn Mailbox.is_namesake_of(self, other: Mailbox) -> Bool {
+  if not @shares_name(other) or @domain() == other.domain() { return false }
+  if @domain().is_empty() or other.domain().is_empty() { return false }
+
+  words = @name_words()
+  words.size == 1 or words.any(word => desk_words.has(word))
 }

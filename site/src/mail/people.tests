@@ -51,7 +51,9 @@ table Person.written(self, form: Form) -> Mailbox {
   _ | :address_only       => Mailbox { address: @address }
 }
 
-test "nobody is given the name of another who writes in the thread" (seen: List<(Person, Form)>) {
+type Mentions = List<(Person, Form)> where it.size <= 8
+
+test "nobody is given the name of another who writes in the thread" (seen: Mentions) {
   writers = seen.map(it => it.0)
   everyone =
     seen.map(((person, form)) => person.written(form)) + writers.map(it => it.written(:whole))

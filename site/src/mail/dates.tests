@@ -27,3 +27,8 @@ test "a time with no zone may be another zone's view of the same instant" {
   expect not sent.could_be(stamp("4 Feb 2027 06:20"))
   expect not sent.could_be(stamp("6 Feb 2027 15:12"))
 }
+
+test "a date in digits has its month first beside an AM or a PM, however that's written" {
+  text = each("2/4/2027 3:12PM", "2/4/2027 3:12 p.m.")
+  expect time.format(stamp(text).clock).starts_with("2027-02-04T15:12:00")
+}

@@ -214,3 +214,15 @@ test "one agent isn't given the debts of another whose name has theirs in it, or
     "Jordan owes Maya Okafor",
   ]
 }
+
+test "a zone in an attribution doesn't hide its writer, or become part of their name" {
+  when = each(
+    "Mon, 2027-02-01 at 09:00 +0000,",
+    "Mon, Feb 01, 2027 at 09:00:00AM +0000,",
+    "Monday, February 1, 2027, 10:00:00 AM GMT+1,",
+  )
+
+  reply = from_to("Tom", customer, 3, "No.\n\nOn {when} {customer} wrote:\n> Is it locked?")
+  paste = each(reply, from_to(customer, "Tom", 1, "Is it locked?") + reply)
+  expect said(paste) == ["Maya Okafor: Is it locked?", "Tom: No."]
+}

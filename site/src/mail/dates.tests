@@ -32,3 +32,30 @@ test "a date in digits has its month first beside an AM or a PM, however that's 
   text = each("2/4/2027 3:12PM", "2/4/2027 3:12 p.m.")
   expect time.format(stamp(text).clock).starts_with("2027-02-04T15:12:00")
 }
+
+test "a date ends where its writer's name begins, whatever its parts" {
+  (day, clock) = each(
+    ("Thu, 4 Feb 2027", "15:12"),
+    ("Thu, 2027-02-04 at", "15:12:00"),
+    ("February 4, 2027,", "3:12 PM"),
+    ("2/4/2027", "3:12pm"),
+    ("2/4/27", "03:12:00 P.M."),
+  )
+
+  (zone, minutes): (Str, Int?) = each(
+    ("", none),
+    (" +0100", 60),
+    (" -0500 (EST)", -300),
+    (" CET", 60),
+    (" GMT+1", 60),
+    (" GMT+5:30", 330),
+    (" UTC-08:00", -480),
+    (" IST", none),
+  )
+
+  // Gmail gives no zone, and puts no comma before the name.
+  comma = if zone == "" { each("", ",") } else { "," }
+  name = each("Maya Okafor <m@a>", "West Host", "Z Khan", "IT Support", "Okafor, Maya", "123 Reg")
+  sent = Stamp { ..stamp("4 Feb 2027 15:12"), offset: minutes.map(it => 1m * it) }
+  expect split_stamp("{day} {clock}{zone}{comma} {name}") == (sent, name)
+}

@@ -69,17 +69,53 @@ const longest_date = 10
 // Reads the date that `text` begins with, and returns it with the rest.
 pub fn split_stamp(text: Str) -> (Stamp, Text)? {
   words = unicode.words(text)
-  for count in reverse 1..=min(words.size, longest_date) {
-    if parse(words[..count]) is some(stamp) { return (stamp, words[count..].join(" ")) }
+  head = words[..min(words.size, longest_date)]
+  clock = head.find_where(word => word[0].is_digit() and word.has(':'))
+  end = clock.map(at => end_of_time(head, at)) else head.size
+  for count in reverse 1..=end {
+    stamp = parse(words[..count]) else continue
+
+    // A zone that isn't known, such as "IST,", is still no part of the name.
+    skips_zone = clock is some(at) and at < count and words[end - 1].ends_with(",")
+    return (stamp, words[if skips_zone { end } else { count }..].join(" "))
   }
 
   none
 }
 
+// The parser takes any words after a zone for its name, so it's given only those that may belong to
+// the time that begins at `clock`.
+fn end_of_time(words: [Str], clock: Size) -> Size {
+  var end = clock + 1
+  while not words[end - 1].ends_with(",")
+      and words.get(end) is some(word)
+      and may_follow_time(word) {
+    end += 1
+  }
+
+  end
+}
+
+// An AM or a PM, a zone, a remark such as "(CET)", or a year.
+fn may_follow_time(word: Str) -> Bool {
+  bare = word.trim_suffix(",")
+  is_half_of_day(bare)
+    or (bare.size >= 3 and not bare.chars.any(c => c is 'a'..='z' | '@'))
+    or (bare.starts_with("(") and bare.ends_with(")"))
+}
+
+// "PM" or "p.m.", by itself or on the end of a time.
+fn is_half_of_day(word: Str) -> Bool {
+  word.trim_chars(ascii_set("0123456789:,")).replace(".", "").upper_ascii() is "AM" | "PM"
+}
+
 fn parse(words: [Str]) -> Stamp? {
-  is_american = words.any(word => word.trim_suffix(",").upper_ascii() is "AM" | "PM")
-  spelled = words.map(word => spell_out(word.trim_suffix(","), is_american) else word).join(" ")
-  parsed = try zone.parse_email_date(spelled.trim_suffix(","))
+  is_american = words.any(word => is_half_of_day(word))
+  spelled = words
+    .map(word => word.trim_suffix(","))
+    .map(word => spell_out(word, is_american) else as_offset(word) else word)
+    .join(" ")
+  parsed = try zone.parse_email_date(spelled)
 
   // Otherwise the first name of whoever wrote it would be taken for a zone.
   if parsed.has_unknown_zone { return none }
@@ -103,4 +139,17 @@ fn spell_out(word: Str, is_american: Bool) -> Text? {
   }
 
   "{day} {try time.month_names.get(month - 1)} {year.zero_pad(2)}"
+}
+
+// Rewrites "GMT+5:30" as "+0530".
+fn as_offset(word: Str) -> Text? {
+  offset = try (word.strip_prefix("GMT") else word.strip_prefix("UTC"))
+  if offset.get(0) is not some('+' | '-') { return none }
+
+  (hours, minutes) = offset[1..].cut(':')
+  if hours.size > 2 {
+    none
+  } else {
+    "{offset[..1]}{hours.pad_start(2, fill: '0')}{minutes else "00"}"
+  }
 }

@@ -1,4 +1,4 @@
-import test_tabs { css }
+import test_tabs { BrowserTab, css }
 import time { Date }
 import ../example/example { example_paste }
 import ../mail/pastes { mail }
@@ -88,4 +88,41 @@ test "mail that was typed up by hand doesn't run on into the last message" {
   mark(tab, 0, "Can you refund the second charge?", "Question")
   mark(tab, 1, "I will ask billing today.", "Promise")
   expect note_lines(tab) == refund_note
+}
+
+fn correct(tab: BrowserTab, paste: Str) {
+  tab.click("Edit the pasted text")
+  tab.type("Pasted text", paste)
+  tab.click("Save")
+}
+
+const asked = mail("Maya", "Tom", 1, "Is it locked?")
+
+test "marks are kept when their email's date is corrected" {
+  set_time_limit(2m)
+  tab = open_thread(asked)
+  mark(tab, 0, "Is it locked?", "Question")
+  correct(tab, asked.replace("1 Feb", "4 Feb"))
+  expect tab.count(css("dialog")) == 0 and tab.texts(css(".wait")) == ["open 25 days"]
+}
+
+test "a link whose email is taken out doesn't move to the same word in the next" {
+  set_time_limit(2m)
+  next = mail("Tom", "Maya", 4, "Yes. It is paid.")
+  tab = open_thread(asked + mail("Tom", "Maya", 3, "Yes. It is locked.") + next)
+  mark(tab, 0, "Is it locked?", "Question")
+  mark(tab, 1, "Yes.", "Fully answers Q1")
+  correct(tab, asked + next)
+  expect tab.is_visible("Lose 1 mark or link?")
+  tab.click("Go ahead")
+  expect tab.texts(css(".wait")) == ["open 28 days"]
+}
+
+test "two marks become one with no talk of loss, when a date that was days out is corrected" {
+  set_time_limit(2m)
+  paste = asked + mail("Tom", "Maya", 3, "On 1/2/2027 9:00 am, Maya wrote:\n> Is it locked?")
+  tab = open_thread(paste)
+  for message in [0, 1] { mark(tab, message, "Is it locked?", "Question") }
+  correct(tab, paste.replace("1/2/2027", "1 Feb 2027"))
+  expect tab.count(css("dialog")) == 0 and tab.texts(css(".wait")) == ["open 28 days"]
 }

@@ -2,6 +2,7 @@
 // change is saved, and what's shown is read back from that.
 import json
 import ../mail/tracing { read_thread }
+import ./correction { Correction }
 import ./saved { SavedItem, SavedThread, count_left_out, count_lost, restore, save_items }
 
 // Some have an empty key, or make up the same text as two others, or have a link.
@@ -125,4 +126,44 @@ test "every mark and link stays on its own words when older mail is put in" (ses
   found = restore(after, items, is_intact).in_order()
   expect found.map(item => (item.tag(), item.passage, item.answers)) == expected
   expect count_lost(after, items, is_intact) == 0
+}
+
+type EmailNumber = Int where 0 <= it < 4
+
+// The marks once `paste` has taken the place of the session's, and how many were said to be lost.
+fn Session.corrected(self, paste: Str) -> (Ledger, Int) {
+  before = read_thread(@paste())
+  items = save_items(before, @marks(before))
+  change = Correction(before, @paste(), paste)
+  (restore(change.after, change.carry(items), is_intact: true), change.count_lost(items))
+}
+
+test "correcting dates moves no mark, and loses none" (session: Session, from: EmailNumber) {
+  emails = session.paste().split_text("From: ")[1..].map(email => "From: {email}")
+  day = each("4 Feb", "2 Mar")
+  later = emails[from..].map(email => email.replace("3 Feb", day))
+  expect session.corrected((emails[..from] + later).join(""))
+    == (session.marks(read_thread(session.paste())), 0)
+}
+
+test "taking out an email loses just its marks, and says so" (drawn: Session, gone: EmailNumber) {
+  var session = drawn
+  for edit email in session.emails { email.quotes_last = false }
+  var emails = session.paste().split_text("From: ")[1..].map(email => "From: {email}")
+  _ = emails.remove(gone)
+
+  all = session.marks(read_thread(session.paste())).in_order()
+  expected = all.filter(item => item.passage.message != gone).map(item => {
+    answers = item.answers.filter(it => it.passage.message != gone)
+    (item.tag(), closed_up(item.passage, gone), answers.map(it => closed_up(it.passage, gone)))
+  })
+
+  (kept, lost) = session.corrected(emails.join(""))
+  expect kept.in_order().map(it => (it.tag(), it.passage, it.answers.map(one => one.passage)))
+    == expected
+  expect lost == all.sum(item => 1 + item.answers.size) - expected.sum(it => 1 + it.2.size)
+}
+
+fn closed_up(passage: Passage, gone: Size) -> Passage {
+  Passage { ..passage, message: passage.message - Int(passage.message > gone) }
 }

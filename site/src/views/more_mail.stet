@@ -2,8 +2,7 @@
 import widgets/dialog
 import widgets/toasts
 import ../mail/letters { with_added }
-import ../mail/tracing { read_thread }
-import ../rules/saved { count_lost, refresh }
+import ../rules/correction { Correction }
 import ../rules/wording
 import ../state/attention
 import ../state/desk
@@ -13,18 +12,15 @@ import ./paste_form { PasteForm }
 action replace_paste(paste: Text) {
   skip if running
 
-  thread = read_thread(paste)
-  before = copy desk.thread
-  is_intact = paste.starts_with(desk.paste)
-  lost = count_lost(thread, refresh(before, library.open?.items else []), is_intact)
+  correction = Correction(desk.thread, desk.paste, paste)
+  lost = correction.count_lost(library.open?.items else [])
   if lost > 0 and not await confirm_loss(lost) { return }
 
-  added = thread.messages.size - desk.thread.messages.size
-  title = wording.title(thread)
+  added = correction.after.messages.size - desk.thread.messages.size
   library.change(it => {
     it.paste = paste
-    it.title = title
-    it.items = saved.save_items(thread, saved.restore(thread, refresh(before, it.items), is_intact))
+    it.title = wording.title(correction.after)
+    it.items = correction.carry(it.items)
   })
 
   attention.close_dialog()

@@ -59,6 +59,13 @@ pub fn Appearance.moved_down(self, count: Size) -> Appearance {
   Appearance { ..self, heading, end: @end + count }
 }
 
+// The lines that are neither blank nor part of a heading.
+pub fn text_lines(lines: [Line]) -> List<Text> {
+  without_headings(lines, headings.find_headings(lines))
+    .filter(line => not line.is_blank())
+    .map(line => line.text)
+}
+
 fn without_headings(lines: [Line], all: [Heading]) -> List<Line> {
   var prose: List<Line> = lines
   for heading in all {

@@ -3,9 +3,11 @@
 import time { Date }
 import unicode/wrapping
 import ../rules/anchor { anchor_at }
+import ../rules/correction { Correction }
 import ../rules/cues { find_cues }
 import ../rules/message { Message, spell }
 import ../rules/wording { long_date }
+import ./letters { with_added }
 import ./samples { footer, warning }
 import ./tracing { read_thread }
 
@@ -282,14 +284,21 @@ test "a mark ends up with its words' writer when mail is added" (inbox: Inbox, l
     if late.get(at) == true { added.push(email) } else { pasted.push(email) }
   }
 
-  paste = inbox.paste(pasted) + inbox.paste(added)
-  before = read_thread(inbox.paste(pasted))
-  after = read_thread(paste)
+  earlier = inbox.paste(pasted)
+
+  // Threads that were saved before "Add mail" had a divider are just run together.
+  paste = each(with_added(earlier, inbox.paste(added)), earlier + inbox.paste(added))
+  before = read_thread(earlier)
+  added_mail = Correction(before, earlier, paste)
+  after = added_mail.after
   for cue in find_cues(before) {
     text = before.text(cue.passage).replace(address, "")
     found = anchor_at(before, cue.passage).find_in(after, is_intact: true)
     expect found.map(it => after.text(it).replace(address, "")) == text
     expect found.map(it => said(after.messages[it.message]))
       == emails.map(it => it.said_in(paste)).first_where(it => it.contains(text))
+
+    carried = added_mail.carry_dismissed([anchor_at(before, cue.passage)])
+    expect carried.map(it => it.find_in(added_mail.after)) == [found]
   }
 }

@@ -25,6 +25,17 @@ const divider = "\n===== Added mail =====\n"
 
 pub fn with_added(source: Str, more: Str) -> Text { "{source}\n{divider}\n{more}" }
 
+// Whether `source` still has every line that `was` did, apart from its headings.
+pub fn has_all_text_of(source: Str, was: Str) -> Bool {
+  wanted = was.split_text(divider).flat_map(paste => appearances.text_lines(read_lines(paste)))
+  var count = 0
+  for line in read_lines(source) {
+    if wanted.get(count) == line.text { count += 1 }
+  }
+
+  count == wanted.size
+}
+
 pub fn separate(source: Str) -> List<Letter> {
   var lines = List<Line>(), found = List<Appearance>()
   for paste in source.split_text(divider) {

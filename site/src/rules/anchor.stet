@@ -48,6 +48,9 @@ pub fn anchor_at(thread: Thread, passage: Passage) -> Anchor {
   }
 }
 
+// One that's found in no thread, for a mark whose words have gone.
+pub fn Anchor.nowhere(self) -> Anchor { Anchor { ..self, keys: [] } }
+
 // The words are looked for in their message and in its copies, since they may turn out to have been
 // typed into one of those. If no text has been taken out of the paste since the anchor was made,
 // they're sure to be somewhere, and `is_intact` has them looked for everywhere else too.

@@ -239,12 +239,6 @@ fn SavedItem.absorb(edit self, twin: SavedItem) {
   @answers = twin.answers + @answers
 }
 
-// How many marks and links wouldn't survive a move to this thread.
-pub fn count_lost(thread: Thread, items: [SavedItem], is_intact: Bool = false) -> Int {
-  kept = restore(thread, items, is_intact).in_order()
-  items.sum(item => 1 + item.answers.size) - kept.sum(item => 1 + item.answers.size)
-}
-
 // How many saved marks and links aren't among those that are shown. An older version of the page
 // may have read their paste in a way that allowed them. Two that have become one are both still
 // there.

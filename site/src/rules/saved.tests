@@ -24,7 +24,8 @@ test "marks stay on their words when older mail is added" {
 
 test "a link whose message has gone doesn't move to the same word elsewhere" {
   emails = read_thread(asked + mail("Tom", "Maya", 9, "Yes."))
-  expect restore(emails, marks()).is_open(1) and count_lost(emails, marks()) == 1
+  shown = restore(emails, marks())
+  expect shown.is_open(1) and count_left_out(emails, marks(), shown) == 1
 }
 
 test "a name that wasn't chosen by hand follows the thread" {

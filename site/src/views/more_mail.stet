@@ -21,6 +21,7 @@ action replace_paste(paste: Text) {
     it.paste = paste
     it.title = wording.title(correction.after)
     it.items = correction.carry(it.items)
+    it.dismissed = correction.carry_dismissed(it.dismissed)
   })
 
   attention.close_dialog()

@@ -75,7 +75,7 @@ pub fn Mailbox.usual_name(self, everyone: [Mailbox]) -> Text {
   }
 
   named = Mailbox { ..self, name }
-  if everyone.any(other => named.is_namesake_of(other)) { "{name} ({@domain()})" } else { name }
+  if everyone.any(other => named.is_namesake_of(other)) { "{name} at {@domain()}" } else { name }
 }
 
 fn Mailbox.name_words(self) -> List<Text> {

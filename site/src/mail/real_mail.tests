@@ -199,8 +199,8 @@ test "the reseller's and the registrar's desks stay two, though both are called 
   paste = from_to(customer, reseller, 1, "Is it locked?")
     + from_to(reseller, registrar, 3, "Why is it held?")
   expect debts(paste) == [
-    "Support (hostwell.example) owes Maya Okafor",
-    "Support (northgate.example) owes Support (hostwell.example)",
+    "Support at hostwell.example owes Maya Okafor",
+    "Support at northgate.example owes Support at hostwell.example",
   ]
 }
 

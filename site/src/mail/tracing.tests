@@ -202,3 +202,12 @@ test "a question is still a copy when a line above it has given way to one with 
   typed = each("[EXTERNAL]", "See below")
   expect added(email + typed_into("{typed}\nAny news?")) == typed
 }
+
+test "a long list in which every line was changed is read in seconds" {
+  set_time_limit(30s)
+
+  list = List.filled_by(1500, i => "Move shop{i}.example from the old account to the new one.")
+  changed = list.map(line => line.replace("Move", "Renew"))
+  paste = mail("Maya", "Tom", 1, list.join("\n")) + typed_into(changed.join("\n"))
+  expect added(paste) == changed.join(" ")
+}

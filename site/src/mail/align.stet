@@ -203,8 +203,9 @@ pub fn Run.is_only_signs(self, words: [Word]) -> Bool {
 
 fn Run.covers(self, row: Row) -> Bool { @at <= row.start and row.end <= @end() }
 
-// The words of the quotation and of the source that lie between two runs.
-data Gap { start: Size, end: Size, source_start: Size, source_end: Size }
+// The words of the quotation and of the source that lie between two runs. If they're known to have
+// no whole sentence in common, `limit` is the most words that any run in them can have.
+data Gap { start: Size, end: Size, source_start: Size, source_end: Size, limit: Size? = none }
 
 // Fewer words than this could be the same by chance.
 pub const convincing_size = 4
@@ -225,9 +226,9 @@ pub fn align(words: [Word], quotation: Quotation, source: Source, is_original: B
     }
 
     longest = at_top else longest_run(words, quotation, source, gap) else continue
-    run = trimmed(longest, words, quotation.rows, source)
-    gaps.push(Gap { ..gap, end: run.at, source_end: run.from })
-    gaps.push(Gap { ..gap, start: run.at + run.size, source_start: run.from + run.size })
+    (run, limit) = (trimmed(longest.run, words, quotation.rows, source), longest.limit)
+    gaps.push(Gap { ..gap, end: run.at, source_end: run.from, limit })
+    gaps.push(Gap { ..gap, start: run.at + run.size, source_start: run.from + run.size, limit })
     runs.push(run)
   }
 
@@ -326,22 +327,29 @@ fn is_in_reply(run: Run, runs: [Run], words: [Word], quotation: Quotation) -> Bo
   2 * inside.sum(it => min(end, it.end()) - max(start, it.at)) <= end - start
 }
 
-fn run_at_top(words: [Word], quotation: Quotation, source: Source, whole: Gap) -> Run? {
-  run = try longest_run(words, quotation, source, Gap { ..whole, source_end: source.top_size })
-  if source.is_telling(run) { run } else { none }
+// `limit` is for the gaps on either side. Without it, each line of a long list would be sought among
+// all the lines that are left.
+data Longest { run: Run, limit: Size? = none }
+
+fn run_at_top(words: [Word], quotation: Quotation, source: Source, whole: Gap) -> Longest? {
+  top = Gap { ..whole, source_end: source.top_size }
+  run = (try longest_run(words, quotation, source, top)).run
+  if source.is_telling(run) { Longest { run } } else { none }
 }
 
 // Whole sentences come first, since a longer part of one may be from a reply that's much like it.
-fn longest_run(words: [Word], quotation: Quotation, source: Source, gap: Gap) -> Run? {
-  var longest: Run? = none, whole: Run? = none
+fn longest_run(words: [Word], quotation: Quotation, source: Source, gap: Gap) -> Longest? {
+  var longest: Run? = none, whole: Run? = none, limit: Size = 0
+  enough = min(gap.end - gap.start, gap.limit else gap.end)
   for at in gap.start..gap.end {
-    if gap.end - at <= (whole?.size else 0) or longest?.size == gap.end - gap.start { break }
+    if gap.end - at <= (whole?.size else 0) or longest?.size == enough { break }
 
     for from in source.positions.get(words[at].key) else continue {
       if not (gap.source_start <= from < gap.source_end) { continue }
 
       size = shared_size(words[at..gap.end], source.words[from..gap.source_end], quotation)
       run = Run { at, from, size }
+      limit = max(limit, size)
       if size > (longest?.size else 0) and is_convincing(run, quotation, source, gap) {
         longest = run
       }
@@ -352,7 +360,7 @@ fn longest_run(words: [Word], quotation: Quotation, source: Source, gap: Gap) ->
     }
   }
 
-  whole else longest
+  if whole is some(run) { Longest { run } } else { Longest { run: try longest, limit } }
 }
 
 // If the run begins a sentence, this is as much of it as ends one.

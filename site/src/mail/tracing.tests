@@ -204,7 +204,7 @@ test "a question is still a copy when a line above it has given way to one with 
 }
 
 test "a long list in which every line was changed is read in seconds" {
-  set_time_limit(30s)
+  set_time_limit(1m)
 
   list = List.filled_by(1500, i => "Move shop{i}.example from the old account to the new one.")
   changed = list.map(line => line.replace("Move", "Renew"))

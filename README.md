@@ -13,12 +13,30 @@ experimental, and has been tried only in Chromium.
 
 "Add mail" takes more emails, older or newer, and keeps your marks. If marked words turn out to be
 someone else's, the mark and its links follow them, in threads that are already saved too. Two marks
-that turn out to be on one question become one.
+that turn out to be on one question become one. "Edit the pasted text" keeps them too, though a date
+is corrected, and asks before it loses any.
 
     stet run --watch    # serves the page, and needs Node 22.15 or later
     stet prove
     stet test           # the page tests need Chromium
     stet release        # writes the site to site/dist
+
+## Questions for the owner
+
+Each of these can make the note wrong, with no warning. They're described further below.
+
+1. **Should reformatting count as a swap when telling emails apart?** It does now. So a quotation from
+   another zone, with a link rewritten or an accent garbled, is a second email, and its questions are
+   offered twice.
+2. **Whose is a statement that was reformatted and also trimmed?** It goes to the quoter, promises
+   included. Giving it to its first writer would also take some replies from theirs.
+3. **Should an email that's pasted twice be one, though its two versions differ?** With Date lines, a
+   server's warning or footer, or another zone's time, makes two. Outlook for Mac heads its quotations
+   with a Date line too.
+4. **Should the page ask how to read 1/2/2027?** It guesses from the AM or PM, which is wrong for
+   Australia and for Americans with a 24-hour clock.
+5. **Who asked a quoted question that has no heading and no original?** It's taken to be the quoter,
+   so the debt runs the wrong way until the pencil corrects it.
 
 ## The rules
 
@@ -29,21 +47,25 @@ generated conversations in which it's known who typed each word. Those mix mail 
 footers, links, warnings, trimmed and rewrapped quotations and clocks that are a little out, and are
 pasted in any order. Their replies are typed anywhere in a copy, and some begin or end as a cut
 sentence or an earlier reply does. Generated lists are also quoted with their signs, links and accents
-changed and words blanked, beside replies that differ from them by a word or a number.
+changed and words blanked, beside replies that differ from them by a word or a number. Other generated
+pastes have emails, names and dates that are easy to confuse, or are added to and corrected.
 
 | Rule | Proved | Only tested |
 |-|-|-|
-| A question that's quoted many times counts once, even if it was rewrapped | No word belongs to two items. Marking a traced copy of a marked question is refused, and only words that are already marked are. A copy always leads to words that were first written in an earlier message: the same word, unless it was found to be reformatted | That each copy is traced, wherever its lines break, and though it was trimmed, added to or reformatted. Which words a reformatted part stands for |
-| Replies typed between quoted lines are never folded away | A line of text is folded only if it's quoted and all its words are the same as earlier ones that they're traced to, so a changed word always shows. A sentence with a new word isn't folded from there to its end. The layout has every line, folded or not as was chosen | That a reply's words aren't taken for copies |
+| A question that's quoted many times counts once, even if it was rewrapped | No word belongs to two items. Marking a traced copy of a marked question is refused. A mark is refused only if some of its words are already marked. A copy always leads to words that were first written in an earlier message: the same word, unless it was found to be reformatted | That each copy is traced, wherever its lines break, and though it was trimmed, added to or reformatted. Which words a reformatted part stands for |
+| Replies typed between quoted lines are never folded away | A line of text is folded only if it's quoted and all its words are the same as earlier ones that they're traced to. A sentence with a new word isn't folded from there to its end. The layout has every line, folded or not as was chosen | That a reply's words aren't taken for copies, and that no line is lost while the emails are separated |
 | Nor is a reply folded away as a heading | A heading has only header lines, or is at most three lines that end in "wrote:". An unquoted one is folded only if the next words are quoted. A message's other lines keep their words | What counts as a header line, and that a reply of that form isn't taken for a heading |
 | Repeated quotations are folded | A quoted line whose words are all traced and unchanged is folded if the next five are such lines too, unless it ends a reply's sentence | That the lines nearer to a reply fold as they should |
 | An answer can't precede its question | Every answer begins after its question ends, in the thread's order, and no other link to an item is refused. Earlier words can't become an answer by being quoted later | That the thread's order is right |
 | A partial answer leaves it open | A link is kept as full or partial, as it was given. An item is open exactly when it has no full answer. Its wait runs to today, or to the first full answer | That the messages' dates are right |
 | A change does just what was asked | Marking adds one open item, on the selected words' original. Linking, unlinking, unmarking and editing change only that part of that item. A refused change changes nothing | That each button and key makes the right change |
 | The page shows the marks that were made | Whatever marks are saved read back the same from the same thread, with their links and terms. The list of threads counts their open items as the note does | The browser's storage, Undo, and finding the words again when the mail has changed or an older version saved them |
-| The note says who owes what to whom, and for how long | It has every open item once, under its own two names, with its words, wait, answers, due date and remark. Nothing settled is listed as owed, its counts are right, and the copied text has all of it | Who is taken to owe an item when there's no To line, how dates and deadlines are worded, and that the oldest debt comes first |
+| The note says who owes what to whom, and for how long | It has every open item once, under its own two names, with its words, wait, answers, due date and remark. Nothing settled is listed as owed, its counts are right, and the copied text has all of it | Which names are one person, who is taken to owe an item when there's no To line, how dates and deadlines are worded, and that the oldest debt comes first |
 | The order in which dated emails are pasted or added never changes who wrote what | Nothing | All of it, within the limits below |
 | An email and one that it quotes are two messages, and the quoted one comes first | Nothing | All of it, within the limits below |
+
+Two words count as the same though their emphasis, quotation marks or dashes differ, or an address in
+angle brackets is attached to one. So a change in such an address may be folded away.
 
 The proofs stop at the values that the views are given. What the page draws from those is only tested.
 They say nothing of a call that panics. That a selection lies within its message is checked at run
@@ -53,7 +75,8 @@ time.
 
 An email that's pasted in its own right keeps that text and that time. Words that were typed into a
 copy of it belong to the earliest message whose copy has them in that place. But if two emails
-each quote it directly, and add the same three words or fewer, each writer keeps their own.
+each quote it directly, and add the same three words or fewer, each writer keeps their own. What's
+added by "Add mail" goes below the line "===== Added mail =====", and is never part of an email above.
 
 Two emails are different if one quotes the other, directly or through others, if one person quotes
 them with different times, or if one was sent after the other had been quoted. **Where the paste
@@ -103,6 +126,9 @@ question. Its changed lines show in the quoter's message. This rule has two limi
 - A question is owed by the first person on the To line, and a promise is owed to them. With no To
   line, it's whoever wrote next, or else last. The pencil on an item changes that, and adds a due
   date or a remark.
+- A person goes by the fullest name that can only be theirs. So mail to a desk's bare address is owed by
+  that address if several agents use it. A one-word name or a desk's name that's used at two domains is
+  two people, such as "Support at hostwell.example". Any other name is one person wherever it's used.
 - A wait is in calendar days, from the date on the original to today or to the first full answer.
   Dates are shown as they were written.
 - An answer may come later in its question's own message. One sentence may answer several items, and
@@ -117,6 +143,14 @@ question. Its changed lines show in the quoter's message. This rule has two limi
 
 - It reads mail as a mail program shows it, with English headers. It doesn't decode raw MIME or
   HTML. If it splits a thread wrongly, "Edit the pasted text" lets you add or correct headers.
+- A heading ends at a blank line, an unusual header or a wrapped Subject, and the rest of it shows as
+  text. Then its date may be missing, or its email may run on from the one above. So may one that has
+  only a name and a day, unless the paste begins that way. Gmail's conversation view isn't read, though
+  its printout is.
+- A To line with commas and no addresses or quotes may be split wrongly, as in "Tom, Priya" or "van der
+  Berg, Tom".
+- An email that's pasted twice with Date lines is two if the words or the times differ.
+- Quoted words that have neither a heading nor an original count as the quoter's own.
 - A reply that's typed into a quotation with nothing to set it apart is found by comparing that with
   the original. If the original wasn't pasted, the reply shows in the recovered message, under the
   wrong name, and can be linked there. If the reply only repeats the original's words, it may be
@@ -144,6 +178,9 @@ question. Its changed lines show in the quoter's message. This rule has two limi
   once marked twice as two, until that thread's marks or mail next change.
 - A mark or link that an older version saved may break a rule as the thread is now read. It's left
   out, and the list of debts says how many were, until the marks or mail next change.
+- The keyboard selects a whole sentence. Selecting more or less needs a pointer.
+- A list of hundreds of similar lines, each of them changed in a quotation, is slow to read. Pasting 300
+  rewritten links took 13 s in a test in Chromium.
 
 ## The code
 

@@ -327,8 +327,8 @@ fn is_in_reply(run: Run, runs: [Run], words: [Word], quotation: Quotation) -> Bo
   2 * inside.sum(it => min(end, it.end()) - max(start, it.at)) <= end - start
 }
 
-// `limit` is for the gaps on either side. Without it, each line of a long list would be sought among
-// all the lines that are left.
+// `limit` is for the gaps on either side. Without it, each line of a long list would be sought
+// among all the lines that are left.
 data Longest { run: Run, limit: Size? = none }
 
 fn run_at_top(words: [Word], quotation: Quotation, source: Source, whole: Gap) -> Longest? {

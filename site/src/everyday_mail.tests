@@ -1,0 +1,54 @@
+// What the page shows of Tom's request and Maya's reply, as everyday mail programs write them.
+import test_tabs { BrowserTab, css }
+import time
+import ./mail/handovers { mayas_reply, safe_link, three_debts, toms_link, toms_request }
+import ./mail/words { keys }
+import ./rules/anchor { Anchor }
+import ./rules/item { Kind }
+import ./rules/saved { SavedItem }
+import ./visits { mark, note_lines, open_saved, open_thread, piece }
+
+with test_tabs
+
+const question = "Can you send the auth code?"
+const upload = "I will upload the form to {toms_link} by Friday."
+const rewritten = upload.replace(toms_link, safe_link)
+const promise = "I will send it tonight."
+
+fn expect_three_debts(tab: BrowserTab) {
+  expect tab.texts(css("article small")) == ["1 Feb 2027, 09:00 · #1", "3 Feb 2027, 11:00 · #2"]
+  expect tab.texts(css(".cues b")) == ["3 sentences"]
+  mark(tab, 0, question, "Question")
+  mark(tab, 0, upload, "Promise")
+  mark(tab, 1, promise, "Promise")
+  expect note_lines(tab) == three_debts()
+}
+
+test "a quotation from another zone whose link was rewritten leaves each debt its writer's" {
+  set_time_limit(2m)
+  tab = open_thread(toms_request + mayas_reply(safe_link))
+  expect tab.is_visible(piece(1, rewritten))
+  expect_three_debts(tab)
+}
+
+// A mark on words that an older version took for Tom's, in an email that he sent at `clock`.
+fn saved_as_toms(id: Int, kind: Kind, text: Str, clock: Str, place: (Size, Size)) -> SavedItem {
+  sent = time.parse("2027-02-01T{clock}:00Z")
+  (message, start) = place
+  anchor = Anchor { keys: keys(text), sender: "Tom Becker", sent, message, start }
+  SavedItem { id, kind, anchor, owed_by: none, owed_to: none, due: none, remark: "", answers: [] }
+}
+
+test "a thread that was saved with that quotation as another email opens with three debts" {
+  set_time_limit(2m)
+  tab = open_saved(toms_request + mayas_reply(safe_link), [
+    saved_as_toms(1, :question, question, "04:00", (0, 2)),
+    saved_as_toms(2, :promise, rewritten, "04:00", (0, 13)),
+    saved_as_toms(3, :promise, promise, "04:00", (0, 8)),
+    saved_as_toms(4, :question, question, "09:00", (1, 2)),
+    saved_as_toms(5, :promise, upload, "09:00", (1, 8)),
+  ])
+
+  expect tab.count(css(".owed .warning")) == 0
+  expect note_lines(tab) == three_debts()
+}

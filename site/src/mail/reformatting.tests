@@ -107,16 +107,26 @@ fn Exchange.written(self, sentences: [Text], width: Width?) -> Text {
   wrapped("{above}\n\n{sentences.join(between)}\n\n{below}", width)
 }
 
-fn Exchange.paste(self) -> Text {
-  var original = List<Text>(), copied = List<Text>()
+fn Exchange.original(self) -> Text {
+  @written(List.filled_by(@items.size, at => @items[at].text("order", at, false)), @widths.0)
+}
+
+fn Exchange.quoted(self, is_reformatted: Bool) -> Text {
+  var copied = List<Text>()
   for number, item in @items {
-    original.push(item.text("order", number, false))
-    if item.fate is :quoted | :answered(_) { copied.push(item.text("order", number, true)) }
+    if item.fate is :quoted | :answered(_) {
+      copied.push(item.text("order", number, is_reformatted))
+    }
+
     if item.reply(number) is some(reply) { copied.push(reply) }
   }
 
-  quoted = @written(copied, @widths.1)
-  paste = toms_list(@written(original, @widths.0), quoted, form: @form)
+  @written(copied, @widths.1)
+}
+
+fn Exchange.paste(self) -> Text {
+  quoted = @quoted(true)
+  paste = toms_list(@original(), quoted, form: @form)
   if @widths.2 is none { return paste }
 
   inner = "Hi Maya,\n\n{wrapped(quoted, @widths.2)}\n\nRegards,\nTom".replace("\n", "\n>> ")
@@ -170,6 +180,85 @@ test "whatever a quotation says that its original doesn't is shown" (exchange: E
       expect thread.words(sentence.passage).all(word => toms.has(word.key))
     }
   }
+}
+
+table Clock  | shown: Str {
+  behind     | "4:00"
+  ahead      | "11:30"
+  minute_out | "9:01"
+}
+
+data Pasting { form: Form, clock: Clock, is_reply_first: Bool }
+
+// Tom's email, and a reply whose quotation of it shows another time.
+fn Pasting.read(self, original: Str, quoted: Str) -> Thread {
+  (toms, rest) = toms_list(original, quoted, form: @form).cut_text("From: Maya")
+  mayas = "From: Maya{rest else panic("it has her reply")}"
+    .replace("9:00", @clock.shown)
+    .replace("at 0", "at ")
+  read_thread(if @is_reply_first { mayas + toms } else { toms + mayas })
+}
+
+test "from another zone too, a reformatted list is its writer's and the replies are the quoter's" (
+  drawn: Exchange,
+  pasting: Pasting,
+) {
+  set_time_limit(2m)
+
+  // README.md's rule: a reply that stands just where a sentence was cut is a swap.
+  var exchange = copy drawn, typed = "Thanks Tom."
+  for number, item in drawn.items {
+    if item.fate is :replaced(swap) { exchange.items[number].fate = :answered(swap) }
+    if item.fate == :cut and typed != "Thanks Tom." { exchange.items[number].fate = :quoted }
+    typed.add(item.reply(number) else "")
+  }
+
+  thread = pasting.read(exchange.original(), exchange.quoted(true))
+  expect thread.messages.size == 2
+  expect unspaced(own_words(thread, 1).map(word => thread.text(word)).join("")) == unspaced(typed)
+}
+
+test "a quotation that has another word or number stays another email, however it's reformatted" (
+  drawn: Exchange,
+  swapped: Item,
+  swap: Swap,
+  place: u8,
+  pasting: Pasting,
+) {
+  set_time_limit(2m)
+
+  var original = List<Text>(), copied = List<Text>()
+  for number, item in drawn.items {
+    original.push(item.text("order", number, false))
+    copied.push(item.text("order", number, true))
+  }
+
+  at = Int(place) % (original.size + 1)
+  original.insert(at, swapped.text("order", 7, false))
+  copied.insert(
+    at,
+    if swap == :word { swapped.text("invoice", 7, true) } else { swapped.text("order", 17, true) },
+  )
+  thread =
+    pasting.read(drawn.written(original, drawn.widths.0), drawn.written(copied, drawn.widths.1))
+  expect thread.messages.size == 3
+}
+
+test "a sentence that's reformatted and also trimmed or added to makes no second email" (
+  item: Item,
+  is_trimmed: Bool,
+  pasting: Pasting,
+) {
+  set_time_limit(2m)
+
+  (short, long) = ("blue order", "blue and signed order")
+  asked = "Can you send the auth code?"
+  thread = pasting.read(
+    "{asked}\n{item.text(if is_trimmed { long } else { short }, 7, false)}",
+    "{asked}\n{item.text(if is_trimmed { short } else { long }, 7, true)}",
+  )
+
+  expect thread.messages.size == 2
 }
 
 test "marking a reformatted sentence marks the whole of its original" (item: Item, form: Form) {

@@ -91,6 +91,12 @@ A cut mark such as "[...]" or "[snip]" is no swap. Nor is a server's warning abo
 address in angle brackets that's attached to a link's text. Added words may show in the quoter's
 message.
 
+Nor are the four kinds of reformatting that are listed under "Whose sentence it is". **The cost is that
+a quotation of an email that wasn't pasted may be taken for a copy of one that differs only in those
+ways.** Its changed lines show in the quoter's message. A sentence that's all blanked counts as a cut
+mark, and "Is it paid yet?" is still a swap for "Is it paid?". Two emails that are each pasted in their
+own right stay two, though only a link differs.
+
 A sentence that has both lost and gained words is a swap. So is another greeting or signature in place
 of the sender's, and a new question above a trimmed text that keeps none of the email's own. Other words
 that stand just where some were cut are a swap too, unless:
@@ -157,9 +163,7 @@ question. Its changed lines show in the quoter's message. This rule has two limi
   taken for a quotation. If it only adds to a sentence that was cut, or changes a few words of a cut
   question, it's shown, but the words that it shares count as copies.
 - A statement that was reformatted and also trimmed, or added to in its middle, may be taken for the
-  quoter's. And reformatting is still a swap when deciding whether a quotation and an email are one
-  message, so one that shows another time may make a second email. Giving it its original's time
-  settles that.
+  quoter's.
 - A reply that has the very form of a heading may be read as one, such as "From:" and "To:" lines with
   addresses that are typed into an Outlook copy, or "On 2 Feb 2027 at 10:00 Jo wrote:". Rewording it
   in "Edit the pasted text" settles it.

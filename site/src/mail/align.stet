@@ -39,11 +39,11 @@ pub type Source {
   sentences: List<Span>,
   top_size: Size,
   excerpts: List<Excerpt>,
-  // Then it's a quotation too, and may be the one that was reformatted.
-  pub readonly is_recovered: Bool,
+  // Whether it's a quotation too. Then it may be the one that was reformatted.
+  pub readonly is_copy: Bool,
 }
 
-pub fn Source.new(message: Message) -> Source {
+pub fn Source.new(message: Message, is_copy: Bool) -> Source {
   var positions = Map<Text, List<Size>>(), is_typed = List<Bool>(), opens_line = List<Bool>()
   for row in message.rows {
     for at in row.start..row.end {
@@ -67,7 +67,7 @@ pub fn Source.new(message: Message) -> Source {
     sentences[sentences.size - 1].end += 1
   }
 
-  Message { words, excerpts, is_recovered, .. } = message
+  Message { words, excerpts, .. } = message
   Source {
     words,
     positions,
@@ -77,7 +77,7 @@ pub fn Source.new(message: Message) -> Source {
     sentences,
     top_size,
     excerpts,
-    is_recovered,
+    is_copy,
   }
 }
 

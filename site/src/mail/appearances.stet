@@ -5,14 +5,16 @@ import ./dates { Stamp, few_minutes }
 import ./headings { Envelope, Heading }
 import ./lines { Line, read_lines }
 import ./prose { Prose, read_prose }
+import ./restoring
 import ./words
 
-// Its own lines are those at `depth`, from the end of its heading up to `end`. `keys` has their
-// words, and `prose` has those that tell a copy from another email.
+// Its own lines are those at `depth`, from the end of its heading up to `end`. `texts` has them,
+// `keys` has their words, and `prose` has those that tell a copy from another email.
 pub data Appearance {
   heading: Heading,
   depth: Size,
   end: Size,
+  texts: Frozen<List<Text>>,
   keys: List<Text>,
   prose: Frozen<Prose>,
   // The most ">" marks that its quoter's lines can have.
@@ -27,6 +29,8 @@ pub data Appearance {
   zone: Duration? = none,
   // Whether it's one of Outlook's printouts, or is below one and headed in the same way.
   may_be_printout: Bool = false,
+  // Whether it's right below another person's email that has a Date line, and may be quoting it.
+  is_below_reply: Bool = false,
 }
 
 // Its time, with the zone filled in.
@@ -80,17 +84,17 @@ fn opens_with_quotation(lines: [Line], all: [Heading]) -> Bool {
 }
 
 fn appearance(lines: [Line], heading: Heading, depth: Size, end: Size) -> Appearance {
-  var rows = List<List<Text>>()
+  var texts = List<Text>()
   for at in heading.end..end {
-    if lines[at].depth == depth or is_overflow(lines, at, depth) {
-      rows.push(words.keys(lines[at].text))
-    }
+    if lines[at].depth == depth or is_overflow(lines, at, depth) { texts.push(lines[at].text) }
   }
 
+  rows = texts.map(text => words.keys(text))
   Appearance {
     heading,
     depth,
     end,
+    texts: Frozen.of(texts),
     keys: rows.flat_map(row => row),
     prose: Frozen.of(read_prose(rows, heading.envelope.sender.name)),
     quoter_depth: quoter_depth(lines, heading, depth),
@@ -162,41 +166,55 @@ pub type Likeness = different | possible | likely | certain
 // Two people may both write "Thanks", but not this many words alike.
 const distinctive_size = 8
 
+// This goes by their words as they stand. `is_reformatting_of` may find a likeness that it doesn't.
 pub fn likeness(a: Appearance, b: Appearance) -> Likeness {
-  first = a.heading.envelope
-  second = b.heading.envelope
-  if not first.sender.is_known() or not second.sender.is_known() {
-    return if a.keys.size >= distinctive_size and a.keys == b.keys { :likely } else { :different }
+  is_distinctive = min(a.keys.size, b.keys.size) >= distinctive_size
+  if lack_a_sender(a, b) {
+    return if is_distinctive and a.keys == b.keys { :likely } else { :different }
   }
 
-  if first.sent is some(one) and second.sent is some(other) and not one.is_near(other) {
-    return :different
-  }
+  if not could_be_near(a, b) { return :different }
 
+  (first, second) = (a.heading.envelope, b.heading.envelope)
   is_copy = a.may_be_quotation() or b.may_be_quotation()
   is_one_sender = first.sender.could_be(second.sender)
-  var times_agree = true
-  if first.sent is some(one) and second.sent is some(other) {
-    if is_one_sender and a.has_time_of(b) and are_alike(a, b, is_copy) { return :certain }
-    times_agree = one.could_be(other)
-  }
+  if is_one_sender and a.has_time_of(b) and are_alike(a, b, is_copy) { return :certain }
+
+  do_headings_agree = is_one_sender and times_agree(a, b)
+  lacks_time = first.sent?.has_time() != true or second.sent?.has_time() != true
+  if do_headings_agree and lacks_time and is_distinctive and a.keys == b.keys { return :likely }
+
+  if not may_be_copies(a, b) or not has_wording_of(a, b) { return :different }
+  if do_headings_agree { :likely } else { :possible }
+}
+
+// Whether one may be a quotation of the other, if their words fit. A quotation has its quoter's
+// idea of the name and the time, so the words have to settle it.
+pub fn may_be_copies(a: Appearance, b: Appearance) -> Bool {
+  is_copy = a.may_be_quotation() or b.may_be_quotation()
+  if not is_copy or not could_be_near(a, b) or are_two_printouts(a, b) { return false }
 
   is_distinctive = min(a.keys.size, b.keys.size) >= distinctive_size
-  lacks_time = first.sent?.has_time() != true or second.sent?.has_time() != true
-  if is_one_sender and times_agree and lacks_time and is_distinctive and a.keys == b.keys {
-    return :likely
-  }
-
-  // A quotation has its quoter's idea of the name and the time, so the words have to settle it.
-  if not is_copy or are_two_printouts(a, b) { return :different }
-  could_fit = if is_one_sender {
-    times_agree or clocks_explain(a, b)
+  if lack_a_sender(a, b) { return is_distinctive }
+  if a.heading.envelope.sender.could_be(b.heading.envelope.sender) {
+    times_agree(a, b) or clocks_explain(a, b)
   } else {
-    times_agree and is_distinctive and max(a.depth, b.depth) > 0
+    times_agree(a, b) and is_distinctive and max(a.depth, b.depth) > 0
   }
+}
 
-  if not could_fit or not has_wording_of(a, b) { return :different }
-  if is_one_sender and times_agree { :likely } else { :possible }
+fn lack_a_sender(a: Appearance, b: Appearance) -> Bool {
+  not a.heading.envelope.sender.is_known() or not b.heading.envelope.sender.is_known()
+}
+
+fn could_be_near(a: Appearance, b: Appearance) -> Bool {
+  (some(one), some(other)) = (a.heading.envelope.sent, b.heading.envelope.sent) else return true
+  one.is_near(other)
+}
+
+fn times_agree(a: Appearance, b: Appearance) -> Bool {
+  (some(one), some(other)) = (a.heading.envelope.sent, b.heading.envelope.sent) else return true
+  one.could_be(other)
 }
 
 // A copy whose clock is a little fast may pass for a printout, so those have to be further apart.
@@ -235,9 +253,11 @@ pub fn Appearance.is_repeat_of(self, other: Appearance) -> Bool {
   likeness(self, other) == :certain and has_wording_of(self, other)
 }
 
+pub type Doubt = (Bool, Bool, Bool, (Duration, Duration))
+
 // Of several pairs that might each be one message, the likeliest has the lowest of these. `a` is
 // the more faithful, and a copy seldom quotes more than its original does.
-pub fn doubt(a: Appearance, b: Appearance) -> (Bool, Bool, Bool, (Duration, Duration)) {
+pub fn doubt(a: Appearance, b: Appearance) -> Doubt {
   is_one_sender = a.heading.envelope.sender.could_be(b.heading.envelope.sender)
   misfit = if a.sent() is some(one) and b.sent() is some(other) {
     one.misfit(other)
@@ -262,10 +282,14 @@ fn are_alike(a: Appearance, b: Appearance, is_copy: Bool) -> Bool {
 }
 
 // Whether it has the other's words, but for any that were cut or added. Any number of emails may
-// have none of their own, so then the times have to be close.
+// have none of their own, so then the times have to be close. Only a quotation gets reformatted, so
+// a printout that has another link is another email.
 pub fn Appearance.echoes(self, other: Appearance) -> Bool {
-  if not @keys.is_empty() and not other.keys.is_empty() { return has_wording_of(other, self) }
-  @keys == other.keys and are_close(self, other)
+  if @keys.is_empty() or other.keys.is_empty() {
+    return @keys == other.keys and are_close(self, other)
+  }
+
+  has_wording_of(other, self) or (@is_below_reply and @is_reformatting_of(other))
 }
 
 fn has_wording_of(a: Appearance, b: Appearance) -> Bool {
@@ -280,6 +304,21 @@ fn has_wording_of(a: Appearance, b: Appearance) -> Bool {
   }
 
   a.may_be_quotation() and copies.is_copy(b.prose, a.prose, false)
+}
+
+// Whether it has the other's wording once what was reformatted is put back. With no sender to go
+// by, nothing may be cut or added. This takes many times as long as `likeness`.
+pub fn Appearance.is_reformatting_of(self, other: Appearance) -> Bool {
+  if @keys.is_empty() or other.keys.is_empty() { return false }
+  if not @may_be_quotation() {
+    return other.may_be_quotation() and other.is_reformatting_of(self)
+  }
+
+  rows = restoring.restore(other.texts, @texts, other.may_be_quotation())
+  if lack_a_sender(self, other) { return rows.flat_map(row => row) == other.keys }
+
+  restored = read_prose(rows, @heading.envelope.sender.name)
+  copies.is_copy(other.prose, restored, other.may_be_quotation())
 }
 
 // How much of the shorter text is made of the longer one's words.

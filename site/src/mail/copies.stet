@@ -1,7 +1,7 @@
 // Tells a copy of an email, which may have had words cut and added, from another email that's much
 // like it, which has words of its own in place of some.
 import diff
-import ./prose { Prose, Span, Term }
+import ./prose { Piece, Prose, Span, Term }
 import ./words { ends_question, ends_sentence }
 
 // A "Yes." can be cut out of many a longer email, but not this many words, or two that end a
@@ -101,16 +101,44 @@ fn gaps_around(kept: [Kept], end: Kept) -> List<Gap> {
 // Whole sentences are matched first. Otherwise a short one could lose out to the stray words that a
 // long reply shares with a long cut.
 fn kept_words(email: Prose, quoted: Prose) -> List<Kept> {
-  var kept = List<Kept>(), next = Kept { email: 0, quoted: 0 }
-  for change in diff.items(email.texts, quoted.texts) {
+  between(Kept { email: 0, quoted: 0 }, ends(email, quoted)).kept_pieces(email, quoted, :sentence)
+}
+
+fn Gap.kept_pieces(self, email: Prose, quoted: Prose, piece: Piece) -> List<Kept> {
+  if not @has_both() { return [] }
+
+  var ours = email.split(@cut, piece)
+  if piece == :line { ours = telling_lines(email, ours) }
+
+  theirs = quoted.split(@added, piece)
+  var kept = List<Kept>(), next = Kept { email: @cut.start, quoted: @added.start }
+  for change in diff.items(ours.map(it => email.keys(it)), theirs.map(it => quoted.keys(it))) {
     :same(i, j) = change else continue
-    start = Kept { email: email.sentences[i].start, quoted: quoted.sentences[j].start }
-    kept.append(between(next, start).kept_words(email, quoted))
-    for at in 0..email.sentences[i].size() { kept.push(start.plus(at)) }
-    next = start.plus(email.sentences[i].size())
+    start = Kept { email: ours[i].start, quoted: theirs[j].start }
+    kept.append(between(next, start).kept_below(email, quoted, piece))
+    for at in 0..ours[i].size() { kept.push(start.plus(at)) }
+    next = start.plus(ours[i].size())
   }
 
-  kept + between(next, ends(email, quoted)).kept_words(email, quoted)
+  end = Kept { email: @cut.end, quoted: @added.end }
+  kept + between(next, end).kept_below(email, quoted, piece)
+}
+
+fn Gap.kept_below(self, email: Prose, quoted: Prose, piece: Piece) -> List<Kept> {
+  match piece {
+    :sentence => @kept_pieces(email, quoted, :line)
+    :line => @kept_words(email, quoted)
+  }
+}
+
+// Those that have a word of their own, since a wrapped "Friday." may be the end of any sentence.
+fn telling_lines(email: Prose, lines: [Span]) -> List<Span> {
+  var counts = Map<Str, Int>()
+  for line in lines {
+    for term in email.at(line) { counts.get_or_insert(term.key, 0) += 1 }
+  }
+
+  lines.filter(line => email.at(line).any(term => counts[term.key] == 1))
 }
 
 // Two sentences share words only by chance, unless those come to half of each or all of one.

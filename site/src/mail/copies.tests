@@ -81,3 +81,17 @@ test "a sentence that begins with the sender's name isn't a signature" {
   opening = "We have your form.\nMaya Okafor is the owner."
   expect not copies("{opening}\n{asked}", "{opening}\nI will send the code.")
 }
+
+test "sentences that are alike aren't mixed up, however they're wrapped" {
+  order = "I will send form 1 to Tom by\nFriday."
+  email = "{asked}\nI will send form 0 to Tom by\nFriday.\n{order}"
+  expect copies(
+    email,
+    "{asked}\nI will send form\n1 to Tom by Friday.\nI will send invoice 1 to Tom by\nFriday.",
+  )
+}
+
+test "a full stop ends its sentence though it follows an emoji" {
+  email = "{asked} I will send form 0 🙂. I will send form 1 🙂."
+  expect copies(email, "{asked} I will send form 1 🙂. I will send form 11 🙂.")
+}

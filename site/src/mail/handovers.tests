@@ -70,7 +70,9 @@ pub fn note_of(paste: Str) -> List<Text> {
   var lines: List<Text> = [written.summary]
   for part in written.parts {
     lines.push(part.heading)
-    for entry in part.entries { lines.append(["{entry.tag} {entry.quotation}"] + entry.details) }
+    for entry in part.entries {
+      lines.append(["{entry.tag} {entry.quotation}"] + entry.details)
+    }
   }
 
   lines

@@ -15,6 +15,8 @@ pub data Letter {
   subject: Text,
   // Whether it survives only as a quotation in another letter.
   is_recovered: Bool,
+  // Whether it seems to be one, even if it's headed as a printout would be.
+  is_copy: Bool,
   mailbox: Mailbox,
   lines: List<Line>,
 }
@@ -69,6 +71,7 @@ pub fn separate(source: Str) -> List<Letter> {
       sent: envelopes.filter_map(it => it.sent).first(),
       subject: envelopes[0].subject,
       is_recovered: all[at].is_quotation(),
+      is_copy: all[at].is_quotation() or all[at].quoter is not none,
       mailbox,
       lines: bodies[at],
     }

@@ -1,5 +1,5 @@
 // Decides which appearances are of one message, and which of them stands for it.
-import ./appearances { Appearance }
+import ./appearances { Appearance, Doubt }
 import ./dates { Stamp, few_minutes }
 import ./quoting { Route }
 
@@ -23,7 +23,7 @@ pub fn find_originals(all: [Appearance]) -> List<Size> {
   }
 
   routes = quoting.routes(all)
-  for (original, other) in likeliest_pairs(all, chosen) {
+  for (original, other) in likeliest_pairs(all, chosen, groups) {
     if stands_apart(all[other], all[original]) { continue }
     if groups.either_quotes(original, other) { continue }
 
@@ -51,9 +51,12 @@ fn stands_apart(this: Appearance, original: Appearance) -> Bool {
 fn has_rival(all: [Appearance], chosen: [Size], original: Size, at: Size) -> Bool {
   added = all[at].count_added_to(all[original])
   added > 0 and chosen.any(rival => {
-    all[rival].quoter is none
-      and appearances.likeness(all[rival], all[at]) != :different
+    if all[rival].quoter is not none { return false }
+
+    is_alike = appearances.likeness(all[rival], all[at]) != :different
+    (is_alike or appearances.may_be_copies(all[rival], all[at]))
       and all[at].count_added_to(all[rival]) < added
+      and (is_alike or all[at].is_reformatting_of(all[rival]))
   })
 }
 
@@ -110,30 +113,47 @@ fn Groups.quotes(self, later: Size, earlier: Size, needs_marks: Bool) -> Bool {
 }
 
 // The pairs that might be one message, each with its better appearance first.
-fn likeliest_pairs(all: [Appearance], chosen: [Size]) -> List<(Size, Size)> {
-  var pairs = List<(Size, Size)>()
-  for i, other in chosen {
-    for original in chosen[..i] {
-      if appearances.likeness(all[original], all[other]) != :different {
-        pairs.push((original, other))
-      }
+fn likeliest_pairs(all: [Appearance], chosen: [Size], groups: Groups) -> List<(Size, Size)> {
+  var doubts = List<((Bool, Doubt), (Size, Size))>()
+  for i, b in chosen {
+    // A quotation that could be made from several pasted emails goes with the one that has most of
+    // it.
+    fits = originals_for(all, b, chosen[..i], groups)
+    fewest = fewest_added(all, fits)
+    for Fit { original, added } in fits {
+      doubts.push(((added > fewest, appearances.doubt(all[original], all[b])), (original, b)))
     }
   }
 
-  // A quotation that could be made from several pasted emails goes with the one that has most of
-  // it.
-  added = pairs.map(((a, b)) => all[b].count_added_to(all[a]))
-  var fewest = List.filled(all.size, Int.max_value())
-  for i, (a, b) in pairs {
-    if all[a].quoter is none { fewest[b] = min(fewest[b], added[i]) }
+  doubts.sorted_by(it => it.0).map(it => it.1)
+}
+
+// An appearance that another may be a copy of, and how many words that would have added to it.
+data Fit { original: Size, added: Int }
+
+fn fewest_added(all: [Appearance], fits: [Fit]) -> Int {
+  fits.filter(it => all[it.original].quoter is none).map(it => it.added).min() else Int.max_value()
+}
+
+fn originals_for(all: [Appearance], at: Size, candidates: [Size], groups: Groups) -> List<Fit> {
+  this = all[at]
+  alike = candidates.filter(other => appearances.likeness(all[other], this) != :different)
+  var fits = alike.map(original => Fit { original, added: this.count_added_to(all[original]) })
+
+  // It's slow to tell what was reformatted, so that's asked only where it could make a difference.
+  fewest = fewest_added(all, fits)
+  if fewest == 0 { return fits }
+
+  for original in candidates {
+    if alike.has(original) or not appearances.may_be_copies(all[original], this) { continue }
+
+    added = this.count_added_to(all[original])
+    if added <= fewest and not groups.either_quotes(original, at) and this.is_reformatting_of(all[original]) {
+      fits.push(Fit { original, added })
+    }
   }
 
-  doubts = List.filled_by(pairs.size, i => {
-    (a, b) = pairs[i]
-    ((added[i] > fewest[b], appearances.doubt(all[a], all[b])), (a, b))
-  })
-
-  doubts.sorted_by(it => it.0).map(it => it.1)
+  fits
 }
 
 // Whether an email was sent too late to be quoted anywhere in another.

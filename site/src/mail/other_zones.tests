@@ -1,9 +1,10 @@
 // Quotations that show another time than their email does, and have been reformatted too.
 import ../rules/passage { Passage }
 import ./handovers {
-  count_messages, in_either_order, mayas_reply, note_of, safe_link, shown_in, three_debts,
+  count_messages, in_either_order, mayas_reply, note_of, safe_link, said_in, shown_in, three_debts,
   toms_link, toms_request,
 }
+import ./samples { toms_list }
 import ./tracing { read_thread }
 
 test "a reformatted quotation from another zone is no second email, and its changed line shows" {
@@ -43,4 +44,96 @@ test "of two emails that differ only in a link, a quotation is of the one that h
   expect thread.messages.size == 3
   expect thread.original_of(Passage { message: 2, start: 6, end: 12 })
     == Passage { message: 1, start: 2, end: 8 }
+}
+
+test "of two quotations that fit one email, its copy is the one that wasn't changed" {
+  exact = mayas_reply(toms_link).replace("4:00", "8:00")
+  other = mayas_reply(safe_link).replace("4:00", each("7:00", "9:00")).replace("11:00", "12:30")
+  thread = read_thread(toms_request + in_either_order(exact, other))
+  expect thread.messages.count(it => it.sender == "Tom Becker") == 2
+  expect thread.messages.count(it => it.words.any(word => word.key == "?u=9d41")) == 1
+  expect thread.messages.any(
+    it => it.sender == "Tom Becker" and it.words.any(word => word.key == "?u=9d41")
+  )
+}
+
+test "emails that are each pasted in their own right stay two, though only a link differs" {
+  (first, second) = each(("Date:", "Date:"), ("Date:", "Sent:"), ("Sent:", "Sent:"))
+  clock = each("09:00", "09:02", "10:00")
+  again =
+    toms_request.replace("09:00", clock).replace(toms_link, safe_link).replace("Date:", second)
+  expect count_messages(in_either_order(toms_request.replace("Date:", first), again)) == 2
+}
+
+test "a reformatted quotation is a copy though its clock is ahead of its quoter's own Date line" {
+  reply = mayas_reply(safe_link).replace("Wed, 3 Feb", "Mon, 1 Feb").replace("4:00 AM", "2:00 PM")
+  said = said_in(in_either_order(toms_request, reply))
+  expect said.size == 2 and said[1] == "Maya Okafor: My answer is below. I will send it tonight."
+}
+
+test "a reformatted quotation is a copy of an email that was pasted with no heading" {
+  headless = toms_request.cut_text("\n\n").1 else panic("it has a heading")
+  reply = mayas_reply(safe_link).replace("I will send it tonight.\n", "")
+  said = said_in(headless + reply)
+  expect said.size == 2 and said[1] == "Maya Okafor: My answer is below."
+}
+
+test "a lost email counts once, whichever of its quotations from two zones was reformatted" {
+  (plain, changed) =
+    each((toms_link, safe_link), ("José", "Jose"), ("folder XK29", "folder [redacted]"))
+  (first, second) = each((plain, changed), (changed, plain))
+  mayas = mayas_reply(first).replace("I will send it tonight.\n", "")
+  jos = mayas
+    .replace(first, second)
+    .replace("4:00", "10:00")
+    .replace("From: Maya Okafor <maya@", "From: Jo <jo@")
+  said = said_in(in_either_order(mayas, jos.replace("11:00", "12:00")))
+  expect said[1..] == ["Maya Okafor: My answer is below.", "Jo: My answer is below."]
+}
+
+test "a statement that's reformatted and also trimmed is the quoter's, but makes no second email" {
+  trimmed = each(
+    "I will upload to {safe_link} by Friday.",
+    "I will upload the form to {safe_link}.",
+    "I will upload the form to {safe_link} [...]",
+  )
+
+  reply =
+    mayas_reply(toms_link).replace("I will upload the form to {toms_link} by Friday.", trimmed)
+  expect count_messages(in_either_order(toms_request, reply)) == 2
+}
+
+test "what only looks like reformatting still makes another email" {
+  (original, quoted) = each(
+    ("Can you send the code?", "Can you send the code again?"),
+    ("Can you ask José?", "Can you ask JosÃ© again?"),
+    ("Can you send form (7) to José?", "Can you send form (8) to JosÃ©?"),
+    ("Can you open a.example now?", "Can you open b.example now?"),
+    ("Can you use code X7 today?", "Can you use code [redacted] tomorrow?"),
+    ("Can you send the code?", "**********\nIs the domain locked?"),
+    ("Can you send the code?", "[redacted]\nIs the domain locked?"),
+    ("Can you send the code?", "[removed]\nI will unlock the domain."),
+  )
+
+  paste = toms_list(original, quoted, form: :outlook).replace("9:00 AM", "4:00 AM")
+  expect count_messages(paste) == 3
+}
+
+test "a sentence that's all blanked is no swap" {
+  blank = each("[redacted]", "[removed]", "**** ****")
+  paste = toms_list(
+    "Can you send the code?\nMy PIN is 1234.",
+    "Can you send the code?\n{blank}",
+    form: :outlook,
+  )
+  expect count_messages(paste.replace("9:00 AM", "4:00 AM")) == 2
+}
+
+test "a reformatted quotation goes with its email, and not with a chaser that repeats its question" {
+  chaser = toms_request
+    .replace("09:00", "10:00")
+    .replace("I will upload the form to {toms_link} by Friday.\n", "")
+  reply = mayas_reply(safe_link).replace("4:00", each("4:00", "10:00"))
+  expect said_in(in_either_order(toms_request + chaser, reply))[2..]
+    == ["Maya Okafor: My answer is below. I will send it tonight."]
 }

@@ -9,13 +9,7 @@ pub type Part = greeting | body | signature | footer
 pub data Term { key: Text, sentence: Size, part: Part, opens_paragraph: Bool }
 
 // `terms` leaves out a server's warning, and marks such as "[snip]". `cuts` says where those stood.
-// `texts` has each sentence in one piece.
-pub data Prose {
-  terms: List<Term> = [],
-  sentences: List<Span> = [],
-  texts: List<Text> = [],
-  cuts: List<Size> = [],
-}
+pub data Prose { terms: List<Term> = [], sentences: List<Span> = [], cuts: List<Size> = [] }
 
 pub data Span { start: Size, end: Size }
 
@@ -31,6 +25,23 @@ pub fn Prose.keys(self, span: Span) -> List<Text> { @at(span).map(term => term.k
 
 // Whether a paragraph begins here.
 pub fn Prose.breaks_at(self, at: Size) -> Bool { @terms.get(at)?.opens_paragraph == true }
+
+// A `sentence` is the same however it's wrapped. A `line` also ends where the next line doesn't
+// begin in lower case.
+pub type Piece = sentence | line
+
+pub fn Prose.split(self, span: Span, piece: Piece) -> List<Span> {
+  var pieces = List<Span>()
+  for at in span.start..span.end {
+    is_start = at == span.start
+      or (not @is_mid_sentence(at)
+        and (piece == :line or @breaks_at(at) or ends_sentence(@terms[at - 1].key)))
+    if is_start { pieces.push(Span { start: at, end: at }) }
+    pieces[pieces.size - 1].end += 1
+  }
+
+  pieces
+}
 
 pub fn Prose.is_mid_sentence(self, at: Size) -> Bool {
   0 < at < @terms.size and @terms[at - 1].sentence == @terms[at].sentence
@@ -56,7 +67,6 @@ pub fn read_prose(lines: [List<Text>], sender: Str) -> Prose {
     }
 
     prose.sentences.push(Span { start, end: start + it.keys.size })
-    prose.texts.push(it.keys.join(" "))
     for i, key in it.keys {
       opens_paragraph = i == 0 and it.opens_paragraph
       prose.terms.push(Term { key, sentence, part: parts[sentence], opens_paragraph })
@@ -66,7 +76,13 @@ pub fn read_prose(lines: [List<Text>], sender: Str) -> Prose {
   prose
 }
 
-data Sentence { keys: List<Text> = [], opens_paragraph: Bool, is_cut_mark: Bool }
+// `has_loose_stop` is for a full stop that's a word by itself, as it is after an emoji.
+data Sentence {
+  keys: List<Text> = [],
+  opens_paragraph: Bool,
+  is_cut_mark: Bool,
+  has_loose_stop: Bool = false,
+}
 
 const ornaments = ascii_set("[]()<>.-")
 
@@ -77,6 +93,7 @@ fn find_sentences(lines: [List<Text>]) -> List<Sentence> {
     is_remark = is_cut_remark(line)
     for i, key in with_marks_apart(line) {
       is_mark = is_remark or is_cut_mark(key)
+      if key == "." and not all.is_empty() { all[all.size - 1].has_loose_stop = true }
       if key.trim_chars(ornaments).is_empty() and not is_mark and line is not ["--"] { continue }
 
       is_new_line = i == 0 and key.get(0) is not some('a'..='z')
@@ -130,7 +147,11 @@ fn is_cut_remark(line: [Text]) -> Bool {
 }
 
 fn Sentence.is_over(self) -> Bool {
-  @is_cut_mark or @is_finished() or @keys is ["--"] or (@ends_with_comma() and @is_hello())
+  @is_cut_mark
+    or @has_loose_stop
+    or @is_finished()
+    or @keys is ["--"]
+    or (@ends_with_comma() and @is_hello())
 }
 
 fn Sentence.is_finished(self) -> Bool { ends_sentence(@keys[@keys.size - 1]) }

@@ -4,10 +4,15 @@
 import ./appearances { Appearance }
 import ./dates { few_minutes }
 
-// Fills in each appearance's `quoter`, `has_trail`, `zone` and `may_be_printout`.
+// Fills in each appearance's `quoter`, `has_trail`, `zone`, `may_be_printout` and `is_below_reply`.
 pub fn with_quoters(take all: List<Appearance>) -> List<Appearance> {
   replied_to = Set.of(all.filter_map(it => it.heading.envelope.subject_replied_to()))
-  for at in 0..all.size { all[at].quoter = possible_quoter(all, at, replied_to) }
+  for at in 0..all.size {
+    all[at].quoter = possible_quoter(all, at, replied_to)
+    above = all[all[at].quoter else continue].heading
+    is_anothers = not above.envelope.sender.could_be(all[at].heading.envelope.sender)
+    all[at].is_below_reply = above.style == :plain and is_anothers
+  }
 
   // Zones help to find the trails' ends, and in turn depend on them.
   set_zones(edit all)

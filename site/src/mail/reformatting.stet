@@ -191,7 +191,7 @@ fn Search.copy_at(
   if resumes_at != sentence.start and not is_last and not shares_word { return none }
 
   ends = @source.spelling(sentence)
-    .copy_ends(paragraph.spelling, at - top, @source.is_recovered)
+    .copy_ends(paragraph.spelling, at - top, @source.is_copy)
     .map(end => top + end)
     .filter(end => @may_end(paragraph, end, sentence))
   end = try (ends.first_where(

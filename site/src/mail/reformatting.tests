@@ -7,9 +7,11 @@ import ../rules/layout { sections }
 import ../rules/message { spell }
 import ../rules/passage { Passage }
 import ../rules/thread { Thread }
+import ./lines { read_lines }
 import ./pastes { mail, original_message, wrote }
 import ./samples { Form, toms_list }
 import ./tracing { read_thread }
+import ./words { keys }
 
 // What Tom writes, and then each thing that a quotation may make of it.
 const bullets: [List<Text>] = [
@@ -437,6 +439,18 @@ test "whatever a quotation changes, every word is laid out" (
     sentences = sections(thread, number).flat_map(it => it.sentences())
     expect sentences.sum(it => it.passage.size()) == email.words.size
   }
+}
+
+test "whatever a quotation from another zone changes, none of its words is lost" (
+  picks: List<(u8, u8?)>,
+  pasting: Pasting,
+) {
+  set_time_limit(2m)
+
+  original = picks.map(((pick, _)) => scraps[Int(pick) % scraps.size]).join("")
+  copied = picks.map(((pick, other)) => scraps[Int(other else pick) % scraps.size]).join("")
+  kept = pasting.read(original, copied).messages.flat_map(it => it.words).map(word => word.key)
+  expect read_lines(copied).flat_map(line => keys(line.text)).all(key => kept.has(key))
 }
 
 test "a reformatted copy is traced when it's quoted again, with an address on a line of its own" {

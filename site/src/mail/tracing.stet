@@ -37,7 +37,7 @@ pub fn read_thread(paste: Str) -> Thread {
 
     replies.append(typed)
     thread.add(message)
-    sources.push(Source(thread.messages[at]))
+    sources.push(Source(thread.messages[at], letter.is_copy))
   }
 
   thread

@@ -65,3 +65,21 @@ test "a To line may be wrapped" {
   expect found[0].envelope.to.map(mailbox => mailbox.name) == ["Tom", "Jo"]
   expect found[0].envelope.subject == "Re: Help"
 }
+
+test "a Date line is read as a Sent line if it has the whole weekday, \"at\" and no zone" {
+  weekday = each("Thursday, ", "thursday ", "Thu, ", "")
+  day = each("4 February 2027", "February 4, 2027", "2027-02-04")
+  link = each(" at ", ", at ", " ")
+  clock = each("15:12", "15:12:40", "3:12 PM", "3:12\u{202f}pm", "3:12PM", "3:12 p.m.")
+  zone = each("", " +0100", " -0000", " GMT", " GMT+1", " IST", " (CET)", " Pacific Time")
+  date = "{weekday}{day}{link}{clock}{zone}"
+  [dated, sent] = ["Date", "Sent"].map(
+    name => find_headings(read_lines("From: Maya <m@a>\n{name}: {date}"))
+  ) else panic("there are two")
+
+  is_macs = weekday.size > "Thu, ".size and link != " " and zone == ""
+  expect dated == sent.map(it => Heading { ..it, style: if is_macs { :outlook } else { :plain } })
+}
+
+// Gmail's printout has no Date line.
+expect summary("Maya <m@a> Thursday, February 4, 2027 at 3:12 PM\nTo: t@b") == ["0..2 plain Maya"]

@@ -24,7 +24,7 @@ table Zone | label: Str | minutes: Int {
   delhi    | "+0530"    | 330
 }
 
-type Program = outlook | old_outlook | gmail | apple
+type Program = outlook | old_outlook | mac_outlook | gmail | apple
 type Quarters = Int where 0 <= it <= 60
 type Drift = Int where -4 <= it <= 4
 type FooterFate = kept | cut | snipped
@@ -95,6 +95,15 @@ fn written(clock: Moment) -> Text {
   "{long_date(time.date(clock))} {of_day.hour.zero_pad(2)}:{of_day.minute.zero_pad(2)}"
 }
 
+const weekdays: [Str] = [
+  "Monday", "Tuesday", "Wednesday", "Thursday", "Friday", "Saturday", "Sunday",
+]
+
+fn mac_date_line(clock: Moment) -> Text {
+  weekday = weekdays[time.date(clock).weekday() - 1]
+  "Date: {weekday}, {written(clock).replace("2027 ", "2027 at ")}"
+}
+
 fn Email.sender(self) -> Text { "{@turn.writer.called} <{@turn.writer.name}@a.example>" }
 
 const address = "<https://a.example/help-desk/?order=7>"
@@ -125,7 +134,7 @@ fn with_reply(text: Str, typed: Str, turn: Turn) -> Text {
   }
 }
 
-const heading_starts: [Str] = ["From: ", "Sent: ", "Subject: ", "On ", "-----"]
+const heading_starts: [Str] = ["From: ", "Sent: ", "Date: ", "Subject: ", "On ", "-----"]
 
 // Each part of a line keeps the line's ">" marks.
 fn rewrapped(text: Str, width: Width?) -> Text {
@@ -143,8 +152,8 @@ fn rewrapped(text: Str, width: Width?) -> Text {
 
 // A mail program writes the quoted email's time in the quoter's zone.
 fn quote(parent: Email, turn: Turn, zone: Zone, typed: Str) -> Text {
-  when =
-    written(zone.clock(parent.sent) + if parent.turn.is_left_out { 0m } else { 1m * turn.drift })
+  clock = zone.clock(parent.sent) + if parent.turn.is_left_out { 0m } else { 1m * turn.drift }
+  when = written(clock)
 
   // With no original, there'd be no telling what was cut or added.
   is_lost = parent.turn.is_left_out
@@ -159,6 +168,7 @@ fn quote(parent: Email, turn: Turn, zone: Zone, typed: Str) -> Text {
   match turn.program {
     :outlook => "{headers}\n\n{body}"
     :old_outlook => "-----Original Message-----\n{headers}\n\n{body}"
+    :mac_outlook => "{headers.replace("Sent: {when}", mac_date_line(clock))}\n\n{body}"
     :gmail => "{attribution}\n{marked(body)}"
     :apple => marked("{attribution}\n\n{body}")
   }

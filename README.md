@@ -78,6 +78,10 @@ copy of it belong to the earliest message whose copy has them in that place. But
 each quote it directly, and add the same three words or fewer, each writer keeps their own. What's
 added by "Add mail" goes below the line "===== Added mail =====", and is never part of an email above.
 
+Outlook for Mac heads its quotations with a line such as "Date: Monday, 1 February 2027 at 04:00". So **a
+Date line that has the weekday in full, "at" before the time, and no zone is read just as if it said
+"Sent:".** In the rest of this page it counts as a Sent line.
+
 Two emails are different if one quotes the other, directly or through others, if one person quotes
 them with different times, or if one was sent after the other had been quoted. **Where the paste
 can't settle it, a quotation is a copy of an email if the sender, the time and the words all fit:**
@@ -175,7 +179,8 @@ question. Its changed lines show in the quoter's message. This rule has two limi
   below a later email is taken to be quoted by it, unless it repeats part of that email's trail to
   the minute, or the trail has already reached the thread's first email. So printouts may be misread
   if their trails were trimmed or their clocks disagree. Changing "Sent:" to "Date:" on each email's
-  own heading settles it.
+  own heading settles it. A printout from Outlook for Mac already says "Date:", so there take out the
+  "at", shorten the weekday or add a zone.
 - Headers that have a Date line, and neither ">" marks nor a line such as "Original Message", begin
   an email in its own right. If a mail program quotes that way, change that "Date:" to "Sent:".
 - The list of threads counts the marks as they were last saved. So it counts a question that was

@@ -63,6 +63,18 @@ fn Stamp.since(self, other: Stamp) -> Duration {
 
 pub fn read_stamp(text: Str) -> Stamp? { split_stamp(text).map(((stamp, _)) => stamp) }
 
+const weekdays: [Str] = ["monday", "tuesday", "wednesday", "thursday", "friday", "saturday", "sunday"]
+
+// Whether it has the weekday in full, "at" before the time, and no zone.
+pub fn is_as_mac_outlook_quotes(date: Str) -> Bool {
+  words = unicode.words(date).map(word => word.trim_suffix(",").lower_ascii())
+  at = words.find("at") else return false
+  clock = words[at + 1..].join("")
+  words[..at].any(word => weekdays.has(word))
+    and clock.get(0)?.is_digit() == true
+    and (is_half_of_day(clock) or clock.trim_chars(ascii_set("0123456789:.")).is_empty())
+}
+
 // No date takes more words than this.
 const longest_date = 10
 

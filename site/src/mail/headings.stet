@@ -112,11 +112,15 @@ const field_names: [Str] = [
   "message-id", "in-reply-to", "references", "mime-version", "content-type",
 ]
 
-// Gmail quotes Outlook's bold "From:" as "*From:*".
+// Gmail quotes Outlook's bold "From:" as "*From:*". Outlook for Mac's Date line is a Sent line in
+// all but name.
 fn field(text: Str) -> (Text, Str)? {
   (label, value) = text.cut(':')
   name = label.trim_prefix("*").lower_ascii()
-  if field_names.has(name) { (name, (try value).trim_prefix("*").trim()) } else { none }
+  if not field_names.has(name) { return none }
+
+  said = (try value).trim_prefix("*").trim()
+  (if name == "date" and dates.is_as_mac_outlook_quotes(said) { "sent" } else { name }, said)
 }
 
 // Gmail's printout begins each message with its sender and date on one line.

@@ -2,6 +2,7 @@
 import test_tabs { BrowserTab, css }
 import time
 import ./mail/handovers { mayas_reply, safe_link, three_debts, toms_link, toms_request }
+import ./mail/unusual_headings { mayas_promise, with_organization, with_wrapped_subject }
 import ./mail/words { keys }
 import ./rules/anchor { Anchor }
 import ./rules/item { Kind }
@@ -47,6 +48,23 @@ test "a thread that was saved with that quotation as another email opens with th
     saved_as_toms(3, :promise, promise, "04:00", (0, 8)),
     saved_as_toms(4, :question, question, "09:00", (1, 2)),
     saved_as_toms(5, :promise, upload, "09:00", (1, 8)),
+  ])
+
+  expect tab.count(css(".owed .warning")) == 0
+  expect note_lines(tab) == three_debts()
+}
+
+test "an email whose Subject wraps has its date, and its promise has a wait" {
+  set_time_limit(2m)
+  expect_three_debts(open_thread(toms_request + mayas_promise(with_wrapped_subject)))
+}
+
+test "a promise that was saved while its email ran on from Tom's is Maya's" {
+  set_time_limit(2m)
+  tab = open_saved(toms_request + mayas_promise(with_organization), [
+    saved_as_toms(1, :question, question, "09:00", (0, 2)),
+    saved_as_toms(2, :promise, upload, "09:00", (0, 8)),
+    saved_as_toms(3, :promise, promise, "09:00", (0, 41)),
   ])
 
   expect tab.count(css(".owed .warning")) == 0

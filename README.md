@@ -47,14 +47,15 @@ generated conversations in which it's known who typed each word. Those mix mail 
 footers, links, warnings, trimmed and rewrapped quotations and clocks that are a little out, and are
 pasted in any order. Their replies are typed anywhere in a copy, and some begin or end as a cut
 sentence or an earlier reply does. Generated lists are also quoted with their signs, links and accents
-changed and words blanked, beside replies that differ from them by a word or a number. Other generated
-pastes have emails, names and dates that are easy to confuse, or are added to and corrected.
+changed and words blanked, in the same zone or another, beside replies that differ from them by a word
+or a number. Other generated pastes have headings of every layout, or emails, names and dates that are
+easy to confuse, or are added to and corrected.
 
 | Rule | Proved | Only tested |
 |-|-|-|
 | A question that's quoted many times counts once, even if it was rewrapped | No word belongs to two items. Marking a traced copy of a marked question is refused. A mark is refused only if some of its words are already marked. A copy always leads to words that were first written in an earlier message: the same word, unless it was found to be reformatted | That each copy is traced, wherever its lines break, and though it was trimmed, added to or reformatted. Which words a reformatted part stands for |
 | Replies typed between quoted lines are never folded away | A line of text is folded only if it's quoted and all its words are the same as earlier ones that they're traced to. A sentence with a new word isn't folded from there to its end. The layout has every line, folded or not as was chosen | That a reply's words aren't taken for copies, and that no line is lost while the emails are separated |
-| Nor is a reply folded away as a heading | A heading has only header lines, or is at most three lines that end in "wrote:". An unquoted one is folded only if the next words are quoted. A message's other lines keep their words | What counts as a header line, and that a reply of that form isn't taken for a heading |
+| Nor is a reply folded away as a heading | What's kept as a heading has only header lines, or is at most three lines that end in "wrote:". An unquoted one is folded only if the next words are quoted. A message's other lines keep their words, even between two headers | What counts as a header line, that a reply of that form isn't taken for a heading, and that the lines between headers go to the right message |
 | Repeated quotations are folded | A quoted line whose words are all traced and unchanged is folded if the next five are such lines too, unless it ends a reply's sentence | That the lines nearer to a reply fold as they should |
 | An answer can't precede its question | Every answer begins after its question ends, in the thread's order, and no other link to an item is refused. Earlier words can't become an answer by being quoted later | That the thread's order is right |
 | A partial answer leaves it open | A link is kept as full or partial, as it was given. An item is open exactly when it has no full answer. Its wait runs to today, or to the first full answer | That the messages' dates are right |
@@ -70,6 +71,19 @@ angle brackets is attached to one. So a change in such an address may be folded 
 The proofs stop at the values that the views are given. What the page draws from those is only tested.
 They say nothing of a call that panics. That a selection lies within its message is checked at run
 time.
+
+## Headings
+
+A heading's sender, date and recipients are read, in emails and quotations alike, though:
+
+- Its Subject runs on for one or two more lines before the next header.
+- Other lines of the form "Name: value" stand between its headers.
+- One blank line stands between each header and the next, throughout.
+
+Such a heading needs an address in its From line, and a date that can be read. Its extra lines show as
+text, since one may be a reply, and they play no part in telling emails apart. A line that reads as a
+sentence, such as "Cc: me on it, and I will send it tonight.", is text too. Whatever follows the last
+known header is the email's text. Where a heading isn't spaced throughout, a blank line ends it.
 
 ## One message or two
 
@@ -153,10 +167,12 @@ question. Its changed lines show in the quoter's message. This rule has two limi
 
 - It reads mail as a mail program shows it, with English headers. It doesn't decode raw MIME or
   HTML. If it splits a thread wrongly, "Edit the pasted text" lets you add or correct headers.
-- A heading ends at a blank line, an unusual header or a wrapped Subject, and the rest of it shows as
-  text. Then its date may be missing, or its email may run on from the one above. So may one that has
-  only a name and a day, unless the paste begins that way. Gmail's conversation view isn't read, though
-  its printout is.
+- A heading that's unusual in any other way than those under "Headings" ends there, and the rest of it
+  shows as text. Then its date may be missing, or its email may run on from the one above. So may one
+  that has only a name and a day, unless the paste begins that way. Gmail's conversation view isn't
+  read, though its printout is.
+- A quoted heading's extra lines count as the quoter's words if the original's heading lacks them. So
+  the end of a wrapped Subject may be offered as their question.
 - A To line with commas and no addresses or quotes may be split wrongly, as in "Tom, Priya" or "van der
   Berg, Tom".
 - An email that's pasted twice with Date lines is two if the words or the times differ.

@@ -59,7 +59,13 @@ pub fn find_appearances(lines: [Line]) -> List<Appearance> {
 
 // As it stands when there are so many more lines above it.
 pub fn Appearance.moved_down(self, count: Size) -> Appearance {
-  heading = Heading { ..@heading, start: @heading.start + count, end: @heading.end + count }
+  heading = Heading {
+    ..@heading,
+    start: @heading.start + count,
+    end: @heading.end + count,
+    extras: @heading.extras.map(at => at + count),
+  }
+
   Appearance { ..self, heading, end: @end + count }
 }
 
@@ -73,7 +79,9 @@ pub fn text_lines(lines: [Line]) -> List<Text> {
 fn without_headings(lines: [Line], all: [Heading]) -> List<Line> {
   var prose: List<Line> = lines
   for heading in all {
-    for at in heading.start..heading.end { prose[at].text = "" }
+    for at in heading.start..heading.end {
+      if heading.has(at) { prose[at].text = "" }
+    }
   }
 
   prose
@@ -142,9 +150,9 @@ fn is_overflow(lines: [Line], at: Size, depth: Size) -> Bool {
 // Its text as its writer sent it, without the quoting and the replies that others have added.
 pub fn Appearance.body(self, lines: [Line]) -> List<Line> {
   var body = List<Line>()
-  for at in @heading.end..@end {
+  for at in (@heading.extras.first() else @heading.end)..@end {
     line = lines[at]
-    is_part = line.depth >= @depth or is_overflow(lines, at, @depth)
+    is_part = not @heading.has(at) and (line.depth >= @depth or is_overflow(lines, at, @depth))
     body.push(Line {
       ..line,
       depth: max(0, line.depth - @depth),

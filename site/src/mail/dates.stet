@@ -63,7 +63,9 @@ fn Stamp.since(self, other: Stamp) -> Duration {
 
 pub fn read_stamp(text: Str) -> Stamp? { split_stamp(text).map(((stamp, _)) => stamp) }
 
-const weekdays: [Str] = ["monday", "tuesday", "wednesday", "thursday", "friday", "saturday", "sunday"]
+const weekdays: [Str] = [
+  "monday", "tuesday", "wednesday", "thursday", "friday", "saturday", "sunday",
+]
 
 // Whether it has the weekday in full, "at" before the time, and no zone.
 pub fn is_as_mac_outlook_quotes(date: Str) -> Bool {

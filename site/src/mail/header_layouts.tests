@@ -22,7 +22,7 @@ type TailSize = Int where 0 <= it <= 2
 data Layout { places: [u8; 4], is_spaced: Bool, tail: TailSize, others: List<(u8, Other)> }
   where others.size <= 3
 
-// Each extra line ends in a word that no other has, which begins with `tag`.
+// Each extra line has a word that no other has, which begins with `tag`.
 fn Layout.heading(self, headers: [Text], tag: Str) -> Text {
   order = List.filled_by(4, i => i).sorted_by(i => @places[i])
   var all = List<Text>()
@@ -34,7 +34,7 @@ fn Layout.heading(self, headers: [Text], tag: Str) -> Text {
 
     all.push(header)
     for number, (after, other) in @others {
-      if Int(after) % 3 == place { all.push("{other.opening} {tag}o{number}") }
+      if Int(after) % 3 == place { all.push("{other.opening} {tag}o{number} today.") }
     }
   }
 

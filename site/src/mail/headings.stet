@@ -25,19 +25,32 @@ pub fn Envelope.subject_replied_to(self) -> Text? {
   if bare.is_empty() or bare == @subject { none } else { bare }
 }
 
-// It takes up the lines from `start` up to, but not including, `end`.
-pub data Heading { start: Size, end: Size, depth: Size, style: Style, envelope: Envelope }
+// It takes up the lines from `start` up to, but not including, `end`. `extras` are those among them
+// that aren't known headers. Any of them may be a reply, so they're kept as text.
+pub data Heading {
+  start: Size,
+  end: Size,
+  depth: Size,
+  style: Style,
+  envelope: Envelope,
+  extras: List<Size> = [],
+}
+
+// Whether this line is part of the heading, and so isn't text.
+pub fn Heading.has(self, at: Size) -> Bool { @start <= at < @end and not @extras.has(at) }
 
 // Whether the heading is a few lines from "On" to "wrote:", or one that ends so, or else has
 // nothing but headers below any rule. So it doesn't run on into the text beside it.
 pub spec fn Heading.has_form(self, lines: [Line]) -> Bool {
   if not (@start < @end <= lines.size) { return false }
 
-  own = lines[@start..@end]
   if @style != :attribution {
-    return every line in own { is_header_line(line.text) }
+    return every at in @start..@end {
+      if @has(at) { is_header_line(lines[at].text) }
+    }
   }
 
+  own = lines[@start..@end]
   own[own.size - 1].text.ends_with("wrote:")
     and (own.size == 1 or (own.size <= 3 and own[0].text.starts_with("On ")))
 }
@@ -115,11 +128,11 @@ const field_names: [Str] = [
 // Gmail quotes Outlook's bold "From:" as "*From:*". Outlook for Mac's Date line is a Sent line in
 // all but name.
 fn field(text: Str) -> (Text, Str)? {
-  (label, value) = text.cut(':')
+  (label, some(value)) = text.cut(':') else return none
   name = label.trim_prefix("*").lower_ascii()
   if not field_names.has(name) { return none }
 
-  said = (try value).trim_prefix("*").trim()
+  said = value.trim_prefix("*").trim()
   (if name == "date" and dates.is_as_mac_outlook_quotes(said) { "sent" } else { name }, said)
 }
 
@@ -135,17 +148,34 @@ fn byline_fields(text: Str) -> Map<Text, Text> {
   fields
 }
 
-// Returns the fields that begin at `start`, and where they end.
-fn read_fields(lines: [Line], start: Size) -> (Map<Text, Text>, Size) {
-  claim start <= result.1 <= lines.size and (result.0.is_empty() or start < result.1)
-  claim every at in start..result.1 { is_header_line(lines[at].text) }
+// A heading's fields by name, with its `end` and its `extras`.
+data Block { fields: Map<Text, Text>, end: Size, extras: List<Size> = [] }
+
+spec fn Block.has_form(self, lines: [Line], start: Size) -> Bool {
+  start <= @end <= lines.size
+    and (@fields.is_empty() or start < @end)
+    and every at in start..@end { @extras.has(at) or is_header_line(lines[at].text) }
+}
+
+fn is_same_field(one: Str, other: Str) -> Bool {
+  one == other or (one is "date" | "sent" and other is "date" | "sent")
+}
+
+fn is_repeated(name: Str, fields: Map<Text, Text>) -> Bool {
+  fields.any((other, _) => is_same_field(name, other))
+}
+
+fn date_in(fields: Map<Text, Text>) -> Str { fields.get("date") else fields.get("sent") else "" }
+
+// Reads the known headers that begin at `start`, each right below the last.
+fn read_block(lines: [Line], start: Size) -> Block {
+  claim result.has_form(lines, start)
 
   var fields = byline_fields(lines[start].text), latest = ""
   var end = if fields.is_empty() { start } else { start + 1 }
   while lines.get(end) is some(line) and line.depth == lines[start].depth {
     if field(line.text) is some((name, value)) {
-      is_second_date = name is "date" | "sent" and (fields.has("date") or fields.has("sent"))
-      if fields.has(name) or is_second_date { break }
+      if is_repeated(name, fields) { break }
       fields[name] = value
       latest = name
     } else if latest is "to" | "cc" and ends_with_address(line.text) {
@@ -157,7 +187,115 @@ fn read_fields(lines: [Line], start: Size) -> (Map<Text, Text>, Size) {
     end += 1
   }
 
-  (fields, end)
+  Block { fields, end }
+}
+
+const longest_subject_tail = 2
+
+// Reads headers that may have other "Name: value" lines or the rest of the Subject among them, or a
+// blank line between each two. Text could pass for that, so it needs an address and a date.
+fn read_loose_block(lines: [Line], start: Size) -> Block? {
+  claim if result is some(block) { block.has_form(lines, start) }
+
+  (first, _) = try sure_field(lines[start].text)
+  var fields = Map<Text, Text>(), known_lines = List<Size>(), end = start, at = start
+
+  // What follows the Subject is part of it only if a known header comes next.
+  var tail = "", is_spaced: Bool? = none, has_lost_spacing = false
+  while lines.get(at) is some(line) and line.depth == lines[start].depth {
+    invariant start <= end <= at <= lines.size and (fields.is_empty() or start < end)
+    invariant every it in known_lines { it < lines.size and is_header_line(lines[it].text) }
+
+    known = sure_field(line.text)
+    if known is some((name, value)) and not is_repeated(name, fields) {
+      if has_lost_spacing { return none }
+      if tail != "" {
+        fields.get_or_insert("subject", "").add(replace(edit tail, ""))
+      }
+
+      fields[name] = value
+      known_lines.push(at)
+      at += 1
+      while name is "to" | "cc" and run_on(lines, at) is some(more) and is_more_recipients(more) {
+        fields.get_or_insert(name, "").add(" {more}")
+        known_lines.push(at)
+        at += 1
+      }
+
+      end = at
+      while name == "subject"
+          and at < end + longest_subject_tail
+          and run_on(lines, at) is some(more) {
+        if not has_label(more) { tail.add(" {more}") }
+        at += 1
+      }
+    } else if known?.0 == "from" or not has_label(line.text) {
+      break
+    } else if known is some((name, _)) and is_same_field(name, first) {
+      // What seemed to open it was the last line of the text above.
+      return none
+    } else {
+      at += 1
+    }
+
+    has_gap = lines.get(at)?.is_blank() == true
+    if is_spaced is none { is_spaced = has_gap }
+    if has_gap and (is_spaced == false or has_lost_spacing) { break }
+    if has_gap { at += 1 } else if is_spaced == true { has_lost_spacing = true }
+  }
+
+  has_address = not people.read_mailbox(try fields.get("from")).address.is_empty()
+  if not has_address or dates.read_stamp(date_in(fields)) is none { return none }
+  Block { fields, end, extras: text_among(lines, start, end, known_lines) }
+}
+
+fn text_among(lines: [Line], start: Size, end: Size, known_lines: [Size]) -> List<Size> {
+  proved require end <= lines.size
+  proved require every it in known_lines { it < lines.size and is_header_line(lines[it].text) }
+  claim every at in start..end { result.has(at) or is_header_line(lines[at].text) }
+
+  var found = List<Size>()
+  for at in start..end {
+    if not known_lines.has(at) and not lines[at].is_blank() { found.push(at) }
+  }
+
+  found
+}
+
+// The line, if it could be more of the header above it.
+fn run_on(lines: [Line], at: Size) -> Str? {
+  line = try lines.get(at)
+  is_part = line.depth == lines[at - 1].depth and not line.is_blank()
+  if is_part and sure_field(line.text) is none { line.text } else { none }
+}
+
+fn is_more_recipients(text: Str) -> Bool { ends_with_address(text) and not has_label(text) }
+
+// Whether it has the form "Name: value", and doesn't just have a time or an address in it.
+fn has_label(text: Str) -> Bool {
+  (name, some(value)) = text.trim_prefix("*").cut(':') else return false
+  name.get(0) is some('a'..='z' | 'A'..='Z')
+    and name.chars.all(c => c is 'a'..='z' | 'A'..='Z' | '0'..='9' | '-' | '_' | ' ')
+    and not value.starts_with("//")
+    and (not name.has(' ') or value.trim_prefix("*").starts_with(" "))
+}
+
+const typed_words: [Str] = ["I", "I'll", "me", "we", "we'll", "you", "is", "will", "please"]
+
+// As `field`, unless it's a sentence such as "Cc: me on it". A Subject may be one.
+fn sure_field(text: Str) -> (Text, Str)? {
+  (name, value) = try field(text)
+  all = value.words().list()
+  if name == "subject" or all.size < 3 or ends_with_address(value) { return (name, value) }
+
+  is_finished = ends_sentence(value)
+    and name is not "date" | "sent"
+    and all.any(word => word.bytes.all(it => it is 'a'..='z'))
+  if is_finished or all[..all.size - 1].any(word => typed_words.has(word)) {
+    none
+  } else {
+    (name, value)
+  }
 }
 
 fn ends_with_address(text: Str) -> Bool {
@@ -165,8 +303,9 @@ fn ends_with_address(text: Str) -> Bool {
 }
 
 fn headers(lines: [Line], start: Size, allows_bare: Bool) -> Heading? {
-  (fields, end) = read_fields(lines, start)
-  date = fields.get("date") else fields.get("sent") else ""
+  block = read_loose_block(lines, start) else read_block(lines, start)
+  Block { fields, end, extras } = block
+  date = date_in(fields)
   envelope = Envelope {
     sender: people.read_mailbox(try fields.get("from")),
     to: people.read_mailboxes(fields.get("to") else ""),
@@ -184,7 +323,7 @@ fn headers(lines: [Line], start: Size, allows_bare: Bool) -> Heading? {
   if is_slight and not allows_bare and is_inside_quotation(lines, start, end) { return none }
 
   style = if fields.has("sent") { Style.outlook } else { :plain }
-  Heading { start, end, depth: lines[start].depth, style, envelope }
+  Heading { start, end, depth: lines[start].depth, style, envelope, extras }
 }
 
 fn is_inside_quotation(lines: [Line], start: Size, end: Size) -> Bool {

@@ -73,13 +73,53 @@ test "a Date line is read as a Sent line if it has the whole weekday, \"at\" and
   clock = each("15:12", "15:12:40", "3:12 PM", "3:12\u{202f}pm", "3:12PM", "3:12 p.m.")
   zone = each("", " +0100", " -0000", " GMT", " GMT+1", " IST", " (CET)", " Pacific Time")
   date = "{weekday}{day}{link}{clock}{zone}"
-  [dated, sent] = ["Date", "Sent"].map(
+  [as_date, as_sent] = ["Date", "Sent"].map(
     name => find_headings(read_lines("From: Maya <m@a>\n{name}: {date}"))
   ) else panic("there are two")
 
   is_macs = weekday.size > "Thu, ".size and link != " " and zone == ""
-  expect dated == sent.map(it => Heading { ..it, style: if is_macs { :outlook } else { :plain } })
+  expect as_date
+    == as_sent.map(it => Heading { ..it, style: if is_macs { :outlook } else { :plain } })
 }
 
 // Gmail's printout has no Date line.
 expect summary("Maya <m@a> Thursday, February 4, 2027 at 3:12 PM\nTo: t@b") == ["0..2 plain Maya"]
+
+const from_maya = "From: Maya <m@a>"
+const dated = "Date: 4 Feb 2027 15:12"
+
+test "an unusual heading ends at its last known header" {
+  (text, expected) = each(
+    ("{from_maya}\nSubject: a\nb\nc\n{dated}\nNote: d\nYes.", "0..5"),
+    ("{from_maya}\n{dated}\nSubject: a\nb\nc\nd\nTo: t@b", "0..3"),
+    ("{from_maya}\n{dated}\nYes.\nTo: t@b", "0..2"),
+    ("{from_maya}\n{dated}\nhttps://a.example\nTo: t@b", "0..2"),
+    ("{from_maya}\n{dated}\n\nTo: t@b", "0..2"),
+    ("{from_maya}\n\n{dated}\n\nNote: d\n\nYes.", "0..3"),
+    ("{from_maya}\n\n{dated}\n\n\nTo: t@b", "0..3"),
+    ("{from_maya}\n\n{dated}\n\nSubject: a\n\nYes.\n\nTo: t@b", "0..5"),
+    ("> *From:* Maya <m@a>\n>\n> *Sensitivity:* Low\n>\n> {dated}", "0..5"),
+  )
+
+  expect summary(text) == ["{expected} plain Maya"]
+}
+
+test "an unusual heading needs an address, a date, and any spacing throughout" {
+  text = each(
+    "From: Maya\nOrganization: Tern\n{dated}",
+    "From: Maya\n\n{dated}",
+    "{from_maya}\nOrganization: Tern\nDate: soon\nTo: t@b",
+    "{from_maya}\n\nTo: t@b\n\nSubject: a",
+    "{from_maya}\n\n{dated}\nTo: t@b",
+    "{from_maya}\n\n{dated}\nOrganization: Tern\nTo: t@b",
+    "{from_maya}\nOrganization: Tern\n\n{dated}",
+  )
+
+  expect summary(text) == []
+}
+
+test "a Subject that runs on is read whole, and so are the recipients beside other lines" {
+  to = each("t@b\nSender: Jo <j@c>", "Tom <t@b>,\nJo <j@c>", "t@b, Jo, me")
+  found = find_headings(read_lines("{from_maya}\nSubject: a\nb\nX-Id: 7\nTo: {to}\n{dated}"))
+  expect found.map(it => (it.envelope.subject, it.envelope.to[0].address)) == [("a b", "t@b")]
+}

@@ -53,7 +53,8 @@ pub fn separate(source: Str) -> List<Letter> {
     lines[it.heading.start].letter = in_order.find(originals[at])
   }
 
-  bodies = gather_bodies(lines, all, originals)
+  var bodies = gather_bodies(lines, all, originals)
+  gather_extras(edit bodies, lines, all, originals)
   ranked = best_first(all)
   mentioned = ranked.flat_map(at => [all[at].heading.envelope.sender] + all[at].heading.envelope.to)
   everyone = Set.of(mentioned).keys()
@@ -127,6 +128,26 @@ fn gather_bodies(lines: [Line], all: [Appearance], originals: [Size]) -> List<Li
   }
 
   bodies
+}
+
+// An email that's pasted again may have other lines among its headers, and one may be a reply.
+fn gather_extras(
+  edit bodies: List<List<Line>>,
+  lines: [Line],
+  all: [Appearance],
+  originals: [Size],
+) {
+  if all.all(it => it.heading.extras.is_empty()) { return }
+
+  var gathered = Set.of(bodies.flat_map(body => body.map(line => line.text)))
+  for at, route in quoting.routes(all) {
+    for extra in all[at].heading.extras {
+      text = lines[extra].text
+      if gathered.add(text) {
+        bodies[originals[route.top]].append([Line { depth: 0, text: "" }, Line { depth: 0, text }])
+      }
+    }
+  }
 }
 
 fn above_in_trail(all: [Appearance], at: Size) -> Size? {

@@ -148,7 +148,9 @@ fn originals_for(all: [Appearance], at: Size, candidates: [Size], groups: Groups
     if alike.has(original) or not appearances.may_be_copies(all[original], this) { continue }
 
     added = this.count_added_to(all[original])
-    if added <= fewest and not groups.either_quotes(original, at) and this.is_reformatting_of(all[original]) {
+    if added <= fewest
+        and not groups.either_quotes(original, at)
+        and this.is_reformatting_of(all[original]) {
       fits.push(Fit { original, added })
     }
   }

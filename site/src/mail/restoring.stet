@@ -110,7 +110,8 @@ type Pair { email: read Draft, quoted: read Draft, may_be_reversed: Bool }
 
 // The sentences that are all there, changed or not, found just as when the quotation is traced.
 fn Pair.copied_sentences(self) -> List<Change> {
-  source = Source(Message { sender: "", words: @email.words, rows: @email.rows() }, @may_be_reversed)
+  source =
+    Source(Message { sender: "", words: @email.words, rows: @email.rows() }, @may_be_reversed)
   rows = @quoted.rows().filter(row => row.has_words())
   paragraph_starts = rows.map(row => row.start).filter(at => @quoted.openings[at] == :paragraph)
   quotation = Quotation { rows, cited: [], is_nested: false, paragraph_starts }

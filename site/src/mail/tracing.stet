@@ -49,7 +49,7 @@ fn untraced(letter: Letter, found: [Heading]) -> Message {
   claim every at, line in letter.lines {
     row = result.rows[at]
     row.depth == line.depth
-      and if any heading in found { heading.start <= at < heading.end } {
+      and if any heading in found { heading.has(at) } {
         row.heading == line.text
       } else {
         row.heading is none and row.end - row.start == tokens(line.text).size
@@ -59,7 +59,7 @@ fn untraced(letter: Letter, found: [Heading]) -> Message {
   var words = List<Word>(), rows = List<Row>()
   for at, line in letter.lines {
     start = words.size
-    if found.any(heading => heading.start <= at < heading.end) {
+    if found.any(heading => heading.has(at)) {
       rows.push(Row { depth: line.depth, start, end: start, heading: line.text })
       continue
     }
@@ -108,6 +108,7 @@ fn quotations(
   var outer_end = found.get(1)?.start else rows.size
   for at, row in rows {
     if found.first_where(heading => heading.start == at) is some(heading) {
+      is_inside = false
       named: List<Size> = match lines[at].letter {
         some(letter) if letter < earlier.size => [letter]
         else => letters_named(heading.envelope, earlier)
@@ -118,7 +119,8 @@ fn quotations(
       if heading.depth > 0 and not all.is_empty() { outer_end = min(outer_end, at) }
     }
 
-    if row.depth == 0 or row.heading is not none {
+    // Any text among a heading's lines opens the quotation below it.
+    if row.depth == 0 {
       is_inside = false
     } else if row.has_words() {
       is_nested = outer_end < at
@@ -129,7 +131,7 @@ fn quotations(
       is_inside = true
       edit quotation = all[all.size - 1]
       quotation.rows.push(row)
-      if at > 0 and rows[at - 1].is_blank() { quotation.paragraph_starts.push(row.start) }
+      if at > 0 and not rows[at - 1].has_words() { quotation.paragraph_starts.push(row.start) }
       if row.depth > 1 { quotation.is_nested = true }
       if rows.get(at + 1)?.depth == 0 { quotation.rows_below = rest_of_sentence(message, at + 1) }
     }

@@ -36,7 +36,7 @@ test "a quotation whose heading is spaced out is still a copy" {
 }
 
 test "what follows the last known header is the email's text, though it looks like a header" {
-  (gap, text) = each(("\n", "Update: {promise}"), ("\n\n", "Cc: me on it, and {promise}"))
+  (gap, text) = (each("\n", "\n\n"), each("Update: {promise}", "Cc: me on it, and {promise}"))
   paste = in_either_order(toms_request, "{each(plain_heading, spaced_heading)}{gap}{text}\n\n")
   expect said_in(paste)[1] == "Maya Okafor: {text}" and shown_in(paste, 1) == [text]
   expect note_of(paste) == three_debts().map(line => line.replace(promise, text))

@@ -21,23 +21,6 @@ is corrected, and asks before it loses any.
     stet test           # the page tests need Chromium
     stet release        # writes the site to site/dist
 
-## Questions for the owner
-
-Each of these can make the note wrong, with no warning. They're described further below.
-
-1. **Should reformatting count as a swap when telling emails apart?** It does now. So a quotation from
-   another zone, with a link rewritten or an accent garbled, is a second email, and its questions are
-   offered twice.
-2. **Whose is a statement that was reformatted and also trimmed?** It goes to the quoter, promises
-   included. Giving it to its first writer would also take some replies from theirs.
-3. **Should an email that's pasted twice be one, though its two versions differ?** With Date lines, a
-   server's warning or footer, or another zone's time, makes two. Outlook for Mac heads its quotations
-   with a Date line too.
-4. **Should the page ask how to read 1/2/2027?** It guesses from the AM or PM, which is wrong for
-   Australia and for Americans with a 24-hour clock.
-5. **Who asked a quoted question that has no heading and no original?** It's taken to be the quoter,
-   so the debt runs the wrong way until the pencil corrects it.
-
 ## The rules
 
 The proofs start from a thread that has already been read. **Reading it is only tested,** apart from
@@ -161,7 +144,8 @@ question. Its changed lines show in the quoter's message. This rule has two limi
   Where they tie, a reply comes after the message that has the words that it quotes.
 - A question that's typed out again with no quoting may be a new debt. The page points out that its
   words match, and you decide.
-- 3/4/2027 is 3 April, unless its time has AM or PM.
+- 3/4/2027 is 3 April, unless its time has AM or PM. That's wrong for Australia, and for Americans with
+  a 24-hour clock.
 
 ## Limits
 
@@ -175,15 +159,18 @@ question. Its changed lines show in the quoter's message. This rule has two limi
   the end of a wrapped Subject may be offered as their question.
 - A To line with commas and no addresses or quotes may be split wrongly, as in "Tom, Priya" or "van der
   Berg, Tom".
-- An email that's pasted twice with Date lines is two if the words or the times differ.
-- Quoted words that have neither a heading nor an original count as the quoter's own.
+- An email that's pasted twice with Date lines is two if the words or the times differ, even by a
+  server's warning or footer, a rewritten link or a zone.
+- Quoted words that have neither a heading nor an original count as the quoter's own. So such a
+  question's debt runs the wrong way until the pencil corrects it.
 - A reply that's typed into a quotation with nothing to set it apart is found by comparing that with
   the original. If the original wasn't pasted, the reply shows in the recovered message, under the
   wrong name, and can be linked there. If the reply only repeats the original's words, it may be
   taken for a quotation. If it only adds to a sentence that was cut, or changes a few words of a cut
   question, it's shown, but the words that it shares count as copies.
-- A statement that was reformatted and also trimmed, or added to in its middle, may be taken for the
-  quoter's.
+- A statement that was reformatted and also trimmed, or added to in its middle, is the quoter's, even
+  if it's a promise. If it has also lost its bullet, a reply that's typed right above it may make a
+  second email.
 - A reply that has the very form of a heading may be read as one, such as "From:" and "To:" lines with
   addresses that are typed into an Outlook copy, or "On 2 Feb 2027 at 10:00 Jo wrote:". Rewording it
   in "Edit the pasted text" settles it.
@@ -205,7 +192,8 @@ question. Its changed lines show in the quoter's message. This rule has two limi
   out, and the list of debts says how many were, until the marks or mail next change.
 - The keyboard selects a whole sentence. Selecting more or less needs a pointer.
 - A list of hundreds of similar lines, each of them changed in a quotation, is slow to read. Pasting 300
-  rewritten links took 13 s in a test in Chromium.
+  rewritten links took 13 s in a test in Chromium. It's twice the work if the quotation shows another
+  time.
 
 ## The code
 

@@ -77,7 +77,7 @@ added by "Add mail" goes below the line "===== Added mail =====", and is never p
 
 Outlook for Mac heads its quotations with a line such as "Date: Monday, 1 February 2027 at 04:00". So **a
 Date line that has the weekday in full, "at" before the time, and no zone is read just as if it said
-"Sent:".** In the rest of this page it counts as a Sent line.
+"Sent:".** In what follows it counts as a Sent line.
 
 Two emails are different if one quotes the other, directly or through others, if one person quotes
 them with different times, or if one was sent after the other had been quoted. **Where the paste
@@ -168,9 +168,9 @@ question. Its changed lines show in the quoter's message. This rule has two limi
   wrong name, and can be linked there. If the reply only repeats the original's words, it may be
   taken for a quotation. If it only adds to a sentence that was cut, or changes a few words of a cut
   question, it's shown, but the words that it shares count as copies.
-- A statement that was reformatted and also trimmed, or added to in its middle, is the quoter's, even
-  if it's a promise. If it has also lost its bullet, a reply that's typed right above it may make a
-  second email.
+- A statement that was reformatted and also trimmed is the quoter's, even if it's a promise, and one
+  that was added to in its middle may be too. If it has also lost its bullet, a reply that's typed right
+  above it may make a second email.
 - A reply that has the very form of a heading may be read as one, such as "From:" and "To:" lines with
   addresses that are typed into an Outlook copy, or "On 2 Feb 2027 at 10:00 Jo wrote:". Rewording it
   in "Edit the pasted text" settles it.

@@ -169,7 +169,7 @@ fn date_in(fields: Map<Text, Text>) -> Str { fields.get("date") else fields.get(
 
 // Reads the known headers that begin at `start`, each right below the last.
 fn read_block(lines: [Line], start: Size) -> Block {
-  claim result.has_form(lines, start)
+  claim result.has_form(lines, start) and result.extras.is_empty()
 
   var fields = byline_fields(lines[start].text), latest = ""
   var end = if fields.is_empty() { start } else { start + 1 }

@@ -8,8 +8,11 @@ experimental, and has been tried only in Chromium.
    quotations are folded. A message that survives only as a quotation is recovered.
 2. **Click a sentence,** or drag over any words, to mark a question or a promise. "Review next" goes
    through the likely ones, and `?` lists the keys.
-3. **Click whatever answered it,** and say whether that was fully or partly.
-4. **Copy the handover note,** which says who owes what to whom, and for how long.
+3. **Click whatever answered it,** and say whether that was fully or partly. If the words only ask
+   for news of it, choose "Chases".
+4. **Press an item's pencil** to say which others it's waiting on.
+5. **Copy the handover note,** which says who owes what to whom, and for how long. It also says what
+   was chased, what's waiting, and what's ready to follow up.
 
 "Add mail" takes more emails, older or newer, and keeps your marks. If marked words turn out to be
 someone else's, the mark and its links follow them, in threads that are already saved too. Two marks
@@ -54,6 +57,36 @@ angle brackets is attached to one. So a change in such an address may be folded 
 The proofs stop at the values that the views are given. What the page draws from those is only tested.
 They say nothing of a call that panics. That a selection lies within its message is checked at run
 time.
+
+## Reminders and waiting
+
+Two rules always hold. **No item waits on itself, directly or through others,** settled ones included.
+**A reminder is no debt, and never precedes what it chases.** Neither kind of link settles an item or
+restarts its clock.
+
+- As with an answer, a copy stands for its original, and one sentence may chase several items and be
+  marked in its own right too. A sentence that chases something isn't offered for review.
+- For any one item, the same words are an answer or a reminder, and the newer link replaces the older.
+- The note has one line for an item's reminders, even once it's settled, such as "Chased twice, last by
+  Maya Okafor (22 Feb, message 6)." It counts messages, so two reminders in one message are one.
+- An item may wait on any others, earlier or later, open or settled. While it's open it has a line for
+  each, in the order that they were written: "Waiting on Q3, which Priya Nair owes.", or from that one's
+  first full answer, "No longer waiting on Q3, answered 15 Feb, message 5."
+- It's ready to follow up once all such lines say "No longer". Its card and the note's summary say so.
+- Unmarking an item ends all waiting on it.
+- Two marks that become one keep the links of both, apart from any waiting between the two. A reminder
+  that would then precede its item is left out, and so is one link of any circle. The page tells of
+  these as of any lost link.
+
+Where the ticket was silent:
+
+- The box by a selection lists the open items. A settled one can be chased too, after "Show settled".
+- If a change to the mail makes the same words both an answer and a reminder for one item, the answer is
+  kept, so that no reminder reopens a debt. The page tells of the lost reminder. It also tells of one
+  whose words turn out to be a copy of the item itself.
+- The link that a circle loses is the one that closes it, taking the waiting items in the order that
+  they were written before the change.
+- A waiting line on a card leads to the other item's words in the thread.
 
 ## Headings
 

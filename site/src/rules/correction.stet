@@ -37,6 +37,8 @@ fn Correction.moved_items(self, items: [SavedItem]) -> List<SavedItem> {
     for edit answer in item.answers {
       answer.anchor = @moved(answer.anchor) else answer.anchor.nowhere()
     }
+
+    for edit anchor in item.reminders { anchor = @moved(anchor) else anchor.nowhere() }
   }
 
   all

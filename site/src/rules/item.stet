@@ -1,4 +1,4 @@
-// A question or a promise, with whatever has answered it.
+// A question or a promise, with whatever has answered it or chased it.
 import time { Date }
 import ./passage { Passage }
 
@@ -23,6 +23,7 @@ pub data Item {
   passage: Passage,
   terms: Terms,
   answers: List<Answer> = [],
+  reminders: List<Passage> = [],
 }
 
 // The short name that the page and the note use, such as Q3.
@@ -30,6 +31,10 @@ pub fn Item.tag(self) -> Text { "{@kind.letter}{@id}" }
 
 pub fn Item.answer_at(self, passage: Passage) -> Answer? {
   @answers.first_where(answer => answer.passage.overlaps(passage))
+}
+
+pub fn Item.reminder_at(self, passage: Passage) -> Passage? {
+  @reminders.first_where(reminder => reminder.overlaps(passage))
 }
 
 pub fn Item.is_open(self) -> Bool {

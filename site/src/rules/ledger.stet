@@ -15,10 +15,30 @@ pub type Ledger { pub readonly items: Map<Int, Item> }
   }
   // No word answers one item twice, so none can be both a full and a partial answer to it.
   claim every _, item in @items { are_apart(item.answers) }
+  // No reminder precedes what it chases.
+  claim every _, item in @items {
+    every reminder in item.reminders { reminder.follows(item.passage) }
+  }
+  // No word chases one item twice, or both chases it and answers it.
+  claim every _, item in @items {
+    share_no_word(item.reminders) and are_all_clear(item.reminders, item.answers)
+  }
 
 pub spec fn are_apart(answers: [Answer]) -> Bool {
   every i, a in answers {
     every j, b in answers { i == j or not a.passage.overlaps(b.passage) }
+  }
+}
+
+pub spec fn share_no_word(reminders: [Passage]) -> Bool {
+  every i, a in reminders {
+    every j, b in reminders { i == j or not a.overlaps(b) }
+  }
+}
+
+pub spec fn are_all_clear(reminders: [Passage], answers: [Answer]) -> Bool {
+  every reminder in reminders {
+    every answer in answers { not reminder.overlaps(answer.passage) }
   }
 }
 
@@ -27,18 +47,30 @@ pub spec fn Ledger.differs_only_at(self, other: Ledger, id: Int) -> Bool {
   every rest: Int { rest == id or @items.get(rest) == other.items.get(rest) }
 }
 
-// Whether `after` is `before` with this answer last, and with just the others that it doesn't
-// touch.
+// Whether `after` is `before` with this answer last, and with just the other links that it
+// doesn't touch.
 pub spec fn is_linked(before: Item, after: Item, answer: Answer) -> Bool {
-  after == Item { ..before, answers: after.answers }
+  after == Item { ..before, answers: after.answers, reminders: after.reminders }
     and after.answers == clear_of(before.answers, answer.passage) + [answer]
+    and after.reminders == reminders_clear_of(before.reminders, answer.passage)
+}
+
+// The same for a reminder.
+pub spec fn is_chased(before: Item, after: Item, reminder: Passage) -> Bool {
+  after == Item { ..before, answers: after.answers, reminders: after.reminders }
+    and after.answers == clear_of(before.answers, reminder)
+    and after.reminders == reminders_clear_of(before.reminders, reminder) + [reminder]
 }
 
 pub spec fn clear_of(answers: [Answer], passage: Passage) -> [Answer] {
   answers.filter(answer => not answer.passage.overlaps(passage))
 }
 
-pub type Refusal = already_marked | id_in_use | no_such_item | answer_too_early
+pub spec fn reminders_clear_of(reminders: [Passage], passage: Passage) -> [Passage] {
+  reminders.filter(reminder => not reminder.overlaps(passage))
+}
+
+pub type Refusal = already_marked | id_in_use | no_such_item | answer_too_early | reminder_too_early
 
 pub fn Ledger.new() -> Ledger { Ledger { items: Map() } }
 
@@ -93,8 +125,29 @@ pub fn Ledger.link(edit self, id: Int, answer: Answer) {
   edit item = @items.get(id) else fail Refusal.no_such_item
   if not answer.passage.follows(item.passage) { fail Refusal.answer_too_early }
 
-  item.answers.retain(other => not other.passage.overlaps(answer.passage))
+  drop_links(edit item, answer.passage)
   item.answers.push(answer)
+}
+
+// Links a reminder, in place of any earlier link from the same words to this item.
+pub fn Ledger.chase(edit self, id: Int, reminder: Passage) {
+  spec before = (old @items).get(id)
+  claim succeeds == (before is some(item) and reminder.follows(item.passage))
+  claim if fails { identical(self, old self) }
+  claim if succeeds and before is some(item) { is_chased(item, @items[id], reminder) }
+  claim @differs_only_at(old self, id)
+
+  // It settles nothing, and reopens nothing unless it takes an answer's place.
+  claim if old @is_open(id) { @is_open(id) }
+  claim if before is some(item) and item.answer_at(reminder) is none {
+    @items[id].answers == item.answers
+  }
+
+  edit item = @items.get(id) else fail Refusal.no_such_item
+  if not reminder.follows(item.passage) { fail Refusal.reminder_too_early }
+
+  drop_links(edit item, reminder)
+  item.reminders.push(reminder)
 }
 
 pub fn Ledger.unlink(edit self, id: Int, passage: Passage) {
@@ -102,8 +155,9 @@ pub fn Ledger.unlink(edit self, id: Int, passage: Passage) {
   claim if fails { identical(self, old self) }
   claim if (old @items).get(id) is some(before) {
     @items.get(id) is some(after)
-      and after == Item { ..before, answers: after.answers }
+      and after == Item { ..before, answers: after.answers, reminders: after.reminders }
       and after.answers == clear_of(before.answers, passage)
+      and after.reminders == reminders_clear_of(before.reminders, passage)
   }
 
   claim @differs_only_at(old self, id)
@@ -112,7 +166,12 @@ pub fn Ledger.unlink(edit self, id: Int, passage: Passage) {
   claim if old @is_open(id) { @is_open(id) }
 
   edit item = @items.get(id) else fail Refusal.no_such_item
+  drop_links(edit item, passage)
+}
+
+fn drop_links(edit item: Item, passage: Passage) {
   item.answers.retain(answer => not answer.passage.overlaps(passage))
+  item.reminders.retain(reminder => not reminder.overlaps(passage))
 }
 
 pub fn Ledger.is_open(self, id: Int) -> Bool { @items.get(id) is some(item) and item.is_open() }

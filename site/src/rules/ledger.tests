@@ -39,3 +39,21 @@ test "linking the same words again replaces the link" {
   ledger.link(1, Answer { passage: words(3, 2, 5), extent: :partly })
   expect ledger.is_open(1) and ledger.in_order()[0].answers.size == 1
 }
+
+test "a reminder can't precede what it chases, or be part of it" {
+  var ledger = with_question()
+  passage = each(words(1, 30, 40), words(2, 0, 10), words(2, 14, 20))
+  expect ledger.chase(1, passage) fails :reminder_too_early
+}
+
+test "the same words are an answer or a reminder, whichever they were linked as last" {
+  var ledger = with_question()
+  ledger.chase(1, words(4, 0, 5))
+  ledger.link(1, Answer { passage: words(3, 0, 5), extent: :fully })
+  ledger.chase(1, words(3, 2, 5))
+  expect ledger.is_open(1) and ledger.items[1].reminders == [words(4, 0, 5), words(3, 2, 5)]
+  ledger.link(1, Answer { passage: words(3, 0, 3), extent: :fully })
+  expect not ledger.is_open(1) and ledger.items[1].reminders == [words(4, 0, 5)]
+  ledger.unlink(1, words(4, 0, 5))
+  expect not ledger.is_open(1) and ledger.items[1].reminders.is_empty()
+}

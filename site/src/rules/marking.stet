@@ -1,7 +1,7 @@
 // Marks what a person has selected. A selection may be in any quoted copy, and stands for its
 // original.
 import ./item { Answer, Extent, Item, Kind, Terms }
-import ./ledger { Ledger, is_linked }
+import ./ledger { Ledger, is_chased, is_linked }
 import ./passage { Passage }
 import ./thread { Thread }
 
@@ -9,7 +9,8 @@ import ./thread { Thread }
 pub spec fn is_on_originals(ledger: Ledger, thread: Thread) -> Bool {
   every _, item in ledger.items {
     thread.is_original(item.passage)
-      and every answer in item.answers { thread.is_original(answer.passage) }
+      and (every answer in item.answers { thread.is_original(answer.passage) })
+      and every reminder in item.reminders { thread.is_original(reminder) }
   }
 }
 
@@ -38,6 +39,7 @@ pub fn mark(edit ledger: Ledger, thread: Thread, kind: Kind, selected: Passage) 
       and item.kind == kind
       and item.passage == original
       and item.answers.is_empty()
+      and item.reminders.is_empty()
       and item.terms == usual_terms(thread, kind, original.message)
   }
 
@@ -77,6 +79,25 @@ pub fn link(edit ledger: Ledger, thread: Thread, id: Int, selected: Passage, ext
   claim if is_on_originals(old ledger, thread) { is_on_originals(ledger, thread) }
 
   ledger.link(id, Answer { passage: thread.original_of(selected), extent })
+}
+
+pub fn chase(edit ledger: Ledger, thread: Thread, id: Int, selected: Passage) {
+  require thread.holds(selected)
+
+  // Words from before the item don't become a reminder by being quoted after it.
+  spec before = (old ledger.items).get(id)
+  spec original = thread.original_of(selected)
+  claim succeeds == (before is some(item) and original.follows(item.passage))
+  claim if fails { identical(ledger, old ledger) }
+  claim if succeeds and before is some(item) { is_chased(item, ledger.items[id], original) }
+
+  // A reminder is no debt, and settles none.
+  claim every any_id: Int { ledger.items.has(any_id) == (old ledger.items).has(any_id) }
+  claim if (old ledger).is_open(id) { ledger.is_open(id) }
+  claim ledger.differs_only_at(old ledger, id)
+  claim if is_on_originals(old ledger, thread) { is_on_originals(ledger, thread) }
+
+  ledger.chase(id, thread.original_of(selected))
 }
 
 // Words that were typed out again may be an unmarked quotation, or the same question put to someone

@@ -22,6 +22,7 @@ data Selection { message: u8, start: Word, size: Word }
 type Step =
   | marks(Kind, Selection)
   | links(u8, Selection, Extent)
+  | chases(u8, Selection)
   | unlinks(u8, Selection)
   | unmarks(u8)
   | edits(u8, Terms)
@@ -59,6 +60,8 @@ fn take_step(edit ledger: Ledger, thread: Thread, step: Step) {
     :marks(kind, words) => _ = mark(edit ledger, thread, kind, words.within(thread))
     :links(item, words, extent) =>
       link(edit ledger, thread, ids[Int(item) % ids.size], words.within(thread), extent)
+    :chases(item, words) =>
+      chase(edit ledger, thread, ids[Int(item) % ids.size], words.within(thread))
     :unlinks(item, words) => ledger.unlink(ids[Int(item) % ids.size], words.within(thread))
     :unmarks(item) => ledger.unmark(ids[Int(item) % ids.size])
     :edits(item, terms) => ledger.set_terms(ids[Int(item) % ids.size], terms)
@@ -94,6 +97,7 @@ test "the marks come back from the browser's storage as they were made" (session
 fn without_checksums(take item: SavedItem) -> SavedItem {
   item.anchor.checksum = none
   for edit answer in item.answers { answer.anchor.checksum = none }
+  for edit anchor in item.reminders { anchor.checksum = none }
   item
 }
 
@@ -119,12 +123,12 @@ test "every mark and link stays on its own words when older mail is put in" (ses
 
   expected = ledger.in_order().map(item => {
     answers = item.answers.map(it => Answer { ..it, passage: moved(it.passage, count) })
-    (item.tag(), moved(item.passage, count), answers)
+    (item.tag(), moved(item.passage, count), answers, item.reminders.map(it => moved(it, count)))
   })
 
   is_intact = each(true, false)
   found = restore(after, items, is_intact).in_order()
-  expect found.map(item => (item.tag(), item.passage, item.answers)) == expected
+  expect found.map(item => (item.tag(), item.passage, item.answers, item.reminders)) == expected
   expect count_left_out(after, items, restore(after, items, is_intact)) == 0
 }
 
@@ -162,13 +166,22 @@ test "taking out an email loses just its marks, and says so" (drawn: Session, go
   all = session.marks(read_thread(session.paste())).in_order()
   expected = all.filter(item => item.passage.message != gone).map(item => {
     answers = item.answers.filter(it => it.passage.message != gone)
-    (item.tag(), closed_up(item.passage, gone), answers.map(it => closed_up(it.passage, gone)))
+    reminders = item.reminders.filter(it => it.message != gone)
+    (
+      item.tag(),
+      closed_up(item.passage, gone),
+      answers.map(it => closed_up(it.passage, gone)),
+      reminders.map(it => closed_up(it, gone)),
+    )
   })
 
   (kept, lost) = session.corrected(emails.join(""))
-  expect kept.in_order().map(it => (it.tag(), it.passage, it.answers.map(one => one.passage)))
+  expect kept.in_order()
+      .map(it => (it.tag(), it.passage, it.answers.map(one => one.passage), it.reminders))
     == expected
-  expect lost == all.sum(item => 1 + item.answers.size) - expected.sum(it => 1 + it.2.size)
+  expect lost
+    == all.sum(item => 1 + item.answers.size + item.reminders.size)
+      - expected.sum(it => 1 + it.2.size + it.3.size)
 }
 
 fn closed_up(passage: Passage, gone: Size) -> Passage {

@@ -3,7 +3,7 @@ import json { Json }
 import time { Date }
 import ./anchor { Anchor, anchor_at }
 import ./item { Answer, Extent, Item, Kind, Terms }
-import ./ledger { Ledger, are_apart }
+import ./ledger { Ledger, are_all_clear, are_apart, share_no_word }
 import ./marking { is_on_originals, usual_terms }
 import ./passage { Passage }
 import ./thread { Thread }
@@ -20,6 +20,7 @@ pub data SavedItem {
   due: Date?,
   remark: Text,
   answers: List<SavedAnswer>,
+  reminders: List<Anchor> = [],
 }
 
 // `dismissed` has the cues that turned out to be neither questions nor promises.
@@ -39,12 +40,18 @@ spec fn SavedItem.records(self, item: Item, thread: Thread) -> Bool {
     and @anchor.is_at(thread, item.passage)
     and @terms(usual_terms(thread, item.kind, item.passage.message)) == item.terms
     and records_answers(@answers, item.answers, thread)
+    and records_reminders(@reminders, item.reminders, thread)
 }
 
 spec fn records_answers(saved: [SavedAnswer], answers: [Answer], thread: Thread) -> Bool {
   saved.size == answers.size and every i, answer in answers {
     saved[i].extent == answer.extent and saved[i].anchor.is_at(thread, answer.passage)
   }
+}
+
+spec fn records_reminders(saved: [Anchor], reminders: [Passage], thread: Thread) -> Bool {
+  saved.size == reminders.size
+    and every i, reminder in reminders { saved[i].is_at(thread, reminder) }
 }
 
 spec fn records_all(saved: [SavedItem], items: [Item], thread: Thread) -> Bool {
@@ -78,6 +85,7 @@ fn save_item(thread: Thread, item: Item) -> SavedItem {
       anchor: anchor_at(thread, it.passage),
       extent: it.extent,
     }),
+    reminders: item.reminders.map(it => anchor_at(thread, it)),
   }
 }
 
@@ -115,6 +123,8 @@ pub fn restore(thread: Thread, items: [SavedItem], is_intact: Bool = false) -> L
 spec fn has_room_for(ledger: Ledger, item: Item, thread: Thread) -> Bool {
   not ledger.items.has(item.id)
     and can_answer(item.answers, item.passage, thread)
+    and can_chase(item.reminders, item.passage, thread)
+    and are_all_clear(item.reminders, item.answers)
     and every _, other in ledger.items { not other.passage.overlaps(item.passage) }
 }
 
@@ -137,7 +147,10 @@ fn restore_item(
 
   terms = item.terms(usual_terms(thread, item.kind, passage.message))
   ledger.mark(item.id, item.kind, passage, terms) catch _ { return }
-  restore_links(edit ledger, thread, item, is_intact)
+
+  // Answers go last, so that words that have become both stay an answer, and no debt is reopened.
+  restore_reminders(edit ledger, thread, item, is_intact)
+  restore_answers(edit ledger, thread, item, is_intact)
 }
 
 spec fn is_saved_as(ledger: Ledger, items: [SavedItem], thread: Thread) -> Bool {
@@ -166,14 +179,15 @@ spec fn can_answer(answers: [Answer], asked: Passage, thread: Thread) -> Bool {
   }
 }
 
-fn restore_links(edit ledger: Ledger, thread: Thread, item: SavedItem, is_intact: Bool) {
+fn restore_answers(edit ledger: Ledger, thread: Thread, item: SavedItem, is_intact: Bool) {
   proved require is_on_originals(ledger, thread)
   proved require ledger.items.get(item.id) is some(marked) and marked.answers.is_empty()
   spec before = (old ledger).items[item.id]
   claim is_on_originals(ledger, thread) and ledger.differs_only_at(old ledger, item.id)
   claim every answers: List<Answer> {
     if records_answers(item.answers, answers, thread)
-        and can_answer(answers, before.passage, thread) {
+        and can_answer(answers, before.passage, thread)
+        and are_all_clear(before.reminders, answers) {
       ledger.items.get(item.id) == Item { ..before, answers }
     }
   }
@@ -181,16 +195,55 @@ fn restore_links(edit ledger: Ledger, thread: Thread, item: SavedItem, is_intact
   for at, answer in item.answers {
     invariant is_on_originals(ledger, thread) and ledger.differs_only_at(old ledger, item.id)
     invariant ledger.items.get(item.id) is some(now)
-      and now == Item { ..before, answers: now.answers }
+      and now == Item { ..before, answers: now.answers, reminders: now.reminders }
     invariant every answers: List<Answer> {
       if records_answers(item.answers, answers, thread)
-          and can_answer(answers, before.passage, thread) {
+          and can_answer(answers, before.passage, thread)
+          and are_all_clear(before.reminders, answers) {
         ledger.items[item.id].answers == answers[..at]
+          and ledger.items[item.id].reminders == before.reminders
       }
     }
 
     found = answer.anchor.find_in(thread, is_intact) else continue
     ledger.link(item.id, Answer { passage: found, extent: answer.extent }) catch _ { continue }
+  }
+}
+
+spec fn can_chase(reminders: [Passage], asked: Passage, thread: Thread) -> Bool {
+  share_no_word(reminders)
+    and every reminder in reminders { thread.is_original(reminder) and reminder.follows(asked) }
+}
+
+fn restore_reminders(edit ledger: Ledger, thread: Thread, item: SavedItem, is_intact: Bool) {
+  proved require is_on_originals(ledger, thread)
+  proved require ledger.items.get(item.id) is some(marked)
+    and marked.answers.is_empty()
+    and marked.reminders.is_empty()
+  spec before = (old ledger).items[item.id]
+  claim is_on_originals(ledger, thread) and ledger.differs_only_at(old ledger, item.id)
+  claim ledger.items.get(item.id) is some(now)
+    and now == Item { ..before, reminders: now.reminders }
+  claim every reminders: List<Passage> {
+    if records_reminders(item.reminders, reminders, thread)
+        and can_chase(reminders, before.passage, thread) {
+      ledger.items[item.id].reminders == reminders
+    }
+  }
+
+  for at, anchor in item.reminders {
+    invariant is_on_originals(ledger, thread) and ledger.differs_only_at(old ledger, item.id)
+    invariant ledger.items.get(item.id) is some(now)
+      and now == Item { ..before, reminders: now.reminders }
+    invariant every reminders: List<Passage> {
+      if records_reminders(item.reminders, reminders, thread)
+          and can_chase(reminders, before.passage, thread) {
+        ledger.items[item.id].reminders == reminders[..at]
+      }
+    }
+
+    found = anchor.find_in(thread, is_intact) else continue
+    ledger.chase(item.id, found) catch _ { continue }
   }
 }
 
@@ -227,16 +280,18 @@ fn locate(thread: Thread, items: [SavedItem], is_intact: Bool) -> List<(Passage,
   found
 }
 
-// Where the two disagree, this one wins. Its answers go last, since a link replaces an earlier one.
+// Where the two disagree, this one wins. Its links go last, since a link replaces an earlier one.
 fn SavedItem.absorb(edit self, twin: SavedItem) {
   claim (@id, @kind, @anchor) == old (@id, @kind, @anchor)
   claim @answers == twin.answers + old @answers
+  claim @reminders == twin.reminders + old @reminders
 
   if @owed_by is none { @owed_by = twin.owed_by }
   if @owed_to is none { @owed_to = twin.owed_to }
   if @due is none { @due = twin.due }
   if @remark != twin.remark { @remark = "{@remark} {twin.remark}".trim() }
   @answers = twin.answers + @answers
+  @reminders = twin.reminders + @reminders
 }
 
 // How many saved marks and links aren't among those that are shown. An older version of the page
@@ -244,10 +299,15 @@ fn SavedItem.absorb(edit self, twin: SavedItem) {
 // there.
 pub fn count_left_out(thread: Thread, items: [SavedItem], shown: Ledger) -> Int {
   items.sum(saved => {
-    item = saved.shown_as(thread, shown) else return 1 + saved.answers.size
-    saved.answers.count(answer => {
+    item = saved.shown_as(thread, shown) else return 1 + saved.answers.size + saved.reminders.size
+    lost_answers = saved.answers.count(answer => {
       found = answer.anchor.find_in(thread, is_intact: true) else return true
       item.answer_at(found) is none
+    })
+
+    lost_answers + saved.reminders.count(anchor => {
+      found = anchor.find_in(thread, is_intact: true) else return true
+      item.reminder_at(found) is none
     })
   })
 }

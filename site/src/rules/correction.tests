@@ -1,0 +1,66 @@
+// Each test marks a thread in which some emails only repeat earlier words, and then corrects the
+// paste so that those are quotations.
+import ../mail/pastes { mail }
+import ./ledger { Ledger }
+import ./marking { chase, link, mark }
+
+// Each email is one sentence of three words. Those that start with "~" are the repeats.
+fn paste_of(emails: [Str], quote_mark: Str) -> Text {
+  List
+    .filled_by(emails.size, at => {
+      mail("Maya", "Tom", at + 1, emails[at].replace("~", quote_mark))
+    })
+    .join("")
+}
+
+fn email(message: Size) -> Passage { Passage { message, start: 0, end: 3 } }
+
+// The marks afterward, and how many were said to be lost.
+fn once_quoted(emails: [Str], ledger: Ledger) -> (Ledger, Int) {
+  (was, paste) = (paste_of(emails, ""), paste_of(emails, "> "))
+  before = read_thread(was)
+  items = save_items(before, ledger)
+  change = Correction(before, was, paste)
+  (restore(change.after, change.carry(items), is_intact: true), change.count_lost(items))
+}
+
+fn with_questions(thread: Thread, messages: [Size]) -> Ledger {
+  var ledger = Ledger()
+  for message in messages { _ = mark(edit ledger, thread, :question, email(message)) }
+  ledger
+}
+
+test "two marks that become one keep the reminders of both, and a shared one once" {
+  emails: [Str] = [
+    "Is it paid?", "Any news yet?", "~Is it paid?", "Please do reply.", "Still no word.",
+  ]
+  thread = read_thread(paste_of(emails, ""))
+  var ledger = with_questions(thread, [0, 2])
+  for (id, message) in [(1, 1), (2, 3), (1, 4), (2, 4)] {
+    chase(edit ledger, thread, id, email(message))
+  }
+
+  (kept, lost) = once_quoted(emails, ledger)
+  expect kept.items.keys() == [1] and lost == 0
+  expect kept.items[1].reminders.map(it => it.message).sorted() == [1, 3, 4]
+}
+
+test "a reminder that turns out to quote earlier words, or the item's own, is said to be lost" {
+  emails: [Str] = ["Any news yet?", "Is it paid?", each("~Any news yet?", "~Is it paid?")]
+  thread = read_thread(paste_of(emails, ""))
+  var ledger = with_questions(thread, [1])
+  chase(edit ledger, thread, 1, email(2))
+  expect once_quoted(emails, ledger) == (with_questions(thread, [1]), 1)
+}
+
+test "words that answered one mark and chased its twin stay an answer, and the loss is told" {
+  emails: [Str] = ["Is it paid?", "~Is it paid?", "It is paid."]
+  thread = read_thread(paste_of(emails, ""))
+  var ledger = with_questions(thread, [0, 1])
+  (answered, chased) = each((1, 2), (2, 1))
+  link(edit ledger, thread, answered, email(2), :fully)
+  chase(edit ledger, thread, chased, email(2))
+
+  (kept, lost) = once_quoted(emails, ledger)
+  expect not kept.is_open(1) and kept.items[1].reminders.is_empty() and lost == 1
+}

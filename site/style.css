@@ -14,11 +14,14 @@
   --promise-ink: light-dark(#5b3bb0, #cbb8ff);
   --answer-wash: light-dark(#d3f0dc, #1b432c);
   --answer-ink: light-dark(#19663a, #8bdca9);
+  --reminder-wash: light-dark(#ffdcd6, #5a2a25);
+  --reminder-ink: light-dark(#a3301f, #ffb0a3);
 }
 
 .question { --wash: var(--question-wash); --ink: var(--question-ink) }
 .promise { --wash: var(--promise-wash); --ink: var(--promise-ink) }
 .answer { --wash: var(--answer-wash); --ink: var(--answer-ink) }
+.reminder { --wash: var(--reminder-wash); --ink: var(--reminder-ink) }
 
 html, body { background: var(--desk) }
 h1, h2, h3, p, blockquote { margin: 0 }

@@ -5,8 +5,10 @@ import ./ledger { Ledger }
 import ./passage { Passage, Spot }
 import ./thread { Thread }
 
-// `extent` is none for the question or the promise itself, and is given for an answer to it.
-pub data Highlight { id: Int, tag: Text, kind: Kind, extent: Extent?, passage: Passage }
+// What the highlighted words are to the item.
+pub type Role = itself | answer(Extent) | reminder
+
+pub data Highlight { id: Int, tag: Text, kind: Kind, role: Role, passage: Passage }
 
 pub fn highlights(ledger: Ledger) -> List<Highlight> {
   var all = List<Highlight>()
@@ -15,14 +17,16 @@ pub fn highlights(ledger: Ledger) -> List<Highlight> {
       id: item.id,
       tag: item.tag(),
       kind: item.kind,
-      extent: none,
+      role: :itself,
       passage: item.passage,
     }
 
     all.push(own)
     for answer in item.answers {
-      all.push(Highlight { ..own, extent: answer.extent, passage: answer.passage })
+      all.push(Highlight { ..own, role: :answer(answer.extent), passage: answer.passage })
     }
+
+    for passage in item.reminders { all.push(Highlight { ..own, role: :reminder, passage }) }
   }
 
   all
@@ -90,7 +94,11 @@ pub fn pieces(thread: Thread, all: [Highlight], sentence: Passage) -> List<Piece
   found
 }
 
-pub fn Piece.kind(self) -> Kind? { @highlights.first_where(it => it.extent is none)?.kind }
+pub fn Piece.kind(self) -> Kind? { @highlights.first_where(it => it.role == :itself)?.kind }
+
+pub fn Piece.is_answer(self) -> Bool { @highlights.any(it => it.role is :answer(_)) }
+
+pub fn Piece.is_reminder(self) -> Bool { @highlights.any(it => it.role == :reminder) }
 
 // The words that the bytes from `from` up to `to` touch, in the text that begins at `first`.
 pub fn words_touched(thread: Thread, first: Spot, from: Int, to: Int) -> Passage? {

@@ -11,7 +11,7 @@ pub data Part { heading: Text, entries: List<Entry> }
 pub data Note { title: Text, summary: Text, parts: List<Part> }
 
 // Whether the entry names the item and quotes it, and says when it was written and how it stands.
-// No answer, due date or remark is left out.
+// No answer, due date or remark is left out, and nor is its being chased.
 spec fn tells_of(entry: Entry, thread: Thread, item: Item, today: Date) -> Bool {
   opaque
 
@@ -21,6 +21,7 @@ spec fn tells_of(entry: Entry, thread: Thread, item: Item, today: Date) -> Bool 
     and entry.details.size > 0
     and entry.details[0] == "{item.kind.made} {source}; {wording.wait(thread, item, today)}."
     and (if wording.deadline(item, today) is some(due) { entry.details.has("{due}.") })
+    and (if wording.chasing(thread, item) is some(line) { entry.details.has(line) })
     and (item.terms.remark == "" or entry.details.has("Remark: {item.terms.remark}"))
     and every answer in item.answers {
       entry.details.has("{wording.credit(thread, item, answer)}: “{thread.text(answer.passage)}”")
@@ -106,6 +107,7 @@ fn entry(thread: Thread, item: Item, today: Date) -> Entry {
     details.push("{wording.credit(thread, item, answer)}: “{thread.text(answer.passage)}”")
   }
 
+  if wording.chasing(thread, item) is some(line) { details.push(line) }
   if not item.terms.remark.is_empty() { details.push("Remark: {item.terms.remark}") }
   Entry { tag: item.tag(), quotation: "“{thread.text(item.passage)}”", details }
 }

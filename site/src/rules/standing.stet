@@ -18,6 +18,28 @@ pub fn answers_in_order(item: Item) -> List<Answer> {
   item.answers.sorted_by(answer => (answer.passage.message, answer.passage.start))
 }
 
+pub fn reminders_in_order(item: Item) -> List<Passage> {
+  claim is_permutation(result, item.reminders)
+  claim every later, reminder in result {
+    every earlier in 0..later { not result[earlier].follows(reminder) }
+  }
+
+  item.reminders.sorted_by(reminder => (reminder.message, reminder.start))
+}
+
+// The last in the thread, whichever was linked last.
+pub fn last_reminder(item: Item) -> Passage? {
+  claim (result is none) == item.reminders.is_empty()
+  claim if result is some(last) {
+    item.reminders.has(last) and every other in item.reminders { other.message <= last.message }
+  }
+
+  item.reminders.max_by(reminder => reminder.message)
+}
+
+// Two reminders in one message are one.
+pub fn times_chased(item: Item) -> Int { Set.of(item.reminders.map(it => it.message)).size }
+
 // The wait ends at the first full answer.
 pub fn settling_answer(item: Item) -> Answer? {
   claim (result is none) == item.is_open()

@@ -2,7 +2,7 @@
 import time { Date }
 import ./item { Answer, Item }
 import ./passage { Passage }
-import ./standing { date_of, days_overdue, days_waited }
+import ./standing { date_of, days_overdue, days_waited, last_reminder, times_chased }
 import ./thread { Thread }
 
 pub fn short_date(date: Date) -> Text { "{date.day} {time.month_names[date.month - 1][..3]}" }
@@ -47,7 +47,24 @@ pub fn credit(thread: Thread, item: Item, answer: Answer) -> Text {
     :partly => "Partly {item.kind.settled.lower_ascii()}"
   }
 
-  "{verb} by {thread.messages[answer.passage.message].sender} ({citation(thread, answer.passage)})"
+  "{verb} {byline(thread, answer.passage)}"
+}
+
+// Such as "by Tom (4 Feb, message 3)".
+pub fn byline(thread: Thread, passage: Passage) -> Text {
+  "by {thread.messages[passage.message].sender} ({citation(thread, passage)})"
+}
+
+// Such as "Chased twice, last by Maya (4 Feb, message 3)."
+pub fn chasing(thread: Thread, item: Item) -> Text? {
+  claim (result is none) == item.reminders.is_empty()
+
+  last = byline(thread, try last_reminder(item))
+  match times_chased(item) {
+    1 => "Chased once, {last}."
+    2 => "Chased twice, last {last}."
+    times => "Chased {times} times, last {last}."
+  }
 }
 
 // The thread's subject, without its "Re:" and "Fwd:".

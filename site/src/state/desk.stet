@@ -23,7 +23,8 @@ live all_cues = find_cues(@thread)
 live dismissed = (library.open?.dismissed else []).filter_map(it => it.find_in(@thread))
 
 pub live unreviewed = @all_cues.filter(cue => {
-  not @items.any(item => item.passage.overlaps(cue.passage)) and not @dismissed.has(cue.passage)
+  not @items.any(it => it.passage.overlaps(cue.passage) or it.reminder_at(cue.passage) is not none)
+    and not @dismissed.has(cue.passage)
 })
 
 pub fn cue_at(passage: Passage) -> Cue? {
@@ -57,4 +58,8 @@ pub fn link(id: Int, selected: Passage, extent: Extent) {
   change_marks((it, mail) => marking.link(edit it, mail, id, selected, extent))
 }
 
-pub fn unlink(id: Int, answer: Passage) { change_marks((it, _) => it.unlink(id, answer)) }
+pub fn chase(id: Int, selected: Passage) {
+  change_marks((it, mail) => marking.chase(edit it, mail, id, selected))
+}
+
+pub fn unlink(id: Int, linked: Passage) { change_marks((it, _) => it.unlink(id, linked)) }

@@ -39,7 +39,7 @@ header { display: flex; align-items: center; margin-right: -0.4rem }
 .words { font: 1.05rem / 1.35 var(--font-serif) }
 .words:hover { text-decoration: underline }
 
-.answer {
+.answer, .reminder {
   display: grid;
   grid-template-columns: minmax(0, 1fr) auto;
   margin: 0.2rem -0.4rem 0 0;
@@ -48,5 +48,6 @@ header { display: flex; align-items: center; margin-right: -0.4rem }
 }
 
 .answer.partial { border-left-style: dashed }
-.answer small { color: var(--ink) }
-.answer .words { font-size: 0.95rem }
+.reminder { border-left-style: dotted }
+:is(.answer, .reminder) small { color: var(--ink) }
+:is(.answer, .reminder) .words { font-size: 0.95rem }

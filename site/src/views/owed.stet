@@ -1,7 +1,8 @@
 // The list of what's still owed, grouped by who owes it to whom.
 import avatar { Avatar }
 import icons { Icon }
-import ../rules/item { Answer, Item }
+import ../rules/item { Item }
+import ../rules/passage { Passage }
 import ../rules/standing
 import ../rules/wording
 import ../state/attention
@@ -114,26 +115,39 @@ view ItemCard(item: Item) {
     }
     if not item.terms.remark.is_empty() { <p class="remark">{item.terms.remark}</p> }
     for answer in standing.answers_in_order(item) key answer.passage {
-      <AnswerRow item={item} answer={answer}/>
+      <div class="answer" class.partial={answer.extent == :partly}>
+        <LinkedWords
+          item={item}
+          passage={answer.passage}
+          caption={wording.credit(desk.thread, item, answer)}
+        />
+      </div>
+    }
+    for reminder in standing.reminders_in_order(item) key reminder {
+      <div class="reminder">
+        <LinkedWords
+          item={item}
+          passage={reminder}
+          caption="Chased {wording.byline(desk.thread, reminder)}"
+        />
+      </div>
     }
   </li>
 }
 
-view AnswerRow(item: Item, answer: Answer) {
-  words = desk.thread.text(answer.passage)
+view LinkedWords(item: Item, passage: Passage, caption: Str) {
+  words = desk.thread.text(passage)
 
-  <div class="answer" class.partial={answer.extent == :partly}>
-    <button class="plain" on.click={attention.go_to(answer.passage)}>
-      <small>{wording.credit(desk.thread, item, answer)}</small>
-      <span class="words">{words}</span>
-    </button>
-    <button
-      class="ghost icon small"
-      aria-label="Unlink “{words}” from {item.tag()}"
-      data-tip="Unlink"
-      on.click={desk.unlink(item.id, answer.passage)}
-    >
-      <Icon name={icons.unlink}/>
-    </button>
-  </div>
+  <button class="plain" on.click={attention.go_to(passage)}>
+    <small>{caption}</small>
+    <span class="words">{words}</span>
+  </button>
+  <button
+    class="ghost icon small"
+    aria-label="Unlink “{words}” from {item.tag()}"
+    data-tip="Unlink"
+    on.click={desk.unlink(item.id, passage)}
+  >
+    <Icon name={icons.unlink}/>
+  </button>
 }

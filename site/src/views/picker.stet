@@ -26,7 +26,7 @@ pub view Picker(selected: Passage) {
         </p>
       }
       <Kinds original={@original}/>
-      <Answers original={@original}/>
+      <Links original={@original}/>
     </div>
   </floating.Panel>
 }
@@ -71,22 +71,34 @@ view Kinds(original: Passage) {
   }
 }
 
-view Answers(original: Passage) {
+view Links(original: Passage) {
+  var shows_settled = false
   live sender = desk.thread.messages[original.message].sender
   live later_count = desk.items.count(item => item.is_open() and item.passage.follows(original))
 
   // What this writer owes comes first, and then the most recent.
-  live offered = desk.items
+  live earlier = desk.items
     .filter(item => original.follows(item.passage))
-    .filter(item => item.is_open() or item.answer_at(original) is not none)
     .reversed()
     .sorted_by(item => item.terms.owed_by != @sender)
+  live offered = @earlier.filter(item => is_offered(item, original))
+  live settled = @earlier.filter(item => not is_offered(item, original))
 
   if not @offered.is_empty() {
-    <h3>"Does it answer one of these?"</h3>
-    <ul>
-      for item in @offered { <Offer item={item} original={original}/> }
-    </ul>
+    <h3>"Does it answer or chase one of these?"</h3>
+    <Offers items={@offered} original={original}/>
+  }
+
+  // A reminder may be noticed only after the answer has been linked.
+  if not @settled.is_empty() {
+    <button
+      class="link show-settled"
+      aria-expanded={@shows_settled}
+      on.click={@shows_settled = not @shows_settled}
+    >
+      if @shows_settled { "Hide settled" } else { "Show settled" }
+    </button>
+    if @shows_settled { <Offers items={@settled} original={original}/> }
   }
   if @later_count > 0 {
     <p class="too-early">
@@ -95,15 +107,41 @@ view Answers(original: Passage) {
   }
 }
 
+fn is_offered(item: Item, original: Passage) -> Bool {
+  item.is_open() or item.answer_at(original) is not none or item.reminder_at(original) is not none
+}
+
+view Offers(items: [Item], original: Passage) {
+  <ul>
+    for item in items { <Offer item={item} original={original}/> }
+  </ul>
+}
+
 view Offer(item: Item, original: Passage) {
   live linked = item.answer_at(original)
+  live reminder = item.reminder_at(original)
 
-  // Pressing the extent that's already chosen takes the link away.
+  // A link that's changed keeps all its words, though only some of them are selected.
+  live words = if (@linked?.passage else @reminder) is some(whole) and whole.covers(original) {
+    whole
+  } else {
+    original
+  }
+
+  // Pressing the button that's already chosen takes the link away.
   fn toggle(extent: Extent) {
     match copy @linked {
       some(answer) if answer.extent == extent => desk.unlink(item.id, answer.passage)
-      some(answer) if answer.passage.covers(original) => desk.link(item.id, answer.passage, extent)
-      else => desk.link(item.id, original, extent)
+      else => desk.link(item.id, @words, extent)
+    }
+
+    attention.finish()
+  }
+
+  fn toggle_reminder() {
+    match copy @reminder {
+      some(passage) => desk.unlink(item.id, passage)
+      none => desk.chase(item.id, @words)
     }
 
     attention.finish()
@@ -122,5 +160,13 @@ view Offer(item: Item, original: Passage) {
         {extent.label}
       </button>
     }
+    <button
+      class="small reminder"
+      aria-label="Chases {item.tag()}"
+      aria-pressed={@reminder is not none}
+      on.click={toggle_reminder()}
+    >
+      "Chases"
+    </button>
   </li>
 }

@@ -31,7 +31,8 @@ view PieceText(piece: Piece) {
     class="piece"
     class.question={piece.kind() == :question}
     class.promise={piece.kind() == :promise}
-    class.answer={piece.kind() is none and not piece.highlights.is_empty()}
+    class.answer={piece.kind() is none and piece.is_answer()}
+    class.reminder={piece.kind() is none and not piece.is_answer() and piece.is_reminder()}
     class.copy={piece.is_copy}
     class.cue={desk.cue_at(piece.passage) is not none}
     class.selected={@selected is some(it) and it.covers(piece.passage)}
@@ -48,9 +49,10 @@ view PieceText(piece: Piece) {
 view HighlightTag(highlight: Highlight) {
   verb = if highlight.kind == :question { "answers" } else { "keeps" }
 
-  match highlight.extent {
-    none => <span class="tag {highlight.kind.name}">{highlight.tag}</span>
-    some(:fully) => <span class="tag answer">"{verb} {highlight.tag}"</span>
-    some(:partly) => <span class="tag answer partial">"partly {verb} {highlight.tag}"</span>
+  match highlight.role {
+    :itself => <span class="tag {highlight.kind.name}">{highlight.tag}</span>
+    :answer(:fully) => <span class="tag answer">"{verb} {highlight.tag}"</span>
+    :answer(:partly) => <span class="tag answer partial">"partly {verb} {highlight.tag}"</span>
+    :reminder => <span class="tag reminder">"chases {highlight.tag}"</span>
   }
 }

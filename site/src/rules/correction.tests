@@ -3,6 +3,7 @@
 import ../mail/pastes { mail }
 import ./ledger { Ledger }
 import ./marking { chase, link, mark }
+import ./waiting { Wait }
 
 // Each email is one sentence of three words. Those that start with "~" are the repeats.
 fn paste_of(emails: [Str], quote_mark: Str) -> Text {
@@ -63,4 +64,48 @@ test "words that answered one mark and chased its twin stay an answer, and the l
 
   (kept, lost) = once_quoted(emails, ledger)
   expect not kept.is_open(1) and kept.items[1].reminders.is_empty() and lost == 1
+}
+
+fn waiting(thread: Thread, messages: [Size], pairs: [(Int, Int)]) -> Ledger {
+  var ledger = with_questions(thread, messages)
+  for (id, other) in pairs {
+    ledger.add_wait(Wait { id, other }) catch _ { continue }
+  }
+
+  ledger
+}
+
+// Q4 will become Q1, and Q5 will become Q2.
+const with_twins: [Str] = [
+  "Is it paid?", "Who has it?", "Why so slow?", "~Is it paid?", "~Who has it?",
+]
+
+test "two marks that become one keep the waits of both, apart from any between them" {
+  thread = read_thread(paste_of(with_twins, ""))
+  ledger = waiting(thread, [0, 1, 2, 3, 4], [each((1, 4), (4, 1)), (4, 3), (2, 1), (5, 4)])
+  expect once_quoted(with_twins, ledger) == (waiting(thread, [0, 1, 2], [(1, 3), (2, 1)]), 0)
+}
+
+test "a circle that a merger would make loses one link, and that's told" {
+  thread = read_thread(paste_of(with_twins, ""))
+  ledger = waiting(thread, [0, 1, 2, 3, 4], [(1, 2), (5, 3), (3, 4)])
+  (kept, lost) = once_quoted(with_twins, ledger)
+  expect kept.waits.all.size == 2 and lost == 1
+}
+
+type Id = Int where 1 <= it <= 5
+
+test "a merger makes no wait up, and loses one only to a circle" (pairs: List<(Id, Id)>) {
+  thread = read_thread(paste_of(with_twins, ""))
+  ledger = waiting(thread, [0, 1, 2, 3, 4], pairs.map(((id, other)) => (Int(id), Int(other))))
+  merged = ledger.waits.all
+    .map(it => Wait { id: (it.id - 1) % 3 + 1, other: (it.other - 1) % 3 + 1 })
+    .filter(it => it.id != it.other)
+
+  (kept, lost) = once_quoted(with_twins, ledger)
+  missing = merged.filter(wait => not kept.waits.all.has(wait))
+  expect kept.waits.all.all(wait => merged.has(wait)) and lost == missing.size
+  for wait in merged {
+    expect kept.waits.leading_to(wait.id).has(wait.other) == missing.has(wait)
+  }
 }

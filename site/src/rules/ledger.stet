@@ -1,9 +1,10 @@
-// All that has been marked in a thread. Other files can't write `items`, so the claims on the type
-// hold whatever the page does.
+// All that has been marked in a thread. Other files can't write its fields, so the claims on the
+// type hold whatever the page does.
 import ./item { Answer, Item, Kind, Terms }
 import ./passage { Passage }
+import ./waiting { Wait, Waits, leads }
 
-pub type Ledger { pub readonly items: Map<Int, Item> }
+pub type Ledger { pub readonly items: Map<Int, Item>, pub readonly waits: Waits }
   claim every id, item in @items { item.id == id }
   // No word belongs to two items.
   claim every i, a in @items {
@@ -23,6 +24,8 @@ pub type Ledger { pub readonly items: Map<Int, Item> }
   claim every _, item in @items {
     share_no_word(item.reminders) and are_all_clear(item.reminders, item.answers)
   }
+  // Only what's marked can wait, or be waited on.
+  claim every wait in @waits.all { @items.has(wait.id) and @items.has(wait.other) }
 
 pub spec fn are_apart(answers: [Answer]) -> Bool {
   every i, a in answers {
@@ -42,9 +45,10 @@ pub spec fn are_all_clear(reminders: [Passage], answers: [Answer]) -> Bool {
   }
 }
 
-// Whether the two have the same items, leaving aside the one with this id.
+// Whether the two have the same waits and items, leaving aside the item with this id.
 pub spec fn Ledger.differs_only_at(self, other: Ledger, id: Int) -> Bool {
-  every rest: Int { rest == id or @items.get(rest) == other.items.get(rest) }
+  identical(@waits, other.waits)
+    and every rest: Int { rest == id or @items.get(rest) == other.items.get(rest) }
 }
 
 // Whether `after` is `before` with this answer last, and with just the other links that it
@@ -70,9 +74,15 @@ pub spec fn reminders_clear_of(reminders: [Passage], passage: Passage) -> [Passa
   reminders.filter(reminder => not reminder.overlaps(passage))
 }
 
-pub type Refusal = already_marked | id_in_use | no_such_item | answer_too_early | reminder_too_early
+pub type Refusal =
+  | already_marked
+  | id_in_use
+  | no_such_item
+  | answer_too_early
+  | reminder_too_early
+  | circle
 
-pub fn Ledger.new() -> Ledger { Ledger { items: Map() } }
+pub fn Ledger.new() -> Ledger { Ledger { items: Map(), waits: Waits() } }
 
 pub fn Ledger.item_at(self, passage: Passage) -> Item? {
   claim (result is none) == every _, item in @items { not item.passage.overlaps(passage) }
@@ -97,8 +107,16 @@ pub fn Ledger.mark(edit self, id: Int, kind: Kind, passage: Passage, terms: Term
 }
 
 pub fn Ledger.unmark(edit self, id: Int) {
-  claim not @items.has(id) and @differs_only_at(old self, id)
+  claim not @items.has(id)
+  claim every rest: Int { rest == id or @items.get(rest) == (old @items).get(rest) }
 
+  // Its id may be given to another item, which mustn't inherit any waiting.
+  claim every wait: Wait {
+    @waits.all.has(wait) == ((old @waits).all.has(wait) and wait.id != id and wait.other != id)
+  }
+
+  @waits.end_those_of(id)
+  @waits.end_those_on(id)
   _ = @items.swap_remove(id)
 }
 
@@ -174,6 +192,31 @@ fn drop_links(edit item: Item, passage: Passage) {
   item.reminders.retain(reminder => not reminder.overlaps(passage))
 }
 
+pub fn Ledger.add_wait(edit self, wait: Wait) {
+  spec are_marked = (old @items).has(wait.id) and (old @items).has(wait.other)
+  claim succeeds == (are_marked and not leads((old @waits).all, wait.other, wait.id))
+  claim if fails { identical(self, old self) }
+  claim every it: Wait {
+    @waits.all.has(it) == ((old @waits).all.has(it) or (succeeds and it == wait))
+  }
+
+  // Waiting settles nothing, and restarts no clock.
+  claim identical(@items, old @items)
+
+  if not @items.has(wait.id) or not @items.has(wait.other) { fail Refusal.no_such_item }
+  if not @waits.add(wait) { fail Refusal.circle }
+}
+
+pub fn Ledger.stop_waiting(edit self, id: Int) {
+  claim every it: Wait {
+    @waits.all.has(it) == ((old @waits).all.has(it) and it.id != id)
+  }
+
+  claim identical(@items, old @items)
+
+  @waits.end_those_of(id)
+}
+
 pub fn Ledger.is_open(self, id: Int) -> Bool { @items.get(id) is some(item) and item.is_open() }
 
 pub fn Ledger.count_open(self) -> Size { @items.values().count(item => item.is_open()) }
@@ -190,4 +233,17 @@ pub fn Ledger.in_order(self) -> List<Item> {
   claim are_in_order(result)
 
   @items.values().sorted_by(item => (item.passage.message, item.passage.start))
+}
+
+// The items that this one is waiting on, open or settled, in the order that they were written.
+pub fn Ledger.awaited_by(self, id: Int) -> List<Item> {
+  claim every item in result {
+    @items.get(item.id) == item and @waits.all.has(Wait { id, other: item.id })
+  }
+
+  claim every wait in @waits.all { wait.id != id or result.has(@items[wait.other]) }
+  claim are_in_order(result)
+
+  own = @waits.all.keys().filter(wait => wait.id == id)
+  own.map(wait => @items[wait.other]).sorted_by(item => (item.passage.message, item.passage.start))
 }

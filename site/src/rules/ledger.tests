@@ -57,3 +57,41 @@ test "the same words are an answer or a reminder, whichever they were linked as 
   ledger.unlink(1, words(4, 0, 5))
   expect not ledger.is_open(1) and ledger.items[1].reminders.is_empty()
 }
+
+type FewIds = Int where 1 <= it <= 5
+type WaitStep = waits(FewIds, FewIds) | stops(FewIds) | marks_anew(FewIds)
+
+// Follows every path, which ends since there's no circle.
+fn reaches(pairs: [(Int, Int)], from: Int, to: Int) -> Bool {
+  from == to or pairs.any(pair => pair.0 == from and reaches(pairs, pair.1, to))
+}
+
+test "a wait is refused just when it would close a circle" (steps: List<WaitStep>) {
+  var ledger = Ledger(), pairs = List<(Int, Int)>()
+  for id in 1..=5 { ledger.mark(id, :question, words(5 - id, 0, 1), terms) }
+  for step in steps {
+    match step {
+      :waits(id, other) => if reaches(pairs, other, id) {
+        expect ledger.add_wait(Wait { id, other }) fails :circle
+      } else {
+        ledger.add_wait(Wait { id, other })
+        if not pairs.has((id, other)) { pairs.push((id, other)) }
+      }
+      :stops(id) => {
+        ledger.stop_waiting(id)
+        pairs.retain(pair => pair.0 != id)
+      }
+      :marks_anew(id) => {
+        ledger.unmark(id)
+        ledger.mark(id, :promise, words(5 - id, 0, 1), terms)
+        pairs.retain(pair => pair.0 != id and pair.1 != id)
+      }
+    }
+
+    // The higher ids were written first.
+    for id in 1..=5 {
+      expected = pairs.filter(pair => pair.0 == id).map(pair => pair.1).sorted().reversed()
+      expect ledger.awaited_by(id).map(item => item.id) == expected
+    }
+  }
+}

@@ -4,6 +4,7 @@ import json
 import ../mail/tracing { read_thread }
 import ./correction { Correction }
 import ./saved { SavedItem, SavedThread, count_left_out, restore, save_items }
+import ./waiting { Wait }
 
 // Some have an empty key, or make up the same text as two others, or have a link.
 const scraps: [Str] = [
@@ -24,6 +25,7 @@ type Step =
   | links(u8, Selection, Extent)
   | chases(u8, Selection)
   | unlinks(u8, Selection)
+  | waits(u8, u8)
   | unmarks(u8)
   | edits(u8, Terms)
 
@@ -63,6 +65,8 @@ fn take_step(edit ledger: Ledger, thread: Thread, step: Step) {
     :chases(item, words) =>
       chase(edit ledger, thread, ids[Int(item) % ids.size], words.within(thread))
     :unlinks(item, words) => ledger.unlink(ids[Int(item) % ids.size], words.within(thread))
+    :waits(item, other) =>
+      ledger.add_wait(Wait { id: ids[Int(item) % ids.size], other: ids[Int(other) % ids.size] })
     :unmarks(item) => ledger.unmark(ids[Int(item) % ids.size])
     :edits(item, terms) => ledger.set_terms(ids[Int(item) % ids.size], terms)
   }
@@ -129,6 +133,7 @@ test "every mark and link stays on its own words when older mail is put in" (ses
   is_intact = each(true, false)
   found = restore(after, items, is_intact).in_order()
   expect found.map(item => (item.tag(), item.passage, item.answers, item.reminders)) == expected
+  expect restore(after, items, is_intact).waits == ledger.waits
   expect count_left_out(after, items, restore(after, items, is_intact)) == 0
 }
 
@@ -163,7 +168,8 @@ test "taking out an email loses just its marks, and says so" (drawn: Session, go
   var emails = session.paste().split_text("From: ")[1..].map(email => "From: {email}")
   _ = emails.remove(gone)
 
-  all = session.marks(read_thread(session.paste())).in_order()
+  marks = session.marks(read_thread(session.paste()))
+  all = marks.in_order()
   expected = all.filter(item => item.passage.message != gone).map(item => {
     answers = item.answers.filter(it => it.passage.message != gone)
     reminders = item.reminders.filter(it => it.message != gone)
@@ -179,7 +185,9 @@ test "taking out an email loses just its marks, and says so" (drawn: Session, go
   expect kept.in_order()
       .map(it => (it.tag(), it.passage, it.answers.map(one => one.passage), it.reminders))
     == expected
-  expect lost
+  waits = marks.waits.all.filter(it => kept.items.has(it.id) and kept.items.has(it.other))
+  expect kept.waits.all == waits
+  expect lost - (marks.waits.all.size - waits.size)
     == all.sum(item => 1 + item.answers.size + item.reminders.size)
       - expected.sum(it => 1 + it.2.size + it.3.size)
 }

@@ -7,10 +7,12 @@ import ./ledger { Ledger, are_all_clear, are_apart, share_no_word }
 import ./marking { is_on_originals, usual_terms }
 import ./passage { Passage }
 import ./thread { Thread }
+import ./waiting { Wait }
 
 pub data SavedAnswer { anchor: Anchor, extent: Extent }
 
 // A name is saved only if it was chosen by hand, so that the others follow the thread's spelling.
+// `waits_on` has the ids of other items.
 pub data SavedItem {
   id: Int,
   kind: Kind,
@@ -21,6 +23,7 @@ pub data SavedItem {
   remark: Text,
   answers: List<SavedAnswer>,
   reminders: List<Anchor> = [],
+  waits_on: List<Int> = [],
 }
 
 // `dismissed` has the cues that turned out to be neither questions nor promises.
@@ -34,7 +37,7 @@ pub data SavedThread {
 
 SavedThread is Json
 
-// Whether this has all that there is to know of the item.
+// Whether this has all that there is to know of the item, apart from what it waits on.
 spec fn SavedItem.records(self, item: Item, thread: Thread) -> Bool {
   (@id, @kind) == (item.id, item.kind)
     and @anchor.is_at(thread, item.passage)
@@ -58,18 +61,27 @@ spec fn records_all(saved: [SavedItem], items: [Item], thread: Thread) -> Bool {
   saved.size == items.size and every i, item in items { saved[i].records(item, thread) }
 }
 
+spec fn records_waits(saved: [SavedItem], ledger: Ledger) -> Bool {
+  every wait: Wait { ledger.waits.all.has(wait) == waits_in(saved).has(wait) }
+}
+
+fn waits_in(items: [SavedItem]) -> List<Wait> {
+  items.flat_map(item => item.waits_on.map(other => Wait { id: item.id, other }))
+}
+
 pub fn save_items(thread: Thread, ledger: Ledger) -> List<SavedItem> {
   proved require is_on_originals(ledger, thread)
-  claim records_all(result, ledger.in_order(), thread)
+  claim records_all(result, ledger.in_order(), thread) and records_waits(result, ledger)
 
   // The page shows only what it reads back, so this carries each claim on a change to the screen.
   claim if restore(thread, result, is_intact: true) returns shown { shown == ledger }
 
-  ledger.in_order().map(item => save_item(thread, item))
+  ledger.in_order()
+    .map(item => save_item(thread, item, ledger.awaited_by(item.id).map(it => it.id)))
 }
 
-fn save_item(thread: Thread, item: Item) -> SavedItem {
-  claim result.records(item, thread)
+fn save_item(thread: Thread, item: Item, waits_on: [Int]) -> SavedItem {
+  claim result.records(item, thread) and result.waits_on == waits_on
 
   usual = usual_terms(thread, item.kind, item.passage.message)
   Terms { owed_by, owed_to, due, remark } = item.terms
@@ -86,6 +98,7 @@ fn save_item(thread: Thread, item: Item) -> SavedItem {
       extent: it.extent,
     }),
     reminders: item.reminders.map(it => anchor_at(thread, it)),
+    waits_on,
   }
 }
 
@@ -95,12 +108,23 @@ fn save_item(thread: Thread, item: Item) -> SavedItem {
 pub fn restore(thread: Thread, items: [SavedItem], is_intact: Bool = false) -> Ledger {
   claim is_on_originals(result, thread)
   claim every saved: Ledger {
-    if is_saved_as(saved, items, thread) { result == saved }
+    if is_saved_as(saved, items, thread) and records_waits(items, saved) { result == saved }
+  }
+
+  var ledger = restore_items(thread, items, is_intact)
+  restore_waits(edit ledger, thread, items, is_intact)
+  ledger
+}
+
+fn restore_items(thread: Thread, items: [SavedItem], is_intact: Bool) -> Ledger {
+  claim is_on_originals(result, thread) and result.waits.all.is_empty()
+  claim every saved: Ledger {
+    if is_saved_as(saved, items, thread) { result.items == saved.items }
   }
 
   var ledger = Ledger()
   for at, (passage, item) in locate(thread, items, is_intact) {
-    invariant is_on_originals(ledger, thread)
+    invariant is_on_originals(ledger, thread) and ledger.waits.all.is_empty()
     invariant every saved: Ledger {
       if is_saved_as(saved, items, thread) { has_just(ledger, saved.in_order()[..at]) }
     }
@@ -247,6 +271,48 @@ fn restore_reminders(edit ledger: Ledger, thread: Thread, item: SavedItem, is_in
   }
 }
 
+// A wait between two marks that have become one is left out, and so is one that closes a circle.
+fn restore_waits(edit ledger: Ledger, thread: Thread, items: [SavedItem], is_intact: Bool) {
+  proved require ledger.waits.all.is_empty()
+  claim identical(ledger.items, old ledger.items)
+  claim every saved: Ledger {
+    if saved.items == ledger.items and records_waits(items, saved) { ledger.waits == saved.waits }
+  }
+
+  for wait in waits_in(items) {
+    ledger.add_wait(wait_as_shown(wait, thread, items, ledger, is_intact) else continue) catch _ {
+      continue
+    }
+  }
+}
+
+fn wait_as_shown(
+  wait: Wait,
+  thread: Thread,
+  items: [SavedItem],
+  shown: Ledger,
+  is_intact: Bool = true,
+) -> Wait? {
+  claim if shown.items.has(wait.id) and shown.items.has(wait.other) { result == wait }
+
+  Wait {
+    id: try id_as_shown(wait.id, thread, items, shown, is_intact),
+    other: try id_as_shown(wait.other, thread, items, shown, is_intact),
+  }
+}
+
+// A mark that has become one with another goes by that one's id.
+fn id_as_shown(
+  id: Int,
+  thread: Thread,
+  items: [SavedItem],
+  shown: Ledger,
+  is_intact: Bool,
+) -> Int? {
+  if shown.items.has(id) { return id }
+  (try items.first_where(item => item.id == id)).shown_as(thread, shown, is_intact)?.id
+}
+
 spec fn are_located(found: [(Passage, SavedItem)], saved: [SavedItem], items: [Item]) -> Bool {
   found.size <= min(saved.size, items.size)
     and every i, it in found { it == (items[i].passage, saved[i]) }
@@ -296,9 +362,14 @@ fn SavedItem.absorb(edit self, twin: SavedItem) {
 
 // How many saved marks and links aren't among those that are shown. An older version of the page
 // may have read their paste in a way that allowed them. Two that have become one are both still
-// there.
+// there, and a wait between them is no loss.
 pub fn count_left_out(thread: Thread, items: [SavedItem], shown: Ledger) -> Int {
-  items.sum(saved => {
+  lost_waits = waits_in(items).count(saved => {
+    wait = wait_as_shown(saved, thread, items, shown) else return true
+    wait.id != wait.other and not shown.waits.all.has(wait)
+  })
+
+  lost_waits + items.sum(saved => {
     item = saved.shown_as(thread, shown) else return 1 + saved.answers.size + saved.reminders.size
     lost_answers = saved.answers.count(answer => {
       found = answer.anchor.find_in(thread, is_intact: true) else return true
@@ -312,8 +383,8 @@ pub fn count_left_out(thread: Thread, items: [SavedItem], shown: Ledger) -> Int 
   })
 }
 
-fn SavedItem.shown_as(self, thread: Thread, shown: Ledger) -> Item? {
-  found = try @anchor.find_in(thread, is_intact: true)
+fn SavedItem.shown_as(self, thread: Thread, shown: Ledger, is_intact: Bool = true) -> Item? {
+  found = try @anchor.find_in(thread, is_intact)
   shown.items.values().first_where(item => item.kind == @kind and item.passage.overlaps(found))
 }
 

@@ -114,3 +114,17 @@ test "a mark that was saved with a link's address among its words is still found
   emails = read_thread(mail("Maya", "Tom", 1, "Hi. {text} Bye."))
   expect marked.find_in(emails).map(it => emails.text(it)) == text
 }
+
+test "a saved wait on nothing, or in a circle, is left out" {
+  emails = read_thread(asked + answered)
+  var items: List<SavedItem> = [
+    saved_question(1, anchor_at(emails, Passage { message: 0, start: 1, end: 4 }), []),
+    saved_question(2, anchor_at(emails, Passage { message: 1, start: 0, end: 1 }), []),
+  ]
+
+  items[0].waits_on = [2, 9]
+  items[1].waits_on = [1]
+  shown = restore(emails, items, is_intact: true)
+  expect shown.waits.all.keys() == [Wait { id: 1, other: 2 }]
+  expect count_left_out(emails, items, shown) == 2
+}

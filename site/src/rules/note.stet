@@ -11,8 +11,8 @@ pub data Part { heading: Text, entries: List<Entry> }
 pub data Note { title: Text, summary: Text, parts: List<Part> }
 
 // Whether the entry names the item and quotes it, and says when it was written and how it stands.
-// No answer, due date or remark is left out, and nor is its being chased.
-spec fn tells_of(entry: Entry, thread: Thread, item: Item, today: Date) -> Bool {
+// No answer, due date or remark is left out, and nor is its being chased or waiting.
+spec fn tells_of(entry: Entry, thread: Thread, ledger: Ledger, item: Item, today: Date) -> Bool {
   opaque
 
   source = wording.citation(thread, item.passage)
@@ -22,6 +22,7 @@ spec fn tells_of(entry: Entry, thread: Thread, item: Item, today: Date) -> Bool 
     and entry.details[0] == "{item.kind.made} {source}; {wording.wait(thread, item, today)}."
     and (if wording.deadline(item, today) is some(due) { entry.details.has("{due}.") })
     and (if wording.chasing(thread, item) is some(line) { entry.details.has(line) })
+    and (every line in waiting_lines(thread, ledger, item) { entry.details.has(line) })
     and (item.terms.remark == "" or entry.details.has("Remark: {item.terms.remark}"))
     and every answer in item.answers {
       entry.details.has("{wording.credit(thread, item, answer)}: “{thread.text(answer.passage)}”")
@@ -29,9 +30,9 @@ spec fn tells_of(entry: Entry, thread: Thread, item: Item, today: Date) -> Bool 
 }
 
 // Whether the part has one entry for each of these items, and no other.
-spec fn lists(part: Part, thread: Thread, items: [Item], today: Date) -> Bool {
+spec fn lists(part: Part, thread: Thread, ledger: Ledger, items: [Item], today: Date) -> Bool {
   part.entries.size == items.size
-    and every at, item in items { tells_of(part.entries[at], thread, item, today) }
+    and every at, item in items { tells_of(part.entries[at], thread, ledger, item, today) }
 }
 
 pub fn write_note(thread: Thread, ledger: Ledger, today: Date, lists_settled: Bool) -> Note {
@@ -41,12 +42,12 @@ pub fn write_note(thread: Thread, ledger: Ledger, today: Date, lists_settled: Bo
   claim result.parts.size == debts.size + Int(has_settled_part)
   claim every at, debt in debts {
     result.parts[at].heading == "{debt.owed_by} owes {debt.owed_to}"
-      and lists(result.parts[at], thread, debt.items, today)
+      and lists(result.parts[at], thread, ledger, debt.items, today)
   }
 
   claim if has_settled_part {
     last = result.parts[debts.size]
-    last.heading == "Settled" and lists(last, thread, standing.settled(ledger), today)
+    last.heading == "Settled" and lists(last, thread, ledger, standing.settled(ledger), today)
   }
 
   // The next agent hears of everything that's open, under the right names.
@@ -54,27 +55,29 @@ pub fn write_note(thread: Thread, ledger: Ledger, today: Date, lists_settled: Bo
     if item.is_open() {
       any part in result.parts {
         part.heading == "{item.terms.owed_by} owes {item.terms.owed_to}"
-          and any it in part.entries { tells_of(it, thread, item, today) }
+          and any it in part.entries { tells_of(it, thread, ledger, item, today) }
       }
     }
   }
 
   spec open_count = ledger.count_open()
   claim if not ledger.items.is_empty() {
-    result.summary.ends_with(": {open_count} still owed, {ledger.items.size - open_count} settled.")
+    result.summary.ends_with(
+      ": {open_count} still owed, {ledger.items.size - open_count} settled.{ready_sentence(ledger)}"
+    )
   }
 
   var parts = standing.debts(ledger).map(debt => Part {
     heading: "{debt.owed_by} owes {debt.owed_to}",
-    entries: debt.items.map(item => entry(thread, item, today)),
+    entries: debt.items.map(item => entry(thread, ledger, item, today)),
   })
 
-  prove every at, debt in debts { lists(parts[at], thread, debt.items, today) }
+  prove every at, debt in debts { lists(parts[at], thread, ledger, debt.items, today) }
   prove every _, item in ledger.items { ledger.in_order().has(item) }
   prove every at, debt in debts {
     every item in debt.items {
       parts[at].heading == "{item.terms.owed_by} owes {item.terms.owed_to}"
-        and any it in parts[at].entries { tells_of(it, thread, item, today) }
+        and any it in parts[at].entries { tells_of(it, thread, ledger, item, today) }
     }
   }
 
@@ -88,17 +91,17 @@ pub fn write_note(thread: Thread, ledger: Ledger, today: Date, lists_settled: Bo
   if lists_settled and not settled.is_empty() {
     parts.push(Part {
       heading: "Settled",
-      entries: settled.map(item => entry(thread, item, today)),
+      entries: settled.map(item => entry(thread, ledger, item, today)),
     })
   }
 
   length = thread.messages.size.with_noun("message", "messages")
-  summary = "As of {wording.long_date(today)}, after {length}: {tally}."
+  summary = "As of {wording.long_date(today)}, after {length}: {tally}.{ready_sentence(ledger)}"
   Note { title: "Handover: {wording.title(thread)}", summary, parts }
 }
 
-fn entry(thread: Thread, item: Item, today: Date) -> Entry {
-  claim tells_of(result, thread, item, today)
+fn entry(thread: Thread, ledger: Ledger, item: Item, today: Date) -> Entry {
+  claim tells_of(result, thread, ledger, item, today)
 
   source = wording.citation(thread, item.passage)
   var details: List<Text> = ["{item.kind.made} {source}; {wording.wait(thread, item, today)}."]
@@ -108,8 +111,27 @@ fn entry(thread: Thread, item: Item, today: Date) -> Entry {
   }
 
   if wording.chasing(thread, item) is some(line) { details.push(line) }
+  details.append(waiting_lines(thread, ledger, item))
   if not item.terms.remark.is_empty() { details.push("Remark: {item.terms.remark}") }
   Entry { tag: item.tag(), quotation: "“{thread.text(item.passage)}”", details }
+}
+
+fn waiting_lines(thread: Thread, ledger: Ledger, item: Item) -> List<Text> {
+  spec awaited = ledger.awaited_by(item.id)
+  claim result.size == if item.is_open() { awaited.size } else { 0 }
+  claim every at, line in result { line == wording.waiting_on(thread, awaited[at]) }
+
+  if not item.is_open() { return [] }
+  ledger.awaited_by(item.id).map(other => wording.waiting_on(thread, other))
+}
+
+// It follows the summary's counts, and so begins with a space.
+fn ready_sentence(ledger: Ledger) -> Text {
+  claim result.is_empty() == every item in ledger.in_order() { not standing.is_ready(ledger, item) }
+
+  ready = ledger.in_order().filter(item => standing.is_ready(ledger, item))
+  if ready.is_empty() { return "" }
+  " Ready to follow up: {ready.map(item => item.tag()).join(", ")}."
 }
 
 // A note that's written before the review is over shouldn't pass for a complete one.

@@ -1,8 +1,9 @@
 import ../mail/pastes { mail }
 import ../mail/tracing { read_thread }
 import ./item { Terms }
-import ./marking { link, mark }
+import ./marking { chase, link, mark }
 import ./passage { Passage }
+import ./waiting { Wait }
 
 const emails = read_thread(
   mail("Maya", "Tom", 1, "Is it locked? Is it paid?")
@@ -82,4 +83,36 @@ test "an answer that has no date settles its question, with no wait" {
   note = write_note(undated, ledger, february(1), true)
   expect note.parts.map(part => part.heading) == ["Settled"]
   expect note.parts[0].entries[0].details[0] == "Asked on an unknown date, message 1; answered."
+}
+
+test "being chased and waiting stand between the answers and the remark, and what's ready is named" {
+  var ledger = Ledger()
+  paid = mark(edit ledger, emails, :question, sentence(0, 1))
+  locked = mark(edit ledger, emails, :question, sentence(0, 0))
+  check = mark(edit ledger, emails, :promise, sentence(1, 2))
+  for id in [paid, locked] { ledger.add_wait(Wait { id, other: check }) }
+  for message in [3, 2] {
+    link(edit ledger, emails, check, sentence(message, 0), :fully)
+  }
+
+  chase(edit ledger, emails, paid, sentence(1, 1))
+  link(edit ledger, emails, paid, sentence(1, 0), :partly)
+  ledger.set_terms(paid, Terms { owed_by: "Tom", owed_to: "Maya", remark: "Call" })
+
+  note = write_note(emails, ledger, february(10), true).with_unreviewed(1)
+  expect note.summary.cut_text(": ").1
+    == "2 still owed, 1 settled. Ready to follow up: Q2, Q1. Not yet reviewed: 1 possible question or promise."
+  expect note.parts[0].entries[1].details[1..] == [
+    "Partly answered by Tom (3 Feb, message 2): “Half is paid.”",
+    "Chased once, by Tom (3 Feb, message 2).",
+    "No longer waiting on P3, kept 6 Feb, message 3.",
+    "Remark: Call",
+  ]
+
+  // One that's ready is still open, so it holds up whatever waits on it.
+  ledger.add_wait(Wait { id: paid, other: locked })
+  ledger.set_terms(locked, Terms { owed_by: "Priya", owed_to: "Maya" })
+  later = write_note(emails, ledger, february(10), true)
+  expect later.summary.ends_with("1 settled. Ready to follow up: Q2.")
+  expect later.parts[1].entries[0].details[3] == "Waiting on Q2, which Priya owes."
 }

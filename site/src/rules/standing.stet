@@ -83,6 +83,19 @@ pub fn days_overdue(item: Item, today: Date) -> Int? {
   if item.is_open() and late > 0 { late } else { none }
 }
 
+// What it was waiting on has all been settled, so it's time to pass the news on.
+pub fn is_ready(ledger: Ledger, item: Item) -> Bool {
+  spec is_waiting = any wait in ledger.waits.all { wait.id == item.id }
+  spec is_held_up = any wait in ledger.waits.all {
+    wait.id == item.id and ledger.is_open(wait.other)
+  }
+
+  claim result == (item.is_open() and is_waiting and not is_held_up)
+
+  awaited = ledger.awaited_by(item.id)
+  item.is_open() and not awaited.is_empty() and awaited.all(other => not other.is_open())
+}
+
 // All that one person owes another.
 pub data Debt { owed_by: Text, owed_to: Text, items: List<Item> }
 

@@ -2,7 +2,9 @@
 import time { Date }
 import ./item { Answer, Item }
 import ./passage { Passage }
-import ./standing { date_of, days_overdue, days_waited, last_reminder, times_chased }
+import ./standing {
+  date_of, days_overdue, days_waited, last_reminder, settling_answer, times_chased,
+}
 import ./thread { Thread }
 
 pub fn short_date(date: Date) -> Text { "{date.day} {time.month_names[date.month - 1][..3]}" }
@@ -65,6 +67,20 @@ pub fn chasing(thread: Thread, item: Item) -> Text? {
     2 => "Chased twice, last {last}."
     times => "Chased {times} times, last {last}."
   }
+}
+
+// The line that an open item has for `other`, which it's waiting on.
+pub fn waiting_on(thread: Thread, other: Item) -> Text {
+  claim if other.is_open() {
+    result == "Waiting on {other.tag()}, which {other.terms.owed_by} owes."
+  }
+
+  claim if not other.is_open() { result.starts_with("No longer waiting on ") }
+
+  answer =
+    settling_answer(other) else return "Waiting on {other.tag()}, which {other.terms.owed_by} owes."
+  settled = "{other.kind.settled.lower_ascii()} {citation(thread, answer.passage)}"
+  "No longer waiting on {other.tag()}, {settled}."
 }
 
 // The thread's subject, without its "Re:" and "Fwd:".

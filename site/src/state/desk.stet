@@ -9,6 +9,7 @@ import ../rules/marking
 import ../rules/passage { Passage }
 import ../rules/saved { SavedItem }
 import ../rules/thread { Thread }
+import ../rules/waiting { Wait }
 import ./library
 
 pub live paste: Text = library.open?.paste else ""
@@ -52,7 +53,14 @@ pub fn dismiss(cue: Cue) {
 
 pub fn unmark(id: Int) { change_marks((it, _) => it.unmark(id)) }
 
-pub fn set_terms(id: Int, terms: Terms) { change_marks((it, _) => it.set_terms(id, terms)) }
+// All that an item's pencil changes is one step to undo.
+pub fn set_details(id: Int, terms: Terms, waits_on: [Int]) {
+  change_marks((it, _) => {
+    it.set_terms(id, terms)
+    it.stop_waiting(id)
+    for other in waits_on { it.add_wait(Wait { id, other }) }
+  })
+}
 
 pub fn link(id: Int, selected: Passage, extent: Extent) {
   change_marks((it, mail) => marking.link(edit it, mail, id, selected, extent))

@@ -51,3 +51,8 @@ header { display: flex; align-items: center; margin-right: -0.4rem }
 .reminder { border-left-style: dotted }
 :is(.answer, .reminder) small { color: var(--ink) }
 :is(.answer, .reminder) .words { font-size: 0.95rem }
+
+.waiting { grid-auto-flow: column; gap: 0.4rem; align-items: center; font-size: 0.85rem }
+.waiting:hover { text-decoration: underline }
+.waiting.over { color: var(--answer-ink) }
+.ready { border-color: var(--answer-ink); box-shadow: inset 3px 0 var(--answer-ink) }

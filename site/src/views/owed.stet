@@ -77,15 +77,16 @@ view Figures() {
 
 view ItemCard(item: Item) {
   live quoted = desk.thread.times_quoted(item.passage)
+  live is_ready = standing.is_ready(desk.marks, item)
 
-  <li id="item-{item.id}" class="item {item.kind.name}">
+  <li id="item-{item.id}" class="item {item.kind.name}" class.ready={@is_ready}>
     <header>
       <span class="tag">{item.tag()}</span>
       <b class="wait">{wording.wait(desk.thread, item, calendar.today)}</b>
       <button
         class="ghost icon small"
         aria-label="Edit {item.tag()}"
-        data-tip="Who owes it, and by when"
+        data-tip="Who owes it, by when, and what it's waiting on"
         on.click={attention.open(:terms(item.id))}
       >
         <Icon name={icons.pencil}/>
@@ -108,6 +109,7 @@ view ItemCard(item: Item) {
         " · quoted in {@quoted.with_noun("later message", "later messages")}"
       }
     </small>
+    if @is_ready { <b class="badge success">"Ready to follow up"</b> }
     if item.is_open() and wording.deadline(item, calendar.today) is some(deadline) {
       <span class="badge" class.danger={standing.days_overdue(item, calendar.today) is not none}>
         {deadline}
@@ -131,6 +133,18 @@ view ItemCard(item: Item) {
           caption="Chased {wording.byline(desk.thread, reminder)}"
         />
       </div>
+    }
+    if item.is_open() {
+      for other in desk.marks.awaited_by(item.id) {
+        <button
+          class="plain waiting"
+          class.over={not other.is_open()}
+          on.click={attention.go_to(other.passage)}
+        >
+          <Icon name={if other.is_open() { icons.hourglass } else { icons.check }}/>
+          {wording.waiting_on(desk.thread, other)}
+        </button>
+      }
     }
   </li>
 }

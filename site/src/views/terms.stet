@@ -1,4 +1,5 @@
-// The dialog for correcting who owes an item, and for giving it a due date or a remark.
+// The dialog for correcting who owes an item, for giving it a due date or a remark, and for
+// choosing what it's waiting on.
 import unicode
 import widgets/combobox
 import widgets/dialog
@@ -15,6 +16,11 @@ fn usual_spelling(typed: Str) -> Text {
 
 pub view TermsDialog(item: Item, on.close) {
   var draft = item.terms
+  var chosen_ids = desk.marks.awaited_by(item.id).map(other => other.id)
+  live circular = desk.marks.waits.leading_to(item.id)
+
+  // Undo or another tab may change the marks while this is open.
+  live waits_on = @chosen_ids.filter(id => desk.marks.items.has(id) and not @circular.has(id))
 
   fn save() {
     terms = Terms {
@@ -24,7 +30,7 @@ pub view TermsDialog(item: Item, on.close) {
       remark: unicode.trim(@draft.remark),
     }
 
-    desk.set_terms(item.id, terms)
+    desk.set_details(item.id, terms, @waits_on)
     on.close()
   }
 
@@ -34,6 +40,12 @@ pub view TermsDialog(item: Item, on.close) {
       <NameField label="Owed by" name={edit @draft.owed_by}/>
       <NameField label="Owed to" name={edit @draft.owed_to}/>
       <label>"Due date" <input type="date" value={edit @draft.due}/></label>
+      <WaitsField
+        item={item}
+        chosen={@waits_on}
+        circular={@circular}
+        on.change={@chosen_ids = value}
+      />
       <label>"Remark for the note" <input value={edit @draft.remark}/></label>
       <footer>
         <button type="button" on.click={on.close()}>"Cancel"</button>
@@ -57,4 +69,56 @@ view NameField(label: Str, edit name: Text) {
       view row(person) { {person} }
     </combobox.Combobox>
   </label>
+}
+
+fn as_option(item: Item) -> combobox.Option {
+  combobox.Option { value: "{item.id}", label: "{item.tag()} {desk.thread.text(item.passage)}" }
+}
+
+fn id_of(option: combobox.Option) -> Int {
+  option.value.to_int() else panic("an option's value is an item's id")
+}
+
+const no_circles = "No item may wait on itself, directly or through others."
+
+// `circular` has the items that can't be chosen, since they lead back to this one.
+view WaitsField(item: Item, chosen: [Int], circular: Set<Int>, on.change: List<Int>) {
+  var search = ""
+  live options = desk.items
+    .filter(other => not circular.has(other.id))
+    .map(as_option)
+    .filter(option => unicode.lower(option.label).contains(unicode.lower(unicode.trim(@search))))
+  live waiters = desk.items
+    .filter(other => other.id != item.id and circular.has(other.id))
+    .map(other => other.tag())
+  live why_not: Text = if @waiters.is_empty() {
+    ""
+  } else {
+    " So {item.tag()} can't wait on what already waits on it: {@waiters.join(", ")}."
+  }
+
+  <div class="waits">
+    <label for="waits-on">"Waiting on"</label>
+    <combobox.MultiSelect
+      id="waits-on"
+      aria-describedby="waits-hint"
+      placeholder="Choose other items"
+      chosen={desk.items.filter(other => chosen.has(other.id)).map(as_option)}
+      options={@options}
+      no_options="Nothing to choose. {no_circles}{@why_not}"
+      on.search={@search = value}
+      on.change={on.change(value.map(id_of))}
+    >
+      view row(option) {
+        other = desk.marks.items.get(id_of(option)) else return
+        <span class="choice">
+          {option.label}
+          <small class="muted">
+            if other.is_open() { "{other.terms.owed_by} owes it" } else { {other.kind.settled} }
+          </small>
+        </span>
+      }
+    </combobox.MultiSelect>
+    <small id="waits-hint" class="muted">"{no_circles}{@why_not}"</small>
+  </div>
 }

@@ -1,6 +1,6 @@
 // A thread that drags: Maya keeps asking Tom for news, and Tom has passed her question on to Priya.
 import test_tabs { BrowserTab, css, open_tab, role, wait }
-import ./visits { mark, open_thread, piece }
+import ./visits { mark, open_example, open_thread, piece }
 
 with test_tabs
 
@@ -397,4 +397,17 @@ test "both kinds of link can be made on a phone" {
   tab.tap(on_q3)
   wait(1s)
   expect tab.is_focused(piece(1, "Are the MX records copied over?"))
+}
+
+test "the example and the help show both kinds of link" {
+  set_time_limit(2m)
+  tab = open_example()
+  expect copied_note(tab).contains(": 4 still owed, 4 settled. Not yet reviewed")
+  expect details(tab, "Q2")[2..] == [
+    "Chased once, by Maya Okafor (17 Feb, message 12).",
+    "Waiting on Q4, which Priya Nair owes.",
+  ]
+  expect details(tab, "Q6")[2..] == ["Chased once, by Maya Okafor (25 Feb, message 18)."]
+  tab.click("Help")
+  expect tab.has_text(css("dialog"), "“Chases”") and tab.has_text(css("dialog"), "waiting on")
 }

@@ -6,6 +6,7 @@ import ../rules/ledger { Ledger }
 import ../rules/marking
 import ../rules/passage { Passage }
 import ../rules/thread { Thread }
+import ../rules/waiting { Wait }
 
 const items: [(Kind, Str)] = [
   (:question, "Is the domain still locked at the old registrar?"),
@@ -27,6 +28,11 @@ const answers: [(Int, Extent, Str)] = [
   (7, :fully, "Priya, I have resubmitted the transfer with a new code."),
 ]
 
+const reminders: [(Int, Str)] = [
+  (2, "Bringing this one back to the top, because I still don't know about our email."),
+  (6, "I've just had my card statement, and both charges are still on it."),
+]
+
 pub fn example_ledger(thread: Thread) -> Ledger {
   var ledger = Ledger()
   for (kind, text) in items {
@@ -37,6 +43,10 @@ pub fn example_ledger(thread: Thread) -> Ledger {
     marking.link(edit ledger, thread, id, find(thread, text), extent)
   }
 
+  for (id, text) in reminders { marking.chase(edit ledger, thread, id, find(thread, text)) }
+
+  // Tom can't answer for Maya's email until Priya answers for the MX records.
+  ledger.add_wait(Wait { id: 2, other: 4 })
   ledger
 }
 

@@ -23,6 +23,7 @@ test "the note that's copied or downloaded is the one that's shown" {
     - Q6 “Can you refund the second charge?”
       Asked 10 Feb, message 6; open 19 days.
       Partly answered by Tom Becker (10 Feb, message 7): “I have passed the double charge to our billing team.”
+      Chased once, by Maya Okafor (25 Feb, message 18).
 
     """
 

@@ -46,7 +46,7 @@ test "an edit that would lose marks asks first" {
   tab.click("Edit the pasted text")
   tab.type("Pasted text", "Hi")
   tab.click("Save")
-  expect tab.is_visible("Lose 14 marks or links?")
+  expect tab.is_visible("Lose 17 marks or links?")
   tab.click("Keep editing")
   expect tab.value("Pasted text") == "Hi" and tab.count(css(".item")) == 8
   tab.click("Save")

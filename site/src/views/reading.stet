@@ -18,7 +18,7 @@ pub view Reading() {
     <Overview/>
     <div class="reading" on.mount={dragging.follow_selection(element)}>
       <div class="hint">
-        "Click a sentence, or drag over any words, to mark a question, a promise or an answer."
+        "Click a sentence, or drag over any words, to mark a question, a promise, an answer or a reminder."
       </div>
       for number, message in desk.thread.messages key number {
         <Email number={number} message={message}/>

@@ -27,13 +27,19 @@ pub fn Waits.new() -> Waits { Waits { all: Set() } }
 pub fn Waits.leading_to(self, id: Int) -> Set<Int> {
   claim every from: Int { result.has(from) == leads(@all, from, id) }
 
-  graph.reachable([id], other => @waiting_on(other))
+  waiters = @by_other()
+  graph.reachable([id], other => waiters.get(other) else [])
 }
 
-fn Waits.waiting_on(self, other: Int) -> List<Int> {
-  claim every id: Int { result.has(id) == @all.has(Wait { id, other }) }
+// For each item, those that wait on it directly.
+fn Waits.by_other(self) -> Map<Int, List<Int>> {
+  claim every it: Wait {
+    @all.has(it) == (result.get(it.other) is some(ids) and ids.has(it.id))
+  }
 
-  @all.filter_map(wait => if wait.other == other { wait.id } else { none })
+  var waiters = Map<Int, List<Int>>()
+  for wait in @all { waiters.get_or_insert(wait.other, []).push(wait.id) }
+  waiters
 }
 
 // Returns false if it would close a circle.

@@ -34,6 +34,8 @@ const reminders: [(Int, Str)] = [
 ]
 
 pub fn example_ledger(thread: Thread) -> Ledger {
+  claim if succeeds { marking.is_on_originals(result, thread) }
+
   var ledger = Ledger()
   for (kind, text) in items {
     _ = marking.mark(edit ledger, thread, kind, find(thread, text))

@@ -7,7 +7,7 @@ import ./ledger { Ledger, are_all_clear, are_apart, share_no_word }
 import ./marking { is_on_originals, usual_terms }
 import ./passage { Passage }
 import ./thread { Thread }
-import ./waiting { Wait }
+import ./waiting { Wait, fits_back_in, leads }
 
 pub data SavedAnswer { anchor: Anchor, extent: Extent }
 
@@ -62,10 +62,16 @@ spec fn records_all(saved: [SavedItem], items: [Item], thread: Thread) -> Bool {
 }
 
 spec fn records_waits(saved: [SavedItem], ledger: Ledger) -> Bool {
-  every wait: Wait { ledger.waits.all.has(wait) == waits_in(saved).has(wait) }
+  every wait: Wait { ledger.waits.all.has(wait) == has_wait(saved, wait) }
+}
+
+spec fn has_wait(saved: [SavedItem], wait: Wait) -> Bool {
+  any item in saved { item.id == wait.id and item.waits_on.has(wait.other) }
 }
 
 fn waits_in(items: [SavedItem]) -> List<Wait> {
+  claim every wait: Wait { result.has(wait) == has_wait(items, wait) }
+
   items.flat_map(item => item.waits_on.map(other => Wait { id: item.id, other }))
 }
 
@@ -76,12 +82,14 @@ pub fn save_items(thread: Thread, ledger: Ledger) -> List<SavedItem> {
   // The page shows only what it reads back, so this carries each claim on a change to the screen.
   claim if restore(thread, result, is_intact: true) returns shown { shown == ledger }
 
-  ledger.in_order()
-    .map(item => save_item(thread, item, ledger.awaited_by(item.id).map(it => it.id)))
+  ledger.in_order().map(item => save_item(thread, ledger, item))
 }
 
-fn save_item(thread: Thread, item: Item, waits_on: [Int]) -> SavedItem {
-  claim result.records(item, thread) and result.waits_on == waits_on
+fn save_item(thread: Thread, ledger: Ledger, item: Item) -> SavedItem {
+  claim result.records(item, thread)
+  claim every other: Int {
+    result.waits_on.has(other) == ledger.waits.all.has(Wait { id: item.id, other })
+  }
 
   usual = usual_terms(thread, item.kind, item.passage.message)
   Terms { owed_by, owed_to, due, remark } = item.terms
@@ -98,7 +106,7 @@ fn save_item(thread: Thread, item: Item, waits_on: [Int]) -> SavedItem {
       extent: it.extent,
     }),
     reminders: item.reminders.map(it => anchor_at(thread, it)),
-    waits_on,
+    waits_on: ledger.awaited_by(item.id).map(other => other.id),
   }
 }
 
@@ -279,10 +287,27 @@ fn restore_waits(edit ledger: Ledger, thread: Thread, items: [SavedItem], is_int
     if saved.items == ledger.items and records_waits(items, saved) { ledger.waits == saved.waits }
   }
 
-  for wait in waits_in(items) {
-    ledger.add_wait(wait_as_shown(wait, thread, items, ledger, is_intact) else continue) catch _ {
-      continue
+  waits = waits_in(items)
+  for at, wait in waits {
+    invariant identical(ledger.items, old ledger.items)
+    invariant every saved: Ledger {
+      if saved.items == ledger.items and records_waits(items, saved) {
+        every it: Wait { ledger.waits.all.has(it) == waits[..at].has(it) }
+      }
     }
+
+    prove every saved: Ledger {
+      if saved.items == ledger.items and records_waits(items, saved) {
+        ledger.items.has(wait.id)
+          and ledger.items.has(wait.other)
+          and not leads(ledger.waits.all, wait.other, wait.id)
+      }
+    } by {
+      fits_back_in(saved.waits, ledger.waits, wait)
+    }
+
+    found = wait_as_shown(wait, thread, items, ledger, is_intact) else continue
+    ledger.add_wait(found) catch _ { continue }
   }
 }
 

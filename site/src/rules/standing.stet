@@ -181,7 +181,12 @@ pub fn settled(ledger: Ledger) -> List<Item> {
   claim every _, item in ledger.items { item.is_open() or result.has(item) }
   claim result.size == ledger.items.size - ledger.count_open()
 
-  proof permutation_partition(ledger.in_order(), item => item.is_open(), item => not item.is_open())
-  proof permutation_filter(ledger.in_order(), ledger.items.values(), item => item.is_open())
-  ledger.in_order().filter(item => not item.is_open())
+  items = ledger.in_order()
+  prove items.size == ledger.items.size
+  prove items.filter(item => item.is_open()).size == ledger.count_open() by {
+    permutation_filter(items, ledger.items.values(), item => item.is_open())
+  }
+
+  proof permutation_partition(items, item => item.is_open(), item => not item.is_open())
+  items.filter(item => not item.is_open())
 }

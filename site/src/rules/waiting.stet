@@ -38,7 +38,6 @@ pub fn Waits.leading_to(self, id: Int) -> Set<Int> {
 
   waiters = @by_other()
   found = graph.reachable([id], other => waiters.get(other) else [])
-  prove is_closed(@all, found)
   proof found_in_turn(@all, found.keys(), id, found.size)
   prove every from: Int {
     every chain: Chain { found.has(from) or not chain.runs(@all, from, id) }
@@ -122,7 +121,6 @@ proof fn found_in_turn(all: Set<Wait>, found: [Int], start: Int, count: Size) {
 
   claim every at in 0..count { leads(all, found[at], start) }
 
-  chain_leads(all, Chain { waits: [] }, start, start)
   if count > 0 {
     found_in_turn(all, found, start, count - 1)
     id = found[count - 1]
@@ -158,11 +156,12 @@ proof fn makes_no_circle(before: Set<Wait>, after: Set<Wait>, added: Wait, group
   require is_closed(before, group) and group.has(added.id) and not group.has(added.other)
   claim every wait in after { not leads(after, wait.other, wait.id) }
 
-  prove is_closed(after, group)
   prove every wait in after {
     every chain: Chain { not chain.runs(after, wait.other, wait.id) }
   } by {
     never_enters(after, group, chain, wait.other, wait.id)
+
+    // So any circle has only the old waits, which have none.
     chain_leads(before, chain, wait.other, wait.id)
   }
 }
@@ -171,8 +170,4 @@ proof fn makes_no_circle(before: Set<Wait>, after: Set<Wait>, added: Wait, group
 pub proof fn fits_back_in(whole: Waits, part: Waits, wait: Wait) {
   require whole.all.has(wait) and every it in part.all { whole.all.has(it) }
   claim not leads(part.all, wait.other, wait.id)
-
-  prove every chain: Chain { not chain.runs(part.all, wait.other, wait.id) } by {
-    chain_leads(whole.all, chain, wait.other, wait.id)
-  }
 }

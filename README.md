@@ -45,9 +45,11 @@ easy to confuse, or are added to and corrected.
 | Repeated quotations are folded | A quoted line whose words are all traced and unchanged is folded if the next five are such lines too, unless it ends a reply's sentence | That the lines nearer to a reply fold as they should |
 | An answer can't precede its question | Every answer begins after its question ends, in the thread's order, and no other link to an item is refused. Earlier words can't become an answer by being quoted later | That the thread's order is right |
 | A partial answer leaves it open | A link is kept as full or partial, as it was given. An item is open exactly when it has no full answer. Its wait runs to today, or to the first full answer | That the messages' dates are right |
-| A change does just what was asked | Marking adds one open item, on the selected words' original. Linking, unlinking, unmarking and editing change only that part of that item. A refused change changes nothing | That each button and key makes the right change |
-| The page shows the marks that were made | Whatever marks are saved read back the same from the same thread, with their links and terms. The list of threads counts their open items as the note does | The browser's storage, Undo, and finding the words again when the mail has changed or an older version saved them |
-| The note says who owes what to whom, and for how long | It has every open item once, under its own two names, with its words, wait, answers, due date and remark. Nothing settled is listed as owed, its counts are right, and the copied text has all of it | Which names are one person, who is taken to owe an item when there's no To line, how dates and deadlines are worded, and that the oldest debt comes first |
+| A reminder is no debt, and never precedes what it chases | Every reminder begins after its item ends, and no other is refused. A copy chases from where it was first written. Chasing adds no item and settles none, and leaves the answers alone unless it takes one's place. No word both answers and chases one item | That its sentence isn't offered for review, how many times an item was chased, and the wording |
+| No item waits on itself | There's never a circle, whatever was saved and however the marks or the mail change. A wait between two marked items is refused only if it would close one. Waiting changes no item, so it settles none and restarts no clock. An item is ready exactly when it's open and waits on some others, all of them settled | Which choices the pencil offers, and which links are kept or said to be lost when two marks become one |
+| A change does just what was asked | Marking adds one open item, on the selected words' original. Linking, chasing, unlinking, unmarking and editing change only that part of that item, except that unmarking also ends just the waits to and from it. A refused change changes nothing | That each button and key makes the right change |
+| The page shows the marks that were made | Whatever marks are saved read back the same from the same thread, with their answers, reminders, waits and terms. The list of threads counts their open items as the note does | The browser's storage, Undo, and finding the words again when the mail has changed or an older version saved them |
+| The note says who owes what to whom, and for how long | It has every open item once, under its own two names, with its words, wait, answers, due date and remark, a line if it was chased, and one for each item that it waits on. Its summary says more than the counts exactly when something is ready or unreviewed. Nothing settled is listed as owed, its counts are right, and the copied text has all of it | Which names are one person, who is taken to owe an item when there's no To line, how dates, deadlines and the lines on chasing and waiting are worded, the order of an entry's lines, which items the summary names, and that the oldest debt comes first |
 | The order in which dated emails are pasted or added never changes who wrote what | Nothing | All of it, within the limits below |
 | An email and one that it quotes are two messages, and the quoted one comes first | Nothing | All of it, within the limits below |
 
@@ -78,9 +80,11 @@ restarts its clock.
   that would then precede its item is left out, and so is one link of any circle. The page tells of
   these as of any lost link.
 
-Where the ticket was silent:
+Some smaller decisions:
 
-- The box by a selection lists the open items. A settled one can be chased too, after "Show settled".
+- The box by a selection lists the open items. "Show settled" lists the others, so that a reminder
+  that's noticed after the answer can still be linked. A further answer can be too.
+- The pencil's list leaves out any item that would close a circle, and names those below the field.
 - If a change to the mail makes the same words both an answer and a reminder for one item, the answer is
   kept, so that no reminder reopens a debt. The page tells of the lost reminder. It also tells of one
   whose words turn out to be a copy of the item itself.
@@ -223,6 +227,8 @@ question. Its changed lines show in the quoter's message. This rule has two limi
   once marked twice as two, until that thread's marks or mail next change.
 - A mark or link that an older version saved may break a rule as the thread is now read. It's left
   out, and the list of debts says how many were, until the marks or mail next change.
+- Each change checks every wait for a circle again. With 60 items that each wait on all the later ones,
+  which is 1,770 links, a change took about a second in a test in Chromium.
 - The keyboard selects a whole sentence. Selecting more or less needs a pointer.
 - A list of hundreds of similar lines, each of them changed in a quotation, is slow to read. Pasting 300
   rewritten links took 13 s in a test in Chromium. It's twice the work if the quotation shows another
@@ -234,6 +240,6 @@ In site/src, `mail/` reads a paste, `rules/` has the rules and their claims, `st
 `views/` draws the page, and `example/` builds the example thread.
 
 It uses Stet's look, icons, avatars, panes, undo, tabs, dialogs, toasts, tooltips, shortcuts, combobox
-and floating panel. It leaves out extra/data_table, since each item is a card with its answers inside
+with its MultiSelect, and floating panel. It leaves out extra/data_table, since each item is a card with its answers inside
 it; uploads, since mail is pasted; and menus, since the box by a selection has several buttons to a
 row and no button that opens it.

@@ -45,7 +45,7 @@ easy to confuse, or are added to and corrected.
 | Repeated quotations are folded | A quoted line whose words are all traced and unchanged is folded if the next five are such lines too, unless it ends a reply's sentence | That the lines nearer to a reply fold as they should |
 | An answer can't precede its question | Every answer begins after its question ends, in the thread's order, and no other link to an item is refused. Earlier words can't become an answer by being quoted later | That the thread's order is right |
 | A partial answer leaves it open | A link is kept as full or partial, as it was given. An item is open exactly when it has no full answer. Its wait runs to today, or to the first full answer | That the messages' dates are right |
-| A reminder is no debt, and never precedes what it chases | Every reminder begins after its item ends, and no other is refused. A copy chases from where it was first written. Chasing adds no item and settles none, and leaves the answers alone unless it takes one's place. No word both answers and chases one item | That its sentence isn't offered for review, how many times an item was chased, and the wording |
+| A reminder is no debt, and never precedes what it chases | Every reminder begins after its item ends, and none that does is refused. A copy chases from where it was first written. Chasing adds no item and settles none, and leaves the answers alone unless it takes one's place. No word both answers and chases one item | That its sentence isn't offered for review, how many times an item was chased, and the wording |
 | No item waits on itself | There's never a circle, whatever was saved and however the marks or the mail change. A wait between two marked items is refused only if it would close one. Waiting changes no item, so it settles none and restarts no clock. An item is ready exactly when it's open and waits on some others, all of them settled | Which choices the pencil offers, and which links are kept or said to be lost when two marks become one |
 | A change does just what was asked | Marking adds one open item, on the selected words' original. Linking, chasing, unlinking, unmarking and editing change only that part of that item, except that unmarking also ends just the waits to and from it. A refused change changes nothing | That each button and key makes the right change |
 | The page shows the marks that were made | Whatever marks are saved read back the same from the same thread, with their answers, reminders, waits and terms. The list of threads counts their open items as the note does | The browser's storage, Undo, and finding the words again when the mail has changed or an older version saved them |

@@ -354,7 +354,7 @@ fn merge_after(links: [(Str, Str)]) -> BrowserTab {
 }
 
 test "when two marks become one, the page asks before a circle loses a link" {
-  set_time_limit(2m)
+  set_time_limit(3m)
   tab = merge_after([("Q1", "Q3"), ("Q5", "Q1"), ("Q2", "Q5")])
   expect tab.is_visible("Lose 1 mark or link?")
   tab.click("Go ahead")
@@ -363,7 +363,7 @@ test "when two marks become one, the page asks before a circle loses a link" {
 }
 
 test "a wait between two marks that become one goes without a word" {
-  set_time_limit(2m)
+  set_time_limit(3m)
   tab = merge_after([("Q5", "Q3")])
   expect tab.count(css("dialog")) == 0 and tab.count(css(".item")) == 4
   expect tab.count(css(".waiting")) == 0

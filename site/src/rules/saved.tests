@@ -1,3 +1,4 @@
+import json
 import ../mail/pastes { mail, original_message }
 import ../mail/samples { footer, mayas_question, toms_promise, two_zones }
 import ../mail/tracing { read_thread }
@@ -127,4 +128,17 @@ test "a saved wait on nothing, or in a circle, is left out" {
   shown = restore(emails, items, is_intact: true)
   expect shown.waits.all.keys() == [Wait { id: 1, other: 2 }]
   expect count_left_out(emails, items, shown) == 2
+}
+
+test "a mark that was saved before there were reminders and waits has none" {
+  stored = """
+    \{"title":"Transfer","paste":"","created":"2027-02-04T09:00:00Z","dismissed":[],"items":
+    [\{"id":1,"kind":"question","owed_by":null,"owed_to":null,"due":null,"remark":"","answers":[],
+    "anchor":\{"keys":["Is","it","locked?"],"sender":"Maya","sent":null,"message":0,"start":1}}]}
+    """
+
+  emails = read_thread(asked)
+  var marked = Ledger()
+  _ = marking.mark(edit marked, emails, :question, Passage { message: 0, start: 1, end: 4 })
+  expect restore(emails, json.decode<SavedThread>(stored).items, is_intact: true) == marked
 }

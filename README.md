@@ -10,7 +10,8 @@ experimental, and has been tried only in Chromium.
    through the likely ones, and `?` lists the keys.
 3. **Click whatever answered it,** and say whether that was fully or partly. If the words only ask
    for news of it, choose "Chases".
-4. **Press an item's pencil** to say which others it's waiting on.
+4. **Press an item's pencil** to say which others it's waiting on, or that it was settled outside the
+   thread, such as by phone.
 5. **Copy the handover note,** which says who owes what to whom, and for how long. It also says what
    was chased, what's waiting, and what's ready to follow up.
 
@@ -91,6 +92,35 @@ Some smaller decisions:
 - The link that a circle loses is the one that closes it, taking the waiting items in the order that
   they were written before the change.
 - A waiting line on a card leads to the other item's words in the thread.
+
+## Settled outside the thread
+
+An item's pencil has the date "Settled outside the thread on", and its remark can say how. The date
+counts as a full answer on that day, and clearing it takes that away. Three rules always hold. **The
+cards, the note and the list of threads agree on what's still owed. Settling one item settles no other,
+and restarts no clock. Like any answer, the date can't precede its item.**
+
+- The card and the note say "Answered outside the thread (12 Feb).", or "Kept" for a promise, below any
+  linked answers and above any reminders.
+- An item that waits on it says "No longer waiting on Q3, answered 12 Feb, outside the thread.", and may
+  be ready to follow up.
+- If it has a full answer in the thread too, both show. The earlier day ends its wait, and is the one
+  that waiting items cite. The thread's answer wins a tie, and loses if it has no date.
+- A date after today is refused. The pencil says why, and saves none of its fields.
+- The date is saved, undone and redone, and goes through "Add mail" and "Edit the pasted text" as a
+  linked answer does. Two marks that become one keep the earlier date.
+
+Some smaller decisions:
+
+- A date before the day on the item's original is refused too. That day itself is allowed. An item that
+  has no date takes any day up to today.
+- If a change to the mail would put the item after its date, the date is lost as a link would be, and
+  the page asks first. If that's the earlier of two marks' dates, the other is kept. Otherwise the later
+  of the two goes without a word.
+- Of several full answers in the thread, the one that's compared with the date is the first, as it's the
+  one that would otherwise end the wait.
+- Only the pencil compares the date with today. So a saved date still counts if the device's clock is
+  put back, though that item's pencil then saves nothing until the date is changed or has come.
 
 ## Headings
 
@@ -173,8 +203,8 @@ question. Its changed lines show in the quoter's message. This rule has two limi
 - A person goes by the fullest name that can only be theirs. So mail to a desk's bare address is owed by
   that address if several agents use it. A one-word name or a desk's name that's used at two domains is
   two people, such as "Support at hostwell.example". Any other name is one person wherever it's used.
-- A wait is in calendar days, from the date on the original to today or to the first full answer.
-  Dates are shown as they were written.
+- A wait is in calendar days, from the date on the original to today or to the first full answer, in
+  the thread or outside it. Dates are shown as they were written.
 - An answer may come later in its question's own message. One sentence may answer several items, and
   be a promise too.
 - A message comes after those that it quotes by name, since clocks differ. Dates decide the rest.

@@ -275,6 +275,17 @@ test "a choice that would make a circle isn't offered, and the page says why" {
   expect tab.texts(css("#item-2 .waiting")).map(line => line.contains(" on Q1,")) == [true, false]
 }
 
+test "the prompt in “Waiting on” shows only while nothing is chosen" {
+  set_time_limit(2m)
+  tab = open_marked()
+  tab.click("Edit Q1")
+  expect tab.attribute("Waiting on", "placeholder") == "Choose other items"
+  choose(tab, "Q3")
+  expect tab.attribute("Waiting on", "placeholder") is none
+  tab.click("Remove: Q3 Are the MX records copied over?")
+  expect tab.attribute("Waiting on", "placeholder") == "Choose other items"
+}
+
 test "two tabs can't make a circle between them" {
   set_time_limit(2m)
   tab = open_marked()

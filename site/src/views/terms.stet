@@ -97,12 +97,15 @@ view WaitsField(item: Item, chosen: [Int], circular: Set<Int>, on.change: List<I
     " So {item.tag()} can't wait on what already waits on it: {@waiters.join(", ")}."
   }
 
+  // Beside a chosen item, there may be room for only part of it.
+  live prompt: Text? = if chosen.is_empty() { "Choose other items" } else { none }
+
   <div class="waits">
     <label for="waits-on">"Waiting on"</label>
     <combobox.MultiSelect
       id="waits-on"
       aria-describedby="waits-hint"
-      placeholder="Choose other items"
+      placeholder={@prompt}
       chosen={desk.items.filter(other => chosen.has(other.id)).map(as_option)}
       options={@options}
       no_options="Nothing to choose. {no_circles}{@why_not}"

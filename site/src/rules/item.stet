@@ -17,6 +17,7 @@ pub data Answer { passage: Passage, extent: Extent }
 // The details that the person may change freely, since no rule depends on them.
 pub data Terms { owed_by: Text, owed_to: Text, due: Date? = none, remark: Text = "" }
 
+// `settled_outside` is the day of a full answer that isn't in the thread, such as a phone call.
 pub data Item {
   key id: Int,
   kind: Kind,
@@ -24,6 +25,7 @@ pub data Item {
   terms: Terms,
   answers: List<Answer> = [],
   reminders: List<Passage> = [],
+  settled_outside: Date? = none,
 }
 
 // The short name that the page and the note use, such as Q3.
@@ -39,7 +41,7 @@ pub fn Item.reminder_at(self, passage: Passage) -> Passage? {
 
 pub fn Item.is_open(self) -> Bool {
   // No number of partial answers adds up to a full one.
-  claim result == (every answer in @answers { answer.extent == :partly })
+  claim result == (@settled_outside is none and every answer in @answers { answer.extent == :partly })
 
-  not @answers.any(answer => answer.extent == :fully)
+  @settled_outside is none and not @answers.any(answer => answer.extent == :fully)
 }

@@ -1,5 +1,6 @@
 // All that has been marked in a thread. Other files can't write its fields, so the claims on the
 // type hold whatever the page does.
+import time { Date }
 import ./item { Answer, Item, Kind, Terms }
 import ./passage { Passage }
 import ./waiting { Wait, Waits, leads }
@@ -80,6 +81,7 @@ pub type Refusal =
   | no_such_item
   | answer_too_early
   | reminder_too_early
+  | after_today
   | circle
 
 pub fn Ledger.new() -> Ledger { Ledger { items: Map(), waits: Waits() } }
@@ -128,6 +130,20 @@ pub fn Ledger.set_terms(edit self, id: Int, terms: Terms) {
 
   edit item = @items.get(id) else fail Refusal.no_such_item
   item.terms = terms
+}
+
+// The ledger has no dates to compare this with, so `marking.settle_outside` does that.
+pub fn Ledger.set_settled_outside(edit self, id: Int, day: Date?) {
+  claim succeeds == (old @items).has(id)
+  claim if fails { identical(self, old self) }
+  claim if (old @items).get(id) is some(before) {
+    @items.get(id) == Item { ..before, settled_outside: day }
+  }
+
+  claim @differs_only_at(old self, id)
+
+  edit item = @items.get(id) else fail Refusal.no_such_item
+  item.settled_outside = day
 }
 
 // Links an answer, in place of any earlier link from the same words to this item.

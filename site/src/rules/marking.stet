@@ -1,8 +1,10 @@
 // Marks what a person has selected. A selection may be in any quoted copy, and stands for its
 // original.
+import time { Date }
 import ./item { Answer, Extent, Item, Kind, Terms }
-import ./ledger { Ledger, is_chased, is_linked }
+import ./ledger { Ledger, Refusal, is_chased, is_linked }
 import ./passage { Passage }
+import ./standing { date_of, precedes }
 import ./thread { Thread }
 
 // Whether every mark and link is on words where they were first written.
@@ -40,6 +42,7 @@ pub fn mark(edit ledger: Ledger, thread: Thread, kind: Kind, selected: Passage) 
       and item.passage == original
       and item.answers.is_empty()
       and item.reminders.is_empty()
+      and item.settled_outside is none
       and item.terms == usual_terms(thread, kind, original.message)
   }
 
@@ -98,6 +101,34 @@ pub fn chase(edit ledger: Ledger, thread: Thread, id: Int, selected: Passage) {
   claim if is_on_originals(old ledger, thread) { is_on_originals(ledger, thread) }
 
   ledger.chase(id, thread.original_of(selected))
+}
+
+// Gives the day on which an item was settled outside the thread, or takes it away.
+pub fn settle_outside(edit ledger: Ledger, thread: Thread, id: Int, day: Date?, today: Date) {
+  // It's refused just if it hasn't come yet, or is before the item's own day.
+  spec before = (old ledger.items).get(id)
+  claim succeeds == (before is some(item) and if day is some(given) {
+    given <= today and if date_of(thread, item.passage) is some(written) { written <= given }
+  })
+
+  claim if fails { identical(ledger, old ledger) }
+  claim if succeeds and before is some(item) {
+    ledger.items.get(id) == Item { ..item, settled_outside: day }
+  }
+
+  claim if succeeds and day is not none { not ledger.is_open(id) }
+
+  // Settling one item settles no other, and restarts no clock.
+  claim ledger.differs_only_at(old ledger, id)
+  claim if is_on_originals(old ledger, thread) { is_on_originals(ledger, thread) }
+
+  passage = ledger.items.get(id)?.passage else fail Refusal.no_such_item
+  if day is some(given) {
+    if given > today { fail Refusal.after_today }
+    if precedes(given, thread, passage) { fail Refusal.answer_too_early }
+  }
+
+  ledger.set_settled_outside(id, day)
 }
 
 // Words that were typed out again may be an unmarked quotation, or the same question put to someone

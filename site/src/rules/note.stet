@@ -21,6 +21,7 @@ spec fn tells_of(entry: Entry, thread: Thread, ledger: Ledger, item: Item, today
     and entry.details.size > 0
     and entry.details[0] == "{item.kind.made} {source}; {wording.wait(thread, item, today)}."
     and (if wording.deadline(item, today) is some(due) { entry.details.has("{due}.") })
+    and (if wording.outside_credit(item) is some(line) { entry.details.has(line) })
     and (if wording.chasing(thread, item) is some(line) { entry.details.has(line) })
     and (every line in waiting_lines(thread, ledger, item) { entry.details.has(line) })
     and (item.terms.remark == "" or entry.details.has("Remark: {item.terms.remark}"))
@@ -110,6 +111,7 @@ fn entry(thread: Thread, ledger: Ledger, item: Item, today: Date) -> Entry {
     details.push("{wording.credit(thread, item, answer)}: “{thread.text(answer.passage)}”")
   }
 
+  if wording.outside_credit(item) is some(line) { details.push(line) }
   if wording.chasing(thread, item) is some(line) { details.push(line) }
   details.append(waiting_lines(thread, ledger, item))
   if not item.terms.remark.is_empty() { details.push("Remark: {item.terms.remark}") }

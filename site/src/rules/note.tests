@@ -1,7 +1,7 @@
 import ../mail/pastes { mail }
 import ../mail/tracing { read_thread }
 import ./item { Terms }
-import ./marking { chase, link, mark }
+import ./marking { chase, link, mark, settle_outside }
 import ./passage { Passage }
 import ./waiting { Wait }
 
@@ -115,4 +115,56 @@ test "being chased and waiting stand between the answers and the remark, and wha
   later = write_note(emails, ledger, february(10), true)
   expect later.summary.ends_with("1 settled. Ready to follow up: Q2.")
   expect later.parts[1].entries[0].details[3] == "Waiting on Q2, which Priya owes."
+}
+
+test "an item can be settled outside the thread from its own day until today, and on no other" {
+  var ledger = Ledger()
+  check = mark(edit ledger, emails, :promise, sentence(1, 2))
+  today = february(10)
+  expect settle_outside(edit ledger, emails, check, february(2), today) fails :answer_too_early
+  expect settle_outside(edit ledger, emails, check, february(11), today) fails :after_today
+  expect ledger.is_open(check)
+
+  (day, waited) = each((february(3), "the same day"), (today, "after 7 days"))
+  settle_outside(edit ledger, emails, check, day, today)
+  expect write_note(emails, ledger, today, true).parts[0].entries[0].details
+    == ["Promised 3 Feb, message 2; kept {waited}.", "Kept outside the thread ({day.day} Feb)."]
+}
+
+test "the earlier day ends the wait, and the thread's answer wins a tie but loses with no date" {
+  (sent, day, waited, cited) = each(
+    ("6 Feb 2027 09:00", february(5), "4 days", "5 Feb, outside the thread"),
+    ("6 Feb 2027 23:59", february(6), "5 days", "6 Feb, message 2"),
+    ("6 Feb 2027 09:00", february(7), "5 days", "6 Feb, message 2"),
+    ("", february(7), "6 days", "7 Feb, outside the thread"),
+  )
+
+  source = read_thread(
+    mail("Maya", "Tom", 1, "Is it locked? Is it paid?")
+      + "From: Tom <Tom@a.example>\nDate: {sent}\nSubject: Re: Transfer\n\nIt is unlocked."
+  )
+
+  var ledger = Ledger()
+  locked = mark(edit ledger, source, :question, sentence(0, 0))
+  paid = mark(edit ledger, source, :question, sentence(0, 1))
+  ledger.add_wait(Wait { id: paid, other: locked })
+  link(edit ledger, source, locked, sentence(1, 0), :fully)
+  settle_outside(edit ledger, source, locked, day, february(10))
+
+  note = write_note(source, ledger, february(10), true)
+  expect note.parts[0].entries[0].details
+    == ["Asked 1 Feb, message 1; open 9 days.", "No longer waiting on Q1, answered {cited}."]
+  details = note.parts[1].entries[0].details
+  expect details.size == 3 and details[0] == "Asked 1 Feb, message 1; answered after {waited}."
+  expect details[1].starts_with("Answered by Tom")
+  expect details[2] == "Answered outside the thread ({day.day} Feb)."
+}
+
+test "an item that has no date can be settled outside the thread, with no wait" {
+  undated = read_thread("Is it locked?")
+  var ledger = Ledger()
+  id = mark(edit ledger, undated, :question, sentence(0, 0))
+  settle_outside(edit ledger, undated, id, february(1), february(10))
+  expect write_note(undated, ledger, february(10), true).parts[0].entries[0].details
+    == ["Asked on an unknown date, message 1; answered.", "Answered outside the thread (1 Feb)."]
 }

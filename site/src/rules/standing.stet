@@ -9,6 +9,11 @@ pub fn date_of(thread: Thread, passage: Passage) -> Date? {
   thread.messages[passage.message].date()
 }
 
+// No day is known to precede words that have no date.
+pub fn precedes(day: Date, thread: Thread, passage: Passage) -> Bool {
+  date_of(thread, passage) is some(written) and day < written
+}
+
 pub fn answers_in_order(item: Item) -> List<Answer> {
   claim is_permutation(result, item.answers)
   claim every later, answer in result {
@@ -40,9 +45,8 @@ pub fn last_reminder(item: Item) -> Passage? {
 // Two reminders in one message are one.
 pub fn times_chased(item: Item) -> Int { Set.of(item.reminders.map(it => it.message)).size }
 
-// The wait ends at the first full answer.
-pub fn settling_answer(item: Item) -> Answer? {
-  claim (result is none) == item.is_open()
+fn first_full_answer(item: Item) -> Answer? {
+  claim (result is none) == every answer in item.answers { answer.extent == :partly }
   claim if result is some(first) {
     first.extent == :fully and item.answers.has(first) and every other in item.answers {
       other.extent == :partly or not first.passage.follows(other.passage)
@@ -52,11 +56,38 @@ pub fn settling_answer(item: Item) -> Answer? {
   answers_in_order(item).first_where(answer => answer.extent == :fully)
 }
 
+pub type Settlement = in_thread(Answer) | outside(Date)
+
+// What ends the wait: the first full answer in the thread, or the day outside it if that's earlier.
+pub fn settlement(thread: Thread, item: Item) -> Settlement? {
+  claim (result is none) == item.is_open()
+  claim if result is some(:in_thread(answer)) { answer == first_full_answer(item) }
+  claim if result is some(:outside(day)) { day == item.settled_outside }
+
+  // The thread's answer wins a tie, and loses if it has no date.
+  claim if item.settled_outside is some(day) and first_full_answer(item) is some(answer) {
+    (result is some(:in_thread(_))) == (date_of(thread, answer.passage) is some(on) and on <= day)
+  }
+
+  first = first_full_answer(item)
+  day = item.settled_outside else return Settlement.in_thread(try first)
+  if first is some(answer) and date_of(thread, answer.passage) is some(on) and on <= day {
+    :in_thread(answer)
+  } else {
+    :outside(day)
+  }
+}
+
 // Calendar days from the asking until it was settled, or until today. It's none if a date is
 // missing.
 pub fn days_waited(thread: Thread, item: Item, today: Date) -> Int? {
   spec asked = date_of(thread, item.passage)
-  spec until = if settling_answer(item) is some(it) { date_of(thread, it.passage) } else { today }
+  spec until = match settlement(thread, item) {
+    some(:in_thread(it)) => date_of(thread, it.passage)
+    some(:outside(day)) => day
+    none => today
+  }
+
   claim (result is none) == (asked is none or until is none)
   claim if asked is some(from) and until is some(to) { result == max(0, days_between(from, to)) }
 
@@ -65,10 +96,15 @@ pub fn days_waited(thread: Thread, item: Item, today: Date) -> Int? {
     result is some(days) and days > 0 and from.plus_days(days) == today
   }
 
-  end = if settling_answer(item) is some(answer) {
-    try date_of(thread, answer.passage)
-  } else {
-    today
+  // Nobody is said to have waited past the day that they were told, whatever was written later.
+  claim if item.settled_outside is some(told) and asked is some(from) and from <= told {
+    result is some(days) and days <= days_between(from, told)
+  }
+
+  end = match settlement(thread, item) {
+    some(:in_thread(answer)) => try date_of(thread, answer.passage)
+    some(:outside(day)) => day
+    none => today
   }
 
   // In a zone that's ahead of the reader's, a message may be dated tomorrow.

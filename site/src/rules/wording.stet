@@ -3,7 +3,7 @@ import time { Date }
 import ./item { Answer, Item }
 import ./passage { Passage }
 import ./standing {
-  date_of, days_overdue, days_waited, last_reminder, settling_answer, times_chased,
+  date_of, days_overdue, days_waited, last_reminder, settlement, times_chased,
 }
 import ./thread { Thread }
 
@@ -52,6 +52,13 @@ pub fn credit(thread: Thread, item: Item, answer: Answer) -> Text {
   "{verb} {byline(thread, answer.passage)}"
 }
 
+// Such as "Kept outside the thread (12 Feb)."
+pub fn outside_credit(item: Item) -> Text? {
+  claim (result is none) == (item.settled_outside is none)
+
+  "{item.kind.settled} outside the thread ({short_date(try item.settled_outside)})."
+}
+
 // Such as "by Tom (4 Feb, message 3)".
 pub fn byline(thread: Thread, passage: Passage) -> Text {
   "by {thread.messages[passage.message].sender} ({citation(thread, passage)})"
@@ -77,10 +84,13 @@ pub fn waiting_on(thread: Thread, other: Item) -> Text {
 
   claim if not other.is_open() { result.starts_with("No longer waiting on ") }
 
-  answer =
-    settling_answer(other) else return "Waiting on {other.tag()}, which {other.terms.owed_by} owes."
-  settled = "{other.kind.settled.lower_ascii()} {citation(thread, answer.passage)}"
-  "No longer waiting on {other.tag()}, {settled}."
+  source = match settlement(thread, other) {
+    some(:in_thread(answer)) => citation(thread, answer.passage)
+    some(:outside(day)) => "{short_date(day)}, outside the thread"
+    none => return "Waiting on {other.tag()}, which {other.terms.owed_by} owes."
+  }
+
+  "No longer waiting on {other.tag()}, {other.kind.settled.lower_ascii()} {source}."
 }
 
 // The thread's subject, without its "Re:" and "Fwd:".

@@ -34,7 +34,7 @@ const reminders: [(Int, Str)] = [
 ]
 
 pub fn example_ledger(thread: Thread) -> Ledger {
-  claim if succeeds { marking.is_on_originals(result, thread) }
+  claim if succeeds { marking.fits(result, thread) }
 
   var ledger = Ledger()
   for (kind, text) in items {

@@ -1,8 +1,9 @@
 // Each test marks a thread in which some emails only repeat earlier words, and then corrects the
 // paste so that those are quotations.
+import time { Date }
 import ../mail/pastes { mail }
 import ./ledger { Ledger }
-import ./marking { chase, link, mark }
+import ./marking { chase, link, mark, settle_outside }
 import ./waiting { Wait }
 
 // Each email is one sentence of three words. Those that start with "~" are the repeats.
@@ -108,4 +109,35 @@ test "a merger makes no wait up, and loses one only to a circle" (pairs: List<(I
   for wait in merged {
     expect kept.waits.leading_to(wait.id).has(wait.other) == missing.has(wait)
   }
+}
+
+fn february(day: time.Day) -> Date { Date { year: 2027, month: 2, day } }
+
+test "two marks that become one keep the earlier day that's possible, and tell of one that isn't" {
+  emails: [Str] = ["Is it paid?", "~Is it paid?"]
+  was = paste_of(emails, "")
+  before = read_thread(was)
+
+  // The question's date is corrected to the day in `asked`.
+  cases: [(List<time.Day?>, Int, time.Day?, Int)] = [
+    ([5, 8], 1, 5, 0),
+    ([5, 5], 1, 5, 0),
+    ([5, none], 1, 5, 0),
+    ([5, 8], 5, 5, 0),
+    ([5, 8], 6, 8, 1),
+    ([5, none], 6, none, 1),
+    ([5, 8], 9, none, 2),
+  ]
+
+  (days, asked, kept, lost) = cases[each(0..cases.size)]
+  var ledger = with_questions(before, [0, 1])
+  for at, id in each([1, 2], [2, 1]) {
+    settle_outside(edit ledger, before, id, days[at].map(february), february(20))
+  }
+
+  paste = paste_of(emails, "> ").replace(" 2 Feb", " 12 Feb").replace(" 1 Feb", " {asked} Feb")
+  change = Correction(before, was, paste)
+  items = save_items(before, ledger)
+  expect change.carry(items).map(it => it.settled_outside) == [kept.map(february)]
+  expect change.count_lost(items) == lost
 }

@@ -41,7 +41,8 @@ pub fn Item.reminder_at(self, passage: Passage) -> Passage? {
 
 pub fn Item.is_open(self) -> Bool {
   // No number of partial answers adds up to a full one.
-  claim result == (@settled_outside is none and every answer in @answers { answer.extent == :partly })
+  claim result
+    == (@settled_outside is none and every answer in @answers { answer.extent == :partly })
 
   @settled_outside is none and not @answers.any(answer => answer.extent == :fully)
 }

@@ -7,12 +7,14 @@ import ./passage { Passage }
 import ./standing { date_of, precedes }
 import ./thread { Thread }
 
-// Whether every mark and link is on words where they were first written.
-pub spec fn is_on_originals(ledger: Ledger, thread: Thread) -> Bool {
+// Whether every mark and link is on words where they were first written, and nothing was settled
+// outside the thread before it was written.
+pub spec fn fits(ledger: Ledger, thread: Thread) -> Bool {
   every _, item in ledger.items {
     thread.is_original(item.passage)
       and (every answer in item.answers { thread.is_original(answer.passage) })
-      and every reminder in item.reminders { thread.is_original(reminder) }
+      and (every reminder in item.reminders { thread.is_original(reminder) })
+      and not (item.settled_outside is some(day) and precedes(day, thread, item.passage))
   }
 }
 
@@ -46,7 +48,7 @@ pub fn mark(edit ledger: Ledger, thread: Thread, kind: Kind, selected: Passage) 
       and item.terms == usual_terms(thread, kind, original.message)
   }
 
-  claim if is_on_originals(old ledger, thread) { is_on_originals(ledger, thread) }
+  claim if fits(old ledger, thread) { fits(ledger, thread) }
 
   passage = thread.original_of(selected)
   id = (ledger.items.keys().max() else 0) + 1
@@ -79,7 +81,7 @@ pub fn link(edit ledger: Ledger, thread: Thread, id: Int, selected: Passage, ext
   claim if succeeds and extent == :fully { not ledger.is_open(id) }
   claim if extent == :partly and (old ledger).is_open(id) { ledger.is_open(id) }
   claim ledger.differs_only_at(old ledger, id)
-  claim if is_on_originals(old ledger, thread) { is_on_originals(ledger, thread) }
+  claim if fits(old ledger, thread) { fits(ledger, thread) }
 
   ledger.link(id, Answer { passage: thread.original_of(selected), extent })
 }
@@ -98,7 +100,7 @@ pub fn chase(edit ledger: Ledger, thread: Thread, id: Int, selected: Passage) {
   claim every any_id: Int { ledger.items.has(any_id) == (old ledger.items).has(any_id) }
   claim if (old ledger).is_open(id) { ledger.is_open(id) }
   claim ledger.differs_only_at(old ledger, id)
-  claim if is_on_originals(old ledger, thread) { is_on_originals(ledger, thread) }
+  claim if fits(old ledger, thread) { fits(ledger, thread) }
 
   ledger.chase(id, thread.original_of(selected))
 }
@@ -107,9 +109,11 @@ pub fn chase(edit ledger: Ledger, thread: Thread, id: Int, selected: Passage) {
 pub fn settle_outside(edit ledger: Ledger, thread: Thread, id: Int, day: Date?, today: Date) {
   // It's refused just if it hasn't come yet, or is before the item's own day.
   spec before = (old ledger.items).get(id)
-  claim succeeds == (before is some(item) and if day is some(given) {
-    given <= today and if date_of(thread, item.passage) is some(written) { written <= given }
-  })
+  claim succeeds
+    == (before is some(item)
+      and if day is some(given) {
+        given <= today and if date_of(thread, item.passage) is some(written) { written <= given }
+      })
 
   claim if fails { identical(ledger, old ledger) }
   claim if succeeds and before is some(item) {
@@ -120,7 +124,7 @@ pub fn settle_outside(edit ledger: Ledger, thread: Thread, id: Int, day: Date?, 
 
   // Settling one item settles no other, and restarts no clock.
   claim ledger.differs_only_at(old ledger, id)
-  claim if is_on_originals(old ledger, thread) { is_on_originals(ledger, thread) }
+  claim if fits(old ledger, thread) { fits(ledger, thread) }
 
   passage = ledger.items.get(id)?.passage else fail Refusal.no_such_item
   if day is some(given) {

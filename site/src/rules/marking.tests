@@ -18,6 +18,12 @@ type Dating = timed | day_only | undated
 data Email { writer: Writer, said: List<Scrap>, quotes_last: Bool } where said.size <= 4
 
 type Word = Int where 0 <= it <= 8
+
+// In February. The emails are of the 3rd, if they have a date, and today is the 5th.
+type NearDay = Int where 2 <= it <= 6
+
+fn february(day: NearDay) -> Date { Date { year: 2027, month: 2, day } }
+
 data Selection { message: u8, start: Word, size: Word }
 
 type Step =
@@ -28,6 +34,7 @@ type Step =
   | waits(u8, u8)
   | unmarks(u8)
   | edits(u8, Terms)
+  | settles(u8, NearDay?)
 
 data Session { dating: Dating, emails: [Email; 4], steps: List<Step> }
 
@@ -69,6 +76,8 @@ fn take_step(edit ledger: Ledger, thread: Thread, step: Step) {
       ledger.add_wait(Wait { id: ids[Int(item) % ids.size], other: ids[Int(other) % ids.size] })
     :unmarks(item) => ledger.unmark(ids[Int(item) % ids.size])
     :edits(item, terms) => ledger.set_terms(ids[Int(item) % ids.size], terms)
+    :settles(item, day) =>
+      settle_outside(edit ledger, thread, ids[Int(item) % ids.size], day.map(february), february(5))
   }
 }
 
@@ -133,6 +142,7 @@ test "every mark and link stays on its own words when older mail is put in" (ses
   is_intact = each(true, false)
   found = restore(after, items, is_intact).in_order()
   expect found.map(item => (item.tag(), item.passage, item.answers, item.reminders)) == expected
+  expect found.map(it => it.settled_outside) == ledger.in_order().map(it => it.settled_outside)
   expect restore(after, items, is_intact).waits == ledger.waits
   expect count_left_out(after, items, restore(after, items, is_intact)) == 0
 }
@@ -147,7 +157,10 @@ fn Session.corrected(self, paste: Str) -> (Ledger, Int) {
   (restore(change.after, change.carry(items), is_intact: true), change.count_lost(items))
 }
 
-test "correcting dates moves no mark, and loses none" (session: Session, from: EmailNumber) {
+test "correcting dates moves no mark, and loses only a day that's now too early" (
+  session: Session,
+  from: EmailNumber,
+) {
   emails = session.paste().split_text("From: ")[1..].map(email => "From: {email}")
   day = each("4 Feb", "2 Mar")
   later = emails[from..].map(email => email.replace("3 Feb", day))
@@ -159,7 +172,17 @@ test "correcting dates moves no mark, and loses none" (session: Session, from: E
     read_thread(paste).messages.map(it => it.words) != before.messages.map(it => it.words)
   if session.dating == :day_only and is_reordered { return }
 
-  expect session.corrected(paste) == (session.marks(before), 0)
+  var expected = session.marks(before), lost = 0
+  after = read_thread(paste)
+  for item in expected.in_order() {
+    written = after.messages[item.passage.message].date() else continue
+    if item.settled_outside is some(settled) and settled < written {
+      expected.set_settled_outside(item.id, none)
+      lost += 1
+    }
+  }
+
+  expect session.corrected(paste) == (expected, lost)
 }
 
 test "taking out an email loses just its marks, and says so" (drawn: Session, gone: EmailNumber) {
@@ -187,7 +210,9 @@ test "taking out an email loses just its marks, and says so" (drawn: Session, go
     == expected
   waits = marks.waits.all.filter(it => kept.items.has(it.id) and kept.items.has(it.other))
   expect kept.waits.all == waits
-  expect lost - (marks.waits.all.size - waits.size)
+  expect kept.in_order().all(it => it.settled_outside == marks.items[it.id].settled_outside)
+  lost_days = all.count(item => item.passage.message == gone and item.settled_outside is not none)
+  expect lost - (marks.waits.all.size - waits.size) - lost_days
     == all.sum(item => 1 + item.answers.size + item.reminders.size)
       - expected.sum(it => 1 + it.2.size + it.3.size)
 }

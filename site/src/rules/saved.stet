@@ -4,8 +4,9 @@ import time { Date }
 import ./anchor { Anchor, anchor_at }
 import ./item { Answer, Extent, Item, Kind, Terms }
 import ./ledger { Ledger, are_all_clear, are_apart, share_no_word }
-import ./marking { is_on_originals, usual_terms }
+import ./marking { fits, usual_terms }
 import ./passage { Passage }
+import ./standing { precedes }
 import ./thread { Thread }
 import ./waiting { Wait, fits_back_in, leads }
 
@@ -24,6 +25,7 @@ pub data SavedItem {
   answers: List<SavedAnswer>,
   reminders: List<Anchor> = [],
   waits_on: List<Int> = [],
+  settled_outside: Date? = none,
 }
 
 // `dismissed` has the cues that turned out to be neither questions nor promises.
@@ -39,7 +41,7 @@ SavedThread is Json
 
 // Whether this has all that there is to know of the item, apart from what it waits on.
 spec fn SavedItem.records(self, item: Item, thread: Thread) -> Bool {
-  (@id, @kind) == (item.id, item.kind)
+  (@id, @kind, @settled_outside) == (item.id, item.kind, item.settled_outside)
     and @anchor.is_at(thread, item.passage)
     and @terms(usual_terms(thread, item.kind, item.passage.message)) == item.terms
     and records_answers(@answers, item.answers, thread)
@@ -76,7 +78,7 @@ fn waits_in(items: [SavedItem]) -> List<Wait> {
 }
 
 pub fn save_items(thread: Thread, ledger: Ledger) -> List<SavedItem> {
-  proved require is_on_originals(ledger, thread)
+  proved require fits(ledger, thread)
   claim records_all(result, ledger.in_order(), thread) and records_waits(result, ledger)
 
   // The page shows only what it reads back, so this carries each claim on a change to the screen.
@@ -107,6 +109,7 @@ fn save_item(thread: Thread, ledger: Ledger, item: Item) -> SavedItem {
     }),
     reminders: item.reminders.map(it => anchor_at(thread, it)),
     waits_on: ledger.awaited_by(item.id).map(other => other.id),
+    settled_outside: item.settled_outside,
   }
 }
 
@@ -114,7 +117,7 @@ fn save_item(thread: Thread, ledger: Ledger, item: Item) -> SavedItem {
 // break a rule, is left out. `is_intact` says that the paste has all the text that they were made
 // in.
 pub fn restore(thread: Thread, items: [SavedItem], is_intact: Bool = false) -> Ledger {
-  claim is_on_originals(result, thread)
+  claim fits(result, thread)
   claim every saved: Ledger {
     if is_saved_as(saved, items, thread) and records_waits(items, saved) { result == saved }
   }
@@ -125,14 +128,14 @@ pub fn restore(thread: Thread, items: [SavedItem], is_intact: Bool = false) -> L
 }
 
 fn restore_items(thread: Thread, items: [SavedItem], is_intact: Bool) -> Ledger {
-  claim is_on_originals(result, thread) and result.waits.all.is_empty()
+  claim fits(result, thread) and result.waits.all.is_empty()
   claim every saved: Ledger {
     if is_saved_as(saved, items, thread) { result.items == saved.items }
   }
 
   var ledger = Ledger()
   for at, (passage, item) in locate(thread, items, is_intact) {
-    invariant is_on_originals(ledger, thread) and ledger.waits.all.is_empty()
+    invariant fits(ledger, thread) and ledger.waits.all.is_empty()
     invariant every saved: Ledger {
       if is_saved_as(saved, items, thread) { has_just(ledger, saved.in_order()[..at]) }
     }
@@ -157,6 +160,7 @@ spec fn has_room_for(ledger: Ledger, item: Item, thread: Thread) -> Bool {
     and can_answer(item.answers, item.passage, thread)
     and can_chase(item.reminders, item.passage, thread)
     and are_all_clear(item.reminders, item.answers)
+    and not (item.settled_outside is some(day) and precedes(day, thread, item.passage))
     and every _, other in ledger.items { not other.passage.overlaps(item.passage) }
 }
 
@@ -167,8 +171,8 @@ fn restore_item(
   item: SavedItem,
   is_intact: Bool,
 ) {
-  proved require is_on_originals(ledger, thread) and thread.is_original(passage)
-  claim is_on_originals(ledger, thread) and ledger.differs_only_at(old ledger, item.id)
+  proved require fits(ledger, thread) and thread.is_original(passage)
+  claim fits(ledger, thread) and ledger.differs_only_at(old ledger, item.id)
   claim every wanted: Item {
     if item.records(wanted, thread)
         and passage == wanted.passage
@@ -179,6 +183,9 @@ fn restore_item(
 
   terms = item.terms(usual_terms(thread, item.kind, passage.message))
   ledger.mark(item.id, item.kind, passage, terms) catch _ { return }
+  ledger.set_settled_outside(item.id, item.settled_in_time(thread, passage)) catch _ {
+    panic("the item was just marked")
+  }
 
   // Answers go last, so that words that have become both stay an answer, and no debt is reopened.
   restore_reminders(edit ledger, thread, item, is_intact)
@@ -186,7 +193,7 @@ fn restore_item(
 }
 
 spec fn is_saved_as(ledger: Ledger, items: [SavedItem], thread: Thread) -> Bool {
-  is_on_originals(ledger, thread) and records_all(items, ledger.in_order(), thread)
+  fits(ledger, thread) and records_all(items, ledger.in_order(), thread)
 }
 
 spec fn has_just(ledger: Ledger, items: [Item]) -> Bool {
@@ -204,6 +211,12 @@ fn SavedItem.terms(self, usual: Terms) -> Terms {
   }
 }
 
+// A change to the mail may have put the item after the day that it was settled on.
+fn SavedItem.settled_in_time(self, thread: Thread, passage: Passage) -> Date? {
+  day = try @settled_outside
+  if precedes(day, thread, passage) { none } else { day }
+}
+
 // Whether these could all be linked to an item on these words, each as it is.
 spec fn can_answer(answers: [Answer], asked: Passage, thread: Thread) -> Bool {
   are_apart(answers) and every answer in answers {
@@ -212,10 +225,10 @@ spec fn can_answer(answers: [Answer], asked: Passage, thread: Thread) -> Bool {
 }
 
 fn restore_answers(edit ledger: Ledger, thread: Thread, item: SavedItem, is_intact: Bool) {
-  proved require is_on_originals(ledger, thread)
+  proved require fits(ledger, thread)
   proved require ledger.items.get(item.id) is some(marked) and marked.answers.is_empty()
   spec before = (old ledger).items[item.id]
-  claim is_on_originals(ledger, thread) and ledger.differs_only_at(old ledger, item.id)
+  claim fits(ledger, thread) and ledger.differs_only_at(old ledger, item.id)
   claim every answers: List<Answer> {
     if records_answers(item.answers, answers, thread)
         and can_answer(answers, before.passage, thread)
@@ -225,7 +238,7 @@ fn restore_answers(edit ledger: Ledger, thread: Thread, item: SavedItem, is_inta
   }
 
   for at, answer in item.answers {
-    invariant is_on_originals(ledger, thread) and ledger.differs_only_at(old ledger, item.id)
+    invariant fits(ledger, thread) and ledger.differs_only_at(old ledger, item.id)
     invariant ledger.items.get(item.id) is some(now)
       and now == Item { ..before, answers: now.answers, reminders: now.reminders }
     invariant every answers: List<Answer> {
@@ -248,12 +261,12 @@ spec fn can_chase(reminders: [Passage], asked: Passage, thread: Thread) -> Bool 
 }
 
 fn restore_reminders(edit ledger: Ledger, thread: Thread, item: SavedItem, is_intact: Bool) {
-  proved require is_on_originals(ledger, thread)
+  proved require fits(ledger, thread)
   proved require ledger.items.get(item.id) is some(marked)
     and marked.answers.is_empty()
     and marked.reminders.is_empty()
   spec before = (old ledger).items[item.id]
-  claim is_on_originals(ledger, thread) and ledger.differs_only_at(old ledger, item.id)
+  claim fits(ledger, thread) and ledger.differs_only_at(old ledger, item.id)
   claim ledger.items.get(item.id) is some(now)
     and now == Item { ..before, reminders: now.reminders }
   claim every reminders: List<Passage> {
@@ -264,7 +277,7 @@ fn restore_reminders(edit ledger: Ledger, thread: Thread, item: SavedItem, is_in
   }
 
   for at, anchor in item.reminders {
-    invariant is_on_originals(ledger, thread) and ledger.differs_only_at(old ledger, item.id)
+    invariant fits(ledger, thread) and ledger.differs_only_at(old ledger, item.id)
     invariant ledger.items.get(item.id) is some(now)
       and now == Item { ..before, reminders: now.reminders }
     invariant every reminders: List<Passage> {
@@ -362,7 +375,7 @@ fn locate(thread: Thread, items: [SavedItem], is_intact: Bool) -> List<(Passage,
 
     passage = item.anchor.find_in(thread, is_intact) else continue
     if found.find_where(it => it.0.overlaps(passage) and it.1.kind == item.kind) is some(twin) {
-      found[twin].1.absorb(item)
+      found[twin].1.absorb(item, thread, passage)
     } else {
       found.push((passage, item))
     }
@@ -371,11 +384,21 @@ fn locate(thread: Thread, items: [SavedItem], is_intact: Bool) -> List<(Passage,
   found
 }
 
-// Where the two disagree, this one wins. Its links go last, since a link replaces an earlier one.
-fn SavedItem.absorb(edit self, twin: SavedItem) {
+// Where their terms disagree, this one wins. Its links go last, since a link replaces an earlier
+// one.
+fn SavedItem.absorb(edit self, twin: SavedItem, thread: Thread, passage: Passage) {
   claim (@id, @kind, @anchor) == old (@id, @kind, @anchor)
   claim @answers == twin.answers + old @answers
   claim @reminders == twin.reminders + old @reminders
+
+  // Of the days on which the two were settled, it keeps the earliest that the item doesn't follow.
+  spec days = [old @settled_outside, twin.settled_outside]
+  claim if @settled_outside is some(kept) { days.has(kept) and not precedes(kept, thread, passage) }
+  claim every it in days {
+    if it is some(day) and not precedes(day, thread, passage) {
+      @settled_outside is some(kept) and kept <= day
+    }
+  }
 
   if @owed_by is none { @owed_by = twin.owed_by }
   if @owed_to is none { @owed_to = twin.owed_to }
@@ -383,11 +406,13 @@ fn SavedItem.absorb(edit self, twin: SavedItem) {
   if @remark != twin.remark { @remark = "{@remark} {twin.remark}".trim() }
   @answers = twin.answers + @answers
   @reminders = twin.reminders + @reminders
+  @settled_outside = [self, twin].filter_map(it => it.settled_in_time(thread, passage)).min()
 }
 
 // How many saved marks and links aren't among those that are shown. An older version of the page
 // may have read their paste in a way that allowed them. Two that have become one are both still
-// there, and a wait between them is no loss.
+// there. A wait between them is no loss, and nor is the later of the days that they were settled
+// on.
 pub fn count_left_out(thread: Thread, items: [SavedItem], shown: Ledger) -> Int {
   lost_waits = waits_in(items).count(saved => {
     wait = wait_as_shown(saved, thread, items, shown) else return true
@@ -395,13 +420,20 @@ pub fn count_left_out(thread: Thread, items: [SavedItem], shown: Ledger) -> Int 
   })
 
   lost_waits + items.sum(saved => {
-    item = saved.shown_as(thread, shown) else return 1 + saved.answers.size + saved.reminders.size
+    item = saved.shown_as(thread, shown)
+      else return 1
+        + saved.answers.size
+        + saved.reminders.size
+        + Int(saved.settled_outside is not none)
+
+    is_day_lost = saved.settled_outside is some(day)
+      and not (item.settled_outside is some(kept) and kept <= day)
     lost_answers = saved.answers.count(answer => {
       found = answer.anchor.find_in(thread, is_intact: true) else return true
       item.answer_at(found) is none
     })
 
-    lost_answers + saved.reminders.count(anchor => {
+    Int(is_day_lost) + lost_answers + saved.reminders.count(anchor => {
       found = anchor.find_in(thread, is_intact: true) else return true
       item.reminder_at(found) is none
     })
@@ -422,7 +454,9 @@ pub fn refresh(thread: Thread, items: [SavedItem]) -> List<SavedItem> {
 // For the list of threads, which shouldn't have to read each one's mail.
 pub fn SavedThread.count_open(self) -> Int { @items.count(item => item.is_open()) }
 
-fn SavedItem.is_open(self) -> Bool { @answers.all(answer => answer.extent == :partly) }
+fn SavedItem.is_open(self) -> Bool {
+  @settled_outside is none and @answers.all(answer => answer.extent == :partly)
+}
 
 // The list gives the count that the thread's own page and its note do.
 pub proof fn list_agrees_with_ledger(saved: SavedThread, thread: Thread, ledger: Ledger) {

@@ -2,9 +2,7 @@
 import time { Date }
 import ./item { Answer, Item }
 import ./passage { Passage }
-import ./standing {
-  date_of, days_overdue, days_waited, last_reminder, settlement, times_chased,
-}
+import ./standing { date_of, days_overdue, days_waited, last_reminder, settlement, times_chased }
 import ./thread { Thread }
 
 pub fn short_date(date: Date) -> Text { "{date.day} {time.month_names[date.month - 1][..3]}" }

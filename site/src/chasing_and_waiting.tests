@@ -52,18 +52,18 @@ const dragging_thread = """
 
   """
 
-const any_news = "Any news on our email?"
+pub const any_news = "Any news on our email?"
 const both = "Where are we with both of these?"
-const copied_over = "The MX records are copied over."
+pub const copied_over = "The MX records are copied over."
 
 // The first four sentences that are offered become Q1, Q2, Q3 and P4.
-fn open_marked() -> BrowserTab {
+pub fn open_marked() -> BrowserTab {
   tab = open_thread(dragging_thread)
   for key in ["n", "q", "n", "q", "n", "q", "n", "p"] { tab.press(key) }
   tab
 }
 
-fn copied_note(tab: BrowserTab) -> Text {
+pub fn copied_note(tab: BrowserTab) -> Text {
   tab.click("Handover")
   tab.click("Copy")
   tab.click("Owed")
@@ -71,14 +71,14 @@ fn copied_note(tab: BrowserTab) -> Text {
 }
 
 // The lines of an item's entry in the note, below its words.
-fn details(tab: BrowserTab, tag: Str) -> List<Text> {
+pub fn details(tab: BrowserTab, tag: Str) -> List<Text> {
   rest = copied_note(tab).cut_text("\n- {tag} ").1 else panic("{tag} isn't in the note")
   lines = rest.lines()[1..]
   end = lines.find_where(line => not line.starts_with("  ")) else lines.size
   lines[..end].map(line => Text(line.trim()))
 }
 
-fn reload(tab: BrowserTab) {
+pub fn reload(tab: BrowserTab) {
   wait(1s)
   tab.reload()
   wait(100ms)
@@ -155,7 +155,7 @@ fn choose(tab: BrowserTab, other: Str) {
   tab.press("enter")
 }
 
-fn let_wait(tab: BrowserTab, tag: Str, other: Str) {
+pub fn let_wait(tab: BrowserTab, tag: Str, other: Str) {
   tab.click("Edit {tag}")
   choose(tab, other)
   tab.click("Save")
@@ -303,13 +303,13 @@ test "two tabs can't make a circle between them" {
   expect other.texts(css(".waiting")) == tab.texts(css(".waiting"))
 }
 
-fn add_mail(tab: BrowserTab, paste: Str) {
+pub fn add_mail(tab: BrowserTab, paste: Str) {
   tab.click("Add mail")
   tab.paste("More mail", paste)
   tab.click("Add")
 }
 
-const older_mail = """
+pub const older_mail = """
   From: Maya Okafor <maya@tern.example>
   Date: Thu, 28 Jan 2027 09:00
   To: Tom Becker <tom@hostwell.example>

@@ -2,7 +2,7 @@
 import time { Date }
 import ./item { Answer, Item }
 import ./passage { Passage }
-import ./standing { date_of, days_overdue, days_waited, last_reminder, settlement, times_chased }
+import ./standing { date_of, days_overdue, days_waited, last_reminder, precedes, settlement, times_chased }
 import ./thread { Thread }
 
 pub fn short_date(date: Date) -> Text { "{date.day} {time.month_names[date.month - 1][..3]}" }
@@ -55,6 +55,17 @@ pub fn outside_credit(item: Item) -> Text? {
   claim (result is none) == (item.settled_outside is none)
 
   "{item.kind.settled} outside the thread ({short_date(try item.settled_outside)})."
+}
+
+// Why the item can't have been settled outside the thread on this day.
+pub fn objection(thread: Thread, item: Item, day: Date, today: Date) -> Text? {
+  claim (result is none) == (day <= today and not precedes(day, thread, item.passage))
+
+  if day > today { return "{item.tag()} can't be settled after today, {long_date(today)}." }
+
+  written = try date_of(thread, item.passage)
+  if day >= written { return none }
+  "{item.tag()} can't be settled before it was {item.kind.made.lower_ascii()}, on {long_date(written)}."
 }
 
 // Such as "by Tom (4 Feb, message 3)".

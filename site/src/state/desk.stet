@@ -1,4 +1,5 @@
 // The open thread and its marks, which are worked out from what's saved.
+import time { Date }
 import ../mail/tracing { read_thread }
 import ../rules/anchor { anchor_at }
 import ../rules/cues { Cue, find_cues }
@@ -10,6 +11,7 @@ import ../rules/passage { Passage }
 import ../rules/saved { SavedItem }
 import ../rules/thread { Thread }
 import ../rules/waiting { Wait }
+import ./calendar
 import ./library
 
 pub live paste: Text = library.open?.paste else ""
@@ -54,9 +56,10 @@ pub fn dismiss(cue: Cue) {
 pub fn unmark(id: Int) { change_marks((it, _) => it.unmark(id)) }
 
 // All that an item's pencil changes is one step to undo.
-pub fn set_details(id: Int, terms: Terms, waits_on: [Int]) {
-  change_marks((it, _) => {
+pub fn set_details(id: Int, terms: Terms, waits_on: [Int], settled_outside: Date?) {
+  change_marks((it, mail) => {
     it.set_terms(id, terms)
+    marking.settle_outside(edit it, mail, id, settled_outside, calendar.today)
     it.stop_waiting(id)
     for other in waits_on { it.add_wait(Wait { id, other }) }
   })

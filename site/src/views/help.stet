@@ -16,6 +16,9 @@ pub view Help(on.close) {
         "An item's pencil lets you say which others it's waiting on. Once those are all settled, it's shown as ready to follow up."
       </p>
       <p>
+        "If an item was settled by phone or in person, give the day in its pencil, under “Settled outside the thread on”, and say how in the remark. That counts as a full answer on that day, which can't be before the item or after today. Clear the date to take it away."
+      </p>
+      <p>
         "Gray text is a quoted copy. Marking a copy marks its original, so a question counts once, and its wait runs from when it was first asked."
       </p>
       <shortcuts.Sheet commands={commands.all}/>

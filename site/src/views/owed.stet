@@ -86,7 +86,7 @@ view ItemCard(item: Item) {
       <button
         class="ghost icon small"
         aria-label="Edit {item.tag()}"
-        data-tip="Who owes it, by when, and what it's waiting on"
+        data-tip="Who owes it, by when, what it's waiting on, and if it was settled elsewhere"
         on.click={attention.open(:terms(item.id))}
       >
         <Icon name={icons.pencil}/>
@@ -124,6 +124,9 @@ view ItemCard(item: Item) {
           caption={wording.credit(desk.thread, item, answer)}
         />
       </div>
+    }
+    if wording.outside_credit(item) is some(line) {
+      <p class="answer outside"><small>{line}</small></p>
     }
     for reminder in standing.reminders_in_order(item) key reminder {
       <div class="reminder">

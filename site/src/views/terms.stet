@@ -1,9 +1,12 @@
-// The dialog for correcting who owes an item, for giving it a due date or a remark, and for
-// choosing what it's waiting on.
+// The dialog for correcting who owes an item, for giving it a due date or a remark, for choosing
+// what it's waiting on, and for settling it outside the thread.
+import time { Date }
 import unicode
 import widgets/combobox
 import widgets/dialog
 import ../rules/item { Item, Terms }
+import ../rules/wording
+import ../state/calendar
 import ../state/desk
 
 live people = desk.thread.people()
@@ -16,13 +19,24 @@ fn usual_spelling(typed: Str) -> Text {
 
 pub view TermsDialog(item: Item, on.close) {
   var draft = item.terms
+  var settled_outside = item.settled_outside
   var chosen_ids = desk.marks.awaited_by(item.id).map(other => other.id)
   live circular = desk.marks.waits.leading_to(item.id)
 
   // Undo or another tab may change the marks while this is open.
   live waits_on = @chosen_ids.filter(id => desk.marks.items.has(id) and not @circular.has(id))
+  live objection: Text? = if @settled_outside is some(day) {
+    wording.objection(desk.thread, item, day, calendar.today)
+  } else {
+    none
+  }
 
   fn save() {
+    if @objection is not none {
+      Window.focus("settled-outside")
+      return
+    }
+
     terms = Terms {
       owed_by: usual_spelling(@draft.owed_by),
       owed_to: usual_spelling(@draft.owed_to),
@@ -30,7 +44,7 @@ pub view TermsDialog(item: Item, on.close) {
       remark: unicode.trim(@draft.remark),
     }
 
-    desk.set_details(item.id, terms, @waits_on)
+    desk.set_details(item.id, terms, @waits_on, @settled_outside)
     on.close()
   }
 
@@ -46,6 +60,7 @@ pub view TermsDialog(item: Item, on.close) {
         circular={@circular}
         on.change={@chosen_ids = value}
       />
+      <SettledField day={edit @settled_outside} objection={@objection}/>
       <label>"Remark for the note" <input value={edit @draft.remark}/></label>
       <footer>
         <button type="button" on.click={on.close()}>"Cancel"</button>
@@ -69,6 +84,24 @@ view NameField(label: Str, edit name: Text) {
       view row(person) { {person} }
     </combobox.Combobox>
   </label>
+}
+
+view SettledField(edit day: Date?, objection: Text?) {
+  <div class="settled-field">
+    <label for="settled-outside">"Settled outside the thread on"</label>
+    <input
+      id="settled-outside"
+      type="date"
+      aria-describedby="settled-hint"
+      aria-invalid={objection is not none}
+      value={edit @day}
+    />
+    if objection is some(why) {
+      <small id="settled-hint" class="danger" role="alert">{why}</small>
+    } else {
+      <small id="settled-hint" class="muted">"Say how in the remark, such as by phone."</small>
+    }
+  </div>
 }
 
 fn as_option(item: Item) -> combobox.Option {

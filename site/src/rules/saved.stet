@@ -384,8 +384,7 @@ fn locate(thread: Thread, items: [SavedItem], is_intact: Bool) -> List<(Passage,
   found
 }
 
-// Where their terms disagree, this one wins. Its links go last, since a link replaces an earlier
-// one.
+// Where their terms differ, this one wins. Its links go last, since a link replaces an earlier one.
 fn SavedItem.absorb(edit self, twin: SavedItem, thread: Thread, passage: Passage) {
   claim (@id, @kind, @anchor) == old (@id, @kind, @anchor)
   claim @answers == twin.answers + old @answers
@@ -420,12 +419,8 @@ pub fn count_left_out(thread: Thread, items: [SavedItem], shown: Ledger) -> Int 
   })
 
   lost_waits + items.sum(saved => {
-    item = saved.shown_as(thread, shown)
-      else return 1
-        + saved.answers.size
-        + saved.reminders.size
-        + Int(saved.settled_outside is not none)
-
+    links = saved.answers.size + saved.reminders.size + Int(saved.settled_outside is not none)
+    item = saved.shown_as(thread, shown) else return 1 + links
     is_day_lost = saved.settled_outside is some(day)
       and not (item.settled_outside is some(kept) and kept <= day)
     lost_answers = saved.answers.count(answer => {

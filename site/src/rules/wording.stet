@@ -2,7 +2,9 @@
 import time { Date }
 import ./item { Answer, Item }
 import ./passage { Passage }
-import ./standing { date_of, days_overdue, days_waited, last_reminder, precedes, settlement, times_chased }
+import ./standing {
+  date_of, days_overdue, days_waited, last_reminder, precedes, settlement, times_chased,
+}
 import ./thread { Thread }
 
 pub fn short_date(date: Date) -> Text { "{date.day} {time.month_names[date.month - 1][..3]}" }
@@ -61,7 +63,9 @@ pub fn outside_credit(item: Item) -> Text? {
 pub fn objection(thread: Thread, item: Item, day: Date, today: Date) -> Text? {
   claim (result is none) == (day <= today and not precedes(day, thread, item.passage))
 
-  if day > today { return "{item.tag()} can't be settled after today, {long_date(today)}." }
+  if day > today {
+    return "{item.tag()} can't be settled after today, {long_date(today)}."
+  }
 
   written = try date_of(thread, item.passage)
   if day >= written { return none }

@@ -45,12 +45,13 @@ easy to confuse, or are added to and corrected.
 | Nor is a reply folded away as a heading | What's kept as a heading has only header lines, or is at most three lines that end in "wrote:". An unquoted one is folded only if the next words are quoted. A message's other lines keep their words, even between two headers | What counts as a header line, that a reply of that form isn't taken for a heading, and that the lines between headers go to the right message |
 | Repeated quotations are folded | A quoted line whose words are all traced and unchanged is folded if the next five are such lines too, unless it ends a reply's sentence | That the lines nearer to a reply fold as they should |
 | An answer can't precede its question | Every answer begins after its question ends, in the thread's order, and no other link to an item is refused. Earlier words can't become an answer by being quoted later | That the thread's order is right |
-| A partial answer leaves it open | A link is kept as full or partial, as it was given. An item is open exactly when it has no full answer. Its wait runs to today, or to the first full answer | That the messages' dates are right |
+| A partial answer leaves it open | A link is kept as full or partial, as it was given. An item is open exactly when it has no full answer, in the thread or outside it. Its wait runs to today, or to the day that it was settled | That the messages' dates are right |
+| A day outside the thread counts as a full answer | It's refused exactly when it's after today or before its item's day, and the pencil has a reason to give for just those days. No day that's shown precedes its item, whatever was saved and however the mail changes. Giving or clearing it changes nothing else, in that item or any other. The wait ends on that day, unless the first full answer in the thread has a date that's no later | The wording, which answer a waiting item cites, that a refusal saves none of the pencil's fields, and which day is kept or said to be lost when the mail changes or two marks become one |
 | A reminder is no debt, and never precedes what it chases | Every reminder begins after its item ends, and none that does is refused. A copy chases from where it was first written. Chasing adds no item and settles none, and leaves the answers alone unless it takes one's place. No word both answers and chases one item | That its sentence isn't offered for review, how many times an item was chased, and the wording |
 | No item waits on itself | There's never a circle, whatever was saved and however the marks or the mail change. A wait between two marked items is refused only if it would close one. Waiting changes no item, so it settles none and restarts no clock. An item is ready exactly when it's open and waits on some others, all of them settled | Which choices the pencil offers, and which links are kept or said to be lost when two marks become one |
 | A change does just what was asked | Marking adds one open item, on the selected words' original. Linking, chasing, unlinking, unmarking and editing change only that part of that item, except that unmarking also ends just the waits to and from it. A refused change changes nothing | That each button and key makes the right change |
-| The page shows the marks that were made | Whatever marks are saved read back the same from the same thread, with their answers, reminders, waits and terms. The list of threads counts their open items as the note does | The browser's storage, Undo, and finding the words again when the mail has changed or an older version saved them |
-| The note says who owes what to whom, and for how long | It has every open item once, under its own two names, with its words, wait, answers, due date and remark, a line if it was chased, and one for each item that it waits on. Its summary says more than the counts exactly when something is ready or unreviewed. Nothing settled is listed as owed, its counts are right, and the copied text has all of it | Which names are one person, who is taken to owe an item when there's no To line, how dates, deadlines and the lines on chasing and waiting are worded, the order of an entry's lines, which items the summary names, and that the oldest debt comes first |
+| The page shows the marks that were made | Whatever marks are saved read back the same from the same thread, with their answers, reminders, waits, terms and days settled outside the thread. The list of threads counts their open items as the note does | The browser's storage, Undo, and finding the words again when the mail has changed or an older version saved them |
+| The note says who owes what to whom, and for how long | It has every open item once, under its own two names, with its words, wait, answers, due date and remark, a line if it was chased, and one for each item that it waits on. Where settled items are listed, one that was settled outside the thread has a line for that. Its summary says more than the counts exactly when something is ready or unreviewed. Nothing settled is listed as owed, its counts are right, and the copied text has all of it | Which names are one person, who is taken to owe an item when there's no To line, how dates, deadlines and the lines on chasing, waiting and settling are worded, the order of an entry's lines, which items the summary names, and that the oldest debt comes first |
 | The order in which dated emails are pasted or added never changes who wrote what | Nothing | All of it, within the limits below |
 | An email and one that it quotes are two messages, and the quoted one comes first | Nothing | All of it, within the limits below |
 

@@ -27,40 +27,114 @@ is corrected, and asks before it loses any.
 
 ## The rules
 
-The proofs start from a thread that has already been read. **Reading it is only tested,** apart from
-the form of a heading: finding the headers, separating and ordering the messages, and deciding which
-words are copies. That's tried on hand-written imitations of Gmail, Outlook and Apple Mail, and on
-generated conversations in which it's known who typed each word. Those mix mail programs, zones,
-footers, links, warnings, trimmed and rewrapped quotations and clocks that are a little out, and are
-pasted in any order. Their replies are typed anywhere in a copy, and some begin or end as a cut
-sentence or an earlier reply does. Generated lists are also quoted with their signs, links and accents
-changed and words blanked, in the same zone or another, beside replies that differ from them by a word
-or a number. Other generated pastes have headings of every layout, or emails, names and dates that are
-easy to confuse, or are added to and corrected.
+Each rule below says which part of it is proved. These are **only tested, for every rule:**
 
-| Rule | Proved | Only tested |
-|-|-|-|
-| A question that's quoted many times counts once, even if it was rewrapped | No word belongs to two items. Marking a traced copy of a marked question is refused. A mark is refused only if some of its words are already marked. A copy always leads to words that were first written in an earlier message: the same word, unless it was found to be reformatted | That each copy is traced, wherever its lines break, and though it was trimmed, added to or reformatted. Which words a reformatted part stands for |
-| Replies typed between quoted lines are never folded away | A line of text is folded only if it's quoted and all its words are the same as earlier ones that they're traced to. A sentence with a new word isn't folded from there to its end. The layout has every line, folded or not as was chosen | That a reply's words aren't taken for copies, and that no line is lost while the emails are separated |
-| Nor is a reply folded away as a heading | What's kept as a heading has only header lines, or is at most three lines that end in "wrote:". An unquoted one is folded only if the next words are quoted. A message's other lines keep their words, even between two headers | What counts as a header line, that a reply of that form isn't taken for a heading, and that the lines between headers go to the right message |
-| Repeated quotations are folded | A quoted line whose words are all traced and unchanged is folded if the next five are such lines too, unless it ends a reply's sentence | That the lines nearer to a reply fold as they should |
-| An answer can't precede its question | Every answer begins after its question ends, in the thread's order, and no other link to an item is refused. Earlier words can't become an answer by being quoted later | That the thread's order is right |
-| A partial answer leaves it open | A link is kept as full or partial, as it was given. An item is open exactly when it has no full answer, in the thread or outside it. Its wait runs to today, or to the day that it was settled | That the messages' dates are right |
-| A day outside the thread counts as a full answer | It's refused exactly when it's after today or before its item's day, and the pencil has a reason to give for just those days. No day that's shown precedes its item, whatever was saved and however the mail changes. Giving or clearing it changes nothing else, in that item or any other. The wait ends on that day, unless the first full answer in the thread has a date that's no later | The wording, which answer a waiting item cites, that a refusal saves none of the pencil's fields, and which day is kept or said to be lost when the mail changes or two marks become one |
-| A reminder is no debt, and never precedes what it chases | Every reminder begins after its item ends, and none that does is refused. A copy chases from where it was first written. Chasing adds no item and settles none, and leaves the answers alone unless it takes one's place. No word both answers and chases one item | That its sentence isn't offered for review, how many times an item was chased, and the wording |
-| No item waits on itself | There's never a circle, whatever was saved and however the marks or the mail change. A wait between two marked items is refused only if it would close one. Waiting changes no item, so it settles none and restarts no clock. An item is ready exactly when it's open and waits on some others, all of them settled | Which choices the pencil offers, and which links are kept or said to be lost when two marks become one |
-| A change does just what was asked | Marking adds one open item, on the selected words' original. Linking, chasing, unlinking, unmarking and editing change only that part of that item, except that unmarking also ends just the waits to and from it. A refused change changes nothing | That each button and key makes the right change |
-| The page shows the marks that were made | Whatever marks are saved read back the same from the same thread, with their answers, reminders, waits, terms and days settled outside the thread. The list of threads counts their open items as the note does | The browser's storage, Undo, and finding the words again when the mail has changed or an older version saved them |
-| The note says who owes what to whom, and for how long | It has every open item once, under its own two names, with its words, wait, answers, due date and remark, a line if it was chased, and one for each item that it waits on. Where settled items are listed, one that was settled outside the thread has a line for that. Its summary says more than the counts exactly when something is ready or unreviewed. Nothing settled is listed as owed, its counts are right, and the copied text has all of it | Which names are one person, who is taken to owe an item when there's no To line, how dates, deadlines and the lines on chasing, waiting and settling are worded, the order of an entry's lines, which items the summary names, and that the oldest debt comes first |
-| The order in which dated emails are pasted or added never changes who wrote what | Nothing | All of it, within the limits below |
-| An email and one that it quotes are two messages, and the quoted one comes first | Nothing | All of it, within the limits below |
+- **Reading the paste.** The proofs start from a thread that has already been read. So they don't cover
+  separating the emails without losing a line, splitting lines into words, the names and dates, the
+  order of the messages, or which words are copies of which.
+- **Keeping marks through "Add mail" and "Edit the pasted text".** Whatever is kept obeys the rules. But
+  it isn't proved that each mark stays on its own words, that the right marks become one, or that the
+  page asks before it loses a mark, a link or a date. The same goes for marks that an older version saved.
+- **The page itself:** what it draws, what each button and key does, all that the pencil's "Save" writes,
+  today's date, Undo and the browser's storage.
+
+The proofs also say nothing of a step that stops with an internal error. That a selection lies within
+its message is checked on every call.
+
+**A question that's quoted many times counts once, even if it was rewrapped.**
+
+- Proved: no word belongs to two items. Words that were recognized as a copy lead to their original in an
+  earlier message, and can't be marked again if that's marked. A mark is refused only if some of its words
+  are already marked.
+- Only tested: that a copy is recognized, though it was rewrapped, trimmed, added to or reformatted.
+
+**Replies typed between quoted lines are never folded away.**
+
+- Proved: a line of text is folded only if it's quoted, and every word was matched to the same word in an
+  earlier message. From a new word to the end of its sentence, nothing is folded. Every line is laid out,
+  in a fold or outside one.
+- Only tested: that a reply's words aren't mistaken for copies.
 
 Two words count as the same though their emphasis, quotation marks or dashes differ, or an address in
 angle brackets is attached to one. So a change in such an address may be folded away.
 
-The proofs stop at the values that the views are given. What the page draws from those is only tested.
-They say nothing of a call that panics. That a selection lies within its message is checked at run
-time.
+**Nor is a reply folded away as a heading.**
+
+- Proved: a heading has only header lines, or is at most three lines that end in "wrote:". An unquoted
+  heading is folded only if the next words are quoted. Any other line is kept as text, even between two
+  headers.
+- Only tested: what counts as a header line, and that a reply that looks like one isn't taken for one.
+
+**Repeated quotations are folded.**
+
+- Proved: a quoted line that's an unchanged copy is folded if the next five lines are such copies too,
+  unless it finishes a reply's sentence.
+- Only tested: the lines that are nearer to a reply.
+
+**An answer can't precede its question.**
+
+- Proved: words can be linked as an answer exactly when they come after the question, in the thread's
+  order. Earlier words can't become an answer by being quoted later.
+
+**A partial answer leaves it open.**
+
+- Proved: a link stays full or partial, as it was given. An item is open exactly when it has no full
+  answer, in the thread or outside it. Its wait runs to today, or to the day that it was settled.
+
+**A day outside the thread counts as a full answer.**
+
+- Proved: the day is refused exactly when it's after today or before the item's own day, and there's a
+  reason to show for each refusal. No item is ever settled outside the thread before its own day. Giving
+  or clearing the day changes nothing else. The wait ends on that day, unless the thread's first full
+  answer is dated that day or earlier.
+- Only tested: which answer a waiting item cites.
+
+**A reminder is no debt, and never precedes what it chases.**
+
+- Proved: words can be linked as a reminder exactly when their original comes after the item. Chasing adds
+  no item and settles none. No word both answers and chases one item, so a reminder replaces an answer on
+  the same words, and leaves the others alone.
+- Only tested: that its sentence isn't offered for review, and how many times an item was chased.
+
+**No item waits on itself.**
+
+- Proved: there's never a circle, whatever was saved and however the marks or the mail change. One item is
+  stopped from waiting on another only if that would close a circle. Waiting settles nothing and restarts
+  no clock. An item is ready exactly when it's open and waits on some others, all of them settled.
+
+**A change does just what was asked.**
+
+- Proved: marking adds one open item, where the selected words were first written. Linking, chasing,
+  unlinking, and setting the names, due date or remark change only that part of that item. Unmarking takes
+  away the item and any waiting to or from it, and nothing else. A refused change changes nothing.
+- A selection may have words from several places, as in a trimmed quotation. Then just its longest stretch
+  is marked or linked. That it's the longest isn't proved.
+
+**The page shows the marks that were made.**
+
+- Proved: while the mail is unchanged, marks read back just as they were saved, with all their links and
+  details. The list of threads then counts the open ones as the note does.
+
+**The note says who owes what to whom, and for how long.**
+
+- Proved: it has every open item once, under its own two names, and lists nothing settled as owed. An entry
+  has the item's words, its wait, its answers' words and its remark. It has a line if the item was chased or
+  settled outside the thread, and while it's open, one for each item that it waits on. The counts are right,
+  and the copied text has the whole note.
+- Only tested: that the due date appears. The dates and message numbers that an entry cites, and who it
+  says answered or chased. Who owes an item that has no To line. What the summary calls ready or not yet
+  reviewed. The wording and order of the lines, and that the oldest debt comes first.
+
+Two more rules are only tested, and hold within the limits below:
+
+- **The order in which dated emails are pasted or added never changes who wrote what.**
+- **An email and one that it quotes are two messages, and the quoted one comes first.**
+
+Reading is tested on hand-written imitations of Gmail, Outlook and Apple Mail, and on generated
+conversations in which it's known who typed each word. Those are pasted in any order, added to and
+corrected. They mix mail programs, zones, clocks that are a little out, headings of every layout, footers,
+links and warnings. Their quotations are trimmed, rewrapped and reformatted, with replies typed anywhere.
+Some have replies, emails, names and dates that are easy to confuse.
 
 ## Reminders and waiting
 

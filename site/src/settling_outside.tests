@@ -9,7 +9,7 @@ with test_tabs
 
 const field = "Settled outside the thread on"
 
-fn settle(tab: BrowserTab, tag: Str, day: Str) {
+pub fn settle(tab: BrowserTab, tag: Str, day: Str) {
   tab.click("Edit {tag}")
   tab.type(field, day)
   tab.click("Save")

@@ -82,3 +82,11 @@ pub const refund_note: List<Text> = [
   "P2 “I will ask billing today.”",
   "Promised 3 Feb, message 2; open 26 days.",
 ]
+
+// Marks the sentences that are offered, in order. Each of `keys` is "q" or "p".
+pub fn mark_offered(tab: BrowserTab, keys: [Str]) {
+  for key in keys {
+    tab.press("n")
+    tab.press(key)
+  }
+}

@@ -90,7 +90,7 @@ test "mail that was typed up by hand doesn't run on into the last message" {
   expect note_lines(tab) == refund_note
 }
 
-fn correct(tab: BrowserTab, paste: Str) {
+pub fn correct(tab: BrowserTab, paste: Str) {
   tab.click("Edit the pasted text")
   tab.type("Pasted text", paste)
   tab.click("Save")

@@ -197,6 +197,13 @@ Some smaller decisions:
 - Only the pencil compares the date with today. So a saved date still counts if the device's clock is
   put back, though that item's pencil then saves nothing until the date is changed or has come.
 
+## Sentences that are worded alike
+
+When the mail changes, each keeps its own marks and links. The words around them show which is which.
+If the words before point to one and the words after to another, those on the sentence's own line decide,
+and then those in its paragraph. If the words show no difference, and there are as many such sentences
+as before, their order decides. Otherwise the mark counts as lost, and the page asks.
+
 ## Headings
 
 A heading's sender, date and recipients are read, in emails and quotations alike, though:

@@ -110,3 +110,63 @@ test "marks stay on their own questions when a heading is put between two emails
     + email(maya, tom, each(1, 5), rest.text(layout), clock: "15:00")
   expect_marks_follow(was, paste, layout, skipped, Domain.all)
 }
+
+// Marks just the sentence that's offered at `index`, and says where that is among those that are
+// offered after the change. It's none if the page would ask.
+fn carried(was: Str, paste: Str, index: Size) -> Size? {
+  before = read_thread(was)
+  var ledger = Ledger()
+  _ = marking.mark(edit ledger, before, :question, find_cues(before)[index].passage)
+  items = save_items(before, ledger)
+  change = Correction(before, was, paste)
+  shown = restore(change.after, change.carry(items)).in_order()
+  expect change.count_lost(items) == 1 - shown.size
+  find_cues(change.after).find_where(cue => shown.any(item => item.passage == cue.passage))
+}
+
+fn mayas(text: Str) -> Text { email(maya, tom, 1, text) }
+
+test "where the words around them are the same or all changed, their order decides" {
+  (was, now) = each(
+    ("Hi Tom,\n\n{question}\n{question}\n{question}", "{question}\n{question}\n{question}"),
+    ("A. {question} B. {question} C. {question}", "D. {question} E. {question} F. {question}"),
+  )
+
+  index = each(0..3)
+  expect carried(mayas(was), mayas(now), index) == index
+}
+
+test "where nothing shows which of two is left, the page asks" {
+  (above, below) = (each("", "About the domains:\n"), each("", "\nMaya"))
+  was = mayas("{above}{question}\n{question}{below}")
+  expect carried(was, mayas("{above}{question}{below}"), each(0..2)) is none
+}
+
+const two_domains = "The shop is moving. {question}\nSo is the blog. {question}"
+
+test "bare quotations of the two go by their order, and one alone is asked about" {
+  reply = email(tom, maya, 3, "{wrote(maya, 1)}\n> {question}\nYes.\n> {question}\nNo.")
+  index = each(0..2)
+  expect carried(reply, with_added(reply, mayas(two_domains)), index) == index
+
+  one = email(tom, maya, 3, "{wrote(maya, 1)}\n> {question}\nYes.")
+  expect carried(one, with_added(one, mayas(two_domains)), 0) is none
+}
+
+test "a mark whose line is taken out doesn't reach the other question through a quotation" {
+  reply =
+    email(tom, maya, 3, "{wrote(maya, 1)}\n{quoted(two_domains)}".replace("\n> So", "\nYes.\n> So"))
+  edited = mayas("So is the blog. {question}") + reply
+  expect carried(mayas(two_domains) + reply, edited, 0) is none
+  expect carried(mayas(two_domains) + reply, edited, 1) == 0
+}
+
+test "nor does it move to the same words in another email, or in its own email's trail" {
+  later = email(maya, tom, 1, "So is teh blog. {question}", clock: "15:00")
+  was = mayas("The shop is moving. {question}") + later
+  expect carried(was, mayas("The shop is moving.") + later.replace("teh", "the"), 0) is none
+
+  trail = "{wrote(maya, 1)}\n> {question}"
+  chaser = mayas(question) + email(maya, tom, 3, "Hi Tom,\n\n{question}\n\nMaya\n{trail}")
+  expect carried(chaser, chaser.replace("\n\n{question}\n\nMaya", "\n\nMaya"), 1) is none
+}

@@ -79,42 +79,49 @@ fn Anchor.unmoved(self, thread: Thread) -> Passage? {
 }
 
 fn Anchor.nearest(self, thread: Thread, is_intact: Bool) -> Passage? {
-  var places = List<Place>()
-  for at, message in thread.messages {
-    for part in [whole(message, at)] + message.excerpts {
-      if @could_be_in(part, thread) { places.append(@places_in(message, at, part)) }
+  var found = @sightings(thread, is_anywhere: false)
+  if found.is_empty() and is_intact { found = @sightings(thread, is_anywhere: true) }
+
+  var ranked = List<((Remoteness, Int, Int, Bool), Passage)>()
+  for Sighting { part, places, remoteness } in found {
+    for place in places {
+      drift = (place.start - part.start - @start).abs()
+      is_copy = place.message != part.message
+      ranked.push(((remoteness, drift, (part.message - @message).abs(), is_copy), place))
     }
   }
 
-  if places.is_empty() and is_intact {
-    for at, message in thread.messages {
-      places.append(@places_in(message, at, whole(message, at)))
-    }
-  }
-
-  var checksums = Map<Size, u32>()
-  for Place { part, .. } in places {
-    if not checksums.has(part.message) {
-      checksums[part.message] = checksum_of(thread.messages[part.message])
-    }
-  }
-
-  nearest = try places.min_by(place => {
-    Place { passage, part } = place
-    is_copy = passage.message != part.message
-    drift = ((passage.start - part.start - @start).abs(), (part.message - @message).abs())
-    differs =
-      (thread.messages[part.message].sender != @sender, checksums[part.message] != @checksum)
-    (@time_from(part, thread), differs, drift, is_copy)
-  })
-
-  nearest.passage
+  ranked.min_by(it => it.0)?.1
 }
 
-// A passage that has an anchor's words, and the part of its message that it's in.
-data Place { passage: Passage, part: Excerpt }
+// How far a part is from an anchor's time, and whether its email has another sender, and other words.
+pub type Remoteness = (Duration, Bool, Bool)
 
-fn whole(message: Message, at: Size) -> Excerpt {
+// A whole message, or its copy of another, with the `places` there that have an anchor's words.
+pub data Sighting { part: Excerpt, places: List<Passage>, remoteness: Remoteness }
+
+// Unless `is_anywhere`, it looks only in what could be the anchor's own email or a copy of that.
+pub fn Anchor.sightings(self, thread: Thread, is_anywhere: Bool = false) -> List<Sighting> {
+  var found = List<Sighting>(), checksums = Map<Size, u32>()
+  for at, message in thread.messages {
+    for part in [whole(message, at)] + message.excerpts {
+      if not is_anywhere and not @could_be_in(part, thread) { continue }
+
+      places = @places_in(message, at, part)
+      if places.is_empty() { continue }
+
+      email = thread.messages[part.message]
+      if not checksums.has(part.message) { checksums[part.message] = checksum_of(email) }
+      remoteness =
+        (@time_from(part, thread), email.sender != @sender, checksums[part.message] != @checksum)
+      found.push(Sighting { part, places, remoteness })
+    }
+  }
+
+  found
+}
+
+pub fn whole(message: Message, at: Size) -> Excerpt {
   Excerpt { message: at, sent: message.sent, start: 0, end: message.words.size }
 }
 
@@ -133,11 +140,11 @@ fn Anchor.time_since(self, sent: Moment?) -> Duration {
   (@sent else Moment.epoch()) - (sent else Moment.epoch())
 }
 
-fn Anchor.places_in(self, message: Message, at: Size, part: Excerpt) -> List<Place> {
-  var places = List<Place>()
+pub fn Anchor.places_in(self, message: Message, at: Size, part: Excerpt) -> List<Passage> {
+  var places = List<Passage>()
   for start in part.start..part.end {
     size = @size_in(message.words[start..part.end]) else continue
-    places.push(Place { passage: Passage { message: at, start, end: start + size }, part })
+    places.push(Passage { message: at, start, end: start + size })
   }
 
   places

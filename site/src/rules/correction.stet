@@ -2,8 +2,9 @@
 // this has the thread as it was too, so it can tell which emails have changed.
 import ../mail/letters { has_all_text_of }
 import ../mail/tracing { read_thread }
-import ./anchor { Anchor, anchor_at }
-import ./message { Message }
+import ./alike { Counterpart, Version }
+import ./anchor { Anchor, Sighting, anchor_at, whole }
+import ./message { Excerpt, Message }
 import ./passage { Passage }
 import ./saved { SavedItem, count_left_out, refresh, restore, save_items }
 import ./thread { Thread }
@@ -46,34 +47,120 @@ fn Correction.moved_items(self, items: [SavedItem]) -> List<SavedItem> {
 
 // The anchor has to be one that was made in `before`.
 fn Correction.moved(self, anchor: Anchor) -> Anchor? {
-  anchor_at(@after, try (@redated(anchor) else @near(anchor) else @anywhere(anchor)))
+  own = @before.messages[anchor.message]
+  marked = Passage {
+    message: anchor.message,
+    start: anchor.start,
+    end: anchor.start + anchor.keys.size,
+  }
+
+  search = Search { change: self, anchor, own, marked }
+  anchor_at(@after, try search.original(try (search.unchanged() else search.changed())))
 }
 
-// Its place in an email that's the same as its own was, but for the date.
-fn Correction.redated(self, anchor: Anchor) -> Passage? {
-  own = @before.messages[anchor.message]
-  if is_among(own, @after) { return none }
+// Looks in the new thread for the words that are `marked` in the email `own` of the old one.
+type Search { change: read Correction, anchor: read Anchor, own: read Message, marked: Passage }
 
-  alike = List.filled_by(@after.messages.size, at => Size(at)).filter(at => {
-    it = @after.messages[at]
-    it.sender == own.sender and have_same_words(it, own) and not is_among(it, @before)
+// Its place in an email that's the same as its own was, if perhaps for the date.
+fn Search.unchanged(self) -> Passage? {
+  Correction { before, after, .. } = @change
+  is_redated = not is_among(@own, after)
+  same = List.filled_by(after.messages.size, at => Size(at)).filter(at => {
+    it = after.messages[at]
+    if not is_redated { return are_same(it, @own) }
+    it.sender == @own.sender and have_same_words(it, @own) and not is_among(it, before)
   })
 
-  message = try alike.min_by(at => (at - anchor.message).abs())
-  @after.original_of(Passage { message, start: anchor.start, end: anchor.start + anchor.keys.size })
+  message =
+    try same.min_by(at => (after.messages[at].sender != @own.sender, (at - @marked.message).abs()))
+  Passage { ..@marked, message }
+}
+
+// Its place in what its email has become, or in a copy of that.
+fn Search.changed(self) -> Passage? {
+  Correction { after, is_intact, .. } = @change
+  near = @anchor.sightings(after)
+    .filter(it => not @is_another(it.part.message))
+    .sorted_by(it => (it.remoteness, -@count_shared(it), (it.part.message - @marked.message).abs()))
+  var fate = @first_counterpart(near)
+
+  // Words that are still in the paste may have turned out to be in any email.
+  if fate is :gone and is_intact {
+    anywhere = @anchor.sightings(after, is_anywhere: true)
+      .sorted_by(it => (-@count_shared(it), @is_another(it.part.message), it.remoteness))
+    fate = @first_counterpart(anywhere)
+  }
+
+  :found(place) = fate else return none
+  if is_intact or not @is_another(after.original_of(place).message) { place } else { none }
+}
+
+fn Search.first_counterpart(self, sightings: [Sighting]) -> Counterpart {
+  for it in sightings {
+    fate = @counterpart(it.part, it.places)
+    if fate is not :gone { return fate }
+  }
+
+  :gone
+}
+
+// Where the words at its new place were first written. A copy may have been traced to any sentence
+// that's worded like it, so it has to be clear that this is the one that was marked.
+fn Search.original(self, place: Passage) -> Passage? {
+  after = @change.after
+  original = after.original_of(place)
+  if original == place { return place }
+
+  email = after.messages[original.message]
+  part = whole(email, original.message)
+  places = @anchor.places_in(email, original.message, part).filter(it => is_own(email, it))
+  if not places.has(original) or (places.size == 1 and @change.is_intact) { return original }
+  if @counterpart(part, places) is :found(found) { after.original_of(found) } else { none }
 }
 
 // Another email that was there all along has a "Yes." of its own, and not this one.
-fn Correction.near(self, anchor: Anchor) -> Passage? {
-  found = try anchor.find_in(@after)
-  email = @after.messages[found.message]
-  is_another = is_among(email, @before) and not are_same(email, @before.messages[anchor.message])
-  if is_another { none } else { found }
+fn Search.is_another(self, at: Size) -> Bool {
+  email = @change.after.messages[at]
+  not are_same(email, @own) and @change.before.messages.any(it => {
+    are_same(it, email)
+      or (it.sent != @own.sent and (it.sent, it.sender) == (email.sent, email.sender))
+  })
 }
 
-// Words that are still in the paste may have turned out to be a copy of any others.
-fn Correction.anywhere(self, anchor: Anchor) -> Passage? {
-  if @is_intact { anchor.find_in(@after, is_intact: true) } else { none }
+fn Search.count_shared(self, sighting: Sighting) -> Int {
+  (was, now) = @versions(sighting.part, sighting.places)
+  alike.count_shared(@marked, was, now)
+}
+
+fn Search.counterpart(self, part: Excerpt, places: [Passage]) -> Counterpart {
+  (was, now) = @versions(part, places)
+  alike.find_counterpart(@marked, was, now)
+}
+
+// Its email as it was, and a part of the new thread. If that's a whole email that has the words as
+// its own, those that either one quotes are left out.
+fn Search.versions(self, part: Excerpt, places: [Passage]) -> (Version, Version) {
+  email = @change.after.messages[places[0].message]
+  are_own = places[0].message == part.message and places.any(it => is_own(email, it))
+  old_places = @anchor.places_in(@own, @marked.message, whole(@own, @marked.message))
+  (
+    Version {
+      message: @own,
+      start: 0,
+      end: @own.words.size,
+      places: old_places.filter(it => not are_own or is_own(@own, it)),
+    },
+    Version {
+      message: email,
+      start: part.start,
+      end: part.end,
+      places: places.filter(it => not are_own or is_own(email, it)),
+    },
+  )
+}
+
+fn is_own(email: Message, place: Passage) -> Bool {
+  email.words[place.start..place.end].all(word => word.is_own())
 }
 
 fn is_among(email: Message, thread: Thread) -> Bool {

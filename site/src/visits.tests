@@ -1,7 +1,11 @@
 // Helpers for page tests. The page's clock starts on 1 March 2027.
 import json
 import test_tabs { BrowserTab, css, open_tab, wait }
+import time
 import ./mail/pastes { mail, wrote }
+import ./mail/words { keys }
+import ./rules/anchor { Anchor }
+import ./rules/item { Kind }
 import ./rules/saved { SavedItem, SavedThread }
 
 const asked = "Hi Tom,\n\nIs the domain still locked?\n\nWas the fee ever paid?"
@@ -59,6 +63,13 @@ pub fn open_saved(paste: Text, items: List<SavedItem>) -> BrowserTab {
   tab
 }
 
+// A mark as an older version saved it. `sent` is a day in February and a time, as in "01T09:00".
+pub fn saved_mark(id: Int, kind: Kind, text: Str, sender: Str, sent: Str, place: (Size, Size)) -> SavedItem {
+  (message, start) = place
+  anchor = Anchor { keys: keys(text), sender, sent: time.parse("2027-02-{sent}:00Z"), message, start }
+  SavedItem { id, kind, anchor, owed_by: none, owed_to: none, due: none, remark: "", answers: [] }
+}
+
 pub fn piece(message: Int, text: Str) -> Text { css("#message-{message} .piece", text: text) }
 
 // Selects a sentence, and presses one of the buttons that are offered for it.
@@ -83,9 +94,9 @@ pub const refund_note: List<Text> = [
   "Promised 3 Feb, message 2; open 26 days.",
 ]
 
-// Marks the sentences that are offered, in order. Each of `keys` is "q" or "p".
-pub fn mark_offered(tab: BrowserTab, keys: [Str]) {
-  for key in keys {
+// Marks the sentences that are offered, in order. Each of `kinds` is "q" or "p".
+pub fn mark_offered(tab: BrowserTab, kinds: [Str]) {
+  for key in kinds {
     tab.press("n")
     tab.press(key)
   }

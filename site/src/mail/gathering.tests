@@ -1,0 +1,99 @@
+// Makes up emails that have questions and promises, and a chaser that quotes any of those, in any
+// order and at any width. Several are worded much like one another.
+import unicode/wrapping
+import ../rules/passage { Passage }
+import ./handovers { shown_in }
+import ./tracing { read_thread }
+import ./transfer { email, maya, offered, quoted, tom, wrote }
+
+table Debt | text: Str {
+  why      | "Why?"
+  paid     | "Is it paid?"
+  first    | "Can you refund the first charge on my card?"
+  second   | "Can you refund the second charge on my card?"
+  call     | "I will call."
+  code     | "I will send you the auth code tomorrow morning."
+  form     | "I will send you the signed form tomorrow morning."
+  confirm  | "Please confirm the new address."
+}
+
+type Number = Int where 0 <= it <= 2
+type Width = Int where 12 <= it <= 99
+
+// A heading names the email that the first quoted sentence is from.
+type Heading = left_out | exact | other_zone | undated
+
+// `homes` says which email each debt is in. With `has_filler`, a statement follows each.
+data Chase {
+  homes: [Number; 8],
+  has_filler: Bool,
+  gathered: List<Debt>,
+  heading: Heading,
+  runs_on: Bool,
+  width: Width,
+}
+
+fn day(number: Int) -> Int { 1 + 3 * number }
+
+fn Chase.emails(self) -> Text {
+  List
+    .filled_by(3, number => {
+      debts = Debt.all.filter(it => @homes[Int(it)] == number)
+      lines =
+        debts.map(it => if @has_filler { "{it.text}\nSee note {Int(it)}." } else { "{it.text}" })
+      email(tom, maya, day(number), "Hi Maya,\n\n{lines.join("\n")}\n\nRegards,\nTom")
+    })
+    .join("")
+}
+
+fn Chase.chaser(self, sentences: [Text]) -> Text {
+  sent = day(@homes[Int(@gathered[0])])
+  heading: Text = match @heading {
+    :left_out => ""
+    :exact => wrote(tom, sent)
+    :other_zone => wrote(tom, sent).replace("09:00", "04:00")
+    :undated => "Tom Becker wrote:"
+  }
+
+  paragraphs: List<Text> = if @runs_on { [sentences.join(" ")] } else { sentences }
+  rows = paragraphs.flat_map(it => {
+    wrapping.at_spaces(it, F64(@width), word => F64(word.size)).map(row => Text(row))
+  })
+
+  email(maya, tom, 20, "You said this.\n\n{heading}\n{quoted(rows.join("\n"))}\n\nWe are waiting.")
+}
+
+test "each quoted question or promise is a copy of its own original, and isn't offered" (
+  it: Chase,
+) {
+  set_time_limit(2m)
+  if it.gathered.is_empty() { return }
+
+  sentences = Set.of(it.gathered).keys().map(debt => Text(debt.text))
+  paste = it.emails() + it.chaser(sentences)
+  expect offered(paste) == offered(it.emails())
+
+  thread = read_thread(paste)
+  expect thread.messages.size == 4
+  var start = 3
+  for sentence in sentences {
+    end = start + sentence.words().list().size
+    expect thread.text(thread.original_of(Passage { message: 3, start, end })) == sentence
+    start = end
+  }
+}
+
+// Maya's reply is word for word one of Tom's sentences, so it can't be told from a quotation.
+test "a reply that's typed among them still shows" (drawn: Chase, typed: Debt) {
+  set_time_limit(2m)
+  if drawn.gathered.is_empty() or drawn.gathered.has(typed) or typed.text.ends_with("?") { return }
+
+  it = Chase { ..drawn, heading: :exact, has_filler: true }
+  home = it.homes[Int(it.gathered[0])]
+  if it.homes[Int(typed)] == home { return }
+
+  own = Debt.all.filter(debt => it.homes[Int(debt)] == home)
+  sentences = own.map(debt => "{debt.text} See note {Int(debt)}.")
+  paste = it.emails() + it.chaser(sentences[..1] + [Text(typed.text)] + sentences[1..])
+  expect shown_in(paste, 3).join(" ").contains(typed.text)
+}

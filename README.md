@@ -259,6 +259,11 @@ that stand just where some were cut are a swap too, unless:
 
 ## Whose sentence it is
 
+**A question or promise behind ">" that's word for word in an earlier email is a copy,** though the
+quotation draws on several emails, changes their order or is rewrapped. It could also be a reply that was
+typed in the same words. So where it doesn't line up with the email that's quoted, it's shown in gray, and
+isn't folded unless it's a question of four words or more on lines of its own.
+
 Within a copy of an email, a sentence stays its writer's if it was only reformatted:
 
 - A bullet, an emoji or another sign is changed or dropped. That includes punctuation.

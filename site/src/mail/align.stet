@@ -33,7 +33,7 @@ pub fn Quotation.size(self) -> Int { @end() - @rows[0].start }
 pub type Source {
   pub readonly words: List<Word>,
   positions: Map<Text, List<Size>>,
-  is_typed: List<Bool>,
+  pub readonly is_typed: List<Bool>,
   opens_line: List<Bool>,
   opens_sentence: List<Bool>,
   sentences: List<Span>,
@@ -112,6 +112,37 @@ fn typed_breaks(message: Message) -> List<Bool> {
 }
 
 fn Source.starts_sentence(self, at: Size) -> Bool { at == @words.size or @opens_sentence[at] }
+
+// Whether a sentence could begin here, as it may below a line that has no full stop.
+pub fn Source.may_begin_at(self, at: Size) -> Bool {
+  @starts_sentence(at)
+    or (@opens_line[at] and @words[at].text[0] is not 'a'..='z')
+    or @words[at - 1].key.ends_with(":")
+    or is_bullet(@words[at - 1].text)
+}
+
+// Whether a sentence could end before this word. One that has a full stop goes on until that.
+pub fn Source.may_end_at(self, at: Size) -> Bool {
+  if @starts_sentence(at) { return true }
+  @opens_line[at] and @may_begin_at(at) and not ends_sentence(@words[@sentence_at(at).end - 1].key)
+}
+
+pub fn Source.positions_of(self, key: Str) -> [Size] { @positions.get(key) else [] }
+
+// How many words the run would have, if it went on each way for as long as they're the same.
+pub fn Source.count_shared(self, words: [Word], run: Run) -> Int {
+  var start = 0, end = run.size
+  while start < min(run.at, run.from)
+      and words[run.at - start - 1].key == @words[run.from - start - 1].key {
+    start += 1
+  }
+
+  while words.get(run.at + end) is some(word) and @words.get(run.from + end)?.key == word.key {
+    end += 1
+  }
+
+  start + end
+}
 
 fn Source.sentence_at(self, word: Size) -> Span {
   var start = word, end = word + 1

@@ -97,3 +97,40 @@ test "a reply that's typed among them still shows" (drawn: Chase, typed: Debt) {
   paste = it.emails() + it.chaser(sentences[..1] + [Text(typed.text)] + sentences[1..])
   expect shown_in(paste, 3).join(" ").contains(typed.text)
 }
+
+const elsewhere = email(tom, maya, 3, "The registry has your form, and it is all in order.")
+
+// What's offered in the last email, which quotes `elsewhere` and then `text`.
+fn offered_beside(earlier: Str, text: Str) -> List<Text> {
+  reply = email(maya, tom, 8, "> The registry has your form, and it is all in order.\n{text}")
+  offered(email(tom, maya, 1, earlier) + elsewhere + reply).filter(it => it.starts_with("3"))
+}
+
+test "a gathered sentence needs no full stop, bullet or line of its own, and may lose a \">\"" {
+  (earlier, text) = each(
+    (
+      "I will refund the fee\nI will send the code",
+      "> I will send the code\n> I will refund the fee",
+    ),
+    ("To do:\n- I will refund the fee.\n- Is it paid?", "> Is it paid? I will refund the fee."),
+    ("Hi Maya, can you send the code?", "> can you send the code?"),
+    ("I will refund the second charge.", "> I will refund the\nsecond\n> charge."),
+  )
+
+  expect offered_beside(earlier, text) == []
+}
+
+test "a sentence that only begins or ends as an earlier one does is the quoter's" {
+  (earlier, typed) = each(
+    ("I will send\nXK29 today.", "I will send\nXK30 today."),
+    ("I will call", "I will call\nyou on Monday."),
+    ("Can you refund the second charge?", "Who is going to\nrefund the second charge?"),
+  )
+
+  expect offered_beside(earlier, quoted(typed)).size == 1
+}
+
+test "words that aren't behind \">\" are their writer's, though they were said before" {
+  promise = "I will refund the fee."
+  expect offered_beside(promise, promise) == ["3 Maya Okafor: {promise}"]
+}

@@ -161,5 +161,9 @@ fn above_in_trail(all: [Appearance], at: Size) -> Size? {
 fn as_quotation(lines: [Line], appearance: Appearance) -> List<Line> {
   lines[appearance.heading.start..appearance.end]
     .filter(line => line.depth >= appearance.depth)
-    .map(line => Line { ..line, depth: line.depth - appearance.depth + 1 })
+    .map(line => Line {
+      ..line,
+      depth: line.depth - appearance.depth + 1,
+      lacks_marks: line.depth == appearance.quoter_depth,
+    })
 }

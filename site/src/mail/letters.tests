@@ -33,7 +33,7 @@ test "Outlook's copies become quotations in the letter above them" {
   trail = original_message("Tom", 3, "It isn't.") + original_message("Maya", 1, "Is it locked?")
   source = each(first + second + third + trail, third + trail + second + first)
   expect summary(source) == expected
-  expect separate(source)[2].lines.has(Line { depth: 1, text: "Is it locked?" })
+  expect separate(source)[2].lines.has(Line { depth: 1, text: "Is it locked?", lacks_marks: true })
 }
 
 test "a reply comes after what it quotes, even if its clock is behind" {

@@ -3,8 +3,9 @@ import unicode
 import ./links
 
 // `depth` is the number of times that the line has been quoted. If it begins a heading, `letter`
-// comes to hold the position in the thread of the letter that it introduces.
-pub data Line { depth: Size, text: Text, letter: Size? = none }
+// comes to hold the position in the thread of the letter that it introduces. A quotation such as
+// Outlook's is given a depth too, though it `lacks_marks`.
+pub data Line { depth: Size, text: Text, letter: Size? = none, lacks_marks: Bool = false }
 
 pub fn read_lines(source: Str) -> List<Line> {
   text = source.replace("\r\n", "\n").replace("\r", "\n").replace("\u{feff}", "")

@@ -1,4 +1,5 @@
 // Decides which appearances are of one message, and which of them stands for it.
+import ../rules/cues { likely_kind }
 import ./appearances { Appearance, Doubt }
 import ./dates { Stamp, few_minutes }
 import ./quoting { Route }
@@ -155,7 +156,28 @@ fn originals_for(all: [Appearance], at: Size, candidates: [Size], groups: Groups
     }
   }
 
-  fits
+  if fewest_added(all, fits) < Int.max_value() { return fits }
+  fits + gathered_from(all, at, candidates)
+    .map(original => Fit { original, added: this.count_added_to(all[original]) })
+}
+
+// A quotation behind ">" may only gather questions and promises from emails that are pasted. Then
+// it swaps nothing, and these are the ones that its heading could name.
+fn gathered_from(all: [Appearance], at: Size, candidates: [Size]) -> List<Size> {
+  this = all[at]
+  quoter = all[this.quoter else return []]
+  if this.depth == quoter.depth { return [] }
+
+  emails = candidates.filter(it => all[it].quoter is none and not is_too_late(all[it], quoter))
+  sentences = this.prose.body()
+  debts = sentences.filter(keys => likely_kind(keys) is not none)
+  if debts.size < 2 or not sentences.all(keys => emails.any(it => all[it].prose.says(keys))) {
+    return []
+  }
+
+  emails.filter(it => {
+    appearances.may_be_copies(all[it], this) and debts.any(keys => all[it].prose.says(keys))
+  })
 }
 
 // Whether an email was sent too late to be quoted anywhere in another.

@@ -23,6 +23,21 @@ pub fn Prose.at(self, span: Span) -> [Term] { @terms[span.start..span.end] }
 
 pub fn Prose.keys(self, span: Span) -> List<Text> { @at(span).map(term => term.key) }
 
+// The keys of each sentence that isn't part of the greeting or the closing.
+pub fn Prose.body(self) -> List<List<Text>> {
+  @sentences.filter(it => @terms[it.start].part == :body).map(it => @keys(it))
+}
+
+// Whether its body has these words, one after another.
+pub fn Prose.says(self, wanted: [Text]) -> Bool {
+  for start in 0..=@terms.size - wanted.size {
+    if @terms[start].part != :body or @terms[start].key != wanted[0] { continue }
+    if @keys(Span { start, end: start + wanted.size }) == wanted { return true }
+  }
+
+  false
+}
+
 // Whether a paragraph begins here.
 pub fn Prose.breaks_at(self, at: Size) -> Bool { @terms.get(at)?.opens_paragraph == true }
 

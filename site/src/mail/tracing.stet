@@ -3,6 +3,7 @@ import ../rules/message { Excerpt, Message, Row, Word }
 import ../rules/passage { Spot }
 import ../rules/thread { Thread }
 import ./align { Quotation, Run, Source }
+import ./gathered
 import ./headings { Envelope, Heading }
 import ./letters { Letter }
 import ./lines { Line }
@@ -35,6 +36,7 @@ pub fn read_thread(paste: Str) -> Thread {
       }
     }
 
+    gathered.trace_gathered(edit message, letter.lines, sources)
     replies.append(typed)
     thread.add(message)
     sources.push(Source(thread.messages[at], letter.is_copy))
@@ -208,8 +210,8 @@ fn trace_quotation(edit message: Message, quotation: Quotation, sources: [Source
   found.message
 }
 
-// Someone who's chasing answers may gather questions from several messages into one quotation, in
-// any order. Each that's left over is traced if it's found word for word.
+// A question that's left over on lines of its own is a copy that can be folded, if it's long enough
+// and all of it is found in another message. `trace_gathered` takes any others.
 fn trace_leftover_questions(edit words: List<Word>, quotation: Quotation, sources: [Source]) {
   var question = Quotation { rows: [], cited: quotation.cited, is_nested: false }
   for row in quotation.rows {

@@ -94,7 +94,8 @@ fn Anchor.nearest(self, thread: Thread, is_intact: Bool) -> Passage? {
   ranked.min_by(it => it.0)?.1
 }
 
-// How far a part is from an anchor's time, and whether its email has another sender, and other words.
+// How far a part is from an anchor's time, and whether its email has another sender, and other
+// words.
 pub type Remoteness = (Duration, Bool, Bool)
 
 // A whole message, or its copy of another, with the `places` there that have an anchor's words.

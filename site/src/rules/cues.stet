@@ -3,7 +3,6 @@
 import ../mail/words { ends_question }
 import ./item { Kind }
 import ./layout
-import ./message { Word }
 import ./passage { Passage }
 import ./thread { Thread }
 
@@ -15,7 +14,7 @@ pub fn find_cues(thread: Thread) -> List<Cue> {
     for section in layout.sections(thread, number) {
       for sentence in section.sentences() {
         words = thread.words(sentence.passage)
-        if words[0].is_own() and likely_kind(words) is some(kind) {
+        if words[0].is_own() and likely_kind(words.map(word => word.key)) is some(kind) {
           cues.push(Cue { passage: sentence.passage, kind })
         }
       }
@@ -31,9 +30,9 @@ const requests: [Str] = [
 
 const pledges: [Str] = ["i will", "i'll", "we will", "we'll", "i promise", "get back to you"]
 
-fn likely_kind(words: [Word]) -> Kind? {
-  text = " {words.map(word => word.key.trim_end_chars(ascii_set(".,!")).lower_ascii()).join(" ")} "
-  if ends_question(words[words.size - 1].key) or has_any(text, requests) { return :question }
+pub fn likely_kind(keys: [Text]) -> Kind? {
+  text = " {keys.map(key => key.trim_end_chars(ascii_set(".,!")).lower_ascii()).join(" ")} "
+  if ends_question(keys[keys.size - 1]) or has_any(text, requests) { return :question }
   if has_any(text, pledges) { :promise } else { none }
 }
 

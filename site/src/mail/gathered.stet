@@ -1,0 +1,140 @@
+// Someone who's chasing answers may gather questions and promises from several emails behind ">",
+// in any order and at any width. Lining a quotation up with one email leaves those over.
+import ../rules/cues { likely_kind }
+import ../rules/message { Message, Word }
+import ../rules/passage { Passage }
+import ./align { Run, Source, convincing_size }
+import ./lines { Line }
+import ./prose { Span }
+import ./spelling { is_bullet }
+import ./words { ends_sentence }
+
+// Each that's word for word in an earlier email comes to stand for that. It's given no origin, and
+// so isn't folded, since it could also be a reply that was typed in the same words.
+pub fn trace_gathered(edit message: Message, lines: [Line], sources: [Source]) {
+  places = places_of(message, lines)
+  for stretch in unsettled_stretches(message.words, places) {
+    var at = stretch.start
+    while at < stretch.end {
+      search = Search { message, places, rest: Span { start: at, end: stretch.end } }
+      (source, run) = search.best_copy(sources) else {
+        at += 1
+        continue
+      }
+
+      for i in 0..run.size {
+        edit word = message.words[at + i]
+        word.origin = none
+        word.stands_for = Passage { message: source, start: run.from + i, end: run.from + i + 1 }
+      }
+
+      at = run.end()
+    }
+  }
+}
+
+// Where a word stands.
+data Place { is_behind_mark: Bool, opens_line: Bool, opens_paragraph: Bool }
+
+fn places_of(message: Message, lines: [Line]) -> List<Place> {
+  var places = List<Place>()
+  for at, row in message.rows {
+    follows_break =
+      at == 0 or not message.rows[at - 1].has_words() or message.rows[at - 1].depth != row.depth
+    for word in row.start..row.end {
+      places.push(Place {
+        is_behind_mark: row.depth > 0 and not lines[at].lacks_marks,
+        opens_line: word == row.start,
+        opens_paragraph: word == row.start and follows_break,
+      })
+    }
+  }
+
+  places
+}
+
+// From one full stop to the next, wherever a question or a promise has untraced words behind ">".
+fn unsettled_stretches(words: [Word], places: [Place]) -> List<Span> {
+  var found = List<Span>(), start = 0, is_unsettled = false
+  for at, word in words {
+    if word.is_own() and places[at].is_behind_mark { is_unsettled = true }
+    if at + 1 < words.size and not ends_sentence(word.key) { continue }
+
+    if is_unsettled and is_debt(words[start..=at]) { found.push(Span { start, end: at + 1 }) }
+    (start, is_unsettled) = (at + 1, false)
+  }
+
+  found
+}
+
+fn is_debt(words: [Word]) -> Bool { likely_kind(words.map(word => word.key)) is not none }
+
+// Looks for a copy that begins with the `rest` of a stretch.
+type Search { message: read Message, places: [Place], rest: Span }
+
+// Of several, it's the one that has most of the words around it too, then the one that a heading
+// names, and then the latest.
+fn Search.best_copy(self, sources: [Source]) -> (Size, Run)? {
+  at = @rest.start
+  if not @places[at].is_behind_mark or not @may_begin() { return none }
+
+  words = @message.words[..]
+  named = @message.excerpts.first_where(it => it.start <= at < it.end)?.message
+  var found = List<(Size, Run)>()
+  for number, source in reverse sources {
+    for from in source.positions_of(words[at].key) {
+      found.push((number, @copy_from(source, from) else continue))
+    }
+  }
+
+  found.min_by(((number, run)) => (-sources[number].count_shared(words, run), number != named))
+}
+
+fn Search.surely_begins(self, at: Size) -> Bool {
+  if @places[at].opens_paragraph { return true }
+
+  before = @message.words[at - 1]
+  ends_sentence(before.key) or before.key.ends_with(":") or is_bullet(before.text)
+}
+
+// A sentence needs no full stop, so another may begin on the next line, or right after a copy.
+fn Search.may_begin(self) -> Bool {
+  at = @rest.start
+  if @surely_begins(at) { return true }
+  (@places[at].opens_line or not @message.words[at - 1].is_own())
+    and not goes_on(@message.words[at])
+}
+
+fn goes_on(word: Word) -> Bool { word.text[0] is 'a'..='z' }
+
+fn Search.copy_from(self, source: Source, from: Size) -> Run? {
+  words = @message.words[@rest.start..@rest.end]
+  var size = 0
+  while size < words.size
+      and source.words.get(from + size) is some(word)
+      and word.key == words[size].key
+      and word.is_own() {
+    size += 1
+  }
+
+  // It ends at the full stop, or else where a sentence may end in both.
+  while 0 < size < words.size {
+    is_end = @places[@rest.start + size].opens_paragraph or not goes_on(words[size])
+    if is_end and source.may_end_at(from + size) { break }
+    size -= 1
+  }
+
+  run = Run { at: @rest.start, from, size }
+  if not words[..size].any(word => word.is_own()) or run.is_only_signs(@message.words) {
+    return none
+  }
+
+  // Two people may each type a few words such as "I will check." into a quotation.
+  is_convincing = if size < convincing_size {
+    source.may_begin_at(from) and not source.is_typed[from]
+  } else {
+    source.may_begin_at(from) or @surely_begins(@rest.start)
+  }
+
+  if is_convincing and is_debt(words[..size]) { run } else { none }
+}

@@ -178,3 +178,10 @@ test "a printout that has only gained a warning adds nothing to the email that's
   source = with_added(sent + at("Tom", "11:00", "It isn't."), printout("Maya", "09:00", received))
   expect separate(source).map(it => it.lines.count(line => not line.is_blank())) == [1, 1]
 }
+
+test "a printout that's pasted twice isn't lost as a copy of an email that has only its footer" {
+  asking = printout("Tom", "13:00", "Is it paid?\n{footer}")
+  empty = printout("Tom", "11:00", "")
+  source = asking + asking + empty + at("Tom", "12:00", "{footer}\n{empty}")
+  expect summary(source) == ["Tom: ", "Tom: {footer}", "Tom: Is it paid?"]
+}

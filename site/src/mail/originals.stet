@@ -25,7 +25,7 @@ pub fn find_originals(all: [Appearance]) -> List<Size> {
 
   routes = quoting.routes(all)
   for (original, other) in likeliest_pairs(all, chosen, groups) {
-    if stands_apart(all[other], all[original]) { continue }
+    if groups.members[other].any(at => stands_apart(all[at], all[original])) { continue }
     if groups.either_quotes(original, other) { continue }
 
     ours = groups.members[original].map(at => all[at])

@@ -4,6 +4,7 @@ import ./tracing { read_thread }
 
 pub const maya = "Maya Okafor <maya@tern.example>"
 pub const tom = "Tom Becker <tom@hostwell.example>"
+pub const priya = "Priya Nair <priya@northgate.example>"
 
 pub fn email(sender: Str, to: Str, day: Int, body: Str, clock: Str = "09:00") -> Text {
   "From: {sender}\nDate: {day} Feb 2027 {clock}\nTo: {to}\nSubject: Transfer\n\n{body}\n\n"

@@ -217,6 +217,11 @@ text, since one may be a reply, and they play no part in telling emails apart. A
 sentence, such as "Cc: me on it, and I will send it tonight.", is text too. Whatever follows the last
 known header is the email's text. Where a heading isn't spaced throughout, a blank line ends it.
 
+Apple Mail puts its "wrote:" line inside the quotation, and the email that it names may begin by quoting
+another. Where that inner quotation has no heading, the layout can't show whose the lines are. Then **a
+"wrote:" line that opens a quotation, has ", at " before its time and is above a blank line names the writer
+of the lines that have as many ">" as it does.** Any other names the writer of those that have one more.
+
 ## One message or two
 
 An email that's pasted in its own right keeps that text and that time. Words that were typed into a

@@ -49,7 +49,9 @@ pub fn find_appearances(lines: [Line]) -> List<Appearance> {
   }
 
   prose = without_headings(lines, all)
-  depths = List.filled_by(all.size, i => body_depth(lines, all, i))
+  var depths = List<Size>()
+  for i in 0..all.size { depths.push(body_depth(lines, all, i, depths.last() else 0)) }
+
   List.filled_by(all.size, i => {
     nested_count = depths[i + 1..].find_where(depth => depth <= depths[i])
     end = nested_count.map(count => all[i + 1 + count].start) else lines.size
@@ -88,7 +90,7 @@ fn without_headings(lines: [Line], all: [Heading]) -> List<Line> {
 }
 
 fn opens_with_quotation(lines: [Line], all: [Heading]) -> Bool {
-  not all.is_empty() and body_depth(lines, all, 0) > 0
+  not all.is_empty() and body_depth(lines, all, 0, 0) > 0
 }
 
 fn appearance(lines: [Line], heading: Heading, depth: Size, end: Size) -> Appearance {
@@ -117,7 +119,8 @@ fn quoter_depth(lines: [Line], heading: Heading, depth: Size) -> Size {
 }
 
 // The text under "Maya wrote:" has one more ">", unless it was copied from formatted mail.
-fn body_depth(lines: [Line], all: [Heading], at: Size) -> Size {
+// `last_depth` is that of the text under the heading before.
+fn body_depth(lines: [Line], all: [Heading], at: Size, last_depth: Size) -> Size {
   heading = all[at]
   if heading.style != :attribution { return heading.depth }
 
@@ -125,6 +128,13 @@ fn body_depth(lines: [Line], all: [Heading], at: Size) -> Size {
   above = lines[all.get(at - 1)?.end else 0..heading.start]
   body = lines[heading.end..all.get(at + 1)?.start else lines.size]
   is_among_its_own = above.any(line => line.depth == heading.depth and not line.is_blank())
+  depth_above = above.last_where(line => not line.is_blank())?.depth else last_depth
+  if not is_among_its_own
+      and depth_above < heading.depth
+      and has_text_at_its_depth(lines, all, at) {
+    return heading.depth
+  }
+
   is_marked = if heading.depth == 0 or is_among_its_own {
     body.any(line => line.depth > heading.depth)
   } else {
@@ -132,6 +142,21 @@ fn body_depth(lines: [Line], all: [Heading], at: Size) -> Size {
   }
 
   if is_marked or body.all(line => line.is_blank()) { heading.depth + 1 } else { heading.depth }
+}
+
+// For a "wrote:" line that opens a quotation. The email that it names may begin by quoting another,
+// with a heading or without. The latter looks just like an email that's itself quoted with no
+// heading and begins with this line, so there it has to be in Apple Mail's wording, above a blank
+// line.
+fn has_text_at_its_depth(lines: [Line], all: [Heading], at: Size) -> Bool {
+  heading = all[at]
+  end = all[at + 1..].first_where(it => it.depth < heading.depth)?.start else lines.size
+  below = lines[heading.end..end]
+  first = below.find_where(line => not line.is_blank()) else return false
+  if below[first].depth == heading.depth { return true }
+
+  is_apples = first > 0 and lines[heading.start].text.contains(", at ")
+  is_apples and below.any(line => line.depth == heading.depth and not line.is_blank())
 }
 
 const shortest_full_line = 55

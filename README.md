@@ -229,6 +229,10 @@ copy of it belong to the earliest message whose copy has them in that place. But
 each quote it directly, and add the same three words or fewer, each writer keeps their own. What's
 added by "Add mail" goes below the line "===== Added mail =====", and is never part of an email above.
 
+**If an email wasn't pasted, whatever stands behind ">" under its writer's name is theirs,** though another
+quotation lacks it. Its message is put together from all such quotations, in any order of pasting. Two of
+them that have one sender, one minute and a sentence in common are of one email.
+
 Outlook for Mac heads its quotations with a line such as "Date: Monday, 1 February 2027 at 04:00". So **a
 Date line that has the weekday in full, "at" before the time, and no zone is read just as if it said
 "Sent:".** In what follows it counts as a Sent line.

@@ -192,6 +192,14 @@ pub fn Appearance.is_quotation(self) -> Bool {
   @depth > 0 or @heading.style is :forwarded | :attribution
 }
 
+// Whether it seems to be one, even if it's headed as a printout would be.
+pub fn Appearance.is_copy(self) -> Bool { @is_quotation() or @quoter is not none }
+
+// Whether it has one more ">" than the email that quotes it.
+pub fn Appearance.has_marks(self, all: [Appearance]) -> Bool {
+  @quoter is some(quoter) and @depth > all[quoter].depth
+}
+
 fn Appearance.may_be_quotation(self) -> Bool { @is_quotation() or @heading.style == :outlook }
 
 pub type Likeness = different | possible | likely | certain
@@ -263,7 +271,7 @@ fn are_close(a: Appearance, b: Appearance) -> Bool {
   a.sent() is some(one) and b.sent() is some(other) and one.is_close(other)
 }
 
-fn Appearance.has_time_of(self, other: Appearance) -> Bool {
+pub fn Appearance.has_time_of(self, other: Appearance) -> Bool {
   @sent() is some(one) and other.sent() is some(another) and one.is_same(another)
 }
 

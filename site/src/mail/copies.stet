@@ -20,6 +20,22 @@ pub fn count_added(email: Prose, quoted: Prose) -> Int {
   quoted.terms.size - kept_words(email, quoted).size
 }
 
+// Whether the other has one of its sentences that's too telling to be chance. One that follows a
+// statement which the other lacks doesn't count, since it may be about that.
+pub fn shares_sentence(one: Prose, other: Prose) -> Bool {
+  var stands_alone = true
+  for keys in one.body() {
+    (is_shared, is_question) = (other.says(keys), ends_question(keys[keys.size - 1]))
+    if is_shared and stands_alone and (is_question or keys.size > least_telling_size) {
+      return true
+    }
+
+    stands_alone = is_shared or is_question
+  }
+
+  false
+}
+
 fn is_made_from(email: Prose, quoted: Prose, kept: [Kept]) -> Bool {
   gaps = gaps_around(kept, ends(email, quoted))
   said = kept.map(it => it.email).filter(at => email.terms[at].part == :body)

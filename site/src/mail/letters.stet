@@ -6,6 +6,7 @@ import ./lines { Line, read_lines }
 import ./order
 import ./originals { best_first, find_originals }
 import ./people { Mailbox }
+import ./piecing
 import ./quoting
 
 pub data Letter {
@@ -53,9 +54,9 @@ pub fn separate(source: Str) -> List<Letter> {
     lines[it.heading.start].letter = in_order.find(originals[at])
   }
 
-  var bodies = gather_bodies(lines, all, originals)
-  gather_extras(edit bodies, lines, all, originals)
   ranked = best_first(all)
+  var bodies = gather_bodies(lines, all, originals, ranked)
+  gather_extras(edit bodies, lines, all, originals)
   mentioned = ranked.flat_map(at => [all[at].heading.envelope.sender] + all[at].heading.envelope.to)
   everyone = Set.of(mentioned).keys()
 
@@ -72,7 +73,7 @@ pub fn separate(source: Str) -> List<Letter> {
       sent: envelopes.filter_map(it => it.sent).first(),
       subject: envelopes[0].subject,
       is_recovered: all[at].is_quotation(),
-      is_copy: all[at].is_quotation() or all[at].quoter is not none,
+      is_copy: all[at].is_copy(),
       mailbox,
       lines: bodies[at],
     }
@@ -92,15 +93,26 @@ fn without_empty(found: [Appearance]) -> List<Appearance> {
 
 // The lines of each original. A copy that has no ">" marks of its own becomes a quotation in the
 // letter above it, so that any replies typed into it are found there.
-fn gather_bodies(lines: [Line], all: [Appearance], originals: [Size]) -> List<List<Line>> {
+fn gather_bodies(
+  lines: [Line],
+  all: [Appearance],
+  originals: [Size],
+  ranked: [Size],
+) -> List<List<Line>> {
   routes = quoting.routes(all)
 
   // A copy adds nothing to another that has the same original, marks and words.
   versions = List.filled_by(all.size, at => (originals[at], all[at].depth > 0, all[at].keys[..]))
   var bodies = List.filled(all.size, List<Line>()), seen = Set<(Size, Bool, [Text])>()
+  var is_pieced = List.filled(all.size, false)
   for at, appearance in all {
     top = routes[at].top
-    if originals[at] == at { bodies[at] = appearance.body(lines) }
+    if originals[at] == at {
+      pieced = pieced_body(lines, all, at, ranked.filter(it => originals[it] == at))
+      is_pieced[at] = pieced is not none
+      bodies[at] = pieced else appearance.body(lines)
+    }
+
     if originals[at] == at or originals[top] == top { seen.add(versions[at]) }
   }
 
@@ -109,15 +121,21 @@ fn gather_bodies(lines: [Line], all: [Appearance], originals: [Size]) -> List<Li
   var hosts = List<Size?>(), gathered_end = 0
   for at, appearance in all {
     top = routes[at].top
+    var host = if above_in_trail(all, at) is some(above) { hosts[above] } else { none }
+    if host is none and appearance.heading.start >= gathered_end { host = originals[top] }
+
     if originals[at] == at {
+      // Once others have added to it, this is just one more trimmed copy.
+      if is_pieced[at] and appearance.quoter is not none and host is some(letter) {
+        bodies[letter].append(as_quotation(lines, appearance))
+      }
+
       hosts.push(at)
       gathered_end = max(gathered_end, appearance.end)
     } else if originals[top] != top and (not seen.add(versions[at]) or appearance.opens_paste) {
       // An email that's pasted again adds only what's new in it.
       hosts.push(originals[at])
     } else {
-      var host = if above_in_trail(all, at) is some(above) { hosts[above] } else { none }
-      if host is none and appearance.heading.start >= gathered_end { host = originals[top] }
       if host is some(letter) {
         bodies[letter].append(as_quotation(lines, appearance))
         gathered_end = max(gathered_end, appearance.end)
@@ -128,6 +146,28 @@ fn gather_bodies(lines: [Line], all: [Appearance], originals: [Size]) -> List<Li
   }
 
   bodies
+}
+
+// If an email wasn't pasted, whatever stands behind ">" in any of its `copies` is its own. This is
+// none if they add nothing to the `best`.
+fn pieced_body(lines: [Line], all: [Appearance], best: Size, copies: [Size]) -> List<Line>? {
+  if not all[best].is_copy() { return none }
+
+  var parts: List<Size> = [best]
+  for at in copies {
+    if all[at].has_marks(all)
+        and not parts.any(it => all[it].keys == all[at].keys)
+        and piecing.adds_to(all[best].body(lines), all[at].body(lines)) {
+      parts.push(at)
+    }
+  }
+
+  if parts.size == 1 { return none }
+
+  // The others fit best into the fullest. But one that no email quotes has nowhere else to be
+  // shown.
+  if all[best].quoter is not none { parts.sort_by(at => -all[at].prose.terms.size) }
+  piecing.pieced_together(all[parts[0]].body(lines), parts[1..].map(at => all[at].body(lines)))
 }
 
 // An email that's pasted again may have other lines among its headers, and one may be a reply.

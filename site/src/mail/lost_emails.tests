@@ -1,6 +1,9 @@
 // Makes up an email that wasn't pasted, and replies that each quote or forward some of its
 // sentences.
 import unicode/wrapping
+import ../rules/anchor { anchor_at }
+import ../rules/cues { find_cues }
+import ./handovers { in_either_order, said_in }
 import ./letters { with_added }
 import ./tracing { read_thread }
 import ./transfer { email, maya, offered, priya, quoted, tom, wrote }
@@ -74,4 +77,70 @@ test "whatever stands behind \">\" under her name is offered once, as hers" (dra
   expect all.flat_map(it => it.kept()).all(sentence => found.any(cue => cue.ends_with(sentence)))
   expect read_thread(paste).messages.count(it => not it.is_recovered and it.sender != "Maya Okafor")
     == all.size
+}
+
+fn toms(text: Str) -> Text { email(tom, maya, 3, "{wrote(maya, 1)}\n{quoted(text)}") }
+
+fn forward(text: Str) -> Text {
+  email(tom, priya, 4, "---- Forwarded message ----\n{email(maya, tom, 1, text)}")
+}
+
+test "each sentence goes in its place, and none is there twice" {
+  link = "Is https://a.example/form the one?"
+  (quotation, forwarded, whole) = each(
+    (
+      "We paid. It was late. Is it moved?",
+      "Hi Tom,\n\nIt was late. Is it moved? Call me.",
+      "Hi Tom, We paid. It was late. Is it moved? Call me.",
+    ),
+    (
+      "I will send the form today. Is it paid?",
+      "I will send the form [...]\nIs it paid?",
+      "I will send the form today. Is it paid?",
+    ),
+    (
+      "Is it paid? Who has it now?",
+      "Why is it held? Who has it now? Is it paid?",
+      "Why is it held? Who has it now? Is it paid?",
+    ),
+    (
+      "{link.replace("a.example/form", "safe.example/u/7/1")} Is it paid?",
+      "We have two forms here now. {link}",
+      "We have two forms here now. {link} Is it paid?",
+    ),
+    ("[snip]\nIs it paid?", "Is it paid?", "Is it paid?"),
+  )
+
+  said = said_in(in_either_order(toms(quotation), forward(forwarded)))
+  expect said.size == 3 and said[0] == "Maya Okafor: {whole}"
+  expect said[1..].all(it => it.replace("[...]", "").replace("[snip]", "") == "Tom Becker: ")
+}
+
+test "a forward that's pasted with no email above it is filled in too" {
+  alone = "---- Forwarded message ----\n{email(maya, tom, 1, sentences[0])}"
+  paste = with_added(toms(sentences.join("\n")), alone)
+  expect offered(paste) == sentences.map(it => "1 Maya Okafor: {it}")
+}
+
+test "words that are typed behind \">\" are still the quoter's if the email was pasted" {
+  paste =
+    email(maya, tom, 1, sentences[0]) + toms("{sentences[0]}\n{promise(1)}") + forward(sentences[0])
+  expect offered(paste) == ["1 Maya Okafor: {sentences[0]}", "2 Tom Becker: {promise(1)}"]
+}
+
+test "a saved mark stays on its own question, though another quotation adds one that's like it" {
+  lines = ["shop", "blog", "wiki"].map(it => "We are moving the {it}. Is it unlocked?")
+  first = each(
+    forward(lines[1..].join("\n")),
+    toms(lines[1..].join("\n")).replace("blog. Is it unlocked?", "blog. Is it unlocked?\nYes."),
+  )
+
+  // An older version read Maya's message from the first alone.
+  before = read_thread(first)
+  index = each(0..2)
+  marked = anchor_at(before, find_cues(before)[index].passage)
+  after =
+    read_thread(first + email(priya, maya, 5, "{wrote(maya, 1)}\n{quoted(lines[..2].join("\n"))}"))
+  expect find_cues(after).size == 3
+  expect marked.find_in(after, is_intact: true) == find_cues(after)[index + 1].passage
 }

@@ -1,6 +1,7 @@
 // Decides which appearances are of one message, and which of them stands for it.
 import ../rules/cues { likely_kind }
 import ./appearances { Appearance, Doubt }
+import ./copies
 import ./dates { Stamp, few_minutes }
 import ./quoting { Route }
 
@@ -36,8 +37,40 @@ pub fn find_originals(all: [Appearance]) -> List<Size> {
     if not ours.is_empty() and not is_ruled_out { groups.join(original, other) }
   }
 
+  join_overlapping(edit groups, all, chosen)
   best = List.filled_by(all.size, at => with_trail(all, at, groups.members[at]))
   groups.originals.map(at => best[at])
+}
+
+// Two quotations of an email that wasn't pasted may have little in common, or be linked only by a
+// third. `chosen` has every group's original, the best first.
+fn join_overlapping(edit groups: Groups, all: [Appearance], chosen: [Size]) {
+  lost = chosen.filter(at => all[at].is_copy())
+  var is_done = false
+  while not is_done {
+    is_done = true
+    for i, other in lost {
+      original = lost[..i].first_where(it => {
+        groups.members[it].any(a => groups.members[other].any(b => overlap(all, all[a], all[b])))
+          and not groups.either_quotes(it, other)
+      }) else continue
+
+      groups.join(original, other)
+      is_done = false
+    }
+  }
+}
+
+// Whether they have one sender, one minute and a sentence in common, and either is behind ">".
+fn overlap(all: [Appearance], a: Appearance, b: Appearance) -> Bool {
+  (one, other) = (a.heading.envelope, b.heading.envelope)
+  a.has_time_of(b)
+    and one.sent?.has_time() == true
+    and one.sender.is_known()
+    and other.sender.is_known()
+    and one.sender.could_be(other.sender)
+    and (a.has_marks(all) or b.has_marks(all))
+    and (copies.shares_sentence(a.prose, b.prose) or copies.shares_sentence(b.prose, a.prose))
 }
 
 // Whether an email that seems to be pasted in its own right can't be the same as another. If it
@@ -79,7 +112,7 @@ fn Groups.new(all: [Appearance]) -> Groups {
     groups.originals.push(at)
     groups.members.push([at])
     quoter = appearance.quoter else continue
-    groups.quoters[at].add(Quoter { at: quoter, uses_marks: appearance.depth > all[quoter].depth })
+    groups.quoters[at].add(Quoter { at: quoter, uses_marks: appearance.has_marks(all) })
   }
 
   groups
@@ -166,7 +199,7 @@ fn originals_for(all: [Appearance], at: Size, candidates: [Size], groups: Groups
 fn gathered_from(all: [Appearance], at: Size, candidates: [Size]) -> List<Size> {
   this = all[at]
   quoter = all[this.quoter else return []]
-  if this.depth == quoter.depth { return [] }
+  if not this.has_marks(all) { return [] }
 
   emails = candidates.filter(it => all[it].quoter is none and not is_too_late(all[it], quoter))
   sentences = this.prose.body()

@@ -199,6 +199,24 @@ fn Match.apply(self, edit words: List<Word>) {
   for it in @reformatted { it.apply(edit words, @message) }
 }
 
+// Traces all of a message's words as if they were a quotation of just this source.
+pub fn trace_to(edit message: Message, source: Source) {
+  var quotation = Quotation { rows: [], cited: [], is_nested: false, original: 0 }
+  for at, row in message.rows {
+    if not row.has_words() { continue }
+
+    quotation.rows.push(row)
+    if at > 0 and not message.rows[at - 1].has_words() {
+      quotation.paragraph_starts.push(row.start)
+    }
+  }
+
+  if quotation.rows.is_empty() { return }
+  if best_match(message.words, quotation, [0], [source]) is some(found) {
+    found.apply(edit message.words)
+  }
+}
+
 // Returns the message that it was traced to.
 fn trace_quotation(edit message: Message, quotation: Quotation, sources: [Source]) -> Size? {
   found = try find_source(message.words, quotation, sources)

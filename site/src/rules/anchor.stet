@@ -85,13 +85,41 @@ fn Anchor.nearest(self, thread: Thread, is_intact: Bool) -> Passage? {
   var ranked = List<((Remoteness, Int, Int, Bool), Passage)>()
   for Sighting { part, places, remoteness } in found {
     for place in places {
-      drift = (place.start - part.start - @start).abs()
       is_copy = place.message != part.message
-      ranked.push(((remoteness, drift, (part.message - @message).abs(), is_copy), place))
+      (nearness, drift) = if is_copy
+          and @is_as_quoted(thread.messages[place.message], part, place) {
+        ((remoteness.0, remoteness.1, false), 0)
+      } else {
+        (remoteness, (place.start - part.start - @start).abs())
+      }
+
+      ranked.push(((nearness, drift, (part.message - @message).abs(), is_copy), place))
     }
   }
 
   ranked.min_by(it => it.0)?.1
+}
+
+// An email that was read from one quotation may now have words from others too. This says whether
+// the part is that quotation, and the place is the anchor's very own in it.
+fn Anchor.is_as_quoted(self, quoter: Message, part: Excerpt, place: Passage) -> Bool {
+  rows = quoter.rows[quoter.rows.partition_point(row => row.end <= part.start)..]
+  var sum: u32 = 0, count = 0
+  for row in rows {
+    // The quoter's replies were no part of it.
+    if row.depth < rows[0].depth { continue }
+
+    for at in row.start..row.end {
+      if count == @start and at != place.start { return false }
+
+      sum = crc.crc32(sum, quoter.words[at].key)
+      count += 1
+    }
+
+    if count > @start and sum == @checksum { return true }
+  }
+
+  false
 }
 
 // How far a part is from an anchor's time, and whether its email has another sender, and other

@@ -134,3 +134,11 @@ test "words that aren't behind \">\" are their writer's, though they were said b
   promise = "I will refund the fee."
   expect offered_beside(promise, promise) == ["3 Maya Okafor: {promise}"]
 }
+
+test "a quotation that swaps a word is no gathering, though that's below what looks like a signature" {
+  text = "I will call. I will send plan\nB. I will send the order today."
+  quotation =
+    "{wrote(tom, 1).replace("09:00", "04:00")}\n{quoted(text.replace("order", "invoice"))}"
+  paste = email(tom, maya, 1, text) + email(maya, tom, 3, quotation)
+  expect read_thread(paste).messages.size == 3
+}

@@ -202,7 +202,7 @@ fn gathered_from(all: [Appearance], at: Size, candidates: [Size]) -> List<Size> 
   if not this.has_marks(all) { return [] }
 
   emails = candidates.filter(it => all[it].quoter is none and not is_too_late(all[it], quoter))
-  sentences = this.prose.body()
+  sentences = this.prose.sentences.map(it => this.prose.keys(it))
   debts = sentences.filter(keys => likely_kind(keys) is not none)
   if debts.size < 2 or not sentences.all(keys => emails.any(it => all[it].prose.says(keys))) {
     return []

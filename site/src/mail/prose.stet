@@ -28,10 +28,10 @@ pub fn Prose.body(self) -> List<List<Text>> {
   @sentences.filter(it => @terms[it.start].part == :body).map(it => @keys(it))
 }
 
-// Whether its body has these words, one after another.
+// Whether it has these words, one after another.
 pub fn Prose.says(self, wanted: [Text]) -> Bool {
   for start in 0..=@terms.size - wanted.size {
-    if @terms[start].part != :body or @terms[start].key != wanted[0] { continue }
+    if @terms[start].key != wanted[0] { continue }
     if @keys(Span { start, end: start + wanted.size }) == wanted { return true }
   }
 

@@ -305,6 +305,8 @@ question. Its changed lines show in the quoter's message. This rule has two limi
   be a promise too.
 - A message comes after those that it quotes by name, since clocks differ. Dates decide the rest.
   Where they tie, a reply comes after the message that has the words that it quotes.
+- If an email has words behind ">" that no earlier email has, it comes after the first that has them as its
+  own, provided that one is dated at most 26 hours later and doesn't itself quote this one.
 - A question that's typed out again with no quoting may be a new debt. The page points out that its
   words match, and you decide.
 - 3/4/2027 is 3 April, unless its time has AM or PM. That's wrong for Australia, and for Americans with

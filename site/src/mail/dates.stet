@@ -30,6 +30,8 @@ pub fn Stamp.could_be(self, other: Stamp) -> Bool {
 
 pub fn Stamp.is_near(self, other: Stamp) -> Bool { @since(other).abs() <= widest_zone_gap }
 
+pub fn Stamp.is_far_after(self, other: Stamp) -> Bool { @since(other) > widest_zone_gap }
+
 pub fn Stamp.is_same(self, other: Stamp) -> Bool { @since(other).abs() < 1m }
 
 pub fn Stamp.is_close(self, other: Stamp) -> Bool { @since(other).abs() <= few_minutes }

@@ -1,7 +1,7 @@
 // Makes up replies that quote with no heading, from clocks that are hours apart.
 import unicode/wrapping
 import ./tracing { read_thread }
-import ./transfer { email, maya, offered, priya, quoted, tom }
+import ./transfer { email, maya, offered, priya, quoted, tom, wrote }
 
 type Minutes = Int where 0 <= it <= 1560
 type Width = Int where 16 <= it <= 99
@@ -44,4 +44,56 @@ test "each comes after the email that it quotes, and each question is offered on
   for number in 1..all.size {
     expect places[Int(all[number].parent) % number] < places[number]
   }
+}
+
+fn senders(paste: Str) -> List<Text> {
+  read_thread(paste).messages.map(it => Text(it.sender.cut(' ').0))
+}
+
+const asked = "Can you refund the second charge?"
+
+test "the email that has the words may be dated up to 26 hours later, and no more" {
+  zone = each("", " +0000")
+  reply = email(tom, maya, 1, "> {asked}\n\nYes.", clock: "09:00{zone}")
+  expect senders(reply + email(maya, tom, 2, asked, clock: "11:00{zone}")) == ["Maya", "Tom"]
+  expect senders(reply + email(maya, tom, 2, asked, clock: "11:01{zone}")) == ["Tom", "Maya"]
+}
+
+test "a short sentence is enough, and so is one that's gathered under another email's heading" {
+  earlier = email(priya, tom, 1, "Is the domain still locked?")
+  (said, quotation) = each(
+    ("It is paid.", "> It is paid."),
+    ("Hi Tom,\nWe paid.\nAny news?\nMaya", "> Hi Tom,\n> Any news?"),
+    (asked, "{wrote(priya, 1)}\n> Is the domain still locked?\n> {asked}"),
+  )
+
+  paste = earlier + email(tom, maya, 3, quotation) + email(maya, tom, 3, said, clock: "14:00")
+  expect senders(paste) == ["Priya", "Maya", "Tom"]
+}
+
+test "dates still decide if the words are a footer, a short reply, or already in an earlier email" {
+  (first, quotation, later) = each(
+    ("Hello.", "> Who has it?\n> {notice}", "Any news?\n\nMaya\n{notice}"),
+    ("Who has it?", "> Who has it?\n> Not me.", "Not me."),
+    ("> {asked}", "> {asked}", asked),
+  )
+
+  paste = email(priya, tom, 1, first)
+    + email(tom, maya, 5, quotation)
+    + email(maya, tom, 5, later, clock: "14:00")
+  expect senders(paste) == ["Priya", "Tom", "Maya"]
+}
+
+const notice = "Tern Outdoor has moved to the new shop on the quay."
+
+test "an email doesn't come after one that quotes it, though that has its quoted words too" {
+  reply = "> {asked}\nI will ask billing today."
+  chaser = "{asked}\n\n{wrote(tom, 1)}\n> I will ask billing today."
+  paste = email(tom, maya, 1, reply)
+    + email(maya, tom, 1, chaser, clock: "14:00")
+    + email(priya, tom, 1, "Hello.", clock: "15:00")
+  expect senders(paste) == ["Tom", "Maya", "Priya"]
+
+  // With no heading, either may be quoting the other. That holds back no later email.
+  expect senders(paste.replace(wrote(tom, 1), ""))[2] == "Priya"
 }

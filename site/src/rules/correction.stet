@@ -54,12 +54,20 @@ fn Correction.moved(self, anchor: Anchor) -> Anchor? {
     end: anchor.start + anchor.keys.size,
   }
 
-  search = Search { change: self, anchor, own, marked }
+  old_places = anchor.places_in(own, anchor.message, whole(own, anchor.message))
+  search = Search { change: self, anchor, own, marked, old_places }
   anchor_at(@after, try search.original(try (search.unchanged() else search.changed())))
 }
 
 // Looks in the new thread for the words that are `marked` in the email `own` of the old one.
-type Search { change: read Correction, anchor: read Anchor, own: read Message, marked: Passage }
+// `old_places` are all that it had with those words.
+type Search {
+  change: read Correction,
+  anchor: read Anchor,
+  own: read Message,
+  marked: Passage,
+  old_places: List<Passage>,
+}
 
 // Its place in an email that's the same as its own was, if perhaps for the date.
 fn Search.unchanged(self) -> Passage? {
@@ -142,13 +150,12 @@ fn Search.counterpart(self, part: Excerpt, places: [Passage]) -> Counterpart {
 fn Search.versions(self, part: Excerpt, places: [Passage]) -> (Version, Version) {
   email = @change.after.messages[places[0].message]
   are_own = places[0].message == part.message and places.any(it => is_own(email, it))
-  old_places = @anchor.places_in(@own, @marked.message, whole(@own, @marked.message))
   (
     Version {
       message: @own,
       start: 0,
       end: @own.words.size,
-      places: old_places.filter(it => not are_own or is_own(@own, it)),
+      places: @old_places.filter(it => not are_own or is_own(@own, it)),
     },
     Version {
       message: email,

@@ -144,3 +144,15 @@ test "a saved mark stays on its own question, though another quotation adds one 
   expect find_cues(after).size == 3
   expect marked.find_in(after, is_intact: true) == find_cues(after)[index + 1].passage
 }
+
+test "two quotations that ask the same of different things give two questions" {
+  (shop, blog) = ("We are moving the shop.", "We are also moving the blog.")
+  question = "Is it unlocked?"
+  priyas = email(priya, maya, 5, "{wrote(maya, 1)}\n> {blog} {question}")
+  expect said_in(in_either_order(toms("{shop} {question}"), priyas))
+    == ["Maya Okafor: {blog} {question} {shop} {question}", "Tom Becker: ", "Priya Nair: "]
+
+  // On lines of their own, the statements may both have stood above one question.
+  apart = toms("{shop}\n{question}") + priyas.replace(". ", ".\n> ")
+  expect offered(apart) == ["1 Maya Okafor: {question}"]
+}

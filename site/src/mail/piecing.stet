@@ -6,7 +6,7 @@ import ./headings
 import ./lines { Line }
 import ./prose { Span, is_cut_mark }
 import ./tracing { trace_to }
-import ./words { ends_question, tokens }
+import ./words { ends_question, ends_sentence, tokens }
 
 // Whether `other` has any words of its own that `body` lacks.
 pub fn adds_to(body: [Line], other: [Line]) -> Bool {
@@ -33,7 +33,35 @@ type Comparison { known: Message, other: Message }
 fn Comparison.new(body: [Line], other: [Line]) -> Comparison {
   var both = Comparison { known: own_words(body), other: own_words(other) }
   trace_to(edit both.other, Source(both.known, true))
+  for sentence in sentences_of(both.other).filter(it => both.is_about_something_else(it)) {
+    for edit word in both.other.words[sentence.start..sentence.end] {
+      (word.origin, word.stands_for) = (none, none)
+    }
+  }
+
   both
+}
+
+fn sentences_of(message: Message) -> List<Span> {
+  Source(message, true).sentences_in(Span { start: 0, end: message.words.size })
+}
+
+// Whether a question that seems to be in both follows, on its line, a statement that the other
+// lacks.
+fn Comparison.is_about_something_else(self, sentence: Span) -> Bool {
+  original = @other.words[sentence.start].copied() else return false
+  ends_question(@other.words[sentence.end - 1].key)
+    and follows_statement(@other, sentence.start)
+    and follows_statement(@known, original.start)
+    and @other.words[sentence.start - 1].is_own()
+    and not @other.words.any(word => word.copied()?.end == original.start)
+}
+
+fn follows_statement(message: Message, at: Size) -> Bool {
+  if message.rows.any(row => row.start == at) { return false }
+
+  key = message.words[at - 1].key
+  ends_sentence(key) and not ends_question(key) and not is_cut_mark(key)
 }
 
 // It has a row for each line, which is empty for one that's quoted or is part of a heading.
@@ -106,7 +134,7 @@ fn Comparison.missing_sentences(self) -> List<Span> {
 fn Comparison.untraced_sentences(self) -> List<Span> {
   other = Source(@other, true)
   var found = List<Span>()
-  for sentence in other.sentences_in(Span { start: 0, end: @other.words.size }) {
+  for sentence in sentences_of(@other) {
     var start = sentence.start
     for part in @other.words[sentence.start..sentence.end].chunks_by(is_missing) {
       end = start + part.size

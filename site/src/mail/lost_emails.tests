@@ -2,6 +2,7 @@
 // sentences.
 import unicode/wrapping
 import ../rules/anchor { anchor_at }
+import ../rules/correction { Correction }
 import ../rules/cues { find_cues }
 import ./handovers { in_either_order, said_in }
 import ./letters { with_added }
@@ -77,6 +78,21 @@ test "whatever stands behind \">\" under her name is offered once, as hers" (dra
   expect all.flat_map(it => it.kept()).all(sentence => found.any(cue => cue.ends_with(sentence)))
   expect read_thread(paste).messages.count(it => not it.is_recovered and it.sender != "Maya Okafor")
     == all.size
+}
+
+test "every mark stays on its words as more of those replies are added" (drawn: Excerpts) {
+  set_time_limit(2m)
+
+  var paste = ""
+  for number, it in drawn.filter(it => not it.kept().is_empty()) {
+    before = read_thread(paste)
+    longer = with_added(paste, it.reply(number))
+    change = Correction(before, paste, longer)
+    marked = find_cues(before).map(cue => anchor_at(before, cue.passage))
+    expect change.carry_dismissed(marked).map(anchor => anchor.keys)
+      == marked.map(anchor => anchor.keys)
+    paste = longer
+  }
 }
 
 fn toms(text: Str) -> Text { email(tom, maya, 3, "{wrote(maya, 1)}\n{quoted(text)}") }

@@ -66,6 +66,7 @@ test "they keep their marks through an edit, which asks before it takes one of t
   tab.click("Undo")
   correct(tab, mayas.replace(about_example, ""))
   expect tab.is_visible("Lose 2 marks or links?")
+  expect tab.has_text(css("body"), "missing or can't be told from others like them")
   tab.click("Go ahead")
   expect tagged(tab) == [shop, "Q2"]
   expect note_lines(tab)[0] == "As of 1 Mar 2027, after 1 message: 1 still owed, 0 settled."

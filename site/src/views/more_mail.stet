@@ -33,7 +33,7 @@ action replace_paste(paste: Text) {
 fn confirm_loss(count: Int) -> Bool {
   await dialog.confirm(
     "Lose {count.with_noun("mark or link", "marks or links")}?",
-    detail: "In the changed thread, the marked words are missing, an answer or a reminder no longer fits its item, an item would be settled outside the thread before it was written, or an item would wait on itself.",
+    detail: "In the changed thread, the marked words are missing or can't be told from others like them, an answer or a reminder no longer fits its item, an item would be settled outside the thread before it was written, or an item would wait on itself.",
     accept: "Go ahead",
     decline: "Keep editing",
     is_destructive: true,

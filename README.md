@@ -18,7 +18,7 @@ experimental, and has been tried only in Chromium.
 "Add mail" takes more emails, older or newer, and keeps your marks. If marked words turn out to be
 someone else's, the mark and its links follow them, in threads that are already saved too. Two marks
 that turn out to be on one question become one. "Edit the pasted text" keeps them too, though a date
-is corrected, and asks before it loses any.
+is corrected. Both ask before they lose a mark, but see "Limits" for two tabs and for merged links.
 
     stet run --watch    # serves the page, and needs Node 22.15 or later
     stet prove
@@ -27,7 +27,8 @@ is corrected, and asks before it loses any.
 
 ## The rules
 
-Each rule below says which part of it is proved. These are **only tested, for every rule:**
+Every rule on this page holds only within the limits at its end. Each rule below says which part of it is
+proved. These are **only tested, for every rule:**
 
 - **Reading the paste.** The proofs start from a thread that has already been read. So they don't cover
   separating the emails without losing a line, splitting lines into words, the names and dates, the
@@ -46,7 +47,8 @@ its message is checked on every call.
 - Proved: no word belongs to two items. Words that were recognized as a copy lead to their original in an
   earlier message, and can't be marked again if that's marked. A mark is refused only if some of its words
   are already marked.
-- Only tested: that a copy is recognized, though it was rewrapped, trimmed, added to or reformatted.
+- Only tested: that a copy is recognized, though it was rewrapped, trimmed, added to, reformatted or
+  gathered with others.
 
 **Replies typed between quoted lines are never folded away.**
 
@@ -67,9 +69,10 @@ angle brackets is attached to one. So a change in such an address may be folded 
 
 **Repeated quotations are folded.**
 
-- Proved: a quoted line that's an unchanged copy is folded if the next five lines are such copies too,
-  unless it finishes a reply's sentence.
-- Only tested: the lines that are nearer to a reply.
+- Proved: a quoted line whose every word was matched to an earlier one is folded if the next five lines
+  are such copies too, unless it finishes a reply's sentence.
+- Only tested: the lines that are nearer to a reply, and which gathered sentences are left unmatched so
+  that they show.
 
 **An answer can't precede its question.**
 
@@ -125,8 +128,10 @@ angle brackets is attached to one. So a change in such an address may be folded 
   says answered or chased. Who owes an item that has no To line. What the summary calls ready or not yet
   reviewed. The wording and order of the lines, and that the oldest debt comes first.
 
-Two more rules are only tested, and hold within the limits below:
+These rules are only tested:
 
+- **Changing the mail never drops a mark without asking, nor moves it to another question.**
+- **A question or promise that's quoted word for word counts once, and stays its writer's.**
 - **The order in which dated emails are pasted or added never changes who wrote what.**
 - **An email and one that it quotes are two messages, and the quoted one comes first.**
 
@@ -134,7 +139,9 @@ Reading is tested on hand-written imitations of Gmail, Outlook and Apple Mail, a
 conversations in which it's known who typed each word. Those are pasted in any order, added to and
 corrected. They mix mail programs, zones, clocks that are a little out, headings of every layout, footers,
 links and warnings. Their quotations are trimmed, rewrapped and reformatted, with replies typed anywhere.
-Some have replies, emails, names and dates that are easy to confuse.
+Some have replies, emails, names and dates that are easy to confuse. Others ask one question about several
+domains, gather sentences from several emails, reply below their quotations, quote parts of an email that
+wasn't pasted, or have clocks that are up to 26 hours out.
 
 ## Reminders and waiting
 
@@ -152,9 +159,9 @@ restarts its clock.
   first full answer, "No longer waiting on Q3, answered 15 Feb, message 5."
 - It's ready to follow up once all such lines say "No longer". Its card and the note's summary say so.
 - Unmarking an item ends all waiting on it.
-- Two marks that become one keep the links of both, apart from any waiting between the two. A reminder
-  that would then precede its item is left out, and so is one link of any circle. The page tells of
-  these as of any lost link.
+- Two marks that become one keep the links of both, apart from any waiting between the two, and one of
+  two answers on the same words. A reminder that would then precede its item is left out, and so is one
+  link of any circle. The page tells of those last two as of any lost link.
 
 Some smaller decisions:
 
@@ -314,6 +321,10 @@ question. Its changed lines show in the quoter's message. This rule has two limi
 
 ## Limits
 
+Where a way around one changes the mail, do that in "Edit the pasted text".
+
+### Reading
+
 - It reads mail as a mail program shows it, with English headers. It doesn't decode raw MIME or
   HTML. If it splits a thread wrongly, "Edit the pasted text" lets you add or correct headers.
 - A heading that's unusual in any other way than those under "Headings" ends there, and the rest of it
@@ -351,16 +362,92 @@ question. Its changed lines show in the quoter's message. This rule has two limi
   "at", shorten the weekday or add a zone.
 - Headers that have a Date line, and neither ">" marks nor a line such as "Original Message", begin
   an email in its own right. If a mail program quotes that way, change that "Date:" to "Sent:".
+- Details in an email's text, such as "From: OldReg Ltd" above a "To:" line and a date or an address, start a
+  new email, unless you reword the "From:".
+- A From line whose address is wrapped onto the next line isn't read, so its email runs on from the one
+  above until you join the two lines.
+- A date such as "2027-02-01T09:00:00Z" isn't read, nor is a zone such as "IST", so write "1 Feb 2027 09:00
+  +0530".
+- A no-break space between Outlook's "From:" and a name with no address makes the quotation a second email,
+  until you type an ordinary space there.
+- A quoted time such as "16.00" or "16:00:00 Greenwich Mean Time" becomes part of its writer's name
+  throughout the note, until you change it to "16:00".
+- Two emails that have one sender, one minute and the same words are one though their To lines differ, so
+  change one's time by a minute to keep both debts.
+- A quotation's To line doesn't tell it from a pasted email that said the same to someone else, so add the
+  email that it really quotes.
+- An answer that quotes nothing and is dated before its question, as it may be from another zone, can't be
+  linked or moved, so give both Date lines their zones.
+- The page doesn't warn that a reply which was typed into an Outlook copy may be under the wrong name, so add
+  the original with the copy's own time, or correct the names in the pencil.
+- If the original wasn't pasted, the tail of a quoted line that has lost its ">" may be the quoter's, until
+  you put the ">" back.
+- An answer that's only an address in angle brackets right against the question, or that's given by deleting
+  the other choices, is folded away, so open the fold to see it, and settle the item by its pencil.
+- So is an answer that's given only by emphasis, as in "One / \*Two\*", with the same way around it.
+- A sentence may be cut in two at an abbreviation such as "no.", or where a short line comes before a capital,
+  so drag over the whole of it.
+
+### Alike, gathered and trimmed sentences
+
+- **Alike sentences.** An edit that puts a new line in a marked one's place, with the same question in it,
+  passes for a correction, and the mark stays there. An edit that takes out one of several in a single
+  paragraph may ask about its neighbor's mark too, so mark that again afterward. A quotation of just
+  the question, with none of the words around it, leads to the first that's worded so, so mark it in the
+  original. Opening a saved thread never asks, and a mark that was saved by one of the first versions goes to the
+  nearest such sentence.
+- **Gathered sentences.** Only those that the page would offer for review are looked for, so mark any other
+  promise in its writer's own email. They have to be word for word and behind ">". A new question or promise
+  that's typed behind ">" in an earlier one's very words counts as a copy too, so take off its ">". If a
+  quotation's heading fits no pasted email's time, or it fits only by a zone and there are new words too, it may
+  be another email, whose questions are offered again. Giving it its original's time settles that.
+- **Apple Mail.** Where the rule under "Headings" guesses wrongly, a reply and the words that it quotes
+  change hands. Giving each quotation a "wrote:" line with one ">" fewer than its text settles it.
+- **An email that wasn't pasted.** A reply that was typed behind ">" in any quotation of it shows under its
+  writer's name, and so does a server's warning. Words that only a second forward or Outlook copy has, with no
+  ">", are that quoter's. Quotations with no sentence in common may be two messages, and so may those that show
+  different times, which can offer a question twice. Two questions that stand in the same place in two
+  quotations, and differ by a word or only in the line above, count as one. Adding the original settles all of
+  these.
+- **A clock that's behind.** The order doesn't change if the writer's email is dated more than 26 hours
+  later, if either has no date, or for a greeting, a footer, a reformatted sentence or a few words beside a
+  longer quotation. It changes wrongly if a later email happens to say what was typed behind ">", or quoted from an
+  email that wasn't pasted. Correct the date in the first case, and take off the ">" or add that email in the
+  second.
+
+### Marks and names
+
+- An open pencil's "Save" erases what another tab has since saved for that item, such as the day that it was
+  settled, so keep a thread in one tab.
+- "Go ahead" on a loss erases any mail and marks that another tab saved while the page was asking, and Undo
+  brings them back.
+- If two marks become one, and the same words answered one fully and the other partly, only the earlier
+  mark's link is kept and nothing is asked, so check that item and link it again.
+- Two marks that become one keep the earlier mark's due date without a word, even if the other was sooner, and
+  the pencil changes it.
+- An item that's dated ahead of your own day can't be settled outside the thread until that day comes, and
+  adding such an original asks to lose an earlier date, so write its Date line in your own zone.
+- One address under several names, such as "Tom Becker" and "Thomas Becker", is several people, until you
+  spell them alike in the pasted text or choose one in the pencil.
+- A name that was chosen in the pencil doesn't follow a fuller spelling in added mail, so choose it again.
+- The newest item's number is used again once it's unmarked, so a note that was already handed over may mean
+  another item by it, unless you mark the new one first.
 - The list of threads counts the marks as they were last saved. So it counts a question that was
   once marked twice as two, until that thread's marks or mail next change.
 - A mark or link that an older version saved may break a rule as the thread is now read. It's left
   out, and the list of debts says how many were, until the marks or mail next change.
+- The keyboard selects a whole sentence. Selecting more or less needs a pointer.
+
+### Speed
+
 - Each change checks every wait for a circle again. With 60 items that each wait on all the later ones,
   which is 1,770 links, a change took about a second in a test in Chromium.
-- The keyboard selects a whole sentence. Selecting more or less needs a pointer.
 - A list of hundreds of similar lines, each of them changed in a quotation, is slow to read. Pasting 300
   rewritten links took 13 s in a test in Chromium. It's twice the work if the quotation shows another
   time.
+- A long trail that was wrapped without repeating its ">" marks can freeze the page, for 71 s with 300 lines
+  of a log through 19 replies, so cut the log from the quotations before you paste.
+- An edit to an email that has one marked question 300 times over, with no other words, takes several seconds.
 
 ## The code
 

@@ -64,9 +64,23 @@ pub fn open_saved(paste: Text, items: List<SavedItem>) -> BrowserTab {
 }
 
 // A mark as an older version saved it. `sent` is a day in February and a time, as in "01T09:00".
-pub fn saved_mark(id: Int, kind: Kind, text: Str, sender: Str, sent: Str, place: (Size, Size)) -> SavedItem {
+pub fn saved_mark(
+  id: Int,
+  kind: Kind,
+  text: Str,
+  sender: Str,
+  sent: Str,
+  place: (Size, Size),
+) -> SavedItem {
   (message, start) = place
-  anchor = Anchor { keys: keys(text), sender, sent: time.parse("2027-02-{sent}:00Z"), message, start }
+  anchor = Anchor {
+    keys: keys(text),
+    sender,
+    sent: time.parse("2027-02-{sent}:00Z"),
+    message,
+    start,
+  }
+
   SavedItem { id, kind, anchor, owed_by: none, owed_to: none, due: none, remark: "", answers: [] }
 }
 

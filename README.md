@@ -400,7 +400,8 @@ Where a way around one changes the mail, do that in "Edit the pasted text".
   promise in its writer's own email. They have to be word for word and behind ">". A new question or promise
   that's typed behind ">" in an earlier one's very words counts as a copy too, so take off its ">". If a
   quotation's heading fits no pasted email's time, or it fits only by a zone and there are new words too, it may
-  be another email, whose questions are offered again. Giving it its original's time settles that.
+  be another email, whose questions are offered again. Giving it its original's time settles that. So is one
+  offered again that's gathered under the heading of an email that wasn't pasted, until you add that email.
 - **Apple Mail.** Where the rule under "Headings" guesses wrongly, a reply and the words that it quotes
   change hands. Giving each quotation a "wrote:" line with one ">" fewer than its text settles it.
 - **An email that wasn't pasted.** A reply that was typed behind ">" in any quotation of it shows under its

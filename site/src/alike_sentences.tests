@@ -1,8 +1,8 @@
 // Maya asks "Is it unlocked?" about two domains.
 import test_tabs { BrowserTab, css }
 import ./chasing_and_waiting { add_mail, details }
-import ./mail/transfer { email, maya, tom }
 import ./settling_outside { settle }
+import ./testing/email_builders { email, maya, tom }
 import ./views/more_mail { correct }
 import ./visits { mark, mark_offered, note_lines, open_thread }
 

@@ -1,21 +1,21 @@
 // What the page shows when Tom's copy of Maya's email isn't quite what she sent.
 import test_tabs { BrowserTab, css }
 import time
-import ./mail/samples {
-  above_copy, billed_twice, from_tom, linked_signature, signed_question, typed_promise, warning,
-}
 import ./mail/words { keys }
 import ./rules/anchor { Anchor }
 import ./rules/item { Kind }
 import ./rules/saved { SavedAnswer, SavedItem }
-import ./visits { mark, note_lines, open_saved, open_thread, refund_note }
+import ./testing/email_builders { in_either_order, warning }
+import ./testing/refund_thread {
+  billed_twice, linked_signature, refund_note, signed_question, toms_reply, toms_reply_above_copy,
+  typed_promise,
+}
+import ./visits { mark, note_lines, open_saved, open_thread }
 
 with test_tabs
 
 const question = "Can you refund the second charge?"
 const promise = "I will ask billing today."
-
-fn in_either_order(reply: Str) -> Text { each(signed_question + reply, reply + signed_question) }
 
 fn expect_two_debts(tab: BrowserTab) {
   expect tab.texts(css("article small")) == ["1 Feb 2027, 09:12 · #1", "3 Feb 2027, 10:40 · #2"]
@@ -28,18 +28,20 @@ fn expect_two_debts(tab: BrowserTab) {
 test "a copy in which a link is spelled out isn't another email" {
   set_time_limit(2m)
   reply = typed_promise(each("10:12", "9:13"), linked_signature)
-  expect_two_debts(open_thread(in_either_order(reply)))
+  expect_two_debts(open_thread(in_either_order(signed_question, reply)))
 }
 
 test "a copy that has a promise where the signature was isn't another email" {
   set_time_limit(2m)
-  expect_two_debts(open_thread(in_either_order(typed_promise(each("10:12", "9:13"), ""))))
+  expect_two_debts(
+    open_thread(in_either_order(signed_question, typed_promise(each("10:12", "9:13"), "")))
+  )
 }
 
 test "a copy that has gained a warning and lost its signature isn't another email" {
   set_time_limit(2m)
-  reply = above_copy(promise, each("10:12", "9:13"), "{warning}\n\n{billed_twice}")
-  tab = open_thread(in_either_order(reply))
+  reply = toms_reply_above_copy(promise, each("10:12", "9:13"), "{warning}\n\n{billed_twice}")
+  tab = open_thread(in_either_order(signed_question, reply))
   expect tab.has_text(css("#message-1"), "CAUTION")
     and not tab.has_text(css("#message-0"), "CAUTION")
   expect_two_debts(tab)
@@ -48,15 +50,16 @@ test "a copy that has gained a warning and lost its signature isn't another emai
 test "a copy that has a mark for what was cut isn't another email" {
   set_time_limit(2m)
   heading = "On Mon, 1 Feb 2027 at {each("10:12", "9:13")}, Maya Okafor <maya@tern.example> wrote:"
-  reply = from_tom("{heading}\n> {each("[...]", "[snip]")}\n> {question}\n\n{promise}")
-  expect_two_debts(open_thread(in_either_order(reply)))
+  reply = toms_reply("{heading}\n> {each("[...]", "[snip]")}\n> {question}\n\n{promise}")
+  expect_two_debts(open_thread(in_either_order(signed_question, reply)))
 }
 
 test "another question between the same greeting and signature is another email" {
   set_time_limit(2m)
   other = "Is the domain still locked?"
-  reply = above_copy(promise, "10:12", "{warning}\n\nHi Tom,\n\n{other}\n{linked_signature}")
-  tab = open_thread(in_either_order(reply))
+  reply =
+    toms_reply_above_copy(promise, "10:12", "{warning}\n\nHi Tom,\n\n{other}\n{linked_signature}")
+  tab = open_thread(in_either_order(signed_question, reply))
   expect tab.texts(css("article small"))
     == ["1 Feb 2027, 09:12 · #1", "1 Feb 2027, 10:12 · #2", "3 Feb 2027, 10:40 · #3"]
   mark(tab, 0, question, "Question")
@@ -79,7 +82,7 @@ fn saved_as_mayas(id: Int, kind: Kind, text: Str, clock: Str, place: (Size, Size
 
 test "a thread that was saved with the copy as another email opens with two debts" {
   set_time_limit(2m)
-  tab = open_saved(in_either_order(typed_promise("10:12", linked_signature)), [
+  tab = open_saved(in_either_order(signed_question, typed_promise("10:12", linked_signature)), [
     saved_as_mayas(1, :question, question, "09:12", (0, 9)),
     saved_as_mayas(2, :question, question, "10:12", (1, 9)),
     saved_as_mayas(3, :promise, promise, "10:12", (1, 15)),

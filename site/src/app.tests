@@ -1,5 +1,5 @@
 import test_tabs { css, wait }
-import ./mail/pastes { mail, wrote }
+import ./testing/email_builders { apple_wrote, zoned_email }
 import ./visits { open_example, open_start, open_thread, short_thread }
 
 with test_tabs
@@ -19,9 +19,10 @@ test "a paste is separated into messages, with its repeats folded and its replie
 
 test "a wrapped reply shows whole, though it ends as the sentence that was cut for it did" {
   set_time_limit(2m)
-  asked = mail("Maya", "Tom", 1, "Can you refund it?\nI have to tell the bank today.\n\nMaya")
+  asked =
+    zoned_email("Maya", "Tom", 1, "Can you refund it?\nI have to tell the bank today.\n\nMaya")
   copied = "> Can you refund it?\n> I will ask our billing team about it\n> today.\n>\n> Maya"
-  tab = open_thread(asked + mail("Tom", "Maya", 3, "{wrote("Maya", 1)}\n{copied}"))
+  tab = open_thread(asked + zoned_email("Tom", "Maya", 3, "{apple_wrote("Maya", 1)}\n{copied}"))
   expect tab.texts(css("#message-1 .piece:not(.copy)"))
     == ["I will ask our billing team about it today."]
   expect tab.texts(css("#message-1 .fold")) == ["1 quoted line"]

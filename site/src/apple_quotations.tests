@@ -1,13 +1,13 @@
 // Tom answered below Maya's question, and her Apple Mail quotes all of that.
 import test_tabs { css }
-import ./mail/transfer { email, maya, tom, wrote }
+import ./testing/email_builders { email, gmail_wrote, maya, tom }
 import ./visits { mark_offered, note_lines, open_saved, open_thread, saved_mark }
 
 with test_tabs
 
 const question = "Can you refund the second charge?"
 const promise = "I will refund it on Friday."
-const toms_heading = "> {wrote(maya, 1)}\n"
+const toms_heading = "> {gmail_wrote(maya, 1)}\n"
 
 const chaser = email(maya, tom, 8, """
   It has not arrived.

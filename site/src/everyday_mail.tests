@@ -1,12 +1,12 @@
 // What the page shows of Tom's request and Maya's reply, as everyday mail programs write them.
 import test_tabs { BrowserTab, css }
 import time
-import ./mail/handovers { mayas_reply, safe_link, three_debts, toms_link, toms_request }
 import ./mail/unusual_headings { mayas_promise, with_organization, with_wrapped_subject }
 import ./mail/words { keys }
 import ./rules/anchor { Anchor }
 import ./rules/item { Kind }
 import ./rules/saved { SavedItem }
+import ./testing/auth_code_thread { mayas_reply, safe_link, three_debts, toms_link, toms_request }
 import ./visits { mark, note_lines, open_saved, open_thread, piece }
 
 with test_tabs

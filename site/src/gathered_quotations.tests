@@ -1,6 +1,7 @@
 // Someone who's chasing answers gathers sentences into one quotation.
 import test_tabs { css }
-import ./mail/transfer { email, maya, offered, quoted, tom, wrote }
+import ./testing/email_builders { email, gmail_wrote, maya, quoted, tom }
+import ./testing/readings { offered }
 import ./visits { mark_offered, note_lines, open_saved, open_thread, saved_mark }
 
 const refund = "I will refund the second charge this week."
@@ -45,7 +46,7 @@ test "a thread that was saved with one of them marked twice opens with two" with
 
 test "promises that are quoted in another order count once" {
   paste = email(tom, maya, 1, "{refund}\n{code}")
-    + chaser("{wrote(tom, 1)}\n{quoted("{code}\n{refund}")}")
+    + chaser("{gmail_wrote(tom, 1)}\n{quoted("{code}\n{refund}")}")
   expect offered(paste) == ["1 Tom Becker: {refund}", "1 Tom Becker: {code}"]
 }
 

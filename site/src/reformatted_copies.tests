@@ -1,11 +1,11 @@
 // What the page shows when Maya's mail program has reformatted what she quotes of Tom's email.
 import test_tabs { BrowserTab, css }
 import time
-import ./mail/samples { toms_list }
 import ./mail/words { keys }
 import ./rules/anchor { Anchor }
 import ./rules/item { Kind }
 import ./rules/saved { SavedItem }
+import ./testing/auth_code_thread { toms_list }
 import ./visits { mark, note_lines, open_saved, open_thread, piece }
 
 with test_tabs
@@ -26,14 +26,14 @@ const two_debts: List<Text> = [
 ]
 
 // The sentences that are offered for review in each of the two messages.
-fn offered(tab: BrowserTab) -> List<List<Text>> {
+fn cues_shown(tab: BrowserTab) -> List<List<Text>> {
   [0, 1].map(message => tab.texts(css("#message-{message} .cue")))
 }
 
 test "a list whose bullets were changed is owed once, whichever copy is marked" {
   set_time_limit(2m)
   tab = open_thread(with_dashes)
-  expect offered(tab) == [["• {promise}", "• {request}"], []]
+  expect cues_shown(tab) == [["• {promise}", "• {request}"], []]
 
   (message, bullet) = each((0, "•"), (1, "-"))
   mark(tab, message, "{bullet} {promise}", "Promise")
@@ -47,7 +47,7 @@ test "a promise whose link was rewritten is still its writer's" {
   original = "I will upload the form to https://portal.example/forms by Friday."
   copied = "I will upload the form to\nhttps://safe.tern.example/?u=9d41 by Friday."
   tab = open_thread(toms_list(original, copied))
-  expect offered(tab) == [[original], []]
+  expect cues_shown(tab) == [[original], []]
 
   mark(tab, 1, copied.replace("\n", " "), "Promise")
   expect note_lines(tab)[1..] == [
@@ -61,7 +61,7 @@ test "a request whose link was broken across lines can't be marked twice" {
   set_time_limit(2m)
   original = "Please confirm the transfer at https://portal.example/approve/8f3a9c2e by Friday."
   tab = open_thread(toms_list(original, original.replace("approve", "appr\nove")))
-  expect offered(tab) == [[original], []]
+  expect cues_shown(tab) == [[original], []]
 
   mark(tab, 0, original, "Question")
   tab.click(piece(1, original.replace("approve", "appr ove")))
@@ -83,14 +83,14 @@ test "promises that were garbled or blanked are offered once" {
     .replace("£12", "?12")
     .replace("🙂", ":)")
     .replace("XK29-77", "[redacted]")
-  expect offered(open_thread(toms_list(original, copied))) == [promises, []]
+  expect cues_shown(open_thread(toms_list(original, copied))) == [promises, []]
 }
 
 test "a promise that's typed below a reformatted list is the quoter's" {
   set_time_limit(2m)
   typed = "I will send it tonight."
   tab = open_thread(toms_list(list, "{list.replace("• ", "  *   ")}\n{typed}", form: :outlook))
-  expect offered(tab) == [["• {promise}", "• {request}"], [typed]]
+  expect cues_shown(tab) == [["• {promise}", "• {request}"], [typed]]
 
   mark(tab, 1, typed, "Promise")
   expect note_lines(tab)[1..]
@@ -112,7 +112,7 @@ test "a statement with another number in it is all the quoter's" {
   (asked, promised) = ("Was the fee paid?", "I will send form 7 to the registry today.")
   typed = promised.replace("7", "8")
   tab = open_thread(toms_list("{asked}\n{promised}", "{asked}\n{typed}", form: :outlook))
-  expect offered(tab) == [[asked, promised], [typed]]
+  expect cues_shown(tab) == [[asked, promised], [typed]]
 }
 
 fn saved_mark(id: Int, kind: Kind, text: Str, message: Size, start: Size) -> SavedItem {

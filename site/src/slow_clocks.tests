@@ -1,7 +1,8 @@
 // Tom quotes Maya's question with no heading, and his clock is behind hers.
 import test_tabs { css }
 import ./chasing_and_waiting { details }
-import ./mail/transfer { email, maya, offered, tom }
+import ./testing/email_builders { email, maya, tom }
+import ./testing/readings { offered }
 import ./visits { mark, mark_offered, note_lines, open_saved, open_thread, saved_mark }
 
 const question = "Can you refund the second charge?"

@@ -1,15 +1,15 @@
 // Maya's email wasn't pasted. Tom quotes all three of her questions, and then forwards just one.
 import test_tabs { css }
 import ./chasing_and_waiting { add_mail }
-import ./mail/handovers { note_of }
-import ./mail/transfer { email, maya, offered, priya, quoted, tom, wrote }
+import ./testing/email_builders { email, gmail_wrote, maya, priya, quoted, tom }
+import ./testing/readings { note_of, offered }
 import ./visits { mark_offered, note_lines, open_saved, open_thread, saved_mark }
 
 const locked = "Is the domain still locked?"
 const refund = "Can you refund the second charge?"
 const working = "Will our email keep working?"
 
-fn quoting(questions: [Str]) -> Text { "{wrote(maya, 1)}\n{quoted(questions.join("\n"))}" }
+fn quoting(questions: [Str]) -> Text { "{gmail_wrote(maya, 1)}\n{quoted(questions.join("\n"))}" }
 
 const reply =
   email(tom, maya, 3, "I am looking into these.\n\n{quoting([locked, refund, working])}")

@@ -2,18 +2,18 @@
 import json
 import test_tabs { BrowserTab, css, open_tab, wait }
 import time
-import ./mail/pastes { mail, wrote }
 import ./mail/words { keys }
 import ./rules/anchor { Anchor }
 import ./rules/item { Kind }
 import ./rules/saved { SavedItem, SavedThread }
+import ./testing/email_builders { apple_wrote, zoned_email }
 
 const asked = "Hi Tom,\n\nIs the domain still locked?\n\nWas the fee ever paid?"
 
 const answered = """
   I will call the registrar.
 
-  {wrote("Maya", 1)}
+  {apple_wrote("Maya", 1)}
   > Hi Tom,
   >
   > Is the domain
@@ -27,13 +27,14 @@ const answered = """
 const chased = """
   Half was paid in January. Who has the rest?
 
-  {wrote("Tom", 3)}
+  {apple_wrote("Tom", 3)}
   > > Was the
   > > fee ever paid?
   """
 
-pub const short_thread =
-  mail("Maya", "Tom", 1, asked) + mail("Tom", "Maya", 3, answered) + mail("Maya", "Tom", 22, chased)
+pub const short_thread = zoned_email("Maya", "Tom", 1, asked)
+  + zoned_email("Tom", "Maya", 3, answered)
+  + zoned_email("Maya", "Tom", 22, chased)
 
 pub fn open_start() -> BrowserTab {
   tab = open_tab("/")
@@ -97,16 +98,6 @@ pub fn note_lines(tab: BrowserTab) -> List<Text> {
   tab.click("Handover")
   tab.texts(css(".note h3, .note p"))
 }
-
-// What it says once Maya's question about a refund and Tom's promise are marked.
-pub const refund_note: List<Text> = [
-  "As of 1 Mar 2027, after 2 messages: 2 still owed, 0 settled.",
-  "Tom Becker owes Maya Okafor",
-  "Q1 “Can you refund the second charge?”",
-  "Asked 1 Feb, message 1; open 28 days.",
-  "P2 “I will ask billing today.”",
-  "Promised 3 Feb, message 2; open 26 days.",
-]
 
 // Marks the sentences that are offered, in order. Each of `kinds` is "q" or "p".
 pub fn mark_offered(tab: BrowserTab, kinds: [Str]) {

@@ -6,7 +6,7 @@ import ../rules/marking
 import ../rules/message { spell }
 import ../rules/passage { Passage }
 import ../rules/thread { Thread }
-import ./pastes { mail, wrote }
+import ../testing/email_builders { apple_wrote, zoned_email }
 import ./tracing { read_thread }
 
 type Width = Int where 12 <= it <= 72
@@ -28,7 +28,12 @@ fn greeting(number: Int) -> List<Paragraph> {
 
 fn reply(number: Int, parent: Int, quoted: [Paragraph], habit: Habit) -> List<Paragraph> {
   var all = greeting(number)
-  all.push(Paragraph { depth: 0, text: wrote(names[parent % 3], 1 + 2 * parent), is_heading: true })
+  all.push(Paragraph {
+    depth: 0,
+    text: apple_wrote(names[parent % 3], 1 + 2 * parent),
+    is_heading: true,
+  })
+
   for paragraph in quoted {
     all.push(Paragraph { ..paragraph, depth: paragraph.depth + 1 })
     if habit != :top_post and paragraph.text == question(parent) {
@@ -53,13 +58,13 @@ fn written(paragraphs: [Paragraph], width: Int) -> Text {
 
 fn conversation(turns: [Turn]) -> List<Text> {
   var bodies: List<List<Paragraph>> = [greeting(0)]
-  var mails: List<Text> = [mail("Maya", "Tom", 1, written(bodies[0], 72))]
+  var mails: List<Text> = [zoned_email("Maya", "Tom", 1, written(bodies[0], 72))]
   for turn in turns {
     number = bodies.size
     parent = Int(turn.parent) % number
     body = reply(number, parent, bodies[parent], turn.habit)
     mails.push(
-      mail(names[number % 3], names[parent % 3], 1 + 2 * number, written(body, turn.width))
+      zoned_email(names[number % 3], names[parent % 3], 1 + 2 * number, written(body, turn.width))
     )
     bodies.push(body)
   }

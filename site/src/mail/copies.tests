@@ -1,5 +1,6 @@
+import ../testing/email_builders { warning }
+import ../testing/refund_thread { billed_twice, mayas_signature }
 import ./prose { read_prose }
-import ./samples { billed_twice, mayas_signature, warning }
 
 fn read_as_mayas(text: Str) -> Prose { read_prose(text.lines().map(words.keys), "Maya Okafor") }
 

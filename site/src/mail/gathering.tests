@@ -2,9 +2,9 @@
 // order and at any width. Several are worded much like one another.
 import unicode/wrapping
 import ../rules/passage { Passage }
-import ./handovers { shown_in }
+import ../testing/email_builders { email, gmail_wrote, maya, quoted, tom }
+import ../testing/readings { offered, shown_in }
 import ./tracing { read_thread }
-import ./transfer { email, maya, offered, quoted, tom, wrote }
 
 table Debt | text: Str {
   why      | "Why?"
@@ -50,8 +50,8 @@ fn Chase.chaser(self, sentences: [Text]) -> Text {
   sent = day(@homes[Int(@gathered[0])])
   heading: Text = match @heading {
     :left_out => ""
-    :exact => wrote(tom, sent)
-    :other_zone => wrote(tom, sent).replace("09:00", "04:00")
+    :exact => gmail_wrote(tom, sent)
+    :other_zone => gmail_wrote(tom, sent).replace("09:00", "04:00")
     :undated => "Tom Becker wrote:"
   }
 
@@ -138,7 +138,7 @@ test "words that aren't behind \">\" are their writer's, though they were said b
 test "a quotation that swaps a word is no gathering, though that's below what looks like a signature" {
   text = "I will call. I will send plan\nB. I will send the order today."
   quotation =
-    "{wrote(tom, 1).replace("09:00", "04:00")}\n{quoted(text.replace("order", "invoice"))}"
+    "{gmail_wrote(tom, 1).replace("09:00", "04:00")}\n{quoted(text.replace("order", "invoice"))}"
   paste = email(tom, maya, 1, text) + email(maya, tom, 3, quotation)
   expect read_thread(paste).messages.size == 3
 }

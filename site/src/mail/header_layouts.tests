@@ -4,6 +4,7 @@ import time
 import ../rules/cues { find_cues }
 import ../rules/layout { sections }
 import ../rules/thread { Thread }
+import ../testing/email_builders { maya, quoted, tom }
 import ./tracing { read_thread }
 
 table Other | opening: Str {
@@ -41,8 +42,6 @@ fn Layout.heading(self, headers: [Text], tag: Str) -> Text {
   all.join(if @is_spaced { "\n\n" } else { "\n" })
 }
 
-const tom = "Tom Becker <tom@hostwell.example>"
-const maya = "Maya Okafor <maya@tern.example>"
 const toms_text = "Hi Maya,\n\nCan you send the auth code?\n\nRegards,\nTom"
 
 type Manner = outlook | mac_outlook | forwarded | marked
@@ -78,7 +77,7 @@ fn Exchange.paste(self) -> Text {
   quotation = match @manner {
     :outlook | :mac_outlook => copied
     :forwarded => "-----Original Message-----\n{copied}"
-    :marked => "> {copied.replace("\n", "\n> ")}"
+    :marked => quoted(copied)
   }
 
   headers: List<Text> = [

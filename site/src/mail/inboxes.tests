@@ -7,8 +7,8 @@ import ../rules/correction { Correction }
 import ../rules/cues { find_cues }
 import ../rules/message { Message, spell }
 import ../rules/wording { long_date }
+import ../testing/email_builders { footer, quoted, warning }
 import ./letters { with_added }
-import ./samples { footer, warning }
 import ./tracing { read_thread }
 
 table Person | called: Str {
@@ -169,12 +169,10 @@ fn quote(parent: Email, turn: Turn, zone: Zone, typed: Str) -> Text {
     :outlook => "{headers}\n\n{body}"
     :old_outlook => "-----Original Message-----\n{headers}\n\n{body}"
     :mac_outlook => "{headers.replace("Sent: {when}", mac_date_line(clock))}\n\n{body}"
-    :gmail => "{attribution}\n{marked(body)}"
-    :apple => marked("{attribution}\n\n{body}")
+    :gmail => "{attribution}\n{quoted(body)}"
+    :apple => quoted("{attribution}\n\n{body}")
   }
 }
-
-fn marked(text: Str) -> Text { "> {text.replace("\n", "\n> ")}" }
 
 fn Inbox.emails(self, wording: fn(Int) -> Text) -> List<Email> {
   texts = List.filled_by(@replies.size + 1, number => {

@@ -1,5 +1,4 @@
-import ./pastes { mail, original_message, wrote }
-import ./samples { footer, warning }
+import ../testing/email_builders { apple_wrote, footer, original_message, warning, zoned_email }
 
 fn summary(source: Str) -> List<Text> {
   separate(source).map(letter => {
@@ -8,9 +7,9 @@ fn summary(source: Str) -> List<Text> {
   })
 }
 
-const first = mail("Maya", "Tom", 1, "Is it locked?")
-const second = mail("Tom", "Maya", 3, "It isn't.")
-const third = mail("Maya", "Tom", 5, "Thanks.")
+const first = zoned_email("Maya", "Tom", 1, "Is it locked?")
+const second = zoned_email("Tom", "Maya", 3, "It isn't.")
+const third = zoned_email("Maya", "Tom", 5, "Thanks.")
 const expected: List<Text> = ["Maya: Is it locked?", "Tom: It isn't.", "Maya: Thanks."]
 
 expect separate("") == [] and separate(" \n\n") == []
@@ -24,7 +23,7 @@ test "letters come out oldest first and once each, however they were pasted" {
 }
 
 test "letters that survive only as quotations are recovered" {
-  trail = "{wrote("Tom", 3)}\n> It isn't.\n> {wrote("Maya", 1)}\n>> Is it locked?"
+  trail = "{apple_wrote("Tom", 3)}\n> It isn't.\n> {apple_wrote("Maya", 1)}\n>> Is it locked?"
   expect summary(third + trail) == expected
   expect separate(third + trail).map(letter => letter.is_recovered) == [true, true, false]
 }
@@ -51,7 +50,7 @@ test "zones are taken into account" {
 }
 
 test "the same words sent on another day are another letter" {
-  expect separate(first + mail("Maya", "Tom", 2, "Is it locked?")).size == 2
+  expect separate(first + zoned_email("Maya", "Tom", 2, "Is it locked?")).size == 2
 }
 
 test "a top message with no headers is the newest" {
@@ -166,7 +165,7 @@ test "a printout isn't taken for a copy of an email that only forwards another" 
 }
 
 test "two emails that have only replies typed into their quotations both keep them" {
-  replies = ["No.", "It is now."].map(it => "{wrote("Maya", 1)}\n> Is it locked?\n> {it}")
+  replies = ["No.", "It is now."].map(it => "{apple_wrote("Maya", 1)}\n> Is it locked?\n> {it}")
   later = printout("Tom", each("09:00", "14:00"), replies[1])
   letters = separate(first + at("Tom", "09:00", replies[0]) + later)
   lines = letters.filter(it => it.sender == "Tom").flat_map(it => it.lines).map(it => it.text)

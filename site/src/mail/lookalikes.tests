@@ -1,6 +1,6 @@
 // Makes up pastes in which different emails are easy to take for one: they have few writers and
 // few times, share a footer, and may say nothing. However those are read, no word may be lost.
-import ./samples { footer }
+import ../testing/email_builders { footer }
 import ./tracing { read_thread }
 
 type Writer = maya | tom

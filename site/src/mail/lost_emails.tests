@@ -4,10 +4,10 @@ import unicode/wrapping
 import ../rules/anchor { anchor_at }
 import ../rules/correction { Correction }
 import ../rules/cues { find_cues }
-import ./handovers { in_either_order, said_in }
+import ../testing/email_builders { email, gmail_wrote, in_either_order, maya, priya, quoted, tom }
+import ../testing/readings { offered, said_in }
 import ./letters { with_added }
 import ./tracing { read_thread }
-import ./transfer { email, maya, offered, priya, quoted, tom, wrote }
 
 const sentences: [Str] = [
   "Is the domain still locked?",
@@ -47,7 +47,7 @@ fn Excerpt.reply(self, number: Int) -> Text {
 
   text = lines.join("\n")
   quotation = match @manner {
-    :gmail => "{wrote(maya, 1)}\n{text}"
+    :gmail => "{gmail_wrote(maya, 1)}\n{text}"
     :apple => "> On 1 Feb 2027, at 09:00, {maya} wrote:\n>\n{text}"
     :forward => "---- Forwarded message ----\n{email(maya, tom, 1, text)}"
     :outlook => email(maya, tom, 1, text).replace("Date:", "Sent:")
@@ -95,7 +95,9 @@ test "every mark stays on its words as more of those replies are added" (drawn: 
   }
 }
 
-fn toms(text: Str) -> Text { email(tom, maya, 3, "{wrote(maya, 1)}\n{quoted(text)}") }
+fn toms(text: Str) -> Text {
+  email(tom, maya, 3, "{gmail_wrote(maya, 1)}\n{quoted(text)}")
+}
 
 fn forward(text: Str) -> Text {
   email(tom, priya, 4, "---- Forwarded message ----\n{email(maya, tom, 1, text)}")
@@ -155,8 +157,9 @@ test "a saved mark stays on its own question, though another quotation adds one 
   before = read_thread(first)
   index = each(0..2)
   marked = anchor_at(before, find_cues(before)[index].passage)
-  after =
-    read_thread(first + email(priya, maya, 5, "{wrote(maya, 1)}\n{quoted(lines[..2].join("\n"))}"))
+  after = read_thread(
+    first + email(priya, maya, 5, "{gmail_wrote(maya, 1)}\n{quoted(lines[..2].join("\n"))}")
+  )
   expect find_cues(after).size == 3
   expect marked.find_in(after, is_intact: true) == find_cues(after)[index + 1].passage
 }
@@ -164,7 +167,7 @@ test "a saved mark stays on its own question, though another quotation adds one 
 test "two quotations that ask the same of different things give two questions" {
   (shop, blog) = ("We are moving the shop.", "We are also moving the blog.")
   question = "Is it unlocked?"
-  priyas = email(priya, maya, 5, "{wrote(maya, 1)}\n> {blog} {question}")
+  priyas = email(priya, maya, 5, "{gmail_wrote(maya, 1)}\n> {blog} {question}")
   expect said_in(in_either_order(toms("{shop} {question}"), priyas))
     == ["Maya Okafor: {blog} {question} {shop} {question}", "Tom Becker: ", "Priya Nair: "]
 

@@ -1,9 +1,9 @@
 // Outlook for Mac heads its quotations with a Date line, where other versions say "Sent".
-import ./handovers {
-  count_messages, in_either_order, mayas_reply, note_of, safe_link, sent_line, three_debts,
-  toms_link, toms_request,
+import ../testing/auth_code_thread {
+  mayas_reply, safe_link, sent_line, three_debts, toms_link, toms_request,
 }
-import ./samples { warning }
+import ../testing/email_builders { in_either_order, warning }
+import ../testing/readings { count_messages, note_of }
 
 test "Outlook for Mac's quotation is no second email" {
   date = each("Monday, 1 February 2027 at 04:00", "Monday, February 1, 2027 at 9:00 AM")

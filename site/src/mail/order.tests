@@ -1,7 +1,8 @@
 // Makes up replies that quote with no heading, from clocks that are hours apart.
 import unicode/wrapping
+import ../testing/email_builders { email, gmail_wrote, maya, priya, quoted, tom }
+import ../testing/readings { offered }
 import ./tracing { read_thread }
-import ./transfer { email, maya, offered, priya, quoted, tom, wrote }
 
 type Minutes = Int where 0 <= it <= 1560
 type Width = Int where 16 <= it <= 99
@@ -64,7 +65,7 @@ test "a short sentence is enough, and so is one that's gathered under another em
   (said, quotation) = each(
     ("It is paid.", "> It is paid."),
     ("Hi Tom,\nWe paid.\nAny news?\nMaya", "> Hi Tom,\n> Any news?"),
-    (asked, "{wrote(priya, 1)}\n> Is the domain still locked?\n> {asked}"),
+    (asked, "{gmail_wrote(priya, 1)}\n> Is the domain still locked?\n> {asked}"),
   )
 
   paste = earlier + email(tom, maya, 3, quotation) + email(maya, tom, 3, said, clock: "14:00")
@@ -88,12 +89,12 @@ const notice = "Tern Outdoor has moved to the new shop on the quay."
 
 test "an email doesn't come after one that quotes it, though that has its quoted words too" {
   reply = "> {asked}\nI will ask billing today."
-  chaser = "{asked}\n\n{wrote(tom, 1)}\n> I will ask billing today."
+  chaser = "{asked}\n\n{gmail_wrote(tom, 1)}\n> I will ask billing today."
   paste = email(tom, maya, 1, reply)
     + email(maya, tom, 1, chaser, clock: "14:00")
     + email(priya, tom, 1, "Hello.", clock: "15:00")
   expect senders(paste) == ["Tom", "Maya", "Priya"]
 
   // With no heading, either may be quoting the other. That holds back no later email.
-  expect senders(paste.replace(wrote(tom, 1), ""))[2] == "Priya"
+  expect senders(paste.replace(gmail_wrote(tom, 1), ""))[2] == "Priya"
 }

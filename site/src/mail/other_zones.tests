@@ -1,10 +1,10 @@
 // Quotations that show another time than their email does, and have been reformatted too.
 import ../rules/passage { Passage }
-import ./handovers {
-  count_messages, in_either_order, mayas_reply, note_of, safe_link, said_in, shown_in, three_debts,
-  toms_link, toms_request,
+import ../testing/auth_code_thread {
+  mayas_reply, safe_link, three_debts, toms_link, toms_list, toms_request,
 }
-import ./samples { toms_list }
+import ../testing/email_builders { in_either_order }
+import ../testing/readings { count_messages, note_of, said_in, shown_in }
 import ./tracing { read_thread }
 
 test "a reformatted quotation from another zone is no second email, and its changed line shows" {

@@ -1,7 +1,7 @@
 // Makes up a chain of replies, whose writers type above what they quote, below it or both. Each
 // mail program heads its quotation in its own way. The last email is pasted, and any of the others.
-import ./handovers { said_in }
-import ./transfer { email, maya, priya, quoted, tom, wrote }
+import ../testing/email_builders { email, gmail_wrote, maya, priya, quoted, tom }
+import ../testing/readings { said_in }
 
 type Program = gmail | apple | no_heading
 type Posting = above | below | both
@@ -17,7 +17,7 @@ fn day(number: Int) -> Int { 1 + 2 * number }
 fn Program.quote(self, parent: Int, body: Str) -> Text {
   writer = writers[parent % 3]
   match self {
-    :gmail => "{wrote(writer, day(parent))}\n{quoted(body)}"
+    :gmail => "{gmail_wrote(writer, day(parent))}\n{quoted(body)}"
     :apple => quoted("On {day(parent)} Feb 2027, at 09:00, {writer} wrote:\n\n{body}")
     :no_heading => quoted(body)
   }

@@ -4,8 +4,10 @@ import ../example/example { example_paste }
 import ../rules/cues { find_cues }
 import ../rules/marking { usual_terms }
 import ../rules/message { spell }
-import ./pastes { mail, original_message, wrote }
-import ./samples { above_copy, from_maya, mayas_chaser, mayas_question, toms_promise, two_zones }
+import ../testing/email_builders { apple_wrote, maya, original_message, zoned_email }
+import ../testing/refund_thread {
+  mayas_chaser, mayas_opener, mayas_question, toms_promise, toms_reply_above_copy, two_zones,
+}
 import ./tracing { read_thread }
 
 fn said(paste: Str) -> List<Text> {
@@ -27,7 +29,7 @@ test "a loose or inexact attribution doesn't make a second message" {
   )
 
   first = "From: Maya Okafor <m@a>\nDate: 1 Feb 2027 09:00\n\n{question}\n"
-  expect said(first + mail("Tom", "Jo", 3, "{attribution}\n> {question}\nNo.")) == expected
+  expect said(first + zoned_email("Tom", "Jo", 3, "{attribution}\n> {question}\nNo.")) == expected
 }
 
 test "a thread that was typed up by hand" {
@@ -51,7 +53,7 @@ test "Gmail's printout" {
 test "Apple Mail, and formatted mail that has lost its marks" {
   heading = "On 1 Feb 2027, at 09:00, Maya Okafor <m@a> wrote:"
   quoted = each("> {heading}\n>\n> {question}", "{heading}\n\n{question}")
-  expect said(mail("Tom", "Jo", 3, "No.\n\n{quoted}")) == expected
+  expect said(zoned_email("Tom", "Jo", 3, "No.\n\n{quoted}")) == expected
 }
 
 test "a reply right under a quoted header isn't taken for part of it" {
@@ -61,13 +63,14 @@ test "a reply right under a quoted header isn't taken for part of it" {
     "Ask Jo <jo@c.example> instead.",
   )
   copied = "-----Original Message-----\nFrom: Maya\nSent: 1 Feb 2027 09:00\nTo: Tom\n"
-  paste = mail("Maya", "Tom", 1, question) + mail("Tom", "Maya", 3, "{copied}{reply}\n{question}")
+  paste = zoned_email("Maya", "Tom", 1, question)
+    + zoned_email("Tom", "Maya", 3, "{copied}{reply}\n{question}")
   expect said(paste) == ["Maya: {question}", "Tom: {reply}"]
 }
 
 test "a short message in Outlook's trail isn't taken for part of a longer one" {
   later = "-----Original Message-----\nFrom: Tom\nSent: 3 Feb 2027 11:00\n\nYes.\nTom Becker\n"
-  paste = mail(
+  paste = zoned_email(
     "Maya",
     "Tom",
     5,
@@ -90,7 +93,7 @@ test "the example's last email alone gives back all that it descends from" {
 test "a message that's pasted again with other headers and line breaks is still one message" {
   date = each("Mon, 1 Feb 2027 09:00", "1 Feb 2027", "")
   again = "From: Maya\nDate: {date}\nSubject:\n\n{question.replace(" at ", "\nat ")}\n"
-  first = mail("Maya", "Tom", 1, question)
+  first = zoned_email("Maya", "Tom", 1, question)
   expect said(each(first + again, again + first)) == ["Maya: {question}"]
 }
 
@@ -149,19 +152,19 @@ test "where dates tie, a reply comes after what it quotes, even if it doesn't sa
 test "an email that has no words above its copy of another is still a message" {
   inner = each(
     "From: Maya\nSent: 1 Feb 2027 09:00\n\n{question}\nNo.",
-    "{wrote("Maya", 1)}\n> {question}\n> No.",
+    "{apple_wrote("Maya", 1)}\n> {question}\n> No.",
   )
   quoted = "On 3 Feb 2027 14:00, Tom wrote:\n> {inner.replace("\n", "\n> ")}"
-  paste = mail("Maya", "Tom", 1, question)
-    + mail("Tom", "Maya", 3, "Soon.")
-    + mail("Maya", "Tom", 5, "Good.\n{quoted}")
+  paste = zoned_email("Maya", "Tom", 1, question)
+    + zoned_email("Tom", "Maya", 3, "Soon.")
+    + zoned_email("Maya", "Tom", 5, "Good.\n{quoted}")
   expect said(paste) == ["Maya: {question}", "Tom: Soon.", "Tom: No.", "Maya: Good."]
 }
 
 test "a lost email is recovered from its fullest copy, though another has more of its trail" {
-  heading = each(wrote("Tom", 3), "Tom wrote:")
-  trimmed = mail("Jo", "Tom", 5, "Hm.\n{heading}\n> {wrote("Maya", 1)}\n>> {question}")
-  whole = mail("Maya", "Tom", 7, "Good.\n{wrote("Tom", 3)}\n> No.")
+  heading = each(apple_wrote("Tom", 3), "Tom wrote:")
+  trimmed = zoned_email("Jo", "Tom", 5, "Hm.\n{heading}\n> {apple_wrote("Maya", 1)}\n>> {question}")
+  whole = zoned_email("Maya", "Tom", 7, "Good.\n{apple_wrote("Tom", 3)}\n> No.")
   expect said(each(trimmed + whole, whole + trimmed))
     == ["Maya: {question}", "Tom: No.", "Jo: Hm.", "Maya: Good."]
 }
@@ -176,7 +179,7 @@ test "a question counts once, though a link in it is spelled out in the copy" {
     ("Can you call me?", "Can you call me<tel:+441947000000>?"),
   )
 
-  paste = from_maya(asked) + above_copy("No.", each("9:12", "10:12"), quoted)
+  paste = mayas_opener(asked) + toms_reply_above_copy("No.", each("9:12", "10:12"), quoted)
   expect said(paste) == ["Maya Okafor: {asked}", "Tom Becker: No."]
 }
 
@@ -192,12 +195,10 @@ fn debts(paste: Str) -> List<Text> {
   })
 }
 
-const customer = "Maya Okafor <maya@tern.example>"
-
 test "the reseller's and the registrar's desks stay two, though both are called Support" {
   (reseller, registrar) = ("Support <help@hostwell.example>", "Support <help@northgate.example>")
-  paste = from_to(customer, reseller, 1, "Is it locked?")
-    + from_to(reseller, registrar, 3, "Why is it held?")
+  paste =
+    from_to(maya, reseller, 1, "Is it locked?") + from_to(reseller, registrar, 3, "Why is it held?")
   expect debts(paste) == [
     "Support at hostwell.example owes Maya Okafor",
     "Support at northgate.example owes Support at hostwell.example",
@@ -205,9 +206,9 @@ test "the reseller's and the registrar's desks stay two, though both are called 
 }
 
 test "one agent isn't given the debts of another whose name has theirs in it, or of their desk" {
-  paste = from_to(customer, "help@northgate.example", 1, "Is it locked?")
-    + from_to("Dan <help@northgate.example>", customer, 3, "I will refund the fee.")
-    + from_to("Jordan <help@northgate.example>", customer, 5, "I will send the code.")
+  paste = from_to(maya, "help@northgate.example", 1, "Is it locked?")
+    + from_to("Dan <help@northgate.example>", maya, 3, "I will refund the fee.")
+    + from_to("Jordan <help@northgate.example>", maya, 5, "I will send the code.")
   expect debts(paste) == [
     "help@northgate.example owes Maya Okafor",
     "Dan owes Maya Okafor",
@@ -222,7 +223,7 @@ test "a zone in an attribution doesn't hide its writer, or become part of their 
     "Monday, February 1, 2027, 10:00:00 AM GMT+1,",
   )
 
-  reply = from_to("Tom", customer, 3, "No.\n\nOn {when} {customer} wrote:\n> Is it locked?")
-  paste = each(reply, from_to(customer, "Tom", 1, "Is it locked?") + reply)
+  reply = from_to("Tom", maya, 3, "No.\n\nOn {when} {maya} wrote:\n> Is it locked?")
+  paste = each(reply, from_to(maya, "Tom", 1, "Is it locked?") + reply)
   expect said(paste) == ["Maya Okafor: Is it locked?", "Tom: No."]
 }

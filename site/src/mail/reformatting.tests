@@ -7,9 +7,10 @@ import ../rules/layout { sections }
 import ../rules/message { spell }
 import ../rules/passage { Passage }
 import ../rules/thread { Thread }
+import ../testing/auth_code_thread { Form, toms_list }
+import ../testing/email_builders { apple_wrote, original_message, zoned_email }
+import ../testing/readings { offered }
 import ./lines { read_lines }
-import ./pastes { mail, original_message, wrote }
-import ./samples { Form, toms_list }
 import ./tracing { read_thread }
 import ./words { keys }
 
@@ -133,8 +134,8 @@ fn Exchange.paste(self) -> Text {
 
   inner = "Hi Maya,\n\n{wrapped(quoted, @widths.2)}\n\nRegards,\nTom".replace("\n", "\n>> ")
   heading = "On 3 Feb 2027, at 11:00, Maya Okafor wrote:"
-  trail = "{heading}\n> Thanks Tom.\n>\n> {wrote("Tom Becker", 1)}\n>> {inner}"
-  paste + mail("Jo", "Tom", 5, "Noted.\n\n{trail}")
+  trail = "{heading}\n> Thanks Tom.\n>\n> {apple_wrote("Tom Becker", 1)}\n>> {inner}"
+  paste + zoned_email("Jo", "Tom", 5, "Noted.\n\n{trail}")
 }
 
 fn unspaced(text: Str) -> Text { unicode.words(text).join("") }
@@ -330,9 +331,10 @@ test "a reformatted sentence is traced with no heading, or a tail that has lost 
     "> - Please confirm it\nat\n> https://b.example/7 by\nFriday.\n> - Is it paid?",
   )
 
-  heading = each("", wrote("Tom", 1))
-  expect said(mail("Tom", "Maya", 1, toms) + mail("Maya", "Tom", 3, "{heading}\n{quoted}\nYes."))
-    == "Yes."
+  heading = each("", apple_wrote("Tom", 1))
+  expect said(
+    zoned_email("Tom", "Maya", 1, toms) + zoned_email("Maya", "Tom", 3, "{heading}\n{quoted}\nYes.")
+  ) == "Yes."
 }
 
 test "of sentences that differ only in their links, each copy leads to its own" {
@@ -371,11 +373,6 @@ test "a reply that's like a cut sentence keeps its words, whatever else is refor
     == typed.replace("\n", " ")
 }
 
-fn offered(paste: Str) -> List<Text> {
-  thread = read_thread(paste)
-  find_cues(thread).map(cue => thread.messages[cue.passage.message].sender)
-}
-
 test "a lost email's promise counts once, whichever of its quotations was reformatted" {
   promise = "• I will send José the code XK29 at https://a.example/7 today."
   changed = each(
@@ -386,31 +383,37 @@ test "a lost email's promise counts once, whichever of its quotations was reform
   )
 
   (first, second) = each((promise[..], changed[..]), (changed[..], promise[..]))
-  paste = mail("Maya", "Tom", 3, "Good.\n{wrote("Tom", 1)}\n> Hi Maya,\n> {first}")
-    + mail("Jo", "Tom", 5, "Fine.\n{wrote("Tom", 1)}\n> Hi Maya,\n> {second}")
-  expect offered(paste) == ["Tom"]
+  paste = zoned_email("Maya", "Tom", 3, "Good.\n{apple_wrote("Tom", 1)}\n> Hi Maya,\n> {first}")
+    + zoned_email("Jo", "Tom", 5, "Fine.\n{apple_wrote("Tom", 1)}\n> Hi Maya,\n> {second}")
+  expect offered(paste).map(it => it.cut(':').0) == ["1 Tom"]
 }
 
 test "a typed promise counts once when it's reformatted and passed on without its email" {
   copied = "Is it paid?\n• I will ask José today.\nIs it locked?"
-  paste = mail("Maya", "Tom", 1, "Is it paid?\nIs it locked?")
-    + mail("Tom", "Maya", 3, original_message("Maya", 1, copied))
-    + mail("Jo", "Tom", 5, original_message("Maya", 1, copied.replace(each("•", "é"), "?")))
-  expect offered(paste) == ["Maya", "Maya", "Tom"]
+  paste = zoned_email("Maya", "Tom", 1, "Is it paid?\nIs it locked?")
+    + zoned_email("Tom", "Maya", 3, original_message("Maya", 1, copied))
+    + zoned_email("Jo", "Tom", 5, original_message("Maya", 1, copied.replace(each("•", "é"), "?")))
+  expect offered(paste)
+    == ["1 Maya: Is it paid?", "1 Maya: Is it locked?", "2 Tom: • I will ask José today."]
 }
 
 test "reformatted questions that are gathered from two messages each count once" {
-  paste = mail("Maya", "Tom", 1, "• Has José paid the fee?")
-    + mail("Maya", "Tom", 3, "• When will it be done?")
-    + mail("Jo", "Tom", 5, "> - When will it be done?\n> - Has JosÃ© paid the fee?")
-  expect offered(paste) == ["Maya", "Maya"]
+  paste = zoned_email("Maya", "Tom", 1, "• Has José paid the fee?")
+    + zoned_email("Maya", "Tom", 3, "• When will it be done?")
+    + zoned_email("Jo", "Tom", 5, "> - When will it be done?\n> - Has JosÃ© paid the fee?")
+  expect offered(paste) == ["1 Maya: • Has José paid the fee?", "2 Maya: • When will it be done?"]
 }
 
 test "two people who answer in the same place with different links each keep their own" {
   (asked, link) = ("Where is your form?", "https://a.example/shared/forms/signed/2027/feb/7")
-  paste = mail("Maya", "Tom", 1, asked)
-    + mail("Tom", "Maya", 3, original_message("Maya", 1, "{asked}\n{link}"))
-    + mail("Jo", "Maya", 5, original_message("Maya", 1, "{asked}\n{link.replace("/7", "/8")}"))
+  paste = zoned_email("Maya", "Tom", 1, asked)
+    + zoned_email("Tom", "Maya", 3, original_message("Maya", 1, "{asked}\n{link}"))
+    + zoned_email(
+      "Jo",
+      "Maya",
+      5,
+      original_message("Maya", 1, "{asked}\n{link.replace("/7", "/8")}"),
+    )
   expect said(paste) == link.replace("/7", "/8")
 }
 
@@ -434,7 +437,9 @@ test "whatever a quotation changes, every word is laid out" (
   original = picks.map(((pick, _)) => scraps[Int(pick) % scraps.size]).join("")
   copied = picks.map(((pick, other)) => scraps[Int(other else pick) % scraps.size]).join("")
   quoted = copied.replace("\n", if has_tails { "\nand\n> " } else { "\n> " })
-  thread = read_thread(mail("Tom", "Maya", 1, original) + mail("Maya", "Tom", 3, "> {quoted}"))
+  thread = read_thread(
+    zoned_email("Tom", "Maya", 1, original) + zoned_email("Maya", "Tom", 3, "> {quoted}")
+  )
   for number, email in thread.messages {
     sentences = sections(thread, number).flat_map(it => it.sentences())
     expect sentences.sum(it => it.passage.size()) == email.words.size
@@ -459,17 +464,27 @@ test "a reformatted copy is traced when it's quoted again, with an address on a 
   copied =
     "?? {sentence}\n\n{each("", "?? {reply}")}".replace("https", "<https").replace("3a", "3a>")
   again = copied.replace(" <", "\n<").replace("> ", ">\n").replace("\n", "\n>> ")
-  paste = mail("Tom", "Maya", 1, "✅ {sentence}")
-    + mail("Maya", "Tom", 3, "Good.\n{wrote("Tom", 1)}\n> {copied.replace("\n", "\n> ")}")
-    + mail("Jo", "Tom", 5, "{wrote("Maya", 3)}\n> Good.\n> {wrote("Tom", 1)}\n>> {again}")
+  paste = zoned_email("Tom", "Maya", 1, "✅ {sentence}")
+    + zoned_email(
+      "Maya",
+      "Tom",
+      3,
+      "Good.\n{apple_wrote("Tom", 1)}\n> {copied.replace("\n", "\n> ")}",
+    )
+    + zoned_email(
+      "Jo",
+      "Tom",
+      5,
+      "{apple_wrote("Maya", 3)}\n> Good.\n> {apple_wrote("Tom", 1)}\n>> {again}",
+    )
   expect said(paste) == ""
 }
 
 test "a copy with no heading goes with the email that has its link" {
   promise = "• I will upload it to https://a.example/forms/7 today."
-  paste = mail("Tom", "Jo", 1, promise)
-    + mail("Maya", "Jo", 3, promise.replace("7", "8"))
-    + mail("Jo", "Tom", 5, "> {promise.replace("•", "-")}")
+  paste = zoned_email("Tom", "Jo", 1, promise)
+    + zoned_email("Maya", "Jo", 3, promise.replace("7", "8"))
+    + zoned_email("Jo", "Tom", 5, "> {promise.replace("•", "-")}")
   thread = read_thread(paste)
   whole = Passage { message: 2, start: 0, end: thread.messages[2].words.size }
   expect thread.text(thread.original_of(whole)) == promise

@@ -1,6 +1,5 @@
 import ../rules/message { spell }
-import ./pastes { mail, original_message, wrote }
-import ./samples { warning }
+import ../testing/email_builders { apple_wrote, original_message, warning, zoned_email }
 
 // The words that the newest message is found to have added.
 fn added(paste: Str) -> Text {
@@ -15,9 +14,9 @@ fn origins(paste: Str) -> List<Int> {
 }
 
 const asked =
-  mail("Maya", "Tom", 1, "Is the domain still locked?\nThe fee, was it paid?\nYes or no.")
+  zoned_email("Maya", "Tom", 1, "Is the domain still locked?\nThe fee, was it paid?\nYes or no.")
 
-fn reply(body: Str) -> Text { asked + mail("Tom", "Maya", 3, body) }
+fn reply(body: Str) -> Text { asked + zoned_email("Tom", "Maya", 3, body) }
 
 test "a rewrapped quotation is traced" {
   quoted = each(
@@ -48,56 +47,61 @@ test "replies typed into a quotation are the replier's, however they're typed" {
 test "an address that's typed as a reply is the replier's" {
   quoted = each("Where is the form?", "Please send the form", "Form:")
   typed = "{quoted}{each(" ", "\n> ")}<https://a.example/form>"
-  paste = mail("Maya", "Tom", 1, quoted) + mail("Tom", "Maya", 3, "{wrote("Maya", 1)}\n> {typed}")
+  paste = zoned_email("Maya", "Tom", 1, quoted)
+    + zoned_email("Tom", "Maya", 3, "{apple_wrote("Maya", 1)}\n> {typed}")
   expect added(paste) == "<https://a.example/form>"
 }
 
 test "a short question is traced when all that was around it has been cut" {
-  email = mail("Maya", "Tom", 1, "Hi Tom,\nWe paid last week.\nAny news?\nMaya")
-  expect added(email + mail("Tom", "Maya", 3, "{wrote("Maya", 1)}\n> [...]\n> Any news?\nNo."))
-    == "[...] No."
+  email = zoned_email("Maya", "Tom", 1, "Hi Tom,\nWe paid last week.\nAny news?\nMaya")
+  expect added(
+    email + zoned_email("Tom", "Maya", 3, "{apple_wrote("Maya", 1)}\n> [...]\n> Any news?\nNo.")
+  ) == "[...] No."
 }
 
 test "what's added to a copy doesn't make it a copy of the last email that added the same" {
   (above, below) = each(("{warning}\n\n", ""), ("", "\nI will ask billing today."))
-  paste = mail("Maya", "Tom", 1, "Is it paid?")
-    + mail("Tom", "Maya", 3, original_message("Maya", 1, "{above}Is it paid?{below}"))
-    + mail("Maya", "Tom", 5, "Any news?")
-    + mail("Tom", "Maya", 7, original_message("Maya", 5, "{above}Any news?{below}"))
+  paste = zoned_email("Maya", "Tom", 1, "Is it paid?")
+    + zoned_email("Tom", "Maya", 3, original_message("Maya", 1, "{above}Is it paid?{below}"))
+    + zoned_email("Maya", "Tom", 5, "Any news?")
+    + zoned_email("Tom", "Maya", 7, original_message("Maya", 5, "{above}Any news?{below}"))
   expect added(paste) == (above + below).trim()
 }
 
 test "a reply keeps the words that it shares with a sentence beside it" {
-  email = mail("Maya", "Tom", 1, "Any news?\nI have to tell the bank today.\nThe shop opens soon.")
+  email =
+    zoned_email("Maya", "Tom", 1, "Any news?\nI have to tell the bank today.\nThe shop opens soon.")
   copied = each(
     "Any news?\nI will ask billing today.\nThe shop opens soon.",
     "Any news? I will ask billing today.",
     "Any news?\nI will ask billing today. I\nhave to tell the bank today.",
   )
 
-  expect added(email + mail("Tom", "Maya", 3, original_message("Maya", 1, copied)))
+  expect added(email + zoned_email("Tom", "Maya", 3, original_message("Maya", 1, copied)))
     == "I will ask billing today."
 }
 
 test "a stock phrase that's typed again isn't taken for its earlier use" {
   phrase = "We will look into this today."
-  paste = mail("Tom", "Maya", 1, "{phrase}\nTom")
-    + mail("Maya", "Tom", 3, "Was the fee paid?\n> {phrase}\n> Tom")
-    + mail("Tom", "Maya", 5, "{wrote("Maya", 3)}\n> Was the fee paid?\n> {phrase}")
+  paste = zoned_email("Tom", "Maya", 1, "{phrase}\nTom")
+    + zoned_email("Maya", "Tom", 3, "Was the fee paid?\n> {phrase}\n> Tom")
+    + zoned_email("Tom", "Maya", 5, "{apple_wrote("Maya", 3)}\n> Was the fee paid?\n> {phrase}")
 
   expect added(paste) == phrase
 }
 
 test "a reply that was typed into a quotation is traced when it's quoted in turn" {
   typed = original_message("Maya", 1, "Is the domain still locked?\nNo.")
-  quoted = "{wrote("Tom", 3)}\n> {wrote("Maya", 1)}\n>> Is the domain still locked?\n>> No."
-  expect origins(reply("Below.\n" + typed) + mail("Maya", "Tom", 5, quoted)) == [0, 0, 0, 0, 0, 1]
+  quoted =
+    "{apple_wrote("Tom", 3)}\n> {apple_wrote("Maya", 1)}\n>> Is the domain still locked?\n>> No."
+  expect origins(reply("Below.\n" + typed) + zoned_email("Maya", "Tom", 5, quoted))
+    == [0, 0, 0, 0, 0, 1]
 }
 
 test "the same words in two messages are traced to the one that's cited" {
-  both = mail("Maya", "Tom", 1, "Any news?") + mail("Tom", "Jo", 3, "Any news?")
-  (cited, expected) = each((wrote("Maya", 1), 0), (wrote("Tom", 3), 1))
-  expect origins(both + mail("Jo", "Tom", 5, "{cited}\n> Any news?")) == [expected, expected]
+  both = zoned_email("Maya", "Tom", 1, "Any news?") + zoned_email("Tom", "Jo", 3, "Any news?")
+  (cited, expected) = each((apple_wrote("Maya", 1), 0), (apple_wrote("Tom", 3), 1))
+  expect origins(both + zoned_email("Jo", "Tom", 5, "{cited}\n> Any news?")) == [expected, expected]
 }
 
 test "a quotation from outside the thread isn't traced by a chance phrase" {
@@ -106,15 +110,16 @@ test "a quotation from outside the thread isn't traced by a chance phrase" {
 }
 
 test "questions gathered from two messages are each traced" {
-  both = asked + mail("Maya", "Tom", 3, "When will it be done?")
-  chase = mail("Maya", "Tom", 5, "> When will it\n> be done?\n> Is the domain\n> still locked?")
+  both = asked + zoned_email("Maya", "Tom", 3, "When will it be done?")
+  chase =
+    zoned_email("Maya", "Tom", 5, "> When will it\n> be done?\n> Is the domain\n> still locked?")
   expect origins(both + chase) == [1, 1, 1, 1, 1, 0, 0, 0, 0, 0]
 }
 
 test "a typed reply isn't pieced together from an earlier one that's much like it" {
   first = original_message("Maya", 1, "Is the domain still locked?\nI will send form 1 today.")
   second = original_message("Tom", 3, "Which form is that?\nI will send form 2 today.")
-  paste = reply("Which form is that?\n{first}") + mail("Maya", "Tom", 5, second)
+  paste = reply("Which form is that?\n{first}") + zoned_email("Maya", "Tom", 5, second)
   expect added(paste) == "I will send form 2 today."
 }
 
@@ -127,21 +132,25 @@ test "words that are typed into a copy belong to the earliest message whose copy
 
   // In another place, they're another reply.
   (toms, jos) = (each(0..4), each(0..4))
-  paste = reply(copies[toms]) + mail("Jo", "Tom", 5, copies[jos])
+  paste = reply(copies[toms]) + zoned_email("Jo", "Tom", 5, copies[jos])
   expect added(paste) == if toms == jos { "" } else { typed }
 }
 
 test "a quotation is traced to the message that it was found to be a copy of" {
-  both = mail("Maya", "Tom", 1, "What became of order 1?")
-    + mail("Maya", "Tom", 3, "What became of order 1?")
+  both = zoned_email("Maya", "Tom", 1, "What became of order 1?")
+    + zoned_email("Maya", "Tom", 3, "What became of order 1?")
   quoted = "On 1 Feb 2027 {each("09:05", "00:00")}, Maya wrote:\n> What became of order 1?"
-  expect origins(both + mail("Tom", "Maya", 5, quoted)) == [0, 0, 0, 0, 0]
+  expect origins(both + zoned_email("Tom", "Maya", 5, quoted)) == [0, 0, 0, 0, 0]
 }
 
 const promised = "I will send the signed form 7 to the registry today, and tell you on Friday."
-const told = mail("Maya", "Tom", 1, "Is it paid?\nThe shop is shut.\nIs it locked?\n{promised}")
 
-fn typed_into(body: Str) -> Text { mail("Tom", "Maya", 3, original_message("Maya", 1, body)) }
+const told =
+  zoned_email("Maya", "Tom", 1, "Is it paid?\nThe shop is shut.\nIs it locked?\n{promised}")
+
+fn typed_into(body: Str) -> Text {
+  zoned_email("Tom", "Maya", 3, original_message("Maya", 1, body))
+}
 
 test "a reply keeps a line that it shares with a sentence that was cut" {
   typed = each(
@@ -160,9 +169,9 @@ test "a reply that's much like a cut sentence doesn't hide the copies around it"
 
 test "a long reply keeps the lines that it shares with an earlier one" {
   first = "I will send form 1 to the\nregistry today, and let you\nknow what they say."
-  toms = "{wrote("Maya", 1)}\n> Is it paid?\n> {first.replace("\n", "\n> ")}"
-  copied = "{wrote("Tom", 3)}\n> {toms.replace("\n", "\n> ").replace("form 1", "form 2")}"
-  paste = told + mail("Tom", "Maya", 3, toms) + mail("Jo", "Tom", 5, copied)
+  toms = "{apple_wrote("Maya", 1)}\n> Is it paid?\n> {first.replace("\n", "\n> ")}"
+  copied = "{apple_wrote("Tom", 3)}\n> {toms.replace("\n", "\n> ").replace("form 1", "form 2")}"
+  paste = told + zoned_email("Tom", "Maya", 3, toms) + zoned_email("Jo", "Tom", 5, copied)
   expect added(paste) == first.replace("\n", " ").replace("form 1", "form 2")
 }
 
@@ -188,17 +197,18 @@ test "a question is traced in a quotation that has no heading and is mostly repl
 
 test "a short reply is traced when it's passed on in a quotation that has no heading" {
   toms = "What else do you need?\n{original_message("Maya", 1, "Yes or no.\nIt is.")}"
-  expect added(reply(toms) + mail("Jo", "Tom", 5, "> {toms.replace("\n", "\n> ")}")) == ""
+  expect added(reply(toms) + zoned_email("Jo", "Tom", 5, "> {toms.replace("\n", "\n> ")}")) == ""
 }
 
 test "a reply that's typed right under an attribution stays its writer's when it's quoted" {
-  toms = "Below.\n{wrote("Maya", 1)}\nI have checked.\n> Is the domain still locked?"
-  paste = reply(toms) + mail("Jo", "Tom", 5, "{wrote("Tom", 3)}\n> {toms.replace("\n", "\n> ")}")
+  toms = "Below.\n{apple_wrote("Maya", 1)}\nI have checked.\n> Is the domain still locked?"
+  paste = reply(toms)
+    + zoned_email("Jo", "Tom", 5, "{apple_wrote("Tom", 3)}\n> {toms.replace("\n", "\n> ")}")
   expect origins(paste) == [1, 1, 1, 1, 0, 0, 0, 0, 0]
 }
 
 test "a question is still a copy when a line above it has given way to one with no full stop" {
-  email = mail("Maya", "Tom", 1, "Good morning to you all\nAny news?")
+  email = zoned_email("Maya", "Tom", 1, "Good morning to you all\nAny news?")
   typed = each("[EXTERNAL]", "See below")
   expect added(email + typed_into("{typed}\nAny news?")) == typed
 }
@@ -208,6 +218,6 @@ test "a long list in which every line was changed is read in seconds" {
 
   list = List.filled_by(1500, i => "Move shop{i}.example from the old account to the new one.")
   changed = list.map(line => line.replace("Move", "Renew"))
-  paste = mail("Maya", "Tom", 1, list.join("\n")) + typed_into(changed.join("\n"))
+  paste = zoned_email("Maya", "Tom", 1, list.join("\n")) + typed_into(changed.join("\n"))
   expect added(paste) == changed.join(" ")
 }

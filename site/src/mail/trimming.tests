@@ -4,7 +4,8 @@ import unicode/wrapping
 import ../rules/cues { find_cues }
 import ../rules/message { spell }
 import ../rules/thread { Thread }
-import ./samples { above_copy, from_maya, from_tom, mayas_signature, warning }
+import ../testing/email_builders { warning }
+import ../testing/refund_thread { mayas_opener, mayas_signature, toms_reply, toms_reply_above_copy }
 import ./tracing { read_thread }
 
 const greetings: [Str] = ["", "Hi Tom,", "Dear Mr Becker and all at Hostwell,", "Tom,", "Hello"]
@@ -106,13 +107,13 @@ fn Quoting.read(self, sent: Str, quoted: Str) -> Thread {
   }
 
   clock = pick(clocks, @clock)
-  email = from_maya(@untrimmed().text(sent))
+  email = mayas_opener(@untrimmed().text(sent))
   reply = if @uses_marks {
-    from_tom(
+    toms_reply(
       "Noted.\nOn 1 Feb 2027 at {clock}, Maya Okafor wrote:\n> {copied.replace("\n", "\n> ")}"
     )
   } else {
-    above_copy("Noted.", clock, copied)
+    toms_reply_above_copy("Noted.", clock, copied)
   }
 
   read_thread(if @is_reply_first { reply + email } else { email + reply })
@@ -178,9 +179,9 @@ test "an email that says something else stays apart, however it's trimmed" (it: 
 test "of two emails that a quotation could be made from, it's a copy of the one that has its words" {
   (first, second) = (questions[0], "Is the domain still locked?")
   texts = ["{statements[0]}\n{first}", "{first}\n{second}"].map(it => "{it}\n\n{mayas_signature}")
-  emails = from_maya(texts[0]) + from_maya(texts[1]).replace("9:12", "11:12")
+  emails = mayas_opener(texts[0]) + mayas_opener(texts[1]).replace("9:12", "11:12")
   clock = each("8:12", "9:12", "10:12", "10:15", "11:12")
-  reply = above_copy("Noted.", clock, "{texts[each(0..2)]}\n{answers[0]}")
+  reply = toms_reply_above_copy("Noted.", clock, "{texts[each(0..2)]}\n{answers[0]}")
   thread = read_thread(each(emails + reply, reply + emails))
   expect thread.messages.size == 3
   expect spell(thread.messages[2].words.filter(word => word.origin is none))

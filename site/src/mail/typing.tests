@@ -4,7 +4,7 @@
 import unicode/wrapping
 import ../rules/cues { find_cues }
 import ../rules/message { spell }
-import ./pastes { mail, original_message, wrote }
+import ../testing/email_builders { apple_wrote, original_message, zoned_email }
 import ./tracing { read_thread }
 
 const names: [Str] = ["Maya", "Tom", "Priya"]
@@ -100,7 +100,7 @@ fn day(number: Int) -> Int { 1 + 2 * number }
 fn heading(habit: Habit, sender: Str, sent: Int) -> List<Piece> {
   match habit {
     :outlook => [Piece { role: :heading, text: original_message(sender, sent, "").trim() }]
-    :marks | :marks_on_replies => [Piece { role: :heading, text: wrote(sender, sent) }]
+    :marks | :marks_on_replies => [Piece { role: :heading, text: apple_wrote(sender, sent) }]
     :no_heading => []
   }
 }
@@ -126,11 +126,11 @@ fn Turn.email(self, number: Int, parent: Int, quoted: [Piece]) -> Email {
   }
 
   body = written(pieces, @layout, @width)
-  Email { pieces, typed, text: mail(names[number % 3], sender, day(number), body) }
+  Email { pieces, typed, text: zoned_email(names[number % 3], sender, day(number), body) }
 }
 
 fn conversation(turns: [Turn], width: Int) -> List<Email> {
-  text = mail("Maya", "Tom", 1, written(first_email, :lines, width))
+  text = zoned_email("Maya", "Tom", 1, written(first_email, :lines, width))
   var all: List<Email> = [Email { pieces: first_email, typed: first_email, text }]
   for turn in turns {
     parent = Int(turn.parent) % all.size

@@ -1,8 +1,7 @@
 // Headings whose Subject wraps, that have other lines among their headers, or that are spaced out.
-import ./handovers {
-  in_either_order, mayas_reply, note_of, said_in, sent_line, shown_in, three_debts, toms_link,
-  toms_request,
-}
+import ../testing/auth_code_thread { mayas_reply, sent_line, three_debts, toms_link, toms_request }
+import ../testing/email_builders { in_either_order }
+import ../testing/readings { note_of, said_in, shown_in }
 
 const from_line = "From: Maya Okafor <maya@tern.example>"
 const date_line = "Date: Wed, 3 Feb 2027 11:00"

@@ -2,7 +2,7 @@
 // known which question is about which domain, and so where each mark belongs.
 import ../mail/letters { with_added }
 import ../mail/tracing { read_thread }
-import ../mail/transfer { email, maya, quoted, tom, wrote }
+import ../testing/email_builders { email, gmail_wrote, maya, quoted, tom }
 import ./correction { Correction }
 import ./cues { find_cues }
 import ./ledger { Ledger }
@@ -93,7 +93,7 @@ test "marks in a trimmed quotation go to their own questions when the email is a
 ) {
   copied = Set.of(sent.keeping(kept).domains).keys().map(it => quoted(layout.about(it).trim()))
   between = each("\n>\n", "\nYes.\n")
-  was = email(tom, maya, 3, "{wrote(maya, 1)}\n{copied.join(between)}")
+  was = email(tom, maya, 3, "{gmail_wrote(maya, 1)}\n{copied.join(between)}")
   paste = with_added(was, email(maya, tom, 1, sent.text(layout)))
   expect_marks_follow(was, paste, layout, skipped, sent.domains)
 }
@@ -145,17 +145,21 @@ test "where nothing shows which of two is left, the page asks" {
 const two_domains = "The shop is moving. {question}\nSo is the blog. {question}"
 
 test "bare quotations of the two go by their order, and one alone is asked about" {
-  reply = email(tom, maya, 3, "{wrote(maya, 1)}\n> {question}\nYes.\n> {question}\nNo.")
+  reply = email(tom, maya, 3, "{gmail_wrote(maya, 1)}\n> {question}\nYes.\n> {question}\nNo.")
   index = each(0..2)
   expect carried(reply, with_added(reply, mayas(two_domains)), index) == index
 
-  one = email(tom, maya, 3, "{wrote(maya, 1)}\n> {question}\nYes.")
+  one = email(tom, maya, 3, "{gmail_wrote(maya, 1)}\n> {question}\nYes.")
   expect carried(one, with_added(one, mayas(two_domains)), 0) is none
 }
 
 test "a mark whose line is taken out doesn't reach the other question through a quotation" {
-  reply =
-    email(tom, maya, 3, "{wrote(maya, 1)}\n{quoted(two_domains)}".replace("\n> So", "\nYes.\n> So"))
+  reply = email(
+    tom,
+    maya,
+    3,
+    "{gmail_wrote(maya, 1)}\n{quoted(two_domains)}".replace("\n> So", "\nYes.\n> So"),
+  )
   edited = mayas("So is the blog. {question}") + reply
   expect carried(mayas(two_domains) + reply, edited, 0) is none
   expect carried(mayas(two_domains) + reply, edited, 1) == 0
@@ -166,7 +170,7 @@ test "nor does it move to the same words in another email, or in its own email's
   was = mayas("The shop is moving. {question}") + later
   expect carried(was, mayas("The shop is moving.") + later.replace("teh", "the"), 0) is none
 
-  trail = "{wrote(maya, 1)}\n> {question}"
+  trail = "{gmail_wrote(maya, 1)}\n> {question}"
   chaser = mayas(question) + email(maya, tom, 3, "Hi Tom,\n\n{question}\n\nMaya\n{trail}")
   expect carried(chaser, chaser.replace("\n\n{question}\n\nMaya", "\n\nMaya"), 1) is none
 }

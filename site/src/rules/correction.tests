@@ -1,7 +1,7 @@
 // Each test marks a thread in which some emails only repeat earlier words, and then corrects the
 // paste so that those are quotations.
 import time { Date }
-import ../mail/pastes { mail }
+import ../testing/email_builders { february, zoned_email }
 import ./ledger { Ledger }
 import ./marking { chase, link, mark, settle_outside }
 import ./waiting { Wait }
@@ -10,7 +10,7 @@ import ./waiting { Wait }
 fn paste_of(emails: [Str], quote_mark: Str) -> Text {
   List
     .filled_by(emails.size, at => {
-      mail("Maya", "Tom", at + 1, emails[at].replace("~", quote_mark))
+      zoned_email("Maya", "Tom", at + 1, emails[at].replace("~", quote_mark))
     })
     .join("")
 }
@@ -110,8 +110,6 @@ test "a merger makes no wait up, and loses one only to a circle" (pairs: List<(I
     expect kept.waits.leading_to(wait.id).has(wait.other) == missing.has(wait)
   }
 }
-
-fn february(day: time.Day) -> Date { Date { year: 2027, month: 2, day } }
 
 test "two marks that become one keep the earlier day that's possible, and tell of one that isn't" {
   emails: [Str] = ["Is it paid?", "~Is it paid?"]

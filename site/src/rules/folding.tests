@@ -1,11 +1,13 @@
-import ../mail/pastes { mail, original_message, wrote }
 import ../mail/tracing { read_thread }
+import ../testing/email_builders { apple_wrote, original_message, quoted, zoned_email }
 import ./message { spell }
 
 const body = "Hi Tom,\n\nIs the domain still locked?\n\nWas the fee ever paid?\n\nMaya"
 
 fn shown(reply: Str) -> List<Text> {
-  message = read_thread(mail("Maya", "Tom", 1, body) + mail("Tom", "Maya", 3, reply)).messages[1]
+  message = read_thread(
+    zoned_email("Maya", "Tom", 1, body) + zoned_email("Tom", "Maya", 3, reply)
+  ).messages[1]
   var lines = List<Text>()
   for at, is_folded in folds(message) {
     row = message.rows[at]
@@ -15,18 +17,18 @@ fn shown(reply: Str) -> List<Text> {
   lines
 }
 
-fn quoted(text: Str) -> Text { "{wrote("Maya", 1)}\n> {text.replace("\n", "\n> ")}" }
+fn quoted_from_maya(text: Str) -> Text { "{apple_wrote("Maya", 1)}\n{quoted(text)}" }
 
 test "a quotation below the reply is folded" {
-  expect shown("Checking.\n\n" + each(quoted(body), original_message("Maya", 1, body)))
+  expect shown("Checking.\n\n" + each(quoted_from_maya(body), original_message("Maya", 1, body)))
     == ["Checking."]
 }
 
 test "a reply among quoted lines is shown, with the line that it answers" {
   answered = body.replace("locked?", "locked?\nNo.")
   reply = each(
-    quoted(body).replace("locked?", "locked?\nNo."),
-    quoted(answered),
+    quoted_from_maya(body).replace("locked?", "locked?\nNo."),
+    quoted_from_maya(answered),
     original_message("Maya", 1, answered),
   )
 
@@ -34,7 +36,7 @@ test "a reply among quoted lines is shown, with the line that it answers" {
 }
 
 test "a quotation that has been altered is shown" {
-  expect shown(quoted(body.replace("ever", "never"))).has("Was the fee never paid?")
+  expect shown(quoted_from_maya(body.replace("ever", "never"))).has("Was the fee never paid?")
 }
 
 test "a reply that looks like a heading is shown, and starts no message" {
@@ -46,10 +48,11 @@ test "a reply that looks like a heading is shown, and starts no message" {
   )
 
   gap = each("\n", "\n\n")
-  reply = quoted(body).replace("locked?\n", "locked?{gap}{typed}{gap}")
+  reply = quoted_from_maya(body).replace("locked?\n", "locked?{gap}{typed}{gap}")
   expect shown(reply) == ["Is the domain still locked?"] + typed.lines().map(line => "{line}")
-  expect read_thread(mail("Maya", "Tom", 1, body) + mail("Tom", "Maya", 3, reply)).messages.size
-    == 2
+  expect read_thread(
+    zoned_email("Maya", "Tom", 1, body) + zoned_email("Tom", "Maya", 3, reply)
+  ).messages.size == 2
 }
 
 test "a reply that begins with a date isn't taken for the start of the heading below it" {
@@ -60,13 +63,16 @@ test "a reply that begins with a date isn't taken for the start of the heading b
 }
 
 test "a reply that opens with a From and a To isn't folded as a header" {
-  expect shown("From: OldHost\nTo: NewHost\n\n{quoted(body)}") == ["From: OldHost", "To: NewHost"]
+  expect shown("From: OldHost\nTo: NewHost\n\n{quoted_from_maya(body)}")
+    == ["From: OldHost", "To: NewHost"]
 }
 
 test "an unquoted line that's taken for a heading is shown, unless a quotation follows it" {
   (below, is_folded) = each(("\n> Hi Tom,", true), ("\nIt is paid.\n> Hi Tom,", false), ("", false))
-  reply = "> Was the fee ever paid?\n{wrote("Maya", 1)}{below}"
-  message = read_thread(mail("Maya", "Tom", 1, body) + mail("Tom", "Maya", 3, reply)).messages[1]
+  reply = "> Was the fee ever paid?\n{apple_wrote("Maya", 1)}{below}"
+  message = read_thread(
+    zoned_email("Maya", "Tom", 1, body) + zoned_email("Tom", "Maya", 3, reply)
+  ).messages[1]
   expect message.rows.find_where(row => row.heading is not none).map(at => folds(message)[at])
     == is_folded
 }
@@ -75,5 +81,5 @@ test "a reply is shown to the end of its sentence, though that's taken for a cop
   (typed, rest) =
     each(("Was the rest\nof the fee\never paid?", "Maya"), ("So, Was the\nfee ever\npaid?", "Maya"))
 
-  expect shown(quoted("{typed}\n{rest}")) == typed.lines().map(line => "{line}")
+  expect shown(quoted_from_maya("{typed}\n{rest}")) == typed.lines().map(line => "{line}")
 }

@@ -2,6 +2,7 @@
 // change is saved, and what's shown is read back from that.
 import json
 import ../mail/tracing { read_thread }
+import ../testing/email_builders { february }
 import ./correction { Correction }
 import ./saved { SavedItem, SavedThread, count_left_out, restore, save_items }
 import ./waiting { Wait }
@@ -21,8 +22,6 @@ type Word = Int where 0 <= it <= 8
 
 // In February. The emails are of the 3rd, if they have a date, and today is the 5th.
 type NearDay = Int where 2 <= it <= 6
-
-fn february(day: NearDay) -> Date { Date { year: 2027, month: 2, day } }
 
 data Selection { message: u8, start: Word, size: Word }
 

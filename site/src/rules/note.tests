@@ -1,22 +1,20 @@
-import ../mail/pastes { mail }
 import ../mail/tracing { read_thread }
+import ../testing/email_builders { february, zoned_email }
 import ./item { Terms }
 import ./marking { chase, link, mark, settle_outside }
 import ./passage { Passage }
 import ./waiting { Wait }
 
 const emails = read_thread(
-  mail("Maya", "Tom", 1, "Is it locked? Is it paid?")
-    + mail("Tom", "Maya", 3, "Half is paid. Which card, please? I will check.")
-    + mail("Tom", "Maya", 6, "It is unlocked.")
-    + mail("Tom", "Maya", 8, "Yes, still unlocked.")
+  zoned_email("Maya", "Tom", 1, "Is it locked? Is it paid?")
+    + zoned_email("Tom", "Maya", 3, "Half is paid. Which card, please? I will check.")
+    + zoned_email("Tom", "Maya", 6, "It is unlocked.")
+    + zoned_email("Tom", "Maya", 8, "Yes, still unlocked.")
 )
 
 fn sentence(message: Size, number: Size) -> Passage {
   Passage { message, start: 3 * number, end: 3 * number + 3 }
 }
-
-fn february(day: time.Day) -> Date { Date { year: 2027, month: 2, day } }
 
 test "the note says who owes what to whom, and for how long" {
   var ledger = Ledger()
@@ -140,7 +138,7 @@ test "the earlier day ends the wait, and the thread's answer wins a tie but lose
   )
 
   source = read_thread(
-    mail("Maya", "Tom", 1, "Is it locked? Is it paid?")
+    zoned_email("Maya", "Tom", 1, "Is it locked? Is it paid?")
       + "From: Tom <Tom@a.example>\nDate: {sent}\nSubject: Re: Transfer\n\nIt is unlocked."
   )
 

@@ -1,12 +1,12 @@
 import json
-import ../mail/pastes { mail, original_message }
-import ../mail/samples { footer, mayas_question, toms_promise, two_zones }
 import ../mail/tracing { read_thread }
 import ../mail/words { keys }
+import ../testing/email_builders { footer, original_message, zoned_email }
+import ../testing/refund_thread { mayas_question, toms_promise, two_zones }
 
-const earlier = mail("Tom", "Maya", 1, "Yes.")
-const asked = mail("Maya", "Tom", 3, "Hi. Is it locked?")
-const answered = mail("Tom", "Maya", 5, "Yes.")
+const earlier = zoned_email("Tom", "Maya", 1, "Yes.")
+const asked = zoned_email("Maya", "Tom", 3, "Hi. Is it locked?")
+const answered = zoned_email("Tom", "Maya", 5, "Yes.")
 
 fn marks() -> List<SavedItem> {
   emails = read_thread(asked + answered)
@@ -24,7 +24,7 @@ test "marks stay on their words when older mail is added" {
 }
 
 test "a link whose message has gone doesn't move to the same word elsewhere" {
-  emails = read_thread(asked + mail("Tom", "Maya", 9, "Yes."))
+  emails = read_thread(asked + zoned_email("Tom", "Maya", 9, "Yes."))
   shown = restore(emails, marks())
   expect shown.is_open(1) and count_left_out(emails, marks(), shown) == 1
 }
@@ -41,7 +41,7 @@ test "a mark stays in its own message, though its writer said the same earlier t
     .map(text => "From: Tom\nDate: {date}\nSubject: Help\n\nYes. {text}\n\n")
     .join("")
   marked = anchor_at(read_thread(paste), Passage { message: 1, start: 0, end: 1 })
-  emails = read_thread(paste + mail("Maya", "Tom", 1, "Is it paid? Is it locked?"))
+  emails = read_thread(paste + zoned_email("Maya", "Tom", 1, "Is it paid? Is it locked?"))
   expect marked.find_in(emails).map(it => emails.text(Passage { ..it, end: 4 }))
     == "Yes. It is unlocked."
 }
@@ -92,17 +92,17 @@ test "a saved mark follows its words into a message that has been told apart sin
     ("Priya", "09:12", "What is the code?\n{footer} Ref 1"),
   ].map(((name, clock, text)) => "From: {name}\nSent: 3 Feb 2027 {clock}\n\n{text}\n")
 
-  emails = read_thread(mail("Tom", "Priya", 4, "Ok.\n{trail.join("")}"))
+  emails = read_thread(zoned_email("Tom", "Priya", 4, "Ok.\n{trail.join("")}"))
   item = saved_question(1, anchored("What is the code?", "Tom", "03T11:20", 0, 3), [])
   found = restore(emails, [item], is_intact: true).in_order()
   expect found.map(it => it.passage) == [Passage { message: 0, start: 0, end: 4 }]
 }
 
 test "a mark on a typed reply doesn't settle for the same word in the original" {
-  reply = mail("Tom", "Maya", 3, original_message("Maya", 1, "Yes. Is it paid?\nYes."))
+  reply = zoned_email("Tom", "Maya", 3, original_message("Maya", 1, "Yes. Is it paid?\nYes."))
   (start, message) = each((0, 0), (4, 1))
   marked = anchor_at(read_thread(reply), Passage { message: 0, start, end: start + 1 })
-  emails = read_thread(reply + mail("Maya", "Tom", 1, "Yes. Is it paid?"))
+  emails = read_thread(reply + zoned_email("Maya", "Tom", 1, "Yes. Is it paid?"))
   expect marked.find_in(emails) == Passage { message, start, end: start + 1 }
 }
 
@@ -112,7 +112,7 @@ test "a mark that was saved with a link's address among its words is still found
     "Is", "this<https://", "a.example/", "7>", "the", "bill", "<https://", "a.example/", "8>?",
   ]
   marked = Anchor { ..anchored("", "Maya", "01T09:00", 0, 1), keys: old_keys }
-  emails = read_thread(mail("Maya", "Tom", 1, "Hi. {text} Bye."))
+  emails = read_thread(zoned_email("Maya", "Tom", 1, "Hi. {text} Bye."))
   expect marked.find_in(emails).map(it => emails.text(it)) == text
 }
 

@@ -1,5 +1,5 @@
 import test_tabs { BrowserTab, css }
-import ../mail/pastes { mail }
+import ../testing/email_builders { zoned_email }
 import ../visits { open_thread, piece }
 
 with test_tabs
@@ -18,7 +18,7 @@ fn drag_between(tab: BrowserTab, from: Str, to: Str) {
 
 test "a drag selects the whole words that it touches" {
   set_time_limit(2m)
-  tab = open_thread(mail("Maya", "Tom", 1, "{first} {second}"))
+  tab = open_thread(zoned_email("Maya", "Tom", 1, "{first} {second}"))
   drag_between(tab, piece(0, first), piece(0, second))
   tab.click("Question")
   expect tab.texts(css(".item > .words")) == ["paid? Otherwise,"]
@@ -31,7 +31,7 @@ test "a drag selects the whole words that it touches" {
 
 test "a drag into the next message stops at the end of its own, and Escape drops it" {
   set_time_limit(2m)
-  tab = open_thread(mail("Maya", "Tom", 1, first) + mail("Tom", "Maya", 3, second))
+  tab = open_thread(zoned_email("Maya", "Tom", 1, first) + zoned_email("Tom", "Maya", 3, second))
   drag_between(tab, piece(0, first), piece(1, second))
   expect tab.texts(css(".picker blockquote")) == ["paid?"]
   tab.press("escape")

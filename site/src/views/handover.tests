@@ -1,5 +1,5 @@
 import test_tabs { css }
-import ../mail/samples { two_chasers, two_footers }
+import ../testing/email_builders { footer }
 import ../visits { mark, note_lines, open_example, open_thread, piece, short_thread }
 
 with test_tabs
@@ -40,6 +40,36 @@ test "a thread that nobody has marked isn't called settled" {
   expect tab.texts(css(".summary"))
     == ["As of 1 Mar 2027, after 3 messages: nothing has been marked yet. {unreviewed}"]
 }
+
+// Tom's latest email, which quotes two that Priya wrote that day, and his answer to the first.
+fn twice_in_a_day(first: Str, answer: Str, second: Str) -> Text {
+  """
+    From: Tom Becker <tom@hostwell.example>
+    Date: Wed, 3 Feb 2027 16:00:00 +0000
+    To: Priya Nair <support@northgate.example>
+    Subject: Re: Transfer
+
+    I will send it tomorrow.
+
+    On Wed, 3 Feb 2027 at 14:37, Priya Nair <support@northgate.example> wrote:
+    > {second.replace("\n", "\n> ")}
+    >
+    > On Wed, 3 Feb 2027 at 11:20, Tom Becker <tom@hostwell.example> wrote:
+    >> {answer}
+    >>
+    >> On Wed, 3 Feb 2027 at 09:12, Priya Nair <support@northgate.example> wrote:
+    >>> {first.replace("\n", "\n>>> ")}
+
+    """
+}
+
+const two_footers = twice_in_a_day(
+  "What is the code?\n{footer}\nRef 1234",
+  "It is X7-44.",
+  "Can you send the owner's ID?\n{footer}\nRef 1299",
+)
+
+const two_chasers = twice_in_a_day("Any news?", "Not yet.", "Any news?")
 
 const four_messages: List<Text> = [
   "Priya Nair", "3 Feb 2027, 09:12 · #1",

@@ -1,9 +1,9 @@
 import test_tabs { BrowserTab, css }
 import time { Date }
 import ../example/example { example_paste }
-import ../mail/pastes { mail }
-import ../mail/samples { mayas_question, toms_promise }
-import ../visits { mark, note_lines, open_example, open_thread, refund_note, short_thread }
+import ../testing/email_builders { zoned_email }
+import ../testing/refund_thread { mayas_question, refund_note, toms_promise }
+import ../visits { mark, note_lines, open_example, open_thread, short_thread }
 
 with test_tabs
 
@@ -11,7 +11,7 @@ test "marks keep their words when older mail is added" {
   set_time_limit(2m)
   tab = open_example()
   tab.click("Add mail")
-  tab.paste("More mail", mail("Jo", "Tom", 1, "Hello."))
+  tab.paste("More mail", zoned_email("Jo", "Tom", 1, "Hello."))
   tab.click("Add")
   expect tab.is_visible("1 new message.") and tab.texts(css(".owed dd")) == ["4", "23 days", "4"]
   expect tab.texts(css("#message-6 .piece.question")) == ["Can you refund the second charge?"]
@@ -96,7 +96,7 @@ pub fn correct(tab: BrowserTab, paste: Str) {
   tab.click("Save")
 }
 
-const asked = mail("Maya", "Tom", 1, "Is it locked?")
+const asked = zoned_email("Maya", "Tom", 1, "Is it locked?")
 
 test "marks are kept when their email's date is corrected" {
   set_time_limit(2m)
@@ -108,8 +108,8 @@ test "marks are kept when their email's date is corrected" {
 
 test "a link whose email is taken out doesn't move to the same word in the next" {
   set_time_limit(2m)
-  next = mail("Tom", "Maya", 4, "Yes. It is paid.")
-  tab = open_thread(asked + mail("Tom", "Maya", 3, "Yes. It is locked.") + next)
+  next = zoned_email("Tom", "Maya", 4, "Yes. It is paid.")
+  tab = open_thread(asked + zoned_email("Tom", "Maya", 3, "Yes. It is locked.") + next)
   mark(tab, 0, "Is it locked?", "Question")
   mark(tab, 1, "Yes.", "Fully answers Q1")
   correct(tab, asked + next)
@@ -120,7 +120,7 @@ test "a link whose email is taken out doesn't move to the same word in the next"
 
 test "two marks become one with no talk of loss, when a date that was days out is corrected" {
   set_time_limit(2m)
-  paste = asked + mail("Tom", "Maya", 3, "On 1/2/2027 9:00 am, Maya wrote:\n> Is it locked?")
+  paste = asked + zoned_email("Tom", "Maya", 3, "On 1/2/2027 9:00 am, Maya wrote:\n> Is it locked?")
   tab = open_thread(paste)
   for message in [0, 1] { mark(tab, message, "Is it locked?", "Question") }
   correct(tab, paste.replace("1/2/2027", "1 Feb 2027"))

@@ -1,5 +1,5 @@
 import test_tabs { css }
-import ../mail/pastes { mail }
+import ../testing/email_builders { zoned_email }
 import ../visits { mark, open_example, open_thread, piece, short_thread }
 
 with test_tabs
@@ -82,7 +82,7 @@ test "the cues can be reviewed in turn, and the note admits to those that haven'
 
 test "a question that's typed out again is pointed out as a repeat" {
   set_time_limit(2m)
-  tab = open_thread(short_thread + mail("Tom", "Maya", 24, "{fee}\n\nYes."))
+  tab = open_thread(short_thread + zoned_email("Tom", "Maya", 24, "{fee}\n\nYes."))
   mark(tab, 0, fee, "Question")
   tab.click(piece(3, fee))
   expect tab.has_text(css(".repeat"), "Q1 has these same words.")

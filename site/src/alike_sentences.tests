@@ -1,10 +1,9 @@
 // Maya asks "Is it unlocked?" about two domains.
 import test_tabs { BrowserTab, css }
-import ./chasing_and_waiting { add_mail, details }
-import ./settling_outside { settle }
 import ./testing/email_builders { email, maya, tom }
-import ./views/more_mail { correct }
-import ./visits { mark, mark_offered, note_lines, open_thread }
+import ./testing/visits {
+  add_mail, correct, details, mark, mark_offered, note_lines, open_thread, settle,
+}
 
 with test_tabs
 

@@ -1,16 +1,13 @@
 // What the page shows when Tom's copy of Maya's email isn't quite what she sent.
 import test_tabs { BrowserTab, css }
-import time
-import ./mail/words { keys }
-import ./rules/anchor { Anchor }
-import ./rules/item { Kind }
-import ./rules/saved { SavedAnswer, SavedItem }
+import ./rules/saved { SavedAnswer }
 import ./testing/email_builders { in_either_order, warning }
 import ./testing/refund_thread {
   billed_twice, linked_signature, refund_note, signed_question, toms_reply, toms_reply_above_copy,
   typed_promise,
 }
-import ./visits { mark, note_lines, open_saved, open_thread }
+import ./testing/saved_marks { saved_anchor, saved_mark }
+import ./testing/visits { mark, note_lines, open_saved, open_thread }
 
 with test_tabs
 
@@ -73,19 +70,12 @@ test "another question between the same greeting and signature is another email"
   ]
 }
 
-fn saved_as_mayas(id: Int, kind: Kind, text: Str, clock: Str, place: (Size, Size)) -> SavedItem {
-  sent = time.parse("2027-02-01T{clock}:00Z")
-  (message, start) = place
-  anchor = Anchor { keys: keys(text), sender: "Maya Okafor", sent, message, start }
-  SavedItem { id, kind, anchor, owed_by: none, owed_to: none, due: none, remark: "", answers: [] }
-}
-
 test "a thread that was saved with the copy as another email opens with two debts" {
   set_time_limit(2m)
   tab = open_saved(in_either_order(signed_question, typed_promise("10:12", linked_signature)), [
-    saved_as_mayas(1, :question, question, "09:12", (0, 9)),
-    saved_as_mayas(2, :question, question, "10:12", (1, 9)),
-    saved_as_mayas(3, :promise, promise, "10:12", (1, 15)),
+    saved_mark(1, :question, question, "Maya Okafor", "01T09:12", (0, 9)),
+    saved_mark(2, :question, question, "Maya Okafor", "01T10:12", (1, 9)),
+    saved_mark(3, :promise, promise, "Maya Okafor", "01T10:12", (1, 15)),
   ])
 
   expect tab.count(css(".owed .warning")) == 0
@@ -96,10 +86,10 @@ test "saved marks and links that can't be placed any more aren't dropped without
   set_time_limit(2m)
 
   // The answer came after the question only while the copy was read as another email.
-  var asked = saved_as_mayas(1, :question, question, "09:12", (0, 9))
-  answer = saved_as_mayas(0, :question, "We were billed twice", "10:12", (1, 2)).anchor
+  var asked = saved_mark(1, :question, question, "Maya Okafor", "01T09:12", (0, 9))
+  answer = saved_anchor("We were billed twice", "Maya Okafor", "01T10:12", (1, 2))
   asked.answers.push(SavedAnswer { anchor: answer, extent: :fully })
-  same_words = saved_as_mayas(2, :promise, question, "10:12", (1, 9))
+  same_words = saved_mark(2, :promise, question, "Maya Okafor", "01T10:12", (1, 9))
 
   tab = open_saved(signed_question + typed_promise("10:12", linked_signature), [asked, same_words])
   expect tab.has_text(css(".owed .warning"), "2 saved marks or links couldn't be placed")

@@ -1,6 +1,6 @@
-import test_tabs { css, wait }
+import test_tabs { css }
 import ./testing/email_builders { apple_wrote, zoned_email }
-import ./visits { open_example, open_start, open_thread, short_thread }
+import ./testing/visits { open_example, open_start, open_thread, reload, short_thread }
 
 with test_tabs
 
@@ -54,9 +54,7 @@ test "nothing can be untangled until something is pasted" {
 test "a thread is kept until it's deleted" {
   set_time_limit(2m)
   tab = open_thread(short_thread)
-  wait(1s)
-  tab.reload()
-  wait(100ms)
+  reload(tab)
   expect tab.count(css("article")) == 3
 
   tab.click("All threads")

@@ -1,7 +1,8 @@
 // Tom answered below Maya's question, and her Apple Mail quotes all of that.
 import test_tabs { css }
 import ./testing/email_builders { email, gmail_wrote, maya, tom }
-import ./visits { mark_offered, note_lines, open_saved, open_thread, saved_mark }
+import ./testing/saved_marks { saved_mark }
+import ./testing/visits { mark_offered, note_lines, open_saved, open_thread }
 
 with test_tabs
 

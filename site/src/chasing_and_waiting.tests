@@ -1,88 +1,13 @@
-// A thread that drags: Maya keeps asking Tom for news, and Tom has passed her question on to Priya.
+// Reminders, and items that wait on others.
 import test_tabs { BrowserTab, css, open_tab, role, wait }
-import ./visits { mark, open_example, open_thread, piece }
+import ./testing/dragging_thread { any_news, copied_over, older_mail, open_marked }
+import ./testing/visits {
+  add_mail, choose_awaited, copied_note, details, let_wait, mark, open_example, piece, reload,
+}
 
 with test_tabs
 
-const dragging_thread = """
-  From: Maya Okafor <maya@tern.example>
-  Date: Mon, 1 Feb 2027 09:00
-  To: Tom Becker <tom@hostwell.example>
-  Subject: Transfer
-
-  Will our email keep working? Can you refund the second charge?
-
-  From: Tom Becker <tom@hostwell.example>
-  Date: Wed, 3 Feb 2027 10:00
-  To: Priya Nair <priya@northgate.example>
-  Subject: Transfer
-
-  Are the MX records copied over?
-
-  From: Priya Nair <priya@northgate.example>
-  Date: Fri, 5 Feb 2027 11:00
-  To: Tom Becker <tom@hostwell.example>
-  Subject: Re: Transfer
-
-  I will ask our DNS team.
-
-  From: Maya Okafor <maya@tern.example>
-  Date: Wed, 10 Feb 2027 09:00
-  To: Tom Becker <tom@hostwell.example>
-  Subject: Re: Transfer
-
-  Any news on our email? We really need to know.
-
-  From: Priya Nair <priya@northgate.example>
-  Date: Mon, 15 Feb 2027 11:00
-  To: Tom Becker <tom@hostwell.example>
-  Subject: Re: Transfer
-
-  The MX records are copied over.
-
-  From: Maya Okafor <maya@tern.example>
-  Date: Mon, 22 Feb 2027 09:00
-  To: Tom Becker <tom@hostwell.example>
-  Subject: Re: Transfer
-
-  Where are we with both of these?
-
-  On Wed, 10 Feb 2027 at 09:00, Maya Okafor <maya@tern.example> wrote:
-  > Any news on our email? We really need to know.
-
-  """
-
-pub const any_news = "Any news on our email?"
 const both = "Where are we with both of these?"
-pub const copied_over = "The MX records are copied over."
-
-// The first four sentences that are offered become Q1, Q2, Q3 and P4.
-pub fn open_marked() -> BrowserTab {
-  tab = open_thread(dragging_thread)
-  for key in ["n", "q", "n", "q", "n", "q", "n", "p"] { tab.press(key) }
-  tab
-}
-
-pub fn copied_note(tab: BrowserTab) -> Text {
-  tab.click("Handover")
-  tab.click("Copy")
-  tab.click("Owed")
-  tab.copied() else panic("the note wasn't copied")
-}
-
-// The lines of an item's entry in the note, below its words.
-pub fn details(tab: BrowserTab, tag: Str) -> List<Text> {
-  rest = copied_note(tab).cut_text("\n- {tag} ").1 else panic("{tag} isn't in the note")
-  lines = rest.lines()[1..]
-  end = lines.find_where(line => not line.starts_with("  ")) else lines.size
-  lines[..end].map(line => Text(line.trim()))
-}
-
-pub fn reload(tab: BrowserTab) {
-  wait(1s)
-  tab.reload()
-  wait(100ms)
-}
 
 const first_asked = "Asked 1 Feb, message 1; open 28 days."
 
@@ -147,18 +72,6 @@ test "an item that's already settled can be chased, and stays settled" {
 
   tab.click(piece(3, any_news))
   expect tab.attribute("Chases Q1", "aria-pressed") == "true"
-}
-
-// In the open dialog, by the keyboard.
-fn choose(tab: BrowserTab, other: Str) {
-  tab.type("Waiting on", other)
-  tab.press("enter")
-}
-
-pub fn let_wait(tab: BrowserTab, tag: Str, other: Str) {
-  tab.click("Edit {tag}")
-  choose(tab, other)
-  tab.click("Save")
 }
 
 fn open_linked() -> BrowserTab {
@@ -268,9 +181,9 @@ test "a choice that would make a circle isn't offered, and the page says why" {
   tab.click("Cancel")
 
   tab.click("Edit Q2")
-  choose(tab, "mx records")
+  choose_awaited(tab, "mx records")
   expect choices(tab) == ["Q1", "P4"]
-  choose(tab, "Q1")
+  choose_awaited(tab, "Q1")
   tab.click("Save")
   expect tab.texts(css("#item-2 .waiting")).map(line => line.contains(" on Q1,")) == [true, false]
 }
@@ -280,7 +193,7 @@ test "the prompt in “Waiting on” shows only while nothing is chosen" {
   tab = open_marked()
   tab.click("Edit Q1")
   expect tab.attribute("Waiting on", "placeholder") == "Choose other items"
-  choose(tab, "Q3")
+  choose_awaited(tab, "Q3")
   expect tab.attribute("Waiting on", "placeholder") is none
   tab.click("Remove: Q3 Are the MX records copied over?")
   expect tab.attribute("Waiting on", "placeholder") == "Choose other items"
@@ -293,7 +206,7 @@ test "two tabs can't make a circle between them" {
   other = open_tab(tab.address())
   wait(1s)
   tab.click("Edit Q1")
-  choose(tab, "Q3")
+  choose_awaited(tab, "Q3")
   let_wait(other, "Q3", "Q1")
   wait(1s)
   expect tab.count(css(".chip")) == 0 and tab.has_text(css("#waits-hint"), "waits on it: Q3.")
@@ -302,22 +215,6 @@ test "two tabs can't make a circle between them" {
   expect tab.texts(css(".waiting")) == ["Waiting on Q1, which Tom Becker owes."]
   expect other.texts(css(".waiting")) == tab.texts(css(".waiting"))
 }
-
-pub fn add_mail(tab: BrowserTab, paste: Str) {
-  tab.click("Add mail")
-  tab.paste("More mail", paste)
-  tab.click("Add")
-}
-
-pub const older_mail = """
-  From: Maya Okafor <maya@tern.example>
-  Date: Thu, 28 Jan 2027 09:00
-  To: Tom Becker <tom@hostwell.example>
-  Subject: Transfer
-
-  We have chosen Hostwell.
-
-  """
 
 test "unmarking ends the waiting, and both kinds of link outlast Undo, a reload and older mail" {
   set_time_limit(2m)

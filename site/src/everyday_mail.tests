@@ -1,13 +1,9 @@
 // What the page shows of Tom's request and Maya's reply, as everyday mail programs write them.
 import test_tabs { BrowserTab, css }
-import time
 import ./mail/unusual_headings { mayas_promise, with_organization, with_wrapped_subject }
-import ./mail/words { keys }
-import ./rules/anchor { Anchor }
-import ./rules/item { Kind }
-import ./rules/saved { SavedItem }
 import ./testing/auth_code_thread { mayas_reply, safe_link, three_debts, toms_link, toms_request }
-import ./visits { mark, note_lines, open_saved, open_thread, piece }
+import ./testing/saved_marks { saved_mark }
+import ./testing/visits { mark, note_lines, open_saved, open_thread, piece }
 
 with test_tabs
 
@@ -32,22 +28,14 @@ test "a quotation from another zone whose link was rewritten leaves each debt it
   expect_three_debts(tab)
 }
 
-// A mark on words that an older version took for Tom's, in an email that he sent at `clock`.
-fn saved_as_toms(id: Int, kind: Kind, text: Str, clock: Str, place: (Size, Size)) -> SavedItem {
-  sent = time.parse("2027-02-01T{clock}:00Z")
-  (message, start) = place
-  anchor = Anchor { keys: keys(text), sender: "Tom Becker", sent, message, start }
-  SavedItem { id, kind, anchor, owed_by: none, owed_to: none, due: none, remark: "", answers: [] }
-}
-
 test "a thread that was saved with that quotation as another email opens with three debts" {
   set_time_limit(2m)
   tab = open_saved(toms_request + mayas_reply(safe_link), [
-    saved_as_toms(1, :question, question, "04:00", (0, 2)),
-    saved_as_toms(2, :promise, rewritten, "04:00", (0, 13)),
-    saved_as_toms(3, :promise, promise, "04:00", (0, 8)),
-    saved_as_toms(4, :question, question, "09:00", (1, 2)),
-    saved_as_toms(5, :promise, upload, "09:00", (1, 8)),
+    saved_mark(1, :question, question, "Tom Becker", "01T04:00", (0, 2)),
+    saved_mark(2, :promise, rewritten, "Tom Becker", "01T04:00", (0, 13)),
+    saved_mark(3, :promise, promise, "Tom Becker", "01T04:00", (0, 8)),
+    saved_mark(4, :question, question, "Tom Becker", "01T09:00", (1, 2)),
+    saved_mark(5, :promise, upload, "Tom Becker", "01T09:00", (1, 8)),
   ])
 
   expect tab.count(css(".owed .warning")) == 0
@@ -62,9 +50,9 @@ test "an email whose Subject wraps has its date, and its promise has a wait" {
 test "a promise that was saved while its email ran on from Tom's is Maya's" {
   set_time_limit(2m)
   tab = open_saved(toms_request + mayas_promise(with_organization), [
-    saved_as_toms(1, :question, question, "09:00", (0, 2)),
-    saved_as_toms(2, :promise, upload, "09:00", (0, 8)),
-    saved_as_toms(3, :promise, promise, "09:00", (0, 41)),
+    saved_mark(1, :question, question, "Tom Becker", "01T09:00", (0, 2)),
+    saved_mark(2, :promise, upload, "Tom Becker", "01T09:00", (0, 8)),
+    saved_mark(3, :promise, promise, "Tom Becker", "01T09:00", (0, 41)),
   ])
 
   expect tab.count(css(".owed .warning")) == 0

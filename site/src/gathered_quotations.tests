@@ -2,7 +2,8 @@
 import test_tabs { css }
 import ./testing/email_builders { email, gmail_wrote, maya, quoted, tom }
 import ./testing/readings { offered }
-import ./visits { mark_offered, note_lines, open_saved, open_thread, saved_mark }
+import ./testing/saved_marks { saved_mark }
+import ./testing/visits { mark_offered, note_lines, open_saved, open_thread }
 
 const refund = "I will refund the second charge this week."
 const code = "I will send you the auth code tomorrow morning."

@@ -1,12 +1,9 @@
 // What the page shows when Maya's mail program has reformatted what she quotes of Tom's email.
 import test_tabs { BrowserTab, css }
-import time
-import ./mail/words { keys }
-import ./rules/anchor { Anchor }
-import ./rules/item { Kind }
 import ./rules/saved { SavedItem }
 import ./testing/auth_code_thread { toms_list }
-import ./visits { mark, note_lines, open_saved, open_thread, piece }
+import ./testing/saved_marks { saved_mark }
+import ./testing/visits { mark, note_lines, open_saved, open_thread, piece }
 
 with test_tabs
 
@@ -115,29 +112,16 @@ test "a statement with another number in it is all the quoter's" {
   expect cues_shown(tab) == [[asked, promised], [typed]]
 }
 
-fn saved_mark(id: Int, kind: Kind, text: Str, message: Size, start: Size) -> SavedItem {
-  (sender, sent) = if message == 0 { ("Tom Becker", "01T09") } else { ("Maya Okafor", "03T11") }
-  anchor = Anchor {
-    keys: keys(text),
-    sender,
-    sent: time.parse("2027-02-{sent}:00:00Z"),
-    message,
-    start,
-  }
-
-  SavedItem { id, kind, anchor, owed_by: none, owed_to: none, due: none, remark: "", answers: [] }
-}
-
 test "marks that were saved on a reformatted copy follow their words, and two become one" {
   set_time_limit(2m)
   on_original: List<SavedItem> = [
-    saved_mark(1, :promise, "• {promise}", 0, 2),
-    saved_mark(2, :question, "• {request}", 0, 9),
+    saved_mark(1, :promise, "• {promise}", "Tom Becker", "01T09:00", (0, 2)),
+    saved_mark(2, :question, "• {request}", "Tom Becker", "01T09:00", (0, 9)),
   ]
   items = each(on_original, [])
   on_copy: List<SavedItem> = [
-    saved_mark(items.size + 1, :promise, "- {promise}", 1, 4),
-    saved_mark(items.size + 2, :question, "- {request}", 1, 11),
+    saved_mark(items.size + 1, :promise, "- {promise}", "Maya Okafor", "03T11:00", (1, 4)),
+    saved_mark(items.size + 2, :question, "- {request}", "Maya Okafor", "03T11:00", (1, 11)),
   ]
 
   tab = open_saved(with_dashes, items + on_copy)

@@ -1,19 +1,12 @@
 // Tom often rings Maya instead of writing, so no words in the thread answer her.
 import test_tabs { BrowserTab, css, open_tab, wait }
-import ./chasing_and_waiting {
-  add_mail, any_news, copied_note, copied_over, details, let_wait, older_mail, open_marked, reload,
+import ./testing/dragging_thread { any_news, copied_over, older_mail, open_marked }
+import ./testing/visits {
+  add_mail, copied_note, details, let_wait, mark, open_example, piece, reload, settle,
+  settled_field,
 }
-import ./visits { mark, open_example, piece }
 
 with test_tabs
-
-const field = "Settled outside the thread on"
-
-pub fn settle(tab: BrowserTab, tag: Str, day: Str) {
-  tab.click("Edit {tag}")
-  tab.type(field, day)
-  tab.click("Save")
-}
 
 const rang_note = """
   Handover: Transfer
@@ -40,7 +33,7 @@ const rang_note = """
 fn open_after_call() -> BrowserTab {
   tab = open_marked()
   tab.click("Edit Q2")
-  tab.type(field, "2027-02-12")
+  tab.type(settled_field, "2027-02-12")
   tab.paste("Remark for the note", "Tom rang her.")
   tab.click("Save")
   tab
@@ -77,7 +70,7 @@ test "the date outlasts a reload, older mail and another change in the pencil" {
 
   add_mail(tab, older_mail)
   tab.click("Edit Q2")
-  expect tab.value(field) == "2027-02-12"
+  expect tab.value(settled_field) == "2027-02-12"
   tab.click("Save")
   expect details(tab, "Q2") == [
     "Asked 1 Feb, message 2; answered after 11 days.",
@@ -164,9 +157,9 @@ test "the pencil says why it refuses a date, and saves nothing" {
   before = copied_note(tab)
   tab.click("Edit {tag}")
   tab.paste("Remark for the note", "Tom rang her.")
-  tab.type(field, day)
+  tab.type(settled_field, day)
   tab.click("Save")
-  expect tab.texts(css("dialog [role=alert]")) == [why] and tab.is_focused(field)
+  expect tab.texts(css("dialog [role=alert]")) == [why] and tab.is_focused(settled_field)
   tab.click("Cancel")
   expect copied_note(tab) == before and before.contains(": 4 still owed, 0 settled.")
 }
@@ -175,7 +168,7 @@ test "a date that's half rubbed out doesn't reopen the item" {
   set_time_limit(2m)
   tab = open_after_call()
   tab.click("Edit Q2")
-  tab.press_in(field, "backspace")
+  tab.press_in(settled_field, "backspace")
   tab.click("Save")
   tab.click("Cancel")
   expect copied_note(tab) == rang_note
@@ -209,7 +202,7 @@ test "an open pencil refuses a date that another tab's correction has made too e
   other = open_tab(tab.address())
   wait(1s)
   tab.click("Edit Q2")
-  tab.type(field, "2027-02-01")
+  tab.type(settled_field, "2027-02-01")
   other.click("Edit the pasted text")
   other.type("Pasted text", other.value("Pasted text").replace("Mon, 1 Feb", "Tue, 2 Feb"))
   other.click("Save")
@@ -230,7 +223,7 @@ test "on a phone, every field of the pencil can be reached, and the note is the 
     "Owed to",
     "Due date",
     "Waiting on",
-    field,
+    settled_field,
     "Remark for the note",
     "Save",
   ] {
@@ -243,7 +236,7 @@ test "on a phone, every field of the pencil can be reached, and the note is the 
     expect not tab.overflows_horizontally(css("html, dialog"))
   }
 
-  tab.type(field, "2027-02-12")
+  tab.type(settled_field, "2027-02-12")
   tab.paste("Remark for the note", "Tom rang her.")
   tab.tap("Save")
   expect copied_note(tab) == rang_note
@@ -253,5 +246,5 @@ test "the help tells of the date" {
   set_time_limit(2m)
   tab = open_marked()
   tab.click("Help")
-  expect tab.has_text(css("dialog"), "“{field}”")
+  expect tab.has_text(css("dialog"), "“{settled_field}”")
 }

@@ -1,9 +1,9 @@
 // Tom quotes Maya's question with no heading, and his clock is behind hers.
 import test_tabs { css }
-import ./chasing_and_waiting { details }
 import ./testing/email_builders { email, maya, tom }
 import ./testing/readings { offered }
-import ./visits { mark, mark_offered, note_lines, open_saved, open_thread, saved_mark }
+import ./testing/saved_marks { saved_mark }
+import ./testing/visits { details, mark, mark_offered, note_lines, open_saved, open_thread }
 
 const question = "Can you refund the second charge?"
 const answer = "Yes, it is refunded."

@@ -1,9 +1,9 @@
 // Maya's email wasn't pasted. Tom quotes all three of her questions, and then forwards just one.
 import test_tabs { css }
-import ./chasing_and_waiting { add_mail }
 import ./testing/email_builders { email, gmail_wrote, maya, priya, quoted, tom }
 import ./testing/readings { note_of, offered }
-import ./visits { mark_offered, note_lines, open_saved, open_thread, saved_mark }
+import ./testing/saved_marks { saved_mark }
+import ./testing/visits { add_mail, mark_offered, note_lines, open_saved, open_thread }
 
 const locked = "Is the domain still locked?"
 const refund = "Can you refund the second charge?"

@@ -1,6 +1,6 @@
 // Each test marks a thread in which some emails only repeat earlier words, and then corrects the
 // paste so that those are quotations.
-import time { Date }
+import time
 import ../testing/email_builders { february, zoned_email }
 import ./ledger { Ledger }
 import ./marking { chase, link, mark, settle_outside }

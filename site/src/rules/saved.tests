@@ -1,8 +1,8 @@
 import json
 import ../mail/tracing { read_thread }
-import ../mail/words { keys }
 import ../testing/email_builders { footer, original_message, zoned_email }
 import ../testing/refund_thread { mayas_question, toms_promise, two_zones }
+import ../testing/saved_marks { saved_anchor, saved_item }
 
 const earlier = zoned_email("Tom", "Maya", 1, "Yes.")
 const asked = zoned_email("Maya", "Tom", 3, "Hi. Is it locked?")
@@ -47,29 +47,12 @@ test "a mark stays in its own message, though its writer said the same earlier t
 }
 
 // The anchors below are those that the first version saved, when it misread these pastes.
-fn anchored(text: Str, sender: Str, sent: Str, message: Size, start: Size) -> Anchor {
-  Anchor { keys: keys(text), sender, sent: time.parse("2027-02-{sent}:00Z"), message, start }
-}
-
-fn saved_question(id: Int, anchor: Anchor, answers: [Anchor]) -> SavedItem {
-  SavedItem {
-    id,
-    kind: :question,
-    anchor,
-    owed_by: none,
-    owed_to: none,
-    due: none,
-    remark: "",
-    answers: answers.map(answer => SavedAnswer { anchor: answer, extent: :fully }),
-  }
-}
-
 test "a question that was saved twice becomes one, with the links and remarks of both" {
   question = "Can you refund the second charge?"
-  answer = anchored("I will ask billing today.", "Maya Okafor", "01T10:12", 0, 6)
+  answer = saved_anchor("I will ask billing today.", "Maya Okafor", "01T10:12", (0, 6))
   var items: List<SavedItem> = [
-    saved_question(1, anchored(question, "Maya Okafor", "01T10:12", 0, 0), []),
-    saved_question(3, anchored(question, "Maya Okafor", "01T10:12", 0, 11), [answer]),
+    saved_item(1, :question, saved_anchor(question, "Maya Okafor", "01T10:12", (0, 0)), []),
+    saved_item(3, :question, saved_anchor(question, "Maya Okafor", "01T10:12", (0, 11)), [answer]),
   ]
 
   items[1].remark = "Urgent"
@@ -79,9 +62,9 @@ test "a question that was saved twice becomes one, with the links and remarks of
 }
 
 test "a link that was saved under the wrong name follows its words" {
-  question = anchored("Why is the transfer being held?", "Tom Becker", "02T15:30", 1, 0)
-  answer = anchored("The code had expired.", "Tom Becker", "02T15:30", 1, 12)
-  found = restore(read_thread(two_zones), [saved_question(1, question, [answer])]).in_order()
+  question = saved_anchor("Why is the transfer being held?", "Tom Becker", "02T15:30", (1, 0))
+  answer = saved_anchor("The code had expired.", "Tom Becker", "02T15:30", (1, 12))
+  found = restore(read_thread(two_zones), [saved_item(1, :question, question, [answer])]).in_order()
   expect found[0].answers.map(it => it.passage) == [Passage { message: 1, start: 10, end: 14 }]
 }
 
@@ -93,7 +76,7 @@ test "a saved mark follows its words into a message that has been told apart sin
   ].map(((name, clock, text)) => "From: {name}\nSent: 3 Feb 2027 {clock}\n\n{text}\n")
 
   emails = read_thread(zoned_email("Tom", "Priya", 4, "Ok.\n{trail.join("")}"))
-  item = saved_question(1, anchored("What is the code?", "Tom", "03T11:20", 0, 3), [])
+  item = saved_item(1, :question, saved_anchor("What is the code?", "Tom", "03T11:20", (0, 3)), [])
   found = restore(emails, [item], is_intact: true).in_order()
   expect found.map(it => it.passage) == [Passage { message: 0, start: 0, end: 4 }]
 }
@@ -111,7 +94,7 @@ test "a mark that was saved with a link's address among its words is still found
   old_keys: List<Text> = [
     "Is", "this<https://", "a.example/", "7>", "the", "bill", "<https://", "a.example/", "8>?",
   ]
-  marked = Anchor { ..anchored("", "Maya", "01T09:00", 0, 1), keys: old_keys }
+  marked = Anchor { ..saved_anchor("", "Maya", "01T09:00", (0, 1)), keys: old_keys }
   emails = read_thread(zoned_email("Maya", "Tom", 1, "Hi. {text} Bye."))
   expect marked.find_in(emails).map(it => emails.text(it)) == text
 }
@@ -119,8 +102,8 @@ test "a mark that was saved with a link's address among its words is still found
 test "a saved wait on nothing, or in a circle, is left out" {
   emails = read_thread(asked + answered)
   var items: List<SavedItem> = [
-    saved_question(1, anchor_at(emails, Passage { message: 0, start: 1, end: 4 }), []),
-    saved_question(2, anchor_at(emails, Passage { message: 1, start: 0, end: 1 }), []),
+    saved_item(1, :question, anchor_at(emails, Passage { message: 0, start: 1, end: 4 }), []),
+    saved_item(2, :question, anchor_at(emails, Passage { message: 1, start: 0, end: 1 }), []),
   ]
 
   items[0].waits_on = [2, 9]

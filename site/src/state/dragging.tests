@@ -1,6 +1,6 @@
 import test_tabs { BrowserTab, css }
 import ../testing/email_builders { zoned_email }
-import ../visits { open_thread, piece }
+import ../testing/visits { open_thread, piece }
 
 with test_tabs
 

@@ -1,6 +1,6 @@
 import test_tabs { css }
 import ../testing/email_builders { footer }
-import ../visits { mark, note_lines, open_example, open_thread, piece, short_thread }
+import ../testing/visits { mark, note_lines, open_example, open_thread, piece, short_thread }
 
 with test_tabs
 

@@ -1,18 +1,18 @@
-import test_tabs { BrowserTab, css }
+import test_tabs { css }
 import time { Date }
 import ../example/example { example_paste }
 import ../testing/email_builders { zoned_email }
 import ../testing/refund_thread { mayas_question, refund_note, toms_promise }
-import ../visits { mark, note_lines, open_example, open_thread, short_thread }
+import ../testing/visits {
+  add_mail, correct, mark, note_lines, open_example, open_thread, short_thread,
+}
 
 with test_tabs
 
 test "marks keep their words when older mail is added" {
   set_time_limit(2m)
   tab = open_example()
-  tab.click("Add mail")
-  tab.paste("More mail", zoned_email("Jo", "Tom", 1, "Hello."))
-  tab.click("Add")
+  add_mail(tab, zoned_email("Jo", "Tom", 1, "Hello."))
   expect tab.is_visible("1 new message.") and tab.texts(css(".owed dd")) == ["4", "23 days", "4"]
   expect tab.texts(css("#message-6 .piece.question")) == ["Can you refund the second charge?"]
   tab.click("Undo")
@@ -23,9 +23,7 @@ test "mail that's already here isn't added twice" {
   set_time_limit(2m)
   tab = open_example()
   before = tab.texts(css("article, .item"))
-  tab.click("Add mail")
-  tab.paste("More mail", example_paste(Date { year: 2027, month: 3, day: 1 }))
-  tab.click("Add")
+  add_mail(tab, example_paste(Date { year: 2027, month: 3, day: 1 }))
   expect tab.is_visible("No new messages.") and tab.texts(css("article, .item")) == before
 }
 
@@ -71,9 +69,7 @@ test "a mark follows its words when the original shows that they're someone else
   tab = open_thread(toms_promise)
   mark(tab, 0, "Can you refund the second charge?", "Question")
   mark(tab, 0, "I will ask billing today.", "Promise")
-  tab.click("Add mail")
-  tab.paste("More mail", mayas_question)
-  tab.click("Add")
+  add_mail(tab, mayas_question)
   expect tab.is_visible("No new messages.")
   expect note_lines(tab) == refund_note
 }
@@ -81,19 +77,11 @@ test "a mark follows its words when the original shows that they're someone else
 test "mail that was typed up by hand doesn't run on into the last message" {
   set_time_limit(2m)
   tab = open_thread(mayas_question)
-  tab.click("Add mail")
-  tab.paste("More mail", "From: Tom Becker\nDate: 3 Feb 2027\n\nI will ask billing today.")
-  tab.click("Add")
+  add_mail(tab, "From: Tom Becker\nDate: 3 Feb 2027\n\nI will ask billing today.")
   expect tab.texts(css("article small")) == ["1 Feb 2027, 09:12 · #1", "3 Feb 2027 · #2"]
   mark(tab, 0, "Can you refund the second charge?", "Question")
   mark(tab, 1, "I will ask billing today.", "Promise")
   expect note_lines(tab) == refund_note
-}
-
-pub fn correct(tab: BrowserTab, paste: Str) {
-  tab.click("Edit the pasted text")
-  tab.type("Pasted text", paste)
-  tab.click("Save")
 }
 
 const asked = zoned_email("Maya", "Tom", 1, "Is it locked?")

@@ -1,5 +1,7 @@
 import test_tabs { css, wait }
-import ../visits { mark, note_lines, open_example, open_thread, piece, short_thread }
+import ../testing/visits {
+  mark, note_lines, open_example, open_thread, piece, reload, short_thread,
+}
 
 with test_tabs
 
@@ -67,9 +69,7 @@ test "marks, links and terms are the same after a reload, and the list of thread
   tab.type("Remark for the note", "By phone")
   tab.click("Save")
 
-  wait(1s)
-  tab.reload()
-  wait(100ms)
+  reload(tab)
   expect tab.count(css(".owed .warning")) == 0
   expect note_lines(tab)[1..] == [
     "Tom owes Maya",

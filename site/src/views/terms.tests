@@ -1,5 +1,5 @@
 import test_tabs { css, wait }
-import ../visits { open_example }
+import ../testing/visits { open_example }
 
 with test_tabs
 

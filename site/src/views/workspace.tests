@@ -1,5 +1,5 @@
 import test_tabs { css, open_tab, wait }
-import ../visits { open_example, open_thread, piece, short_thread }
+import ../testing/visits { open_example, open_thread, piece, short_thread }
 
 with test_tabs
 

@@ -1,3 +1,12 @@
+import test_tabs { css }
+import ../testing/auth_code_thread {
+  code_promise, code_question, expect_three_debts, mayas_reply, safe_link, sent_line, three_debts,
+  toms_link, toms_request, upload_promise,
+}
+import ../testing/email_builders { in_either_order, warning }
+import ../testing/readings { count_messages, note_of, said_in, shown_in }
+import ../testing/saved_marks { saved_mark }
+import ../testing/visits { note_lines, open_saved, open_thread }
 import ./lines { read_lines }
 
 fn summary(text: Str) -> List<Text> {
@@ -122,4 +131,74 @@ test "a Subject that runs on is read whole, and so are the recipients beside oth
   to = each("t@b\nSender: Jo <j@c>", "Tom <t@b>,\nJo <j@c>", "t@b, Jo, me")
   found = find_headings(read_lines("{from_maya}\nSubject: a\nb\nX-Id: 7\nTo: {to}\n{dated}"))
   expect found.map(it => (it.envelope.subject, it.envelope.to[0].address)) == [("a b", "t@b")]
+}
+
+// Whole threads, whose headings have a Subject that wraps, have other lines, or are spaced out.
+const from_line = "From: Maya Okafor <maya@tern.example>"
+const date_line = "Date: Wed, 3 Feb 2027 11:00"
+const to_line = "To: Tom Becker <tom@hostwell.example>"
+const subject_line = "Subject: RE: Transfer"
+
+const plain_heading = [from_line, subject_line, date_line, to_line].join("\n")
+const spaced_heading = plain_heading.replace("\n", "\n\n")
+
+const with_organization =
+  plain_heading.replace(from_line, "{from_line}\nOrganization: Tern Outdoor")
+
+const with_wrapped_subject = plain_heading.replace(
+  "RE: Transfer",
+  "Re: [Ticket 48213] Transfer of tern-outdoor.example from Northgate to\nHostwell is still pending",
+)
+
+fn mayas_promise(heading: Str) -> Text { "{heading}\n\n{code_promise}\n\n" }
+
+test "an email whose heading is a little unusual has its own sender, date and recipient" {
+  heading = each(with_wrapped_subject, with_organization, spaced_heading)
+  expect note_of(in_either_order(toms_request, mayas_promise(heading))) == three_debts()
+}
+
+test "a quotation whose heading is spaced out is still a copy" {
+  reply = mayas_reply(toms_link)
+    .replace("\n{sent_line}\n", "\n\n{sent_line}\n\n")
+    .replace("\nSubject: Transfer", "\n\nSubject: Transfer")
+  expect note_of(in_either_order(toms_request, reply)) == three_debts()
+}
+
+test "what follows the last known header is the email's text, though it looks like a header" {
+  (gap, text) =
+    (each("\n", "\n\n"), each("Update: {code_promise}", "Cc: me on it, and {code_promise}"))
+  paste = in_either_order(toms_request, "{each(plain_heading, spaced_heading)}{gap}{text}\n\n")
+  expect said_in(paste)[1] == "Maya Okafor: {text}" and shown_in(paste, 1) == [text]
+  expect note_of(paste) == three_debts().map(line => line.replace(code_promise, text))
+}
+
+test "an email whose Subject wraps has its date, and its promise has a wait" with test_tabs {
+  set_time_limit(2m)
+  expect_three_debts(open_thread(toms_request + mayas_promise(with_wrapped_subject)))
+}
+
+test "a promise that was saved while its email ran on from Tom's is Maya's" with test_tabs {
+  set_time_limit(2m)
+  tab = open_saved(toms_request + mayas_promise(with_organization), [
+    saved_mark(1, :question, code_question, "Tom Becker", "01T09:00", (0, 2)),
+    saved_mark(2, :promise, upload_promise, "Tom Becker", "01T09:00", (0, 8)),
+    saved_mark(3, :promise, code_promise, "Tom Becker", "01T09:00", (0, 41)),
+  ])
+
+  expect tab.count(css(".owed .warning")) == 0
+  expect note_lines(tab) == three_debts()
+}
+
+// Outlook for Mac heads its quotations with a Date line, where other versions say "Sent".
+test "Outlook for Mac's quotation is no second email" {
+  date = each("Monday, 1 February 2027 at 04:00", "Monday, February 1, 2027 at 9:00 AM")
+  reply = mayas_reply(each(toms_link, safe_link))
+    .replace(sent_line, "Date: {date}")
+    .replace("Hi Maya,", each("Hi Maya,", "{warning}\n\nHi Maya,"))
+  expect note_of(in_either_order(toms_request, reply)) == three_debts()
+}
+
+test "an email that's sent again an hour later, with an ordinary Date line, is still another" {
+  again = toms_request.replace("09:00", "10:00")
+  expect count_messages(in_either_order(toms_request, again)) == 2
 }

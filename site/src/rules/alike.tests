@@ -1,8 +1,12 @@
 // Makes up an email that asks the same question about several domains, and changes the mail. It's
 // known which question is about which domain, and so where each mark belongs.
+import test_tabs { BrowserTab, css }
 import ../mail/letters { with_added }
 import ../mail/tracing { read_thread }
 import ../testing/email_builders { email, gmail_wrote, maya, quoted, tom }
+import ../testing/visits {
+  add_mail, correct, details, mark, mark_offered, note_lines, open_thread, settle,
+}
 import ./correction { Correction }
 import ./cues { find_cues }
 import ./ledger { Ledger }
@@ -173,4 +177,71 @@ test "nor does it move to the same words in another email, or in its own email's
   trail = "{gmail_wrote(maya, 1)}\n> {question}"
   chaser = mayas(question) + email(maya, tom, 3, "Hi Tom,\n\n{question}\n\nMaya\n{trail}")
   expect carried(chaser, chaser.replace("\n\n{question}\n\nMaya", "\n\nMaya"), 1) is none
+}
+
+// On the page, where Maya asks about two domains.
+const opening = "Hi Tom,\n\nThanks for your call this morning.\n\n"
+const about_example = "We are moving tern.example. Is it unlocked?\n"
+const about_shop = "We are also moving tern.shop. Is it unlocked?\n"
+const mayas_email = email(maya, tom, 1, "{opening}{about_example}{about_shop}")
+
+const toms_email = email(
+  tom,
+  maya,
+  3,
+  "On 1 Feb 2027 09:00, Maya Okafor wrote:\n> {about_example}Yes, since Monday.\n> {about_shop}",
+  clock: "10:00",
+)
+
+// The lines of Maya's message that have the question, each with any tags.
+fn tagged(tab: BrowserTab) -> List<Text> {
+  tab.texts(css("#message-0 :is(.piece, .tag)")).filter(it => it.contains("tern.") or it[0] == 'Q')
+}
+
+const example = "We are moving tern.example."
+const shop = "We are also moving tern.shop."
+
+test "two questions that are worded alike keep their own marks when their email is added"
+    with test_tabs {
+  set_time_limit(2m)
+  tab = open_thread(toms_email)
+  mark_offered(tab, ["q", "q"])
+  mark(tab, 1, "Yes, since Monday.", "Fully answers Q1")
+  add_mail(tab, mayas_email)
+  expect tab.count(css("dialog")) == 0 and tagged(tab) == [example, "Q1", shop, "Q2"]
+  expect note_lines(tab)[..4] == [
+    "As of 1 Mar 2027, after 2 messages: 1 still owed, 1 settled.",
+    "Tom Becker owes Maya Okafor",
+    "Q2 “Is it unlocked?”",
+    "Asked 1 Feb, message 1; open 28 days.",
+  ]
+}
+
+test "a mark on just the second of them stays there" with test_tabs {
+  set_time_limit(2m)
+  tab = open_thread(toms_email)
+  for key in ["n", "n", "q"] { tab.press(key) }
+  expect tagged(tab) == [example, shop, "Q1"]
+  add_mail(tab, mayas_email)
+  expect tab.count(css("dialog")) == 0 and tagged(tab) == [example, shop, "Q1"]
+}
+
+test "they keep their marks through an edit, which asks before it takes one of them out"
+    with test_tabs {
+  set_time_limit(2m)
+  tab = open_thread(mayas_email)
+  mark_offered(tab, ["q", "q"])
+  settle(tab, "Q1", "2027-02-12")
+  correct(tab, mayas_email.replace(opening, ""))
+  expect tab.count(css("dialog")) == 0 and tagged(tab) == [example, "Q1", shop, "Q2"]
+  expect details(tab, "Q1")[1] == "Answered outside the thread (12 Feb)."
+  expect details(tab, "Q2") == ["Asked 1 Feb, message 1; open 28 days."]
+
+  tab.click("Undo")
+  correct(tab, mayas_email.replace(about_example, ""))
+  expect tab.is_visible("Lose 2 marks or links?")
+  expect tab.has_text(css("body"), "missing or can't be told from others like them")
+  tab.click("Go ahead")
+  expect tagged(tab) == [shop, "Q2"]
+  expect note_lines(tab)[0] == "As of 1 Mar 2027, after 1 message: 1 still owed, 0 settled."
 }

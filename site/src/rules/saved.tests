@@ -1,8 +1,12 @@
 import json
+import test_tabs { css }
 import ../mail/tracing { read_thread }
-import ../testing/email_builders { footer, original_message, zoned_email }
-import ../testing/refund_thread { mayas_question, toms_promise, two_zones }
-import ../testing/saved_marks { saved_anchor, saved_item }
+import ../testing/email_builders { footer, original_message, warning, zoned_email }
+import ../testing/refund_thread {
+  linked_signature, mayas_question, signed_question, toms_promise, two_zones, typed_promise,
+}
+import ../testing/saved_marks { saved_anchor, saved_item, saved_mark }
+import ../testing/visits { mark, open_saved }
 
 const earlier = zoned_email("Tom", "Maya", 1, "Yes.")
 const asked = zoned_email("Maya", "Tom", 3, "Hi. Is it locked?")
@@ -124,4 +128,22 @@ test "a mark that was saved before there were reminders and waits has none" {
   var marked = Ledger()
   _ = marking.mark(edit marked, emails, :question, Passage { message: 0, start: 1, end: 4 })
   expect restore(emails, json.decode<SavedThread>(stored).items, is_intact: true) == marked
+}
+
+test "saved marks and links that can't be placed any more aren't dropped without a word"
+    with test_tabs {
+  set_time_limit(2m)
+  (question, promise) = ("Can you refund the second charge?", "I will ask billing today.")
+
+  // The answer came after the question only while the copy was read as another email.
+  var item = saved_mark(1, :question, question, "Maya Okafor", "01T09:12", (0, 9))
+  answer = saved_anchor("We were billed twice", "Maya Okafor", "01T10:12", (1, 2))
+  item.answers.push(SavedAnswer { anchor: answer, extent: :fully })
+  same_words = saved_mark(2, :promise, question, "Maya Okafor", "01T10:12", (1, 9))
+
+  tab = open_saved(signed_question + typed_promise("10:12", linked_signature), [item, same_words])
+  expect tab.has_text(css(".owed .warning"), "2 saved marks or links couldn't be placed")
+  expect tab.texts(css(".debt .tag")) == ["Q1"]
+  mark(tab, 1, promise, "Promise")
+  expect tab.count(css(".owed .warning")) == 0
 }

@@ -1,5 +1,7 @@
 // Ready-made emails in which Tom asks Maya for an auth code, and the note that should come of them
 // however they're written.
+import test_tabs { BrowserTab, css }
+import ./visits { mark, note_lines }
 
 pub const toms_link = "https://portal.example/forms"
 pub const safe_link = "https://safe.tern.example/?u=9d41"
@@ -114,4 +116,17 @@ pub fn toms_list(
 
 
     """
+}
+
+pub const code_question = "Can you send the auth code?"
+pub const upload_promise = "I will upload the form to {toms_link} by Friday."
+pub const code_promise = "I will send it tonight."
+
+pub fn expect_three_debts(tab: BrowserTab) {
+  expect tab.texts(css("article small")) == ["1 Feb 2027, 09:00 · #1", "3 Feb 2027, 11:00 · #2"]
+  expect tab.texts(css(".cues b")) == ["3 sentences"]
+  mark(tab, 0, code_question, "Question")
+  mark(tab, 0, upload_promise, "Promise")
+  mark(tab, 1, code_promise, "Promise")
+  expect note_lines(tab) == three_debts()
 }

@@ -1,10 +1,19 @@
-// Quotations that show another time than their email does, and have been reformatted too.
+// One message or two: whether a quotation that shows another time is a copy of an email.
+// trimming.tests and lookalikes.tests make up more such pastes.
+import test_tabs { BrowserTab, css }
 import ../rules/passage { Passage }
 import ../testing/auth_code_thread {
-  mayas_reply, safe_link, three_debts, toms_link, toms_list, toms_request,
+  code_promise, code_question, expect_three_debts, mayas_reply, safe_link, three_debts, toms_link,
+  toms_list, toms_request, upload_promise,
 }
-import ../testing/email_builders { in_either_order }
+import ../testing/email_builders { in_either_order, warning }
 import ../testing/readings { count_messages, note_of, said_in, shown_in }
+import ../testing/refund_thread {
+  billed_twice, linked_signature, refund_note, signed_question, toms_reply, toms_reply_above_copy,
+  typed_promise,
+}
+import ../testing/saved_marks { saved_mark }
+import ../testing/visits { mark, note_lines, open_saved, open_thread, piece }
 import ./tracing { read_thread }
 
 test "a reformatted quotation from another zone is no second email, and its changed line shows" {
@@ -136,4 +145,102 @@ test "a reformatted quotation goes with its email, and not with a chaser that re
   reply = mayas_reply(safe_link).replace("4:00", each("4:00", "10:00"))
   expect said_in(in_either_order(toms_request + chaser, reply))[2..]
     == ["Maya Okafor: My answer is below. I will send it tonight."]
+}
+
+// What the page shows of Tom's request, and Maya's reply from another zone.
+const rewritten_upload = upload_promise.replace(toms_link, safe_link)
+
+test "a quotation from another zone whose link was rewritten leaves each debt its writer's"
+    with test_tabs {
+  set_time_limit(2m)
+  tab = open_thread(toms_request + mayas_reply(safe_link))
+  expect tab.is_visible(piece(1, rewritten_upload))
+  expect_three_debts(tab)
+}
+
+test "a thread that was saved with that quotation as another email opens with three debts"
+    with test_tabs {
+  set_time_limit(2m)
+  tab = open_saved(toms_request + mayas_reply(safe_link), [
+    saved_mark(1, :question, code_question, "Tom Becker", "01T04:00", (0, 2)),
+    saved_mark(2, :promise, rewritten_upload, "Tom Becker", "01T04:00", (0, 13)),
+    saved_mark(3, :promise, code_promise, "Tom Becker", "01T04:00", (0, 8)),
+    saved_mark(4, :question, code_question, "Tom Becker", "01T09:00", (1, 2)),
+    saved_mark(5, :promise, upload_promise, "Tom Becker", "01T09:00", (1, 8)),
+  ])
+
+  expect tab.count(css(".owed .warning")) == 0
+  expect note_lines(tab) == three_debts()
+}
+
+// What it shows when Tom's copy of Maya's email isn't quite what she sent.
+const question = "Can you refund the second charge?"
+const promise = "I will ask billing today."
+
+fn expect_two_debts(tab: BrowserTab) {
+  expect tab.texts(css("article small")) == ["1 Feb 2027, 09:12 · #1", "3 Feb 2027, 10:40 · #2"]
+  expect tab.texts(css(".cues b")) == ["2 sentences"]
+  mark(tab, 0, question, "Question")
+  mark(tab, 1, promise, "Promise")
+  expect note_lines(tab) == refund_note
+}
+
+test "a copy in which a link is spelled out isn't another email" with test_tabs {
+  set_time_limit(2m)
+  reply = typed_promise(each("10:12", "9:13"), linked_signature)
+  expect_two_debts(open_thread(in_either_order(signed_question, reply)))
+}
+
+test "a copy that has a promise where the signature was isn't another email" with test_tabs {
+  set_time_limit(2m)
+  expect_two_debts(
+    open_thread(in_either_order(signed_question, typed_promise(each("10:12", "9:13"), "")))
+  )
+}
+
+test "a copy that has gained a warning and lost its signature isn't another email" with test_tabs {
+  set_time_limit(2m)
+  reply = toms_reply_above_copy(promise, each("10:12", "9:13"), "{warning}\n\n{billed_twice}")
+  tab = open_thread(in_either_order(signed_question, reply))
+  expect tab.has_text(css("#message-1"), "CAUTION")
+    and not tab.has_text(css("#message-0"), "CAUTION")
+  expect_two_debts(tab)
+}
+
+test "a copy that has a mark for what was cut isn't another email" with test_tabs {
+  set_time_limit(2m)
+  heading = "On Mon, 1 Feb 2027 at {each("10:12", "9:13")}, Maya Okafor <maya@tern.example> wrote:"
+  reply = toms_reply("{heading}\n> {each("[...]", "[snip]")}\n> {question}\n\n{promise}")
+  expect_two_debts(open_thread(in_either_order(signed_question, reply)))
+}
+
+test "another question between the same greeting and signature is another email" with test_tabs {
+  set_time_limit(2m)
+  other = "Is the domain still locked?"
+  reply =
+    toms_reply_above_copy(promise, "10:12", "{warning}\n\nHi Tom,\n\n{other}\n{linked_signature}")
+  tab = open_thread(in_either_order(signed_question, reply))
+  expect tab.texts(css("article small"))
+    == ["1 Feb 2027, 09:12 · #1", "1 Feb 2027, 10:12 · #2", "3 Feb 2027, 10:40 · #3"]
+  mark(tab, 0, question, "Question")
+  mark(tab, 1, other, "Question")
+  expect note_lines(tab)[1..] == [
+    "Tom Becker owes Maya Okafor",
+    "Q1 “{question}”",
+    "Asked 1 Feb, message 1; open 28 days.",
+    "Q2 “{other}”",
+    "Asked 1 Feb, message 2; open 28 days.",
+  ]
+}
+
+test "a thread that was saved with the copy as another email opens with two debts" with test_tabs {
+  set_time_limit(2m)
+  tab = open_saved(in_either_order(signed_question, typed_promise("10:12", linked_signature)), [
+    saved_mark(1, :question, question, "Maya Okafor", "01T09:12", (0, 9)),
+    saved_mark(2, :question, question, "Maya Okafor", "01T10:12", (1, 9)),
+    saved_mark(3, :promise, promise, "Maya Okafor", "01T10:12", (1, 15)),
+  ])
+
+  expect tab.count(css(".owed .warning")) == 0
+  expect note_lines(tab) == refund_note.map(line => line.replace("P2", "P3"))
 }

@@ -3,10 +3,15 @@
 import test_tabs { css }
 import unicode/wrapping
 import ../rules/passage { Passage }
-import ../testing/email_builders { email, gmail_wrote, maya, quoted, tom }
+import ../testing/chased_thread {
+  billing_promise, chased_thread, chaser_text, open_with_three_marks, refund_question,
+}
+import ../testing/email_builders { email, gmail_wrote, maya, priya, quoted, tom }
 import ../testing/readings { offered, shown_in }
 import ../testing/saved_marks { saved_mark }
-import ../testing/visits { mark_offered, note_lines, open_saved, open_thread }
+import ../testing/visits {
+  add_mail, correct, details, mark, mark_offered, note_lines, open_saved, open_thread, piece,
+}
 import ./tracing { read_thread }
 
 table Debt | text: Str {
@@ -206,4 +211,39 @@ test "questions that are gathered and rewrapped count once" {
   reply = "> {first} Can you refund the\n> second charge on my card?\n\nYes to both."
   paste = email(maya, tom, 1, first) + email(maya, tom, 3, second) + email(tom, maya, 8, reply)
   expect offered(paste) == ["1 Maya Okafor: {first}", "2 Maya Okafor: {second}"]
+}
+
+test "a gathered sentence leads to its original, and answers for that" with test_tabs {
+  set_time_limit(2m)
+  tab = open_thread(chased_thread)
+  mark(tab, 0, refund_question, "Question")
+  tab.click(piece(3, billing_promise))
+  expect tab.has_text(css(".origin"), "Quoted from Tom Becker (3 Feb, message 2).")
+  tab.click("Partly answers Q1")
+  expect details(tab, "Q1") == [
+    "Asked 1 Feb, message 1; open 28 days.",
+    "Partly answered by Tom Becker (3 Feb, message 2): “{billing_promise}”",
+  ]
+}
+
+test "gathered sentences are folded once they're quoted in turn, and still count once"
+    with test_tabs {
+  set_time_limit(2m)
+  tab = open_with_three_marks()
+  reply = "Sorry for the delay.\n\n{gmail_wrote(maya, 8)}\n{quoted(chaser_text)}"
+  add_mail(tab, email(tom, maya, 10, reply))
+  expect tab.texts(css(".piece.cue")) == ["How are you?"]
+  for id in [2, 3] {
+    expect tab.has_text(css("#item-{id} .source"), "quoted in 2 later messages")
+  }
+
+  expect tab.texts(css("#message-4 .fold")) == ["4 quoted lines · repeats P2, P3, still open"]
+}
+
+test "a promise in an earlier one's very words is new once its \">\" is taken off" with test_tabs {
+  set_time_limit(2m)
+  tab = open_thread(chased_thread + email(priya, maya, 10, quoted(billing_promise)))
+  expect tab.texts(css(".cues b")) == ["4 sentences"]
+  correct(tab, chased_thread + email(priya, maya, 10, billing_promise))
+  expect tab.texts(css(".cues b")) == ["5 sentences"]
 }

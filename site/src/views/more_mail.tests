@@ -1,10 +1,11 @@
 import test_tabs { css }
 import time { Date }
 import ../example/example { example_paste }
-import ../testing/email_builders { zoned_email }
+import ../testing/chased_thread { first_email, refund_question }
+import ../testing/email_builders { email, maya, tom, zoned_email }
 import ../testing/refund_thread { mayas_question, refund_note, toms_promise }
 import ../testing/visits {
-  add_mail, correct, mark, note_lines, open_example, open_thread, short_thread,
+  add_mail, correct, details, mark, note_lines, open_example, open_thread, short_thread,
 }
 
 with test_tabs
@@ -113,4 +114,37 @@ test "two marks become one with no talk of loss, when a date that was days out i
   for message in [0, 1] { mark(tab, message, "Is it locked?", "Question") }
   correct(tab, paste.replace("1/2/2027", "1 Feb 2027"))
   expect tab.count(css("dialog")) == 0 and tab.texts(css(".wait")) == ["open 28 days"]
+}
+
+test "a mark is kept when its email is both reworded and redated, by up to 26 hours" {
+  set_time_limit(2m)
+  tab = open_thread(first_email)
+  mark(tab, 0, refund_question, "Question")
+  reworded = first_email.replace("How are you?", "Hello.")
+  correct(tab, reworded.replace("1 Feb 2027 09:00", "2 Feb 2027 11:00"))
+  expect tab.count(css("dialog")) == 0
+  expect details(tab, "Q1") == ["Asked 2 Feb, message 1; open 27 days."]
+
+  tab.click("Undo")
+  correct(tab, reworded.replace("1 Feb 2027 09:00", "2 Feb 2027 11:01"))
+  expect tab.is_visible("Lose 1 mark or link?")
+}
+
+test "two marks that become one keep the earlier one's due date, and both remarks" {
+  set_time_limit(2m)
+  toms = email(tom, maya, 2, "{refund_question}\n\nLet me see.")
+  tab = open_thread(first_email + toms)
+  for message in [0, 1] { mark(tab, message, refund_question, "Question") }
+  for (tag, due, remark) in [
+    ("Q1", "2027-03-20", "Rang twice."), ("Q2", "2027-02-10", "Card ends 4417."),
+  ] {
+    tab.click("Edit {tag}")
+    tab.type("Due date", due)
+    tab.paste("Remark for the note", remark)
+    tab.click("Save")
+  }
+
+  correct(tab, first_email + toms.replace(refund_question, "> {refund_question}"))
+  expect tab.count(css("dialog")) == 0 and tab.texts(css(".item .tag")) == ["Q1"]
+  expect details(tab, "Q1")[1..] == ["Due 20 Mar.", "Remark: Rang twice. Card ends 4417."]
 }

@@ -1,6 +1,10 @@
 import test_tabs { css }
+import ../mail/letters { with_added }
+import ../testing/chased_thread { chased_thread, january_email }
 import ../testing/email_builders { zoned_email }
-import ../testing/visits { mark, open_example, open_thread, piece, short_thread }
+import ../testing/visits {
+  add_mail, correct, mark, open_example, open_thread, piece, reload, short_thread,
+}
 
 with test_tabs
 
@@ -86,4 +90,24 @@ test "a question that's typed out again is pointed out as a repeat" {
   mark(tab, 0, fee, "Question")
   tab.click(piece(3, fee))
   expect tab.has_text(css(".repeat"), "Q1 has these same words.")
+}
+
+test "a sentence that's neither stays so through Undo, a reload, older mail and a corrected date" {
+  set_time_limit(2m)
+  tab = open_thread(chased_thread)
+  expect tab.texts(css(".cues b")) == ["4 sentences"]
+  mark(tab, 0, "How are you?", "Neither")
+  expect tab.texts(css(".cues b")) == ["3 sentences"]
+  tab.click("Undo")
+  expect tab.texts(css(".cues b")) == ["4 sentences"]
+  tab.click("Redo")
+  expect tab.texts(css(".cues b")) == ["3 sentences"]
+
+  reload(tab)
+  expect tab.texts(css(".cues b")) == ["3 sentences"]
+  add_mail(tab, january_email)
+  expect tab.count(css("article")) == 5 and tab.texts(css(".cues b")) == ["3 sentences"]
+  correct(tab, with_added(chased_thread.replace("1 Feb", "30 Jan"), january_email))
+  expect tab.texts(css("#message-1 small")) == ["30 Jan 2027, 09:00 · #2"]
+  expect tab.texts(css(".cues b")) == ["3 sentences"]
 }

@@ -1,97 +1,112 @@
-// Puts messages in the order that they were sent. Dates can mislead, since many have no zone, so a
-// message always comes after those that it quotes, and dates only decide the rest.
+// Puts messages in the order that they were sent. Dates can mislead, since many have no zone, so
+// they decide only what these three signs leave open. The surest comes first.
+//
+// 1. A message comes after those that it quotes under a heading.
+// 2. If it has words behind ">" that no earlier message has, it comes after their writer's.
+// 3. If its first quoted line has no heading, and just one message whose date ties with its own has
+//    that line, it comes after that one.
 import ../rules/cues { likely_kind }
 import ./align { convincing_size }
 import ./appearances { Appearance }
+import ./chains { reaches }
 import ./lines { Line }
 import ./prose { Prose, Span, read_prose }
 import ./words
 
 // Returns the positions of the originals. `originals` has one for each appearance.
 pub fn oldest_first(lines: [Line], all: [Appearance], originals: [Size]) -> List<Size> {
-  moments = estimate_moments(all)
-
-  var quoted = List.filled(all.size, List<Size>())
-  for at, appearance in all {
-    host = originals[appearance.quoter else continue]
-    if host != originals[at] { quoted[host].push(originals[at]) }
+  waiting = by_date(all, originals)
+  var lineup = Lineup {
+    waiting,
+    comes_after: quoted_by_heading(all, originals),
+    wordings: List.filled_by(all.size, at => Wording(lines, all, originals, at)),
+    tied_sources: tied_sources(lines, all, waiting),
   }
 
-  var waiting = List.filled_by(all.size, at => Size(at)).filter(at => originals[at] == at)
-  var tied = Map<Size, Size>()
-  for at in waiting {
-    if unnamed_sources(lines, all, at, waiting) is [source] { tied[at] = source }
-  }
-
-  if runs_newest_first(all) and all[0].heading.envelope.sent is not none { waiting.reverse() }
-  waiting.sort_by(at => moments[at])
-
-  wordings = List.filled_by(all.size, at => Wording(lines, all, originals, at))
-  var placed = List<Size>(), quoted_so_far = Set<Text>()
-  while not waiting.is_empty() {
-    at = next_to_place(waiting, placed, quoted, tied)
-
-    // Words behind ">" that no earlier message has show that its clock is behind their writer's.
-    new_words = wordings[at].quoted.filter(it => {
-      not quoted_so_far.has(it) and not placed.any(other => wordings[other].own.contains(it))
-    })
-
-    source = waiting.first_where(other => {
-      may_precede(all[other], all[at])
-        and new_words.any(it => wordings[other].own.contains(it))
-        and not quoted[at].has(other)
-        and not comes_after(other, at, quoted)
-    })
-
-    if source is some(earlier) {
-      quoted[at].push(earlier)
-    } else {
-      for sentence in wordings[at].quoted { quoted_so_far.add(sentence) }
-      waiting.retain(it => it != at)
-      placed.push(at)
+  while not lineup.waiting.is_empty() {
+    next = lineup.next_ready()
+    match lineup.unplaced_source(next, all) {
+      some(source) => lineup.comes_after[next].push(source)
+      none => lineup.place(next)
     }
   }
 
-  placed
+  lineup.placed
 }
 
-// A `tied` message that has a line in common is the weakest sign of order. If messages still seem
-// to quote each other in a circle, the earliest date breaks it.
-fn next_to_place(
-  waiting: [Size],
-  placed: [Size],
-  quoted: [List<Size>],
-  tied: Map<Size, Size>,
-) -> Size {
-  var first_ready: Size? = none
-  for at in waiting {
-    if not quoted[at].all(other => placed.has(other)) { continue }
+// The messages are placed one at a time. Each goes by its original's position.
+type Lineup {
+  // Those that are still to be placed, by date.
+  waiting: List<Size>,
+  // For each, the messages that have to be placed first. The first sign gives these, and the second
+  // adds to them as it's found.
+  comes_after: List<List<Size>>,
+  wordings: List<Wording>,
+  // What the third sign says. It gives way to the others.
+  tied_sources: Map<Size, Size>,
+  placed: List<Size> = [],
+  // The `quoted_sentences` of all that are placed.
+  quoted_so_far: Set<Text> = Set(),
+}
 
-    other = tied.get(at) else return at
-    if placed.has(other) or comes_after(other, at, quoted) { return at }
+// If messages seem to quote each other in a circle, the earliest date breaks it.
+fn Lineup.next_ready(self) -> Size {
+  var first_ready: Size? = none
+  for at in @waiting {
+    if not @comes_after[at].all(other => @placed.has(other)) { continue }
+
+    source = @tied_sources.get(at) else return at
+    if @placed.has(source) or @has_to_follow(source, at) { return at }
     if first_ready is none { first_ready = at }
   }
 
-  first_ready else waiting[0]
+  first_ready else @waiting[0]
+}
+
+// The second sign. Words behind ">" that no placed message has show that the quoter's clock is
+// behind their writer's.
+fn Lineup.unplaced_source(self, quoter: Size, all: [Appearance]) -> Size? {
+  new_sentences = @wordings[quoter].quoted_sentences.filter(it => {
+    not @quoted_so_far.has(it) and not @placed.any(other => @wordings[other].own.contains(it))
+  })
+
+  @waiting.first_where(other => {
+    may_precede(all[other], all[quoter])
+      and new_sentences.any(it => @wordings[other].own.contains(it))
+      and not @comes_after[quoter].has(other)
+      and not @has_to_follow(other, quoter)
+  })
 }
 
 fn may_precede(source: Appearance, quoter: Appearance) -> Bool {
   source.sent() is some(one) and quoter.sent() is some(other) and not one.is_far_after(other)
 }
 
-// Whether one is the other or quotes it, directly or through others.
-fn comes_after(later: Size, earlier: Size, quoted: [List<Size>]) -> Bool {
-  var reached = Set<Size>(), waiting: List<Size> = [later]
-  while waiting.pop() is some(at) {
-    if reached.add(at) { waiting.extend(quoted[at]) }
+// Whether one is the other or has to come after it, directly or through others.
+fn Lineup.has_to_follow(self, later: Size, earlier: Size) -> Bool {
+  reaches(later, earlier, at => @comes_after[at])
+}
+
+fn Lineup.place(edit self, at: Size) {
+  for sentence in @wordings[at].quoted_sentences { @quoted_so_far.add(sentence) }
+  @waiting.retain(it => it != at)
+  @placed.push(at)
+}
+
+// The first sign. For each message, those that any appearance of it quotes under a heading.
+fn quoted_by_heading(all: [Appearance], originals: [Size]) -> List<List<Size>> {
+  var quoted = List.filled(all.size, List<Size>())
+  for at, appearance in all {
+    quoter = originals[appearance.quoter else continue]
+    if quoter != originals[at] { quoted[quoter].push(originals[at]) }
   }
 
-  reached.has(earlier)
+  quoted
 }
 
 // What a message says between its greeting and its closing, and its sentences behind ">" that no
 // heading accounts for.
-data Wording { own: Text = "", quoted: List<Text> = [] }
+data Wording { own: Text = "", quoted_sentences: List<Text> = [] }
 
 fn Wording.new(lines: [Line], all: [Appearance], originals: [Size], at: Size) -> Wording {
   var wording = Wording {}
@@ -114,7 +129,7 @@ fn Wording.new(lines: [Line], all: [Appearance], originals: [Size], at: Size) ->
     }
   }
 
-  wording.quoted = sentences.map(keys => spaced(keys))
+  wording.quoted_sentences = sentences.map(keys => spaced(keys))
   wording
 }
 
@@ -141,6 +156,16 @@ fn unheaded_lines(lines: [Line], all: [Appearance], at: Size) -> List<Line> {
   )
 }
 
+// The third sign, for each of the `messages` that has it.
+fn tied_sources(lines: [Line], all: [Appearance], messages: [Size]) -> Map<Size, Size> {
+  var sources = Map<Size, Size>()
+  for at in messages {
+    if unnamed_sources(lines, all, at, messages) is [source] { sources[at] = source }
+  }
+
+  sources
+}
+
 // If a message opens a quotation with no heading, these are the others that have its first line and
 // whose dates tie with its own.
 fn unnamed_sources(lines: [Line], all: [Appearance], at: Size, others: [Size]) -> List<Size> {
@@ -154,6 +179,15 @@ fn unnamed_sources(lines: [Line], all: [Appearance], at: Size, others: [Size]) -
 fn are_tied(a: Appearance, b: Appearance) -> Bool {
   (some(one), some(other)) = (a.sent(), b.sent()) else return false
   if one.has_time() and other.has_time() { one.is_same(other) } else { one.date() == other.date() }
+}
+
+// The originals' positions. Where their dates tie, they keep to the paste's direction.
+fn by_date(all: [Appearance], originals: [Size]) -> List<Size> {
+  var messages = List.filled_by(all.size, at => Size(at)).filter(at => originals[at] == at)
+  if runs_newest_first(all) and all[0].heading.envelope.sent is not none { messages.reverse() }
+
+  moments = estimate_moments(all)
+  messages.sorted_by(at => moments[at])
 }
 
 fn runs_newest_first(all: [Appearance]) -> Bool {

@@ -1,6 +1,7 @@
 // Decides which appearances are of one message, and which of them stands for it.
 import ../rules/cues { likely_kind }
 import ./appearances { Appearance, Doubt }
+import ./chains { reaches }
 import ./copies
 import ./dates { Stamp, few_minutes }
 import ./quoting { Route }
@@ -133,17 +134,16 @@ fn Groups.either_quotes(self, a: Size, b: Size, needs_marks: Bool = false) -> Bo
   @quotes(a, b, needs_marks) or @quotes(b, a, needs_marks)
 }
 
-// Whether one message quotes the other, directly or through others.
+// Whether one message quotes a different one, directly or through others.
 fn Groups.quotes(self, later: Size, earlier: Size, needs_marks: Bool) -> Bool {
-  var reached = Set<Size>(), waiting: List<Size> = [earlier]
-  while waiting.pop() is some(message) {
+  reaches(earlier, later, message => {
+    var next = List<Size>()
     for quoter in @quoters[message] {
-      next = @originals[quoter.at]
-      if (quoter.uses_marks or not needs_marks) and reached.add(next) { waiting.push(next) }
+      if quoter.uses_marks or not needs_marks { next.push(@originals[quoter.at]) }
     }
-  }
 
-  reached.has(later)
+    next
+  })
 }
 
 // The pairs that might be one message, each with its better appearance first.

@@ -1,7 +1,7 @@
 // One message may appear many times in a paste: by itself, and inside each reply that quotes it.
 // This finds every appearance, and tells whether two are of the same message.
 import ./copies
-import ./dates { Stamp, few_minutes }
+import ./dates { Misfit, Stamp, few_minutes }
 import ./headings { Envelope, Heading }
 import ./lines { Line, read_lines }
 import ./prose { Prose, read_prose }
@@ -282,7 +282,7 @@ fn clocks_explain(a: Appearance, b: Appearance) -> Bool {
   if not one.has_time() or not other.has_time() { return true }
 
   // Few zones are on the half hour, so those get less leeway.
-  one.is_hours_from(other) or one.misfit(other).0 < few_minutes / 2
+  one.is_hours_from(other) or one.misfit(other).clock_error < few_minutes / 2
 }
 
 // Whether the sender, the minute, the subject and the words all agree.
@@ -294,20 +294,24 @@ pub fn Appearance.is_repeat_of(self, other: Appearance) -> Bool {
   likeness(self, other) == :certain and has_wording_of(self, other)
 }
 
-pub type Doubt = (Bool, Bool, Bool, (Duration, Duration))
+// What speaks against two appearances being one message, the weightiest first. Of several pairs,
+// the likeliest has the lowest.
+pub data Doubt { has_other_wording: Bool, has_other_sender: Bool, is_unlike_copy: Bool, misfit: Misfit }
 
-// Of several pairs that might each be one message, the likeliest has the lowest of these. `a` is
-// the more faithful, and a copy seldom quotes more than its original does.
+Doubt is Ordered
+
+// `a` is the more faithful, and a copy seldom quotes more than its original does.
 pub fn doubt(a: Appearance, b: Appearance) -> Doubt {
-  is_one_sender = a.heading.envelope.sender.could_be(b.heading.envelope.sender)
-  misfit = if a.sent() is some(one) and b.sent() is some(other) {
-    one.misfit(other)
-  } else {
-    (0s, 0s)
+  Doubt {
+    has_other_wording: not has_wording_of(a, b),
+    has_other_sender: not a.heading.envelope.sender.could_be(b.heading.envelope.sender),
+    is_unlike_copy: b.quoter is none or (b.has_trail and not a.has_trail),
+    misfit: if a.sent() is some(one) and b.sent() is some(other) {
+      one.misfit(other)
+    } else {
+      Misfit { clock_error: 0s, gap: 0s }
+    },
   }
-
-  is_unlike_copy = b.quoter is none or (b.has_trail and not a.has_trail)
-  (not has_wording_of(a, b), not is_one_sender, is_unlike_copy, misfit)
 }
 
 // How many of its words the other lacks.

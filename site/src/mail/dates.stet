@@ -41,11 +41,17 @@ pub fn Stamp.is_hours_from(self, other: Stamp) -> Bool {
   off_multiple(@since(other).abs(), 1h) <= few_minutes
 }
 
-// How far out a clock would have to be for the two to be one instant, and then how far apart they
-// look. An unknown zone can account for any number of half hours.
-pub fn Stamp.misfit(self, other: Stamp) -> (Duration, Duration) {
+// How far out a clock would have to be for two times to be one instant, and then how far apart they
+// look.
+pub data Misfit { clock_error: Duration, gap: Duration }
+
+Misfit is Ordered
+
+// An unknown zone can account for any number of half hours.
+pub fn Stamp.misfit(self, other: Stamp) -> Misfit {
   gap = @since(other).abs()
-  (if @offset is none or other.offset is none { off_multiple(gap, 30m) } else { gap }, gap)
+  lacks_zone = @offset is none or other.offset is none
+  Misfit { clock_error: if lacks_zone { off_multiple(gap, 30m) } else { gap }, gap }
 }
 
 fn off_multiple(gap: Duration, step: Duration) -> Duration {

@@ -26,7 +26,7 @@ pub fn find_originals(all: [Appearance]) -> List<Size> {
   }
 
   routes = quoting.routes(all)
-  for (original, other) in likeliest_pairs(all, chosen, groups) {
+  for Pairing { original, other, .. } in likeliest_pairs(all, chosen, groups) {
     if groups.members[other].any(at => stands_apart(all[at], all[original])) { continue }
     if groups.either_quotes(original, other) { continue }
 
@@ -146,52 +146,74 @@ fn Groups.quotes(self, later: Size, earlier: Size, needs_marks: Bool) -> Bool {
   })
 }
 
-// The pairs that might be one message, each with its better appearance first.
-fn likeliest_pairs(all: [Appearance], chosen: [Size], groups: Groups) -> List<(Size, Size)> {
-  var doubts = List<((Bool, Doubt), (Size, Size))>()
-  for i, b in chosen {
-    // A quotation that could be made from several pasted emails goes with the one that has most of
-    // it.
-    fits = originals_for(all, b, chosen[..i], groups)
+// Two appearances that might be one message. The `original` is the more faithful.
+data Pairing { original: Size, other: Size, has_fuller_fit: Bool, doubt: Doubt }
+
+// A quotation that could be made from several pasted emails goes with the one that has most of it.
+fn likeliest_pairs(all: [Appearance], chosen: [Size], groups: Groups) -> List<Pairing> {
+  var pairs = List<Pairing>()
+  for i, other in chosen {
+    fits = originals_for(all, other, chosen[..i], groups)
     fewest = fewest_added(all, fits)
     for Fit { original, added } in fits {
-      doubts.push(((added > fewest, appearances.doubt(all[original], all[b])), (original, b)))
+      has_fuller_fit = fewest is some(count) and count < added
+      doubt = appearances.doubt(all[original], all[other])
+      pairs.push(Pairing { original, other, has_fuller_fit, doubt })
     }
   }
 
-  doubts.sorted_by(it => it.0).map(it => it.1)
+  pairs.sorted_by(it => (it.has_fuller_fit, it.doubt))
 }
 
 // An appearance that another may be a copy of, and how many words that would have added to it.
 data Fit { original: Size, added: Int }
 
-fn fewest_added(all: [Appearance], fits: [Fit]) -> Int {
-  fits.filter(it => all[it.original].quoter is none).map(it => it.added).min() else Int.max_value()
+fn Fit.new(all: [Appearance], at: Size, original: Size) -> Fit {
+  Fit { original, added: all[at].count_added_to(all[original]) }
 }
 
+// Among the emails that are pasted in their own right. It's none if none of those fits.
+fn fewest_added(all: [Appearance], fits: [Fit]) -> Int? {
+  fits.filter(it => all[it.original].quoter is none).map(it => it.added).min()
+}
+
+// The candidates that it may be a copy of: as it stands, once reformatting is allowed for, or as a
+// gathering. The last two are slow, and are tried only while no pasted email fits well enough.
 fn originals_for(all: [Appearance], at: Size, candidates: [Size], groups: Groups) -> List<Fit> {
-  this = all[at]
-  alike = candidates.filter(other => appearances.likeness(all[other], this) != :different)
-  var fits = alike.map(original => Fit { original, added: this.count_added_to(all[original]) })
+  alike = candidates.filter(it => appearances.likeness(all[it], all[at]) != :different)
+  var fits = alike.map(original => Fit(all, at, original))
 
-  // It's slow to tell what was reformatted, so that's asked only where it could make a difference.
   fewest = fewest_added(all, fits)
-  if fewest == 0 { return fits }
-
-  for original in candidates {
-    if alike.has(original) or not appearances.may_be_copies(all[original], this) { continue }
-
-    added = this.count_added_to(all[original])
-    if added <= fewest
-        and not groups.either_quotes(original, at)
-        and this.is_reformatting_of(all[original]) {
-      fits.push(Fit { original, added })
-    }
+  if fewest != 0 {
+    fits.append(
+      reformatted_from(all, at, candidates.filter(it => not alike.has(it)), groups, fewest)
+    )
   }
 
-  if fewest_added(all, fits) < Int.max_value() { return fits }
-  fits + gathered_from(all, at, candidates)
-    .map(original => Fit { original, added: this.count_added_to(all[original]) })
+  if fewest_added(all, fits) is none {
+    fits.append(gathered_from(all, at, candidates).map(original => Fit(all, at, original)))
+  }
+
+  fits
+}
+
+// It's slow to tell what was reformatted, so that's not asked of a candidate to which it would add
+// more than `most_added` words.
+fn reformatted_from(
+  all: [Appearance],
+  at: Size,
+  candidates: [Size],
+  groups: Groups,
+  most_added: Int?,
+) -> List<Fit> {
+  candidates
+    .filter(it => appearances.may_be_copies(all[it], all[at]))
+    .map(original => Fit(all, at, original))
+    .filter(it => {
+      not (most_added is some(limit) and it.added > limit)
+        and not groups.either_quotes(it.original, at)
+        and all[at].is_reformatting_of(all[it.original])
+    })
 }
 
 // A quotation behind ">" may only gather questions and promises from emails that are pasted. Then
@@ -244,16 +266,38 @@ pub fn best_first(all: [Appearance]) -> List<Size> {
   List.filled_by(all.size, at => Size(at)).sorted_by(at => ranks[at])
 }
 
-// The lowest is best. An email that was pasted in its own right comes first, then the copy that has
-// passed through the fewest hands, and among those with ">" marks, which are often trimmed, the
-// fullest.
-fn rank(this: Appearance, route: Route) -> (Int, Int, Int) {
-  size = this.keys.size
-  if this.quoter is none {
-    return (0, if this.heading.style == :plain { 0 } else { 1 }, if this.has_trail { 0 } else { 1 })
-  }
+// How an appearance comes to be in the paste, from the most faithful way. A `printout` seems to be
+// quoted, but may have been pasted in its own right. The last two are quotations without ">" marks
+// and with them.
+type Arrival = pasted | printout | unmarked | marked
 
-  // If this is the original after all, it's the one that has nothing typed into it.
-  if this.may_be_printout { return (1, size, route.hands) }
-  if this.depth == 0 { (2, route.hands, -size) } else { (3, -size, route.hands) }
+// The lowest is best. Its fields are compared in order, and each way of arriving uses just some.
+data Rank {
+  arrival: Int,
+  is_headed_as_copy: Bool = false,
+  lacks_trail: Bool = false,
+  // `hands`, where that counts for more than the size.
+  unmarked_hands: Int = 0,
+  // The number of its words, which is negative where the fullest is best.
+  size: Int = 0,
+  // How many hands it has passed through.
+  hands: Int = 0,
+}
+
+Rank is Ordered
+
+fn rank(this: Appearance, route: Route) -> Rank {
+  (size, hands) = (this.keys.size, route.hands)
+  if this.quoter is none {
+    is_headed_as_copy = this.heading.style != :plain
+    Rank { arrival: Int(Arrival.pasted), is_headed_as_copy, lacks_trail: not this.has_trail }
+  } else if this.may_be_printout {
+    // If this is the original after all, it's the one that has nothing typed into it.
+    Rank { arrival: Int(Arrival.printout), size, hands }
+  } else if this.depth == 0 {
+    Rank { arrival: Int(Arrival.unmarked), unmarked_hands: hands, size: -size }
+  } else {
+    // These are often trimmed, so the fullest is best, however far it has come.
+    Rank { arrival: Int(Arrival.marked), size: -size, hands }
+  }
 }

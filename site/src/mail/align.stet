@@ -1,9 +1,11 @@
 // Lines up a quotation with the message that it quotes, as a diff would. Whatever is left over was
 // typed by the quoter. The matches have to keep their order, so a "Yes" that's typed into a
 // quotation isn't mistaken for a "Yes" somewhere else in the thread.
-import ../rules/message { Excerpt, Message, Row, Word, spell }
-import ./prose { Span, is_cut_mark }
-import ./spelling { Spelling, has_only_signs, is_blanked, is_bullet }
+import ../rules/message { Row, Word }
+import ./prose { is_cut_mark }
+import ./source { Run, Source, convincing_size }
+import ./span { Span }
+import ./spelling { is_blanked }
 import ./words { ends_question, ends_sentence }
 
 // Quoted lines with no heading or unquoted line among them.
@@ -26,220 +28,9 @@ pub fn Quotation.end(self) -> Size { @rows[@rows.size - 1].end }
 
 pub fn Quotation.size(self) -> Int { @end() - @rows[0].start }
 
-// An earlier message's words, with the positions at which each key appears. `is_typed` says which
-// of them its writer typed into a quotation, `opens_line` which are first on their lines, and
-// `opens_sentence` which are first in their sentences. Its first quotation comes after
-// `top_size` of them.
-pub type Source {
-  pub readonly words: List<Word>,
-  positions: Map<Text, List<Size>>,
-  pub readonly is_typed: List<Bool>,
-  opens_line: List<Bool>,
-  opens_sentence: List<Bool>,
-  sentences: List<Span>,
-  top_size: Size,
-  excerpts: List<Excerpt>,
-  // Whether it's a quotation too. Then it may be the one that was reformatted.
-  pub readonly is_copy: Bool,
-}
-
-pub fn Source.new(message: Message, is_copy: Bool) -> Source {
-  var positions = Map<Text, List<Size>>(), is_typed = List<Bool>(), opens_line = List<Bool>()
-  for row in message.rows {
-    for at in row.start..row.end {
-      positions.get_or_insert(message.words[at].key, []).push(at)
-      is_typed.push(row.depth > 0 and message.words[at].is_own())
-      opens_line.push(at == row.start)
-    }
-  }
-
-  top_size = message.rows.first_where(row => row.depth > 0 or row.heading is not none)?.start
-    else message.words.size
-  var opens_sentence = typed_breaks(message), sentences = List<Span>()
-  for at in 0..message.words.size {
-    if opens_sentence[at]
-        or is_typed[at] != is_typed[at - 1]
-        or ends_sentence(message.words[at - 1].key) {
-      opens_sentence[at] = true
-      sentences.push(Span { start: at, end: at })
-    }
-
-    sentences[sentences.size - 1].end += 1
-  }
-
-  Message { words, excerpts, .. } = message
-  Source {
-    words,
-    positions,
-    is_typed,
-    opens_line,
-    opens_sentence,
-    sentences,
-    top_size,
-    excerpts,
-    is_copy,
-  }
-}
-
-// Says for each word whether it opens a paragraph, or a line such as the one below a greeting.
-fn typed_breaks(message: Message) -> List<Bool> {
-  var breaks = List.filled(message.words.size, false)
-  for paragraph in message.rows.chunks_by(row => (row.depth, row.has_words())) {
-    if not paragraph[0].has_words() { continue }
-
-    breaks[paragraph[0].start] = true
-    texts = paragraph.map(row => spell(message.words[row.start..row.end]))
-
-    // An address on a line of its own may be wider than the paragraph was wrapped.
-    widest =
-      texts.filter(it => it.has(' ') or not it.has('/')).map(it => it.char_count()).max() else 0
-    var bullet: Str = message.words[paragraph[0].start].text
-    for above, row in paragraph[1..] {
-      before = message.words[row.start - 1].text
-      next = message.words[row.start].text
-      had_room = texts[above].char_count() + next.char_count() < widest
-        and not before.bytes.all(it => it is 'a'..='z')
-      breaks[row.start] = next[0] is not 'a'..='z' and (had_room or before.ends_with(","))
-      if not is_bullet(next) { continue }
-
-      // A list's items need no full stops, but a dash may also have been wrapped here by chance.
-      if next == bullet or (next.ends_with(")") and is_bullet(bullet)) { breaks[row.start] = true }
-      if breaks[row.start] or before.ends_with(":") or ends_sentence(before) { bullet = next }
-    }
-  }
-
-  breaks
-}
-
-fn Source.starts_sentence(self, at: Size) -> Bool { at == @words.size or @opens_sentence[at] }
-
-// Whether a sentence could begin here, as it may below a line that has no full stop.
-pub fn Source.may_begin_at(self, at: Size) -> Bool {
-  @starts_sentence(at)
-    or (@opens_line[at] and @words[at].text[0] is not 'a'..='z')
-    or @words[at - 1].key.ends_with(":")
-    or is_bullet(@words[at - 1].text)
-}
-
-// Whether a sentence could end before this word. One that has a full stop goes on until that.
-pub fn Source.may_end_at(self, at: Size) -> Bool {
-  if @starts_sentence(at) { return true }
-  @opens_line[at] and @may_begin_at(at) and not ends_sentence(@words[@sentence_at(at).end - 1].key)
-}
-
-pub fn Source.positions_of(self, key: Str) -> [Size] { @positions.get(key) else [] }
-
-// How many words the run would have, if it went on each way for as long as they're the same.
-pub fn Source.count_shared(self, words: [Word], run: Run) -> Int {
-  var start = 0, end = run.size
-  while start < min(run.at, run.from)
-      and words[run.at - start - 1].key == @words[run.from - start - 1].key {
-    start += 1
-  }
-
-  while words.get(run.at + end) is some(word) and @words.get(run.from + end)?.key == word.key {
-    end += 1
-  }
-
-  start + end
-}
-
-fn Source.sentence_at(self, word: Size) -> Span {
-  var start = word, end = word + 1
-  while not @starts_sentence(start) { start -= 1 }
-  while not @starts_sentence(end) { end += 1 }
-  Span { start, end }
-}
-
-pub fn Source.is_whole(self, run: Run) -> Bool {
-  @starts_sentence(run.from) and @starts_sentence(run.from + run.size)
-}
-
-// The span has to begin and end as sentences do.
-pub fn Source.sentences_in(self, span: Span) -> [Span] {
-  from = @sentences.partition_point(it => it.start < span.start)
-  @sentences[from..@sentences.partition_point(it => it.start < span.end)]
-}
-
-// The words under its own heading for the quotation's original, or else all of them.
-pub fn Source.part_for(self, quotation: Quotation) -> Span {
-  same = @excerpts.filter(it => it.message == quotation.original)
-  Span { start: same.first()?.start else 0, end: same.last()?.end else @words.size }
-}
-
-pub fn Source.spelling(self, span: Span) -> Spelling {
-  Spelling(@words[span.start..span.end], @opens_line[span.start..span.end])
-}
-
-// Whether the run is all from a typed reply, and begins or ends in the middle of a sentence.
-fn Source.is_scrap_of_reply(self, run: Run) -> Bool {
-  end = run.from + run.size
-  not @is_typed[run.from..end].has(false) and (@is_mid_reply(run.from) or @is_mid_reply(end))
-}
-
-fn Source.is_mid_reply(self, at: Size) -> Bool {
-  0 < at < @words.size
-    and @is_typed[at - 1]
-    and @is_typed[at]
-    and not ends_sentence(@words[at - 1].key)
-}
-
-// Whether the run is too long to be chance, or begins with a whole sentence of the message's own.
-// Below the top that has to be a question, since anyone may type a reply such as "Yes, it is."
-// again.
-pub fn Source.is_telling(self, run: Run) -> Bool {
-  if run.size >= convincing_size { return true }
-  if not @words[run.from].is_own() { return false }
-  if not @opens_line[run.from] and not ends_sentence(@words[run.from - 1].key) { return false }
-
-  shared = @words[run.from..run.from + run.size]
-  shared.any(word => ends_question(word.key))
-    or (run.from < @top_size and shared[1..].any(word => ends_sentence(word.key)))
-}
-
-// Whether the run has the whole of a question that's too long to be chance.
-pub fn Source.has_question(self, run: Run) -> Bool {
-  for at in run.from..run.from + run.size {
-    if not ends_question(@words[at].key) { continue }
-
-    question = @sentence_at(at)
-    if question.start >= run.from and question.size() >= convincing_size { return true }
-  }
-
-  false
-}
-
-// Whether the run is just a few words from a longer line.
-fn Source.is_scrap(self, run: Run) -> Bool {
-  is_line = @opens_line[run.from] and @opens_line.get(run.from + run.size) != false
-  not is_line and not @is_telling(run)
-}
-
-pub fn Source.has_at(self, from: Size, words: [Word]) -> Bool {
-  for i, word in words {
-    if @words.get(from + i)?.key != word.key { return false }
-  }
-
-  true
-}
-
-// `size` words at `at` in the quotation are the same as those at `from` in the source.
-pub data Run { at: Size, from: Size, size: Size }
-
-pub fn Run.end(self) -> Size { @at + @size }
-
-pub fn Run.is_only_signs(self, words: [Word]) -> Bool {
-  words[@at..@end()].all(word => has_only_signs(word.key))
-}
-
-fn Run.covers(self, row: Row) -> Bool { @at <= row.start and row.end <= @end() }
-
 // The words of the quotation and of the source that lie between two runs. If they're known to have
 // no whole sentence in common, `limit` is the most words that any run in them can have.
 data Gap { start: Size, end: Size, source_start: Size, source_end: Size, limit: Size? = none }
-
-// Fewer words than this could be the same by chance.
-pub const convincing_size = 4
 
 // `words` are those of the whole message that the quotation is in. If the source is its original,
 // the top is matched first, since the trail below may have the same warning or reply as was added
@@ -277,20 +68,20 @@ pub fn is_reworded(
   quotation: Quotation,
   source: Source,
 ) -> Bool {
-  source.is_remnant(run, runs, words) and is_among_new_words(run, runs, words, quotation)
+  is_remnant(run, runs, words, source) and is_among_new_words(run, runs, words, quotation)
 }
 
 // Whether the run is from a sentence that has lost words. A question doesn't count if it has kept
 // most of them and one of its ends, since it mustn't be asked twice for a word that was put right.
-fn Source.is_remnant(self, run: Run, runs: [Run], words: [Word]) -> Bool {
-  sentence = @sentence_at(run.from)
+fn is_remnant(run: Run, runs: [Run], words: [Word], source: Source) -> Bool {
+  sentence = source.sentence_at(run.from)
   kept = runs.filter(it => it.from < sentence.end and sentence.start < it.from + it.size)
   size = kept.sum(it => it.size)
-  if size >= sentence.size() and not @is_pieced_together(sentence, kept, words) { return false }
-  if not ends_question(@words[sentence.end - 1].key) { return true }
+  if size >= sentence.size() and not is_pieced_together(sentence, kept, words, source) { return false }
+  if not ends_question(source.words[sentence.end - 1].key) { return true }
 
   // What seems to be its start may be a line of its own, such as "Good morning".
-  opens_question = @opens_line[run.from] and @words[run.from].key.get(0) is some('A'..='Z')
+  opens_question = source.opens_line[run.from] and source.words[run.from].key.get(0) is some('A'..='Z')
   if opens_question and run.size > 1 and run.from + run.size == sentence.end { return false }
 
   has_an_end = kept
@@ -300,12 +91,12 @@ fn Source.is_remnant(self, run: Run, runs: [Run], words: [Word]) -> Bool {
 }
 
 // Two replies that are both worded like a sentence may have all of its words between them.
-fn Source.is_pieced_together(self, sentence: Span, kept: [Run], words: [Word]) -> Bool {
+fn is_pieced_together(sentence: Span, kept: [Run], words: [Word], source: Source) -> Bool {
   kept.any(run => {
     next = kept.first_where(it => it.from == run.from + run.size)?.at else run.end()
     between = words[run.end()..next]
     shared =
-      @words[sentence.start..sentence.end].count(word => between.any(it => it.key == word.key))
+      source.words[sentence.start..sentence.end].count(word => between.any(it => it.key == word.key))
     between.any(word => ends_sentence(word.key))
       and not ends_sentence(words[next - 1].key)
       and shared >= min(convincing_size, sentence.size() / 2)
@@ -375,7 +166,7 @@ fn longest_run(words: [Word], quotation: Quotation, source: Source, gap: Gap) ->
   for at in gap.start..gap.end {
     if gap.end - at <= (whole?.size else 0) or longest?.size == enough { break }
 
-    for from in source.positions.get(words[at].key) else continue {
+    for from in source.positions_of(words[at].key) {
       if not (gap.source_start <= from < gap.source_end) { continue }
 
       size = shared_size(words[at..gap.end], source.words[from..gap.source_end], quotation)
@@ -392,16 +183,6 @@ fn longest_run(words: [Word], quotation: Quotation, source: Source, gap: Gap) ->
   }
 
   if whole is some(run) { Longest { run } } else { Longest { run: try longest, limit } }
-}
-
-// If the run begins a sentence, this is as much of it as ends one.
-fn Source.whole_sentences(self, run: Run) -> Run? {
-  if not @starts_sentence(run.from) { return none }
-  for size in reverse 1..=run.size {
-    if @starts_sentence(run.from + size) { return Run { ..run, size } }
-  }
-
-  none
 }
 
 // How many words the two begin with in common.
@@ -452,11 +233,6 @@ fn trimmed(run: Run, words: [Word], rows: [Row], source: Source) -> Run {
   (some(top), some(bottom)) = (covered.first(), covered.last()) else return within
   at = sentence_start(words, within, top.start) else top.start
   Run { at, from: run.from + at - run.at, size: bottom.end - at }
-}
-
-// The part of a run that's from these words of the source.
-fn Run.part(self, from: Size, to: Size) -> Run {
-  Run { at: @at + from - @from, from, size: to - from }
 }
 
 // Where a word's sentence begins, if that's within the run.

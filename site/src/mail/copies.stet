@@ -1,7 +1,8 @@
 // Tells a copy of an email, which may have had words cut and added, from another email that's much
 // like it, which has words of its own in place of some.
 import diff
-import ./prose { Piece, Prose, Span, Term }
+import ./prose { Piece, Prose, Term }
+import ./span { Span }
 import ./words { ends_question, ends_sentence }
 
 // A "Yes." can be cut out of many a longer email, but not this many words, or two that end a

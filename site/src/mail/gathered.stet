@@ -3,9 +3,9 @@
 import ../rules/cues { likely_kind }
 import ../rules/message { Message, Word }
 import ../rules/passage { Passage }
-import ./align { Run, Source, convincing_size }
 import ./lines { Line }
-import ./prose { Span }
+import ./source { Run, Source, convincing_size }
+import ./span { Span }
 import ./spelling { is_bullet }
 import ./words { ends_sentence }
 

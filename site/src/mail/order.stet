@@ -6,11 +6,12 @@
 // 3. If its first quoted line has no heading, and just one message whose date ties with its own has
 //    that line, it comes after that one.
 import ../rules/cues { likely_kind }
-import ./align { convincing_size }
 import ./appearances { Appearance }
 import ./chains { reaches }
 import ./lines { Line }
-import ./prose { Prose, Span, read_prose }
+import ./prose { Prose, read_prose }
+import ./source { convincing_size }
+import ./span { Span }
 import ./words
 
 // Returns the positions of the originals. `originals` has one for each appearance.

@@ -1,10 +1,11 @@
 // An email that wasn't pasted may survive as several quotations, each trimmed in its own way. This
 // puts them together.
 import ../rules/message { Message, Row, Word, spell }
-import ./align { Source }
 import ./headings
 import ./lines { Line }
-import ./prose { Span, is_cut_mark }
+import ./prose { is_cut_mark }
+import ./source { Source }
+import ./span { Span }
 import ./tracing { trace_to }
 import ./words { ends_question, ends_sentence, tokens }
 

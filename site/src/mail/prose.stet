@@ -1,4 +1,5 @@
 // Picks out what an email says from what surrounds that in all of its writer's mail.
+import ./span { Span }
 import ./words { ends_question, ends_sentence }
 
 // A `signature` is a line that only the sender would write, such as their name. The `footer` is the
@@ -10,14 +11,6 @@ pub data Term { key: Text, sentence: Size, part: Part, opens_paragraph: Bool }
 
 // `terms` leaves out a server's warning, and marks such as "[snip]". `cuts` says where those stood.
 pub data Prose { terms: List<Term> = [], sentences: List<Span> = [], cuts: List<Size> = [] }
-
-pub data Span { start: Size, end: Size }
-
-pub fn Span.size(self) -> Int { @end - @start }
-
-pub fn Span.is_empty(self) -> Bool { @start == @end }
-
-pub fn Span.overlaps(self, other: Span) -> Bool { @start < other.end and other.start < @end }
 
 pub fn Prose.at(self, span: Span) -> [Term] { @terms[span.start..span.end] }
 

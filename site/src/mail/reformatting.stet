@@ -3,8 +3,9 @@
 import diff
 import ../rules/message { Word }
 import ../rules/passage { Passage, Spot }
-import ./align { Quotation, Run, Source }
-import ./prose { Span }
+import ./align { Quotation }
+import ./source { Run, Source }
+import ./span { Span }
 import ./spelling { Spelling, has_only_signs, has_plain, is_blanked, is_bullet }
 import ./words { ends_sentence }
 
@@ -20,7 +21,7 @@ pub fn find_reformatted(
   runs: [Run],
 ) -> List<Reformatted> {
   end = quotation.rows_below.last()?.end else quotation.end()
-  part = source.part_for(quotation)
+  part = source.part_for(quotation.original)
   whole = runs
     .filter(run => source.is_whole(run) and not run.is_only_signs(words))
     .sorted_by(run => run.at)

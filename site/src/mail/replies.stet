@@ -3,9 +3,10 @@
 import ../rules/message { Word }
 import ../rules/passage { Passage, Spot }
 import ../rules/thread { Thread }
-import ./align { Quotation, Source, convincing_size }
-import ./prose { Span }
+import ./align { Quotation }
 import ./reformatting
+import ./source { Source, convincing_size }
+import ./span { Span }
 import ./words { ends_sentence }
 
 // `beside` is the original of the quoted word before it, or after it if it opens the quotation.

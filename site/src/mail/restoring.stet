@@ -2,9 +2,11 @@
 // then was really cut, added or swapped.
 import diff
 import ../rules/message { Message, Row, Word }
-import ./align { Quotation, Source }
-import ./prose { Span, is_cut_mark }
+import ./align { Quotation }
+import ./prose { is_cut_mark }
 import ./reformatting { find_reformatted }
+import ./source { Source }
+import ./span { Span }
 import ./spelling { Spelling, has_only_signs, is_blanked, is_bullet }
 import ./words { ends_sentence, tokens }
 

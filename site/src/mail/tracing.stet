@@ -2,13 +2,14 @@
 import ../rules/message { Excerpt, Message, Row, Word }
 import ../rules/passage { Spot }
 import ../rules/thread { Thread }
-import ./align { Quotation, Run, Source }
+import ./align { Quotation }
 import ./gathered
 import ./headings { Envelope, Heading }
 import ./letters { Letter }
 import ./lines { Line }
 import ./reformatting { Reformatted, find_reformatted }
 import ./replies { Reply, find_replies }
+import ./source { Run, Source, convincing_size }
 import ./words { ends_question, ends_sentence, tokens }
 
 pub fn read_thread(paste: Str) -> Thread {
@@ -236,7 +237,7 @@ fn trace_leftover_questions(edit words: List<Word>, quotation: Quotation, source
     is_left_over = words[row.start..row.end].all(word => word.is_own())
     last = copy words[row.end - 1].key
     question.rows.push(row)
-    if is_left_over and ends_question(last) and question.size() >= align.convincing_size {
+    if is_left_over and ends_question(last) and question.size() >= convincing_size {
       if find_source(words, question, sources) is some(found)
           and found.count_traced() == question.size() {
         found.apply(edit words)

@@ -81,7 +81,7 @@ fn is_remnant(run: Run, runs: [Run], words: [Word], source: Source) -> Bool {
   if not ends_question(source.words[sentence.end - 1].key) { return true }
 
   // What seems to be its start may be a line of its own, such as "Good morning".
-  opens_question = source.opens_line[run.from] and source.words[run.from].key.get(0) is some('A'..='Z')
+  opens_question = source.opens_line(run.from) and source.words[run.from].key.get(0) is some('A'..='Z')
   if opens_question and run.size > 1 and run.from + run.size == sentence.end { return false }
 
   has_an_end = kept

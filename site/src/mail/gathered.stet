@@ -7,6 +7,7 @@ import ./lines { Line }
 import ./source { Run, Source, convincing_size }
 import ./span { Span }
 import ./spelling { is_bullet }
+import ./splitting { Opening, openings_in }
 import ./words { ends_sentence }
 
 // Each that's word for word in an earlier email comes to stand for that. It's given no origin, and
@@ -34,20 +35,14 @@ pub fn trace_gathered(edit message: Message, lines: [Line], sources: [Source]) {
 }
 
 // Where a word stands.
-data Place { is_behind_mark: Bool, opens_line: Bool, opens_paragraph: Bool }
+data Place { is_behind_mark: Bool, opening: Opening }
 
 fn places_of(message: Message, lines: [Line]) -> List<Place> {
+  openings = openings_in(message.rows)
   var places = List<Place>()
   for at, row in message.rows {
-    follows_break =
-      at == 0 or not message.rows[at - 1].has_words() or message.rows[at - 1].depth != row.depth
-    for word in row.start..row.end {
-      places.push(Place {
-        is_behind_mark: row.depth > 0 and not lines[at].lacks_marks,
-        opens_line: word == row.start,
-        opens_paragraph: word == row.start and follows_break,
-      })
-    }
+    is_behind_mark = row.depth > 0 and not lines[at].lacks_marks
+    for word in row.start..row.end { places.push(Place { is_behind_mark, opening: openings[word] }) }
   }
 
   places
@@ -91,7 +86,7 @@ fn Search.best_copy(self, sources: [Source]) -> (Size, Run)? {
 }
 
 fn Search.surely_begins(self, at: Size) -> Bool {
-  if @places[at].opens_paragraph { return true }
+  if @places[at].opening == :paragraph { return true }
 
   before = @message.words[at - 1]
   ends_sentence(before.key) or before.key.ends_with(":") or is_bullet(before.text)
@@ -101,7 +96,7 @@ fn Search.surely_begins(self, at: Size) -> Bool {
 fn Search.may_begin(self) -> Bool {
   at = @rest.start
   if @surely_begins(at) { return true }
-  (@places[at].opens_line or not @message.words[at - 1].is_own())
+  (@places[at].opening == :line or not @message.words[at - 1].is_own())
     and not goes_on(@message.words[at])
 }
 
@@ -119,7 +114,7 @@ fn Search.copy_from(self, source: Source, from: Size) -> Run? {
 
   // It ends at the full stop, or else where a sentence may end in both.
   while 0 < size < words.size {
-    is_end = @places[@rest.start + size].opens_paragraph or not goes_on(words[size])
+    is_end = @places[@rest.start + size].opening == :paragraph or not goes_on(words[size])
     if is_end and source.may_end_at(from + size) { break }
     size -= 1
   }

@@ -1,13 +1,14 @@
 // An email that wasn't pasted may survive as several quotations, each trimmed in its own way. This
 // puts them together.
-import ../rules/message { Message, Row, Word, spell }
+import ../rules/message { Message, Word, spell }
 import ./headings
 import ./lines { Line }
 import ./prose { is_cut_mark }
 import ./source { Source }
 import ./span { Span }
+import ./splitting { plain_text }
 import ./tracing { trace_to }
-import ./words { ends_question, ends_sentence, tokens }
+import ./words { ends_question, ends_sentence }
 
 // Whether `other` has any words of its own that `body` lacks.
 pub fn adds_to(body: [Line], other: [Line]) -> Bool {
@@ -68,23 +69,10 @@ fn follows_statement(message: Message, at: Size) -> Bool {
 // It has a row for each line, which is empty for one that's quoted or is part of a heading.
 fn own_words(lines: [Line]) -> Message {
   found = headings.find_in_letter(lines)
-  var message = Message { sender: "", words: [], rows: [] }
-  for at, line in lines {
-    start = message.words.size
-    if line.depth == 0 and not found.any(heading => heading.has(at)) {
-      for token in tokens(line.text) {
-        message.words.push(Word {
-          text: token.text,
-          key: token.key,
-          follows_space: token.follows_space,
-        })
-      }
-    }
-
-    message.rows.push(Row { depth: 0, start, end: message.words.size })
-  }
-
-  message
+  plain_text(List.filled_by(lines.size, at => {
+    is_own = lines[at].depth == 0 and not found.any(heading => heading.has(at))
+    if is_own { lines[at].text } else { "" }
+  }))
 }
 
 // `body` has the known version's lines.

@@ -7,6 +7,7 @@ import ./align { Quotation }
 import ./source { Run, Source }
 import ./span { Span }
 import ./spelling { Spelling, has_only_signs, has_plain, is_blanked, is_bullet }
+import ./splitting { Opening }
 import ./words { ends_sentence }
 
 // The `quoted` words stand for the source's `original` ones. `kept` has each that's still the same.
@@ -61,7 +62,9 @@ type Search {
 }
 
 // A paragraph of the quotation, or as much of it as is being searched.
-data Paragraph { span: Span, opens_line: List<Bool>, keys: Set<Text>, spelling: Spelling }
+data Paragraph { span: Span, openings: List<Opening>, keys: Set<Text>, spelling: Spelling }
+
+fn Paragraph.opening_at(self, at: Size) -> Opening { @openings[at - @span.start] }
 
 fn Search.find_all(self) -> List<Reformatted> {
   var found = List<Reformatted>(), unused = @candidates()
@@ -139,20 +142,20 @@ fn Search.paragraphs(self) -> List<Paragraph> {
 }
 
 fn Search.paragraph(self, span: Span) -> Paragraph {
-  var opens_line = List.filled(span.size(), false)
+  var openings = List.filled(span.size(), Opening.nothing)
   for rows in [@quotation.rows[..], @quotation.rows_below[..]] {
     for row in rows[rows.partition_point(it => it.start < span.start)..] {
       if row.start >= span.end { break }
-      opens_line[row.start - span.start] = true
+      openings[row.start - span.start] = :line
     }
   }
 
   words = @words[span.start..span.end]
   Paragraph {
     span,
-    opens_line,
+    openings,
     keys: Set.of(words.map(word => word.key)),
-    spelling: Spelling(words, opens_line),
+    spelling: Spelling(words, openings),
   }
 }
 
@@ -172,7 +175,7 @@ fn Search.may_begin(self, paragraph: Paragraph, at: Size) -> Bool {
     @words[at..paragraph.span.end].first_where(it => is_blanked(it) or not has_only_signs(it.key))
   if opening is some(word) and is_blanked(word) { return false }
 
-  paragraph.opens_line[at - paragraph.span.start]
+  paragraph.opening_at(at) == :line
     or (@words[at].follows_space and (has_only_signs(before) or has_only_signs(@words[at].key)))
 }
 
@@ -232,7 +235,7 @@ fn Search.may_end(self, paragraph: Paragraph, end: Size, original: Span) -> Bool
   if @source.words.get(original.end)?.key == next.key { return true }
 
   original_last = @source.words[original.end - 1].key
-  if paragraph.opens_line[end - paragraph.span.start] {
+  if paragraph.opening_at(end) == :line {
     not (ends_sentence(original_last) and (seems_to_go_on(next) or is_blanked(next)))
   } else {
     last == original_last and not seems_to_go_on(next)

@@ -8,12 +8,13 @@ import ./reformatting { find_reformatted }
 import ./source { Source }
 import ./span { Span }
 import ./spelling { Spelling, has_only_signs, is_blanked, is_bullet }
-import ./words { ends_sentence, tokens }
+import ./splitting { Opening, openings_in, plain_text }
+import ./words { ends_sentence }
 
 // Returns the keys of each of the quotation's lines. If the email is a quotation too, it may be the
 // one that was reformatted.
 pub fn restore(email: [Text], quoted: [Text], may_be_reversed: Bool) -> List<List<Text>> {
-  (ours, theirs) = (Draft(email), Draft(quoted))
+  (ours, theirs) = (Draft(plain_text(email)), Draft(plain_text(quoted)))
   pair = Pair { email: ours, quoted: theirs, may_be_reversed }
   sentences = pair.copied_sentences()
   parts = pair.changed_words().filter(part => not sentences.any(it => it.overlaps(part)))
@@ -22,29 +23,12 @@ pub fn restore(email: [Text], quoted: [Text], may_be_reversed: Bool) -> List<Lis
   restored.rows().map(row => restored.words[row.start..row.end].map(word => word.key))
 }
 
-// What a word comes first in.
-type Opening = nothing | line | paragraph
-
 // The words of an email, or of a quotation as far as it has been restored.
 type Draft { words: List<Word> = [], openings: List<Opening> = [] }
 
-fn Draft.new(lines: [Text]) -> Draft {
-  var draft = Draft {}, opening = Opening.paragraph
-  for line in lines {
-    for token in tokens(line) {
-      draft.words.push(Word {
-        text: token.text,
-        key: token.key,
-        follows_space: token.follows_space,
-      })
-
-      draft.openings.push(replace(edit opening, :nothing))
-    }
-
-    opening = if opening == :nothing { :line } else { :paragraph }
-  }
-
-  draft
+fn Draft.new(take text: Message) -> Draft {
+  openings = openings_in(text.rows)
+  Draft { words: take text.words, openings }
 }
 
 fn Draft.rows(self) -> List<Row> {
@@ -239,5 +223,5 @@ fn Draft.opens_with_label(self, span: Span) -> Bool {
 }
 
 fn Draft.spelling(self, span: Span) -> Spelling {
-  Spelling(@words[span.start..span.end], @openings[span.start..span.end].map(it => it != :nothing))
+  Spelling(@words[span.start..span.end], @openings[span.start..span.end])
 }

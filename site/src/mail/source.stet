@@ -3,6 +3,7 @@
 import ../rules/message { Excerpt, Message, Row, Word, spell }
 import ./span { Span }
 import ./spelling { Spelling, has_only_signs, is_bullet }
+import ./splitting { Opening, openings_in }
 import ./words { ends_question, ends_sentence }
 
 // `size` words at `at` in the quotation are the same as those at `from` in the source.
@@ -22,14 +23,14 @@ pub fn Run.part(self, from: Size, to: Size) -> Run {
 }
 
 // An earlier message's words, with the positions at which each key appears. `is_typed` says which
-// of them its writer typed into a quotation, `opens_line` which are first on their lines, and
+// of them its writer typed into a quotation, and
 // `opens_sentence` which are first in their sentences. Its first quotation comes after
 // `top_size` of them.
 pub type Source {
   pub readonly words: List<Word>,
   positions: Map<Text, List<Size>>,
   pub readonly is_typed: List<Bool>,
-  pub readonly opens_line: List<Bool>,
+  openings: List<Opening>,
   opens_sentence: List<Bool>,
   sentences: List<Span>,
   pub readonly top_size: Size,
@@ -39,12 +40,11 @@ pub type Source {
 }
 
 pub fn Source.new(message: Message, is_copy: Bool) -> Source {
-  var positions = Map<Text, List<Size>>(), is_typed = List<Bool>(), opens_line = List<Bool>()
+  var positions = Map<Text, List<Size>>(), is_typed = List<Bool>()
   for row in message.rows {
     for at in row.start..row.end {
       positions.get_or_insert(message.words[at].key, []).push(at)
       is_typed.push(row.depth > 0 and message.words[at].is_own())
-      opens_line.push(at == row.start)
     }
   }
 
@@ -67,7 +67,7 @@ pub fn Source.new(message: Message, is_copy: Bool) -> Source {
     words,
     positions,
     is_typed,
-    opens_line,
+    openings: openings_in(message.rows),
     opens_sentence,
     sentences,
     top_size,
@@ -106,12 +106,15 @@ fn typed_breaks(message: Message) -> List<Bool> {
   breaks
 }
 
+// Whether a line ends before this word, as one does after the last.
+pub fn Source.opens_line(self, at: Size) -> Bool { @openings.get(at) != :nothing }
+
 fn Source.starts_sentence(self, at: Size) -> Bool { at == @words.size or @opens_sentence[at] }
 
 // Whether a sentence could begin here, as it may below a line that has no full stop.
 pub fn Source.may_begin_at(self, at: Size) -> Bool {
   @starts_sentence(at)
-    or (@opens_line[at] and @words[at].text[0] is not 'a'..='z')
+    or (@opens_line(at) and @words[at].text[0] is not 'a'..='z')
     or @words[at - 1].key.ends_with(":")
     or is_bullet(@words[at - 1].text)
 }
@@ -119,7 +122,7 @@ pub fn Source.may_begin_at(self, at: Size) -> Bool {
 // Whether a sentence could end before this word. One that has a full stop goes on until that.
 pub fn Source.may_end_at(self, at: Size) -> Bool {
   if @starts_sentence(at) { return true }
-  @opens_line[at] and @may_begin_at(at) and not ends_sentence(@words[@sentence_at(at).end - 1].key)
+  @opens_line(at) and @may_begin_at(at) and not ends_sentence(@words[@sentence_at(at).end - 1].key)
 }
 
 pub fn Source.sentence_at(self, word: Size) -> Span {
@@ -181,7 +184,7 @@ pub fn Source.part_for(self, original: Size?) -> Span {
 }
 
 pub fn Source.spelling(self, span: Span) -> Spelling {
-  Spelling(@words[span.start..span.end], @opens_line[span.start..span.end])
+  Spelling(@words[span.start..span.end], @openings[span.start..span.end])
 }
 
 // Fewer words than this could be the same by chance.
@@ -193,7 +196,7 @@ pub const convincing_size = 4
 pub fn Source.is_telling(self, run: Run) -> Bool {
   if run.size >= convincing_size { return true }
   if not @words[run.from].is_own() { return false }
-  if not @opens_line[run.from] and not ends_sentence(@words[run.from - 1].key) { return false }
+  if not @opens_line(run.from) and not ends_sentence(@words[run.from - 1].key) { return false }
 
   shared = @words[run.from..run.from + run.size]
   shared.any(word => ends_question(word.key))
@@ -214,7 +217,7 @@ pub fn Source.has_question(self, run: Run) -> Bool {
 
 // Whether the run is just a few words from a longer line.
 pub fn Source.is_scrap(self, run: Run) -> Bool {
-  is_line = @opens_line[run.from] and @opens_line.get(run.from + run.size) != false
+  is_line = @opens_line(run.from) and @opens_line(run.from + run.size)
   not is_line and not @is_telling(run)
 }
 

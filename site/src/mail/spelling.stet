@@ -6,6 +6,7 @@ import text_search
 import unicode
 import ../rules/message { Word }
 import ./links
+import ./splitting { Opening }
 
 // Words run together, with a line feed where a line broke. `offsets` says where each begins,
 // `letters` where there's something other than a sign, and `addresses` where each web address does.
@@ -19,11 +20,11 @@ pub type Spelling {
 // A bare name such as "tern.example" isn't sure, since it may be a file's.
 data Address { end: Size, is_sure: Bool }
 
-pub fn Spelling.new(words: [Word], opens_line: [Bool]) -> Spelling {
+pub fn Spelling.new(words: [Word], openings: [Opening]) -> Spelling {
   var chars = List<Char>(), offsets = List<Size>()
   for i, word in words {
     if i > 0 and word.follows_space {
-      chars.push(if opens_line[i] { '\n' } else { ' ' })
+      chars.push(if openings[i] == :nothing { ' ' } else { '\n' })
     }
 
     offsets.push(chars.size)

@@ -1,15 +1,8 @@
-import ./words { tokens }
+import ./splitting { openings_in, plain_text }
 
 fn spelled(text: Str) -> Spelling {
-  var words = List<Word>(), opens_line = List<Bool>()
-  for line in text.lines() {
-    for i, token in tokens(line) {
-      words.push(Word { text: token.text, key: token.key, follows_space: token.follows_space })
-      opens_line.push(i == 0)
-    }
-  }
-
-  Spelling(words, opens_line)
+  message = plain_text(text.lines().map(line => Text(line)))
+  Spelling(message.words, openings_in(message.rows))
 }
 
 fn is_copy(original: Str, quoted: Str) -> Bool {

@@ -10,14 +10,15 @@ import ./lines { Line }
 import ./reformatting { Reformatted, find_reformatted }
 import ./replies { Reply, find_replies }
 import ./source { Run, Source, convincing_size }
-import ./words { ends_question, ends_sentence, tokens }
+import ./splitting { untraced }
+import ./words { ends_question, ends_sentence }
 
 pub fn read_thread(paste: Str) -> Thread {
   all = letters.separate(paste)
   var thread = Thread(), sources = List<Source>(), replies = List<Reply>()
   for at, letter in all {
     found = headings.find_in_letter(letter.lines)
-    var message = untraced(letter, found), typed = List<Reply>()
+    var message = message_of(letter, found), typed = List<Reply>()
     message.excerpts = excerpts(message, found, letter.lines).filter(it => it.message < at)
 
     // The sources of its quotations that have no heading, which those within them may come through.
@@ -46,36 +47,10 @@ pub fn read_thread(paste: Str) -> Thread {
   thread
 }
 
-fn untraced(letter: Letter, found: [Heading]) -> Message {
-  // No line is lost: each has all its words, or is part of a heading and keeps its text.
-  claim result.rows.size == letter.lines.size
-  claim every at, line in letter.lines {
-    row = result.rows[at]
-    row.depth == line.depth
-      and if any heading in found { heading.has(at) } {
-        row.heading == line.text
-      } else {
-        row.heading is none and row.end - row.start == tokens(line.text).size
-      }
-  }
-
-  var words = List<Word>(), rows = List<Row>()
-  for at, line in letter.lines {
-    start = words.size
-    if found.any(heading => heading.has(at)) {
-      rows.push(Row { depth: line.depth, start, end: start, heading: line.text })
-      continue
-    }
-
-    for token in tokens(line.text) {
-      words.push(Word { text: token.text, key: token.key, follows_space: token.follows_space })
-    }
-
-    rows.push(Row { depth: line.depth, start, end: words.size })
-  }
-
+fn message_of(letter: Letter, found: [Heading]) -> Message {
   Letter { sender, to, subject, is_recovered, .. } = letter
-  Message { sender, to, sent: letter.sent?.clock, subject, is_recovered, words, rows }
+  sent = letter.sent?.clock
+  Message { ..untraced(letter.lines, found), sender, to, sent, subject, is_recovered }
 }
 
 fn excerpts(message: Message, found: [Heading], lines: [Line]) -> List<Excerpt> {

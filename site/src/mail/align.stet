@@ -3,6 +3,7 @@
 // quotation isn't mistaken for a "Yes" somewhere else in the thread.
 import ../rules/message { Row, Word }
 import ./prose { is_cut_mark }
+import ./sentences { goes_on }
 import ./source { Run, Source, convincing_size }
 import ./span { Span }
 import ./spelling { is_blanked }
@@ -74,14 +75,14 @@ pub fn is_reworded(
 // Whether the run is from a sentence that has lost words. A question doesn't count if it has kept
 // most of them and one of its ends, since it mustn't be asked twice for a word that was put right.
 fn is_remnant(run: Run, runs: [Run], words: [Word], source: Source) -> Bool {
-  sentence = source.sentence_at(run.from)
+  sentence = source.sentences.around(run.from)
   kept = runs.filter(it => it.from < sentence.end and sentence.start < it.from + it.size)
   size = kept.sum(it => it.size)
   if size >= sentence.size() and not is_pieced_together(sentence, kept, words, source) { return false }
   if not ends_question(source.words[sentence.end - 1].key) { return true }
 
   // What seems to be its start may be a line of its own, such as "Good morning".
-  opens_question = source.opens_line(run.from) and source.words[run.from].key.get(0) is some('A'..='Z')
+  opens_question = source.sentences.opens_line(run.from) and source.words[run.from].key.get(0) is some('A'..='Z')
   if opens_question and run.size > 1 and run.from + run.size == sentence.end { return false }
 
   has_an_end = kept
@@ -116,6 +117,7 @@ fn is_among_new_words(run: Run, runs: [Run], words: [Word], quotation: Quotation
 }
 
 // Whether a sentence or a paragraph ends before this word, or a mark such as "[...]" stands there.
+// Unlike `surely_begins`, this knows what's traced, and so can pass over a "Jos?" that's not.
 fn Quotation.breaks_at(self, at: Size, runs: [Run], words: [Word]) -> Bool {
   (ends_sentence(words[at - 1].key) and not is_stand_in(at - 1, runs, words))
     or @paragraph_starts.has(at)
@@ -129,7 +131,7 @@ fn Quotation.breaks_at(self, at: Size, runs: [Run], words: [Word]) -> Bool {
 fn is_stand_in(at: Size, runs: [Run], words: [Word]) -> Bool {
   (words[at].key.ends_with("?") or is_blanked(words[at]))
     and words.get(at + 1) is some(next)
-    and next.text[0] is 'a'..='z'
+    and goes_on(next)
     and not runs.any(run => run.at <= at < run.end())
 }
 
@@ -214,8 +216,8 @@ fn is_convincing(run: Run, quotation: Quotation, source: Source, gap: Gap) -> Bo
 // later.
 fn trimmed(run: Run, words: [Word], rows: [Row], source: Source) -> Run {
   end = run.from + run.size
-  first = source.sentence_at(run.from)
-  last = source.sentence_at(end - 1)
+  first = source.sentences.around(run.from)
+  last = source.sentences.around(end - 1)
   whole_start = if first.start == run.from { run.from } else { first.end }
   whole_end = if last.end == end { end } else { last.start }
   if whole_start < whole_end { return run.part(whole_start, whole_end) }

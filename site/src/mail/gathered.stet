@@ -4,9 +4,9 @@ import ../rules/cues { likely_kind }
 import ../rules/message { Message, Word }
 import ../rules/passage { Passage }
 import ./lines { Line }
+import ./sentences { clearly_begins, goes_on, may_begin }
 import ./source { Run, Source, convincing_size }
 import ./span { Span }
-import ./spelling { is_bullet }
 import ./splitting { Opening, openings_in }
 import ./words { ends_sentence }
 
@@ -71,7 +71,7 @@ type Search { message: read Message, places: [Place], rest: Span }
 // names, and then the latest.
 fn Search.best_copy(self, sources: [Source]) -> (Size, Run)? {
   at = @rest.start
-  if not @places[at].is_behind_mark or not @may_begin() { return none }
+  if not @places[at].is_behind_mark or not @may_begin_copy() { return none }
 
   words = @message.words[..]
   named = @message.excerpts.first_where(it => it.start <= at < it.end)?.message
@@ -85,22 +85,11 @@ fn Search.best_copy(self, sources: [Source]) -> (Size, Run)? {
   found.min_by(((number, run)) => (-sources[number].count_shared(words, run), number != named))
 }
 
-fn Search.surely_begins(self, at: Size) -> Bool {
-  if @places[at].opening == :paragraph { return true }
-
-  before = @message.words[at - 1]
-  ends_sentence(before.key) or before.key.ends_with(":") or is_bullet(before.text)
+// Gathered sentences need no full stops, so one may also begin right after the last one's copy.
+fn Search.may_begin_copy(self) -> Bool {
+  (words, at) = (@message.words[..], @rest.start)
+  may_begin(words, at, @places[at].opening) or (not words[at - 1].is_own() and not goes_on(words[at]))
 }
-
-// A sentence needs no full stop, so another may begin on the next line, or right after a copy.
-fn Search.may_begin(self) -> Bool {
-  at = @rest.start
-  if @surely_begins(at) { return true }
-  (@places[at].opening == :line or not @message.words[at - 1].is_own())
-    and not goes_on(@message.words[at])
-}
-
-fn goes_on(word: Word) -> Bool { word.text[0] is 'a'..='z' }
 
 fn Search.copy_from(self, source: Source, from: Size) -> Run? {
   words = @message.words[@rest.start..@rest.end]
@@ -115,7 +104,7 @@ fn Search.copy_from(self, source: Source, from: Size) -> Run? {
   // It ends at the full stop, or else where a sentence may end in both.
   while 0 < size < words.size {
     is_end = @places[@rest.start + size].opening == :paragraph or not goes_on(words[size])
-    if is_end and source.may_end_at(from + size) { break }
+    if is_end and source.sentences.may_end_at(source.words, from + size) { break }
     size -= 1
   }
 
@@ -125,10 +114,11 @@ fn Search.copy_from(self, source: Source, from: Size) -> Run? {
   }
 
   // Two people may each type a few words such as "I will check." into a quotation.
+  opens_sentence = source.sentences.may_start_at(source.words, from)
   is_convincing = if size < convincing_size {
-    source.may_begin_at(from) and not source.is_typed[from]
+    opens_sentence and not source.is_typed[from]
   } else {
-    source.may_begin_at(from) or @surely_begins(@rest.start)
+    opens_sentence or clearly_begins(@message.words, @rest.start, @places[@rest.start].opening)
   }
 
   if is_convincing and is_debt(words[..size]) { run } else { none }

@@ -4,6 +4,7 @@ import ../rules/message { Message, Word, spell }
 import ./headings
 import ./lines { Line }
 import ./prose { is_cut_mark }
+import ./sentences { Sentences }
 import ./source { Source }
 import ./span { Span }
 import ./splitting { plain_text }
@@ -35,17 +36,13 @@ type Comparison { known: Message, other: Message }
 fn Comparison.new(body: [Line], other: [Line]) -> Comparison {
   var both = Comparison { known: own_words(body), other: own_words(other) }
   trace_to(edit both.other, Source(both.known, true))
-  for sentence in sentences_of(both.other).filter(it => both.is_about_something_else(it)) {
+  for sentence in Sentences(both.other).all.filter(it => both.is_about_something_else(it)) {
     for edit word in both.other.words[sentence.start..sentence.end] {
       (word.origin, word.stands_for) = (none, none)
     }
   }
 
   both
-}
-
-fn sentences_of(message: Message) -> List<Span> {
-  Source(message, true).sentences_in(Span { start: 0, end: message.words.size })
 }
 
 // Whether a question that seems to be in both follows, on its line, a statement that the other
@@ -77,7 +74,7 @@ fn own_words(lines: [Line]) -> Message {
 
 // `body` has the known version's lines.
 fn Comparison.filled_in(self, body: [Line]) -> List<Line> {
-  known = Source(@known, true)
+  known = Sentences(@known)
   var added = Map<Size, List<Line>>()
   for sentence in @missing_sentences() {
     added.get_or_insert(@place_for(sentence, known), []).append(@lines_of(sentence))
@@ -121,13 +118,13 @@ fn Comparison.missing_sentences(self) -> List<Span> {
 
 // A few words that differ within a sentence aren't among them.
 fn Comparison.untraced_sentences(self) -> List<Span> {
-  other = Source(@other, true)
+  sentences = Sentences(@other)
   var found = List<Span>()
-  for sentence in sentences_of(@other) {
+  for sentence in sentences.all {
     var start = sentence.start
     for part in @other.words[sentence.start..sentence.end].chunks_by(is_missing) {
       end = start + part.size
-      if is_missing(part[0]) and other.may_begin_at(start) and other.may_begin_at(end) {
+      if is_missing(part[0]) and [start, end].all(at => sentences.may_start_at(@other.words, at)) {
         found.push(Span { start, end })
       }
 
@@ -152,11 +149,11 @@ fn count_in(words: [Word], wanted: [Word]) -> Int {
 
 // How many of the known words it goes after. It follows what it followed in the other version, or
 // else precedes what it preceded.
-fn Comparison.place_for(self, sentence: Span, known: Source) -> Size {
+fn Comparison.place_for(self, sentence: Span, known: Sentences) -> Size {
   above = @other.words[..sentence.start].last_where(word => not word.is_own())?.copied()
   below = @other.words[sentence.end..].first_where(word => not word.is_own())?.copied()
   var at = above?.end else below?.start else @known.words.size
-  while not known.may_begin_at(at) {
+  while not known.may_start_at(@known.words, at) {
     at += if above is none { -1 } else { 1 }
   }
 

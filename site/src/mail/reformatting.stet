@@ -4,6 +4,7 @@ import diff
 import ../rules/message { Word }
 import ../rules/passage { Passage, Spot }
 import ./align { Quotation }
+import ./sentences { goes_on_if_reformatted, surely_begins }
 import ./source { Run, Source }
 import ./span { Span }
 import ./spelling { Spelling, has_only_signs, has_plain, is_blanked, is_bullet }
@@ -73,7 +74,7 @@ fn Search.find_all(self) -> List<Reformatted> {
   for paragraph in @paragraphs() {
     for at in paragraph.span.start..min(paragraph.span.end, @quotation.end()) {
       taken = found.last()?.quoted.end else @quoted.start
-      if at < taken or not (at == taken or @may_begin(paragraph, at)) { continue }
+      if at < taken or not (at == taken or @may_begin_reformatted(paragraph, at)) { continue }
 
       resumes_at: Size? = if at == taken {
         found.last()?.original.end else @original.start
@@ -85,7 +86,7 @@ fn Search.find_all(self) -> List<Reformatted> {
 
       // Of sentences that are alike, it's the first of those that it has most words of.
       best = copies.min_by(
-        it => (@source.sentences_in(it.original).size, -it.count_telling(@words))
+        it => (@source.sentences.within(it.original).size, -it.count_telling(@words))
       ) else continue
 
       // Words that haven't changed at all were turned down as too few, and need a copy above them.
@@ -103,7 +104,7 @@ fn Search.find_all(self) -> List<Reformatted> {
 // The source's sentences that the quotation's might be copies of.
 fn Search.candidates(self) -> List<Span> {
   // What the source had itself quoted would be two levels deep by now.
-  var all = @source.sentences_in(@original)
+  var all = @source.sentences.within(@original)
     .filter(it => @quotation.is_nested or @source.words[it.start].is_own())
 
   // A blank may hide what looked like the end of a sentence, as in "J. Smith".
@@ -129,7 +130,7 @@ fn Search.may_have(self, sentence: Span) -> Bool {
 // A blank line in the middle of a sentence doesn't end one.
 fn Search.paragraphs(self) -> List<Paragraph> {
   ends = @quotation.paragraph_starts.filter(
-    at => @quoted.start < at < @quoted.end and not seems_to_go_on(@words[at])
+    at => @quoted.start < at < @quoted.end and not goes_on_if_reformatted(@words[at])
   )
 
   var all = List<Paragraph>(), start = @quoted.start
@@ -150,6 +151,7 @@ fn Search.paragraph(self, span: Span) -> Paragraph {
     }
   }
 
+  openings[0] = :paragraph
   words = @words[span.start..span.end]
   Paragraph {
     span,
@@ -159,13 +161,10 @@ fn Search.paragraph(self, span: Span) -> Paragraph {
   }
 }
 
-fn seems_to_go_on(word: Word) -> Bool {
-  word.text[0] is 'a'..='z' | '0'..='9' and not is_bullet(word.text)
-}
-
-fn Search.may_begin(self, paragraph: Paragraph, at: Size) -> Bool {
-  before = @words[at - 1].key
-  if at == paragraph.span.start or ends_sentence(before) { return true }
+// Reformatting may have dropped a full stop or changed a bullet. So unlike `may_begin`, this takes
+// any line, even one in lower case, and any place beside a sign.
+fn Search.may_begin_reformatted(self, paragraph: Paragraph, at: Size) -> Bool {
+  if surely_begins(@words, at, paragraph.opening_at(at)) { return true }
 
   // This ends the sentence above, and isn't a bullet.
   if paragraph.spelling.chunk(at - paragraph.span.start).ends_with(".") { return false }
@@ -175,6 +174,7 @@ fn Search.may_begin(self, paragraph: Paragraph, at: Size) -> Bool {
     @words[at..paragraph.span.end].first_where(it => is_blanked(it) or not has_only_signs(it.key))
   if opening is some(word) and is_blanked(word) { return false }
 
+  before = @words[at - 1].key
   paragraph.opening_at(at) == :line
     or (@words[at].follows_space and (has_only_signs(before) or has_only_signs(@words[at].key)))
 }
@@ -236,9 +236,9 @@ fn Search.may_end(self, paragraph: Paragraph, end: Size, original: Span) -> Bool
 
   original_last = @source.words[original.end - 1].key
   if paragraph.opening_at(end) == :line {
-    not (ends_sentence(original_last) and (seems_to_go_on(next) or is_blanked(next)))
+    not (ends_sentence(original_last) and (goes_on_if_reformatted(next) or is_blanked(next)))
   } else {
-    last == original_last and not seems_to_go_on(next)
+    last == original_last and not goes_on_if_reformatted(next)
   }
 }
 

@@ -5,11 +5,11 @@ import ../rules/message { Message, Row, Word }
 import ./align { Quotation }
 import ./prose { is_cut_mark }
 import ./reformatting { find_reformatted }
+import ./sentences { surely_begins }
 import ./source { Source }
 import ./span { Span }
 import ./spelling { Spelling, has_only_signs, is_blanked, is_bullet }
 import ./splitting { Opening, openings_in, plain_text }
-import ./words { ends_sentence }
 
 // Returns the keys of each of the quotation's lines. If the email is a quotation too, it may be the
 // one that was reformatted.
@@ -79,8 +79,9 @@ fn Draft.extend(edit self, other: Draft, span: Span) {
   @openings.extend(other.openings[span.start..span.end])
 }
 
-fn Draft.starts_sentence(self, at: Size) -> Bool {
-  at == @words.size or @openings[at] == :paragraph or ends_sentence(@words[at - 1].key)
+// Whether this is surely between two sentences, or after the last.
+fn Draft.is_between_sentences(self, at: Size) -> Bool {
+  at == @words.size or surely_begins(@words, at, @openings[at])
 }
 
 fn Draft.is_blanked_sentence(self, span: Span) -> Bool {
@@ -89,7 +90,7 @@ fn Draft.is_blanked_sentence(self, span: Span) -> Bool {
     and own.all(
       word => has_only_signs(word.key) or (is_blanked(word) and word.key.starts_with("["))
     )
-    and [span.start, span.end].all(at => @starts_sentence(at) or @openings[at] == :line)
+    and [span.start, span.end].all(at => @is_between_sentences(at) or @openings[at] == :line)
 }
 
 type Pair { email: read Draft, quoted: read Draft, may_be_reversed: Bool }
@@ -105,7 +106,7 @@ fn Pair.copied_sentences(self) -> List<Change> {
 
   // A blank that runs from one sentence into the next could hide all that tells two emails apart.
   reformatted = find_reformatted(@quoted.words, quotation, source, runs)
-    .filter(it => source.sentences_in(it.original).size == 1)
+    .filter(it => source.sentences.within(it.original).size == 1)
     .map(it => Change { original: it.original, quoted: it.quoted })
 
   unchanged = runs.filter(run => source.is_whole(run)).map(run => Change {
@@ -204,7 +205,7 @@ fn Pair.is_reformatting(self, change: Change) -> Bool {
   if @email.opens_with_label(original) or @quoted.opens_with_label(quoted) { return false }
   if ours.is_empty() or theirs.is_empty() {
     // Between sentences, a sign that's only dropped or only added is no swap as it is.
-    return not @email.starts_sentence(original.start)
+    return not @email.is_between_sentences(original.start)
       and (ours + theirs).all(it => has_only_signs(it.key) and not is_cut_mark(it.key))
   }
 
@@ -216,7 +217,7 @@ fn Pair.is_reformatting(self, change: Change) -> Bool {
 
 // In the middle of a sentence, a "(7)" is a number, and isn't a bullet.
 fn Draft.opens_with_label(self, span: Span) -> Bool {
-  if span.is_empty() or @starts_sentence(span.start) { return false }
+  if span.is_empty() or @is_between_sentences(span.start) { return false }
 
   first = @words[span.start].text
   is_bullet(first) and not has_only_signs(first)

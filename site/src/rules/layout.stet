@@ -1,4 +1,5 @@
 // Arranges a message for reading: lines are joined into paragraphs, and cut into sentences.
+import ../mail/sentences { goes_on }
 import ../mail/words { ends_sentence }
 import ./folding { folds }
 import ./message { Message, Row, has_a_row }
@@ -148,7 +149,8 @@ fn has_own_words(message: Message, row: Row) -> Bool {
     and (row.depth == 0 or message.words[row.start..row.end].any(word => word.is_own()))
 }
 
-// A reply that's typed onto the end of a quoted line is a sentence of its own.
+// This decides what one click selects, once the words have been traced. A reply that's typed onto
+// the end of a quoted line is a sentence of its own.
 fn starts_sentence(thread: Thread, number: Size, at: Size) -> Bool {
   before = thread.messages[number].words[at - 1]
   word = thread.messages[number].words[at]
@@ -174,5 +176,5 @@ fn was_wrapped(message: Message, above: Row, row: Row) -> Bool {
   if is_numbered or next is "-" | "*" | "•" { return false }
 
   width = message.words[above.start..above.end].sum(word => word.text.size + 1)
-  width + next.size >= narrowest_wrap or next[0] is 'a'..='z'
+  width + next.size >= narrowest_wrap or goes_on(message.words[row.start])
 }

@@ -25,6 +25,12 @@ pub data Quotation {
   paragraph_starts: List<Size> = [],
 }
 
+// Adds the row that's at this position among a message's `rows`.
+pub fn Quotation.add_row(edit self, rows: [Row], at: Size) {
+  @rows.push(rows[at])
+  if at > 0 and not rows[at - 1].has_words() { @paragraph_starts.push(rows[at].start) }
+}
+
 pub fn Quotation.end(self) -> Size { @rows[@rows.size - 1].end }
 
 pub fn Quotation.size(self) -> Int { @end() - @rows[0].start }

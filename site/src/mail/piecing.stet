@@ -1,6 +1,7 @@
 // An email that wasn't pasted may survive as several quotations, each trimmed in its own way. This
 // puts them together.
 import ../rules/message { Message, Word, spell }
+import ./comparing { trace_to }
 import ./headings
 import ./lines { Line }
 import ./prose { is_cut_mark }
@@ -8,7 +9,6 @@ import ./sentences { Sentences }
 import ./source { Source }
 import ./span { Span }
 import ./splitting { plain_text }
-import ./tracing { trace_to }
 import ./words { ends_question, ends_sentence }
 
 // Whether `other` has any words of its own that `body` lacks.
@@ -35,7 +35,9 @@ type Comparison { known: Message, other: Message }
 
 fn Comparison.new(body: [Line], other: [Line]) -> Comparison {
   var both = Comparison { known: own_words(body), other: own_words(other) }
-  trace_to(edit both.other, Source(both.known, true))
+
+  // Both are quotations, so either may be the one that was reformatted.
+  trace_to(edit both.other, Source(both.known, is_copy: true))
   for sentence in Sentences(both.other).all.filter(it => both.is_about_something_else(it)) {
     for edit word in both.other.words[sentence.start..sentence.end] {
       (word.origin, word.stands_for) = (none, none)

@@ -2,9 +2,8 @@
 // then was really cut, added or swapped.
 import diff
 import ../rules/message { Message, Row, Word }
-import ./align { Quotation }
+import ./comparing { Change, copied_sentences }
 import ./prose { is_cut_mark }
-import ./reformatting { find_reformatted }
 import ./sentences { surely_begins }
 import ./source { Source }
 import ./span { Span }
@@ -14,9 +13,11 @@ import ./splitting { Opening, openings_in, plain_text }
 // Returns the keys of each of the quotation's lines. If the email is a quotation too, it may be the
 // one that was reformatted.
 pub fn restore(email: [Text], quoted: [Text], may_be_reversed: Bool) -> List<List<Text>> {
-  (ours, theirs) = (Draft(plain_text(email)), Draft(plain_text(quoted)))
+  (email_text, quoted_text) = (plain_text(email), plain_text(quoted))
+  sentences = copied_sentences(quoted_text, Source(email_text, is_copy: may_be_reversed))
+
+  (ours, theirs) = (Draft(email_text), Draft(quoted_text))
   pair = Pair { email: ours, quoted: theirs, may_be_reversed }
-  sentences = pair.copied_sentences()
   parts = pair.changed_words().filter(part => not sentences.any(it => it.overlaps(part)))
   restored =
     theirs.without((sentences + parts).sorted_by(it => (it.quoted.start, it.quoted.end)), ours)
@@ -39,13 +40,6 @@ fn Draft.rows(self) -> List<Row> {
   }
 
   rows
-}
-
-// The `quoted` words stand for the email's `original` ones.
-data Change { original: Span, quoted: Span }
-
-fn Change.overlaps(self, other: Change) -> Bool {
-  @quoted.overlaps(other.quoted) or @original.overlaps(other.original)
 }
 
 // The changes have to be in the quotation's order.
@@ -94,28 +88,6 @@ fn Draft.is_blanked_sentence(self, span: Span) -> Bool {
 }
 
 type Pair { email: read Draft, quoted: read Draft, may_be_reversed: Bool }
-
-// The sentences that are all there, changed or not, found just as when the quotation is traced.
-fn Pair.copied_sentences(self) -> List<Change> {
-  source =
-    Source(Message { sender: "", words: @email.words, rows: @email.rows() }, @may_be_reversed)
-  rows = @quoted.rows().filter(row => row.has_words())
-  paragraph_starts = rows.map(row => row.start).filter(at => @quoted.openings[at] == :paragraph)
-  quotation = Quotation { rows, cited: [], is_nested: false, paragraph_starts }
-  runs = align.align(@quoted.words, quotation, source, true)
-
-  // A blank that runs from one sentence into the next could hide all that tells two emails apart.
-  reformatted = find_reformatted(@quoted.words, quotation, source, runs)
-    .filter(it => source.sentences.within(it.original).size == 1)
-    .map(it => Change { original: it.original, quoted: it.quoted })
-
-  unchanged = runs.filter(run => source.is_whole(run)).map(run => Change {
-    original: Span { start: run.from, end: run.from + run.size },
-    quoted: Span { start: run.at, end: run.end() },
-  })
-
-  reformatted + unchanged.filter(run => not reformatted.any(it => it.overlaps(run)))
-}
 
 // The reformatted parts of sentences, for those that have also been trimmed or added to.
 fn Pair.changed_words(self) -> List<Change> {

@@ -7,9 +7,9 @@ import ./gathered
 import ./headings { Envelope, Heading }
 import ./letters { Letter }
 import ./lines { Line }
-import ./reformatting { Reformatted, find_reformatted }
+import ./matching { Match }
 import ./replies { Reply, find_replies }
-import ./source { Run, Source, convincing_size }
+import ./source { Source, convincing_size }
 import ./splitting { untraced }
 import ./words { ends_question, ends_sentence }
 
@@ -41,7 +41,7 @@ pub fn read_thread(paste: Str) -> Thread {
     gathered.trace_gathered(edit message, letter.lines, sources)
     replies.append(typed)
     thread.add(message)
-    sources.push(Source(thread.messages[at], letter.is_copy))
+    sources.push(Source(thread.messages[at], is_copy: letter.is_copy))
   }
 
   thread
@@ -108,8 +108,7 @@ fn quotations(
 
       is_inside = true
       edit quotation = all[all.size - 1]
-      quotation.rows.push(row)
-      if at > 0 and not rows[at - 1].has_words() { quotation.paragraph_starts.push(row.start) }
+      quotation.add_row(rows, at)
       if row.depth > 1 { quotation.is_nested = true }
       if rows.get(at + 1)?.depth == 0 { quotation.rows_below = rest_of_sentence(message, at + 1) }
     }
@@ -142,55 +141,6 @@ fn letters_named(envelope: Envelope, earlier: [Letter]) -> List<Size> {
   }
 
   named
-}
-
-data Match { message: Size, runs: List<Run>, reformatted: List<Reformatted> }
-
-// How many words are the very same. A copy goes with the message that it has changed least.
-fn Match.size(self) -> Int {
-  @runs.sum(run => run.size) + @reformatted.sum(it => it.kept.size)
-}
-
-// How many words are traced, changed or not.
-fn Match.count_traced(self) -> Int {
-  @runs.sum(run => run.size) + @reformatted.sum(it => it.quoted.size())
-}
-
-// Its runs, with one for the original of each reformatted sentence.
-fn Match.stretches(self) -> List<Run> {
-  @runs + @reformatted.map(it => Run {
-    at: it.quoted.start,
-    from: it.original.start,
-    size: it.original.size(),
-  })
-}
-
-fn Match.apply(self, edit words: List<Word>) {
-  for run in @runs {
-    for i in 0..run.size {
-      words[run.at + i].origin = Spot { message: @message, word: run.from + i }
-    }
-  }
-
-  for it in @reformatted { it.apply(edit words, @message) }
-}
-
-// Traces all of a message's words as if they were a quotation of just this source.
-pub fn trace_to(edit message: Message, source: Source) {
-  var quotation = Quotation { rows: [], cited: [], is_nested: false, original: 0 }
-  for at, row in message.rows {
-    if not row.has_words() { continue }
-
-    quotation.rows.push(row)
-    if at > 0 and not message.rows[at - 1].has_words() {
-      quotation.paragraph_starts.push(row.start)
-    }
-  }
-
-  if quotation.rows.is_empty() { return }
-  if best_match(message.words, quotation, [0], [source]) is some(found) {
-    found.apply(edit message.words)
-  }
 }
 
 // Returns the message that it was traced to.
@@ -240,12 +190,6 @@ fn find_source(words: [Word], quotation: Quotation, sources: [Source]) -> Match?
   if has_question or best.accounts_for(quotation) { best } else { cited }
 }
 
-// Replies may outnumber the quoted words, so it's enough to have the quotation's opening.
-fn Match.accounts_for(self, quotation: Quotation) -> Bool {
-  has_opening = @stretches().any(run => run.at == quotation.rows[0].start and run.size > 2)
-  has_opening or 2 * @count_traced() > quotation.size()
-}
-
 fn best_match(
   words: [Word],
   quotation: Quotation,
@@ -267,17 +211,6 @@ fn best_match(
   }
 
   best
-}
-
-fn Match.add_reformatted(edit self, words: [Word], quotation: Quotation, source: Source) {
-  reformatted = find_reformatted(words, quotation, source, @runs)
-  if reformatted.is_empty() { return }
-
-  // What's left of a sentence may have passed for a copy only with words that these have taken.
-  @runs.retain(run => not reformatted.any(it => it.overlaps(run)))
-  traced = @runs + reformatted.flat_map(it => it.kept)
-  @runs.retain(run => not align.is_reworded(run, traced, words, quotation, source))
-  @reformatted = reformatted
 }
 
 // Some programs wrap a quoted line without giving its tail a ">". Such a tail carries on the quoted

@@ -54,5 +54,5 @@ pub fn example_ledger(thread: Thread) -> Ledger {
 
 fn find(thread: Thread, text: Str) -> Passage {
   anchor = Anchor { keys: keys(text), sender: "", sent: none, message: 0, start: 0 }
-  anchor.find_in(thread) else panic("the story doesn't say: {text}")
+  anchor.find_in(thread, :whole_thread) else panic("the story doesn't say: {text}")
 }

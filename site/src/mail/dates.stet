@@ -14,7 +14,7 @@ pub fn Stamp.has_time(self) -> Bool { @clock != @date().start_of_day() or @offse
 pub fn Stamp.moment(self, usual_offset: Duration) -> Moment { @clock - (@offset else usual_offset) }
 
 // No two clocks in the world are further apart than this.
-const widest_zone_gap = 26h
+pub const widest_zone_gap = 26h
 
 // How far out a clock may be.
 pub const few_minutes = 10m

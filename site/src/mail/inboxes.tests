@@ -301,12 +301,12 @@ test "a mark ends up with its words' writer when mail is added" (inbox: Inbox, l
   after = added_mail.after
   for cue in find_cues(before) {
     text = before.text(cue.passage).replace(address, "")
-    found = anchor_at(before, cue.passage).find_in(after, is_intact: true)
+    found = anchor_at(before, cue.passage).find_in(after, :whole_thread)
     expect found.map(it => after.text(it).replace(address, "")) == text
     expect found.map(it => said(after.messages[it.message]))
       == emails.map(it => it.said_in(paste)).first_where(it => it.contains(text))
 
     carried = added_mail.carry_dismissed([anchor_at(before, cue.passage)])
-    expect carried.map(it => it.find_in(added_mail.after)) == [found]
+    expect carried.map(it => it.find_in(added_mail.after, :its_email)) == [found]
   }
 }

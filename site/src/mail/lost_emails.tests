@@ -164,7 +164,7 @@ test "a saved mark stays on its own question, though another quotation adds one 
     first + email(priya, maya, 5, "{gmail_wrote(maya, 1)}\n{quoted(lines[..2].join("\n"))}")
   )
   expect find_cues(after).size == 3
-  expect marked.find_in(after, is_intact: true) == find_cues(after)[index + 1].passage
+  expect marked.find_in(after, :whole_thread) == find_cues(after)[index + 1].passage
 }
 
 test "two quotations that ask the same of different things give two questions" {

@@ -1,6 +1,7 @@
 // A passage's numbers change when mail is added to the thread or corrected. So a mark is saved by
 // what it says, who said it and when, and is found again each time that the thread is read.
 import crc
+import ../mail/dates { widest_zone_gap }
 import ../mail/words { key_with_address }
 import ./message { Excerpt, Message, Word }
 import ./passage { Passage }
@@ -51,10 +52,13 @@ pub fn anchor_at(thread: Thread, passage: Passage) -> Anchor {
 // One that's found in no thread, for a mark whose words have gone.
 pub fn Anchor.nowhere(self) -> Anchor { Anchor { ..self, keys: [] } }
 
-// The words are looked for in their message and in its copies, since they may turn out to have been
-// typed into one of those. If no text has been taken out of the paste since the anchor was made,
-// they're sure to be somewhere, and `is_intact` has them looked for everywhere else too.
-pub fn Anchor.find_in(self, thread: Thread, is_intact: Bool = false) -> Passage? {
+// Where an anchor's words are looked for. `its_email` is whatever could be its own message, or a
+// copy of that, since they may turn out to have been typed into one. `whole_thread` is for a paste
+// that still has all the text that the anchor was made in, so that they're sure to be somewhere.
+pub type Scope = its_email | whole_thread
+
+// Whatever the scope, words that are in its own email are preferred.
+pub fn Anchor.find_in(self, thread: Thread, scope: Scope) -> Passage? {
   claim if result is some(found) { thread.is_original(found) }
 
   // Words that haven't moved are found where they are, however often the thread repeats them.
@@ -63,7 +67,7 @@ pub fn Anchor.find_in(self, thread: Thread, is_intact: Bool = false) -> Passage?
   }
 
   if @keys.is_empty() { return none }
-  thread.original_of(try (@unmoved(thread) else @nearest(thread, is_intact)))
+  thread.original_of(try (@unmoved(thread) else @nearest(thread, scope)))
 }
 
 fn Anchor.unmoved(self, thread: Thread) -> Passage? {
@@ -78,26 +82,33 @@ fn Anchor.unmoved(self, thread: Thread) -> Passage? {
   Passage { message: @message, start: @start, end: @start + @keys.size }
 }
 
-fn Anchor.nearest(self, thread: Thread, is_intact: Bool) -> Passage? {
-  var found = @sightings(thread, is_anywhere: false)
-  if found.is_empty() and is_intact { found = @sightings(thread, is_anywhere: true) }
+fn Anchor.nearest(self, thread: Thread, scope: Scope) -> Passage? {
+  var found = @sightings(thread, :its_email)
+  if found.is_empty() and scope == :whole_thread { found = @sightings(thread, scope) }
 
-  var ranked = List<((Remoteness, Int, Int, Bool), Passage)>()
-  for Sighting { part, places, remoteness } in found {
-    for place in places {
-      is_copy = place.message != part.message
-      (nearness, drift) = if is_copy
-          and @is_as_quoted(thread.messages[place.message], part, place) {
-        ((remoteness.0, remoteness.1, false), 0)
-      } else {
-        (remoteness, (place.start - part.start - @start).abs())
-      }
+  ranked = found.flat_map(it => it.places.map(place => (@distance_to(place, it, thread), place)))
+  ranked.min_by(((distance, _)) => distance)?.1
+}
 
-      ranked.push(((nearness, drift, (part.message - @message).abs(), is_copy), place))
-    }
+// How far a place is from where an anchor was made. The fields are compared in order.
+data Distance { remoteness: Remoteness, words_moved: Int, messages_moved: Int, is_in_copy: Bool }
+
+Distance is Ordered
+
+fn Anchor.distance_to(self, place: Passage, sighting: Sighting, thread: Thread) -> Distance {
+  Sighting { part, remoteness, .. } = sighting
+  distance = Distance {
+    remoteness,
+    words_moved: (place.start - part.start - @start).abs(),
+    messages_moved: (part.message - @message).abs(),
+    is_in_copy: place.message != part.message,
   }
 
-  ranked.min_by(it => it.0)?.1
+  if distance.is_in_copy and @is_as_quoted(thread.messages[place.message], part, place) {
+    Distance { ..distance, remoteness: Remoteness { ..remoteness, has_other_words: false }, words_moved: 0 }
+  } else {
+    distance
+  }
 }
 
 // An email that was read from one quotation may now have words from others too. This says whether
@@ -122,27 +133,31 @@ fn Anchor.is_as_quoted(self, quoter: Message, part: Excerpt, place: Passage) -> 
   false
 }
 
-// How far a part is from an anchor's time, and whether its email has another sender, and other
-// words.
-pub type Remoteness = (Duration, Bool, Bool)
+// How unlike the anchor's own email another is. The fields are compared in order.
+pub data Remoteness { time_apart: Duration, has_other_sender: Bool, has_other_words: Bool }
+
+Remoteness is Ordered
 
 // A whole message, or its copy of another, with the `places` there that have an anchor's words.
 pub data Sighting { part: Excerpt, places: List<Passage>, remoteness: Remoteness }
 
-// Unless `is_anywhere`, it looks only in what could be the anchor's own email or a copy of that.
-pub fn Anchor.sightings(self, thread: Thread, is_anywhere: Bool = false) -> List<Sighting> {
+pub fn Anchor.sightings(self, thread: Thread, scope: Scope) -> List<Sighting> {
   var found = List<Sighting>(), checksums = Map<Size, u32>()
   for at, message in thread.messages {
     for part in [whole(message, at)] + message.excerpts {
-      if not is_anywhere and not @could_be_in(part, thread) { continue }
+      if scope == :its_email and not @could_be_in(part, thread) { continue }
 
       places = @places_in(message, at, part)
       if places.is_empty() { continue }
 
       email = thread.messages[part.message]
       if not checksums.has(part.message) { checksums[part.message] = checksum_of(email) }
-      remoteness =
-        (@time_from(part, thread), email.sender != @sender, checksums[part.message] != @checksum)
+      remoteness = Remoteness {
+        time_apart: @time_from(part, thread),
+        has_other_sender: email.sender != @sender,
+        has_other_words: checksums[part.message] != @checksum,
+      }
+
       found.push(Sighting { part, places, remoteness })
     }
   }
@@ -158,7 +173,9 @@ pub fn whole(message: Message, at: Size) -> Excerpt {
 // be filled in. But the same "Yes" from another day or another person isn't this one.
 fn Anchor.could_be_in(self, part: Excerpt, thread: Thread) -> Bool {
   if @sent is none { return true }
-  @time_from(part, thread) <= if thread.messages[part.message].sender == @sender { 26h } else { 1m }
+
+  has_its_sender = thread.messages[part.message].sender == @sender
+  @time_from(part, thread) <= if has_its_sender { widest_zone_gap } else { 1m }
 }
 
 fn Anchor.time_from(self, part: Excerpt, thread: Thread) -> Duration {

@@ -28,9 +28,10 @@ pub fn Correction.count_lost(self, items: [SavedItem]) -> Int {
 }
 
 pub fn Correction.carry_dismissed(self, dismissed: [Anchor]) -> List<Anchor> {
-  dismissed.filter_map(it => @moved(anchor_at(@before, try it.find_in(@before))))
+  dismissed.filter_map(it => @moved(anchor_at(@before, try it.find_in(@before, :its_email))))
 }
 
+// Each of their anchors is made afresh in `after`, or leads nowhere.
 fn Correction.moved_items(self, items: [SavedItem]) -> List<SavedItem> {
   var all = refresh(@before, items)
   for edit item in all {
@@ -87,14 +88,14 @@ fn Search.unchanged(self) -> Passage? {
 // Its place in what its email has become, or in a copy of that.
 fn Search.changed(self) -> Passage? {
   Correction { after, is_intact, .. } = @change
-  near = @anchor.sightings(after)
+  near = @anchor.sightings(after, :its_email)
     .filter(it => not @is_another(it.part.message))
     .sorted_by(it => (it.remoteness, -@count_shared(it), (it.part.message - @marked.message).abs()))
   var fate = @first_counterpart(near)
 
   // Words that are still in the paste may have turned out to be in any email.
   if fate is :gone and is_intact {
-    anywhere = @anchor.sightings(after, is_anywhere: true)
+    anywhere = @anchor.sightings(after, :whole_thread)
       .sorted_by(it => (-@count_shared(it), @is_another(it.part.message), it.remoteness))
     fate = @first_counterpart(anywhere)
   }

@@ -23,7 +23,7 @@ fn once_quoted(emails: [Str], ledger: Ledger) -> (Ledger, Int) {
   before = read_thread(was)
   items = save_items(before, ledger)
   change = Correction(before, was, paste)
-  (restore(change.after, change.carry(items), is_intact: true), change.count_lost(items))
+  (restore(change.after, change.carry(items)), change.count_lost(items))
 }
 
 fn with_questions(thread: Thread, messages: [Size]) -> Ledger {

@@ -3,6 +3,7 @@
 import json
 import ../mail/tracing { read_thread }
 import ../testing/email_builders { february }
+import ../testing/saved_marks { are_in_own_emails }
 import ./correction { Correction }
 import ./saved { SavedItem, SavedThread, count_left_out, restore, save_items }
 import ./waiting { Wait }
@@ -101,7 +102,7 @@ test "the marks come back from the browser's storage as they were made" (session
   }
 
   loaded = json.decode<SavedThread>(json.encode(stored))
-  expect restore(read_thread(loaded.paste), loaded.items, is_intact: true) == ledger
+  expect restore(read_thread(loaded.paste), loaded.items) == ledger
   expect count_left_out(thread, loaded.items, ledger) == 0
   expect loaded.count_open() == ledger.count_open()
 }
@@ -117,7 +118,7 @@ test "marks that an older version saved come back too" (session: Session) {
   thread = read_thread(session.paste())
   ledger = session.marks(thread)
   items = save_items(thread, ledger).map(item => without_checksums(item))
-  expect restore(thread, items, is_intact: true) == ledger
+  expect restore(thread, items) == ledger
 }
 
 fn moved(passage: Passage, count: Size) -> Passage {
@@ -138,12 +139,12 @@ test "every mark and link stays on its own words when older mail is put in" (ses
     (item.tag(), moved(item.passage, count), answers, item.reminders.map(it => moved(it, count)))
   })
 
-  is_intact = each(true, false)
-  found = restore(after, items, is_intact).in_order()
+  expect are_in_own_emails(items, after)
+  found = restore(after, items).in_order()
   expect found.map(item => (item.tag(), item.passage, item.answers, item.reminders)) == expected
   expect found.map(it => it.settled_outside) == ledger.in_order().map(it => it.settled_outside)
-  expect restore(after, items, is_intact).waits == ledger.waits
-  expect count_left_out(after, items, restore(after, items, is_intact)) == 0
+  expect restore(after, items).waits == ledger.waits
+  expect count_left_out(after, items, restore(after, items)) == 0
 }
 
 type EmailNumber = Int where 0 <= it < 4
@@ -153,7 +154,7 @@ fn Session.corrected(self, paste: Str) -> (Ledger, Int) {
   before = read_thread(@paste())
   items = save_items(before, @marks(before))
   change = Correction(before, @paste(), paste)
-  (restore(change.after, change.carry(items), is_intact: true), change.count_lost(items))
+  (restore(change.after, change.carry(items)), change.count_lost(items))
 }
 
 test "correcting dates moves no mark, and loses only a day that's now too early" (

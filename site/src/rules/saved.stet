@@ -82,7 +82,7 @@ pub fn save_items(thread: Thread, ledger: Ledger) -> List<SavedItem> {
   claim records_all(result, ledger.in_order(), thread) and records_waits(result, ledger)
 
   // The page shows only what it reads back, so this carries each claim on a change to the screen.
-  claim if restore(thread, result, is_intact: true) returns shown { shown == ledger }
+  claim if restore(thread, result) returns shown { shown == ledger }
 
   ledger.in_order().map(item => save_item(thread, ledger, item))
 }
@@ -114,27 +114,27 @@ fn save_item(thread: Thread, ledger: Ledger, item: Item) -> SavedItem {
 }
 
 // Marks go back in through the ledger's own rules. One whose words have gone, or that would now
-// break a rule, is left out. `is_intact` says that the paste has all the text that they were made
-// in.
-pub fn restore(thread: Thread, items: [SavedItem], is_intact: Bool = false) -> Ledger {
+// break a rule, is left out. The thread has to be read from the paste that they were saved with,
+// though an older version may have read it another way. For any other paste, use a `Correction`.
+pub fn restore(thread: Thread, items: [SavedItem]) -> Ledger {
   claim fits(result, thread)
   claim every saved: Ledger {
     if is_saved_as(saved, items, thread) and records_waits(items, saved) { result == saved }
   }
 
-  var ledger = restore_items(thread, items, is_intact)
-  restore_waits(edit ledger, thread, items, is_intact)
+  var ledger = restore_items(thread, items)
+  restore_waits(edit ledger, thread, items)
   ledger
 }
 
-fn restore_items(thread: Thread, items: [SavedItem], is_intact: Bool) -> Ledger {
+fn restore_items(thread: Thread, items: [SavedItem]) -> Ledger {
   claim fits(result, thread) and result.waits.all.is_empty()
   claim every saved: Ledger {
     if is_saved_as(saved, items, thread) { result.items == saved.items }
   }
 
   var ledger = Ledger()
-  for at, (passage, item) in locate(thread, items, is_intact) {
+  for at, (passage, item) in locate(thread, items) {
     invariant fits(ledger, thread) and ledger.waits.all.is_empty()
     invariant every saved: Ledger {
       if is_saved_as(saved, items, thread) { has_just(ledger, saved.in_order()[..at]) }
@@ -149,7 +149,7 @@ fn restore_items(thread: Thread, items: [SavedItem], is_intact: Bool) -> Ledger 
       }
     }
 
-    restore_item(edit ledger, thread, passage, item, is_intact)
+    restore_item(edit ledger, thread, passage, item)
   }
 
   ledger
@@ -164,13 +164,7 @@ spec fn has_room_for(ledger: Ledger, item: Item, thread: Thread) -> Bool {
     and every _, other in ledger.items { not other.passage.overlaps(item.passage) }
 }
 
-fn restore_item(
-  edit ledger: Ledger,
-  thread: Thread,
-  passage: Passage,
-  item: SavedItem,
-  is_intact: Bool,
-) {
+fn restore_item(edit ledger: Ledger, thread: Thread, passage: Passage, item: SavedItem) {
   proved require fits(ledger, thread) and thread.is_original(passage)
   claim fits(ledger, thread) and ledger.differs_only_at(old ledger, item.id)
   claim every wanted: Item {
@@ -188,8 +182,8 @@ fn restore_item(
   }
 
   // Answers go last, so that words that have become both stay an answer, and no debt is reopened.
-  restore_reminders(edit ledger, thread, item, is_intact)
-  restore_answers(edit ledger, thread, item, is_intact)
+  restore_reminders(edit ledger, thread, item)
+  restore_answers(edit ledger, thread, item)
 }
 
 spec fn is_saved_as(ledger: Ledger, items: [SavedItem], thread: Thread) -> Bool {
@@ -224,7 +218,7 @@ spec fn can_answer(answers: [Answer], asked: Passage, thread: Thread) -> Bool {
   }
 }
 
-fn restore_answers(edit ledger: Ledger, thread: Thread, item: SavedItem, is_intact: Bool) {
+fn restore_answers(edit ledger: Ledger, thread: Thread, item: SavedItem) {
   proved require fits(ledger, thread)
   proved require ledger.items.get(item.id) is some(marked) and marked.answers.is_empty()
   spec before = (old ledger).items[item.id]
@@ -250,7 +244,7 @@ fn restore_answers(edit ledger: Ledger, thread: Thread, item: SavedItem, is_inta
       }
     }
 
-    found = answer.anchor.find_in(thread, is_intact) else continue
+    found = answer.anchor.find_in(thread, :whole_thread) else continue
     ledger.link(item.id, Answer { passage: found, extent: answer.extent }) catch _ { continue }
   }
 }
@@ -260,7 +254,7 @@ spec fn can_chase(reminders: [Passage], asked: Passage, thread: Thread) -> Bool 
     and every reminder in reminders { thread.is_original(reminder) and reminder.follows(asked) }
 }
 
-fn restore_reminders(edit ledger: Ledger, thread: Thread, item: SavedItem, is_intact: Bool) {
+fn restore_reminders(edit ledger: Ledger, thread: Thread, item: SavedItem) {
   proved require fits(ledger, thread)
   proved require ledger.items.get(item.id) is some(marked)
     and marked.answers.is_empty()
@@ -287,13 +281,13 @@ fn restore_reminders(edit ledger: Ledger, thread: Thread, item: SavedItem, is_in
       }
     }
 
-    found = anchor.find_in(thread, is_intact) else continue
+    found = anchor.find_in(thread, :whole_thread) else continue
     ledger.chase(item.id, found) catch _ { continue }
   }
 }
 
 // A wait between two marks that have become one is left out, and so is one that closes a circle.
-fn restore_waits(edit ledger: Ledger, thread: Thread, items: [SavedItem], is_intact: Bool) {
+fn restore_waits(edit ledger: Ledger, thread: Thread, items: [SavedItem]) {
   proved require ledger.waits.all.is_empty()
   claim identical(ledger.items, old ledger.items)
   claim every saved: Ledger {
@@ -319,36 +313,24 @@ fn restore_waits(edit ledger: Ledger, thread: Thread, items: [SavedItem], is_int
       fits_back_in(saved.waits, ledger.waits, wait)
     }
 
-    found = wait_as_shown(wait, thread, items, ledger, is_intact) else continue
+    found = wait_as_shown(wait, thread, items, ledger) else continue
     ledger.add_wait(found) catch _ { continue }
   }
 }
 
-fn wait_as_shown(
-  wait: Wait,
-  thread: Thread,
-  items: [SavedItem],
-  shown: Ledger,
-  is_intact: Bool = true,
-) -> Wait? {
+fn wait_as_shown(wait: Wait, thread: Thread, items: [SavedItem], shown: Ledger) -> Wait? {
   claim if shown.items.has(wait.id) and shown.items.has(wait.other) { result == wait }
 
   Wait {
-    id: try id_as_shown(wait.id, thread, items, shown, is_intact),
-    other: try id_as_shown(wait.other, thread, items, shown, is_intact),
+    id: try id_as_shown(wait.id, thread, items, shown),
+    other: try id_as_shown(wait.other, thread, items, shown),
   }
 }
 
 // A mark that has become one with another goes by that one's id.
-fn id_as_shown(
-  id: Int,
-  thread: Thread,
-  items: [SavedItem],
-  shown: Ledger,
-  is_intact: Bool,
-) -> Int? {
+fn id_as_shown(id: Int, thread: Thread, items: [SavedItem], shown: Ledger) -> Int? {
   if shown.items.has(id) { return id }
-  (try items.first_where(item => item.id == id)).shown_as(thread, shown, is_intact)?.id
+  (try items.first_where(item => item.id == id)).shown_as(thread, shown)?.id
 }
 
 spec fn are_located(found: [(Passage, SavedItem)], saved: [SavedItem], items: [Item]) -> Bool {
@@ -357,7 +339,7 @@ spec fn are_located(found: [(Passage, SavedItem)], saved: [SavedItem], items: [I
 }
 
 // Two marks that turn out to be on copies of the same words become one.
-fn locate(thread: Thread, items: [SavedItem], is_intact: Bool) -> List<(Passage, SavedItem)> {
+fn locate(thread: Thread, items: [SavedItem]) -> List<(Passage, SavedItem)> {
   claim every it in result { thread.is_original(it.0) }
   claim every saved: Ledger {
     if is_saved_as(saved, items, thread) {
@@ -373,7 +355,7 @@ fn locate(thread: Thread, items: [SavedItem], is_intact: Bool) -> List<(Passage,
       }
     }
 
-    passage = item.anchor.find_in(thread, is_intact) else continue
+    passage = item.anchor.find_in(thread, :whole_thread) else continue
     if found.find_where(it => it.0.overlaps(passage) and it.1.kind == item.kind) is some(twin) {
       found[twin].1.absorb(item, thread, passage)
     } else {
@@ -424,26 +406,26 @@ pub fn count_left_out(thread: Thread, items: [SavedItem], shown: Ledger) -> Int 
     is_day_lost = saved.settled_outside is some(day)
       and not (item.settled_outside is some(kept) and kept <= day)
     lost_answers = saved.answers.count(answer => {
-      found = answer.anchor.find_in(thread, is_intact: true) else return true
+      found = answer.anchor.find_in(thread, :whole_thread) else return true
       item.answer_at(found) is none
     })
 
     Int(is_day_lost) + lost_answers + saved.reminders.count(anchor => {
-      found = anchor.find_in(thread, is_intact: true) else return true
+      found = anchor.find_in(thread, :whole_thread) else return true
       item.reminder_at(found) is none
     })
   })
 }
 
-fn SavedItem.shown_as(self, thread: Thread, shown: Ledger, is_intact: Bool = true) -> Item? {
-  found = try @anchor.find_in(thread, is_intact)
+fn SavedItem.shown_as(self, thread: Thread, shown: Ledger) -> Item? {
+  found = try @anchor.find_in(thread, :whole_thread)
   shown.items.values().first_where(item => item.kind == @kind and item.passage.overlaps(found))
 }
 
 // The marks as they'd be saved today. An older version of the page may have read their paste
 // another way.
 pub fn refresh(thread: Thread, items: [SavedItem]) -> List<SavedItem> {
-  save_items(thread, restore(thread, items, is_intact: true))
+  save_items(thread, restore(thread, items))
 }
 
 // For the list of threads, which shouldn't have to read each one's mail.

@@ -5,8 +5,9 @@ import ../testing/email_builders { footer, original_message, warning, zoned_emai
 import ../testing/refund_thread {
   linked_signature, mayas_question, signed_question, toms_promise, two_zones, typed_promise,
 }
-import ../testing/saved_marks { saved_anchor, saved_item, saved_mark }
+import ../testing/saved_marks { are_in_own_emails, saved_anchor, saved_item, saved_mark }
 import ../testing/visits { mark, open_saved }
+import ./correction { Correction }
 
 const earlier = zoned_email("Tom", "Maya", 1, "Yes.")
 const asked = zoned_email("Maya", "Tom", 3, "Hi. Is it locked?")
@@ -22,20 +23,29 @@ fn marks() -> List<SavedItem> {
 }
 
 test "marks stay on their words when older mail is added" {
-  found = restore(read_thread(asked + answered + earlier), marks()).in_order()[0]
+  emails = read_thread(asked + answered + earlier)
+  expect are_in_own_emails(marks(), emails)
+  found = restore(emails, marks()).in_order()[0]
   expect found.passage == Passage { message: 1, start: 1, end: 4 }
   expect found.answers.map(it => it.passage.message) == [2]
 }
 
 test "a link whose message has gone doesn't move to the same word elsewhere" {
-  emails = read_thread(asked + zoned_email("Tom", "Maya", 9, "Yes."))
-  shown = restore(emails, marks())
-  expect shown.is_open(1) and count_left_out(emails, marks(), shown) == 1
+  later = zoned_email("Tom", "Maya", 9, "Yes.")
+  was = asked + answered + later
+  change = Correction(read_thread(was), was, asked + later)
+  expect marks()[0].answers[0].anchor.find_in(change.after, :its_email) is none
+
+  shown = restore(change.after, change.carry(marks()))
+  expect shown.is_open(1) and count_left_out(change.after, marks(), shown) == 1
+  expect change.count_lost(marks()) == 1
 }
 
 test "a name that wasn't chosen by hand follows the thread" {
   fuller = "From: Tom Becker <tom@a.example>\nDate: 9 Feb 2027 09:00\n\nHello."
-  found = restore(read_thread(asked + answered + fuller), marks()).in_order()[0]
+  emails = read_thread(asked + answered + fuller)
+  expect are_in_own_emails(marks(), emails)
+  found = restore(emails, marks()).in_order()[0]
   expect found.terms.owed_by == "Tom Becker" and not found.is_open()
 }
 
@@ -46,7 +56,7 @@ test "a mark stays in its own message, though its writer said the same earlier t
     .join("")
   marked = anchor_at(read_thread(paste), Passage { message: 1, start: 0, end: 1 })
   emails = read_thread(paste + zoned_email("Maya", "Tom", 1, "Is it paid? Is it locked?"))
-  expect marked.find_in(emails).map(it => emails.text(Passage { ..it, end: 4 }))
+  expect marked.find_in(emails, :its_email).map(it => emails.text(Passage { ..it, end: 4 }))
     == "Yes. It is unlocked."
 }
 
@@ -60,7 +70,9 @@ test "a question that was saved twice becomes one, with the links and remarks of
   ]
 
   items[1].remark = "Urgent"
-  found = restore(read_thread(toms_promise + mayas_question), items).in_order()
+  emails = read_thread(toms_promise + mayas_question)
+  expect are_in_own_emails(items, emails)
+  found = restore(emails, items).in_order()
   expect found.map(it => "{it.tag()} {it.terms.remark}") == ["Q1 Urgent"]
   expect found[0].answers.map(it => it.passage) == [Passage { message: 1, start: 10, end: 15 }]
 }
@@ -68,7 +80,9 @@ test "a question that was saved twice becomes one, with the links and remarks of
 test "a link that was saved under the wrong name follows its words" {
   question = saved_anchor("Why is the transfer being held?", "Tom Becker", "02T15:30", (1, 0))
   answer = saved_anchor("The code had expired.", "Tom Becker", "02T15:30", (1, 12))
-  found = restore(read_thread(two_zones), [saved_item(1, :question, question, [answer])]).in_order()
+  (emails, item) = (read_thread(two_zones), saved_item(1, :question, question, [answer]))
+  expect are_in_own_emails([item], emails)
+  found = restore(emails, [item]).in_order()
   expect found[0].answers.map(it => it.passage) == [Passage { message: 1, start: 10, end: 14 }]
 }
 
@@ -81,7 +95,7 @@ test "a saved mark follows its words into a message that has been told apart sin
 
   emails = read_thread(zoned_email("Tom", "Priya", 4, "Ok.\n{trail.join("")}"))
   item = saved_item(1, :question, saved_anchor("What is the code?", "Tom", "03T11:20", (0, 3)), [])
-  found = restore(emails, [item], is_intact: true).in_order()
+  found = restore(emails, [item]).in_order()
   expect found.map(it => it.passage) == [Passage { message: 0, start: 0, end: 4 }]
 }
 
@@ -90,7 +104,7 @@ test "a mark on a typed reply doesn't settle for the same word in the original" 
   (start, message) = each((0, 0), (4, 1))
   marked = anchor_at(read_thread(reply), Passage { message: 0, start, end: start + 1 })
   emails = read_thread(reply + zoned_email("Maya", "Tom", 1, "Yes. Is it paid?"))
-  expect marked.find_in(emails) == Passage { message, start, end: start + 1 }
+  expect marked.find_in(emails, :its_email) == Passage { message, start, end: start + 1 }
 }
 
 test "a mark that was saved with a link's address among its words is still found" {
@@ -100,7 +114,7 @@ test "a mark that was saved with a link's address among its words is still found
   ]
   marked = Anchor { ..saved_anchor("", "Maya", "01T09:00", (0, 1)), keys: old_keys }
   emails = read_thread(zoned_email("Maya", "Tom", 1, "Hi. {text} Bye."))
-  expect marked.find_in(emails).map(it => emails.text(it)) == text
+  expect marked.find_in(emails, :its_email).map(it => emails.text(it)) == text
 }
 
 test "a saved wait on nothing, or in a circle, is left out" {
@@ -112,7 +126,7 @@ test "a saved wait on nothing, or in a circle, is left out" {
 
   items[0].waits_on = [2, 9]
   items[1].waits_on = [1]
-  shown = restore(emails, items, is_intact: true)
+  shown = restore(emails, items)
   expect shown.waits.all.keys() == [Wait { id: 1, other: 2 }]
   expect count_left_out(emails, items, shown) == 2
 }
@@ -127,7 +141,7 @@ test "a mark that was saved before there were reminders and waits has none" {
   emails = read_thread(asked)
   var marked = Ledger()
   _ = marking.mark(edit marked, emails, :question, Passage { message: 0, start: 1, end: 4 })
-  expect restore(emails, json.decode<SavedThread>(stored).items, is_intact: true) == marked
+  expect restore(emails, json.decode<SavedThread>(stored).items) == marked
 }
 
 test "saved marks and links that can't be placed any more aren't dropped without a word"

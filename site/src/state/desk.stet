@@ -17,13 +17,15 @@ import ./library
 pub live paste: Text = library.open?.paste else ""
 pub live thread = read_thread(@paste)
 live saved_items: List<SavedItem> = library.open?.items else []
-pub live marks = saved.restore(@thread, @saved_items, is_intact: true)
+pub live marks = saved.restore(@thread, @saved_items)
 pub live left_out_count = saved.count_left_out(@thread, @saved_items, @marks)
 pub live items = @marks.in_order()
 pub live highlighted = highlights.highlights(@marks)
 
 live all_cues = find_cues(@thread)
-live dismissed = (library.open?.dismissed else []).filter_map(it => it.find_in(@thread))
+
+// Unlike a mark, a "Neither" is looked for only in its own email.
+live dismissed = (library.open?.dismissed else []).filter_map(it => it.find_in(@thread, :its_email))
 
 pub live unreviewed = @all_cues.filter(cue => {
   not @items.any(it => it.passage.overlaps(cue.passage) or it.reminder_at(cue.passage) is not none)
@@ -38,7 +40,7 @@ pub fn cue_at(passage: Passage) -> Cue? {
 // The thread and its marks are read just once, so that a proof can follow them to `save_items`.
 fn change_marks(make_change: fn(edit Ledger, Thread) fails ledger.Refusal) {
   mail = @thread
-  var changed = saved.restore(mail, @saved_items, is_intact: true)
+  var changed = saved.restore(mail, @saved_items)
   make_change(edit changed, mail)
   to_save = saved.save_items(mail, changed)
   library.change(it => it.items = to_save)

@@ -5,6 +5,7 @@ import ../mail/words { keys }
 import ../rules/anchor { Anchor }
 import ../rules/item { Kind }
 import ../rules/saved { SavedAnswer, SavedItem }
+import ../rules/thread { Thread }
 
 pub fn saved_anchor(text: Str, sender: Str, sent: Str, place: (Size, Size)) -> Anchor {
   (message, start) = place
@@ -34,4 +35,11 @@ pub fn saved_item(id: Int, kind: Kind, anchor: Anchor, answers: [Anchor]) -> Sav
     remark: "",
     answers: answers.map(answer => SavedAnswer { anchor: answer, extent: :fully }),
   }
+}
+
+// Whether each of their anchors is found with no need to look beyond its own email.
+pub fn are_in_own_emails(items: [SavedItem], thread: Thread) -> Bool {
+  items
+    .flat_map(it => [it.anchor] + it.answers.map(answer => answer.anchor) + it.reminders)
+    .all(anchor => anchor.find_in(thread, :its_email) is not none)
 }

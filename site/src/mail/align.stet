@@ -84,11 +84,15 @@ fn is_remnant(run: Run, runs: [Run], words: [Word], source: Source) -> Bool {
   sentence = source.sentences.around(run.from)
   kept = runs.filter(it => it.from < sentence.end and sentence.start < it.from + it.size)
   size = kept.sum(it => it.size)
-  if size >= sentence.size() and not is_pieced_together(sentence, kept, words, source) { return false }
+  if size >= sentence.size() and not is_pieced_together(sentence, kept, words, source) {
+    return false
+  }
+
   if not ends_question(source.words[sentence.end - 1].key) { return true }
 
   // What seems to be its start may be a line of its own, such as "Good morning".
-  opens_question = source.sentences.opens_line(run.from) and source.words[run.from].key.get(0) is some('A'..='Z')
+  opens_question =
+    source.sentences.opens_line(run.from) and source.words[run.from].key.get(0) is some('A'..='Z')
   if opens_question and run.size > 1 and run.from + run.size == sentence.end { return false }
 
   has_an_end = kept
@@ -102,8 +106,9 @@ fn is_pieced_together(sentence: Span, kept: [Run], words: [Word], source: Source
   kept.any(run => {
     next = kept.first_where(it => it.from == run.from + run.size)?.at else run.end()
     between = words[run.end()..next]
-    shared =
-      source.words[sentence.start..sentence.end].count(word => between.any(it => it.key == word.key))
+    shared = source.words[sentence.start..sentence.end].count(
+      word => between.any(it => it.key == word.key)
+    )
     between.any(word => ends_sentence(word.key))
       and not ends_sentence(words[next - 1].key)
       and shared >= min(convincing_size, sentence.size() / 2)

@@ -296,7 +296,12 @@ pub fn Appearance.is_repeat_of(self, other: Appearance) -> Bool {
 
 // What speaks against two appearances being one message, the weightiest first. Of several pairs,
 // the likeliest has the lowest.
-pub data Doubt { has_other_wording: Bool, has_other_sender: Bool, is_unlike_copy: Bool, misfit: Misfit }
+pub data Doubt {
+  has_other_wording: Bool,
+  has_other_sender: Bool,
+  is_unlike_copy: Bool,
+  misfit: Misfit,
+}
 
 Doubt is Ordered
 

@@ -7,7 +7,12 @@ import ./quoting
 
 // Returns a list of lines for each appearance, which is empty unless that's an original. `ranked`
 // has the appearances' positions, from the most faithful.
-pub fn find_bodies(lines: [Line], all: [Appearance], originals: [Size], ranked: [Size]) -> List<List<Line>> {
+pub fn find_bodies(
+  lines: [Line],
+  all: [Appearance],
+  originals: [Size],
+  ranked: [Size],
+) -> List<List<Line>> {
   var roles = find_roles(all, originals), bodies = List.filled(all.size, List<Line>())
   for at, appearance in all {
     if originals[at] != at { continue }
@@ -122,12 +127,7 @@ fn pieced_body(lines: [Line], all: [Appearance], best: Size, copies: [Size]) -> 
 }
 
 // An email that's pasted again may have other lines among its headers, and one may be a reply.
-fn add_extras(
-  edit bodies: List<List<Line>>,
-  lines: [Line],
-  all: [Appearance],
-  originals: [Size],
-) {
+fn add_extras(edit bodies: List<List<Line>>, lines: [Line], all: [Appearance], originals: [Size]) {
   if all.all(it => it.heading.extras.is_empty()) { return }
 
   var present = Set.of(bodies.flat_map(body => body.map(line => line.text)))

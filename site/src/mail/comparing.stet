@@ -24,7 +24,8 @@ pub fn Change.overlaps(self, other: Change) -> Bool {
   @quoted.overlaps(other.quoted) or @original.overlaps(other.original)
 }
 
-// The source's sentences that are all there in the text, changed or not. The text has to have words.
+// The source's sentences that are all there in the text, changed or not. The text has to have
+// words.
 pub fn copied_sentences(text: Message, source: Source) -> List<Change> {
   (quotation, runs) = line_up(text, source)
 

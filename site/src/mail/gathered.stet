@@ -42,7 +42,9 @@ fn places_of(message: Message, lines: [Line]) -> List<Place> {
   var places = List<Place>()
   for at, row in message.rows {
     is_behind_mark = row.depth > 0 and not lines[at].lacks_marks
-    for word in row.start..row.end { places.push(Place { is_behind_mark, opening: openings[word] }) }
+    for word in row.start..row.end {
+      places.push(Place { is_behind_mark, opening: openings[word] })
+    }
   }
 
   places
@@ -88,7 +90,8 @@ fn Search.best_copy(self, sources: [Source]) -> (Size, Run)? {
 // Gathered sentences need no full stops, so one may also begin right after the last one's copy.
 fn Search.may_begin_copy(self) -> Bool {
   (words, at) = (@message.words[..], @rest.start)
-  may_begin(words, at, @places[at].opening) or (not words[at - 1].is_own() and not goes_on(words[at]))
+  may_begin(words, at, @places[at].opening)
+    or (not words[at - 1].is_own() and not goes_on(words[at]))
 }
 
 fn Search.copy_from(self, source: Source, from: Size) -> Run? {

@@ -84,7 +84,8 @@ fn typed_breaks(message: Message) -> List<Bool> {
       next = message.words[row.start].text
       had_room = texts[above].char_count() + next.char_count() < widest
         and not before.bytes.all(it => it is 'a'..='z')
-      breaks[row.start] = not goes_on(message.words[row.start]) and (had_room or before.ends_with(","))
+      breaks[row.start] =
+        not goes_on(message.words[row.start]) and (had_room or before.ends_with(","))
       if not is_bullet(next) { continue }
 
       // A list's items need no full stops, but a dash may also have been wrapped here by chance.

@@ -109,7 +109,9 @@ pub const convincing_size = 4
 pub fn Source.is_telling(self, run: Run) -> Bool {
   if run.size >= convincing_size { return true }
   if not @words[run.from].is_own() { return false }
-  if not @sentences.opens_line(run.from) and not ends_sentence(@words[run.from - 1].key) { return false }
+  if not @sentences.opens_line(run.from) and not ends_sentence(@words[run.from - 1].key) {
+    return false
+  }
 
   shared = @words[run.from..run.from + run.size]
   shared.any(word => ends_question(word.key))

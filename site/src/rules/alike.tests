@@ -11,7 +11,8 @@ import ./correction { Correction }
 import ./cues { find_cues }
 import ./ledger { Ledger }
 import ./marking
-import ./saved { restore, save_items }
+import ./placing { restore }
+import ./saving { save_items }
 import ./thread { Thread }
 
 type Domain = shop | blog | mail | wiki | news

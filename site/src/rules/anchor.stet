@@ -105,7 +105,11 @@ fn Anchor.distance_to(self, place: Passage, sighting: Sighting, thread: Thread) 
   }
 
   if distance.is_in_copy and @is_as_quoted(thread.messages[place.message], part, place) {
-    Distance { ..distance, remoteness: Remoteness { ..remoteness, has_other_words: false }, words_moved: 0 }
+    Distance {
+      ..distance,
+      remoteness: Remoteness { ..remoteness, has_other_words: false },
+      words_moved: 0,
+    }
   } else {
     distance
   }

@@ -4,9 +4,12 @@ import ../mail/letters { has_all_text_of }
 import ../mail/tracing { read_thread }
 import ./alike { Counterpart, Version }
 import ./anchor { Anchor, Sighting, anchor_at, whole }
+import ./losses { count_left_out }
 import ./message { Excerpt, Message }
 import ./passage { Passage }
-import ./saved { SavedItem, count_left_out, refresh, restore, save_items }
+import ./placing { restore }
+import ./saved { SavedItem }
+import ./saving { refresh, save_items }
 import ./thread { Thread }
 
 // `is_intact` says that nothing but headings was changed or taken out.

@@ -5,7 +5,10 @@ import ../mail/tracing { read_thread }
 import ../testing/email_builders { february }
 import ../testing/saved_marks { are_in_own_emails }
 import ./correction { Correction }
-import ./saved { SavedItem, SavedThread, count_left_out, restore, save_items }
+import ./losses { count_left_out }
+import ./placing { restore }
+import ./saved { SavedItem, SavedThread }
+import ./saving { save_items }
 import ./waiting { Wait }
 
 // Some have an empty key, or make up the same text as two others, or have a link.

@@ -7,7 +7,13 @@ import ../testing/refund_thread {
 }
 import ../testing/saved_marks { are_in_own_emails, saved_anchor, saved_item, saved_mark }
 import ../testing/visits { mark, open_saved }
+import ./anchor { anchor_at }
 import ./correction { Correction }
+import ./losses { count_left_out }
+import ./marking
+import ./placing { restore }
+import ./saving { save_items }
+import ./waiting { Wait }
 
 const earlier = zoned_email("Tom", "Maya", 1, "Yes.")
 const asked = zoned_email("Maya", "Tom", 3, "Hi. Is it locked?")

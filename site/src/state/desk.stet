@@ -6,9 +6,12 @@ import ../rules/cues { Cue, find_cues }
 import ../rules/highlights
 import ../rules/item { Extent, Kind, Terms }
 import ../rules/ledger { Ledger }
+import ../rules/losses { count_left_out }
 import ../rules/marking
 import ../rules/passage { Passage }
+import ../rules/placing { restore }
 import ../rules/saved { SavedItem }
+import ../rules/saving { save_items }
 import ../rules/thread { Thread }
 import ../rules/waiting { Wait }
 import ./calendar
@@ -17,8 +20,8 @@ import ./library
 pub live paste: Text = library.open?.paste else ""
 pub live thread = read_thread(@paste)
 live saved_items: List<SavedItem> = library.open?.items else []
-pub live marks = saved.restore(@thread, @saved_items)
-pub live left_out_count = saved.count_left_out(@thread, @saved_items, @marks)
+pub live marks = restore(@thread, @saved_items)
+pub live left_out_count = count_left_out(@thread, @saved_items, @marks)
 pub live items = @marks.in_order()
 pub live highlighted = highlights.highlights(@marks)
 
@@ -40,9 +43,9 @@ pub fn cue_at(passage: Passage) -> Cue? {
 // The thread and its marks are read just once, so that a proof can follow them to `save_items`.
 fn change_marks(make_change: fn(edit Ledger, Thread) fails ledger.Refusal) {
   mail = @thread
-  var changed = saved.restore(mail, @saved_items)
+  var changed = restore(mail, @saved_items)
   make_change(edit changed, mail)
-  to_save = saved.save_items(mail, changed)
+  to_save = save_items(mail, changed)
   library.change(it => it.items = to_save)
 }
 

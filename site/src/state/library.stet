@@ -6,7 +6,8 @@ import extra/undo
 import ../example/example { example_paste }
 import ../example/example_marks { example_ledger }
 import ../mail/tracing { read_thread }
-import ../rules/saved { SavedThread, save_items }
+import ../rules/saved { SavedThread }
+import ../rules/saving { save_items }
 import ../rules/wording
 import ./calendar
 

@@ -2,7 +2,7 @@
 // in any order and at any width. Lining a quotation up with one email leaves those over.
 import ../rules/cues { likely_kind }
 import ../rules/message { Message, Word }
-import ../rules/passage { Passage }
+import ../rules/passage { Spot }
 import ./lines { Line }
 import ./sentences { clearly_begins, goes_on, may_begin }
 import ./source { Run, Source, convincing_size }
@@ -10,8 +10,8 @@ import ./span { Span }
 import ./splitting { Opening, openings_in }
 import ./words { ends_sentence }
 
-// Each that's word for word in an earlier email comes to stand for that. It's given no origin, and
-// so isn't folded, since it could also be a reply that was typed in the same words.
+// Each that's word for word in an earlier email counts as a copy of that. It isn't folded, since it
+// could also be a reply that was typed in the same words.
 pub fn trace_gathered(edit message: Message, lines: [Line], sources: [Source]) {
   places = places_of(message, lines)
   for stretch in unsettled_stretches(message.words, places) {
@@ -24,9 +24,7 @@ pub fn trace_gathered(edit message: Message, lines: [Line], sources: [Source]) {
       }
 
       for i in 0..run.size {
-        edit word = message.words[at + i]
-        word.origin = none
-        word.stands_for = Passage { message: source, start: run.from + i, end: run.from + i + 1 }
+        message.words[at + i].show_as_copy_of(Spot { message: source, word: run.from + i })
       }
 
       at = run.end()

@@ -2,10 +2,11 @@
 import ../mail/words { ends_sentence }
 import ./message { Message, Row, Word }
 
-// A line that says something here: it has words, and is either unquoted or not wholly a copy.
-fn is_new(message: Message, row: Row) -> Bool {
+// Whether the line is unquoted, or has a word that can't be folded. It needn't have any of its
+// writer's own, since a reformatted or gathered copy has to show too.
+fn must_show(message: Message, row: Row) -> Bool {
   row.has_words()
-    and (row.depth == 0 or message.words[row.start..row.end].any(word => word.origin is none))
+    and (row.depth == 0 or message.words[row.start..row.end].any(word => word.must_show()))
 }
 
 // A reply makes little sense without the end of the paragraph that it's replying to.
@@ -14,7 +15,7 @@ const context_rows = 4
 fn is_context(message: Message, at: Size) -> Bool {
   var has_paragraph_ended = false
   for row in message.rows[at..min(at + context_rows + 2, message.rows.size)] {
-    if is_new(message, row) { return true }
+    if must_show(message, row) { return true }
     if row.heading is not none or (has_paragraph_ended and row.has_words()) { return false }
     if not row.has_words() { has_paragraph_ended = true }
   }
@@ -35,7 +36,7 @@ fn ends_mid_reply(words: [Word], starts_mid_reply: Bool) -> Bool {
 
   var is_mid_reply = starts_mid_reply
   for word in words {
-    is_mid_reply = (is_mid_reply or word.origin is none) and not ends_sentence(word.key)
+    is_mid_reply = (is_mid_reply or word.must_show()) and not ends_sentence(word.key)
   }
 
   is_mid_reply
@@ -94,7 +95,7 @@ pub fn folds(message: Message) -> List<Bool> {
 
     is_rest = is_mid_reply and not opens_paragraph(message, at)
     all.push(
-      not (is_new(message, row)
+      not (must_show(message, row)
         or is_rest
         or is_context(message, at)
         or is_stray_heading(message, at))

@@ -8,8 +8,7 @@ import ./thread { Thread }
 
 pub data Sentence { passage: Passage, starts_line: Bool }
 
-// `is_new` is false for a paragraph that only repeats an earlier message.
-pub data Paragraph { depth: Size, is_new: Bool, heading: Text?, sentences: List<Sentence> = [] }
+pub data Paragraph { depth: Size, heading: Text?, sentences: List<Sentence> = [] }
 
 pub data Section { is_folded: Bool, line_count: Int = 0, paragraphs: List<Paragraph> = [] }
 
@@ -101,11 +100,7 @@ fn Section.add_row(edit self, thread: Thread, number: Size, at: Size) {
   row = message.rows[at]
   continues = not @paragraphs.is_empty() and are_one_paragraph(message, message.rows[at - 1], row)
   if not continues {
-    @paragraphs.push(Paragraph {
-      depth: row.depth,
-      is_new: has_own_words(message, row),
-      heading: row.heading,
-    })
+    @paragraphs.push(Paragraph { depth: row.depth, heading: row.heading })
   }
 
   if row.has_words() { @line_count += 1 }
@@ -144,6 +139,8 @@ fn are_one_paragraph(message: Message, above: Row, row: Row) -> Bool {
     and has_own_words(message, above) == has_own_words(message, row)
 }
 
+// This sets a reply apart from the copies around it. So it goes by whose the words are, and not by
+// whether they must show: a reformatted or gathered line stays in its quotation's paragraph.
 fn has_own_words(message: Message, row: Row) -> Bool {
   row.has_words()
     and (row.depth == 0 or message.words[row.start..row.end].any(word => word.is_own()))

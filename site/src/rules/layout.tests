@@ -1,4 +1,5 @@
 import ../mail/tracing { read_thread }
+import ../testing/email_builders { zoned_email }
 
 fn sentences_of(text: Str) -> List<Text> {
   thread = read_thread(text)
@@ -9,6 +10,18 @@ expect sentences_of("Hi Tom,\nIs it still\nlocked? Tell me.")
   == ["Hi Tom,", "Is it still locked?", "Tell me."]
 
 expect sentences_of("Send:\n- the code\n- your ID") == ["Send:", "- the code", "- your ID"]
+
+test "a reformatted line shows, but only a reply is set apart from the quoted paragraph" {
+  thread = read_thread(
+    zoned_email("Tom", "Maya", 1, "We have your form.\n• I will send the code.")
+      + zoned_email("Maya", "Tom", 3, "> We have your form.\n> - I will send the code.\n> Good.")
+  )
+
+  all = sections(thread, 1)
+  expect all.map(it => it.is_folded) == [false]
+  expect all[0].paragraphs.map(it => it.sentences.map(one => thread.text(one.passage)).join(" "))
+    == ["We have your form. - I will send the code.", "Good."]
+}
 
 const scraps: [Str] = [
   "\n", "\n\n", "\n> ", ">", " ", "Is it locked? ", "Yes", "é-", "移管", "<mailto:", "\n-----\n",

@@ -2,19 +2,33 @@
 import time { Date }
 import ./passage { Passage, Spot }
 
-// `key` is what's compared to recognize a copy. `origin` is none if this very word is first seen
-// here, and then it's never folded away. If it's a part of a copy that was reformatted, such as a
-// changed bullet or link, `stands_for` has the original's words for that part.
+// Tracing settles two things about a word: whose it is, and whether it may be folded away.
 pub data Word {
   text: Text,
+  // What's compared to recognize a copy.
   key: Text,
   follows_space: Bool,
+  // The same word in an earlier message, if this is surely a copy of it. No other word is folded.
   origin: Spot? = none,
+  // The earlier words that it counts as, if `origin` alone doesn't give them. This says whose it is,
+  // and has no part in folding. So a changed bullet or link can be its writer's and still show, and
+  // so can a gathered sentence, which might be a reply in the same words.
   stands_for: Passage? = none,
 }
 
 // Whether it's something that its message's writer said.
 pub fn Word.is_own(self) -> Bool { @origin is none and @stands_for is none }
+
+// Whether it can't be folded away. That's so of its writer's own words, and of some that aren't.
+pub fn Word.must_show(self) -> Bool { @origin is none }
+
+// Makes it count as a copy of an earlier word, though one that isn't sure enough to fold.
+pub fn Word.show_as_copy_of(edit self, earlier: Spot) {
+  claim @must_show() and not @is_own() and @copied() == earlier.passage()
+
+  @origin = none
+  @stands_for = earlier.passage()
+}
 
 // The earlier words that it's a copy of, or stands for.
 pub fn Word.copied(self) -> Passage? { @stands_for else (try @origin).passage() }

@@ -10,9 +10,9 @@ pub data Word {
   follows_space: Bool,
   // The same word in an earlier message, if this is surely a copy of it. No other word is folded.
   origin: Spot? = none,
-  // The earlier words that it counts as, if `origin` alone doesn't give them. This says whose it is,
-  // and has no part in folding. So a changed bullet or link can be its writer's and still show, and
-  // so can a gathered sentence, which might be a reply in the same words.
+  // The earlier words that it counts as, if `origin` alone doesn't give them. This says whose it
+  // is, and has no part in folding. So a changed bullet or link can be its writer's and still show,
+  // and so can a gathered sentence, which might be a reply in the same words.
   stands_for: Passage? = none,
 }
 

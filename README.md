@@ -235,7 +235,8 @@ directly, and add the same three words or fewer, each writer keeps their own.
 
 An email that survives only as a quotation is recovered. **Whatever stands behind ">" under its writer's
 name is theirs,** though another quotation lacks it. Its message is put together from all such quotations,
-in any order of pasting. Two of them that have one sender, one minute and a sentence in common are of one email.
+in any order of pasting. Two of them that have one sender, one minute and a sentence in common are of one
+email.
 
 ### The order of messages
 

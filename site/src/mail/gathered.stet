@@ -32,27 +32,23 @@ pub fn trace_gathered(edit message: Message, lines: [Line], sources: [Source]) {
   }
 }
 
-// Where a word stands.
-data Place { is_behind_mark: Bool, opening: Opening }
+// Where each word stands.
+data Places { is_behind_mark: List<Bool>, openings: List<Opening> }
 
-fn places_of(message: Message, lines: [Line]) -> List<Place> {
-  openings = openings_in(message.rows)
-  var places = List<Place>()
+fn places_of(message: Message, lines: [Line]) -> Places {
+  var is_behind_mark = List<Bool>()
   for at, row in message.rows {
-    is_behind_mark = row.depth > 0 and not lines[at].lacks_marks
-    for word in row.start..row.end {
-      places.push(Place { is_behind_mark, opening: openings[word] })
-    }
+    is_behind_mark.grow_by(row.end - row.start, row.depth > 0 and not lines[at].lacks_marks)
   }
 
-  places
+  Places { is_behind_mark, openings: openings_in(message.rows) }
 }
 
 // From one full stop to the next, wherever a question or a promise has untraced words behind ">".
-fn unsettled_stretches(words: [Word], places: [Place]) -> List<Span> {
+fn unsettled_stretches(words: [Word], places: Places) -> List<Span> {
   var found = List<Span>(), start = 0, is_unsettled = false
   for at, word in words {
-    if word.is_own() and places[at].is_behind_mark { is_unsettled = true }
+    if word.is_own() and places.is_behind_mark[at] { is_unsettled = true }
     if at + 1 < words.size and not ends_sentence(word.key) { continue }
 
     if is_unsettled and is_debt(words[start..=at]) { found.push(Span { start, end: at + 1 }) }
@@ -65,13 +61,13 @@ fn unsettled_stretches(words: [Word], places: [Place]) -> List<Span> {
 fn is_debt(words: [Word]) -> Bool { likely_kind(words.map(word => word.key)) is not none }
 
 // Looks for a copy that begins with the `rest` of a stretch.
-type Search { message: read Message, places: [Place], rest: Span }
+type Search { message: read Message, places: read Places, rest: Span }
 
 // Of several, it's the one that has most of the words around it too, then the one that a heading
 // names, and then the latest.
 fn Search.best_copy(self, sources: [Source]) -> (Size, Run)? {
   at = @rest.start
-  if not @places[at].is_behind_mark or not @may_begin_copy() { return none }
+  if not @places.is_behind_mark[at] or not @may_begin_copy() { return none }
 
   words = @message.words[..]
   named = @message.excerpts.first_where(it => it.start <= at < it.end)?.message
@@ -88,7 +84,7 @@ fn Search.best_copy(self, sources: [Source]) -> (Size, Run)? {
 // Gathered sentences need no full stops, so one may also begin right after the last one's copy.
 fn Search.may_begin_copy(self) -> Bool {
   (words, at) = (@message.words[..], @rest.start)
-  may_begin(words, at, @places[at].opening)
+  may_begin(words, at, @places.openings[at])
     or (not words[at - 1].is_own() and not goes_on(words[at]))
 }
 
@@ -104,7 +100,7 @@ fn Search.copy_from(self, source: Source, from: Size) -> Run? {
 
   // It ends at the full stop, or else where a sentence may end in both.
   while 0 < size < words.size {
-    is_end = @places[@rest.start + size].opening == :paragraph or not goes_on(words[size])
+    is_end = @places.openings[@rest.start + size] == :paragraph or not goes_on(words[size])
     if is_end and source.sentences.may_end_at(source.words, from + size) { break }
     size -= 1
   }
@@ -117,9 +113,9 @@ fn Search.copy_from(self, source: Source, from: Size) -> Run? {
   // Two people may each type a few words such as "I will check." into a quotation.
   opens_sentence = source.sentences.may_start_at(source.words, from)
   is_convincing = if size < convincing_size {
-    opens_sentence and not source.is_typed[from]
+    opens_sentence and not source.sentences.is_typed[from]
   } else {
-    opens_sentence or clearly_begins(@message.words, @rest.start, @places[@rest.start].opening)
+    opens_sentence or clearly_begins(@message.words, @rest.start, @places.openings[@rest.start])
   }
 
   if is_convincing and is_debt(words[..size]) { run } else { none }

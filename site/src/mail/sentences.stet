@@ -4,7 +4,7 @@
 //
 // Two other files cut text into sentences for other ends. prose.stet has to keep greetings,
 // signatures and cut marks apart, and rules/layout.stet decides what one click selects.
-import ../rules/message { Message, Row, Word, spell }
+import ../rules/message { Message, Word, spell }
 import ./span { Span }
 import ./spelling { is_bullet }
 import ./splitting { Opening, openings_in }
@@ -35,35 +35,35 @@ pub fn goes_on_if_reformatted(word: Word) -> Bool {
   (goes_on(word) or word.text[0].is_digit()) and not is_bullet(word.text)
 }
 
-// Whether the message's writer typed this word into a quotation.
-pub fn is_typed_into(row: Row, word: Word) -> Bool { row.depth > 0 and word.is_own() }
-
 // A message's sentences. One starts wherever that's sure, below a line that its writer broke, and
 // at each end of a reply that's typed into a quotation.
 pub type Sentences {
   pub readonly all: List<Span>,
-  // For each word, what it comes first in, and whether that's a sentence.
+  // For each word, what it comes first in, whether the writer typed it into a quotation, and
+  // whether it starts a sentence.
   pub readonly openings: List<Opening>,
+  pub readonly is_typed: List<Bool>,
   starts: List<Bool>,
 }
 
 pub fn Sentences.new(message: Message) -> Sentences {
-  openings = openings_in(message.rows)
-  var all = List<Span>(), starts = typed_breaks(message), was_typed = false
+  var is_typed = List<Bool>()
   for row in message.rows {
-    for at in row.start..row.end {
-      is_typed = is_typed_into(row, message.words[at])
-      if starts[at] or is_typed != was_typed or surely_begins(message.words, at, openings[at]) {
-        starts[at] = true
-        all.push(Span { start: at, end: at })
-      }
-
-      all[all.size - 1].end += 1
-      was_typed = is_typed
-    }
+    for word in message.words[row.start..row.end] { is_typed.push(row.depth > 0 and word.is_own()) }
   }
 
-  Sentences { all, openings, starts }
+  openings = openings_in(message.rows)
+  var all = List<Span>(), starts = typed_breaks(message)
+  for at, opening in openings {
+    if starts[at] or surely_begins(message.words, at, opening) or is_typed[at] != is_typed[at - 1] {
+      starts[at] = true
+      all.push(Span { start: at, end: at })
+    }
+
+    all[all.size - 1].end += 1
+  }
+
+  Sentences { all, openings, is_typed, starts }
 }
 
 // Says for each word whether it opens a line that its writer broke, and no mail program did, such

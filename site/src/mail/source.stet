@@ -1,7 +1,7 @@
 // A message as something that quotations may be copied from, and the runs of words that they have
 // in common with it.
 import ../rules/message { Excerpt, Message, Row, Word }
-import ./sentences { Sentences, is_typed_into }
+import ./sentences { Sentences }
 import ./span { Span }
 import ./spelling { Spelling, has_only_signs }
 import ./words { ends_question, ends_sentence }
@@ -27,8 +27,6 @@ pub type Source {
   pub readonly sentences: Sentences,
   // The positions at which each key appears.
   positions: Map<Text, List<Size>>,
-  // Which of the words its writer typed into a quotation.
-  pub readonly is_typed: List<Bool>,
   // How many come before its first quotation.
   pub readonly top_size: Size,
   excerpts: List<Excerpt>,
@@ -37,18 +35,13 @@ pub type Source {
 }
 
 pub fn Source.new(message: Message, is_copy: Bool) -> Source {
-  var positions = Map<Text, List<Size>>(), is_typed = List<Bool>()
-  for row in message.rows {
-    for at in row.start..row.end {
-      positions.get_or_insert(message.words[at].key, []).push(at)
-      is_typed.push(is_typed_into(row, message.words[at]))
-    }
-  }
+  var positions = Map<Text, List<Size>>()
+  for at, word in message.words { positions.get_or_insert(word.key, []).push(at) }
 
   top_size = message.rows.first_where(row => row.depth > 0 or row.heading is not none)?.start
     else message.words.size
   Message { words, excerpts, .. } = message
-  Source { words, sentences: Sentences(message), positions, is_typed, top_size, excerpts, is_copy }
+  Source { words, sentences: Sentences(message), positions, top_size, excerpts, is_copy }
 }
 
 pub fn Source.is_whole(self, run: Run) -> Bool {
@@ -139,12 +132,13 @@ pub fn Source.is_scrap(self, run: Run) -> Bool {
 // Whether the run is all from a typed reply, and begins or ends in the middle of a sentence.
 pub fn Source.is_scrap_of_reply(self, run: Run) -> Bool {
   end = run.from + run.size
-  not @is_typed[run.from..end].has(false) and (@is_mid_reply(run.from) or @is_mid_reply(end))
+  not @sentences.is_typed[run.from..end].has(false)
+    and (@is_mid_reply(run.from) or @is_mid_reply(end))
 }
 
 fn Source.is_mid_reply(self, at: Size) -> Bool {
   0 < at < @words.size
-    and @is_typed[at - 1]
-    and @is_typed[at]
+    and @sentences.is_typed[at - 1]
+    and @sentences.is_typed[at]
     and not ends_sentence(@words[at - 1].key)
 }
